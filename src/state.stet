@@ -1,0 +1,28 @@
+// The stored data, and the rules that every change to it has to follow.
+import server/saved_state { Tx }
+import server/store
+
+pub data Instructor { name: Text }
+
+// People are keyed by the id of their account.
+pub type State { pub instructors: store.Table<Text, Instructor> = store.Table() }
+pub State is store.Tables
+
+pub const database = saved_state.Database<State>.new()
+
+// The role of the director's account. Everyone else has role 0.
+pub const director_role = 1
+
+pub State is saved_state.Stored {
+  keeps_members = true
+
+  // This runs after every change, whichever route made it. If a rule is broken, nothing is saved.
+  fn rules(before: State, after: State, edit tx: Tx) {
+    // A new table won't compile until it's listed here.
+    State { instructors } = after
+    is_director = tx.role >= director_role
+
+    director_appoints = instructors.all_changes(before.instructors, (_, _, _) => is_director)
+    tx.guard_rule("only the director appoints instructors", director_appoints)
+  }
+}
