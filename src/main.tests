@@ -1,18 +1,27 @@
 // Tests of the whole server, which find each route by themselves.
-import json
 import server/access_test { Customer }
 import server/request_search
 import server/scenarios
-import ./scenes { director, join, log_in, with_server }
+import ./scenes { appoint, assign, director, enroll, log_in, with_server }
 
 with scenarios
 
+// A customer, to these tests, is one student.
 fn set_up_customer(name: Str) -> Customer {
-  (boss, person) = (director(), join(name))
-  _ = join("{name}-teacher")
-  expect boss.post("/instructors", json.object().put("name", "{name}-teacher").finish()).status()
-    == 201
-  Customer { people: [person.client], staff: [boss], staff_only: ["POST /instructors"] }
+  teacher = appoint("{name}-teacher")
+  (student, spare) = (enroll(name, teacher), log_in(name))
+  expect assign(student, teacher).status() == 200
+  Customer {
+    people: [student.client],
+    staff: [director(), teacher.client],
+    staff_only: ["/instructors", "/students", "/students/:id/teacher"],
+    refused: [
+      (teacher.client, "POST /instructors"),
+      (teacher.client, "POST /students"),
+      (teacher.client, "/students/:id/teacher"),
+    ],
+    leavers: [(spare, spare.new_request("POST", "/logout", ""))],
+  }
 }
 
 test "each route keeps students apart" {

@@ -1,24 +1,113 @@
-// The routes by which the director admits people to the atelier.
+// The instructors and the students, whom the director admits to the atelier.
 import error
 import json { Json }
-import server/http { Created, Reply, Request, Response, Staff }
+import server/http { Created, Reply, Request, Response, SignedIn, Staff }
+import server/members { Member }
+import server/saved_state { Tx }
 import server/verbs { Verbs }
-import ./state { database, Instructor }
+import ./access
+import ./paging { Listing, Wanted, listing }
+import ./state { database, Instructor, Stage, State, Student }
 
-pub fn add_routes(edit router: http.Router<Text>) { router.write("POST /instructors", appoint) }
+pub fn add_routes(edit router: http.Router<Text>) {
+  router.write("POST /instructors", appoint)
+  router.read("GET /instructors", list_instructors)
+  router.write("POST /students", enroll)
+  router.read("GET /students", list_students)
+  router.read("GET /students/:id", show_student)
+  router.write("PUT /students/:id/teacher", change_teacher)
+}
+
+pub data InstructorView { id: Text, name: Text }
+pub InstructorView is Json
+
+pub fn instructor_view(state: State, id: Str) -> InstructorView {
+  instructor = state.instructors.get(id) else panic("an instructor's row is never removed")
+  InstructorView { id, name: instructor.name }
+}
+
+pub data StudentView { id: Text, name: Text, stage: Stage, teacher: InstructorView }
+pub StudentView is Json
+
+pub fn student_view(state: State, id: Str, student: Student) -> StudentView {
+  teacher = instructor_view(state, student.teacher)
+  StudentView { id, name: student.name, stage: student.stage, teacher }
+}
+
+// Finds an account that's neither an instructor's nor a student's, so that nobody is both.
+fn newcomer(state: State, tx: Tx, name: Str) -> Member {
+  member = tx.members.by_name(name)
+    else fail error.new(422, "nobody has joined under that name", code: "no_such_account")
+  if state.instructors.has(member.id) or state.students.has(member.id) {
+    fail error.conflict("they've been admitted already", code: "already_admitted")
+  }
+
+  member
+}
+
+fn check_teacher(state: State, id: Str) {
+  if not state.is_instructor(id) {
+    fail error.new(422, "the teacher has to be an instructor", code: "no_such_instructor")
+  }
+}
 
 data NewInstructor is Json { name: Text }
-data InstructorView is Json { id: Text, name: Text }
 
 fn appoint(director: Staff<Text>, request: Request, new: NewInstructor) -> Response {
   database.write(request, director, (state, tx) => {
-    member = tx.members.by_name(new.name)
-      else fail error.new(422, "nobody has joined under that name", code: "no_such_account")
-    if state.instructors.has(member.id) {
-      fail error.conflict("they've been admitted already", code: "already_admitted")
-    }
-
+    member = newcomer(state, tx, new.name)
     state.instructors.insert(member.id, Instructor { name: member.name })
-    Created(InstructorView { id: member.id, name: member.name }).respond()
+    Created(instructor_view(state, member.id)).respond()
+  })
+}
+
+fn list_instructors(
+  caller: SignedIn<Text>,
+  request: Request,
+  wanted: Wanted,
+) -> Listing<InstructorView> {
+  database.read(request, state => {
+    access.require_faculty(state, caller)
+    rows = state.instructors.all()
+    listing(rows.page(wanted.from, wanted.limit, (id, _) => instructor_view(state, id)))
+  })
+}
+
+data NewStudent is Json { name: Text, teacher: Text }
+
+fn enroll(director: Staff<Text>, request: Request, new: NewStudent) -> Response {
+  database.write(request, director, (state, tx) => {
+    member = newcomer(state, tx, new.name)
+    check_teacher(state, new.teacher)
+    student = Student { name: member.name, teacher: new.teacher }
+    state.students.insert(member.id, student)
+    Created(student_view(state, member.id, student)).respond()
+  })
+}
+
+fn list_students(caller: SignedIn<Text>, request: Request, wanted: Wanted) -> Listing<StudentView> {
+  database.read(request, state => {
+    access.require_faculty(state, caller)
+    rows = state.students.all()
+    listing(rows.page(wanted.from, wanted.limit, (id, student) => student_view(state, id, student)))
+  })
+}
+
+fn show_student(caller: SignedIn<Text>, request: Request, id: Str) -> StudentView {
+  database.read(
+    request,
+    state => student_view(state, id, access.readable_student(state, caller, id)),
+  )
+}
+
+data NewTeacher is Json { teacher: Text }
+
+fn change_teacher(director: Staff<Text>, request: Request, id: Str, new: NewTeacher) -> Response {
+  database.write(request, director, (state, _) => {
+    var student = error.found(state.students.get(id))
+    check_teacher(state, new.teacher)
+    student.teacher = new.teacher
+    state.students.put(id, student)
+    http.json_of(200, student_view(state, id, student))
   })
 }

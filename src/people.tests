@@ -1,5 +1,5 @@
 import server/scenarios
-import ./scenes { director, join, with_server }
+import ./scenes { assign, director, join, with_server }
 
 with scenarios
 
@@ -10,5 +10,43 @@ test "the director appoints someone who has joined, once" {
     expect boss.post("/instructors", `{"name":"nobody"}`).text_at("error") == "no_such_account"
     expect boss.post("/instructors", `{"name":"tina"}`).text_at("id") == tina.id
     expect boss.post("/instructors", `{"name":"tina"}`).text_at("error") == "already_admitted"
+  })
+}
+
+test "a student starts with prints, under a teacher whom the director can change" {
+  with_server(() => {
+    (tina, otto) = (scenes.appoint("tina"), scenes.appoint("otto"))
+    anna = scenes.enroll("anna", tina)
+    shown = anna.client.get(anna.path())
+    expect shown.text_at("stage") == "prints" and shown.text_at("teacher.name") == "tina"
+
+    expect assign(anna, anna).text_at("error") == "no_such_instructor"
+    expect assign(anna, otto).status() == 200
+    expect anna.client.get(anna.path()).text_at("teacher.name") == "otto"
+  })
+}
+
+test "nobody is both a student and an instructor" {
+  with_server(() => {
+    tina = scenes.appoint("tina")
+    _ = scenes.enroll("anna", tina)
+    expect director().post("/instructors", `{"name":"anna"}`).status() == 409
+    body = json.object().put("name", "tina").put("teacher", tina.id).finish()
+    expect director().post("/students", body).status() == 409
+  })
+}
+
+test "the faculty see every student, a page at a time, and a student sees only themselves" {
+  with_server(() => {
+    tina = scenes.appoint("tina")
+    (anna, bruno) = (scenes.enroll("anna", tina), scenes.enroll("bruno", tina))
+    first = tina.client.get("/students?limit=1")
+    second = tina.client.get("/students?limit=1&from={first.text_at("next")}")
+    expect [first, second].map(page => page.text_at("items.0.name")).sorted() == ["anna", "bruno"]
+    expect second.json_at("next") == "null"
+
+    expect bruno.client.get(anna.path()).status() == 404
+    expect bruno.client.get("/students").status() == 403
+    expect join("stranger").client.get("/instructors").status() == 403
   })
 }

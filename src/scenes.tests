@@ -1,6 +1,6 @@
 // Helpers for the tests that run the real server on a simulated network, disk and clock.
 import json
-import server/scenarios { TestClient, anonymous, as_user }
+import server/scenarios { Reply, TestClient, anonymous, as_user }
 import ./main
 
 pub fn with_server(scene: fn()) {
@@ -19,3 +19,22 @@ fn sign_in(path: Str, name: Str) -> Person {
 pub fn join(name: Str) -> Person { sign_in("/join", name) }
 pub fn log_in(name: Str) -> TestClient { sign_in("/login", name).client }
 pub fn director() -> TestClient { log_in("director") }
+
+pub fn appoint(name: Str) -> Person {
+  person = join(name)
+  expect director().post("/instructors", json.object().put("name", name).finish()).status() == 201
+  person
+}
+
+pub fn enroll(name: Str, teacher: Person) -> Person {
+  person = join(name)
+  body = json.object().put("name", name).put("teacher", teacher.id).finish()
+  expect director().post("/students", body).status() == 201
+  person
+}
+
+pub fn Person.path(self) -> Text { "/students/{@id}" }
+
+pub fn assign(student: Person, teacher: Person) -> Reply {
+  director().put("{student.path()}/teacher", json.object().put("teacher", teacher.id).finish())
+}

@@ -17,3 +17,32 @@ test "only the director appoints instructors" {
   expect broken_rule(State {}, "tina", state => appoint(edit state, "tina"))
     == "only the director appoints instructors"
 }
+
+// Tina teaches Anna, and Otto and Ugo are the other instructors.
+fn atelier() -> State {
+  var state = State {}
+  for name in ["tina", "otto", "ugo"] { appoint(edit state, name) }
+  state.students.put("anna", Student { name: "anna", teacher: "tina" })
+  state
+}
+
+fn edit_anna(edit state: State, make_edit: fn(edit Student)) {
+  expect state.students.update("anna", make_edit)
+}
+
+test "only the director gives a student a teacher, who is an instructor" {
+  rule = "only the director gives a student a teacher, who is an instructor"
+  expect broken_rule(atelier(), "director", state => edit_anna(edit state, anna => {
+    anna.teacher = "otto"
+  })) is none
+
+  expect broken_rule(atelier(), "otto", state => edit_anna(edit state, anna => {
+    anna.teacher = "otto"
+  })) == rule
+
+  expect broken_rule(atelier(), "director", state => edit_anna(edit state, anna => {
+    anna.teacher = "anna"
+  })) == rule
+
+  expect broken_rule(atelier(), "director", state => state.students.remove("anna")) == rule
+}
