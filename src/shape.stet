@@ -1,0 +1,128 @@
+// A drawing's shape is what's left of it once its size and position are taken away.
+//
+// Everything here is exact integer arithmetic. With floats, a drawing on the edge of a tolerance
+// could pass at one size and fail at another.
+import json { Json }
+
+// In any unit. A number with more places is refused, since rounding it would change the shape.
+type Millionths = Decimal(6)
+pub type Coordinate = Millionths where -1_000_000 <= it <= 1_000_000
+
+pub data Point { x: Coordinate, y: Coordinate }
+pub Point is Json
+
+// A shape is laid on a square grid of this many steps. It touches the two axes, and its longer side
+// spans the grid.
+pub const grid = 10_000_000
+
+pub type Step = Int where 0 <= it <= grid
+pub data Spot { x: Step, y: Step }
+
+// The smallest upright box around some points, in millionths.
+data Frame { left: Int, right: Int, top: Int, bottom: Int }
+
+fn frame_of(points: [Point]) -> Frame {
+  require not points.is_empty()
+  claim every point in points {
+    result.left <= point.x.units <= result.right and result.top <= point.y.units <= result.bottom
+  }
+
+  claim any point in points { point.x.units == result.left }
+  claim any point in points { point.x.units == result.right }
+  claim any point in points { point.y.units == result.top }
+  claim any point in points { point.y.units == result.bottom }
+
+  (xs, ys) = (points.map(point => point.x.units), points.map(point => point.y.units))
+  Frame {
+    left: xs.min() else never,
+    right: xs.max() else never,
+    top: ys.min() else never,
+    bottom: ys.max() else never,
+  }
+}
+
+fn Frame.extent(self) -> Int { max(@right - @left, @bottom - @top) }
+
+fn Frame.spot(self, point: Point) -> Spot {
+  Spot { x: on_grid(point.x.units - @left, @extent()), y: on_grid(point.y.units - @top, @extent()) }
+}
+
+fn on_grid(distance: Int, extent: Int) -> Step {
+  require 0 <= distance <= extent, extent > 0
+
+  Step(Int(i128(distance) * grid / extent))
+}
+
+// Returns none if the points are all in one place, and so have no shape.
+pub fn shape_of(points: [Point]) -> List<Spot>? {
+  if points.is_empty() { return none }
+  frame = frame_of(points)
+  if frame.extent() == 0 { return none }
+  points.map(point => frame.spot(point))
+}
+
+// Enlarging by `times / per`, which may also shrink, and then moving by `(dx / per, dy / per)`
+// millionths.
+pub data Move { times: Int, per: Int, dx: Int, dy: Int } where times > 0 and per > 0
+
+pub spec fn Move.takes(self, from: Point, to: Point) -> Bool {
+  to.x.units * @per == from.x.units * @times + @dx
+    and to.y.units * @per == from.y.units * @times + @dy
+}
+
+pub spec fn Move.takes_all(self, points: [Point], moved: [Point]) -> Bool {
+  moved.size == points.size and every i in 0..points.size { @takes(points[i], moved[i]) }
+}
+
+pub proof fn shape_ignores_size_and_position(points: [Point], moved: [Point], move: Move) {
+  require move.takes_all(points, moved)
+  claim shape_of(moved) == shape_of(points)
+
+  if not points.is_empty() {
+    frame_follows(points, moved, move)
+    (was, now) = (frame_of(points), frame_of(moved))
+    prove now.extent() * move.per == was.extent() * move.times
+    if was.extent() > 0 {
+      prove every i in 0..points.size { now.spot(moved[i]) == was.spot(points[i]) } by {
+        same_share(
+          points[i].x.units - was.left,
+          was.extent(),
+          moved[i].x.units - now.left,
+          now.extent(),
+          move,
+        )
+        same_share(
+          points[i].y.units - was.top,
+          was.extent(),
+          moved[i].y.units - now.top,
+          now.extent(),
+          move,
+        )
+      }
+    }
+  }
+}
+
+// The frame moves and grows with the points.
+proof fn frame_follows(points: [Point], moved: [Point], move: Move) {
+  require not points.is_empty(), move.takes_all(points, moved)
+  claim frame_of(moved).left * move.per == frame_of(points).left * move.times + move.dx
+  claim frame_of(moved).right * move.per == frame_of(points).right * move.times + move.dx
+  claim frame_of(moved).top * move.per == frame_of(points).top * move.times + move.dy
+  claim frame_of(moved).bottom * move.per == frame_of(points).bottom * move.times + move.dy
+}
+
+// A part and its whole that grow alike round to the same step of the grid.
+proof fn same_share(part: Int, whole: Int, new_part: Int, new_whole: Int, move: Move) {
+  require part >= 0, whole > 0
+  require new_part * move.per == part * move.times, new_whole * move.per == whole * move.times
+  claim new_whole > 0 and new_part * grid / new_whole == part * grid / whole
+
+  step = part * grid / whole
+  prove step * whole <= part * grid < (step + 1) * whole
+  prove step * whole * move.times <= part * grid * move.times < (step + 1) * whole * move.times
+  prove step * new_whole * move.per
+    <= new_part * grid * move.per
+    < (step + 1) * new_whole * move.per
+  prove step * new_whole <= new_part * grid < (step + 1) * new_whole
+}
