@@ -5,7 +5,7 @@
 import json { Json }
 
 // In any unit. A number with more places is refused, since rounding it would change the shape.
-type Millionths = Decimal(6)
+pub type Millionths = Decimal(6)
 pub type Coordinate = Millionths where -1_000_000 <= it <= 1_000_000
 
 pub data Point { x: Coordinate, y: Coordinate }

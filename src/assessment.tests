@@ -1,0 +1,169 @@
+import arrays
+import ./shape { Coordinate }
+
+fn landmarks(points: [(Name, Coordinate, Coordinate)]) -> Landmarks {
+  Map.of(points, ((name, x, y)) => (name, Point { x, y }))
+}
+
+// The reference's head is 70 wide and 100 high.
+fn head(half_width: Coordinate) -> Landmarks {
+  landmarks([
+    ("crown", 0, 0),
+    ("chin", 0, 100),
+    ("left", -half_width, 50),
+    ("right", half_width, 50),
+  ])
+}
+
+fn standard_of(take landmarks: Landmarks) -> Standard {
+  span = Span { from: "left", to: "right" }
+  against = Span { from: "crown", to: "chin" }
+  Standard {
+    landmarks,
+    proportions: [Proportion { name: "head_width", span, against, tolerance: 3 }],
+  }
+}
+
+fn measured(half_width: Coordinate) -> (Percent, Direction?) {
+  measurement = assess(standard_of(head(35)), head(half_width)).measurements[0]
+  (measurement.error, measurement.off)
+}
+
+test "a proportion's error is a percentage of the reference's" {
+  expect measured(35) == (0, none)
+  expect measured(38.5) == (10, :too_large)
+  expect measured(28) == (-20, :too_small)
+}
+
+test "an error that equals the tolerance is within it" {
+  expect measured(36.05) == (3, none) and measured(36.0535) == (3.01, :too_large)
+  expect measured(33.95) == (-3, none) and measured(33.9465) == (-3.01, :too_small)
+}
+
+test "a tilted drawing keeps its proportions, but misses the reference" {
+  tilted = landmarks([("crown", 0, 0), ("chin", 60, 80), ("left", 2, 61), ("right", 58, 19)])
+  assessment = assess(standard_of(head(35)), tilted)
+  expect assessment.measurements[0].error == 0
+  expect assessment.overall_error == 25.89  // sin(tilt) = 0.6, times a radius of 43.16
+}
+
+test "the order in which landmarks are given doesn't matter" {
+  shuffled = landmarks([("right", 40, 50), ("chin", 0, 100), ("left", -40, 50), ("crown", 0, 0)])
+  expect assess(standard_of(head(35)), shuffled) == assess(standard_of(head(35)), head(40))
+}
+
+test "a drawing that can't be measured is refused" {
+  standard = standard_of(head(35))
+  var extra = head(35)
+  extra["nose"] = Point { x: 0, y: 60 }
+  expect assess(standard, extra) fails :different_landmarks
+  renamed = landmarks([("top", 0, 0), ("chin", 0, 100), ("left", -35, 50), ("right", 35, 50)])
+  expect assess(standard, renamed) fails :different_landmarks
+  expect assess(standard_of(renamed), renamed) fails :missing_landmark
+  dot = landmarks([("crown", 1, 1), ("chin", 1, 1), ("left", 1, 1), ("right", 1, 1)])
+  expect assess(standard, dot) fails :no_shape
+  expect assess(standard, head(0)) fails :empty_span
+  inverted = landmarks([("crown", 0, 100), ("chin", 0, 0), ("left", 35, 50), ("right", -35, 50)])
+  expect assess(standard, inverted) fails :no_resemblance
+}
+
+test "the largest error that the grid allows doesn't overflow" {
+  narrow = landmarks([
+    ("crown", 0, 0),
+    ("chin", 10, 10),
+    ("left", 0, 0),
+    ("right", 0.000001, 0),
+    ("a", 10, 10),
+    ("b", 0, 0),
+  ])
+  wide = landmarks([
+    ("crown", 0, 0),
+    ("chin", 0.000001, 0),
+    ("left", 0, 0),
+    ("right", 10, 10),
+    ("a", 10, 10),
+    ("b", 0, 0),
+  ])
+
+  // That's 14,142,135 times too wide, against a height that's as many times too small.
+  expect assess(standard_of(narrow), wide).measurements[0].error == 19_999_998_235_822_400
+}
+
+fn named(points: [Point; 5]) -> Landmarks {
+  names: List<Name> = ["crown", "chin", "left", "right", "nose"]
+  Map.of_pairs(List.filled_by(5, i => (names[i], points[i])))
+}
+
+test "any drawing is measured or refused, without a panic" (wanted: [Point; 5], drawn: [Point; 5]) {
+  _ = assess(standard_of(named(wanted)), named(drawn)) catch _ { return }
+}
+
+fn on_paper(points: [(u8, u8); 5], times: Int = 1, dx: Int = 0, dy: Int = 0) -> Landmarks {
+  named(arrays.map(points, ((x, y)) => Point {
+    x: Coordinate(Int(x) * times + dx),
+    y: Coordinate(Int(y) * times + dy),
+  }))
+}
+
+test "a true copy has no error, at any size and in any place" (
+  points: [(u8, u8); 5],
+  times: u8,
+  dx: i16,
+  dy: i16,
+) {
+  if points[0] == points[1] or points[2] == points[3] { return }  // These aren't references.
+  assessment = assess(standard_of(on_paper(points)), on_paper(points, Int(times) + 1, dx, dy))
+  expect assessment.overall_error == 0 and assessment.measurements[0].error == 0
+  expect assessment.offsets.all(offset => offset == Offset { x: 0, y: 0 })
+}
+
+// ## A plain model, in floats and without the grid
+
+fn from_mean(values: [F64]) -> List<F64> { values.map(value => value - values.sum() / 5.0) }
+
+// The xs and then the ys, each from their mean.
+fn flattened(points: [(u8, u8); 5]) -> List<F64> {
+  from_mean(points.map(point => F64(point.0))) + from_mean(points.map(point => F64(point.1)))
+}
+
+fn dot(a: [F64], b: [F64]) -> F64 { List.filled_by(a.size, i => a[i] * b[i]).sum() }
+fn range_of(values: [F64]) -> F64 { values.sorted_by(v => v)[4] - values.sorted_by(v => v)[0] }
+
+fn ratio(v: [F64]) -> F64 {
+  (v[2] - v[3]).hypot(v[7] - v[8]) / (v[0] - v[1]).hypot(v[5] - v[6])
+}
+
+// An assessment is rounded to 0.01, which is up to 0.005 off, and the grid adds a little.
+fn is_near(got: Percent, share: F64) -> Bool { (F64(got) - 100.0 * share).abs() <= 0.006 }
+
+test "an assessment agrees with the textbook formulas" (
+  wanted: [(u8, u8); 5],
+  drawn: [(u8, u8); 5],
+) {
+  (standard, marks) = (standard_of(on_paper(wanted)), on_paper(drawn))
+  if [wanted, drawn].any(points => points[0] == points[1] or points[2] == points[3]) {
+    expect assess(standard, marks) fails _
+    return
+  }
+
+  (r, d) = (flattened(wanted), flattened(drawn))
+  if dot(r, d).abs() < 0.1 { return }  // It's exactly 0, where the grid's rounding picks the sign.
+  if dot(r, d) < 0.0 {
+    expect assess(standard, marks) fails :no_resemblance
+    return
+  }
+
+  assessment = assess(standard, marks)
+  size = max(range_of(r[..5]), range_of(r[5..]))
+  misses = List.filled_by(10, i => (d[i] * dot(r, d) / dot(d, d) - r[i]) / size)
+  for i, offset in assessment.offsets {
+    expect is_near(offset.x, misses[i]) and is_near(offset.y, misses[5 + i])
+  }
+
+  expect is_near(assessment.overall_error, (dot(misses, misses) / 5.0).sqrt())
+
+  // A span here is at least 39,000 steps of the grid, so each of the four is within 1 in 16,000.
+  times = ratio(d) / ratio(r)
+  expect (F64(assessment.measurements[0].error) - 100.0 * (times - 1.0)).abs()
+    <= 0.005 + 0.025 * times
+}
