@@ -1,16 +1,31 @@
 // Who may see and do what. Handlers don't test the caller themselves.
 import error
 import server/http { SignedIn }
+import server/saved_state { Tx }
 import ./state { director_role, State, Student }
 
 // The director and the instructors may read every student's record.
-fn is_faculty(state: State, caller: SignedIn<Text>) -> Bool {
+pub fn is_faculty(state: State, caller: SignedIn<Text>) -> Bool {
   caller.role >= director_role or state.is_instructor(caller.id)
 }
 
 pub fn require_faculty(state: State, caller: SignedIn<Text>) {
   if not is_faculty(state, caller) {
     fail error.forbidden("only the faculty may see this", code: "not_faculty")
+  }
+}
+
+// Refuses someone who has an account, but no place in the atelier.
+pub fn require_admitted(state: State, caller: SignedIn<Text>) {
+  if not is_faculty(state, caller) and not state.students.has(caller.id) {
+    fail error.forbidden("the director hasn't admitted you", code: "not_admitted")
+  }
+}
+
+// The director has no say in teaching, unless they've been appointed too.
+pub fn require_instructor(state: State, tx: Tx) {
+  if not state.is_instructor(tx.user_id) {
+    fail error.forbidden("only an instructor may do this", code: "not_instructor")
   }
 }
 

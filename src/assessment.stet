@@ -16,6 +16,7 @@ pub type Percent = Decimal(2)
 pub type Tolerance = Percent where 0 <= it < 100
 
 pub data Span { from: Name, to: Name } where from != to
+pub Span is Json
 
 // The length of one span in terms of another, such as a head's width against its height.
 pub data Proportion { name: Name, span: Span, against: Span, tolerance: Tolerance }

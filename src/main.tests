@@ -6,15 +6,25 @@ import ./scenes { appoint, assign, director, enroll, log_in, with_server }
 
 with scenarios
 
+fn with_proportions(scene: fn()) {
+  with_server(() => {
+    scenes.define_proportions(appoint("founder"))
+    scene()
+  })
+}
+
 // A customer, to these tests, is one student.
 fn set_up_customer(name: Str) -> Customer {
   teacher = appoint("{name}-teacher")
   (student, spare) = (enroll(name, teacher), log_in(name))
   expect assign(student, teacher).status() == 200
+  _ = scenes.add_reference(teacher, "prints", ["head_width"])
   Customer {
     people: [student.client],
     staff: [director(), teacher.client],
-    staff_only: ["/instructors", "/students", "/students/:id/teacher"],
+    staff_only: [
+      "/instructors", "/students", "/students/:id/teacher", "POST /proportions", "POST /references",
+    ],
     refused: [
       (teacher.client, "POST /instructors"),
       (teacher.client, "POST /students"),
@@ -26,11 +36,13 @@ fn set_up_customer(name: Str) -> Customer {
 
 test "each route keeps students apart" {
   set_time_limit(5m)
-  access_test.run(with_server, set_up_customer)
+
+  // The whole atelier works from the same references.
+  access_test.run(with_proportions, set_up_customer, [:shared("/references/*")])
 }
 
 // This sends generated requests, and fails if one breaks a rule in state.stet, causes a panic or
 // gets a 500.
 test "no sequence of requests breaks a rule" (seed: request_search.Seed) {
-  request_search.run(with_server, seed, set_up_customer)
+  request_search.run(with_proportions, seed, set_up_customer)
 }

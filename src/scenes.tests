@@ -2,6 +2,7 @@
 import json
 import server/scenarios { Reply, TestClient, anonymous, as_user }
 import ./main
+import ./shape { Coordinate }
 
 pub fn with_server(scene: fn()) {
   settings = ["DIRECTOR_NAME=director", "DIRECTOR_PASSWORD=director password"]
@@ -37,4 +38,44 @@ pub fn Person.path(self) -> Text { "/students/{@id}" }
 
 pub fn assign(student: Person, teacher: Person) -> Reply {
   director().put("{student.path()}/teacher", json.object().put("teacher", teacher.id).finish())
+}
+
+pub const head_width: Str = `{"name":"head_width","span":{"from":"left","to":"right"},"against":{"from":"crown","to":"chin"},"tolerance":3}`
+
+const nose_length: Str = `{"name":"nose_length","span":{"from":"crown","to":"nose"},"against":{"from":"crown","to":"chin"},"tolerance":3}`
+
+pub fn define_proportions(instructor: Person) {
+  for body in [head_width, nose_length] { _ = instructor.client.post("/proportions", body) }
+}
+
+// Every reference is of a head that's 100 high, with these defaults.
+pub data Head { half_width: Coordinate = 35, nose: Coordinate = 60 }
+
+pub fn Head.landmarks(self, times: Int = 1, shift: Coordinate = 0) -> Text {
+  points: List<(Text, Coordinate, Coordinate)> = [
+    ("crown", 0, 0),
+    ("chin", 0, 100),
+    ("left", -@half_width, 50),
+    ("right", @half_width, 50),
+    ("nose", 0, @nose),
+  ]
+  fields = points.map(((name, x, y)) => {
+    "\"{name}\":\{\"x\":{x * times + shift},\"y\":{y * times - shift}}"
+  })
+
+  "\{{fields.join(",")}}"
+}
+
+pub fn new_reference(stage: Str, proportions: [Text]) -> Text {
+  json.object()
+    .put("title", "Head")
+    .put("stage", stage)
+    .put("proportions", proportions)
+    .raw("landmarks", Head {}.landmarks())
+    .finish()
+}
+
+// Returns the reference's id.
+pub fn add_reference(instructor: Person, stage: Str, proportions: [Text]) -> Text {
+  instructor.client.post("/references", new_reference(stage, proportions)).text_at("id")
 }

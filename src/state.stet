@@ -2,6 +2,7 @@
 import json { Json }
 import server/saved_state { Tx }
 import server/store
+import ./assessment { Proportion, Standard }
 
 pub data Instructor { name: Text }
 
@@ -12,10 +13,18 @@ pub Stage is Json
 // `teacher` is the id of the student's usual teacher.
 pub data Student { name: Text, teacher: Text, stage: Stage = :prints }
 
+pub type Title = Text
+  where not it.is_blank() and it.size <= 200, "must be 1 to 200 bytes, and not blank"
+
+// A print, a cast or a pose that students copy.
+pub data Reference { title: Title, stage: Stage, standard: Standard }
+
 // People are keyed by the id of their account.
 pub type State {
   pub instructors: store.Table<Text, Instructor> = store.Table(),
   pub students: store.Table<Text, Student> = store.Table(),
+  pub proportions: store.Table<Text, Proportion> = store.Table(),  // by name
+  pub references: store.Table<Text, Reference> = store.Table(),
 }
 
 pub State is store.Tables
@@ -33,8 +42,9 @@ pub State is saved_state.Stored {
   // This runs after every change, whichever route made it. If a rule is broken, nothing is saved.
   fn rules(before: State, after: State, edit tx: Tx) {
     // A new table won't compile until it's listed here.
-    State { instructors, students } = after
+    State { instructors, students, proportions, references } = after
     is_director = tx.role >= director_role
+    is_instructor = before.is_instructor(tx.user_id)
 
     director_appoints = instructors.all_changes(before.instructors, (_, _, _) => is_director)
     tx.guard_rule("only the director appoints instructors", director_appoints)
@@ -48,5 +58,24 @@ pub State is saved_state.Stored {
       "only the director gives a student a teacher, who is an instructor",
       director_assigns,
     )
+
+    standards_are_fixed = proportions.all_changes(
+      before.proportions,
+      (_, was, _) => was is none and is_instructor,
+    ) and references.all_changes(before.references, (_, was, _) => was is none and is_instructor)
+    tx.guard_rule(
+      "only instructors add proportions and references, and nobody changes them",
+      standards_are_fixed,
+    )
+
+    // A fault is followed by its proportion's name, from one reference to the next.
+    one_meaning = references.all_new_values(
+      before.references,
+      reference => reference.standard.proportions,
+      used => {
+        used.all(proportion => proportions.get(proportion.name) == proportion)
+      },
+    )
+    tx.guard_rule("a proportion means the same in every reference", one_meaning)
   }
 }

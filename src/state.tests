@@ -1,5 +1,7 @@
 // These tests break each rule in `State.rules` on purpose. The routes never do, so nothing else
 // would notice if a rule were weakened or removed.
+import ./assessment
+import ./shape
 
 // Returns the name of the rule that refuses this edit, or none if it's allowed.
 fn broken_rule(before: State, user_id: Str, make_edit: fn(edit State)) -> Text? {
@@ -45,4 +47,41 @@ test "only the director gives a student a teacher, who is an instructor" {
   })) == rule
 
   expect broken_rule(atelier(), "director", state => state.students.remove("anna")) == rule
+}
+
+fn head_width(tolerance: assessment.Tolerance = 3) -> Proportion {
+  span = assessment.Span { from: "left", to: "right" }
+  Proportion {
+    name: "head_width",
+    span,
+    against: assessment.Span { from: "crown", to: "chin" },
+    tolerance,
+  }
+}
+
+fn plate(take proportion: Proportion) -> Reference {
+  names: List<assessment.Name> = ["crown", "chin", "left", "right"]
+  landmarks = Map.of(names, name => (name, shape.Point { x: 0, y: 0 }))
+  Reference {
+    title: "Plate",
+    stage: :prints,
+    standard: Standard { landmarks, proportions: [proportion] },
+  }
+}
+
+test "proportions and references are fixed, and agree" {
+  var before = atelier()
+  before.proportions.put("head_width", head_width())
+  before.references.put("plate", plate(head_width()))
+  expect broken_rule(before, "tina", state => state.references.put("new", plate(head_width())))
+    is none
+  expect broken_rule(before, "tina", state => state.references.put("new", plate(head_width(50))))
+    == "a proportion means the same in every reference"
+
+  rule = "only instructors add proportions and references, and nobody changes them"
+  expect broken_rule(before, "anna", state => state.references.put("new", plate(head_width())))
+    == rule
+  expect broken_rule(before, "tina", state => state.references.remove("plate")) == rule
+  expect broken_rule(before, "tina", state => state.proportions.put("head_width", head_width(50)))
+    == rule
 }
