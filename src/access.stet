@@ -34,3 +34,11 @@ pub fn readable_student(state: State, caller: SignedIn<Text>, id: Str) -> Studen
   if caller.id != id and not is_faculty(state, caller) { fail error.not_found() }
   error.found(state.students.get(id))
 }
+
+pub fn own_record(state: State, tx: Tx, id: Str) -> Student {
+  if tx.user_id != id {
+    fail error.forbidden("only that student may do this", code: "not_yours")
+  }
+
+  error.found(state.students.get(id))
+}

@@ -10,6 +10,7 @@ import server/http
 import server/members
 import server/saved_state
 import ./accounts
+import ./drawings
 import ./people
 import ./references
 import ./state { database, director_role }
@@ -18,6 +19,7 @@ fn add_routes(edit router: http.Router<Text>) {
   accounts.add_routes(edit router)
   people.add_routes(edit router)
   references.add_routes(edit router)
+  drawings.add_routes(edit router)
   router.health("/healthz", () => true)
 }
 

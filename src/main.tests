@@ -2,7 +2,7 @@
 import server/access_test { Customer }
 import server/request_search
 import server/scenarios
-import ./scenes { appoint, assign, director, enroll, log_in, with_server }
+import ./scenes { Head, appoint, assign, director, enroll, log_in, with_server }
 
 with scenarios
 
@@ -18,7 +18,8 @@ fn set_up_customer(name: Str) -> Customer {
   teacher = appoint("{name}-teacher")
   (student, spare) = (enroll(name, teacher), log_in(name))
   expect assign(student, teacher).status() == 200
-  _ = scenes.add_reference(teacher, "prints", ["head_width"])
+  plate = scenes.add_reference(teacher, "prints", ["head_width"])
+  expect student.draw(plate, Head { half_width: 40 }).status() == 201
   Customer {
     people: [student.client],
     staff: [director(), teacher.client],
@@ -38,7 +39,10 @@ test "each route keeps students apart" {
   set_time_limit(5m)
 
   // The whole atelier works from the same references.
-  access_test.run(with_proportions, set_up_customer, [:shared("/references/*")])
+  access_test.run(with_proportions, set_up_customer, [
+    :shared("/references/*"),
+    :shared_input("POST /students/:id/drawings", "reference"),
+  ])
 }
 
 // This sends generated requests, and fails if one breaks a rule in state.stet, causes a panic or

@@ -79,3 +79,25 @@ pub fn new_reference(stage: Str, proportions: [Text]) -> Text {
 pub fn add_reference(instructor: Person, stage: Str, proportions: [Text]) -> Text {
   instructor.client.post("/references", new_reference(stage, proportions)).text_at("id")
 }
+
+pub fn drawing_of(reference: Str, landmarks: Str) -> Text {
+  json.object().put("reference", reference).raw("landmarks", landmarks).finish()
+}
+
+pub fn Person.draw(self, reference: Str, head: Head) -> Reply {
+  @client.post("{@path()}/drawings", drawing_of(reference, head.landmarks()))
+}
+
+// Tina teaches Anna, and Otto is another instructor. `plate` is a print that tests head_width.
+pub data Atelier { tina: Person, otto: Person, anna: Person, plate: Text }
+
+pub fn with_atelier(scene: fn(Atelier)) {
+  with_server(() => {
+    (tina, otto) = (appoint("tina"), appoint("otto"))
+    define_proportions(tina)
+    plate = add_reference(tina, "prints", ["head_width"])
+    scene(Atelier { tina, otto, anna: enroll("anna", tina), plate })
+  })
+}
+
+pub fn Atelier.draw(self, head: Head) -> Reply { @anna.draw(@plate, head) }

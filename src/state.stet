@@ -2,7 +2,7 @@
 import json { Json }
 import server/saved_state { Tx }
 import server/store
-import ./assessment { Proportion, Standard }
+import ./assessment { Assessment, Landmarks, Proportion, Standard }
 
 pub data Instructor { name: Text }
 
@@ -19,12 +19,24 @@ pub type Title = Text
 // A print, a cast or a pose that students copy.
 pub data Reference { title: Title, stage: Stage, standard: Standard }
 
+pub data Drawing {
+  reference: Text,
+  submitted_at: Moment,
+  landmarks: Landmarks,
+  assessment: Assessment,
+}
+
+// A student's id, and a number that counts from 1. The numbers say which drawing is later, since
+// the clock may be set back.
+pub type Numbered = (Text, Int)
+
 // People are keyed by the id of their account.
 pub type State {
   pub instructors: store.Table<Text, Instructor> = store.Table(),
   pub students: store.Table<Text, Student> = store.Table(),
   pub proportions: store.Table<Text, Proportion> = store.Table(),  // by name
   pub references: store.Table<Text, Reference> = store.Table(),
+  pub drawings: store.Table<Numbered, Drawing> = store.Table(),
 }
 
 pub State is store.Tables
@@ -42,7 +54,7 @@ pub State is saved_state.Stored {
   // This runs after every change, whichever route made it. If a rule is broken, nothing is saved.
   fn rules(before: State, after: State, edit tx: Tx) {
     // A new table won't compile until it's listed here.
-    State { instructors, students, proportions, references } = after
+    State { instructors, students, proportions, references, drawings } = after
     is_director = tx.role >= director_role
     is_instructor = before.is_instructor(tx.user_id)
 
@@ -77,5 +89,14 @@ pub State is saved_state.Stored {
       },
     )
     tx.guard_rule("a proportion means the same in every reference", one_meaning)
+
+    own_drawings = drawings.all_changes(before.drawings, ((student, number), was, _) => {
+      was is none and student == tx.user_id and number > before.drawings.count_under(student)
+    })
+
+    tx.guard_rule(
+      "a student adds their own drawings in order, and nobody changes them",
+      own_drawings,
+    )
   }
 }

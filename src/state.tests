@@ -85,3 +85,27 @@ test "proportions and references are fixed, and agree" {
   expect broken_rule(before, "tina", state => state.proportions.put("head_width", head_width(50)))
     == rule
 }
+
+// A drawing that measures one proportion.
+fn drawing(proportion: assessment.Name, off: assessment.Direction?) -> Drawing {
+  measurements = List.filled(1, assessment.Measurement { proportion, error: 0, off })
+  Drawing {
+    reference: "plate",
+    submitted_at: Moment.epoch(),
+    landmarks: plate(head_width()).standard.landmarks,
+    assessment: Assessment { overall_error: 0, offsets: [], measurements },
+  }
+}
+
+test "a student adds their own drawings in order, and nobody changes them" {
+  var before = atelier()
+  before.drawings.put(("anna", 1), drawing("head_width", :too_large))
+  good = drawing("head_width", none)
+  expect broken_rule(before, "anna", state => state.drawings.put(("anna", 2), good)) is none
+
+  rule = "a student adds their own drawings in order, and nobody changes them"
+  expect broken_rule(before, "tina", state => state.drawings.put(("anna", 2), good)) == rule
+  expect broken_rule(before, "anna", state => state.drawings.put(("anna", each(0, 1)), good))
+    == rule
+  expect broken_rule(before, "anna", state => state.drawings.remove(("anna", 1))) == rule
+}

@@ -1,0 +1,127 @@
+// Handing in drawings, and reading their assessments.
+import error
+import json { Json }
+import server/http { Created, Reply, Request, Response, SignedIn }
+import server/verbs { Verbs }
+import ./access
+import ./assessment { Landmarks, Measurement, Name, Offset, Percent, assess }
+import ./paging { Listing, Wanted, listing }
+import ./references { ReferenceSummary }
+import ./state { database, Drawing, Reference, State }
+
+const max_drawings = 2_000  // for each student
+
+pub fn add_routes(edit router: http.Router<Text>) {
+  router.write("POST /students/:id/drawings", submit)
+  router.read("GET /students/:id/drawings", list)
+  router.read("GET /students/:id/drawings/:number", show)
+}
+
+pub fn reference_of(state: State, drawing: Drawing) -> Reference {
+  state.references.get(drawing.reference) else panic("a reference is never removed")
+}
+
+data AssessmentView {
+  overall_error: Percent,
+  measurements: List<Measurement>,
+  offsets: Map<Name, Offset>,
+}
+
+data DrawingView {
+  number: Int,
+  reference: ReferenceSummary,
+  submitted_at: Moment,
+  landmarks: Landmarks,
+  assessment: AssessmentView,
+}
+
+DrawingView is Json { writes_null = true }
+
+fn view(state: State, number: Int, drawing: Drawing) -> DrawingView {
+  reference = reference_of(state, drawing)
+  assessment.Assessment { overall_error, measurements, offsets } = drawing.assessment
+  var named_offsets = Map<Name, Offset>()
+  for i, name in reference.standard.landmarks.keys() { named_offsets[name] = offsets[i] }
+
+  DrawingView {
+    number,
+    reference: references.summary(drawing.reference, reference),
+    submitted_at: drawing.submitted_at,
+    landmarks: drawing.landmarks,
+    assessment: AssessmentView { overall_error, measurements, offsets: named_offsets },
+  }
+}
+
+data NewDrawing is Json { reference: Text, landmarks: Landmarks }
+
+fn submit(caller: SignedIn<Text>, request: Request, id: Str, new: NewDrawing) -> Response {
+  database.write(request, caller, (state, tx) => {
+    student = access.own_record(state, tx, id)
+    reference = state.references.get(new.reference)
+      else fail error.new(422, "there's no such reference", code: "no_such_reference")
+    if Int(reference.stage) > Int(student.stage) {
+      fail error.conflict("that reference belongs to a later stage", code: "stage_not_reached")
+    }
+
+    number = state.drawings.count_under(id) + 1
+    if number > max_drawings {
+      fail error.conflict("you have too many drawings", code: "over_quota")
+    }
+
+    drawing = Drawing {
+      reference: new.reference,
+      submitted_at: tx.now,
+      landmarks: new.landmarks,
+      assessment: assess(reference.standard, new.landmarks) catch problem {
+        fail references.refusal(problem)
+      },
+    }
+
+    state.drawings.insert((id, number), drawing)
+    Created(view(state, number, drawing)).respond()
+  })
+}
+
+pub data DrawingSummary {
+  number: Int,
+  reference: ReferenceSummary,
+  submitted_at: Moment,
+  overall_error: Percent,
+}
+
+pub DrawingSummary is Json { writes_null = true }
+
+pub fn summary(state: State, number: Int, drawing: Drawing) -> DrawingSummary {
+  DrawingSummary {
+    number,
+    reference: references.summary(drawing.reference, reference_of(state, drawing)),
+    submitted_at: drawing.submitted_at,
+    overall_error: drawing.assessment.overall_error,
+  }
+}
+
+fn list(
+  caller: SignedIn<Text>,
+  request: Request,
+  id: Str,
+  wanted: Wanted,
+) -> Listing<DrawingSummary> {
+  database.read(request, state => {
+    _ = access.readable_student(state, caller, id)
+    rows = state.drawings.all().under(id)
+    listing(
+      rows.page(
+        wanted.from,
+        wanted.limit,
+        ((_, number), drawing) => summary(state, number, drawing),
+      )
+    )
+  })
+}
+
+fn show(caller: SignedIn<Text>, request: Request, id: Str, number: Int) -> DrawingView {
+  database.read(request, state => {
+    _ = access.readable_student(state, caller, id)
+    view(state, number, error.found(state.drawings.get((id, number))))
+  })
+}

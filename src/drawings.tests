@@ -1,0 +1,75 @@
+import tasks
+import server/scenarios { kill, start }
+import ./scenes { Head, add_reference, drawing_of, enroll, with_atelier }
+
+with scenarios
+
+test "a drawing is assessed, numbered and kept" {
+  with_atelier(atelier => {
+    handed_in = atelier.draw(Head { half_width: 38.5 })
+    expect handed_in.status() == 201 and handed_in.int_at("number") == 1
+    expect handed_in.json_at("assessment.measurements.0")
+      == `{"proportion":"head_width","error":10.00,"off":"too_large"}`
+
+    // The best scale is 7,775 / 8,044.5, which puts this landmark at 37.21 in place of 35.
+    expect handed_in.json_at("assessment.offsets.right") == `{"x":2.21,"y":0.07}`
+
+    kill()
+    start([])
+    expect atelier.otto.client.get("{atelier.anna.path()}/drawings/1").body == handed_in.body
+    expect atelier.anna.client.get("{atelier.anna.path()}/drawings").int_at("items.size") == 1
+  })
+}
+
+test "moving or enlarging a drawing doesn't change its assessment, even on a tolerance's edge" {
+  with_atelier(atelier => {
+    (anna, head) = (atelier.anna, Head { half_width: 36.05 })
+    first = atelier.draw(head).json_at("assessment")
+    for landmarks in [
+      head.landmarks(shift: -0.000007),
+      head.landmarks(7),
+      head.landmarks(9_001, 1_234.5),
+    ] {
+      moved = anna.client.post("{anna.path()}/drawings", drawing_of(atelier.plate, landmarks))
+      expect moved.json_at("assessment") == first
+    }
+  })
+}
+
+test "a drawing that can't be assessed isn't kept" {
+  with_atelier(atelier => {
+    (anna, good) = (atelier.anna, Head {}.landmarks())
+    cast = add_reference(atelier.tina, "casts", ["head_width"])
+    for (body, status) in [
+      (drawing_of("nothing", good), 422),
+      (drawing_of(cast, good), 409),
+      (drawing_of(atelier.plate, good.replace("nose", "ear")), 422),
+      (drawing_of(atelier.plate, Head {}.landmarks(-1)), 422),
+      (drawing_of(atelier.plate, good.replace("nose", "chin")), 400),
+      (drawing_of(atelier.plate, good.replace("60.000000", "60.0000001")), 400),
+      (drawing_of(atelier.plate, good.replace("60.000000", "1000001")), 400),
+      (drawing_of(atelier.plate, "\{}"), 400),
+    ] {
+      expect anna.client.post("{anna.path()}/drawings", body).status() == status
+    }
+
+    expect anna.client.get("{anna.path()}/drawings").int_at("items.size") == 0
+  })
+}
+
+test "nobody hands in a drawing for someone else" {
+  with_atelier(atelier => {
+    body = drawing_of(atelier.plate, Head {}.landmarks())
+    for other in [atelier.tina, enroll("bruno", atelier.tina)] {
+      expect other.client.post("{atelier.anna.path()}/drawings", body).status() == 403
+    }
+  })
+}
+
+test "drawings that arrive together each get a number of their own" {
+  with_atelier(atelier => {
+    numbers =
+      simulate(only: [], () => tasks.map_index(3, _ => atelier.draw(Head {}).int_at("number")))
+    expect numbers.sorted() == [1, 2, 3]
+  })
+}
