@@ -4,7 +4,7 @@ import json { Json }
 import server/http { Created, Reply, Request, Response, SignedIn }
 import server/verbs { Verbs }
 import ./access
-import ./assessment { Landmarks, Measurement, Name, Offset, Percent, assess }
+import ./assessment { Assessment, Landmarks, Measurement, Name, Offset, Percent, assess }
 import ./paging { Listing, Wanted, listing }
 import ./references { ReferenceSummary }
 import ./state { database, Drawing, Reference, State }
@@ -31,6 +31,7 @@ data DrawingView {
   number: Int,
   reference: ReferenceSummary,
   submitted_at: Moment,
+  repeats: Int?,
   landmarks: Landmarks,
   assessment: AssessmentView,
 }
@@ -39,7 +40,7 @@ DrawingView is Json { writes_null = true }
 
 fn view(state: State, number: Int, drawing: Drawing) -> DrawingView {
   reference = reference_of(state, drawing)
-  assessment.Assessment { overall_error, measurements, offsets } = drawing.assessment
+  Assessment { overall_error, measurements, offsets } = drawing.assessment
   var named_offsets = Map<Name, Offset>()
   for i, name in reference.standard.landmarks.keys() { named_offsets[name] = offsets[i] }
 
@@ -47,9 +48,20 @@ fn view(state: State, number: Int, drawing: Drawing) -> DrawingView {
     number,
     reference: references.summary(drawing.reference, reference),
     submitted_at: drawing.submitted_at,
+    repeats: drawing.repeats,
     landmarks: drawing.landmarks,
     assessment: AssessmentView { overall_error, measurements, offsets: named_offsets },
   }
+}
+
+// Comparing assessments recognizes an old drawing even if it has been moved or enlarged.
+fn find_original(state: State, student: Str, reference: Str, assessed: Assessment) -> Int? {
+  for row in state.drawings.all().under(student) {
+    earlier = row.value()
+    if earlier.reference == reference and earlier.assessment == assessed { return row.key().1 }
+  }
+
+  none
 }
 
 data NewDrawing is Json { reference: Text, landmarks: Landmarks }
@@ -68,13 +80,16 @@ fn submit(caller: SignedIn<Text>, request: Request, id: Str, new: NewDrawing) ->
       fail error.conflict("you have too many drawings", code: "over_quota")
     }
 
+    assessed = assess(reference.standard, new.landmarks) catch problem {
+      fail references.refusal(problem)
+    }
+
     drawing = Drawing {
       reference: new.reference,
       submitted_at: tx.now,
       landmarks: new.landmarks,
-      assessment: assess(reference.standard, new.landmarks) catch problem {
-        fail references.refusal(problem)
-      },
+      assessment: assessed,
+      repeats: find_original(state, id, new.reference, assessed),
     }
 
     state.drawings.insert((id, number), drawing)
@@ -86,6 +101,7 @@ pub data DrawingSummary {
   number: Int,
   reference: ReferenceSummary,
   submitted_at: Moment,
+  repeats: Int?,
   overall_error: Percent,
 }
 
@@ -96,6 +112,7 @@ pub fn summary(state: State, number: Int, drawing: Drawing) -> DrawingSummary {
     number,
     reference: references.summary(drawing.reference, reference_of(state, drawing)),
     submitted_at: drawing.submitted_at,
+    repeats: drawing.repeats,
     overall_error: drawing.assessment.overall_error,
   }
 }

@@ -32,6 +32,7 @@ test "moving or enlarging a drawing doesn't change its assessment, even on a tol
     ] {
       moved = anna.client.post("{anna.path()}/drawings", drawing_of(atelier.plate, landmarks))
       expect moved.json_at("assessment") == first
+      expect moved.int_at("repeats") == 1
     }
   })
 }
@@ -71,5 +72,17 @@ test "drawings that arrive together each get a number of their own" {
     numbers =
       simulate(only: [], () => tasks.map_index(3, _ => atelier.draw(Head {}).int_at("number")))
     expect numbers.sorted() == [1, 2, 3]
+  })
+}
+
+test "a drawing repeats only the same student's drawing of the same reference" {
+  with_atelier(atelier => {
+    (head, other_plate) =
+      (Head { half_width: 40 }, add_reference(atelier.tina, "prints", ["head_width"]))
+    expect atelier.draw(head).json_at("repeats") == "null"
+    expect atelier.draw(Head { ..head, nose: 61 }).json_at("repeats") == "null"
+    expect atelier.anna.draw(other_plate, head).json_at("repeats") == "null"
+    expect enroll("bruno", atelier.tina).draw(atelier.plate, head).json_at("repeats") == "null"
+    expect atelier.draw(head).int_at("repeats") == 1
   })
 }

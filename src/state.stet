@@ -19,11 +19,14 @@ pub type Title = Text
 // A print, a cast or a pose that students copy.
 pub data Reference { title: Title, stage: Stage, standard: Standard }
 
+// `repeats` is the number of an earlier drawing, if this is that one handed in again. It then
+// counts neither toward a fault nor against one.
 pub data Drawing {
   reference: Text,
   submitted_at: Moment,
   landmarks: Landmarks,
   assessment: Assessment,
+  repeats: Int? = none,
 }
 
 // A student's id, and a number that counts from 1. The numbers say which drawing is later, since
