@@ -42,3 +42,9 @@ pub fn own_record(state: State, tx: Tx, id: Str) -> Student {
 
   error.found(state.students.get(id))
 }
+
+// Any instructor may teach any student, and not only their usual teacher.
+pub fn student_for_instructor(state: State, tx: Tx, id: Str) -> Student {
+  require_instructor(state, tx)
+  error.found(state.students.get(id))
+}

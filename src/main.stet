@@ -11,6 +11,7 @@ import server/members
 import server/saved_state
 import ./accounts
 import ./drawings
+import ./faults
 import ./people
 import ./references
 import ./state { database, director_role }
@@ -20,6 +21,7 @@ fn add_routes(edit router: http.Router<Text>) {
   people.add_routes(edit router)
   references.add_routes(edit router)
   drawings.add_routes(edit router)
+  faults.add_routes(edit router)
   router.health("/healthz", () => true)
 }
 

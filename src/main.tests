@@ -20,11 +20,18 @@ fn set_up_customer(name: Str) -> Customer {
   expect assign(student, teacher).status() == 200
   plate = scenes.add_reference(teacher, "prints", ["head_width"])
   expect student.draw(plate, Head { half_width: 40 }).status() == 201
+  expect student.draw(plate, Head { half_width: 39 }).status() == 201
+  expect teacher.confirm_wide_heads(student).status() == 201
   Customer {
     people: [student.client],
     staff: [director(), teacher.client],
     staff_only: [
-      "/instructors", "/students", "/students/:id/teacher", "POST /proportions", "POST /references",
+      "/instructors",
+      "/students",
+      "/students/:id/teacher",
+      "POST /proportions",
+      "POST /references",
+      "POST /students/:id/faults",
     ],
     refused: [
       (teacher.client, "POST /instructors"),

@@ -101,3 +101,13 @@ pub fn with_atelier(scene: fn(Atelier)) {
 }
 
 pub fn Atelier.draw(self, head: Head) -> Reply { @anna.draw(@plate, head) }
+
+pub fn Atelier.draw_wide_heads(self) {
+  for head in [Head { half_width: 42 }, Head { half_width: 38.5 }] {
+    expect @draw(head).status() == 201
+  }
+}
+
+pub fn Person.confirm_wide_heads(self, student: Person) -> Reply {
+  @client.post("{student.path()}/faults", `{"proportion":"head_width","direction":"too_large"}`)
+}

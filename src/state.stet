@@ -2,7 +2,7 @@
 import json { Json }
 import server/saved_state { Tx }
 import server/store
-import ./assessment { Assessment, Landmarks, Proportion, Standard }
+import ./assessment { Assessment, Direction, Landmarks, Name, Proportion, Standard }
 
 pub data Instructor { name: Text }
 
@@ -29,6 +29,15 @@ pub data Drawing {
   repeats: Int? = none,
 }
 
+// `evidence` has the numbers of the drawings that showed it when it was confirmed.
+pub data Fault {
+  proportion: Name,
+  direction: Direction,
+  evidence: List<Int>,
+  confirmed_by: Text,
+  confirmed_at: Moment,
+}
+
 // A student's id, and a number that counts from 1. The numbers say which drawing is later, since
 // the clock may be set back.
 pub type Numbered = (Text, Int)
@@ -40,6 +49,7 @@ pub type State {
   pub proportions: store.Table<Text, Proportion> = store.Table(),  // by name
   pub references: store.Table<Text, Reference> = store.Table(),
   pub drawings: store.Table<Numbered, Drawing> = store.Table(),
+  pub faults: store.Table<Numbered, Fault> = store.Table(),
 }
 
 pub State is store.Tables
@@ -57,7 +67,7 @@ pub State is saved_state.Stored {
   // This runs after every change, whichever route made it. If a rule is broken, nothing is saved.
   fn rules(before: State, after: State, edit tx: Tx) {
     // A new table won't compile until it's listed here.
-    State { instructors, students, proportions, references, drawings } = after
+    State { instructors, students, proportions, references, drawings, faults } = after
     is_director = tx.role >= director_role
     is_instructor = before.is_instructor(tx.user_id)
 
@@ -101,5 +111,35 @@ pub State is saved_state.Stored {
       "a student adds their own drawings in order, and nobody changes them",
       own_drawings,
     )
+
+    only_recurring = faults.all_changes(
+      before.faults,
+      ((student, _), was, now) => match (was, now) {
+        (none, some(fault)) => is_instructor
+          and fault.confirmed_by == tx.user_id
+          and has_recurred(before, student, fault)
+        else => true
+      },
+    )
+    tx.guard_rule(
+      "only an instructor confirms a fault, and only one that has recurred",
+      only_recurring,
+    )
   }
+}
+
+// The rules have helpers of their own, so that a slip in a route's isn't in the rule too.
+
+fn has_recurred(state: State, student: Str, fault: Fault) -> Bool {
+  Set.of(fault.evidence).size >= 2 and fault.evidence.all(number => {
+    state.drawings.get((student, number)) is some(drawing)
+      and measures(drawing, fault.proportion, fault.direction)
+  })
+}
+
+fn measures(drawing: Drawing, proportion: Name, off: Direction?) -> Bool {
+  drawing.repeats is none
+    and drawing.assessment.measurements.any(
+      each => each.proportion == proportion and each.off == off
+    )
 }

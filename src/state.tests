@@ -109,3 +109,47 @@ test "a student adds their own drawings in order, and nobody changes them" {
     == rule
   expect broken_rule(before, "anna", state => state.drawings.remove(("anna", 1))) == rule
 }
+
+fn wide_heads(take evidence: List<Int>, by: Str = "tina") -> Fault {
+  Fault {
+    proportion: "head_width",
+    direction: :too_large,
+    evidence,
+    confirmed_by: by,
+    confirmed_at: Moment.epoch(),
+  }
+}
+
+// Only Anna's first two drawings are evidence of wide heads.
+fn with_drawings() -> State {
+  var state = atelier()
+  wide = drawing("head_width", :too_large)
+  others = [
+    Drawing { ..wide, repeats: 1 },
+    drawing("head_width", :too_small),
+    drawing("nose_length", :too_large),
+    drawing("head_width", none),
+  ]
+  for each in [wide, wide] {
+    state.drawings.put(("anna", state.drawings.size() + 1), each)
+  }
+
+  for each in others {
+    state.drawings.put(("anna", state.drawings.size() + 1), each)
+  }
+
+  state
+}
+
+fn confirming(user_id: Str, fault: Fault) -> Text? {
+  broken_rule(with_drawings(), user_id, state => state.faults.put(("anna", 1), fault))
+}
+
+test "only an instructor confirms a fault, and only one that has recurred" {
+  expect confirming("tina", wide_heads([1, 2])) is none
+
+  rule = "only an instructor confirms a fault, and only one that has recurred"
+  expect confirming("anna", wide_heads([1, 2], by: "anna")) == rule
+  expect confirming("otto", wide_heads([1, 2], by: "tina")) == rule
+  expect confirming("tina", wide_heads([1, each(1, 3, 4, 5, 6, 7)])) == rule
+}
