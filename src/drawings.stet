@@ -5,6 +5,7 @@ import server/http { Created, Reply, Request, Response, SignedIn }
 import server/verbs { Verbs }
 import ./access
 import ./assessment { Assessment, Landmarks, Measurement, Name, Offset, Percent, assess }
+import ./faults
 import ./paging { Listing, Wanted, listing }
 import ./references { ReferenceSummary }
 import ./state { database, Drawing, Reference, State }
@@ -93,6 +94,7 @@ fn submit(caller: SignedIn<Text>, request: Request, id: Str, new: NewDrawing) ->
     }
 
     state.drawings.insert((id, number), drawing)
+    faults.clear_overcome(edit state, id, number, drawing)
     Created(view(state, number, drawing)).respond()
   })
 }

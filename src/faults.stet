@@ -1,5 +1,5 @@
-// Follows faults across a student's drawings. The service points out those that recur, and an
-// instructor confirms them.
+// Follows faults across a student's drawings. The service points out those that recur, an
+// instructor confirms them, and a later drawing clears them.
 import error
 import json { Json }
 import server/http { Created, Reply, Request, Response, SignedIn }
@@ -7,7 +7,7 @@ import server/verbs { Verbs }
 import ./access
 import ./assessment { Direction, Name }
 import ./people { InstructorView, instructor_view }
-import ./state { database, Fault, State }
+import ./state { database, Drawing, Fault, State }
 
 const max_faults = 1_000  // for each student
 
@@ -23,11 +23,13 @@ data Kind is Json { proportion: Name, direction: Direction }
 pub data Recurring { proportion: Name, direction: Direction, evidence: List<Int> }
 pub Recurring is Json
 
-// Leaves out a fault that's confirmed already.
+// Leaves out a fault that's open. One that has been cleared can come back, but only the drawings
+// since then count.
 pub fn recurring(state: State, student: Str) -> List<Recurring> {
-  confirmed = Set.of(state.faults.all().under(student).values().map(fault => {
-    Kind { proportion: fault.proportion, direction: fault.direction }
-  }))
+  var latest = Map<Kind, Fault>()
+  for fault in state.faults.all().under(student).values() {
+    latest[Kind { proportion: fault.proportion, direction: fault.direction }] = fault
+  }
 
   var sightings = Map<Kind, List<Int>>()
   for row in state.drawings.all().under(student) {
@@ -35,7 +37,8 @@ pub fn recurring(state: State, student: Str) -> List<Recurring> {
     if drawing.repeats is not none { continue }
     for measurement in drawing.assessment.measurements {
       kind = Kind { proportion: measurement.proportion, direction: measurement.off else continue }
-      if not confirmed.has(kind) { sightings.get_or_insert(kind, []).push(number) }
+      if latest.get(kind) is some(fault) and not was_cleared_before(fault, number) { continue }
+      sightings.get_or_insert(kind, []).push(number)
     }
   }
 
@@ -45,6 +48,28 @@ pub fn recurring(state: State, student: Str) -> List<Recurring> {
   })
 }
 
+fn was_cleared_before(fault: Fault, drawing: Int) -> Bool {
+  fault.cleared_by is some(number) and number < drawing
+}
+
+// Call this as a drawing is handed in.
+pub fn clear_overcome(edit state: State, student: Str, number: Int, drawing: Drawing) {
+  for key in state.faults.all().under(student).keys() {
+    fault = state.faults.get(key) else panic("its key was just listed")
+    if fault.cleared_by is none and overcomes(drawing, fault) {
+      state.faults.put(key, Fault { ..fault, cleared_by: number })
+    }
+  }
+}
+
+// Erring the other way doesn't overcome a fault.
+fn overcomes(drawing: Drawing, fault: Fault) -> Bool {
+  if drawing.repeats is not none { return false }
+  drawing.assessment.measurements.any(
+    each => each.proportion == fault.proportion and each.off is none
+  )
+}
+
 pub data FaultView {
   number: Int,
   proportion: Name,
@@ -52,6 +77,7 @@ pub data FaultView {
   evidence: List<Int>,
   confirmed_by: InstructorView,
   confirmed_at: Moment,
+  cleared_by: Int?,
 }
 
 pub FaultView is Json { writes_null = true }
@@ -64,6 +90,7 @@ pub fn view(state: State, number: Int, fault: Fault) -> FaultView {
     evidence: fault.evidence,
     confirmed_by: instructor_view(state, fault.confirmed_by),
     confirmed_at: fault.confirmed_at,
+    cleared_by: fault.cleared_by,
   }
 }
 

@@ -46,3 +46,48 @@ test "when two instructors confirm the same fault at once, it's recorded once" {
     expect faults_of(atelier).int_at("confirmed.size") == 1
   })
 }
+
+test "only a later drawing that gets the same proportion right clears a fault" {
+  with_atelier(atelier => {
+    (tina, anna) = (atelier.tina, atelier.anna)
+    nose_study = scenes.add_reference(tina, "prints", ["nose_length"])
+    atelier.draw_wide_heads()
+    _ = atelier.draw(Head {})  // It's right, but comes before the fault is confirmed.
+    expect tina.confirm_wide_heads(anna).json_at("cleared_by") == "null"
+
+    for (student, reference, head) in [
+      (anna, nose_study, Head { nose: 61 }),              // This doesn't test the head's width.
+      (anna, atelier.plate, Head { half_width: 36.06 }),  // still a little too wide
+      (anna, atelier.plate, Head { half_width: 30 }),     // too narrow now
+      (anna, atelier.plate, Head {}),                     // the old drawing again
+      (scenes.enroll("bruno", tina), atelier.plate, Head { nose: 61 }),
+    ] {
+      expect student.draw(reference, head).status() == 201
+      expect faults_of(atelier).json_at("confirmed.0.cleared_by") == "null"
+    }
+
+    // Another reference will do, and so will a drawing that has something else wrong with it.
+    portrait = scenes.add_reference(tina, "prints", ["nose_length", "head_width"])
+    number = anna.draw(portrait, Head { half_width: 36, nose: 70 }).int_at("number")
+    _ = atelier.draw(Head { half_width: 35.5 })
+    expect faults_of(atelier).int_at("confirmed.0.cleared_by") == number
+  })
+}
+
+test "a cleared fault comes back only if it recurs afterward" {
+  with_atelier(atelier => {
+    (tina, anna) = (atelier.tina, atelier.anna)
+    atelier.draw_wide_heads()
+    _ = tina.confirm_wide_heads(anna)
+    for head in [Head { half_width: 38 }, Head {}, Head { half_width: 41 }] {
+      _ = atelier.draw(head)
+    }
+
+    expect tina.confirm_wide_heads(anna).status() == 409
+
+    _ = atelier.draw(Head { half_width: 43 })
+    expect tina.confirm_wide_heads(anna).json_at("evidence") == "[5,6]"
+    expect faults_of(atelier).int_at("confirmed.0.cleared_by") == 4
+    expect faults_of(atelier).json_at("confirmed.1.cleared_by") == "null"
+  })
+}

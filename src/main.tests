@@ -22,6 +22,7 @@ fn set_up_customer(name: Str) -> Customer {
   expect student.draw(plate, Head { half_width: 40 }).status() == 201
   expect student.draw(plate, Head { half_width: 39 }).status() == 201
   expect teacher.confirm_wide_heads(student).status() == 201
+  expect student.draw(plate, Head {}).status() == 201
   Customer {
     people: [student.client],
     staff: [director(), teacher.client],

@@ -29,13 +29,15 @@ pub data Drawing {
   repeats: Int? = none,
 }
 
-// `evidence` has the numbers of the drawings that showed it when it was confirmed.
+// `evidence` has the numbers of the drawings that showed it when it was confirmed, and
+// `cleared_by` is the number of the drawing that overcame it.
 pub data Fault {
   proportion: Name,
   direction: Direction,
   evidence: List<Int>,
   confirmed_by: Text,
   confirmed_at: Moment,
+  cleared_by: Int? = none,
 }
 
 // A student's id, and a number that counts from 1. The numbers say which drawing is later, since
@@ -125,6 +127,20 @@ pub State is saved_state.Stored {
       "only an instructor confirms a fault, and only one that has recurred",
       only_recurring,
     )
+
+    cleared_fairly = faults.all_changes(
+      before.faults,
+      ((student, _), was, now) => match (was, now) {
+        (none, some(fault)) => fault.cleared_by is none
+        (some(open), some(fault)) =>
+          fault == open or is_fair_clearing(before, after, student, open, fault)
+        (_, none) => false
+      },
+    )
+    tx.guard_rule(
+      "a fault is cleared only by a later drawing that gets the same proportion right",
+      cleared_fairly,
+    )
   }
 }
 
@@ -135,6 +151,16 @@ fn has_recurred(state: State, student: Str, fault: Fault) -> Bool {
     state.drawings.get((student, number)) is some(drawing)
       and measures(drawing, fault.proportion, fault.direction)
   })
+}
+
+// The drawing is later because it arrives in this change, when the fault has already been saved.
+fn is_fair_clearing(before: State, after: State, student: Str, was: Fault, now: Fault) -> Bool {
+  number = now.cleared_by else return false
+  drawing = after.drawings.get((student, number)) else return false
+  was.cleared_by is none
+    and now == Fault { ..was, cleared_by: number }
+    and not before.drawings.has((student, number))
+    and measures(drawing, was.proportion, none)
 }
 
 fn measures(drawing: Drawing, proportion: Name, off: Direction?) -> Bool {

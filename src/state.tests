@@ -153,3 +153,33 @@ test "only an instructor confirms a fault, and only one that has recurred" {
   expect confirming("otto", wide_heads([1, 2], by: "tina")) == rule
   expect confirming("tina", wide_heads([1, each(1, 3, 4, 5, 6, 7)])) == rule
 }
+
+test "a fault is cleared only by a later drawing that gets the same proportion right" {
+  var before = with_drawings()
+  open = wide_heads([1, 2])
+  before.faults.put(("anna", 1), open)
+  (right, cleared) = (drawing("head_width", none), Fault { ..open, cleared_by: 7 })
+  expect clearing(before, right, cleared) is none
+
+  rule = "a fault is cleared only by a later drawing that gets the same proportion right"
+  for wrong in [
+    drawing("nose_length", none),
+    drawing("head_width", :too_small),
+    Drawing { ..right, repeats: 6 },
+  ] {
+    expect clearing(before, wrong, cleared) == rule
+  }
+
+  expect clearing(before, right, Fault { ..open, cleared_by: 6 }) == rule
+  expect clearing(before, right, Fault { ..cleared, evidence: [] }) == rule
+  expect broken_rule(before, "tina", state => state.faults.remove(("anna", 1))) == rule
+  expect confirming("tina", Fault { ..open, cleared_by: 6 }) == rule
+}
+
+// Anna hands in her seventh drawing, and her fault is rewritten.
+fn clearing(before: State, seventh: Drawing, fault: Fault) -> Text? {
+  broken_rule(before, "anna", state => {
+    state.drawings.put(("anna", 7), seventh)
+    state.faults.put(("anna", 1), fault)
+  })
+}
