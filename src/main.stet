@@ -10,6 +10,7 @@ import server/http
 import server/members
 import server/saved_state
 import ./accounts
+import ./critiques
 import ./drawings
 import ./faults
 import ./people
@@ -22,6 +23,7 @@ fn add_routes(edit router: http.Router<Text>) {
   references.add_routes(edit router)
   drawings.add_routes(edit router)
   faults.add_routes(edit router)
+  critiques.add_routes(edit router)
   router.health("/healthz", () => true)
 }
 

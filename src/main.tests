@@ -3,6 +3,7 @@ import server/access_test { Customer }
 import server/request_search
 import server/scenarios
 import ./scenes { Head, appoint, assign, director, enroll, log_in, with_server }
+import ./shape { Coordinate }
 
 with scenarios
 
@@ -23,6 +24,13 @@ fn set_up_customer(name: Str) -> Customer {
   expect student.draw(plate, Head { half_width: 39 }).status() == 201
   expect teacher.confirm_wide_heads(student).status() == 201
   expect student.draw(plate, Head {}).status() == 201
+  expect teacher.critique(student, 1, "Measure twice, {name}.").status() == 201
+
+  // This leaves faults for the tests to confirm.
+  for width in [41, 42, 28, 29] {
+    _ = student.draw(plate, Head { half_width: Coordinate(width) })
+  }
+
   Customer {
     people: [student.client],
     staff: [director(), teacher.client],
@@ -32,6 +40,7 @@ fn set_up_customer(name: Str) -> Customer {
       "/students/:id/teacher",
       "POST /proportions",
       "POST /references",
+      "POST /students/:id/critiques",
       "POST /students/:id/faults",
     ],
     refused: [

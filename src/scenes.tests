@@ -111,3 +111,10 @@ pub fn Atelier.draw_wide_heads(self) {
 pub fn Person.confirm_wide_heads(self, student: Person) -> Reply {
   @client.post("{student.path()}/faults", `{"proportion":"head_width","direction":"too_large"}`)
 }
+
+pub fn Person.critique(self, student: Person, drawing: Int, text: Str) -> Reply {
+  @client.post(
+    "{student.path()}/critiques",
+    json.object().put("drawing", drawing).put("text", text).finish(),
+  )
+}

@@ -40,6 +40,11 @@ pub data Fault {
   cleared_by: Int? = none,
 }
 
+pub type CritiqueText = Text
+  where not it.is_blank() and it.size <= 4_000, "must be 1 to 4,000 bytes, and not blank"
+
+pub data Critique { drawing: Int, author: Text, written_at: Moment, text: CritiqueText }
+
 // A student's id, and a number that counts from 1. The numbers say which drawing is later, since
 // the clock may be set back.
 pub type Numbered = (Text, Int)
@@ -52,6 +57,7 @@ pub type State {
   pub references: store.Table<Text, Reference> = store.Table(),
   pub drawings: store.Table<Numbered, Drawing> = store.Table(),
   pub faults: store.Table<Numbered, Fault> = store.Table(),
+  pub critiques: store.Table<Numbered, Critique> = store.Table(),
 }
 
 pub State is store.Tables
@@ -69,7 +75,7 @@ pub State is saved_state.Stored {
   // This runs after every change, whichever route made it. If a rule is broken, nothing is saved.
   fn rules(before: State, after: State, edit tx: Tx) {
     // A new table won't compile until it's listed here.
-    State { instructors, students, proportions, references, drawings, faults } = after
+    State { instructors, students, proportions, references, drawings, faults, critiques } = after
     is_director = tx.role >= director_role
     is_instructor = before.is_instructor(tx.user_id)
 
@@ -140,6 +146,15 @@ pub State is saved_state.Stored {
     tx.guard_rule(
       "a fault is cleared only by a later drawing that gets the same proportion right",
       cleared_fairly,
+    )
+
+    signed_critiques = critiques.all_changes(before.critiques, (_, was, now) => {
+      was is none and is_instructor and now?.author == tx.user_id
+    })
+
+    tx.guard_rule(
+      "an instructor signs their own critiques, and nobody changes them",
+      signed_critiques,
     )
   }
 }
