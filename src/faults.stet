@@ -48,7 +48,7 @@ pub fn recurring(state: State, student: Str) -> List<Recurring> {
   })
 }
 
-fn was_cleared_before(fault: Fault, drawing: Int) -> Bool {
+pub fn was_cleared_before(fault: Fault, drawing: Int) -> Bool {
   fault.cleared_by is some(number) and number < drawing
 }
 

@@ -11,6 +11,7 @@ import server/members
 import server/saved_state
 import ./accounts
 import ./critiques
+import ./dossier
 import ./drawings
 import ./faults
 import ./people
@@ -24,6 +25,7 @@ fn add_routes(edit router: http.Router<Text>) {
   drawings.add_routes(edit router)
   faults.add_routes(edit router)
   critiques.add_routes(edit router)
+  dossier.add_routes(edit router)
   router.health("/healthz", () => true)
 }
 

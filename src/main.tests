@@ -2,6 +2,7 @@
 import server/access_test { Customer }
 import server/request_search
 import server/scenarios
+import server/two_worlds
 import ./scenes { Head, appoint, assign, director, enroll, log_in, with_server }
 import ./shape { Coordinate }
 
@@ -66,4 +67,19 @@ test "each route keeps students apart" {
 // gets a 500.
 test "no sequence of requests breaks a rule" (seed: request_search.Seed) {
   request_search.run(with_proportions, seed, set_up_customer)
+}
+
+// This runs in two worlds, and Anna draws in only one. Then the others try every route, and the
+// test fails if they're sent anything different.
+test "another student can't tell what Anna has drawn" {
+  two_worlds.run(with_proportions, worlds => {
+    tina = appoint("tina")
+    (anna, bruno) = (enroll("anna", tina), enroll("bruno", tina))
+    plate = scenes.add_reference(tina, "prints", ["head_width"])
+    _ = worlds.secretly(
+      owner: anna.client,
+      outsiders: [bruno.client, scenes.join("stranger").client, scenarios.anonymous()],
+      () => anna.draw(plate, Head { half_width: 40 }),
+    )
+  })
 }

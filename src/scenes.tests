@@ -118,3 +118,7 @@ pub fn Person.critique(self, student: Person, drawing: Int, text: Str) -> Reply 
     json.object().put("drawing", drawing).put("text", text).finish(),
   )
 }
+
+pub fn Person.read_dossier(self, student: Person) -> Reply {
+  @client.get("{student.path()}/dossier")
+}

@@ -1,0 +1,92 @@
+// What a panel reads before it promotes a student.
+import format
+import json { Json }
+import server/http { Request, SignedIn }
+import server/verbs { Verbs }
+import ./access
+import ./assessment { Name, Percent }
+import ./critiques { CritiqueView }
+import ./drawings { DrawingSummary }
+import ./faults { FaultView, Recurring }
+import ./people { StudentView }
+import ./state { database, Fault, State, Student }
+
+pub fn add_routes(edit router: http.Router<Text>) { router.read("GET /students/:id/dossier", show) }
+
+data Reading { drawing: Int, error: Percent }
+
+// `trail` has every drawing that tested the fault's proportion, from the first that showed the
+// fault to the one that cleared it.
+data FollowedFault { fault: format.Flat<FaultView>, trail: List<Reading> }
+
+data Dossier {
+  student: StudentView,
+  overcome_faults: List<FollowedFault>,
+  open_faults: List<FollowedFault>,
+  unconfirmed_faults: List<Recurring>,
+  drawings: List<DrawingSummary>,
+  critiques: List<CritiqueView>,
+}
+
+Dossier is Json
+
+fn show(caller: SignedIn<Text>, request: Request, id: Str) -> Dossier {
+  database.read(request, state => dossier(state, id, access.readable_student(state, caller, id)))
+}
+
+fn dossier(state: State, id: Str, student: Student) -> Dossier {
+  readings = readings_by_proportion(state, id)
+  var overcome_faults = List<FollowedFault>(), open_faults = List<FollowedFault>()
+  for row in state.faults.all().under(id) {
+    fault = row.value()
+    followed = FollowedFault {
+      fault: format.Flat(faults.view(state, row.key().1, fault)),
+      trail: trail(fault, readings),
+    }
+
+    if fault.cleared_by is none {
+      open_faults.push(followed)
+    } else {
+      overcome_faults.push(followed)
+    }
+  }
+
+  var summaries = List<DrawingSummary>()
+  for row in state.drawings.all().under(id) {
+    summaries.push(drawings.summary(state, row.key().1, row.value()))
+  }
+
+  Dossier {
+    student: people.student_view(state, id, student),
+    overcome_faults,
+    open_faults,
+    unconfirmed_faults: faults.recurring(state, id),
+    drawings: summaries,
+    critiques: state.critiques.all()
+      .under(id)
+      .values()
+      .map(critique => critiques.view(state, critique)),
+  }
+}
+
+fn readings_by_proportion(state: State, student: Str) -> Map<Name, List<Reading>> {
+  var readings = Map<Name, List<Reading>>()
+  for row in state.drawings.all().under(student) {
+    ((_, number), drawing) = (row.key(), row.value())
+    if drawing.repeats is not none { continue }
+    for measurement in drawing.assessment.measurements {
+      readings.get_or_insert(measurement.proportion, [])
+        .push(Reading { drawing: number, error: measurement.error })
+    }
+  }
+
+  readings
+}
+
+fn trail(fault: Fault, readings: Map<Name, List<Reading>>) -> List<Reading> {
+  all = readings.get(fault.proportion) else panic("a fault's evidence measures its proportion")
+  all.filter(
+    reading => reading.drawing >= fault.evidence[0]
+      and not faults.was_cleared_before(fault, reading.drawing)
+  )
+}
