@@ -8,7 +8,8 @@ import ./assessment { Name, Percent }
 import ./critiques { CritiqueView }
 import ./drawings { DrawingSummary }
 import ./faults { FaultView, Recurring }
-import ./people { StudentView }
+import ./panel { PromotionView }
+import ./people { InstructorView, StudentView }
 import ./state { database, Fault, State, Student }
 
 pub fn add_routes(edit router: http.Router<Text>) { router.read("GET /students/:id/dossier", show) }
@@ -21,6 +22,9 @@ data FollowedFault { fault: format.Flat<FaultView>, trail: List<Reading> }
 
 data Dossier {
   student: StudentView,
+  revision: Int,
+  approvals: List<InstructorView>,
+  promotions: List<PromotionView>,
   overcome_faults: List<FollowedFault>,
   open_faults: List<FollowedFault>,
   unconfirmed_faults: List<Recurring>,
@@ -58,6 +62,9 @@ fn dossier(state: State, id: Str, student: Student) -> Dossier {
 
   Dossier {
     student: people.student_view(state, id, student),
+    revision: panel.revision(state, id, student),
+    approvals: panel.approver_views(state, id, student),
+    promotions: student.promotions.map(promotion => panel.promotion_view(state, promotion)),
     overcome_faults,
     open_faults,
     unconfirmed_faults: faults.recurring(state, id),

@@ -14,6 +14,7 @@ import ./critiques
 import ./dossier
 import ./drawings
 import ./faults
+import ./panel
 import ./people
 import ./references
 import ./state { database, director_role }
@@ -26,6 +27,7 @@ fn add_routes(edit router: http.Router<Text>) {
   faults.add_routes(edit router)
   critiques.add_routes(edit router)
   dossier.add_routes(edit router)
+  panel.add_routes(edit router)
   router.health("/healthz", () => true)
 }
 

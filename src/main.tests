@@ -27,6 +27,8 @@ fn set_up_customer(name: Str) -> Customer {
   expect student.draw(plate, Head {}).status() == 201
   expect teacher.critique(student, 1, "Measure twice, {name}.").status() == 201
 
+  expect teacher.approve(student, 1).status() == 200
+
   // This leaves faults for the tests to confirm.
   for width in [41, 42, 28, 29] {
     _ = student.draw(plate, Head { half_width: Coordinate(width) })
@@ -41,6 +43,7 @@ fn set_up_customer(name: Str) -> Customer {
       "/students/:id/teacher",
       "POST /proportions",
       "POST /references",
+      "/students/:id/approval",
       "POST /students/:id/critiques",
       "POST /students/:id/faults",
     ],

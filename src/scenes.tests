@@ -122,3 +122,7 @@ pub fn Person.critique(self, student: Person, drawing: Int, text: Str) -> Reply 
 pub fn Person.read_dossier(self, student: Person) -> Reply {
   @client.get("{student.path()}/dossier")
 }
+
+pub fn Person.approve(self, student: Person, revision: Int) -> Reply {
+  @client.put("{student.path()}/approval", json.object().put("revision", revision).finish())
+}

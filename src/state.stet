@@ -10,8 +10,28 @@ pub data Instructor { name: Text }
 pub type Stage = prints | casts | life
 pub Stage is Json
 
+// One instructor's vote to promote a student from `stage`, when they had that many confirmed
+// faults.
+pub data Approval { stage: Stage, faults_seen: Int }
+
+// The panel, the usual teacher and the numbers of the faults, as they were that day.
+pub data Promotion {
+  from: Stage,
+  proposer: Text,
+  seconder: Text,
+  teacher: Text,
+  promoted_at: Moment,
+  overcome_faults: List<Int>,
+  open_faults: List<Int>,
+}
+
 // `teacher` is the id of the student's usual teacher.
-pub data Student { name: Text, teacher: Text, stage: Stage = :prints }
+pub data Student {
+  name: Text,
+  teacher: Text,
+  stage: Stage = :prints,
+  promotions: List<Promotion> = [],
+}
 
 pub type Title = Text
   where not it.is_blank() and it.size <= 200, "must be 1 to 200 bytes, and not blank"
@@ -58,6 +78,7 @@ pub type State {
   pub drawings: store.Table<Numbered, Drawing> = store.Table(),
   pub faults: store.Table<Numbered, Fault> = store.Table(),
   pub critiques: store.Table<Numbered, Critique> = store.Table(),
+  pub approvals: store.Table<(Text, Text), Approval> = store.Table(),  // by student and instructor
 }
 
 pub State is store.Tables
@@ -75,7 +96,17 @@ pub State is saved_state.Stored {
   // This runs after every change, whichever route made it. If a rule is broken, nothing is saved.
   fn rules(before: State, after: State, edit tx: Tx) {
     // A new table won't compile until it's listed here.
-    State { instructors, students, proportions, references, drawings, faults, critiques } = after
+    State {
+      instructors,
+      students,
+      proportions,
+      references,
+      drawings,
+      faults,
+      critiques,
+      approvals,
+    } = after
+
     is_director = tx.role >= director_role
     is_instructor = before.is_instructor(tx.user_id)
 
@@ -156,6 +187,24 @@ pub State is saved_state.Stored {
       "an instructor signs their own critiques, and nobody changes them",
       signed_critiques,
     )
+
+    own_approvals = approvals.all_changes(
+      before.approvals,
+      ((_, instructor), _, _) => is_instructor and instructor == tx.user_id,
+    )
+    tx.guard_rule("an instructor gives and withdraws only their own approvals", own_approvals)
+
+    promoted_by_panel = students.all_changes(before.students, (id, was, now) => match (was, now) {
+      (none, some(student)) => student.stage == :prints
+      (some(old_student), some(student)) =>
+        student.stage == old_student.stage or is_fair_promotion(after, id, old_student, student)
+      (_, none) => false
+    })
+
+    tx.guard_rule(
+      "a student moves up one stage, by two instructors who aren't both their teacher",
+      promoted_by_panel,
+    )
   }
 }
 
@@ -182,5 +231,16 @@ fn measures(drawing: Drawing, proportion: Name, off: Direction?) -> Bool {
   drawing.repeats is none
     and drawing.assessment.measurements.any(
       each => each.proportion == proportion and each.off == off
+    )
+}
+
+fn is_fair_promotion(state: State, id: Str, was: Student, now: Student) -> Bool {
+  Promotion { proposer, seconder, .. } = now.promotions.last() else return false
+  approval = Approval { stage: was.stage, faults_seen: state.faults.count_under(id) }
+  Int(now.stage) == Int(was.stage) + 1
+    and proposer != seconder
+    and [proposer, seconder].any(member => member != was.teacher)
+    and [proposer, seconder].all(
+      member => state.is_instructor(member) and state.approvals.get((id, member)) == approval
     )
 }

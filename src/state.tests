@@ -197,3 +197,52 @@ test "an instructor signs their own critiques, and nobody changes them" {
   expect broken_rule(before, "anna", state => state.critiques.put(("anna", 2), by_anna)) == rule
   expect broken_rule(before, "tina", state => state.critiques.put(("anna", 1), reworded)) == rule
 }
+
+const of_prints = Approval { stage: :prints, faults_seen: 0 }
+
+test "an instructor gives and withdraws only their own approvals" {
+  rule = "an instructor gives and withdraws only their own approvals"
+  for (user_id, signed, broken) in [
+    ("otto", "otto", false),
+    ("tina", "otto", true),
+    ("anna", "anna", true),
+  ] {
+    refusal =
+      broken_rule(atelier(), user_id, state => state.approvals.put(("anna", signed), of_prints))
+    expect refusal == if broken { rule } else { none }
+  }
+}
+
+// Tina has approved, and now promotes Anna in her own name and the proposer's.
+fn promoting(proposer: Str, approval: Approval?, to: Stage = :casts) -> Text? {
+  var before = atelier()
+  before.approvals.put(("anna", "tina"), of_prints)
+  if approval is some(given) { before.approvals.put(("anna", proposer), given) }
+  promotion = Promotion {
+    from: :prints,
+    proposer,
+    seconder: "tina",
+    teacher: "tina",
+    promoted_at: Moment.epoch(),
+    overcome_faults: [],
+    open_faults: [],
+  }
+
+  broken_rule(before, "tina", state => edit_anna(edit state, anna => {
+    anna.stage = to
+    anna.promotions.push(promotion)
+  }))
+}
+
+test "a student moves up one stage, by two instructors who aren't both their teacher" {
+  expect promoting("otto", of_prints) is none
+
+  rule = "a student moves up one stage, by two instructors who aren't both their teacher"
+  expect promoting(each("tina", "anna"), of_prints) == rule
+  expect promoting("otto", none) == rule
+  expect promoting("otto", Approval { ..of_prints, stage: :casts }) == rule
+  expect promoting("otto", Approval { ..of_prints, faults_seen: 1 }) == rule
+  expect promoting("otto", of_prints, to: :life) == rule
+  prodigy = Student { name: "bruno", teacher: "tina", stage: :life }
+  expect broken_rule(atelier(), "director", state => state.students.put("bruno", prodigy)) == rule
+}

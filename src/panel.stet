@@ -1,0 +1,145 @@
+// Promotion. Each instructor approves a dossier in their own name, and the approval that completes
+// a panel promotes the student.
+import error
+import json { Json }
+import server/http { Request, Response, SignedIn }
+import server/saved_state { Tx }
+import server/verbs { Verbs }
+import ./access
+import ./drawings
+import ./people { InstructorView, instructor_view }
+import ./state { Approval, database, Promotion, Stage, State, Student }
+
+pub fn add_routes(edit router: http.Router<Text>) {
+  router.write("PUT /students/:id/approval", approve)
+  router.write("DELETE /students/:id/approval", withdraw)
+}
+
+table next_stage(stage: Stage) -> Stage? {
+  :prints => :casts
+  :casts  => :life
+  :life   => none
+}
+
+// A dossier's revision goes up when a fault is confirmed or the student is promoted. An instructor
+// says which they read, so nobody approves past a fault that they haven't seen, and a late approval
+// doesn't count toward the next stage.
+pub fn revision(state: State, id: Str, student: Student) -> Int {
+  state.faults.count_under(id) + Int(student.stage)
+}
+
+fn approves_now(state: State, id: Str, student: Student, instructor: Str) -> Bool {
+  approval = state.approvals.get((id, instructor)) else return false
+  state.is_instructor(instructor)
+    and approval.stage == student.stage
+    and approval.faults_seen == state.faults.count_under(id)
+}
+
+// The ids of the instructors whose approvals still stand.
+fn approvers(state: State, id: Str, student: Student) -> List<Text> {
+  all = state.approvals.all().under(id).keys().map(((_, instructor)) => instructor)
+  all.filter(instructor => approves_now(state, id, student, instructor))
+}
+
+pub fn approver_views(state: State, id: Str, student: Student) -> List<InstructorView> {
+  approvers(state, id, student).map(instructor => instructor_view(state, instructor))
+}
+
+// While a student has one usual teacher, the first half implies the second.
+fn is_panel(first: Str, second: Str, teacher: Str) -> Bool {
+  first != second and (first != teacher or second != teacher)
+}
+
+data Approving is Json { revision: Int }
+data Outcome is Json { promoted: Bool, stage: Stage, approvals: List<InstructorView> }
+
+fn approve(caller: SignedIn<Text>, request: Request, id: Str, approving: Approving) -> Response {
+  database.write(request, caller, (state, tx) => {
+    student = access.student_for_instructor(state, tx, id)
+    if approving.revision != revision(state, id, student) {
+      fail error.conflict("the dossier has changed, so read it again", code: "stale_dossier")
+    }
+
+    next = next_stage(student.stage)
+      else fail error.conflict("there's no later stage", code: "last_stage")
+    if not has_drawn_at(state, id, student.stage) {
+      fail error.conflict("this student has no drawing at their stage", code: "nothing_to_judge")
+    }
+
+    approval = Approval { stage: student.stage, faults_seen: state.faults.count_under(id) }
+    state.approvals.put((id, tx.user_id), approval)
+    others = approvers(state, id, student)
+    if others.first_where(other => is_panel(other, tx.user_id, student.teacher)) is some(proposer) {
+      promotions = student.promotions + [promotion(state, tx, id, student, proposer)]
+      state.students.put(id, Student { ..student, stage: next, promotions })
+      return http.json_of(200, Outcome { promoted: true, stage: next, approvals: [] })
+    }
+
+    approvals = approver_views(state, id, student)
+    http.json_of(200, Outcome { promoted: false, stage: student.stage, approvals })
+  })
+}
+
+fn has_drawn_at(state: State, id: Str, stage: Stage) -> Bool {
+  for row in state.drawings.all().under(id).reversed() {
+    if drawings.reference_of(state, row.value()).stage == stage { return true }
+  }
+
+  false
+}
+
+fn promotion(state: State, tx: Tx, id: Str, student: Student, proposer: Str) -> Promotion {
+  var overcome_faults = List<Int>(), open_faults = List<Int>()
+  for row in state.faults.all().under(id) {
+    number = row.key().1
+    if row.value().cleared_by is none {
+      open_faults.push(number)
+    } else {
+      overcome_faults.push(number)
+    }
+  }
+
+  Promotion {
+    from: student.stage,
+    proposer,
+    seconder: tx.user_id,
+    teacher: student.teacher,
+    promoted_at: tx.now,
+    overcome_faults,
+    open_faults,
+  }
+}
+
+fn withdraw(caller: SignedIn<Text>, request: Request, id: Str) -> Response {
+  database.write(request, caller, (state, tx) => {
+    student = access.student_for_instructor(state, tx, id)
+    if not approves_now(state, id, student, tx.user_id) {
+      fail error.not_found("you have no approval that's waiting")
+    }
+
+    state.approvals.remove((id, tx.user_id))
+    http.empty(204)
+  })
+}
+
+pub data PromotionView {
+  from: Stage,
+  panel: List<InstructorView>,
+  teacher: InstructorView,
+  promoted_at: Moment,
+  overcome_faults: List<Int>,
+  open_faults: List<Int>,
+}
+
+pub PromotionView is Json
+
+pub fn promotion_view(state: State, promotion: Promotion) -> PromotionView {
+  PromotionView {
+    from: promotion.from,
+    panel: [instructor_view(state, promotion.proposer), instructor_view(state, promotion.seconder)],
+    teacher: instructor_view(state, promotion.teacher),
+    promoted_at: promotion.promoted_at,
+    overcome_faults: promotion.overcome_faults,
+    open_faults: promotion.open_faults,
+  }
+}
