@@ -38,7 +38,7 @@ fn set_up_customer(name: Str) -> Customer {
     people: [student.client],
     staff: [director(), teacher.client],
     staff_only: [
-      "/instructors",
+      "/instructors/*",
       "/students",
       "/students/:id/teacher",
       "POST /proportions",
@@ -48,7 +48,7 @@ fn set_up_customer(name: Str) -> Customer {
       "POST /students/:id/faults",
     ],
     refused: [
-      (teacher.client, "POST /instructors"),
+      (teacher.client, "POST DELETE /instructors/*"),
       (teacher.client, "POST /students"),
       (teacher.client, "/students/:id/teacher"),
     ],

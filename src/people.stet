@@ -12,18 +12,19 @@ import ./state { database, Instructor, Stage, State, Student }
 pub fn add_routes(edit router: http.Router<Text>) {
   router.write("POST /instructors", appoint)
   router.read("GET /instructors", list_instructors)
+  router.write("DELETE /instructors/:id", dismiss)
   router.write("POST /students", enroll)
   router.read("GET /students", list_students)
   router.read("GET /students/:id", show_student)
   router.write("PUT /students/:id/teacher", change_teacher)
 }
 
-pub data InstructorView { id: Text, name: Text }
+pub data InstructorView { id: Text, name: Text, has_left: Bool }
 pub InstructorView is Json
 
 pub fn instructor_view(state: State, id: Str) -> InstructorView {
   instructor = state.instructors.get(id) else panic("an instructor's row is never removed")
-  InstructorView { id, name: instructor.name }
+  InstructorView { id, name: instructor.name, has_left: instructor.has_left }
 }
 
 pub data StudentView { id: Text, name: Text, stage: Stage, teacher: InstructorView }
@@ -38,7 +39,7 @@ pub fn student_view(state: State, id: Str, student: Student) -> StudentView {
 fn newcomer(state: State, tx: Tx, name: Str) -> Member {
   member = tx.members.by_name(name)
     else fail error.new(422, "nobody has joined under that name", code: "no_such_account")
-  if state.instructors.has(member.id) or state.students.has(member.id) {
+  if state.is_instructor(member.id) or state.students.has(member.id) {
     fail error.conflict("they've been admitted already", code: "already_admitted")
   }
 
@@ -56,8 +57,17 @@ data NewInstructor is Json { name: Text }
 fn appoint(director: Staff<Text>, request: Request, new: NewInstructor) -> Response {
   database.write(request, director, (state, tx) => {
     member = newcomer(state, tx, new.name)
-    state.instructors.insert(member.id, Instructor { name: member.name })
+    state.instructors.put(member.id, Instructor { name: member.name })
     Created(instructor_view(state, member.id)).respond()
+  })
+}
+
+fn dismiss(director: Staff<Text>, request: Request, id: Str) -> Response {
+  database.write(request, director, (state, tx) => {
+    instructor = error.found(state.instructors.get(id))
+    state.instructors.put(id, Instructor { ..instructor, has_left: true })
+    tx.withhold_stored_responses(id)
+    http.empty(204)
   })
 }
 

@@ -50,3 +50,22 @@ test "the faculty see every student, a page at a time, and a student sees only t
     expect join("stranger").client.get("/instructors").status() == 403
   })
 }
+
+test "an instructor who has left has no rights and no vote, but their critiques stay" {
+  scenes.with_atelier(atelier => {
+    (tina, otto, anna) = (atelier.tina, atelier.otto, atelier.anna)
+    _ = atelier.draw(scenes.Head {})
+    _ = otto.critique(anna, 1, "Promising.")
+    _ = otto.approve(anna, 0)
+    expect tina.client.delete("/instructors/{otto.id}").status() == 403
+    expect director().delete("/instructors/{otto.id}").status() == 204
+
+    expect otto.read_dossier(anna).status() == 404 and otto.approve(anna, 0).status() == 403
+    expect assign(anna, otto).status() == 422
+    expect tina.approve(anna, 0).json_at("promoted") == "false"
+    expect tina.read_dossier(anna).json_at("critiques.0.author.has_left") == "true"
+
+    expect director().post("/instructors", `{"name":"otto"}`).status() == 201
+    expect otto.approve(anna, 0).json_at("promoted") == "true"
+  })
+}

@@ -4,7 +4,8 @@ import server/saved_state { Tx }
 import server/store
 import ./assessment { Assessment, Direction, Landmarks, Name, Proportion, Standard }
 
-pub data Instructor { name: Text }
+// One who has left keeps their row, since their name is on faults, critiques and promotions.
+pub data Instructor { name: Text, has_left: Bool = false }
 
 // The stages, in the order that a student passes through them.
 pub type Stage = prints | casts | life
@@ -83,7 +84,12 @@ pub type State {
 
 pub State is store.Tables
 
-pub fn State.is_instructor(self, id: Str) -> Bool { @instructors.has(id) }
+pub fn State.is_instructor(self, id: Str) -> Bool {
+  // The rules and the routes both call this, so only this claim would notice a mistake in it.
+  claim result == (@instructors.row(id) is some(instructor) and not instructor.has_left)
+
+  @instructors.get(id)?.has_left == false
+}
 
 pub const database = saved_state.Database<State>.new()
 
@@ -110,8 +116,12 @@ pub State is saved_state.Stored {
     is_director = tx.role >= director_role
     is_instructor = before.is_instructor(tx.user_id)
 
-    director_appoints = instructors.all_changes(before.instructors, (_, _, _) => is_director)
-    tx.guard_rule("only the director appoints instructors", director_appoints)
+    director_appoints =
+      instructors.all_changes(before.instructors, (_, _, now) => is_director and now is not none)
+    tx.guard_rule(
+      "only the director appoints and dismisses instructors, whose rows are kept",
+      director_appoints,
+    )
 
     director_assigns = students.all_changes(before.students, (_, was, now) => {
       was?.teacher == now?.teacher

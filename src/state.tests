@@ -14,10 +14,11 @@ fn broken_rule(before: State, user_id: Str, make_edit: fn(edit State)) -> Text? 
 
 fn appoint(edit state: State, name: Str) { state.instructors.put(name, Instructor { name }) }
 
-test "only the director appoints instructors" {
+test "only the director appoints and dismisses instructors, whose rows are kept" {
+  rule = "only the director appoints and dismisses instructors, whose rows are kept"
   expect broken_rule(State {}, "director", state => appoint(edit state, "tina")) is none
-  expect broken_rule(State {}, "tina", state => appoint(edit state, "tina"))
-    == "only the director appoints instructors"
+  expect broken_rule(State {}, "tina", state => appoint(edit state, "tina")) == rule
+  expect broken_rule(atelier(), "director", state => state.instructors.remove("otto")) == rule
 }
 
 // Tina teaches Anna, and Otto and Ugo are the other instructors.
