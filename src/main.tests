@@ -1,4 +1,6 @@
 // Tests of the whole server, which find each route by themselves.
+import json
+import tasks
 import server/access_test { Customer }
 import server/request_search
 import server/scenarios
@@ -15,18 +17,24 @@ fn with_proportions(scene: fn()) {
   })
 }
 
-// A customer, to these tests, is one student.
+// A customer, to these tests, is one student. The set-up passes through every route that writes.
 fn set_up_customer(name: Str) -> Customer {
-  teacher = appoint("{name}-teacher")
-  (student, spare) = (enroll(name, teacher), log_in(name))
+  (teacher, visitor) = (appoint("{name}-teacher"), appoint("{name}-visitor"))
+  student = enroll(name, teacher)
   expect assign(student, teacher).status() == 200
+
   plate = scenes.add_reference(teacher, "prints", ["head_width"])
-  expect student.draw(plate, Head { half_width: 40 }).status() == 201
-  expect student.draw(plate, Head { half_width: 39 }).status() == 201
+  for stage in ["casts", "life"] {
+    _ = scenes.add_reference(teacher, stage, ["head_width", "nose_length"])
+  }
+
+  for width in [40, 39] {
+    _ = student.draw(plate, Head { half_width: Coordinate(width) })
+  }
+
   expect teacher.confirm_wide_heads(student).status() == 201
   expect student.draw(plate, Head {}).status() == 201
   expect teacher.critique(student, 1, "Measure twice, {name}.").status() == 201
-
   expect teacher.approve(student, 1).status() == 200
 
   // This leaves faults for the tests to confirm.
@@ -34,9 +42,14 @@ fn set_up_customer(name: Str) -> Customer {
     _ = student.draw(plate, Head { half_width: Coordinate(width) })
   }
 
+  passwords =
+    json.object().put("password", "{name} password").put("new_password", "{name} password")
+  expect student.client.post("/password", passwords.finish()).status() == 200
+  (owner, spare) = (log_in(name), log_in(name))
+
   Customer {
-    people: [student.client],
-    staff: [director(), teacher.client],
+    people: [owner],
+    staff: [director(), teacher.client, visitor.client],
     staff_only: [
       "/instructors/*",
       "/students",
@@ -84,5 +97,47 @@ test "another student can't tell what Anna has drawn" {
       outsiders: [bruno.client, scenes.join("stranger").client, scenarios.anonymous()],
       () => anna.draw(plate, Head { half_width: 40 }),
     )
+
+    _ = bruno.client.post("/password", `{"password":"a guess","new_password":"burnt umber"}`)
+  })
+}
+
+fn with_key(person: scenes.Person, key: Str) -> scenes.Person {
+  scenes.Person { ..person, client: person.client.with_header("idempotency-key", key) }
+}
+
+// This runs many times, each with a crash, a power loss, a full disk or a failed sync somewhere.
+test "whatever fails, an acknowledged drawing is kept with the fault that it cleared" {
+  scenes.with_atelier(atelier => {
+    atelier.draw_wide_heads()
+    _ = atelier.tina.confirm_wide_heads(atelier.anna)
+    anna = with_key(atelier.anna, "third")
+    reply = simulate(() => anna.draw(atelier.plate, Head {}))
+
+    dossier = atelier.tina.read_dossier(anna)
+    is_kept = dossier.int_at("drawings.size") == 3
+    if reply.end is :status(201) { expect is_kept }
+    expect dossier.int_at("overcome_faults.size") == if is_kept { 1 } else { 0 }
+
+    // A client that got no reply tries again, and the drawing isn't saved twice.
+    expect anna.draw(atelier.plate, Head {}).int_at("number") == 3
+  })
+}
+
+test "whatever fails, a student is promoted just when both approvals were saved" {
+  scenes.with_atelier(atelier => {
+    (anna, instructors) = (atelier.anna, [atelier.tina, atelier.otto])
+    _ = atelier.draw(Head {})
+    replies = simulate(() => tasks.map_index(2, i => instructors[i].approve(anna, 0)))
+
+    dossier = anna.read_dossier(anna)
+    is_promoted = dossier.text_at("student.stage") == "casts"
+    expect dossier.int_at("promotions.size") == if is_promoted { 1 } else { 0 }
+    waiting = dossier.int_at("approvals.size")
+    expect waiting <= 1
+    expect is_promoted or waiting >= replies.count(reply => reply.end is :status(200))
+
+    for instructor in instructors { _ = instructor.approve(anna, 0) }
+    expect anna.read_dossier(anna).text_at("student.stage") == "casts"
   })
 }
