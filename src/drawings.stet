@@ -94,7 +94,7 @@ fn submit(caller: SignedIn<Text>, request: Request, id: Str, new: NewDrawing) ->
     }
 
     state.drawings.insert((id, number), drawing)
-    faults.clear_overcome(edit state, id, number, drawing)
+    faults.clear_overcome(edit state.faults, id, number, drawing)
     Created(view(state, number, drawing)).respond()
   })
 }

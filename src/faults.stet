@@ -3,11 +3,12 @@
 import error
 import json { Json }
 import server/http { Created, Reply, Request, Response, SignedIn }
+import server/store
 import server/verbs { Verbs }
 import ./access
 import ./assessment { Direction, Name }
 import ./people { InstructorView, instructor_view }
-import ./state { database, Drawing, Fault, State }
+import ./state { database, Drawing, Fault, Numbered, State }
 
 const max_faults = 1_000  // for each student
 
@@ -53,13 +54,44 @@ pub fn was_cleared_before(fault: Fault, drawing: Int) -> Bool {
 }
 
 // Call this as a drawing is handed in.
-pub fn clear_overcome(edit state: State, student: Str, number: Int, drawing: Drawing) {
-  for key in state.faults.all().under(student).keys() {
-    fault = state.faults.get(key) else panic("its key was just listed")
+pub fn clear_overcome(
+  edit faults: store.Table<Numbered, Fault>,
+  student: Str,
+  number: Int,
+  drawing: Drawing,
+) {
+  claim every key: Numbered {
+    faults.row(key) == after_drawing(key, (old faults).row(key), student, number, drawing)
+  }
+
+  keys = faults.all().under(student).keys()
+  for done, key in keys {
+    invariant every other: Numbered {
+      faults.row(other)
+        == if keys[..done].has(other) {
+          after_drawing(other, (old faults).row(other), student, number, drawing)
+        } else {
+          (old faults).row(other)
+        }
+    }
+
+    fault = faults.get(key) else panic("its key was just listed")
     if fault.cleared_by is none and overcomes(drawing, fault) {
-      state.faults.put(key, Fault { ..fault, cleared_by: number })
+      faults.put(key, Fault { ..fault, cleared_by: number })
     }
   }
+}
+
+spec fn after_drawing(
+  key: Numbered,
+  row: Fault?,
+  student: Str,
+  number: Int,
+  drawing: Drawing,
+) -> Fault? {
+  fault = try row
+  is_cleared = key.0 == student and fault.cleared_by is none and overcomes(drawing, fault)
+  if is_cleared { Fault { ..fault, cleared_by: number } } else { fault }
 }
 
 // Erring the other way doesn't overcome a fault.

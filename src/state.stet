@@ -118,29 +118,32 @@ pub State is saved_state.Stored {
 
     director_appoints =
       instructors.all_changes(before.instructors, (_, _, now) => is_director and now is not none)
-    tx.guard_rule(
+    kept_director_appoints = tx.keeps_rule(
       "only the director appoints and dismisses instructors, whose rows are kept",
       director_appoints,
     )
+    proved require kept_director_appoints
 
     director_assigns = students.all_changes(before.students, (_, was, now) => {
       was?.teacher == now?.teacher
         or (is_director and now is some(student) and after.is_instructor(student.teacher))
     })
 
-    tx.guard_rule(
+    kept_director_assigns = tx.keeps_rule(
       "only the director gives a student a teacher, who is an instructor",
       director_assigns,
     )
+    proved require kept_director_assigns
 
     standards_are_fixed = proportions.all_changes(
       before.proportions,
       (_, was, _) => was is none and is_instructor,
     ) and references.all_changes(before.references, (_, was, _) => was is none and is_instructor)
-    tx.guard_rule(
+    kept_standards_are_fixed = tx.keeps_rule(
       "only instructors add proportions and references, and nobody changes them",
       standards_are_fixed,
     )
+    proved require kept_standards_are_fixed
 
     // A fault is followed by its proportion's name, from one reference to the next.
     one_meaning = references.all_new_values(
@@ -156,10 +159,11 @@ pub State is saved_state.Stored {
       was is none and student == tx.user_id and number > before.drawings.count_under(student)
     })
 
-    tx.guard_rule(
+    kept_own_drawings = tx.keeps_rule(
       "a student adds their own drawings in order, and nobody changes them",
       own_drawings,
     )
+    proved require kept_own_drawings
 
     only_recurring = faults.all_changes(
       before.faults,
@@ -184,25 +188,29 @@ pub State is saved_state.Stored {
         (_, none) => false
       },
     )
-    tx.guard_rule(
+    kept_cleared_fairly = tx.keeps_rule(
       "a fault is cleared only by a later drawing that gets the same proportion right",
       cleared_fairly,
     )
+    proved require kept_cleared_fairly
 
     signed_critiques = critiques.all_changes(before.critiques, (_, was, now) => {
       was is none and is_instructor and now?.author == tx.user_id
     })
 
-    tx.guard_rule(
+    kept_signed_critiques = tx.keeps_rule(
       "an instructor signs their own critiques, and nobody changes them",
       signed_critiques,
     )
+    proved require kept_signed_critiques
 
     own_approvals = approvals.all_changes(
       before.approvals,
       ((_, instructor), _, _) => is_instructor and instructor == tx.user_id,
     )
-    tx.guard_rule("an instructor gives and withdraws only their own approvals", own_approvals)
+    kept_own_approvals =
+      tx.keeps_rule("an instructor gives and withdraws only their own approvals", own_approvals)
+    proved require kept_own_approvals
 
     promoted_by_panel = students.all_changes(before.students, (id, was, now) => match (was, now) {
       (none, some(student)) => student.stage == :prints
@@ -211,10 +219,11 @@ pub State is saved_state.Stored {
       (_, none) => false
     })
 
-    tx.guard_rule(
+    kept_promoted_by_panel = tx.keeps_rule(
       "a student moves up one stage, by two instructors who aren't both their teacher",
       promoted_by_panel,
     )
+    proved require kept_promoted_by_panel
   }
 }
 
