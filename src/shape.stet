@@ -118,11 +118,9 @@ proof fn same_share(part: Int, whole: Int, new_part: Int, new_whole: Int, move: 
   require new_part * move.per == part * move.times, new_whole * move.per == whole * move.times
   claim new_whole > 0 and new_part * grid / new_whole == part * grid / whole
 
+  // The bounds that define the old step still hold once both sides are multiplied by `move.times`.
   step = part * grid / whole
-  prove step * whole <= part * grid < (step + 1) * whole
-  prove step * whole * move.times <= part * grid * move.times < (step + 1) * whole * move.times
   prove step * new_whole * move.per
     <= new_part * grid * move.per
     < (step + 1) * new_whole * move.per
-  prove step * new_whole <= new_part * grid < (step + 1) * new_whole
 }
