@@ -12,7 +12,10 @@ import ./panel { PromotionView }
 import ./people { InstructorView, StudentView }
 import ./state { database, Fault, State, Student }
 
-pub fn add_routes(edit router: http.Router<Text>) { router.read("GET /students/:id/dossier", show) }
+pub fn add_routes(edit router: http.Router<Text>) {
+  // The largest dossier is about 15 MB, and writing its JSON could pass the usual limit.
+  router.with(http.Options { cpu: 2s }, group => group.read("GET /students/:id/dossier", show))
+}
 
 data Reading { drawing: Int, error: Percent }
 
