@@ -20,3 +20,43 @@
 5. My drawings, the references that they were measured against and the critiques of them are never
    rewritten or lost.
 6. No other student can read my record or hand in a drawing as me.
+
+## Other rules
+People
+- Anyone may make an account, but it sees nothing of the atelier until the director admits it.
+  Nobody is a student and an instructor at once.
+- The director can read everything, but teaches and votes only if also appointed an instructor.
+- Any instructor may read, critique, confirm faults of and approve any student.
+- An instructor who's dismissed loses those rights at once, and their waiting approvals don't count
+  unless they're appointed again. Their students keep them as teacher until the director assigns
+  another.
+- Accounts and students' records are never deleted, and a forgotten password can't be reset.
+
+References and drawings
+- A proportion and its tolerance are defined once for the whole atelier, and can't be edited. That's
+  what makes two drawings test "the same thing". To correct one, or a reference, add another.
+- A student sees the names of a reference's landmarks, but not their coordinates. They could still
+  work those out from their offsets.
+- A student may draw from the references of their own stage or an earlier one.
+- A drawing has to mark all of its reference's landmarks, and no others. It's refused if it can't be
+  measured: if a span's ends are in one place, or only turning it upside down would fit it.
+- A coordinate is within ±1,000,000 and has at most six decimal places. One with more is refused,
+  since rounding it could change the assessment.
+- An error is rounded to 0.01% before it's judged, and one that equals the tolerance is right.
+- A drawing that gets exactly the assessment of the student's earlier drawing of the same reference
+  is kept, with that one's number in `repeats`. It neither shows a fault nor clears one.
+
+Faults and promotion
+- A fault recurs when two drawings are off in the same proportion and direction. They needn't be
+  consecutive. Once it's been cleared, it takes two more to confirm it again, as a new fault.
+- "Later" means handed in after the fault was confirmed. Such a drawing clears it without an
+  instructor's say, even if it's wrong in other ways. Erring in the other direction doesn't.
+- Students start at `prints`, and can be approved once they have a drawing from their current stage.
+  There's no promotion from `life`, and no demotion.
+- An approval waits for a second until it's withdrawn or a new fault is confirmed. New drawings,
+  critiques, cleared faults and a change of teacher don't end it.
+
+Sizes
+- A reference has 3 to 200 landmarks and 1 to 50 proportions. Their names have up to 40 lower-case
+  letters, digits and underscores. A title has up to 200 bytes, and a critique up to 4,000.
+- A student has at most 2,000 drawings, 2,000 critiques and 1,000 confirmed faults.
