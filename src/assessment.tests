@@ -1,4 +1,3 @@
-import arrays
 import ./shape { Coordinate }
 
 fn landmarks(points: [(Name, Coordinate, Coordinate)]) -> Landmarks {
@@ -89,7 +88,7 @@ test "the largest error that the grid allows doesn't overflow" {
   expect assess(standard_of(narrow), wide).measurements[0].error == 19_999_998_235_822_400
 }
 
-fn named(points: [Point; 5]) -> Landmarks {
+fn named(points: [Point]) -> Landmarks {
   names: List<Name> = ["crown", "chin", "left", "right", "nose"]
   Map.of_pairs(List.filled_by(5, i => (names[i], points[i])))
 }
@@ -99,7 +98,7 @@ test "any drawing is measured or refused, without a panic" (wanted: [Point; 5], 
 }
 
 fn on_paper(points: [(u8, u8); 5], times: Int = 1, dx: Int = 0, dy: Int = 0) -> Landmarks {
-  named(arrays.map(points, ((x, y)) => Point {
+  named(points.map(((x, y)) => Point {
     x: Coordinate(Int(x) * times + dx),
     y: Coordinate(Int(y) * times + dy),
   }))
