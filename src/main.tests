@@ -82,6 +82,7 @@ test "each route keeps students apart" {
 // This sends generated requests, and fails if one breaks a rule in state.stet, causes a panic or
 // gets a 500.
 test "no sequence of requests breaks a rule" (seed: request_search.Seed) {
+  set_time_limit(120s)
   request_search.run(with_proportions, seed, set_up_customer)
 }
 

@@ -77,3 +77,23 @@ test "four instructors who approve at once promote a student by one stage" {
     expect dossier.text_at("student.stage") == "casts" and dossier.json_at("approvals") == "[]"
   })
 }
+
+test "when a fault is confirmed as the second approval arrives, nobody is promoted past it" {
+  with_atelier(atelier => {
+    (tina, otto, anna) = (atelier.tina, atelier.otto, atelier.anna)
+    atelier.draw_wide_heads()
+    _ = tina.approve(anna, 0)
+    replies = simulate(only: [], () => tasks.map_index(2, i => {
+      if i == 0 { otto.approve(anna, 0) } else { tina.confirm_wide_heads(anna) }
+    }))
+
+    expect replies[1].status() == 201
+    dossier = anna.read_dossier(anna)
+    if replies[0].status() == 200 {
+      expect dossier.json_at("promotions.0.open_faults") == "[]"
+    } else {
+      expect replies[0].text_at("error") == "stale_dossier"
+      expect dossier.text_at("student.stage") == "prints" and dossier.json_at("approvals") == "[]"
+    }
+  })
+}
