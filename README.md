@@ -94,8 +94,9 @@ the faults come whole. A refusal is `{"error", "message"}`. A write that repeats
 Proved:
 - If one drawing is another, moved and uniformly enlarged or reduced, `assess` gives them exactly
   the same assessment. That the route saves and shows this assessment is only tested.
-- A proportion counts as right just when its error is within the tolerance. Working out the error
-  and the fit is only tested, against the textbook formulas.
+- An assessment has one measurement for each of the reference's proportions. Each counts as right
+  just when its error is within that proportion's own tolerance, and otherwise has the error's
+  direction. Working out the error and the fit is only tested, against the textbook formulas.
 - No route removes a confirmed fault, or clears one except with a drawing by the same student that
   arrives after it was confirmed, isn't marked as a repeat, and is assessed as right in the same
   proportion. Recognizing a repeat is only tested.

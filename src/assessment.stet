@@ -54,9 +54,30 @@ pub type Unmeasurable =
   | no_resemblance
 
 pub fn assess(standard: Standard, marks: Landmarks) -> Assessment {
+  claim if succeeds { covers(result, standard) }
+
   points = in_order(standard.landmarks.keys(), marks) else fail Unmeasurable.different_landmarks
   drawn = shape_of(points) else fail Unmeasurable.no_shape
   assess_shape(standard, drawn)
+}
+
+// There's an offset for each landmark, and a measurement for each proportion, which is judged by
+// that proportion's own tolerance.
+spec fn covers(assessment: Assessment, standard: Standard) -> Bool {
+  assessment.offsets.size == standard.landmarks.size
+    and assessment.measurements.size == standard.proportions.size
+    and every i in 0..standard.proportions.size {
+      is_verdict_on(assessment.measurements[i], standard.proportions[i])
+    }
+}
+
+spec fn is_verdict_on(measurement: Measurement, proportion: Proportion) -> Bool {
+  (error, tolerance) = (measurement.error, proportion.tolerance)
+  measurement.proportion == proportion.name and match measurement.off {
+    none => -tolerance <= error <= tolerance
+    some(:too_large) => error > tolerance
+    some(:too_small) => error < -tolerance
+  }
 }
 
 // Every move can be undone by another, so this also shows that a refused drawing stays refused.
@@ -94,6 +115,8 @@ fn in_order(names: [Name], marks: Landmarks) -> List<Point>? {
 }
 
 fn assess_shape(standard: Standard, drawn: [Spot]) -> Assessment {
+  claim if succeeds and drawn.size == standard.landmarks.size { covers(result, standard) }
+
   names = standard.landmarks.keys()
   wanted = shape_of(standard.landmarks.values()) else fail Unmeasurable.no_shape
   measurements = standard.proportions.map(proportion => measure(proportion, names, wanted, drawn))
@@ -110,6 +133,8 @@ fn assess_shape(standard: Standard, drawn: [Spot]) -> Assessment {
 // A proportion uses only its own landmarks. Read off the fit, it would be skewed by errors
 // elsewhere in the drawing.
 fn measure(proportion: Proportion, names: [Name], wanted: [Spot], drawn: [Spot]) -> Measurement {
+  claim if succeeds { is_verdict_on(result, proportion) }
+
   // The two ratios, over a common denominator.
   as_drawn = length(proportion.span, names, drawn) * length(proportion.against, names, wanted)
   as_wanted = length(proportion.span, names, wanted) * length(proportion.against, names, drawn)
@@ -141,6 +166,8 @@ fn Vector.dot(self, other: Vector) -> Int { @x * other.x + @y * other.y }
 // Moves and scales the drawing to lie as close as it can to the reference, by least squares, and
 // returns how far each landmark still misses.
 fn fit(wanted: [Spot], drawn: [Spot]) -> List<Vector> {
+  claim if succeeds { result.size == drawn.size }
+
   (targets, marks) = (centered(wanted), centered(drawn))
   var overlap = 0
   for i, mark in marks { overlap += mark.dot(targets[i]) }
