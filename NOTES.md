@@ -9,6 +9,9 @@
   or mirrors a drawing, and a tilt counts as an error.
 - **Who checks that the coordinates match the paper?** Nobody here. They're taken on trust, and
   a student who makes them up can clear a fault.
+- **Should a very short span be refused?** It isn't, unless its ends fall on one spot of the grid
+  (README.md). At a ten-millionth of the drawing's size, a span that's 90% too long can pass as
+  right. No pencil draws that, and finer arithmetic would change the assessments that are saved.
 
 ## Rules that must always hold
 1. Moving or uniformly enlarging my drawing never changes its assessment.

@@ -60,6 +60,12 @@ percentage, to two places.
   side, once the drawing has been moved and scaled to fit by least squares.
 - `overall_error` is the root mean square of those offsets.
 
+Both figures are first laid on a grid of 10,000,000 steps along their longer side, so a span's length
+can be out by up to 2.5 steps. For a drawing that's about right, that adds up to 0.001 to an `error`
+if every span is at least a tenth of that side, 0.01 at a hundredth, 0.1 at a thousandth, and so on.
+It grows with the ratio too: an exact 372.641 can come out as 372.65. A span of a few steps can't be
+measured usefully, and one of about a step or less may be refused as empty.
+
 ## Routes
 
 The faculty are the director and the instructors. `…` stands for `/students/:id`.

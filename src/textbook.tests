@@ -1,0 +1,180 @@
+// Compares `assess` with the textbook formulas, in floats and without the grid, over all that a
+// request may hold: up to 200 landmarks and 50 proportions, at any scale, with very short spans.
+import random { Rng }
+import ./assessment { Landmarks, Name, Percent, Proportion, Span, Standard, Tolerance, assess }
+import ./shape { Coordinate, Millionths, Point }
+
+// These two are the limits that README.md gives, so they aren't taken from the code.
+const steps_per_side = 10_000_000.0
+const span_slack = 2.5  // steps
+
+// ## The formulas
+
+data Mark { x: F64, y: F64 }
+
+fn Mark.dot(self, other: Mark) -> F64 { @x * other.x + @y * other.y }
+
+// Each landmark from their mean, as a share of the longer side.
+fn normalized(landmarks: Landmarks) -> Map<Name, Mark> {
+  points = landmarks.values()
+  xs = points.map(point => point.x.units - points[0].x.units).sorted()
+  ys = points.map(point => point.y.units - points[0].y.units).sorted()
+  count = points.size
+  side = F64(max(xs[count - 1] - xs[0], ys[count - 1] - ys[0]))
+  mean = Mark { x: F64(xs.sum()) / F64(count), y: F64(ys.sum()) / F64(count) }
+  var marks = Map<Name, Mark>()
+  for name, point in landmarks {
+    marks[name] = Mark {
+      x: (F64(point.x.units - points[0].x.units) - mean.x) / side,
+      y: (F64(point.y.units - points[0].y.units) - mean.y) / side,
+    }
+  }
+
+  marks
+}
+
+fn steps(marks: Map<Name, Mark>, span: Span) -> F64 {
+  (from, to) = (marks[span.from], marks[span.to])
+  (to.x - from.x).hypot(to.y - from.y) * steps_per_side
+}
+
+// A proportion's error in percent, if each of the four lengths is out by `slack` steps in the
+// direction that raises it.
+fn error_of(of: Proportion, wanted: Map<Name, Mark>, drawn: Map<Name, Mark>, slack: F64) -> F64 {
+  as_drawn = (steps(drawn, of.span) + slack) / (steps(drawn, of.against) - slack)
+  as_wanted = (steps(wanted, of.span) - slack) / (steps(wanted, of.against) + slack)
+  100.0 * (as_drawn / as_wanted - 1.0)
+}
+
+// Rounding to 0.01 is up to 0.005 off, and the grid adds a little.
+fn is_near(got: Percent, share: F64) -> Bool { (F64(got) - 100.0 * share).abs() <= 0.006 }
+
+fn expect_textbook_assessment(standard: Standard, marks: Landmarks) {
+  (wanted, drawn) = (normalized(standard.landmarks), normalized(marks))
+  overlap = wanted.map((name, target) => target.dot(drawn[name])).sum()
+  if overlap.abs() < 0.0001 { return }  // So near to 0, the grid's rounding may pick the sign.
+  if overlap < 0.0 {
+    expect assess(standard, marks) fails :no_resemblance
+    return
+  }
+
+  got = assess(standard, marks)
+  scale = overlap / drawn.values().sum(mark => mark.dot(mark))
+  misses = wanted.map((name, target) => Mark {
+    x: drawn[name].x * scale - target.x,
+    y: drawn[name].y * scale - target.y,
+  })
+
+  for i, miss in misses {
+    expect is_near(got.offsets[i].x, miss.x) and is_near(got.offsets[i].y, miss.y)
+  }
+
+  expect is_near(got.overall_error, (misses.sum(miss => miss.dot(miss)) / F64(misses.size)).sqrt())
+  for i, proportion in standard.proportions {
+    error = F64(got.measurements[i].error)
+    expect error >= error_of(proportion, wanted, drawn, -span_slack) - 0.005
+    expect error <= error_of(proportion, wanted, drawn, span_slack) + 0.005
+  }
+}
+
+// ## Drawings to try
+
+const reach = 1_000_000_000_000  // the largest coordinate, in millionths
+
+fn landmarks(points: [(Int, Int)]) -> Landmarks {
+  Map.of_pairs(
+    List.filled_by(
+      points.size,
+      i => (
+        Name("mark_{i}"),
+        Point {
+          x: Coordinate(Millionths.units(points[i].0)),
+          y: Coordinate(Millionths.units(points[i].1)),
+        },
+      ),
+    )
+  )
+}
+
+fn near(edit rng: Rng, point: (Int, Int), distance: Int) -> (Int, Int) {
+  (
+    (point.0 + rng.between(-distance, distance)).clamp(-reach, reach),
+    (point.1 + rng.between(-distance, distance)).clamp(-reach, reach),
+  )
+}
+
+// Some of them are very close to the one before.
+fn scatter(edit rng: Rng, count: Int, radius: Int) -> List<(Int, Int)> {
+  center = near(edit rng, (0, 0), reach - radius)
+  var points: List<(Int, Int)> = [(center.0 - radius, center.1), (center.0 + radius, center.1)]
+  while points.size < count {
+    point = if rng.chance(0.3) {
+      near(edit rng, points[points.size - 1], radius / 10.pow(rng.between(1, 6)))
+    } else {
+      near(edit rng, center, radius)
+    }
+
+    points.push(point)
+  }
+
+  points
+}
+
+fn any_span(edit rng: Rng, count: Int) -> Span {
+  from = rng.below(count)
+  apart = if rng.chance(0.5) { 1 } else { 1 + rng.below(count - 1) }
+  Span { from: "mark_{from}", to: "mark_{(from + apart) % count}" }
+}
+
+test "any assessment is as near to the textbook's as README.md says" (seed: u64, is_copy: Bool) {
+  var rng = random.new(seed)
+  count = rng.choice([3, 200, rng.between(4, 12), rng.between(13, 199)]) else never
+  radius = 10.pow(rng.between(1, 12))
+  points = scatter(edit rng, count, radius)
+  reference = landmarks(points)
+  wobble = radius / 10.pow(rng.between(1, 6))
+  drawing = if is_copy {
+    points.map(point => near(edit rng, point, wobble))
+  } else {
+    scatter(edit rng, count, 10.pow(rng.between(1, 12)))
+  }
+
+  var in_any_order = landmarks(drawing).map((name, point) => (name, point))
+  rng.shuffle(edit in_any_order)
+  marks: Landmarks = Map.of_pairs(in_any_order)
+  var proportions = List.filled_by(50, i => Proportion {
+    name: "ratio_{i}",
+    span: any_span(edit rng, count),
+    against: any_span(edit rng, count),
+    tolerance: Tolerance(Percent.units(rng.below(10_000))),
+  })
+
+  // No limit is promised for a span that's shorter than the slack. The next test has some of those.
+  for figure in [normalized(reference), normalized(marks)] {
+    proportions.retain(it => min(steps(figure, it.span), steps(figure, it.against)) > span_slack)
+  }
+
+  expect_textbook_assessment(Standard { landmarks: reference, proportions }, marks)
+}
+
+// The figure is 100 high, and its one span is measured against that.
+fn error_in_span(wanted_millionths: Int, drawn_millionths: Int) -> Percent {
+  proportion = Proportion {
+    name: "detail",
+    span: Span { from: "mark_0", to: "mark_2" },
+    against: Span { from: "mark_0", to: "mark_1" },
+    tolerance: 3,
+  }
+
+  reference = landmarks([(0, 0), (0, 100_000_000), (wanted_millionths, 0)])
+  drawing = landmarks([(0, 0), (0, 100_000_000), (drawn_millionths, 0)])
+  standard = Standard { landmarks: reference, proportions: [proportion] }
+  assess(standard, drawing).measurements[0].error
+}
+
+test "the shorter a span is, the more the grid's rounding shows" {
+  expect error_in_span(1_000_009, 4_726_453) == 372.65  // It's exactly 372.641.
+  expect error_in_span(1_009, 1_049) == 4               // 3.964
+  expect error_in_span(10, 19) == 0                     // 90
+  expect error_in_span(10, 9) fails :empty_span
+}
