@@ -99,10 +99,13 @@ the faults come whole. A refusal is `{"error", "message"}`. A write that repeats
 
 Proved:
 - If one drawing is another, moved and uniformly enlarged or reduced, `assess` gives them exactly
-  the same assessment. That the route saves and shows this assessment is only tested.
+  the same assessment.
 - An assessment has one measurement for each of the reference's proportions. Each counts as right
   just when its error is within that proportion's own tolerance, and otherwise has the error's
   direction. Working out the error and the fit is only tested, against the textbook formulas.
+- No route saves a drawing unless its assessment is what `assess` gives for its saved landmarks and
+  its reference, which exists and is of a stage that the student has reached. That the landmarks are
+  the ones that were sent, and that a reply shows the saved assessment, is only tested.
 - No route removes a confirmed fault, or clears one except with a drawing by the same student that
   arrives after it was confirmed, isn't marked as a repeat, and is assessed as right in the same
   proportion. Recognizing a repeat is only tested.
@@ -112,7 +115,7 @@ Proved:
 - No route changes or removes a drawing, a critique, a reference or a proportion. Only the student
   adds their drawings, and only the director appoints instructors and assigns teachers.
 
-The last three are also checked on every write. They trust the library's store and sign-in.
+Those that begin "No route" are also checked on every write. They trust the library's store and sign-in.
 
 Checked on every write and tested, but not proved: only an instructor confirms a fault, and only one
 that two drawings show; and a proportion means the same in every reference.

@@ -2,7 +2,7 @@
 import json { Json }
 import server/saved_state { Tx }
 import server/store
-import ./assessment { Assessment, Direction, Landmarks, Name, Proportion, Standard }
+import ./assessment { Assessment, Direction, Landmarks, Name, Proportion, Standard, assess }
 
 // One who has left keeps their row, since their name is on faults, critiques and promotions.
 pub data Instructor { name: Text, has_left: Bool = false }
@@ -165,6 +165,18 @@ pub State is saved_state.Stored {
     )
     proved require kept_own_drawings
 
+    // The rules on faults go by a drawing's `assessment` and `repeats`, so those have to be true.
+    truly_assessed = drawings.all_changes(
+      before.drawings,
+      ((student, _), _, now) => now is some(drawing)
+        and is_truly_assessed(before, student, drawing),
+    )
+    kept_truly_assessed = tx.keeps_rule(
+      "a drawing is truly assessed, against a reference that's open to its student",
+      truly_assessed,
+    )
+    proved require kept_truly_assessed
+
     only_recurring = faults.all_changes(
       before.faults,
       ((student, _), was, now) => match (was, now) {
@@ -228,6 +240,13 @@ pub State is saved_state.Stored {
 }
 
 // The rules have helpers of their own, so that a slip in a route's isn't in the rule too.
+
+fn is_truly_assessed(state: State, id: Str, drawing: Drawing) -> Bool {
+  student = state.students.get(id) else return false
+  reference = state.references.get(drawing.reference) else return false
+  assessed = assess(reference.standard, drawing.landmarks) catch _ { return false }
+  Int(reference.stage) <= Int(student.stage) and drawing.assessment == assessed
+}
 
 fn has_recurred(state: State, student: Str, fault: Fault) -> Bool {
   Set.of(fault.evidence).size >= 2 and fault.evidence.all(number => {

@@ -60,14 +60,20 @@ fn head_width(tolerance: assessment.Tolerance = 3) -> Proportion {
   }
 }
 
+fn head(half_width: shape.Coordinate = 35, nose: shape.Coordinate = 60) -> Landmarks {
+  points: List<(Name, shape.Coordinate, shape.Coordinate)> = [
+    ("crown", 0, 0),
+    ("chin", 0, 100),
+    ("left", -half_width, 50),
+    ("right", half_width, 50),
+    ("nose", 0, nose),
+  ]
+  Map.of(points, ((name, x, y)) => (name, shape.Point { x, y }))
+}
+
 fn plate(take proportion: Proportion) -> Reference {
-  names: List<assessment.Name> = ["crown", "chin", "left", "right"]
-  landmarks = Map.of(names, name => (name, shape.Point { x: 0, y: 0 }))
-  Reference {
-    title: "Plate",
-    stage: :prints,
-    standard: Standard { landmarks, proportions: [proportion] },
-  }
+  standard = Standard { landmarks: head(), proportions: [proportion] }
+  Reference { title: "Plate", stage: :prints, standard }
 }
 
 test "proportions and references are fixed, and agree" {
@@ -87,21 +93,31 @@ test "proportions and references are fixed, and agree" {
     == rule
 }
 
-// A drawing that measures one proportion.
-fn drawing(proportion: assessment.Name, off: assessment.Direction?) -> Drawing {
-  measurements = List.filled(1, assessment.Measurement { proportion, error: 0, off })
-  Drawing {
-    reference: "plate",
-    submitted_at: Moment.epoch(),
-    landmarks: plate(head_width()).standard.landmarks,
-    assessment: Assessment { overall_error: 0, offsets: [], measurements },
-  }
+// "plate" and "cast" test the head's width, and "nose study" tests only the nose's length.
+fn with_references() -> State {
+  var state = atelier()
+  span = assessment.Span { from: "crown", to: "nose" }
+  state.references.put("plate", plate(head_width()))
+  state.references.put("cast", Reference { ..plate(head_width()), stage: :casts })
+  state.references.put("nose study", plate(Proportion {
+    ..head_width(),
+    name: "nose_length",
+    span,
+  }))
+
+  state
+}
+
+fn drawing(landmarks: Landmarks, reference: Str = "plate") -> Drawing {
+  standard = (with_references().references.get(reference) else panic("no such reference")).standard
+  assessed = assess(standard, landmarks) catch _ { panic("it can't be measured") }
+  Drawing { reference, submitted_at: Moment.epoch(), landmarks, assessment: assessed }
 }
 
 test "a student adds their own drawings in order, and nobody changes them" {
-  var before = atelier()
-  before.drawings.put(("anna", 1), drawing("head_width", :too_large))
-  good = drawing("head_width", none)
+  var before = with_references()
+  before.drawings.put(("anna", 1), drawing(head(40)))
+  good = drawing(head())
   expect broken_rule(before, "anna", state => state.drawings.put(("anna", 2), good)) is none
 
   rule = "a student adds their own drawings in order, and nobody changes them"
@@ -109,6 +125,36 @@ test "a student adds their own drawings in order, and nobody changes them" {
   expect broken_rule(before, "anna", state => state.drawings.put(("anna", each(0, 1)), good))
     == rule
   expect broken_rule(before, "anna", state => state.drawings.remove(("anna", 1))) == rule
+}
+
+fn handing_in(before: State, student: Str, new: Drawing) -> Text? {
+  number = before.drawings.count_under(student) + 1
+  broken_rule(before, student, state => state.drawings.put((student, number), new))
+}
+
+test "a drawing is truly assessed, against a reference that's open to its student" {
+  var before = with_references()
+  wide = drawing(head(40))
+  expect handing_in(before, "anna", wide) is none
+
+  rule = "a drawing is truly assessed, against a reference that's open to its student"
+  var excused = copy wide
+  excused.assessment.measurements[0].off = none
+  for wrong in [
+    excused,
+    Drawing { ..wide, landmarks: head(41) },
+    Drawing { ..wide, landmarks: head(0) },
+    Drawing { ..wide, reference: "nose study" },
+    Drawing { ..wide, reference: "nothing" },
+    Drawing { ..wide, reference: "cast" },
+  ] {
+    expect handing_in(before, "anna", wrong) == rule
+  }
+
+  expect handing_in(before, "tina", wide) == rule  // She isn't a student.
+
+  edit_anna(edit before, anna => anna.stage = :casts)
+  expect handing_in(before, "anna", drawing(head(40), each("plate", "cast"))) is none
 }
 
 fn wide_heads(take evidence: List<Int>, by: Str = "tina") -> Fault {
@@ -123,20 +169,16 @@ fn wide_heads(take evidence: List<Int>, by: Str = "tina") -> Fault {
 
 // Only Anna's first two drawings are evidence of wide heads.
 fn with_drawings() -> State {
-  var state = atelier()
-  wide = drawing("head_width", :too_large)
-  others = [
-    Drawing { ..wide, repeats: 1 },
-    drawing("head_width", :too_small),
-    drawing("nose_length", :too_large),
-    drawing("head_width", none),
-  ]
-  for each in [wide, wide] {
-    state.drawings.put(("anna", state.drawings.size() + 1), each)
-  }
-
-  for each in others {
-    state.drawings.put(("anna", state.drawings.size() + 1), each)
+  var state = with_references()
+  for i, each in [
+    drawing(head(40)),
+    drawing(head(41)),
+    Drawing { ..drawing(head(40)), repeats: 1 },
+    drawing(head(30)),
+    drawing(head(40, nose: 70), "nose study"),
+    drawing(head()),
+  ] {
+    state.drawings.put(("anna", i + 1), each)
   }
 
   state
@@ -159,14 +201,14 @@ test "a fault is cleared only by a later drawing that gets the same proportion r
   var before = with_drawings()
   open = wide_heads([1, 2])
   before.faults.put(("anna", 1), open)
-  (right, cleared) = (drawing("head_width", none), Fault { ..open, cleared_by: 7 })
+  (right, cleared) = (drawing(head(35.5)), Fault { ..open, cleared_by: 7 })
   expect clearing(before, right, cleared) is none
 
   rule = "a fault is cleared only by a later drawing that gets the same proportion right"
   for wrong in [
-    drawing("nose_length", none),
-    drawing("head_width", :too_small),
-    Drawing { ..right, repeats: 6 },
+    drawing(head(), "nose study"),
+    drawing(head(31)),
+    Drawing { ..drawing(head()), repeats: 6 },
   ] {
     expect clearing(before, wrong, cleared) == rule
   }
