@@ -104,11 +104,12 @@ Proved:
   just when its error is within that proportion's own tolerance, and otherwise has the error's
   direction. Working out the error and the fit is only tested, against the textbook formulas.
 - No route saves a drawing unless its assessment is what `assess` gives for its saved landmarks and
-  its reference, which exists and is of a stage that the student has reached. That the landmarks are
-  the ones that were sent, and that a reply shows the saved assessment, is only tested.
+  its reference, which exists and is of a stage that the student has reached. It's marked as a repeat
+  just when the student has an earlier drawing with the same reference and assessment. That the
+  landmarks are the ones that were sent, and that a reply shows the saved assessment, is only tested.
 - No route removes a confirmed fault, or clears one except with a drawing by the same student that
   arrives after it was confirmed, isn't marked as a repeat, and is assessed as right in the same
-  proportion. Recognizing a repeat is only tested.
+  proportion.
 - No route changes a student's stage except to the next one, with the approvals of two different
   current instructors, one of whom isn't the usual teacher. Each gave their own, for that stage and
   the present number of confirmed faults. That a fair panel does promote is only tested.

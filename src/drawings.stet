@@ -8,7 +8,7 @@ import ./assessment { Assessment, Landmarks, Measurement, Name, Offset, Percent,
 import ./faults
 import ./paging { Listing, Wanted, listing }
 import ./references { ReferenceSummary }
-import ./state { database, Drawing, Reference, State }
+import ./state { database, Drawing, marks_a_repeat, Reference, State }
 
 const max_drawings = 2_000  // for each student
 
@@ -57,6 +57,8 @@ fn view(state: State, number: Int, drawing: Drawing) -> DrawingView {
 
 // Comparing assessments recognizes an old drawing even if it has been moved or enlarged.
 fn find_original(state: State, student: Str, reference: Str, assessed: Assessment) -> Int? {
+  claim marks_a_repeat(state, student, reference, assessed, result)
+
   for row in state.drawings.all().under(student) {
     earlier = row.value()
     if earlier.reference == reference and earlier.assessment == assessed { return row.key().1 }

@@ -156,7 +156,7 @@ pub State is saved_state.Stored {
     tx.guard_rule("a proportion means the same in every reference", one_meaning)
 
     own_drawings = drawings.all_changes(before.drawings, ((student, number), was, _) => {
-      was is none and student == tx.user_id and number > before.drawings.count_under(student)
+      was is none and student == tx.user_id and number == before.drawings.count_under(student) + 1
     })
 
     kept_own_drawings = tx.keeps_rule(
@@ -176,6 +176,14 @@ pub State is saved_state.Stored {
       truly_assessed,
     )
     proved require kept_truly_assessed
+
+    repeats_marked = drawings.all_changes(before.drawings, ((student, _), _, now) => {
+      now is some(drawing) and is_rightly_marked(before, student, drawing)
+    })
+
+    kept_repeats_marked =
+      tx.keeps_rule("a drawing is marked as a repeat just when it is one", repeats_marked)
+    proved require kept_repeats_marked
 
     only_recurring = faults.all_changes(
       before.faults,
@@ -246,6 +254,46 @@ fn is_truly_assessed(state: State, id: Str, drawing: Drawing) -> Bool {
   reference = state.references.get(drawing.reference) else return false
   assessed = assess(reference.standard, drawing.landmarks) catch _ { return false }
   Int(reference.stage) <= Int(student.stage) and drawing.assessment == assessed
+}
+
+fn is_rightly_marked(state: State, student: Str, drawing: Drawing) -> Bool {
+  claim result
+    == marks_a_repeat(state, student, drawing.reference, drawing.assessment, drawing.repeats)
+
+  if drawing.repeats is some(number) {
+    return state.drawings.get((student, number)) is some(earlier) and looks_like(earlier, drawing)
+  }
+
+  for row in state.drawings.all().under(student) {
+    if looks_like(row.value(), drawing) { return false }
+  }
+
+  true
+}
+
+fn looks_like(earlier: Drawing, drawing: Drawing) -> Bool {
+  earlier.reference == drawing.reference and earlier.assessment == drawing.assessment
+}
+
+// `repeats` names one of the student's drawings that has this reference and this assessment, and is
+// none only if they have no such drawing.
+pub spec fn marks_a_repeat(
+  state: State,
+  student: Str,
+  reference: Str,
+  assessed: Assessment,
+  repeats: Int?,
+) -> Bool {
+  match repeats {
+    some(number) => state.drawings.row((student, number)) is some(earlier)
+      and earlier.reference == reference
+      and earlier.assessment == assessed
+    none => every key: Numbered {
+      if key.0 == student and state.drawings.row(key) is some(earlier) {
+        earlier.reference != reference or earlier.assessment != assessed
+      }
+    }
+  }
 }
 
 fn has_recurred(state: State, student: Str, fault: Fault) -> Bool {

@@ -122,7 +122,7 @@ test "a student adds their own drawings in order, and nobody changes them" {
 
   rule = "a student adds their own drawings in order, and nobody changes them"
   expect broken_rule(before, "tina", state => state.drawings.put(("anna", 2), good)) == rule
-  expect broken_rule(before, "anna", state => state.drawings.put(("anna", each(0, 1)), good))
+  expect broken_rule(before, "anna", state => state.drawings.put(("anna", each(0, 1, 3)), good))
     == rule
   expect broken_rule(before, "anna", state => state.drawings.remove(("anna", 1))) == rule
 }
@@ -155,6 +155,21 @@ test "a drawing is truly assessed, against a reference that's open to its studen
 
   edit_anna(edit before, anna => anna.stage = :casts)
   expect handing_in(before, "anna", drawing(head(40), each("plate", "cast"))) is none
+}
+
+test "a drawing is marked as a repeat just when it is one" {
+  var before = with_drawings()
+  before.students.put("bruno", Student { name: "bruno", teacher: "tina" })
+  (again, fresh) = (drawing(head(41)), drawing(head(42)))
+  expect handing_in(before, "anna", Drawing { ..again, repeats: 2 }) is none
+  expect handing_in(before, "anna", fresh) is none
+  expect handing_in(before, "bruno", again) is none
+
+  rule = "a drawing is marked as a repeat just when it is one"
+  expect handing_in(before, "anna", again) == rule
+  expect handing_in(before, "anna", Drawing { ..again, repeats: each(1, 7) }) == rule
+  expect handing_in(before, "anna", Drawing { ..fresh, repeats: 2 }) == rule
+  expect handing_in(before, "bruno", Drawing { ..again, repeats: 2 }) == rule
 }
 
 fn wide_heads(take evidence: List<Int>, by: Str = "tina") -> Fault {
