@@ -113,6 +113,9 @@ Proved:
 - No route changes a student's stage except to the next one, with the approvals of two different
   current instructors, one of whom isn't the usual teacher. Each gave their own, for that stage and
   the present number of confirmed faults. That a fair panel does promote is only tested.
+- No route changes or removes a past promotion, or records one that didn't happen. Each has the
+  stage, the usual teacher, the panel and the time of that moment, and lists every confirmed fault
+  as open or overcome, as it then was.
 - No route changes or removes a drawing, a critique, a reference or a proportion. Only the student
   adds their drawings, and only the director appoints instructors and assigns teachers.
 

@@ -89,8 +89,24 @@ fn has_drawn_at(state: State, id: Str, stage: Stage) -> Bool {
 }
 
 fn promotion(state: State, tx: Tx, id: Str, student: Student, proposer: Str) -> Promotion {
+  claim every number: Int {
+    result.open_faults.has(number)
+      == (state.faults.row((id, number)) is some(fault) and fault.cleared_by is none)
+  }
+
+  claim every number: Int {
+    result.overcome_faults.has(number) == (state.faults.row((id, number))?.cleared_by is not none)
+  }
+
   var overcome_faults = List<Int>(), open_faults = List<Int>()
   for row in state.faults.all().under(id) {
+    invariant every n: Int {
+      is_done = _rest.rows_left().get((id, n)) is none
+      fault = state.faults.row((id, n))
+      open_faults.has(n) == (is_done and fault is some(it) and it.cleared_by is none)
+        and overcome_faults.has(n) == (is_done and fault?.cleared_by is not none)
+    }
+
     number = row.key().1
     if row.value().cleared_by is none {
       open_faults.push(number)

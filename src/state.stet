@@ -244,6 +244,20 @@ pub State is saved_state.Stored {
       promoted_by_panel,
     )
     proved require kept_promoted_by_panel
+
+    truly_recorded = students.all_changes(before.students, (id, was, now) => match (was, now) {
+      (none, some(student)) => student.promotions.is_empty()
+      (some(old_student), some(student)) => if student.stage == old_student.stage {
+        student.promotions == old_student.promotions
+      } else {
+        records_promotion(after, tx, id, old_student, student)
+      }
+      (_, none) => false
+    })
+
+    kept_truly_recorded =
+      tx.keeps_rule("a promotion is recorded as it happened, and never rewritten", truly_recorded)
+    proved require kept_truly_recorded
   }
 }
 
@@ -329,4 +343,28 @@ fn is_fair_promotion(state: State, id: Str, was: Student, now: Student) -> Bool 
     and [proposer, seconder].all(
       member => state.is_instructor(member) and state.approvals.get((id, member)) == approval
     )
+}
+
+fn records_promotion(state: State, tx: Tx, id: Str, was: Student, now: Student) -> Bool {
+  promotion = now.promotions.last() else return false
+  now.promotions == was.promotions + [promotion]
+    and promotion.from == was.stage
+    and promotion.teacher == was.teacher
+    and promotion.seconder == tx.user_id
+    and promotion.promoted_at == tx.now
+    and lists_every_fault(state.faults, id, promotion)
+}
+
+fn lists_every_fault(
+  faults: store.Table<Numbered, Fault>,
+  student: Str,
+  promotion: Promotion,
+) -> Bool {
+  Promotion { open_faults, overcome_faults, .. } = promotion
+  keys = faults.all().under(student).keys()
+  keys.all(((_, number)) => open_faults.has(number) or overcome_faults.has(number))
+    and open_faults.all(
+      number => faults.get((student, number)) is some(it) and it.cleared_by is none
+    )
+    and overcome_faults.all(number => faults.get((student, number))?.cleared_by is not none)
 }

@@ -271,12 +271,8 @@ test "an instructor gives and withdraws only their own approvals" {
   }
 }
 
-// Tina has approved, and now promotes Anna in her own name and the proposer's.
-fn promoting(proposer: Str, approval: Approval?, to: Stage = :casts) -> Text? {
-  var before = atelier()
-  before.approvals.put(("anna", "tina"), of_prints)
-  if approval is some(given) { before.approvals.put(("anna", proposer), given) }
-  promotion = Promotion {
+fn from_prints(proposer: Str) -> Promotion {
+  Promotion {
     from: :prints,
     proposer,
     seconder: "tina",
@@ -285,10 +281,16 @@ fn promoting(proposer: Str, approval: Approval?, to: Stage = :casts) -> Text? {
     overcome_faults: [],
     open_faults: [],
   }
+}
 
+// Tina has approved, and now promotes Anna in her own name and the proposer's.
+fn promoting(proposer: Str, approval: Approval?, to: Stage = :casts) -> Text? {
+  var before = atelier()
+  before.approvals.put(("anna", "tina"), of_prints)
+  if approval is some(given) { before.approvals.put(("anna", proposer), given) }
   broken_rule(before, "tina", state => edit_anna(edit state, anna => {
     anna.stage = to
-    anna.promotions.push(promotion)
+    anna.promotions.push(from_prints(proposer))
   }))
 }
 
@@ -303,4 +305,59 @@ test "a student moves up one stage, by two instructors who aren't both their tea
   expect promoting("otto", of_prints, to: :life) == rule
   prodigy = Student { name: "bruno", teacher: "tina", stage: :life }
   expect broken_rule(atelier(), "director", state => state.students.put("bruno", prodigy)) == rule
+}
+
+// Anna has reached casts. She has overcome her first fault but not her second, and Otto and Tina
+// have approved again.
+fn ready_for_life() -> State {
+  var state = with_drawings()
+  edit_anna(edit state, anna => {
+    anna.stage = :casts
+    anna.promotions = [from_prints("otto")]
+  })
+
+  state.faults.put(("anna", 1), Fault { ..wide_heads([1, 2]), cleared_by: 6 })
+  state.faults.put(("anna", 2), wide_heads([1, 2]))
+  for instructor in ["otto", "tina"] {
+    state.approvals.put(("anna", instructor), Approval { stage: :casts, faults_seen: 2 })
+  }
+
+  state
+}
+
+fn recording(stage: Stage, promotions: [Promotion]) -> Text? {
+  broken_rule(ready_for_life(), "tina", state => edit_anna(edit state, anna => {
+    anna.stage = stage
+    anna.promotions = copy promotions
+  }))
+}
+
+test "a promotion is recorded as it happened, and never rewritten" {
+  first = from_prints("otto")
+  second = Promotion { ..first, from: :casts, overcome_faults: [1], open_faults: [2] }
+  expect recording(:life, [first, second]) is none
+
+  rule = "a promotion is recorded as it happened, and never rewritten"
+  for wrong in [
+    Promotion { ..second, from: :prints },
+    Promotion { ..second, teacher: "ugo" },
+    Promotion { ..second, proposer: "tina", seconder: "otto" },
+    Promotion { ..second, promoted_at: Moment.epoch() + 1s },
+    Promotion { ..second, open_faults: [] },
+    Promotion { ..second, overcome_faults: [] },
+    Promotion { ..second, open_faults: [1, 2] },
+    Promotion { ..second, overcome_faults: [1, 2] },
+    Promotion { ..second, open_faults: [2, 3] },
+    Promotion { ..second, overcome_faults: [1, 3] },
+  ] {
+    expect recording(:life, [first, wrong]) == rule
+  }
+
+  expect recording(:life, [second]) == rule
+  expect recording(:life, [from_prints("ugo"), second]) == rule
+  expect recording(:casts, []) == rule
+  expect recording(:casts, [from_prints("ugo")]) == rule
+  expect recording(:casts, [first, second]) == rule
+  veteran = Student { name: "bruno", teacher: "tina", promotions: [first] }
+  expect broken_rule(atelier(), "director", state => state.students.put("bruno", veteran)) == rule
 }
