@@ -111,13 +111,16 @@ Proved:
   arrives after it was confirmed, isn't marked as a repeat, and is assessed as right in the same
   proportion.
 - No route changes a student's stage except to the next one, with the approvals of two different
-  current instructors, one of whom isn't the usual teacher. Each gave their own, for that stage and
-  the present number of confirmed faults. That a fair panel does promote is only tested.
+  current instructors, one of whom isn't the usual teacher. Each gave their own, while the student was
+  at that stage and had the present number of confirmed faults. That a fair panel does promote is
+  only tested.
 - No route changes or removes a past promotion, or records one that didn't happen. Each has the
   stage, the usual teacher, the panel and the time of that moment, and lists every confirmed fault
   as open or overcome, as it then was.
 - No route changes or removes a drawing, a critique, a reference or a proportion. Only the student
-  adds their drawings, and only the director appoints instructors and assigns teachers.
+  adds their drawings, and only the director appoints instructors and assigns teachers. A critique is
+  signed by its instructor, and is of a drawing that exists.
+- No route makes anyone a student and an instructor at once.
 
 Those that begin "No route" are also checked on every write. They trust the library's store and sign-in.
 

@@ -135,6 +135,15 @@ pub State is saved_state.Stored {
     )
     proved require kept_director_assigns
 
+    // Otherwise a student could read the others' records, and sit on their own panel.
+    one_role = instructors.all_changes(before.instructors, (id, _, _) => has_one_role(after, id))
+      and students.all_changes(
+        before.students,
+        (id, was, _) => was is not none or has_one_role(after, id),
+      )
+    kept_one_role = tx.keeps_rule("nobody is a student and an instructor at once", one_role)
+    proved require kept_one_role
+
     standards_are_fixed = proportions.all_changes(
       before.proportions,
       (_, was, _) => was is none and is_instructor,
@@ -224,6 +233,14 @@ pub State is saved_state.Stored {
     )
     proved require kept_signed_critiques
 
+    of_a_drawing = critiques.all_changes(before.critiques, ((student, _), _, now) => {
+      now is some(critique) and drawings.has((student, critique.drawing))
+    })
+
+    kept_of_a_drawing =
+      tx.keeps_rule("a critique is of one of its student's drawings", of_a_drawing)
+    proved require kept_of_a_drawing
+
     own_approvals = approvals.all_changes(
       before.approvals,
       ((_, instructor), _, _) => is_instructor and instructor == tx.user_id,
@@ -231,6 +248,17 @@ pub State is saved_state.Stored {
     kept_own_approvals =
       tx.keeps_rule("an instructor gives and withdraws only their own approvals", own_approvals)
     proved require kept_own_approvals
+
+    // One that was given ahead of time would count toward a panel later on.
+    timely_approvals = approvals.all_changes(before.approvals, ((id, _), _, now) => {
+      approval = now else return true
+      before.students.get(id)?.stage == approval.stage
+        and approval.faults_seen == before.faults.count_under(id)
+    })
+
+    kept_timely_approvals =
+      tx.keeps_rule("an approval is of the dossier as it stands", timely_approvals)
+    proved require kept_timely_approvals
 
     promoted_by_panel = students.all_changes(before.students, (id, was, now) => match (was, now) {
       (none, some(student)) => student.stage == :prints
@@ -262,6 +290,10 @@ pub State is saved_state.Stored {
 }
 
 // The rules have helpers of their own, so that a slip in a route's isn't in the rule too.
+
+fn has_one_role(state: State, id: Str) -> Bool {
+  not (state.students.has(id) and state.is_instructor(id))
+}
 
 fn is_truly_assessed(state: State, id: Str, drawing: Drawing) -> Bool {
   student = state.students.get(id) else return false

@@ -50,6 +50,17 @@ test "only the director gives a student a teacher, who is an instructor" {
   expect broken_rule(atelier(), "director", state => state.students.remove("anna")) == rule
 }
 
+test "nobody is a student and an instructor at once" {
+  rule = "nobody is a student and an instructor at once"
+  otto = Student { name: "otto", teacher: "tina" }
+  expect broken_rule(atelier(), "director", state => appoint(edit state, "anna")) == rule
+  expect broken_rule(atelier(), "director", state => state.students.put("otto", otto)) == rule
+
+  var before = atelier()
+  before.instructors.put("otto", Instructor { name: "otto", has_left: true })
+  expect broken_rule(before, "director", state => state.students.put("otto", otto)) is none
+}
+
 fn head_width(tolerance: assessment.Tolerance = 3) -> Proportion {
   span = assessment.Span { from: "left", to: "right" }
   Proportion {
@@ -256,6 +267,13 @@ test "an instructor signs their own critiques, and nobody changes them" {
   expect broken_rule(before, "tina", state => state.critiques.put(("anna", 1), reworded)) == rule
 }
 
+test "a critique is of one of its student's drawings" {
+  (student, number) = each(("anna", 7), ("bruno", 1))
+  stray = Critique { drawing: number, author: "tina", written_at: Moment.epoch(), text: "Squint." }
+  expect broken_rule(with_drawings(), "tina", state => state.critiques.put((student, 1), stray))
+    == "a critique is of one of its student's drawings"
+}
+
 const of_prints = Approval { stage: :prints, faults_seen: 0 }
 
 test "an instructor gives and withdraws only their own approvals" {
@@ -268,6 +286,17 @@ test "an instructor gives and withdraws only their own approvals" {
     refusal =
       broken_rule(atelier(), user_id, state => state.approvals.put(("anna", signed), of_prints))
     expect refusal == if broken { rule } else { none }
+  }
+}
+
+test "an approval is of the dossier as it stands" {
+  for (student, approval) in [
+    ("anna", Approval { ..of_prints, stage: :casts }),
+    ("anna", Approval { ..of_prints, faults_seen: 1 }),
+    ("bruno", of_prints),
+  ] {
+    expect broken_rule(atelier(), "otto", state => state.approvals.put((student, "otto"), approval))
+      == "an approval is of the dossier as it stands"
   }
 }
 
