@@ -107,6 +107,8 @@ Proved:
   its reference, which exists and is of a stage that the student has reached. It's marked as a repeat
   just when the student has an earlier drawing with the same reference and assessment. That the
   landmarks are the ones that were sent, and that a reply shows the saved assessment, is only tested.
+- No route confirms a fault except in the name of the instructor who asks, with two or more of the
+  student's drawings that are off in that proportion and direction, none of them a repeat.
 - No route removes a confirmed fault, or clears one except with a drawing by the same student that
   arrives after it was confirmed, isn't marked as a repeat, and is assessed as right in the same
   proportion.
@@ -124,8 +126,7 @@ Proved:
 
 Those that begin "No route" are also checked on every write. They trust the library's store and sign-in.
 
-Checked on every write and tested, but not proved: only an instructor confirms a fault, and only one
-that two drawings show; and a proportion means the same in every reference.
+Checked on every write and tested, but not proved: a proportion means the same in every reference.
 
 Only tested: who may read what, what a dossier shows, simultaneous requests, and that acknowledged
 drawings and approvals survive crashes and power cuts. test/largest.py fills one student's record to

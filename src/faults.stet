@@ -27,6 +27,11 @@ pub Recurring is Json
 // Leaves out a fault that's open. One that has been cleared can come back, but only the drawings
 // since then count.
 pub fn recurring(state: State, student: Str) -> List<Recurring> {
+  claim every found in result {
+    Set.of(found.evidence).size >= 2
+      and all_show(state, student, found.evidence, found.proportion, found.direction)
+  }
+
   var latest = Map<Kind, Fault>()
   for fault in state.faults.all().under(student).values() {
     latest[Kind { proportion: fault.proportion, direction: fault.direction }] = fault
@@ -34,9 +39,17 @@ pub fn recurring(state: State, student: Str) -> List<Recurring> {
 
   var sightings = Map<Kind, List<Int>>()
   for row in state.drawings.all().under(student) {
+    invariant every seen, evidence in sightings {
+      all_show(state, student, evidence, seen.proportion, seen.direction)
+    }
+
     ((_, number), drawing) = (row.key(), row.value())
     if drawing.repeats is not none { continue }
     for measurement in drawing.assessment.measurements {
+      invariant every seen, evidence in sightings {
+        all_show(state, student, evidence, seen.proportion, seen.direction)
+      }
+
       kind = Kind { proportion: measurement.proportion, direction: measurement.off else continue }
       if latest.get(kind) is some(fault) and not was_cleared_before(fault, number) { continue }
       sightings.get_or_insert(kind, []).push(number)
@@ -44,9 +57,25 @@ pub fn recurring(state: State, student: Str) -> List<Recurring> {
   }
 
   sightings.filter_map((kind, evidence) => {
-    if evidence.size < 2 { return none }
+    if Set.of(evidence).size < 2 { return none }
     Recurring { proportion: kind.proportion, direction: kind.direction, evidence }
   })
+}
+
+spec fn all_show(
+  state: State,
+  student: Str,
+  evidence: [Int],
+  proportion: Name,
+  direction: Direction,
+) -> Bool {
+  every number in evidence {
+    state.drawings.row((student, number)) is some(drawing)
+      and drawing.repeats is none
+      and any each in drawing.assessment.measurements {
+        each.proportion == proportion and each.off == direction
+      }
+  }
 }
 
 pub fn was_cleared_before(fault: Fault, drawing: Int) -> Bool {

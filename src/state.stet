@@ -203,10 +203,11 @@ pub State is saved_state.Stored {
         else => true
       },
     )
-    tx.guard_rule(
+    kept_only_recurring = tx.keeps_rule(
       "only an instructor confirms a fault, and only one that has recurred",
       only_recurring,
     )
+    proved require kept_only_recurring
 
     cleared_fairly = faults.all_changes(
       before.faults,
