@@ -122,11 +122,10 @@ Proved:
 - No route changes or removes a drawing, a critique, a reference or a proportion. Only the student
   adds their drawings, and only the director appoints instructors and assigns teachers. A critique is
   signed by its instructor, and is of a drawing that exists.
+- No route saves a reference whose proportions differ from the atelier's of the same names.
 - No route makes anyone a student and an instructor at once.
 
 Those that begin "No route" are also checked on every write. They trust the library's store and sign-in.
-
-Checked on every write and tested, but not proved: a proportion means the same in every reference.
 
 Only tested: who may read what, what a dossier shows, simultaneous requests, and that acknowledged
 drawings and approvals survive crashes and power cuts. test/largest.py fills one student's record to

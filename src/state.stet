@@ -91,6 +91,15 @@ pub fn State.is_instructor(self, id: Str) -> Bool {
   @instructors.get(id)?.has_left == false
 }
 
+// A new atelier starts out like this, and `rules` proves that every change keeps it so.
+spec fn State.files_proportions_by_name(self) -> Bool {
+  every name: Text {
+    if @proportions.row(name) is some(proportion) { proportion.name == name }
+  }
+}
+
+pub proof fn new_state_files_proportions_by_name() { claim State {}.files_proportions_by_name() }
+
 pub const database = saved_state.Database<State>.new()
 
 // The role of the director's account. Everyone else has role 0.
@@ -163,6 +172,10 @@ pub State is saved_state.Stored {
       },
     )
     tx.guard_rule("a proportion means the same in every reference", one_meaning)
+    if not tx.skips_proof {
+      proved require if before.files_proportions_by_name() { after.files_proportions_by_name() }
+      proved require if before.files_proportions_by_name() { one_meaning }
+    }
 
     own_drawings = drawings.all_changes(before.drawings, ((student, number), was, _) => {
       was is none and student == tx.user_id and number == before.drawings.count_under(student) + 1
