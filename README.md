@@ -124,9 +124,12 @@ Proved:
   signed by its instructor, and is of a drawing that exists.
 - No route saves a reference whose proportions differ from the atelier's of the same names.
 - No route makes anyone a student and an instructor at once.
+- Anyone who isn't the director or a current instructor gets the same reply to a GET of someone
+  else's record, whatever is in it and whether or not it exists. No other GET that they make depends
+  on another student's record either, except that their own dossier and lists are only tested.
 
 Those that begin "No route" are also checked on every write. They trust the library's store and sign-in.
 
-Only tested: who may read what, what a dossier shows, simultaneous requests, and that acknowledged
+Only tested: what the reply to a write gives away, what a dossier shows, simultaneous requests, and that acknowledged
 drawings and approvals survive crashes and power cuts. test/largest.py fills one student's record to
 every limit in the built server, which then used under 200 MB and sent the dossier in about 0.15 s.

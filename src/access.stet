@@ -31,6 +31,11 @@ pub fn require_instructor(state: State, tx: Tx) {
 
 // Every read of a student's record starts here. Another student gets 404, as if it didn't exist.
 pub fn readable_student(state: State, caller: SignedIn<Text>, id: Str) -> Student {
+  // privacy.stet proves who is kept out, and this that the others get in.
+  claim if caller.id == id or caller.role == director_role or state.is_instructor(caller.id) {
+    succeeds == (state.students.row(id) is not none)
+  }
+
   if caller.id != id and not is_faculty(state, caller) { fail error.not_found() }
   error.found(state.students.get(id))
 }

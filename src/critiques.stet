@@ -55,9 +55,16 @@ fn list(
   id: Str,
   wanted: Wanted,
 ) -> Listing<CritiqueView> {
-  database.read(request, state => {
-    _ = access.readable_student(state, caller, id)
-    rows = state.critiques.all().under(id)
-    listing(rows.page(wanted.from, wanted.limit, (_, critique) => view(state, critique)))
-  })
+  database.read(request, state => list_for(state, caller, id, wanted))
+}
+
+pub fn list_for(
+  state: State,
+  caller: SignedIn<Text>,
+  id: Str,
+  wanted: Wanted,
+) -> Listing<CritiqueView> {
+  _ = access.readable_student(state, caller, id)
+  rows = state.critiques.all().under(id)
+  listing(rows.page(wanted.from, wanted.limit, (_, critique) => view(state, critique)))
 }

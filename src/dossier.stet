@@ -10,7 +10,7 @@ import ./drawings { DrawingSummary }
 import ./faults { FaultView, Recurring }
 import ./panel { PromotionView }
 import ./people { InstructorView, StudentView }
-import ./state { database, Fault, State, Student }
+import ./state { database, Fault, State }
 
 pub fn add_routes(edit router: http.Router<Text>) {
   // The largest dossier is about 15 MB, and writing its JSON could pass the usual limit.
@@ -23,7 +23,7 @@ data Reading { drawing: Int, error: Percent }
 // fault to the one that cleared it.
 data FollowedFault { fault: format.Flat<FaultView>, trail: List<Reading> }
 
-data Dossier {
+pub data Dossier {
   student: StudentView,
   revision: Int,
   approvals: List<InstructorView>,
@@ -38,10 +38,11 @@ data Dossier {
 Dossier is Json
 
 fn show(caller: SignedIn<Text>, request: Request, id: Str) -> Dossier {
-  database.read(request, state => dossier(state, id, access.readable_student(state, caller, id)))
+  database.read(request, state => show_for(state, caller, id))
 }
 
-fn dossier(state: State, id: Str, student: Student) -> Dossier {
+pub fn show_for(state: State, caller: SignedIn<Text>, id: Str) -> Dossier {
+  student = access.readable_student(state, caller, id)
   readings = readings_by_proportion(state, id)
   var overcome_faults = List<FollowedFault>(), open_faults = List<FollowedFault>()
   for row in state.faults.all().under(id) {

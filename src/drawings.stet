@@ -28,7 +28,7 @@ data AssessmentView {
   offsets: Map<Name, Offset>,
 }
 
-data DrawingView {
+pub data DrawingView {
   number: Int,
   reference: ReferenceSummary,
   submitted_at: Moment,
@@ -127,22 +127,27 @@ fn list(
   id: Str,
   wanted: Wanted,
 ) -> Listing<DrawingSummary> {
-  database.read(request, state => {
-    _ = access.readable_student(state, caller, id)
-    rows = state.drawings.all().under(id)
-    listing(
-      rows.page(
-        wanted.from,
-        wanted.limit,
-        ((_, number), drawing) => summary(state, number, drawing),
-      )
-    )
-  })
+  database.read(request, state => list_for(state, caller, id, wanted))
+}
+
+pub fn list_for(
+  state: State,
+  caller: SignedIn<Text>,
+  id: Str,
+  wanted: Wanted,
+) -> Listing<DrawingSummary> {
+  _ = access.readable_student(state, caller, id)
+  rows = state.drawings.all().under(id)
+  listing(
+    rows.page(wanted.from, wanted.limit, ((_, number), drawing) => summary(state, number, drawing))
+  )
 }
 
 fn show(caller: SignedIn<Text>, request: Request, id: Str, number: Int) -> DrawingView {
-  database.read(request, state => {
-    _ = access.readable_student(state, caller, id)
-    view(state, number, error.found(state.drawings.get((id, number))))
-  })
+  database.read(request, state => show_for(state, caller, id, number))
+}
+
+pub fn show_for(state: State, caller: SignedIn<Text>, id: Str, number: Int) -> DrawingView {
+  _ = access.readable_student(state, caller, id)
+  view(state, number, error.found(state.drawings.get((id, number))))
 }

@@ -155,17 +155,17 @@ pub fn view(state: State, number: Int, fault: Fault) -> FaultView {
   }
 }
 
-data Faults is Json { confirmed: List<FaultView>, recurring: List<Recurring> }
+pub data Faults is Json { confirmed: List<FaultView>, recurring: List<Recurring> }
 
 fn list(caller: SignedIn<Text>, request: Request, id: Str) -> Faults {
-  database.read(request, state => {
-    _ = access.readable_student(state, caller, id)
-    confirmed = state.faults.all()
-      .under(id)
-      .to_list()
-      .map((((_, number), fault)) => view(state, number, fault))
-    Faults { confirmed, recurring: recurring(state, id) }
-  })
+  database.read(request, state => list_for(state, caller, id))
+}
+
+pub fn list_for(state: State, caller: SignedIn<Text>, id: Str) -> Faults {
+  _ = access.readable_student(state, caller, id)
+  confirmed =
+    state.faults.all().under(id).to_list().map((((_, number), fault)) => view(state, number, fault))
+  Faults { confirmed, recurring: recurring(state, id) }
 }
 
 fn confirm(caller: SignedIn<Text>, request: Request, id: Str, kind: Kind) -> Response {

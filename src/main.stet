@@ -16,8 +16,24 @@ import ./drawings
 import ./faults
 import ./panel
 import ./people
+import ./privacy
 import ./references
 import ./state { database, director_role }
+
+// privacy.stet covers just these handlers. Add a new one there before you list it here.
+claim never uses saved_state.Database.read except [
+  people.list_instructors,
+  people.list_students,
+  people.show_student,
+  references.list_proportions,
+  references.list_references,
+  references.show_reference,
+  drawings.list,
+  drawings.show,
+  faults.list,
+  critiques.list,
+  dossier.show,
+]
 
 fn add_routes(edit router: http.Router<Text>) {
   accounts.add_routes(edit router)

@@ -76,11 +76,17 @@ fn list_instructors(
   request: Request,
   wanted: Wanted,
 ) -> Listing<InstructorView> {
-  database.read(request, state => {
-    access.require_faculty(state, caller)
-    rows = state.instructors.all()
-    listing(rows.page(wanted.from, wanted.limit, (id, _) => instructor_view(state, id)))
-  })
+  database.read(request, state => instructors_for(state, caller, wanted))
+}
+
+pub fn instructors_for(
+  state: State,
+  caller: SignedIn<Text>,
+  wanted: Wanted,
+) -> Listing<InstructorView> {
+  access.require_faculty(state, caller)
+  rows = state.instructors.all()
+  listing(rows.page(wanted.from, wanted.limit, (id, _) => instructor_view(state, id)))
 }
 
 data NewStudent is Json { name: Text, teacher: Text }
@@ -96,18 +102,21 @@ fn enroll(director: Staff<Text>, request: Request, new: NewStudent) -> Response 
 }
 
 fn list_students(caller: SignedIn<Text>, request: Request, wanted: Wanted) -> Listing<StudentView> {
-  database.read(request, state => {
-    access.require_faculty(state, caller)
-    rows = state.students.all()
-    listing(rows.page(wanted.from, wanted.limit, (id, student) => student_view(state, id, student)))
-  })
+  database.read(request, state => students_for(state, caller, wanted))
+}
+
+pub fn students_for(state: State, caller: SignedIn<Text>, wanted: Wanted) -> Listing<StudentView> {
+  access.require_faculty(state, caller)
+  rows = state.students.all()
+  listing(rows.page(wanted.from, wanted.limit, (id, student) => student_view(state, id, student)))
 }
 
 fn show_student(caller: SignedIn<Text>, request: Request, id: Str) -> StudentView {
-  database.read(
-    request,
-    state => student_view(state, id, access.readable_student(state, caller, id)),
-  )
+  database.read(request, state => student_for(state, caller, id))
+}
+
+pub fn student_for(state: State, caller: SignedIn<Text>, id: Str) -> StudentView {
+  student_view(state, id, access.readable_student(state, caller, id))
 }
 
 data NewTeacher is Json { teacher: Text }

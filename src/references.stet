@@ -44,10 +44,16 @@ fn list_proportions(
   request: Request,
   wanted: Wanted,
 ) -> Listing<Proportion> {
-  database.read(request, state => {
-    access.require_admitted(state, caller)
-    listing(state.proportions.all().page(wanted.from, wanted.limit, (_, proportion) => proportion))
-  })
+  database.read(request, state => proportions_for(state, caller, wanted))
+}
+
+pub fn proportions_for(
+  state: State,
+  caller: SignedIn<Text>,
+  wanted: Wanted,
+) -> Listing<Proportion> {
+  access.require_admitted(state, caller)
+  listing(state.proportions.all().page(wanted.from, wanted.limit, (_, proportion) => proportion))
 }
 
 // ## References
@@ -70,7 +76,7 @@ pub fn summary(id: Str, reference: Reference) -> ReferenceSummary {
 }
 
 // A student is told which landmarks to mark, but not where they are.
-data ReferenceView is Json {
+pub data ReferenceView is Json {
   id: Text,
   title: Text,
   stage: Stage,
@@ -141,18 +147,26 @@ fn list_references(
   request: Request,
   wanted: Wanted,
 ) -> Listing<ReferenceSummary> {
-  database.read(request, state => {
-    access.require_admitted(state, caller)
-    listing(
-      state.references.all()
-        .page(wanted.from, wanted.limit, (id, reference) => summary(id, reference))
-    )
-  })
+  database.read(request, state => references_for(state, caller, wanted))
+}
+
+pub fn references_for(
+  state: State,
+  caller: SignedIn<Text>,
+  wanted: Wanted,
+) -> Listing<ReferenceSummary> {
+  access.require_admitted(state, caller)
+  listing(
+    state.references.all()
+      .page(wanted.from, wanted.limit, (id, reference) => summary(id, reference))
+  )
 }
 
 fn show_reference(caller: SignedIn<Text>, request: Request, id: Str) -> ReferenceView {
-  database.read(request, state => {
-    access.require_admitted(state, caller)
-    view(id, error.found(state.references.get(id)), access.is_faculty(state, caller))
-  })
+  database.read(request, state => reference_for(state, caller, id))
+}
+
+pub fn reference_for(state: State, caller: SignedIn<Text>, id: Str) -> ReferenceView {
+  access.require_admitted(state, caller)
+  view(id, error.found(state.references.get(id)), access.is_faculty(state, caller))
 }
