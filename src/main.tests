@@ -86,6 +86,13 @@ test "no sequence of requests breaks a rule" (seed: request_search.Seed) {
   request_search.run(with_proportions, seed, set_up_customer)
 }
 
+// two_worlds can't make up this request by itself.
+fn guess_passwords(outsiders: [scenarios.TestClient]) {
+  for client in outsiders {
+    _ = client.post("/password", `{"password":"a guess","new_password":"burnt umber"}`)
+  }
+}
+
 // This runs in two worlds, and Anna draws in only one. Then the others try every route, and the
 // test fails if they're sent anything different.
 test "another student can't tell what Anna has drawn" {
@@ -93,18 +100,75 @@ test "another student can't tell what Anna has drawn" {
     tina = appoint("tina")
     (anna, bruno) = (enroll("anna", tina), enroll("bruno", tina))
     plate = scenes.add_reference(tina, "prints", ["head_width"])
-    _ = worlds.secretly(
-      owner: anna.client,
-      outsiders: [bruno.client, scenes.join("stranger").client, scenarios.anonymous()],
-      () => anna.draw(plate, Head { half_width: 40 }),
-    )
+    outsiders = [bruno.client, scenes.join("stranger").client, scenarios.anonymous()]
+    _ = worlds.secretly(owner: anna.client, outsiders, () => anna.draw(plate, Head {
+      half_width: 40,
+    }))
 
-    _ = bruno.client.post("/password", `{"password":"a guess","new_password":"burnt umber"}`)
+    guess_passwords(outsiders)
+  })
+}
+
+// Anna is promoted with one fault overcome and one open, and then has an approval waiting.
+fn live_through_a_year(atelier: scenes.Atelier, cast: Str) -> scenarios.Reply {
+  scenes.Atelier { tina, otto, anna, .. } = atelier
+  atelier.draw_wide_heads()
+  expect tina.confirm_wide_heads(anna).status() == 201
+  for head in [Head {}, Head { half_width: 41 }, Head { half_width: 43 }] {
+    expect atelier.draw(head).status() == 201
+  }
+
+  expect otto.confirm_wide_heads(anna).status() == 201
+  expect otto.critique(anna, 1, "The temples wander.").status() == 201
+  expect tina.approve(anna, 2).status() == 200
+  expect otto.approve(anna, 2).text_at("stage") == "casts"
+  expect assign(anna, otto).status() == 200
+  expect anna.draw(cast, Head { half_width: 30 }).status() == 201
+  tina.approve(anna, 3)
+}
+
+test "neither a student nor a dismissed instructor can tell how Anna's year went" {
+  set_time_limit(5m)
+  two_worlds.run(with_proportions, worlds => {
+    (tina, otto, ugo) = (appoint("tina"), appoint("otto"), appoint("ugo"))
+    (bruno, anna, carla) = (enroll("bruno", tina), enroll("anna", ugo), enroll("carla", tina))
+    expect bruno.id < anna.id < carla.id  // So a walk that strays either way meets her rows.
+    plate = scenes.add_reference(tina, "prints", ["head_width"])
+    cast = scenes.add_reference(tina, "casts", ["head_width"])
+    expect director().delete("/instructors/{ugo.id}").status() == 204
+
+    atelier = scenes.Atelier { tina, otto, anna, plate }
+    outsiders = [bruno.client, carla.client, ugo.client]
+    _ = worlds.secretly(owner: anna.client, outsiders, () => live_through_a_year(atelier, cast))
+
+    // The others do as she did, so that her rows could show in their numbers, repeats and faults.
+    for student in [bruno, carla] {
+      scenes.Atelier { ..atelier, anna: student }.draw_wide_heads()
+      expect tina.confirm_wide_heads(student).status() == 201
+      expect tina.critique(student, 1, "Too broad.").status() == 201
+      expect otto.approve(student, 1).json_at("promoted") == "false"
+    }
+
+    _ = scenes.add_reference(tina, "life", ["head_width"])  // Its id mustn't count her writes.
+    guess_passwords(outsiders)
   })
 }
 
 fn with_key(person: scenes.Person, key: Str) -> scenes.Person {
   scenes.Person { ..person, client: person.client.with_header("idempotency-key", key) }
+}
+
+test "a dismissed instructor can't read a record again by repeating an old request" {
+  scenes.with_atelier(atelier => {
+    atelier.draw_wide_heads()
+    otto = with_key(atelier.otto, "wide heads")
+    for _ in 0..2 {
+      expect otto.confirm_wide_heads(atelier.anna).json_at("evidence") == "[1,2]"
+    }
+
+    expect director().delete("/instructors/{otto.id}").status() == 204
+    expect otto.confirm_wide_heads(atelier.anna).text_at("error") == "already_done"
+  })
 }
 
 // This runs many times, each with a crash, a power loss, a full disk or a failed sync somewhere.
