@@ -1,0 +1,391 @@
+// Follows long, drawn histories on the real server, and compares the dossiers after each step with
+// a plain model of NOTES.md. The server works a dossier out from its rows. The model shares none of
+// that code, and edits the dossier as things happen.
+import json { Json }
+import random { Rng }
+import server/scenarios { Reply, TestClient, kill, start }
+import ./scenes { Head, Person }
+import ./shape { Coordinate, Millionths }
+
+with scenarios
+
+// ## What a dossier shows, less its ids, times and overall errors
+
+type Percent = Decimal(2)
+
+data Named { name: Text }
+data Teacher { name: Text, has_left: Bool }
+data Student { stage: Text, teacher: Teacher }
+data Reading { drawing: Int, error: Percent }
+data Drawing { number: Int, repeats: Int? }
+data Critique { drawing: Int, author: Named, text: Text }
+data Sightings { proportion: Text, direction: Text, evidence: List<Int> }
+
+data Fault {
+  number: Int,
+  proportion: Text,
+  direction: Text,
+  evidence: List<Int>,
+  confirmed_by: Named,
+  cleared_by: Int?,
+  trail: List<Reading>,
+}
+
+data Promotion {
+  from: Text,
+  panel: List<Named>,
+  teacher: Named,
+  overcome_faults: List<Int>,
+  open_faults: List<Int>,
+}
+
+data Dossier {
+  student: Student,
+  revision: Int = 0,
+  approvals: List<Named> = [],
+  promotions: List<Promotion> = [],
+  overcome_faults: List<Fault> = [],
+  open_faults: List<Fault> = [],
+  unconfirmed_faults: List<Sightings> = [],
+  drawings: List<Drawing> = [],
+  critiques: List<Critique> = [],
+}
+
+Dossier is Json
+
+// Nothing promises an order for these two lists.
+fn Dossier.sorted(self) -> Dossier {
+  Dossier {
+    ..self,
+    approvals: @approvals.sorted_by(it => it.name[..]),
+    unconfirmed_faults: @unconfirmed_faults.sorted_by(it => (it.proportion[..], it.direction[..])),
+  }
+}
+
+// ## The model. Each action returns the code of its refusal, or a word for what happened.
+
+const stages: List<Text> = ["prints", "casts", "life"]
+const instructors: List<Text> = ["tina", "otto", "ugo"]
+const proportions: List<Text> = ["head_width", "nose_length"]
+
+table Reference | stage: Int | tests_width: Bool | tests_nose: Bool {
+  plate         | 0          | true              | false
+  nose_study    | 0          | false             | true
+  cast          | 1          | true              | true
+  pose          | 2          | true              | true
+}
+
+fn Reference.proportions(self) -> List<Text> {
+  proportions.filter(name => if name == "head_width" { @tests_width } else { @tests_nose })
+}
+
+// A head whose width and nose are out by these percentages. The tolerance is 3.
+data Sketch { reference: Reference, width: Int, nose: Int }
+
+data Record {
+  // Its `approvals` and `unconfirmed_faults` have those that don't count yet, too.
+  dossier: Dossier,
+  stage: Int = 0,
+  sketches: List<Sketch> = [],
+  readings: Map<Text, List<Reading>> = Map(),
+}
+
+fn Record.draw(edit self, sketch: Sketch) -> Text {
+  if sketch.reference.stage > @stage { return "stage_not_reached" }
+  repeats = @sketches.find(sketch).map(index => index + 1)
+  @sketches.push(sketch)
+  number = @sketches.size
+  @dossier.drawings.push(Drawing { number, repeats })
+  if repeats is not none { return "repeated" }
+
+  overcome = @dossier.overcome_faults.size
+  for proportion in sketch.reference.proportions() {
+    error = if proportion == "head_width" { sketch.width } else { sketch.nose }
+    @note(proportion, Reading { drawing: number, error: Percent.units(100 * error) })
+  }
+
+  if @dossier.overcome_faults.size > overcome { "cleared" } else { "drawn" }
+}
+
+fn Record.note(edit self, proportion: Str, reading: Reading) {
+  @readings.get_or_insert(proportion, []).push(reading)
+  is_right = -3 <= reading.error <= 3
+  for edit fault in @dossier.open_faults {
+    if fault.proportion != proportion { continue }
+    fault.trail.push(reading)
+    if is_right { fault.cleared_by = reading.drawing }
+  }
+
+  @dossier.overcome_faults.append(@dossier.open_faults.filter(it => it.cleared_by is not none))
+  @dossier.overcome_faults.sort_by(it => it.number)
+  @dossier.open_faults.retain(it => it.cleared_by is none)
+
+  direction = if reading.error > 0 { "too_large" } else { "too_small" }
+  is_open =
+    @dossier.open_faults.any(it => it.proportion == proportion and it.direction == direction)
+  if not is_right and not is_open { @evidence(proportion, direction).push(reading.drawing) }
+}
+
+fn Record.evidence(self, proportion: Str, direction: Str) -> edit List<Int> {
+  at = @dossier.unconfirmed_faults.find_where(
+    it => it.proportion == proportion and it.direction == direction
+  )
+  @dossier.unconfirmed_faults[at else panic("each kind is listed from the start")].evidence
+}
+
+fn Record.confirm(edit self, by: Str, proportion: Str, direction: Str) -> Text {
+  evidence = copy @evidence(proportion, direction)
+  if evidence.size < 2 { return "not_recurring" }
+  @evidence(proportion, direction).clear()
+  @dossier.open_faults.push(Fault {
+    number: @dossier.open_faults.size + @dossier.overcome_faults.size + 1,
+    proportion,
+    direction,
+    evidence,
+    confirmed_by: Named { name: by },
+    cleared_by: none,
+    trail: @readings[proportion].filter(it => it.drawing >= evidence[0]),
+  })
+
+  @next_revision()
+  is_back =
+    @dossier.overcome_faults.any(it => it.proportion == proportion and it.direction == direction)
+  if is_back { "confirmed again" } else { "confirmed" }
+}
+
+fn Record.next_revision(edit self) {
+  @dossier.revision += 1
+  @dossier.approvals.clear()
+}
+
+// Where two approvals are waiting, either may be on the panel. `shown` says which the server chose.
+fn Record.approve(edit self, by: Named, revision: Int, gone: Set<Text>, shown: Dossier) -> Text {
+  if revision != @dossier.revision { return "stale_dossier" }
+  if @stage == 2 { return "last_stage" }
+  if not @sketches.any(it => it.reference.stage == @stage) { return "nothing_to_judge" }
+  others = @dossier.approvals.filter(it => it != by and not gone.has(it.name))
+  if others.is_empty() {
+    @dossier.approvals.push_unique(by)
+    return if @dossier.approvals.size > 1 { "approved beside one who left" } else { "approved" }
+  }
+
+  chosen = shown.promotions.last()?.panel.first()
+  @dossier.promotions.push(Promotion {
+    from: stages[@stage],
+    panel: [others.first_where(it => it == chosen) else others[0], by],
+    teacher: Named { name: @dossier.student.teacher.name },
+    overcome_faults: @dossier.overcome_faults.map(it => it.number),
+    open_faults: @dossier.open_faults.map(it => it.number),
+  })
+
+  @stage += 1
+  @next_revision()
+  has_both = not @dossier.overcome_faults.is_empty() and not @dossier.open_faults.is_empty()
+  if has_both { "promoted with faults open and overcome" } else { "promoted" }
+}
+
+fn Record.withdraw(edit self, by: Named) -> Text {
+  @dossier.approvals.remove(@dossier.approvals.find(by) else return "not_found")
+  "withdrawn"
+}
+
+fn Record.critique(edit self, critique: Critique) -> Text {
+  if not 1 <= critique.drawing <= @sketches.size { return "no_such_drawing" }
+  @dossier.critiques.push(critique)
+  "critiqued"
+}
+
+fn Record.expected(self, gone: Set<Text>) -> Dossier {
+  name = @dossier.student.teacher.name
+  Dossier {
+    ..@dossier,
+    student: Student { stage: stages[@stage], teacher: Teacher { name, has_left: gone.has(name) } },
+    approvals: @dossier.approvals.filter(it => not gone.has(it.name)),
+    unconfirmed_faults: @dossier.unconfirmed_faults.filter(it => it.evidence.size >= 2),
+  }
+}
+
+fn new_record() -> Record {
+  unconfirmed_faults = proportions.flat_map(proportion => {
+    ["too_large", "too_small"].map(direction => Sightings { proportion, direction, evidence: [] })
+  })
+
+  student = Student { stage: "prints", teacher: Teacher { name: "tina", has_left: false } }
+  Record { dossier: Dossier { student, unconfirmed_faults } }
+}
+
+// ## The server and the model, side by side
+
+data World {
+  director: TestClient,
+  faculty: List<Person>,
+  students: List<Person>,
+  references: List<Text>,
+  records: List<Record>,
+  gone: Set<Text> = Set(),
+}
+
+fn new_world() -> World {
+  faculty = instructors.map(name => scenes.appoint(name))
+  tina = faculty[0]
+  scenes.define_proportions(tina)
+  World {
+    director: scenes.director(),
+    faculty,
+    students: ["anna", "bruno"].map(name => scenes.enroll(name, tina)),
+    references: Reference.all.map(
+      it => scenes.add_reference(tina, stages[it.stage], it.proportions())
+    ),
+    records: [new_record(), new_record()],
+  }
+}
+
+fn dossier_of(student: Person) -> Dossier {
+  json.decode<Dossier>(student.read_dossier(student).body).sorted()
+}
+
+table Action | weight: F64 {
+  draw       | 14.0
+  confirm    | 8.0
+  critique   | 1.0
+  approve    | 2.5
+  withdraw   | 2.0
+  assign     | 1.0
+  dismiss    | 1.5
+  appoint    | 4.0
+  crash      | 0.3
+}
+
+fn pick<T: Copy>(edit rng: Rng, items: [T]) -> T { items[rng.below(items.size)] }
+
+fn out_by(length: Int, percent: Int) -> Coordinate {
+  Coordinate(Millionths.units(length * (100 + percent) * 10_000))
+}
+
+// Does one thing on the server and in the model, and returns the reply and the model's word for it.
+fn World.act(edit self, action: Action, edit rng: Rng) -> (Reply, Text) {
+  (s, i) = (rng.below(@students.size), rng.below(@faculty.size))
+  (student, instructor, by) = (@students[s], @faculty[i], Named { name: instructors[i] })
+  has_left = @gone.has(by.name)
+  edit record = @records[s]
+  match action {
+    :draw => {
+      errors = [-20, -4, -3, 0, 3, 4, 20]
+      sketch = Sketch {
+        reference: pick(edit rng, Reference.all),
+        width: pick(edit rng, errors),
+        nose: pick(edit rng, errors),
+      }
+
+      head = Head { half_width: out_by(35, sketch.width), nose: out_by(60, sketch.nose) }
+      landmarks = head.landmarks(rng.between(1, 9), Coordinate(rng.between(-500, 500)))
+      body = scenes.drawing_of(@references[Int(sketch.reference)], landmarks)
+      (student.client.post("{student.path()}/drawings", body), record.draw(sketch))
+    }
+    :confirm => {
+      Sightings { proportion, direction, .. } = pick(edit rng, record.dossier.unconfirmed_faults)
+      body = json.object().put("proportion", proportion).put("direction", direction).finish()
+      reply = instructor.client.post("{student.path()}/faults", body)
+      (
+        reply,
+        if has_left { "not_instructor" } else { record.confirm(by.name, proportion, direction) },
+      )
+    }
+    :critique => {
+      drawing = rng.below(record.sketches.size + 2)
+      critique = Critique { drawing, author: by, text: "See page {rng.below(99)}." }
+      reply = instructor.critique(student, drawing, critique.text)
+      (reply, if has_left { "not_instructor" } else { record.critique(critique) })
+    }
+    :approve => {
+      revision = record.dossier.revision + pick(edit rng, [0, 0, 0, 0, 0, 0, -1, 1])
+      reply = instructor.approve(student, revision)
+      if has_left { return (reply, "not_instructor") }
+      (reply, record.approve(by, revision, @gone, dossier_of(student)))
+    }
+    :withdraw => {
+      reply = instructor.client.delete("{student.path()}/approval")
+      (reply, if has_left { "not_instructor" } else { record.withdraw(by) })
+    }
+    :assign => {
+      body = json.object().put("teacher", instructor.id).finish()
+      if not has_left { record.dossier.student.teacher.name = by.name }
+      (
+        @director.put("{student.path()}/teacher", body),
+        if has_left { "no_such_instructor" } else { "assigned" },
+      )
+    }
+    :dismiss => {
+      @gone.add(by.name)
+      (@director.delete("/instructors/{instructor.id}"), "dismissed")
+    }
+    :appoint => {
+      _ = @gone.swap_remove(by.name)
+      reply = @director.post("/instructors", json.object().put("name", by.name).finish())
+      (reply, if has_left { "appointed" } else { "already_admitted" })
+    }
+    :crash => {
+      kill()
+      start([])
+      (@director.get("/healthz"), "restarted")
+    }
+  }
+}
+
+const refusals: List<Text> = [
+  "already_admitted", "last_stage", "no_such_drawing", "no_such_instructor", "not_found",
+  "not_instructor", "not_recurring", "nothing_to_judge", "stage_not_reached", "stale_dossier",
+]
+
+// Returns the model's words for all that happened.
+fn follow_history(seed: u64, steps: Int) -> Set<Text> {
+  var rng = random.new(seed), world = new_world(), outcomes = Set<Text>()
+
+  // Each history has its own mix, so that some promote at once, and others only after many faults.
+  weights = Action.all.map(it => it.weight * (0.2 + rng.float()))
+  for _ in 0..steps {
+    action = Action.all[rng.weighted(weights) else panic("no weights")]
+    (reply, outcome) = world.act(action, edit rng)
+    if refusals.has(outcome) {
+      expect reply.text_at("error") == outcome
+    } else {
+      expect reply.status() < 300
+    }
+
+    for i, student in world.students {
+      expect dossier_of(student) == world.records[i].expected(world.gone).sorted()
+    }
+
+    outcomes.add(outcome)
+  }
+
+  outcomes
+}
+
+test "after each step of a long history, the dossiers are the model's" (seed: u64) {
+  set_time_limit(5m)
+  scenes.with_server(() => _ = follow_history(seed, 300))
+}
+
+// This shows that such histories do reach the rare cases. After a change to the mix, try other
+// seeds.
+test "a history reaches every refusal, and every turn in a student's record" {
+  set_time_limit(120s)
+  scenes.with_server(() => {
+    outcomes = follow_history(9, 400)
+    turns: List<Text> = [
+      "repeated",
+      "cleared",
+      "confirmed again",
+      "critiqued",
+      "approved beside one who left",
+      "withdrawn",
+      "promoted",
+      "promoted with faults open and overcome",
+      "assigned",
+      "appointed",
+      "restarted",
+    ]
+    expect (refusals + turns).filter(outcome => not outcomes.has(outcome)) == []
+  })
+}
