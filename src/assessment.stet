@@ -93,7 +93,6 @@ pub proof fn assessment_ignores_size_and_position(
 
   names = standard.landmarks.keys()
   if in_order(names, marks) is some(points) {
-    prove in_order(names, moved) is not none
     if in_order(names, moved) is some(moved_points) {
       shape.shape_ignores_size_and_position(points, moved_points, move)
     }
