@@ -60,8 +60,9 @@ fn find_original(state: State, student: Str, reference: Str, assessed: Assessmen
   claim marks_a_repeat(state, student, reference, assessed, result)
 
   for row in state.drawings.all().under(student) {
-    earlier = row.value()
-    if earlier.reference == reference and earlier.assessment == assessed { return row.key().1 }
+    // `value` would copy each drawing, which is most of the time that handing one in takes.
+    is_same = row.read(earlier => earlier.reference == reference and earlier.assessment == assessed)
+    if is_same { return row.key().1 }
   }
 
   none

@@ -325,7 +325,7 @@ fn is_rightly_marked(state: State, student: Str, drawing: Drawing) -> Bool {
   }
 
   for row in state.drawings.all().under(student) {
-    if looks_like(row.value(), drawing) { return false }
+    if row.read(earlier => looks_like(earlier, drawing)) { return false }
   }
 
   true
