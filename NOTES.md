@@ -20,15 +20,17 @@
 3. I'm promoted only by two instructors, one of whom isn't my usual teacher, and only by one stage
    at a time.
 4. A fault is confirmed against me only by an instructor, and only if it recurs in my drawings.
-5. My drawings, the references that they were measured against and the critiques of them are never
-   rewritten or lost.
-6. No other student can read my record or hand in a drawing as me.
+5. My drawings, the references that they were measured against, the critiques of them and my
+   promotions are never rewritten or lost.
+6. No other student, and no dismissed instructor, can read my record or hand in a drawing as me.
+7. The assessment that's kept with my drawing is the one that its landmarks earn.
 
 ## Other rules
 People
 - Anyone may make an account, but it sees nothing of the atelier until the director admits it.
   Nobody is a student and an instructor at once.
 - The director can read everything, but teaches and votes only if also appointed an instructor.
+  A director who enrolls as a student can still read everything.
 - Any instructor may read, critique, confirm faults of and approve any student.
 - An instructor who's dismissed loses those rights at once, and their waiting approvals don't count
   unless they're appointed again. Their students keep them as teacher until the director assigns

@@ -97,39 +97,53 @@ the faults come whole. A refusal is `{"error", "message"}`. A write that repeats
 
 ## What's proved, and what's tested
 
-Proved:
+**Proved of an assessment** (src/assessment.stet):
 - If one drawing is another, moved and uniformly enlarged or reduced, `assess` gives them exactly
   the same assessment.
-- An assessment has one measurement for each of the reference's proportions. Each counts as right
-  just when its error is within that proportion's own tolerance, and otherwise has the error's
-  direction. Working out the error and the fit is only tested, against the textbook formulas.
-- No route saves a drawing unless its assessment is what `assess` gives for its saved landmarks and
-  its reference, which exists and is of a stage that the student has reached. It's marked as a repeat
-  just when the student has an earlier drawing with the same reference and assessment. That the
-  landmarks are the ones that were sent, and that a reply shows the saved assessment, is only tested.
-- No route confirms a fault except in the name of the instructor who asks, with two or more of the
+- It has one measurement for each of the reference's proportions. Each counts as right just when its
+  error is within that proportion's own tolerance, and otherwise has the error's direction.
+
+Working out the errors and the fit is only tested, against the textbook formulas, with up to 200
+landmarks and 50 proportions at every scale, and to the limit that's given above.
+
+**Proved of every route, and checked again on every write** (src/state.stet):
+- A drawing is saved only with the assessment that `assess` gives for its saved landmarks and its
+  reference, which exists and is of a stage that the student has reached. It's marked as a repeat
+  just when the student has an earlier drawing with the same reference and assessment.
+- A fault is confirmed only by an instructor, in their own name, and with two or more of the
   student's drawings that are off in that proportion and direction, none of them a repeat.
-- No route removes a confirmed fault, or clears one except with a drawing by the same student that
-  arrives after it was confirmed, isn't marked as a repeat, and is assessed as right in the same
-  proportion.
-- No route changes a student's stage except to the next one, with the approvals of two different
-  current instructors, one of whom isn't the usual teacher. Each gave their own, while the student was
-  at that stage and had the present number of confirmed faults. That a fair panel does promote is
-  only tested.
-- No route changes or removes a past promotion, or records one that didn't happen. Each has the
-  stage, the usual teacher, the panel and the time of that moment, and lists every confirmed fault
-  as open or overcome, as it then was.
-- No route changes or removes a drawing, a critique, a reference or a proportion. Only the student
-  adds their drawings, and only the director appoints instructors and assigns teachers. A critique is
-  signed by its instructor, and is of a drawing that exists.
-- No route saves a reference whose proportions differ from the atelier's of the same names.
-- No route makes anyone a student and an instructor at once.
-- Anyone who isn't the director or a current instructor gets the same reply to a GET of someone
-  else's record, whatever is in it and whether or not it exists. No other GET that they make depends
-  on another student's record either, except that their own dossier and lists are only tested.
+- A confirmed fault is never removed. It's cleared only by a drawing of the same student's that
+  arrives after it was confirmed, isn't a repeat, and is assessed as right in the same proportion.
+- A student's stage changes only to the next one, with the approvals of two different current
+  instructors, one of whom isn't the usual teacher. Each gave their own, while the student was at
+  that stage and had the present number of confirmed faults.
+- Each promotion, and nothing else, adds a record of the stage, the usual teacher, the panel and the
+  time, which lists every confirmed fault as open or overcome, as it then was.
+- A drawing, a critique, a reference, a proportion or a past promotion is never changed or removed.
+- Only the student adds their drawings. A critique is signed by the instructor who wrote it, and is
+  of a drawing that exists. A reference's proportions are the atelier's of the same names.
+- Only the director appoints instructors and assigns teachers, and nobody is a student and an
+  instructor at once.
 
-Those that begin "No route" are also checked on every write. They trust the library's store and sign-in.
+These trust the library's store and sign-in, and don't look again at rows that are already saved.
+They say what can't be saved. That a valid request is accepted, and saves what was sent, is only
+tested: for instance, that a right drawing does clear a fault, and a fair panel does promote. So are
+the other rules in NOTES.md, such as that a cleared fault has to recur before it's confirmed again.
 
-Only tested: what the reply to a write gives away, what a dossier shows, simultaneous requests, and that acknowledged
-drawings and approvals survive crashes and power cuts. test/largest.py fills one student's record to
-every limit in the built server, which then used under 200 MB and sent the dossier in about 0.15 s.
+**Proved of who may read a record** (src/privacy.stet), for anyone but the director and the current
+instructors:
+- A GET of someone else's record gets the same reply whatever is in it, and whether or not it exists.
+- Nor does anything in another student's record affect the reply to a GET of the instructors, the
+  students, the proportions, the references, the caller's own entry or one of their own drawings.
+
+This trusts sign-in, and each one-line handler to pass its caller on. It says nothing of timing. That
+a student's own dossier and lists, and the replies to writes, give nothing away is only tested. One
+test hides a student's drawings, faults, critique, approvals, promotion and change of teacher from
+two classmates and a dismissed instructor, who try every route.
+
+**Only tested:**
+- What a reply shows. src/history.tests follows drawn histories of 300 steps, with dismissals and
+  restarts, and compares two students' dossiers with a plain model after each step.
+- Simultaneous requests, and that acknowledged drawings and approvals survive crashes and power cuts.
+- Size. test/largest.py fills one student's record to every limit in the built server, which then
+  used under 200 MB and sent the dossier in about 0.15 s.

@@ -8,6 +8,7 @@ test "a drawing is assessed, numbered and kept" {
   with_atelier(atelier => {
     handed_in = atelier.draw(Head { half_width: 38.5 })
     expect handed_in.status() == 201 and handed_in.int_at("number") == 1
+    expect handed_in.json_at("landmarks.left") == `{"x":-38.500000,"y":50.000000}`
     expect handed_in.json_at("assessment.measurements.0")
       == `{"proportion":"head_width","error":10.00,"off":"too_large"}`
 
