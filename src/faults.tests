@@ -74,6 +74,31 @@ test "only a later drawing that gets the same proportion right clears a fault" {
   })
 }
 
+test "an old drawing doesn't clear a fault by being handed in against another reference" {
+  with_atelier(atelier => {
+    (tina, anna, right) = (atelier.tina, atelier.anna, Head { half_width: 35.5 })
+    _ = atelier.draw(right)
+    atelier.draw_wide_heads()
+    _ = tina.confirm_wide_heads(anna)
+
+    portrait = scenes.add_reference(tina, "prints", ["nose_length", "head_width"])
+    enlarged = scenes.drawing_of(portrait, right.landmarks(3, 12.5))
+    expect anna.client.post("{anna.path()}/drawings", enlarged).status() == 201
+    expect faults_of(atelier).json_at("confirmed.0.cleared_by") == "null"
+  })
+}
+
+test "one drawing doesn't make a fault recur by being handed in against two references" {
+  with_atelier(atelier => {
+    (tina, anna) = (atelier.tina, atelier.anna)
+    for reference in [atelier.plate, scenes.add_reference(tina, "prints", ["head_width"])] {
+      expect anna.draw(reference, Head { half_width: 42 }).status() == 201
+    }
+
+    expect tina.confirm_wide_heads(anna).status() == 409
+  })
+}
+
 test "a cleared fault comes back only if it recurs afterward" {
   with_atelier(atelier => {
     (tina, anna) = (atelier.tina, atelier.anna)

@@ -44,6 +44,17 @@ test "each stage needs a drawing and a panel of its own, and life is the last" {
   })
 }
 
+test "a drawing of a print, handed in again, isn't a drawing of a cast" {
+  with_atelier(atelier => {
+    (tina, otto, anna) = (atelier.tina, atelier.otto, atelier.anna)
+    _ = atelier.draw(Head {})
+    for instructor in [tina, otto] { expect instructor.approve(anna, 0).status() == 200 }
+
+    expect anna.draw(add_reference(tina, "casts", ["head_width"]), Head {}).status() == 201
+    expect tina.approve(anna, 1).text_at("error") == "nothing_to_judge"
+  })
+}
+
 test "an approval ends when a new fault is confirmed, or when it's withdrawn" {
   with_atelier(atelier => {
     (tina, otto, anna) = (atelier.tina, atelier.otto, atelier.anna)
