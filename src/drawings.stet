@@ -56,12 +56,14 @@ fn view(state: State, number: Int, drawing: Drawing) -> DrawingView {
 }
 
 // Comparing assessments recognizes an old drawing even if it has been moved or enlarged.
-fn find_original(state: State, student: Str, reference: Str, assessed: Assessment) -> Int? {
-  claim marks_a_repeat(state, student, reference, assessed, result)
+fn find_original(state: State, student: Str, drawing: Drawing) -> Int? {
+  claim marks_a_repeat(state, student, drawing, result)
 
   for row in state.drawings.all().under(student) {
     // `value` would copy each drawing, which is most of the time that handing one in takes.
-    is_same = row.read(earlier => earlier.reference == reference and earlier.assessment == assessed)
+    is_same = row.read(
+      earlier => earlier.reference == drawing.reference and earlier.assessment == drawing.assessment
+    )
     if is_same { return row.key().1 }
   }
 
@@ -88,14 +90,14 @@ fn submit(caller: SignedIn<Text>, request: Request, id: Str, new: NewDrawing) ->
       fail references.refusal(problem)
     }
 
-    drawing = Drawing {
+    var drawing = Drawing {
       reference: new.reference,
       submitted_at: tx.now,
       landmarks: new.landmarks,
       assessment: assessed,
-      repeats: find_original(state, id, new.reference, assessed),
     }
 
+    drawing.repeats = find_original(state, id, drawing)
     state.drawings.insert((id, number), drawing)
     faults.clear_overcome(edit state.faults, id, number, drawing)
     Created(view(state, number, drawing)).respond()

@@ -87,17 +87,24 @@ data Record {
   dossier: Dossier,
   stage: Int = 0,
   sketches: List<Sketch> = [],
+  stages_drawn: Set<Int> = Set(),
   readings: Map<Text, List<Reading>> = Map(),
 }
 
 fn Record.draw(edit self, sketch: Sketch) -> Text {
   if sketch.reference.stage > @stage { return "stage_not_reached" }
-  repeats = @sketches.find(sketch).map(index => index + 1)
+  repeats = @sketches
+    .find_where(it => it.width == sketch.width and it.nose == sketch.nose)
+    .map(index => index + 1)
   @sketches.push(sketch)
   number = @sketches.size
   @dossier.drawings.push(Drawing { number, repeats })
-  if repeats is not none { return "repeated" }
+  if repeats is some(original) {
+    is_elsewhere = @sketches[original - 1].reference != sketch.reference
+    return if is_elsewhere { "repeated against another reference" } else { "repeated" }
+  }
 
+  @stages_drawn.add(sketch.reference.stage)
   overcome = @dossier.overcome_faults.size
   for proportion in sketch.reference.proportions() {
     error = if proportion == "head_width" { sketch.width } else { sketch.nose }
@@ -162,7 +169,7 @@ fn Record.next_revision(edit self) {
 fn Record.approve(edit self, by: Named, revision: Int, gone: Set<Text>, shown: Dossier) -> Text {
   if revision != @dossier.revision { return "stale_dossier" }
   if @stage == 2 { return "last_stage" }
-  if not @sketches.any(it => it.reference.stage == @stage) { return "nothing_to_judge" }
+  if not @stages_drawn.has(@stage) { return "nothing_to_judge" }
   others = @dossier.approvals.filter(it => it != by and not gone.has(it.name))
   if others.is_empty() {
     @dossier.approvals.push_unique(by)
@@ -270,7 +277,7 @@ fn World.act(edit self, action: Action, edit rng: Rng) -> (Reply, Text) {
   edit record = @records[s]
   match action {
     :draw => {
-      errors = [-20, -4, -3, 0, 3, 4, 20]
+      errors = [-20, -10, -4, -3, -1, 0, 1, 2, 3, 4, 10, 20]
       sketch = Sketch {
         reference: pick(edit rng, Reference.all),
         width: pick(edit rng, errors),
@@ -375,6 +382,7 @@ test "a history reaches every refusal, and every turn in a student's record" {
     outcomes = follow_history(9, 400)
     turns: List<Text> = [
       "repeated",
+      "repeated against another reference",
       "cleared",
       "confirmed again",
       "critiqued",

@@ -63,15 +63,63 @@ pub fn shape_of(points: [Point]) -> List<Spot>? {
 
 // Enlarging by `times / per`, which may also shrink, and then moving by `(dx / per, dy / per)`
 // millionths.
-pub data Move { times: Int, per: Int, dx: Int, dy: Int } where times > 0 and per > 0
+pub data Move { times: Int, per: Int, dx: Shift, dy: Shift } where times > 0 and per > 0
 
-pub spec fn Move.takes(self, from: Point, to: Point) -> Bool {
-  to.x.units * @per == from.x.units * @times + @dx
-    and to.y.units * @per == from.y.units * @times + @dy
+// This is more than any move between two coordinates can need.
+pub type Shift = i128 where -(1 << 110) <= it <= 1 << 110
+
+pub fn Move.takes(self, from: Point, to: Point) -> Bool {
+  i128(to.x.units) * @per == i128(from.x.units) * @times + @dx
+    and i128(to.y.units) * @per == i128(from.y.units) * @times + @dy
 }
 
 pub spec fn Move.takes_all(self, points: [Point], moved: [Point]) -> Bool {
   moved.size == points.size and every i in 0..points.size { @takes(points[i], moved[i]) }
+}
+
+// If any move takes two points to two others, this one does.
+pub fn move_between(from: [Point; 2], to: [Point; 2]) -> Move {
+  (times, per) = (max(walk(to[0], to[1]), 1), max(walk(from[0], from[1]), 1))
+  Move {
+    times,
+    per,
+    dx: i128(to[0].x.units) * per - i128(from[0].x.units) * times,
+    dy: i128(to[0].y.units) * per - i128(from[0].y.units) * times,
+  }
+}
+
+// The distance along the axes, which unlike the straight one is a whole number.
+fn walk(from: Point, to: Point) -> Int {
+  (to.x.units - from.x.units).abs() + (to.y.units - from.y.units).abs()
+}
+
+pub proof fn two_points_settle_a_move(
+  from: [Point; 2],
+  to: [Point; 2],
+  move: Move,
+  point: Point,
+  moved: Point,
+) {
+  require move.takes(from[0], to[0]), move.takes(from[1], to[1]), move.takes(point, moved)
+  require from[0] != from[1] or point == from[0]
+  claim move_between(from, to).takes(point, moved)
+
+  if from[0] == from[1] {
+    prove to[1] == to[0] and moved == to[0]
+  } else {
+    (was, now) = (walk(from[0], from[1]), walk(to[0], to[1]))
+    prove now * move.per == was * move.times
+    prove was > 0 and now > 0
+    same_ratio(point.x.units - from[0].x.units, was, moved.x.units - to[0].x.units, now, move)
+    same_ratio(point.y.units - from[0].y.units, was, moved.y.units - to[0].y.units, now, move)
+  }
+}
+
+proof fn same_ratio(part: Int, whole: Int, new_part: Int, new_whole: Int, move: Move) {
+  require new_part * move.per == part * move.times, new_whole * move.per == whole * move.times
+  claim new_part * whole == part * new_whole
+
+  prove new_part * whole * move.per == part * new_whole * move.per
 }
 
 pub proof fn shape_ignores_size_and_position(points: [Point], moved: [Point], move: Move) {

@@ -3,6 +3,7 @@ import json { Json }
 import server/saved_state { Tx }
 import server/store
 import ./assessment { Assessment, Direction, Landmarks, Name, Proportion, Standard, assess }
+import ./copies { is_copy }
 
 // One who has left keeps their row, since their name is on faults, critiques and promotions.
 pub data Instructor { name: Text, has_left: Bool = false }
@@ -317,8 +318,7 @@ fn is_truly_assessed(state: State, id: Str, drawing: Drawing) -> Bool {
 }
 
 fn is_rightly_marked(state: State, student: Str, drawing: Drawing) -> Bool {
-  claim result
-    == marks_a_repeat(state, student, drawing.reference, drawing.assessment, drawing.repeats)
+  claim result == marks_a_repeat(state, student, drawing, drawing.repeats)
 
   if drawing.repeats is some(number) {
     return state.drawings.get((student, number)) is some(earlier) and looks_like(earlier, drawing)
@@ -332,25 +332,19 @@ fn is_rightly_marked(state: State, student: Str, drawing: Drawing) -> Bool {
 }
 
 fn looks_like(earlier: Drawing, drawing: Drawing) -> Bool {
-  earlier.reference == drawing.reference and earlier.assessment == drawing.assessment
+  is_copy(earlier.landmarks, drawing.landmarks)
+    or (earlier.reference == drawing.reference and earlier.assessment == drawing.assessment)
 }
 
-// `repeats` names one of the student's drawings that has this reference and this assessment, and is
-// none only if they have no such drawing.
-pub spec fn marks_a_repeat(
-  state: State,
-  student: Str,
-  reference: Str,
-  assessed: Assessment,
-  repeats: Int?,
-) -> Bool {
+// `repeats` names one of the student's drawings that looks like this one, and is none only if they
+// have no such drawing.
+pub spec fn marks_a_repeat(state: State, student: Str, drawing: Drawing, repeats: Int?) -> Bool {
   match repeats {
-    some(number) => state.drawings.row((student, number)) is some(earlier)
-      and earlier.reference == reference
-      and earlier.assessment == assessed
+    some(number) =>
+      state.drawings.row((student, number)) is some(earlier) and looks_like(earlier, drawing)
     none => every key: Numbered {
       if key.0 == student and state.drawings.row(key) is some(earlier) {
-        earlier.reference != reference or earlier.assessment != assessed
+        not looks_like(earlier, drawing)
       }
     }
   }

@@ -178,6 +178,8 @@ test "a drawing is marked as a repeat just when it is one" {
 
   rule = "a drawing is marked as a repeat just when it is one"
   expect handing_in(before, "anna", again) == rule
+  expect handing_in(before, "anna", drawing(head(41), "nose study")) == rule
+  expect handing_in(before, "anna", drawing(head(41.000001))) == rule
   expect handing_in(before, "anna", Drawing { ..again, repeats: each(1, 7) }) == rule
   expect handing_in(before, "anna", Drawing { ..fresh, repeats: 2 }) == rule
   expect handing_in(before, "bruno", Drawing { ..again, repeats: 2 }) == rule
@@ -232,7 +234,7 @@ test "a fault is cleared only by a later drawing that gets the same proportion r
 
   rule = "a fault is cleared only by a later drawing that gets the same proportion right"
   for wrong in [
-    drawing(head(), "nose study"),
+    drawing(head(nose: 61), "nose study"),
     drawing(head(31)),
     Drawing { ..drawing(head()), repeats: 6 },
   ] {
