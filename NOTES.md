@@ -48,16 +48,18 @@ References and drawings
 - A coordinate is within ±1,000,000 and has at most six decimal places. One with more is refused,
   since rounding it could change the assessment.
 - An error is rounded to 0.01% before it's judged, and one that equals the tolerance is right.
-- A drawing that gets exactly the assessment of the student's earlier drawing of the same reference
-  is kept, with that one's number in `repeats`. It neither shows a fault nor clears one.
+- A drawing is a repeat if its landmarks are those of the student's earlier drawing of any reference,
+  even moved or resized, or if it gets exactly the assessment of one of the same reference. It's
+  assessed and kept, with that one's number in `repeats`, but neither shows a fault nor clears one.
+  So a drawing that was handed in against the wrong reference doesn't count against the right one.
 
 Faults and promotion
 - A fault recurs when two drawings are off in the same proportion and direction. They needn't be
   consecutive. Once it's been cleared, it takes two more to confirm it again, as a new fault.
 - "Later" means handed in after the fault was confirmed. Such a drawing clears it without an
   instructor's say, even if it's wrong in other ways. Erring in the other direction doesn't.
-- Students start at `prints`, and can be approved once they have a drawing from their current stage.
-  There's no promotion from `life`, and no demotion.
+- Students start at `prints`, and can be approved once they have a drawing from their current stage
+  that isn't a repeat. There's no promotion from `life`, and no demotion.
 - An approval waits for a second until it's withdrawn or a new fault is confirmed. New drawings,
   critiques, cleared faults and a change of teacher don't end it.
 

@@ -109,7 +109,8 @@ landmarks and 50 proportions at every scale, and to the limit that's given above
 **Proved of every route, and checked again on every write** (src/state.stet):
 - A drawing is saved only with the assessment that `assess` gives for its saved landmarks and its
   reference, which exists and is of a stage that the student has reached. It's marked as a repeat
-  just when the student has an earlier drawing with the same reference and assessment.
+  just when it's an earlier drawing of the student's, as it was or moved and resized, against any
+  reference, or has the same reference and assessment as one.
 - A fault is confirmed only by an instructor, in their own name, and with two or more of the
   student's drawings that are off in that proportion and direction, none of them a repeat.
 - A confirmed fault is never removed. It's cleared only by a drawing of the same student's that

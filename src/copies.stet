@@ -7,8 +7,8 @@ pub fn is_copy(original: Landmarks, marks: Landmarks) -> Bool {
 
   if marks.size != original.size { return false }
 
-  // Two landmarks settle the move, so most drawings are told apart by their third.
-  (first, second) = (original.key_at(0), original.key_at(first_elsewhere(original) else 0))
+  // Two landmarks settle the move, so most drawings are told apart by the next.
+  (first, second) = (original.key_at(0), original.key_at(last_elsewhere(original) else 0))
   from = [original[first], original[second]]
   to = [marks.get(first) else return false, marks.get(second) else return false]
   move = shape.move_between(from, to)
@@ -28,14 +28,14 @@ spec fn takes_all(move: Move, original: Landmarks, marks: Landmarks) -> Bool {
     and every name, point in original { marks.get(name) is some(to) and move.takes(point, to) }
 }
 
-// The position of the first landmark that isn't where the first one is.
-fn first_elsewhere(marks: Landmarks) -> Int? {
+// The position of the last landmark that isn't where the first one is.
+fn last_elsewhere(marks: Landmarks) -> Int? {
   claim match result {
     some(at) => 0 <= at < marks.size and marks.value_at(at) != marks.value_at(0)
     none => every _, point in marks { point == marks.value_at(0) }
   }
 
-  for at in 1..marks.size {
+  for at in reverse 1..marks.size {
     if marks.value_at(at) != marks.value_at(0) { return at }
   }
 

@@ -5,6 +5,7 @@ import server/http { Created, Reply, Request, Response, SignedIn }
 import server/verbs { Verbs }
 import ./access
 import ./assessment { Assessment, Landmarks, Measurement, Name, Offset, Percent, assess }
+import ./copies { is_copy }
 import ./faults
 import ./paging { Listing, Wanted, listing }
 import ./references { ReferenceSummary }
@@ -55,15 +56,18 @@ fn view(state: State, number: Int, drawing: Drawing) -> DrawingView {
   }
 }
 
-// Comparing assessments recognizes an old drawing even if it has been moved or enlarged.
+// An old drawing is the same one against any reference. Comparing assessments also recognizes most
+// whose coordinates were rounded as they were resized.
 fn find_original(state: State, student: Str, drawing: Drawing) -> Int? {
   claim marks_a_repeat(state, student, drawing, result)
 
   for row in state.drawings.all().under(student) {
     // `value` would copy each drawing, which is most of the time that handing one in takes.
-    is_same = row.read(
-      earlier => earlier.reference == drawing.reference and earlier.assessment == drawing.assessment
-    )
+    is_same = row.read(earlier => {
+      is_copy(earlier.landmarks, drawing.landmarks)
+        or (earlier.reference == drawing.reference and earlier.assessment == drawing.assessment)
+    })
+
     if is_same { return row.key().1 }
   }
 

@@ -76,14 +76,15 @@ test "drawings that arrive together each get a number of their own" {
   })
 }
 
-test "a drawing repeats only the same student's drawing of the same reference" {
+test "a drawing repeats only the same student's drawing, against whichever reference" {
   with_atelier(atelier => {
     (head, other_plate) =
       (Head { half_width: 40 }, add_reference(atelier.tina, "prints", ["head_width"]))
     expect atelier.draw(head).json_at("repeats") == "null"
     expect atelier.draw(Head { ..head, nose: 61 }).json_at("repeats") == "null"
-    expect atelier.anna.draw(other_plate, head).json_at("repeats") == "null"
+    expect atelier.anna.draw(other_plate, head).int_at("repeats") == 1
     expect enroll("bruno", atelier.tina).draw(atelier.plate, head).json_at("repeats") == "null"
     expect atelier.draw(head).int_at("repeats") == 1
+    expect atelier.draw(Head { half_width: 40.000001 }).int_at("repeats") == 1
   })
 }

@@ -278,12 +278,13 @@ fn World.act(edit self, action: Action, edit rng: Rng) -> (Reply, Text) {
   match action {
     :draw => {
       errors = [-20, -10, -4, -3, -1, 0, 1, 2, 3, 4, 10, 20]
-      sketch = Sketch {
+      var sketch = Sketch {
         reference: pick(edit rng, Reference.all),
         width: pick(edit rng, errors),
         nose: pick(edit rng, errors),
       }
 
+      if rng.chance(0.1) { sketch = rng.choice(record.sketches) else sketch }
       head = Head { half_width: out_by(35, sketch.width), nose: out_by(60, sketch.nose) }
       landmarks = head.landmarks(rng.between(1, 9), Coordinate(rng.between(-500, 500)))
       body = scenes.drawing_of(@references[Int(sketch.reference)], landmarks)
@@ -379,7 +380,7 @@ test "after each step of a long history, the dossiers are the model's" (seed: u6
 test "a history reaches every refusal, and every turn in a student's record" {
   set_time_limit(120s)
   scenes.with_server(() => {
-    outcomes = follow_history(9, 400)
+    outcomes = follow_history(17, 400)
     turns: List<Text> = [
       "repeated",
       "repeated against another reference",

@@ -63,7 +63,10 @@ fn approve(caller: SignedIn<Text>, request: Request, id: Str, approving: Approvi
     next = next_stage(student.stage)
       else fail error.conflict("there's no later stage", code: "last_stage")
     if not has_drawn_at(state, id, student.stage) {
-      fail error.conflict("this student has no drawing at their stage", code: "nothing_to_judge")
+      fail error.conflict(
+        "this student has no new drawing at their stage",
+        code: "nothing_to_judge",
+      )
     }
 
     approval = Approval { stage: student.stage, faults_seen: state.faults.count_under(id) }
@@ -82,7 +85,10 @@ fn approve(caller: SignedIn<Text>, request: Request, id: Str, approving: Approvi
 
 fn has_drawn_at(state: State, id: Str, stage: Stage) -> Bool {
   for row in state.drawings.all().under(id).reversed() {
-    if drawings.reference_of(state, row.value()).stage == stage { return true }
+    drawing = row.value()
+    if drawing.repeats is none and drawings.reference_of(state, drawing).stage == stage {
+      return true
+    }
   }
 
   false

@@ -1,6 +1,7 @@
 import tasks
 import server/scenarios
 import ./scenes { Head, add_reference, appoint, with_atelier }
+import ./shape { Coordinate }
 
 with scenarios
 
@@ -34,7 +35,8 @@ test "each stage needs a drawing and a panel of its own, and life is the last" {
     (tina, otto, anna) = (atelier.tina, atelier.otto, atelier.anna)
     for revision, stage in ["prints", "casts"] {
       expect tina.approve(anna, revision).text_at("error") == "nothing_to_judge"
-      expect anna.draw(add_reference(tina, stage, ["head_width"]), Head {}).status() == 201
+      head = Head { nose: Coordinate(58 + revision) }
+      expect anna.draw(add_reference(tina, stage, ["head_width"]), head).status() == 201
       expect tina.approve(anna, revision).json_at("promoted") == "false"
       expect otto.approve(anna, revision).json_at("promoted") == "true"
     }

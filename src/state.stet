@@ -42,7 +42,7 @@ pub type Title = Text
 pub data Reference { title: Title, stage: Stage, standard: Standard }
 
 // `repeats` is the number of an earlier drawing, if this is that one handed in again. It then
-// counts neither toward a fault nor against one.
+// counts neither toward a fault nor against one, nor toward a stage.
 pub data Drawing {
   reference: Text,
   submitted_at: Moment,
