@@ -39,6 +39,22 @@ test "an error that equals the tolerance is within it" {
   expect measured(33.95) == (-3, none) and measured(33.9465) == (-3.01, :too_small)
 }
 
+// The figure is 1,700 mm high, and the span is a detail of it.
+fn detail(width: Coordinate) -> Landmarks {
+  landmarks([
+    ("crown", 0, 0),
+    ("chin", 0, 1_700),
+    ("left", 10.3, 200),
+    ("right", Coordinate(10.3 + width), 200),
+  ])
+}
+
+test "a short span is judged as exactly as a long one" {
+  on_the_edge = assess(standard_of(detail(1)), detail(1.03)).measurements[0]
+  expect (on_the_edge.error, on_the_edge.off) == (3, none)
+  expect assess(standard_of(detail(0.00017)), detail(0.000323)).measurements[0].error == 90
+}
+
 test "a tilted drawing keeps its proportions, but misses the reference" {
   tilted = landmarks([("crown", 0, 0), ("chin", 60, 80), ("left", 2, 61), ("right", 58, 19)])
   assessment = assess(standard_of(head(35)), tilted)

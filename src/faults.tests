@@ -99,6 +99,21 @@ test "one drawing doesn't make a fault recur by being handed in against two refe
   })
 }
 
+test "a stray landmark elsewhere doesn't let a wide head clear the fault" {
+  with_atelier(atelier => {
+    (tina, anna) = (atelier.tina, atelier.anna)
+    atelier.draw_wide_heads()
+    _ = tina.confirm_wide_heads(anna)
+
+    // This head is in meters, and 7.9 cm wide where 7 would be right. Its nose is far off the
+    // paper.
+    landmarks = `{"crown":{"x":0,"y":0},"chin":{"x":0,"y":0.1},"left":{"x":-0.0395,"y":0.05},"right":{"x":0.0395,"y":0.05},"nose":{"x":0,"y":100000}}`
+    reply = anna.client.post("{anna.path()}/drawings", scenes.drawing_of(atelier.plate, landmarks))
+    expect faults_of(atelier).json_at("confirmed.0.cleared_by") == "null"
+    expect reply.json_at("assessment.measurements.0.error") == "12.86"
+  })
+}
+
 test "a cleared fault comes back only if it recurs afterward" {
   with_atelier(atelier => {
     (tina, anna) = (atelier.tina, atelier.anna)
