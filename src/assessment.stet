@@ -55,6 +55,16 @@ pub type Unmeasurable =
 
 pub fn assess(standard: Standard, marks: Landmarks) -> Assessment {
   claim if succeeds { covers(result, standard) }
+  claim if succeeds {
+    every i in 0..standard.proportions.size {
+      is_true_error(
+        result.measurements[i].error,
+        standard.proportions[i],
+        standard.landmarks,
+        marks,
+      )
+    }
+  }
 
   points = in_order(standard.landmarks.keys(), marks) else fail Unmeasurable.different_landmarks
   drawn = shape_of(points) else fail Unmeasurable.no_shape
@@ -78,6 +88,24 @@ spec fn is_verdict_on(measurement: Measurement, proportion: Proportion) -> Bool 
     some(:too_large) => error > tolerance
     some(:too_small) => error < -tolerance
   }
+}
+
+// The error is within 0.005 of 100 * (times - 1), where `times` is the drawing's ratio over the
+// reference's. That's a square root, so both sides are squared.
+spec fn is_true_error(error: Percent, of: Proportion, wanted: Landmarks, drawn: Landmarks) -> Bool {
+  as_drawn = square(of.span, drawn) * square(of.against, wanted)
+  as_wanted = square(of.span, wanted) * square(of.against, drawn)
+  (low, high) = (20_000 + 2 * error.units - 1, 20_000 + 2 * error.units + 1)
+  as_wanted > 0
+    and (low < 0 or low * low * as_wanted <= 20_000 * 20_000 * as_drawn)
+    and (high > 0 and 20_000 * 20_000 * as_drawn <= high * high * as_wanted)
+}
+
+spec fn square(span: Span, marks: Landmarks) -> Int {
+  from = marks.get(span.from) else return 0
+  to = marks.get(span.to) else return 0
+  (across, down) = (to.x.units - from.x.units, to.y.units - from.y.units)
+  across * across + down * down
 }
 
 // Every move can be undone by another, so this also shows that a refused drawing stays refused.

@@ -177,8 +177,6 @@ test "an assessment agrees with the textbook formulas" (
 
   expect is_near(assessment.overall_error, (dot(misses, misses) / 5.0).sqrt())
 
-  // A span here is at least 39,000 steps of the grid, so each of the four is within 1 in 16,000.
   times = ratio(d) / ratio(r)
-  expect (F64(assessment.measurements[0].error) - 100.0 * (times - 1.0)).abs()
-    <= 0.005 + 0.025 * times
+  expect (F64(assessment.measurements[0].error) - 100.0 * (times - 1.0)).abs() <= 0.005 + 1e-9
 }

@@ -4,10 +4,6 @@ import random { Rng }
 import ./assessment { Landmarks, Name, Percent, Proportion, Span, Standard, Tolerance, assess }
 import ./shape { Coordinate, Millionths, Point }
 
-// These two are the limits that README.md gives, so they aren't taken from the code.
-const steps_per_side = 10_000_000.0
-const span_slack = 2.5  // steps
-
 // ## The formulas
 
 data Mark { x: F64, y: F64 }
@@ -33,17 +29,15 @@ fn normalized(landmarks: Landmarks) -> Map<Name, Mark> {
   marks
 }
 
-fn steps(marks: Map<Name, Mark>, span: Span) -> F64 {
+fn length(marks: Landmarks, span: Span) -> F64 {
   (from, to) = (marks[span.from], marks[span.to])
-  (to.x - from.x).hypot(to.y - from.y) * steps_per_side
+  F64(to.x.units - from.x.units).hypot(F64(to.y.units - from.y.units))
 }
 
-// A proportion's error in percent, if each of the four lengths is out by `slack` steps in the
-// direction that raises it.
-fn error_of(of: Proportion, wanted: Map<Name, Mark>, drawn: Map<Name, Mark>, slack: F64) -> F64 {
-  as_drawn = (steps(drawn, of.span) + slack) / (steps(drawn, of.against) - slack)
-  as_wanted = (steps(wanted, of.span) - slack) / (steps(wanted, of.against) + slack)
-  100.0 * (as_drawn / as_wanted - 1.0)
+// How many times too large a proportion is.
+fn times_of(of: Proportion, wanted: Landmarks, drawn: Landmarks) -> F64 {
+  as_drawn = length(drawn, of.span) / length(drawn, of.against)
+  as_drawn / (length(wanted, of.span) / length(wanted, of.against))
 }
 
 // Rounding to 0.01 is up to 0.005 off, and the grid adds a little.
@@ -71,9 +65,10 @@ fn expect_textbook_assessment(standard: Standard, marks: Landmarks) {
 
   expect is_near(got.overall_error, (misses.sum(miss => miss.dot(miss)) / F64(misses.size)).sqrt())
   for i, proportion in standard.proportions {
-    error = F64(got.measurements[i].error)
-    expect error >= error_of(proportion, wanted, drawn, -span_slack) - 0.005
-    expect error <= error_of(proportion, wanted, drawn, span_slack) + 0.005
+    // The last term is for the rounding of this test's floats.
+    times = times_of(proportion, standard.landmarks, marks)
+    expect (F64(got.measurements[i].error) - 100.0 * (times - 1.0)).abs()
+      <= 0.005 + 1e-12 * (times + 1.0)
   }
 }
 
@@ -149,9 +144,9 @@ test "any assessment is as near to the textbook's as README.md says" (seed: u64,
     tolerance: Tolerance(Percent.units(rng.below(10_000))),
   })
 
-  // No limit is promised for a span that's shorter than the slack. The next test has some of those.
-  for figure in [normalized(reference), normalized(marks)] {
-    proportions.retain(it => min(steps(figure, it.span), steps(figure, it.against)) > span_slack)
+  // A span with no length is refused, as the next test shows.
+  for figure in [reference, marks] {
+    proportions.retain(it => min(length(figure, it.span), length(figure, it.against)) > 0.0)
   }
 
   expect_textbook_assessment(Standard { landmarks: reference, proportions }, marks)
@@ -172,9 +167,10 @@ fn error_in_span(wanted_millionths: Int, drawn_millionths: Int) -> Percent {
   assess(standard, drawing).measurements[0].error
 }
 
-test "the shorter a span is, the more the grid's rounding shows" {
-  expect error_in_span(1_000_009, 4_726_453) == 372.65  // It's exactly 372.641.
-  expect error_in_span(1_009, 1_049) == 4               // 3.964
-  expect error_in_span(10, 19) == 0                     // 90
-  expect error_in_span(10, 9) fails :empty_span
+test "an error is exact, however short its span is" {
+  expect error_in_span(1_000_009, 4_726_453) == 372.64
+  expect error_in_span(1_009, 1_049) == 3.96
+  expect error_in_span(10, 19) == 90
+  expect error_in_span(10, 9) == -10
+  expect error_in_span(10, 0) fails :empty_span
 }
