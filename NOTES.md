@@ -9,9 +9,6 @@
   or mirrors a drawing, and a tilt counts as an error.
 - **Who checks that the coordinates match the paper?** Nobody here. They're taken on trust, and
   a student who makes them up can clear a fault.
-- **Should a very short span be refused?** It isn't, unless its ends fall on one spot of the grid
-  (README.md). At a ten-millionth of the drawing's size, a span that's 90% too long can pass as
-  right. No pencil draws that, and finer arithmetic would change the assessments that are saved.
 
 ## Rules that must always hold
 1. Moving or uniformly enlarging my drawing never changes its assessment.
@@ -44,10 +41,12 @@ References and drawings
   work those out from their offsets.
 - A student may draw from the references of their own stage or an earlier one.
 - A drawing has to mark all of its reference's landmarks, and no others. It's refused if it can't be
-  measured: if a span's ends are in one place, or only turning it upside down would fit it.
+  measured: if a span's ends are in one place, if a proportion is some 650 trillion times too large,
+  or if only turning it upside down would fit it.
 - A coordinate is within ±1,000,000 and has at most six decimal places. One with more is refused,
   since rounding it could change the assessment.
-- An error is rounded to 0.01% before it's judged, and one that equals the tolerance is right.
+- An error is rounded to 0.01% before it's judged, with a tie going away from 0. One that equals
+  the tolerance is right.
 - A drawing is a repeat if its landmarks are those of the student's earlier drawing of any reference,
   even moved or resized, or if it gets exactly the assessment of one of the same reference. It's
   assessed and kept, with that one's number in `repeats`, but neither shows a fault nor clears one.

@@ -60,11 +60,9 @@ percentage, to two places.
   side, once the drawing has been moved and scaled to fit by least squares.
 - `overall_error` is the root mean square of those offsets.
 
-Both figures are first laid on a grid of 10,000,000 steps along their longer side, so a span's length
-can be out by up to 2.5 steps. For a drawing that's about right, that adds up to 0.001 to an `error`
-if every span is at least a tenth of that side, 0.01 at a hundredth, 0.1 at a thousandth, and so on.
-It grows with the ratio too: an exact 372.641 can come out as 372.65. A span of a few steps can't be
-measured usefully, and one of about a step or less may be refused as empty.
+An `error` is worked out exactly, from that proportion's own landmarks, and rounded once. For the fit,
+both figures are first laid on a grid of 10,000,000 steps along their longer side, which can add about
+0.001 to the rounding of an offset.
 
 ## Routes
 
@@ -102,9 +100,11 @@ the faults come whole. A refusal is `{"error", "message"}`. A write that repeats
   the same assessment.
 - It has one measurement for each of the reference's proportions. Each counts as right just when its
   error is within that proportion's own tolerance, and otherwise has the error's direction.
+- Each `error` is within 0.005 of the exact one, however short its spans are and wherever the other
+  landmarks lie.
 
-Working out the errors and the fit is only tested, against the textbook formulas, with up to 200
-landmarks and 50 proportions at every scale, and to the limit that's given above.
+The fit, which gives `offsets` and `overall_error`, is only tested, against the textbook formulas,
+with up to 200 landmarks at every scale. So is which drawings are refused as unmeasurable.
 
 **Proved of every route, and checked again on every write** (src/state.stet):
 - A drawing is saved only with the assessment that `assess` gives for its saved landmarks and its

@@ -1,6 +1,7 @@
-// Measures a drawing against a reference. All of it is worked out from the two shapes, so it can't
-// depend on a drawing's size or position.
+// Measures a drawing against a reference. The fit is worked out from the two shapes, and each
+// proportion from its own landmarks, so neither depends on a drawing's size or position.
 import json { Json }
+import ./ratios { Ratio }
 import ./shape { Move, Point, Spot, grid, shape_of }
 
 const name_bytes = ascii_set("abcdefghijklmnopqrstuvwxyz0123456789_")
@@ -51,24 +52,20 @@ pub type Unmeasurable =
   | missing_landmark
   | no_shape
   | empty_span
+  | error_too_large
   | no_resemblance
 
 pub fn assess(standard: Standard, marks: Landmarks) -> Assessment {
   claim if succeeds { covers(result, standard) }
   claim if succeeds {
-    every i in 0..standard.proportions.size {
-      is_true_error(
-        result.measurements[i].error,
-        standard.proportions[i],
-        standard.landmarks,
-        marks,
-      )
+    every i, of in standard.proportions {
+      is_true_error(result.measurements[i].error, of, standard.landmarks, marks)
     }
   }
 
   points = in_order(standard.landmarks.keys(), marks) else fail Unmeasurable.different_landmarks
   drawn = shape_of(points) else fail Unmeasurable.no_shape
-  assess_shape(standard, drawn)
+  assess_shape(standard, drawn, errors_of(standard, marks))
 }
 
 // There's an offset for each landmark, and a measurement for each proportion, which is judged by
@@ -90,17 +87,12 @@ spec fn is_verdict_on(measurement: Measurement, proportion: Proportion) -> Bool 
   }
 }
 
-// The error is within 0.005 of 100 * (times - 1), where `times` is the drawing's ratio over the
-// reference's. That's a square root, so both sides are squared.
+// The error is within 0.005 of the exact one, which only the proportion's own landmarks decide.
 spec fn is_true_error(error: Percent, of: Proportion, wanted: Landmarks, drawn: Landmarks) -> Bool {
-  as_drawn = square(of.span, drawn) * square(of.against, wanted)
-  as_wanted = square(of.span, wanted) * square(of.against, drawn)
-  (low, high) = (20_000 + 2 * error.units - 1, 20_000 + 2 * error.units + 1)
-  as_wanted > 0
-    and (low < 0 or low * low * as_wanted <= 20_000 * 20_000 * as_drawn)
-    and (high > 0 and 20_000 * 20_000 * as_drawn <= high * high * as_wanted)
+  ratios.is_near(error.units, crossed(of, drawn, wanted), crossed(of, wanted, drawn))
 }
 
+// The square of a span's length, or 0 if one of its ends is missing.
 spec fn square(span: Span, marks: Landmarks) -> Int {
   from = marks.get(span.from) else return 0
   to = marks.get(span.to) else return 0
@@ -108,23 +100,39 @@ spec fn square(span: Span, marks: Landmarks) -> Int {
   across * across + down * down
 }
 
+// Nothing calls this. It isn't a lemma, which would have to show that big's arithmetic returns.
 // Every move can be undone by another, so this also shows that a refused drawing stays refused.
-pub proof fn assessment_ignores_size_and_position(
+pub fn assessment_ignores_size_and_position(
   standard: Standard,
   marks: Landmarks,
   moved: Landmarks,
   move: Move,
-) {
+) -> Bool {
   require moved.size == marks.size
-  require every name, point in marks { moved.get(name) is some(to) and move.takes(point, to) }
-  claim if assess(standard, marks) returns assessment { assess(standard, moved) == assessment }
+  require marks.all((name, point) => moved.get(name) is some(to) and move.takes(point, to))
+  claim result
+
+  prove every of in standard.proportions {
+    if exact_quotient(of, standard.landmarks, marks) is some(exact) {
+      exact_quotient(of, standard.landmarks, moved) == exact
+    }
+  } by {
+    quotient_ignores_size_and_position(of, standard.landmarks, marks, moved, move)
+  }
 
   names = standard.landmarks.keys()
   if in_order(names, marks) is some(points) {
     if in_order(names, moved) is some(moved_points) {
-      shape.shape_ignores_size_and_position(points, moved_points, move)
+      proof shape.shape_ignores_size_and_position(points, moved_points, move)
     }
   }
+
+  errors = errors_of(standard, marks) catch _ { return true }
+  moved_errors = errors_of(standard, moved) catch _ { return false }
+  prove errors == moved_errors
+  first = assess(standard, marks) catch _ { return true }
+  second = assess(standard, moved) catch _ { return false }
+  second == first
 }
 
 // Returns none unless the marks have exactly these names.
@@ -141,32 +149,59 @@ fn in_order(names: [Name], marks: Landmarks) -> List<Point>? {
   points
 }
 
-fn assess_shape(standard: Standard, drawn: [Spot]) -> Assessment {
+// `errors` has one for each of the standard's proportions.
+fn assess_shape(standard: Standard, drawn: [Spot], errors: [Percent]) -> Assessment {
+  require errors.size == standard.proportions.size
   claim if succeeds and drawn.size == standard.landmarks.size { covers(result, standard) }
+  claim if succeeds {
+    every i, error in errors { result.measurements[i].error == error }
+  }
 
-  names = standard.landmarks.keys()
   wanted = shape_of(standard.landmarks.values()) else fail Unmeasurable.no_shape
-  measurements = standard.proportions.map(proportion => measure(proportion, names, wanted, drawn))
   misses = fit(wanted, drawn)
   Assessment {
     overall_error: of_grid((misses.sum(miss => miss.dot(miss)) / misses.size).isqrt()),
     offsets: misses.map(miss => Offset { x: of_grid(miss.x), y: of_grid(miss.y) }),
-    measurements,
+    measurements: List.filled_by(errors.size, i => measurement(standard.proportions[i], errors[i])),
   }
 }
 
 // ## Proportions
 
+fn measurement(proportion: Proportion, error: Percent) -> Measurement {
+  Measurement { proportion: proportion.name, error, off: judge(error, proportion.tolerance) }
+}
+
+fn errors_of(standard: Standard, marks: Landmarks) -> List<Percent> {
+  claim succeeds == every of in standard.proportions {
+    exact_quotient(of, standard.landmarks, marks) is not none
+  }
+
+  claim if succeeds {
+    result.size == standard.proportions.size and every i, of in standard.proportions {
+      exact_quotient(of, standard.landmarks, marks) is some(exact)
+        and result[i].units == ratios.error(exact)
+        and is_true_error(result[i], of, standard.landmarks, marks)
+    }
+  }
+
+  standard.proportions.map(of => error_in(of, standard.landmarks, marks))
+}
+
 // A proportion uses only its own landmarks. Read off the fit, it would be skewed by errors
 // elsewhere in the drawing.
-fn measure(proportion: Proportion, names: [Name], wanted: [Spot], drawn: [Spot]) -> Measurement {
-  claim if succeeds { is_verdict_on(result, proportion) }
+fn error_in(of: Proportion, wanted: Landmarks, drawn: Landmarks) -> Percent {
+  claim succeeds == (exact_quotient(of, wanted, drawn) is not none)
+  claim if succeeds {
+    exact_quotient(of, wanted, drawn) is some(exact) and result.units == ratios.error(exact)
+  }
 
-  // The two ratios, over a common denominator.
-  as_drawn = length(proportion.span, names, drawn) * length(proportion.against, names, wanted)
-  as_wanted = length(proportion.span, names, wanted) * length(proportion.against, names, drawn)
-  error = percent(as_drawn - as_wanted, as_wanted)
-  Measurement { proportion: proportion.name, error, off: judge(error, proportion.tolerance) }
+  claim if succeeds { is_true_error(result, of, wanted, drawn) }
+
+  quotient =
+    ratios.divide(ratio_in(of, drawn), ratio_in(of, wanted)) else fail Unmeasurable.error_too_large
+  proof ratios.error_is_near(crossed(of, drawn, wanted), crossed(of, wanted, drawn))
+  Percent.units(ratios.error(quotient))
 }
 
 fn judge(error: Percent, tolerance: Tolerance) -> Direction? {
@@ -176,12 +211,73 @@ fn judge(error: Percent, tolerance: Tolerance) -> Direction? {
   if error > tolerance { :too_large } else if error < -tolerance { :too_small } else { none }
 }
 
-fn length(span: Span, names: [Name], spots: [Spot]) -> Int {
-  from = spots[names.find(span.from) else fail Unmeasurable.missing_landmark]
-  to = spots[names.find(span.to) else fail Unmeasurable.missing_landmark]
+fn ratio_in(of: Proportion, marks: Landmarks) -> Ratio {
+  Ratio { span: squared_length(of.span, marks), against: squared_length(of.against, marks) }
+}
+
+fn squared_length(span: Span, marks: Landmarks) -> i128 {
+  claim succeeds == (square(span, marks) > 0)
+  claim if succeeds { result == square(span, marks) }
+
+  from = marks.get(span.from) else fail Unmeasurable.missing_landmark
+  to = marks.get(span.to) else fail Unmeasurable.missing_landmark
   if from == to { fail Unmeasurable.empty_span }
-  line = Vector { x: to.x - from.x, y: to.y - from.y }
-  line.dot(line).isqrt()
+  (across, down) = (i128(to.x.units - from.x.units), i128(to.y.units - from.y.units))
+  prove across != 0 or down != 0
+  prove square(span, marks) == across * across + down * down
+  across * across + down * down
+}
+
+// The square of the proportion in one figure, over a denominator that it shares with the other's.
+spec fn crossed(of: Proportion, one: Landmarks, other: Landmarks) -> Int {
+  square(of.span, one) * square(of.against, other)
+}
+
+// An error is worked out from this alone. It's none if the proportion can't be measured.
+spec fn exact_quotient(of: Proportion, wanted: Landmarks, drawn: Landmarks) -> Int? {
+  is_measurable = square(of.span, drawn) > 0
+    and square(of.against, drawn) > 0
+    and square(of.span, wanted) > 0
+    and square(of.against, wanted) > 0
+  exact = ratios.quotient(crossed(of, drawn, wanted), crossed(of, wanted, drawn))
+  if is_measurable and 0 <= exact <= i128.max_value() { exact } else { none }
+}
+
+proof fn quotient_ignores_size_and_position(
+  of: Proportion,
+  wanted: Landmarks,
+  marks: Landmarks,
+  moved: Landmarks,
+  move: Move,
+) {
+  require every name, point in marks { moved.get(name) is some(to) and move.takes(point, to) }
+  claim if exact_quotient(of, wanted, marks) is some(exact) {
+    exact_quotient(of, wanted, moved) == exact
+  }
+
+  if exact_quotient(of, wanted, marks) is not none {
+    square_grows(of.span, marks, moved, move)
+    square_grows(of.against, marks, moved, move)
+    ratios.same_quotient(
+      crossed(of, marks, wanted),
+      crossed(of, wanted, marks),
+      crossed(of, moved, wanted),
+      crossed(of, wanted, moved),
+      move.times * move.times,
+      move.per * move.per,
+    )
+  }
+}
+
+proof fn square_grows(span: Span, marks: Landmarks, moved: Landmarks, move: Move) {
+  require every name, point in marks { moved.get(name) is some(to) and move.takes(point, to) }
+  require square(span, marks) > 0
+  claim square(span, moved) * move.per * move.per == square(span, marks) * move.times * move.times
+  claim square(span, moved) > 0
+
+  (a, b, c, d) = (marks[span.from], marks[span.to], moved[span.from], moved[span.to])
+  prove (d.x.units - c.x.units) * move.per == (b.x.units - a.x.units) * move.times
+  prove (d.y.units - c.y.units) * move.per == (b.y.units - a.y.units) * move.times
 }
 
 // ## The fit
@@ -221,5 +317,4 @@ fn scaled(value: Int, times: Int, per: Int) -> Int {
   value.mul_div(times, per, :half_up) else panic("the grid keeps every result within an Int")
 }
 
-fn percent(part: Int, whole: Int) -> Percent { Percent.units(scaled(part, 10_000, whole)) }
-fn of_grid(steps: Int) -> Percent { percent(steps, grid) }
+fn of_grid(steps: Int) -> Percent { Percent.units(scaled(steps, 10_000, grid)) }

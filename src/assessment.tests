@@ -55,6 +55,10 @@ test "a short span is judged as exactly as a long one" {
   expect assess(standard_of(detail(0.00017)), detail(0.000323)).measurements[0].error == 90
 }
 
+test "an error that's halfway between two hundredths is rounded away from 0" {
+  expect measured(36.05175) == (3.01, :too_large) and measured(33.94825) == (-3.01, :too_small)
+}
+
 test "a tilted drawing keeps its proportions, but misses the reference" {
   tilted = landmarks([("crown", 0, 0), ("chin", 60, 80), ("left", 2, 61), ("right", 58, 19)])
   assessment = assess(standard_of(head(35)), tilted)
@@ -82,7 +86,7 @@ test "a drawing that can't be measured is refused" {
   expect assess(standard, inverted) fails :no_resemblance
 }
 
-test "the largest error that the grid allows doesn't overflow" {
+test "a huge error doesn't overflow" {
   narrow = landmarks([
     ("crown", 0, 0),
     ("chin", 10, 10),
@@ -100,8 +104,12 @@ test "the largest error that the grid allows doesn't overflow" {
     ("b", 0, 0),
   ])
 
-  // That's 14,142,135 times too wide, against a height that's as many times too small.
-  expect assess(standard_of(narrow), wide).measurements[0].error == 19_999_998_235_822_400
+  // That's 14,142,135.6 times too wide, against a height that's as many times too small.
+  expect assess(standard_of(narrow), wide).measurements[0].error == 19_999_999_999_999_900
+
+  var wider = copy wide
+  wider["right"] = Point { x: 40, y: 40 }
+  expect assess(standard_of(narrow), wider) fails :error_too_large
 }
 
 fn named(points: [Point]) -> Landmarks {

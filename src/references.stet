@@ -109,6 +109,8 @@ pub fn refusal(problem: Unmeasurable) -> error.Error {
     :no_shape => error.new(422, "the landmarks are all in one place", code: "no_shape")
     :empty_span =>
       error.new(422, "both ends of a measured span are in one place", code: "empty_span")
+    :error_too_large =>
+      error.new(422, "a proportion is too far out to be measured", code: "error_too_large")
     :no_resemblance => error.new(
       422,
       "it can't be fitted to the reference; is it upside down?",
