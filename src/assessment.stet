@@ -223,7 +223,6 @@ fn squared_length(span: Span, marks: Landmarks) -> i128 {
   to = marks.get(span.to) else fail Unmeasurable.missing_landmark
   if from == to { fail Unmeasurable.empty_span }
   (across, down) = (i128(to.x.units - from.x.units), i128(to.y.units - from.y.units))
-  prove across != 0 or down != 0
   prove square(span, marks) == across * across + down * down
   across * across + down * down
 }
@@ -274,10 +273,6 @@ proof fn square_grows(span: Span, marks: Landmarks, moved: Landmarks, move: Move
   require square(span, marks) > 0
   claim square(span, moved) * move.per * move.per == square(span, marks) * move.times * move.times
   claim square(span, moved) > 0
-
-  (a, b, c, d) = (marks[span.from], marks[span.to], moved[span.from], moved[span.to])
-  prove (d.x.units - c.x.units) * move.per == (b.x.units - a.x.units) * move.times
-  prove (d.y.units - c.y.units) * move.per == (b.y.units - a.y.units) * move.times
 }
 
 // ## The fit

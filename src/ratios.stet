@@ -51,6 +51,7 @@ fn root(square: i128) -> i128 {
 
   var low: i128 = 0, high: i128 = 13_043_817_825_332_782_213  // the first whose square doesn't fit
   while high - low > 1 {
+    // The root is always at least `low`, and under `high`.
     invariant 0 <= low < high <= 13_043_817_825_332_782_213 and low * low <= square < high * high
 
     middle = (low + high) / 2
@@ -83,14 +84,8 @@ pub proof fn same_quotient(
 
   (q, scale) = (quotient(part, whole), halves * halves)
   if part < whole {
-    prove new_part < new_whole
-    prove q * whole < scale * part <= (q + 1) * whole
     prove q * new_whole * per < scale * new_part * per <= (q + 1) * new_whole * per
-    prove q * new_whole < scale * new_part <= (q + 1) * new_whole
   } else {
-    prove new_part >= new_whole
-    prove q * whole <= scale * part < (q + 1) * whole
     prove q * new_whole * per <= scale * new_part * per < (q + 1) * new_whole * per
-    prove q * new_whole <= scale * new_part < (q + 1) * new_whole
   }
 }

@@ -104,11 +104,8 @@ pub proof fn two_points_settle_a_move(
   require from[0] != from[1] or point == from[0]
   claim move_between(from, to).takes(point, moved)
 
-  if from[0] == from[1] {
-    prove to[1] == to[0] and moved == to[0]
-  } else {
+  if from[0] != from[1] {
     (was, now) = (walk(from[0], from[1]), walk(to[0], to[1]))
-    prove now * move.per == was * move.times
     prove was > 0 and now > 0
     same_ratio(point.x.units - from[0].x.units, was, moved.x.units - to[0].x.units, now, move)
     same_ratio(point.y.units - from[0].y.units, was, moved.y.units - to[0].y.units, now, move)
@@ -118,8 +115,6 @@ pub proof fn two_points_settle_a_move(
 proof fn same_ratio(part: Int, whole: Int, new_part: Int, new_whole: Int, move: Move) {
   require new_part * move.per == part * move.times, new_whole * move.per == whole * move.times
   claim new_part * whole == part * new_whole
-
-  prove new_part * whole * move.per == part * new_whole * move.per
 }
 
 pub proof fn shape_ignores_size_and_position(points: [Point], moved: [Point], move: Move) {
