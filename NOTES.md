@@ -4,11 +4,23 @@
 - **Does an open fault stop a promotion?** The brief leaves the decision to the panel, so it
   doesn't. The promotion records the faults that were open, and they stay open in the next stage.
 - **Who is the "usual teacher"?** Here a student has one at a time, so any two different
-  instructors include one who isn't. A former teacher counts as an outsider at once.
+  instructors include one who isn't. A former teacher counts as an outsider at once. So if Tina
+  approves as the teacher, and Otto takes the student over and approves, the student is promoted,
+  though each was the usual teacher when they approved. The alternative is to count everyone who has
+  taught the student at this stage, which a two-instructor atelier then couldn't satisfy.
+- **Should an approval lapse?** It has no time limit, and outlasts bad drawings until a fault is
+  confirmed. One whose instructor was dismissed counts again if they're appointed again. The
+  alternative is to end it at a dismissal, or at each new drawing.
+- **May an easier drawing clear a fault?** It may. A fault that's confirmed from casts is cleared by
+  a copy of a print that tests the same proportion, and by a drawing that's mirrored or otherwise far
+  off. The alternative is to ask for the student's present stage, or for an instructor's say.
+- **May the director be a student?** They may, and then still see every record and the references'
+  coordinates. The alternative is to refuse to enroll them.
 - **Is a tilted drawing wrong?** Only size and position are to be ignored, so the fit never turns
   or mirrors a drawing, and a tilt counts as an error.
 - **Who checks that the coordinates match the paper?** Nobody here. They're taken on trust, and
-  a student who makes them up can clear a fault.
+  a student who makes them up can clear a fault. Nudging one landmark of an old drawing is enough to
+  pass it off as new. The alternative is for an instructor to vouch for a drawing that clears one.
 
 ## Rules that must always hold
 1. Moving or uniformly enlarging my drawing never changes its assessment.
@@ -25,7 +37,8 @@
 ## Other rules
 People
 - Anyone may make an account, but it sees nothing of the atelier until the director admits it.
-  Nobody is a student and an instructor at once.
+  Nobody is a student and an instructor at once. Account names ignore case, but two may look alike
+  in different alphabets.
 - The director can read everything, but teaches and votes only if also appointed an instructor.
   A director who enrolls as a student can still read everything.
 - Any instructor may read, critique, confirm faults of and approve any student.
@@ -51,6 +64,7 @@ References and drawings
   even moved or resized, or if it gets exactly the assessment of one of the same reference. It's
   assessed and kept, with that one's number in `repeats`, but neither shows a fault nor clears one.
   So a drawing that was handed in against the wrong reference doesn't count against the right one.
+- A saved drawing keeps the assessment and the `repeats` that it was given, even by an older version.
 
 Faults and promotion
 - A fault recurs when two drawings are off in the same proportion and direction. They needn't be

@@ -117,7 +117,8 @@ with up to 200 landmarks at every scale. So is which drawings are refused as unm
   arrives after it was confirmed, isn't a repeat, and is assessed as right in the same proportion.
 - A student's stage changes only to the next one, with the approvals of two different current
   instructors, one of whom isn't the usual teacher. Each gave their own, while the student was at
-  that stage and had the present number of confirmed faults.
+  that stage and had the present number of confirmed faults. "Usual teacher" means the one at the
+  moment of promotion, so any two instructors will do (see NOTES.md's open questions).
 - Each promotion, and nothing else, adds a record of the stage, the usual teacher, the panel and the
   time, which lists every confirmed fault as open or overcome, as it then was.
 - A drawing, a critique, a reference, a proportion or a past promotion is never changed or removed.
@@ -130,6 +131,7 @@ These trust the library's store and sign-in, and don't look again at rows that a
 They say what can't be saved. That a valid request is accepted, and saves what was sent, is only
 tested: for instance, that a right drawing does clear a fault, and a fair panel does promote. So are
 the other rules in NOTES.md, such as that a cleared fault has to recur before it's confirmed again.
+Nothing ties landmarks to the paper, so an old drawing with one of them nudged passes as new.
 
 **Proved of who may read a record** (src/privacy.stet), for anyone but the director and the current
 instructors:
@@ -147,4 +149,6 @@ two classmates and a dismissed instructor, who try every route.
   restarts, and compares two students' dossiers with a plain model after each step.
 - Simultaneous requests, and that acknowledged drawings and approvals survive crashes and power cuts.
 - Size. test/largest.py fills one student's record to every limit in the built server, which then
-  used under 200 MB and sent the dossier in about 0.15 s.
+  used under 200 MB and sent the dossier in about 0.15 s. Measured by hand, critiques full of control
+  characters make that dossier 55 MB, and 20 reads of it at once took about 900 MB. Handing in a
+  drawing took 45 ms when 2,000 earlier ones differed from it in just one of 200 landmarks.
