@@ -1,6 +1,8 @@
 import tasks
-import server/scenarios
-import ./scenes { Head, add_reference, appoint, with_atelier }
+import server/scenarios { kill, start }
+import ./scenes {
+  Head, add_reference, appoint, appoint_again, assign, dismiss, with_atelier, with_course,
+}
 import ./shape { Coordinate }
 
 with scenarios
@@ -27,6 +29,68 @@ test "it takes two different instructors to promote a student" {
     expect dossier.text_at("promotions.0.panel.0.id") == instructors[first].id
     expect dossier.text_at("promotions.0.panel.1.id") == instructors[second].id
     expect dossier.json_at("promotions.0.open_faults") == "[1]"
+  })
+}
+
+test "a student's own two teachers can't promote her, until the next stage" {
+  with_course(course => {
+    scenes.Course { tina, otto, ugo, anna, .. } = course
+    course.draw("prints", 100)
+    expect not course.approve(tina)
+    expect assign(anna, otto).status() == 200
+    expect not course.approve(otto)
+    expect course.names("approvals").sorted() == ["otto", "tina"]
+    expect course.names("stage_teachers") == ["tina", "otto"]
+
+    kill()
+    start([])
+    expect course.approve(ugo)
+    expect course.dossier().text_at("student.stage") == "casts"
+    expect course.names("promotions.0.panel").sorted() is ["otto" | "tina", "ugo"]
+    expect course.dossier().text_at("promotions.0.teacher.name") == "otto"
+    expect course.names("stage_teachers") == ["otto"]
+
+    course.draw("casts", 101)
+    expect not course.approve(tina) and course.approve(otto)
+    expect course.dossier().text_at("student.stage") == "life"
+  })
+}
+
+test "a stage teacher is listed once, and stays one through a dismissal" {
+  with_course(course => {
+    scenes.Course { tina, otto, anna, .. } = course
+    for teacher in [otto, tina, tina] { expect assign(anna, teacher).status() == 200 }
+    expect course.names("stage_teachers") == ["tina", "otto"]
+
+    dismiss(otto)
+    expect course.names("stage_teachers") == ["tina", "otto"]
+    expect course.dossier().json_at("stage_teachers.1")
+      == json.object().put("id", otto.id).put("name", "otto").put("has_left", true).finish()
+
+    appoint_again("otto")
+    course.draw("prints", 100)
+    expect not course.approve(otto) and not course.approve(tina)
+  })
+}
+
+test "an instructor who approves and then takes the student is no longer an outsider" {
+  with_course(course => {
+    course.draw("prints", 100)
+    expect not course.approve(course.ugo)
+    expect assign(course.anna, course.ugo).status() == 200
+    expect not course.approve(course.tina)
+    expect course.approve(course.otto)
+  })
+}
+
+test "when all of the instructors have taught a student, their approvals wait for a new one" {
+  with_course(course => {
+    scenes.Course { tina, otto, ugo, anna, .. } = course
+    course.draw("prints", 100)
+    for teacher in [otto, ugo] { expect assign(anna, teacher).status() == 200 }
+    for teacher in [tina, otto, ugo, tina] { expect not course.approve(teacher) }
+    expect course.names("approvals").sorted() == ["otto", "tina", "ugo"]
+    expect course.approve(appoint("vera"))
   })
 }
 
@@ -108,5 +172,22 @@ test "when a fault is confirmed as the second approval arrives, nobody is promot
       expect replies[0].text_at("error") == "stale_dossier"
       expect dossier.text_at("student.stage") == "prints" and dossier.json_at("approvals") == "[]"
     }
+  })
+}
+
+test "when the outsider is given the student as he approves, he promotes her only if he's first" {
+  with_course(course => {
+    scenes.Course { tina, otto, anna, .. } = course
+    course.draw("prints", 100)
+    expect not course.approve(tina)
+    director = scenes.director()
+    body = json.object().put("teacher", otto.id).finish()
+    replies = simulate(only: [], () => tasks.map_index(2, i => {
+      if i == 0 { otto.approve(anna, 0) } else { director.put("{anna.path()}/teacher", body) }
+    }))
+
+    was_first = replies[1].text_at("stage") == "casts"
+    expect replies[0].json_at("promoted") == "{was_first}"
+    expect course.names("stage_teachers") == ["tina", "otto"]
   })
 }

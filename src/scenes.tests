@@ -27,6 +27,14 @@ pub fn appoint(name: Str) -> Person {
   person
 }
 
+pub fn dismiss(instructor: Person) {
+  expect director().delete("/instructors/{instructor.id}").status() == 204
+}
+
+pub fn appoint_again(name: Str) {
+  expect director().post("/instructors", json.object().put("name", name).finish()).status() == 201
+}
+
 pub fn enroll(name: Str, teacher: Person) -> Person {
   person = join(name)
   body = json.object().put("name", name).put("teacher", teacher.id).finish()
@@ -125,4 +133,59 @@ pub fn Person.read_dossier(self, student: Person) -> Reply {
 
 pub fn Person.approve(self, student: Person, revision: Int) -> Reply {
   @client.put("{student.path()}/approval", json.object().put("revision", revision).finish())
+}
+
+// Tina teaches Anna, and Otto and Ugo are the other instructors. `references` has a head for each
+// stage, which is 100 wide and tests head_width.
+pub data Course {
+  tina: Person,
+  otto: Person,
+  ugo: Person,
+  anna: Person,
+  references: Map<Text, Text>,
+}
+
+fn head_of_width(width: Int) -> Text {
+  json.object()
+    .raw("crown", `{"x":0,"y":0}`)
+    .raw("chin", `{"x":0,"y":100}`)
+    .raw("left", `{"x":0,"y":50}`)
+    .object("right", json.object().put("x", width).put("y", 50))
+    .finish()
+}
+
+pub fn with_course(scene: fn(Course)) {
+  with_server(() => {
+    (tina, otto, ugo) = (appoint("tina"), appoint("otto"), appoint("ugo"))
+    define_proportions(tina)
+    var references = Map<Text, Text>()
+    for stage in ["prints", "casts", "life"] {
+      body = json.object()
+        .put("title", "Head")
+        .put("stage", stage)
+        .raw("proportions", `["head_width"]`)
+        .raw("landmarks", head_of_width(100))
+      references[stage] = tina.client.post("/references", body.finish()).text_at("id")
+    }
+
+    scene(Course { tina, otto, ugo, anna: enroll("anna", tina), references })
+  })
+}
+
+pub fn Course.draw(self, stage: Str, width: Int) {
+  body = drawing_of(@references[stage], head_of_width(width))
+  expect @anna.client.post("{@anna.path()}/drawings", body).status() == 201
+}
+
+pub fn Course.dossier(self) -> Reply { @anna.read_dossier(@anna) }
+
+// The names in one of the dossier's lists of instructors.
+pub fn Course.names(self, list: Str) -> List<Text> {
+  dossier = @dossier()
+  List.filled_by(dossier.int_at("{list}.size"), i => dossier.text_at("{list}.{i}.name"))
+}
+
+// Approves the dossier as it stands, and returns whether that promoted Anna.
+pub fn Course.approve(self, instructor: Person) -> Bool {
+  instructor.approve(@anna, @dossier().int_at("revision")).json_at("promoted") == "true"
 }
