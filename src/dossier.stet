@@ -25,6 +25,7 @@ data FollowedFault { fault: format.Flat<FaultView>, trail: List<Reading> }
 
 pub data Dossier {
   student: StudentView,
+  stage_teachers: List<InstructorView>,
   revision: Int,
   approvals: List<InstructorView>,
   promotions: List<PromotionView>,
@@ -66,6 +67,7 @@ pub fn show_for(state: State, caller: SignedIn<Text>, id: Str) -> Dossier {
 
   Dossier {
     student: people.student_view(state, id, student),
+    stage_teachers: student.stage_teachers().map(teacher => people.instructor_view(state, teacher)),
     revision: panel.revision(state, id, student),
     approvals: panel.approver_views(state, id, student),
     promotions: student.promotions.map(promotion => panel.promotion_view(state, promotion)),

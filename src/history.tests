@@ -41,6 +41,7 @@ data Promotion {
 
 data Dossier {
   student: Student,
+  stage_teachers: List<Teacher>,
   revision: Int = 0,
   approvals: List<Named> = [],
   promotions: List<Promotion> = [],
@@ -65,7 +66,7 @@ fn Dossier.sorted(self) -> Dossier {
 // ## The model. Each action returns the code of its refusal, or a word for what happened.
 
 const stages: List<Text> = ["prints", "casts", "life"]
-const instructors: List<Text> = ["tina", "otto", "ugo"]
+const instructors: List<Text> = ["tina", "otto", "ugo", "vera"]
 const proportions: List<Text> = ["head_width", "nose_length"]
 
 table Reference | stage: Int | tests_width: Bool | tests_nose: Bool {
@@ -165,14 +166,28 @@ fn Record.next_revision(edit self) {
   @dossier.approvals.clear()
 }
 
-// Where two approvals are waiting, either may be on the panel. `shown` says which the server chose.
+fn Record.has_taught(self, instructor: Named) -> Bool {
+  @dossier.stage_teachers.any(it => it.name == instructor.name)
+}
+
+fn Record.assign(edit self, teacher: Named) -> Text {
+  @dossier.student.teacher.name = teacher.name
+  if @has_taught(teacher) { return "assigned again" }
+  @dossier.stage_teachers.push(@dossier.student.teacher)
+  "assigned"
+}
+
+// Where several waiting approvals would make a panel, any may be on it. `shown` says which the
+// server chose.
 fn Record.approve(edit self, by: Named, revision: Int, gone: Set<Text>, shown: Dossier) -> Text {
   if revision != @dossier.revision { return "stale_dossier" }
   if @stage == 2 { return "last_stage" }
   if not @stages_drawn.has(@stage) { return "nothing_to_judge" }
-  others = @dossier.approvals.filter(it => it != by and not gone.has(it.name))
+  waiting = @dossier.approvals.filter(it => it != by and not gone.has(it.name))
+  others = waiting.filter(it => not @has_taught(it) or not @has_taught(by))
   if others.is_empty() {
     @dossier.approvals.push_unique(by)
+    if not waiting.is_empty() { return "approved beside another stage teacher" }
     return if @dossier.approvals.size > 1 { "approved beside one who left" } else { "approved" }
   }
 
@@ -186,6 +201,7 @@ fn Record.approve(edit self, by: Named, revision: Int, gone: Set<Text>, shown: D
   })
 
   @stage += 1
+  @dossier.stage_teachers = [@dossier.student.teacher]
   @next_revision()
   has_both = not @dossier.overcome_faults.is_empty() and not @dossier.open_faults.is_empty()
   if has_both { "promoted with faults open and overcome" } else { "promoted" }
@@ -207,6 +223,10 @@ fn Record.expected(self, gone: Set<Text>) -> Dossier {
   Dossier {
     ..@dossier,
     student: Student { stage: stages[@stage], teacher: Teacher { name, has_left: gone.has(name) } },
+    stage_teachers: @dossier.stage_teachers.map(it => Teacher {
+      ..it,
+      has_left: gone.has(it.name),
+    }),
     approvals: @dossier.approvals.filter(it => not gone.has(it.name)),
     unconfirmed_faults: @dossier.unconfirmed_faults.filter(it => it.evidence.size >= 2),
   }
@@ -218,7 +238,7 @@ fn new_record() -> Record {
   })
 
   student = Student { stage: "prints", teacher: Teacher { name: "tina", has_left: false } }
-  Record { dossier: Dossier { student, unconfirmed_faults } }
+  Record { dossier: Dossier { student, stage_teachers: [student.teacher], unconfirmed_faults } }
 }
 
 // ## The server and the model, side by side
@@ -317,10 +337,9 @@ fn World.act(edit self, action: Action, edit rng: Rng) -> (Reply, Text) {
     }
     :assign => {
       body = json.object().put("teacher", instructor.id).finish()
-      if not has_left { record.dossier.student.teacher.name = by.name }
       (
         @director.put("{student.path()}/teacher", body),
-        if has_left { "no_such_instructor" } else { "assigned" },
+        if has_left { "no_such_instructor" } else { record.assign(by) },
       )
     }
     :dismiss => {
@@ -388,10 +407,12 @@ test "a history reaches every refusal, and every turn in a student's record" {
       "confirmed again",
       "critiqued",
       "approved beside one who left",
+      "approved beside another stage teacher",
       "withdrawn",
       "promoted",
       "promoted with faults open and overcome",
       "assigned",
+      "assigned again",
       "appointed",
       "restarted",
     ]

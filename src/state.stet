@@ -27,12 +27,24 @@ pub data Promotion {
   open_faults: List<Int>,
 }
 
-// `teacher` is the id of the student's usual teacher.
+// `teacher` is the id of the student's usual teacher. `earlier_teachers` has those who held that
+// place before at this stage, and may include the present one.
 pub data Student {
   name: Text,
   teacher: Text,
   stage: Stage = :prints,
   promotions: List<Promotion> = [],
+  earlier_teachers: List<Text> = [],
+}
+
+// Everyone who has been the usual teacher at this stage, in the order that they first were.
+pub fn Student.stage_teachers(self) -> List<Text> {
+  // The rules and the routes both call this, so it has a claim of its own.
+  claim every id: Text {
+    result.has(id) == (id == @teacher or @earlier_teachers.has(id))
+  }
+
+  if @earlier_teachers.has(@teacher) { @earlier_teachers } else { @earlier_teachers + [@teacher] }
 }
 
 pub type Title = Text
@@ -283,7 +295,7 @@ pub State is saved_state.Stored {
     })
 
     kept_promoted_by_panel = tx.keeps_rule(
-      "a student moves up one stage, by two instructors who aren't both their teacher",
+      "a student moves up one stage, by two instructors who aren't both stage teachers",
       promoted_by_panel,
     )
     proved require kept_promoted_by_panel
@@ -301,6 +313,17 @@ pub State is saved_state.Stored {
     kept_truly_recorded =
       tx.keeps_rule("a promotion is recorded as it happened, and never rewritten", truly_recorded)
     proved require kept_truly_recorded
+
+    // The rule on panels goes by this list, so it has to be complete.
+    teachers_listed = students.all_changes(
+      before.students,
+      (_, was, now) => now is some(student) and lists_stage_teachers(was, student),
+    )
+    kept_teachers_listed = tx.keeps_rule(
+      "the stage teachers are just those who have been the usual teacher at this stage",
+      teachers_listed,
+    )
+    proved require kept_teachers_listed
   }
 }
 
@@ -379,10 +402,20 @@ fn is_fair_promotion(state: State, id: Str, was: Student, now: Student) -> Bool 
   approval = Approval { stage: was.stage, faults_seen: state.faults.count_under(id) }
   Int(now.stage) == Int(was.stage) + 1
     and proposer != seconder
-    and [proposer, seconder].any(member => member != was.teacher)
+    and [proposer, seconder].any(member => not was.stage_teachers().has(member))
     and [proposer, seconder].all(
       member => state.is_instructor(member) and state.approvals.get((id, member)) == approval
     )
+}
+
+fn lists_stage_teachers(was: Student?, now: Student) -> Bool {
+  if was is some(student) and student.stage == now.stage {
+    so_far = student.stage_teachers()
+    return now.stage_teachers()
+      == if so_far.has(now.teacher) { so_far } else { so_far + [now.teacher] }
+  }
+
+  now.stage_teachers() == [now.teacher]
 }
 
 fn records_promotion(state: State, tx: Tx, id: Str, was: Student, now: Student) -> Bool {

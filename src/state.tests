@@ -37,6 +37,7 @@ test "only the director gives a student a teacher, who is an instructor" {
   rule = "only the director gives a student a teacher, who is an instructor"
   expect broken_rule(atelier(), "director", state => edit_anna(edit state, anna => {
     anna.teacher = "otto"
+    anna.earlier_teachers = ["tina"]
   })) is none
 
   expect broken_rule(atelier(), "otto", state => edit_anna(edit state, anna => {
@@ -315,20 +316,29 @@ fn from_prints(proposer: Str) -> Promotion {
 }
 
 // Tina has approved, and now promotes Anna in her own name and the proposer's.
-fn promoting(proposer: Str, approval: Approval?, to: Stage = :casts) -> Text? {
+fn promoting(
+  proposer: Str,
+  approval: Approval?,
+  to: Stage = :casts,
+  earlier_teachers: [Text] = [],
+) -> Text? {
   var before = atelier()
+  edit_anna(edit before, anna => anna.earlier_teachers = copy earlier_teachers)
   before.approvals.put(("anna", "tina"), of_prints)
   if approval is some(given) { before.approvals.put(("anna", proposer), given) }
   broken_rule(before, "tina", state => edit_anna(edit state, anna => {
     anna.stage = to
     anna.promotions.push(from_prints(proposer))
+    anna.earlier_teachers = []
   }))
 }
 
-test "a student moves up one stage, by two instructors who aren't both their teacher" {
+test "a student moves up one stage, by two instructors who aren't both stage teachers" {
   expect promoting("otto", of_prints) is none
+  expect promoting("otto", of_prints, earlier_teachers: ["ugo"]) is none
 
-  rule = "a student moves up one stage, by two instructors who aren't both their teacher"
+  rule = "a student moves up one stage, by two instructors who aren't both stage teachers"
+  expect promoting("otto", of_prints, earlier_teachers: ["otto"]) == rule
   expect promoting(each("tina", "anna"), of_prints) == rule
   expect promoting("otto", none) == rule
   expect promoting("otto", Approval { ..of_prints, stage: :casts }) == rule
@@ -391,4 +401,36 @@ test "a promotion is recorded as it happened, and never rewritten" {
   expect recording(:casts, [first, second]) == rule
   veteran = Student { name: "bruno", teacher: "tina", promotions: [first] }
   expect broken_rule(atelier(), "director", state => state.students.put("bruno", veteran)) == rule
+}
+
+// Anna was Otto's student before she was Tina's, and the director now gives her to `teacher`.
+fn assigning(teacher: Str, earlier_teachers: [Text]) -> Text? {
+  var before = atelier()
+  edit_anna(edit before, anna => anna.earlier_teachers = ["otto"])
+  broken_rule(before, "director", state => edit_anna(edit state, anna => {
+    anna.teacher = teacher
+    anna.earlier_teachers = copy earlier_teachers
+  }))
+}
+
+test "the stage teachers are just those who have been the usual teacher at this stage" {
+  expect assigning(each("tina", "otto", "ugo"), ["otto", "tina"]) is none
+
+  rule = "the stage teachers are just those who have been the usual teacher at this stage"
+  expect assigning("ugo", ["otto"]) == rule
+  expect assigning("ugo", ["tina", "otto"]) == rule
+  expect assigning("tina", []) == rule
+  expect assigning("tina", ["otto", "tina", "ugo"]) == rule
+  expect assigning("otto", ["otto", "tina", "otto"]) == rule
+  bruno = Student { name: "bruno", teacher: "tina", earlier_teachers: ["otto"] }
+  expect broken_rule(atelier(), "director", state => state.students.put("bruno", bruno)) == rule
+
+  // A promotion has to start the list afresh.
+  var before = atelier()
+  edit_anna(edit before, anna => anna.earlier_teachers = ["ugo"])
+  for instructor in ["otto", "tina"] { before.approvals.put(("anna", instructor), of_prints) }
+  expect broken_rule(before, "tina", state => edit_anna(edit state, anna => {
+    anna.stage = :casts
+    anna.promotions.push(from_prints("otto"))
+  })) == rule
 }
