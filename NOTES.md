@@ -3,11 +3,6 @@
 ## Open questions about the spec
 - **Does an open fault stop a promotion?** The brief leaves the decision to the panel, so it
   doesn't. The promotion records the faults that were open, and they stay open in the next stage.
-- **Who is the "usual teacher"?** Here a student has one at a time, so any two different
-  instructors include one who isn't. A former teacher counts as an outsider at once. So if Tina
-  approves as the teacher, and Otto takes the student over and approves, the student is promoted,
-  though each was the usual teacher when they approved. The alternative is to count everyone who has
-  taught the student at this stage, which a two-instructor atelier then couldn't satisfy.
 - **Should an approval lapse?** It has no time limit, and outlasts bad drawings until a fault is
   confirmed. One whose instructor was dismissed counts again if they're appointed again. The
   alternative is to end it at a dismissal, or at each new drawing.
@@ -26,8 +21,8 @@
 1. Moving or uniformly enlarging my drawing never changes its assessment.
 2. A fault that's confirmed against me is cleared only by a later drawing of mine that tests the
    same proportion and gets it right.
-3. I'm promoted only by two instructors, one of whom isn't my usual teacher, and only by one stage
-   at a time.
+3. I'm promoted only by two instructors, at least one of whom has never been my usual teacher during
+   that stage, and only by one stage at a time.
 4. A fault is confirmed against me only by an instructor, and only if it recurs in my drawings.
 5. My drawings, the references that they were measured against, the critiques of them and my
    promotions are never rewritten or lost.
@@ -73,7 +68,14 @@ Faults and promotion
   instructor's say, even if it's wrong in other ways. Erring in the other direction doesn't.
 - Students start at `prints`, and can be approved once they have a drawing from their current stage
   that isn't a repeat. There's no promotion from `life`, and no demotion.
-- An approval waits for a second until it's withdrawn or a new fault is confirmed. New drawings,
+- A student's stage teachers are everyone who has been their usual teacher at their present stage,
+  however briefly. The dossier lists each once, in the order that they first took the student.
+  Dismissal removes nobody, and a promotion starts the list afresh with the teacher of that moment.
+  For a student saved before the list was kept, it starts with the teacher that they had then.
+- A panel is two current instructors who aren't both stage teachers. One who approves and then takes
+  the student counts as a stage teacher. Any number of stage teachers' approvals may be waiting. The
+  approval that makes a panel possible promotes, and is recorded with one of those that make it so.
+- An approval waits for a panel until it's withdrawn or a new fault is confirmed. New drawings,
   critiques, cleared faults and a change of teacher don't end it.
 
 Sizes

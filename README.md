@@ -48,6 +48,10 @@ api $tina PUT $record/approval '{"revision": 1}'
 api $otto PUT $record/approval '{"revision": 1}'  # {"promoted":true,"stage":"casts",…}
 ```
 
+A panel needs an instructor who isn't among the dossier's `stage_teachers`, who are everyone that has
+been the student's usual teacher at their present stage. So an atelier whose instructors have all
+taught a student at this stage has to appoint another.
+
 ## An assessment
 
 Coordinates may be in any unit, with the axes pointing as the reference's do. Every error is a
@@ -116,9 +120,11 @@ with up to 200 landmarks at every scale. So is which drawings are refused as unm
 - A confirmed fault is never removed. It's cleared only by a drawing of the same student's that
   arrives after it was confirmed, isn't a repeat, and is assessed as right in the same proportion.
 - A student's stage changes only to the next one, with the approvals of two different current
-  instructors, one of whom isn't the usual teacher. Each gave their own, while the student was at
-  that stage and had the present number of confirmed faults. "Usual teacher" means the one at the
-  moment of promotion, so any two instructors will do (see NOTES.md's open questions).
+  instructors, one of whom isn't a stage teacher. Each gave their own, while the student was at
+  that stage and had the present number of confirmed faults.
+- The stage teachers are just those who have been the student's usual teacher since they enrolled or
+  were last promoted, each listed once and in order. A teacher who was replaced under a version that
+  didn't keep the list isn't on it.
 - Each promotion, and nothing else, adds a record of the stage, the usual teacher, the panel and the
   time, which lists every confirmed fault as open or overcome, as it then was.
 - A drawing, a critique, a reference, a proportion or a past promotion is never changed or removed.

@@ -399,7 +399,7 @@ test "after each step of a long history, the dossiers are the model's" (seed: u6
 test "a history reaches every refusal, and every turn in a student's record" {
   set_time_limit(120s)
   scenes.with_server(() => {
-    outcomes = follow_history(17, 400)
+    outcomes = follow_history(165, 400)
     turns: List<Text> = [
       "repeated",
       "repeated against another reference",

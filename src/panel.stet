@@ -45,9 +45,8 @@ pub fn approver_views(state: State, id: Str, student: Student) -> List<Instructo
   approvers(state, id, student).map(instructor => instructor_view(state, instructor))
 }
 
-// While a student has one usual teacher, the first half implies the second.
-fn is_panel(first: Str, second: Str, teacher: Str) -> Bool {
-  first != second and (first != teacher or second != teacher)
+fn is_panel(first: Str, second: Str, stage_teachers: [Text]) -> Bool {
+  first != second and not (stage_teachers.has(first) and stage_teachers.has(second))
 }
 
 data Approving is Json { revision: Int }
@@ -71,10 +70,10 @@ fn approve(caller: SignedIn<Text>, request: Request, id: Str, approving: Approvi
 
     approval = Approval { stage: student.stage, faults_seen: state.faults.count_under(id) }
     state.approvals.put((id, tx.user_id), approval)
-    others = approvers(state, id, student)
-    if others.first_where(other => is_panel(other, tx.user_id, student.teacher)) is some(proposer) {
+    (others, teachers) = (approvers(state, id, student), student.stage_teachers())
+    if others.first_where(other => is_panel(other, tx.user_id, teachers)) is some(proposer) {
       promotions = student.promotions + [promotion(state, tx, id, student, proposer)]
-      state.students.put(id, Student { ..student, stage: next, promotions })
+      state.students.put(id, Student { ..student, stage: next, promotions, earlier_teachers: [] })
       return http.json_of(200, Outcome { promoted: true, stage: next, approvals: [] })
     }
 

@@ -125,6 +125,7 @@ fn change_teacher(director: Staff<Text>, request: Request, id: Str, new: NewTeac
   database.write(request, director, (state, _) => {
     var student = error.found(state.students.get(id))
     check_teacher(state, new.teacher)
+    student.earlier_teachers = student.stage_teachers()
     student.teacher = new.teacher
     state.students.put(id, student)
     http.json_of(200, student_view(state, id, student))
