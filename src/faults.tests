@@ -1,6 +1,6 @@
 import tasks
 import server/scenarios
-import ./scenes { Atelier, Head, with_atelier }
+import ./scenes { Atelier, Head, with_atelier, with_course }
 
 with scenarios
 
@@ -129,5 +129,56 @@ test "a cleared fault comes back only if it recurs afterward" {
     expect tina.confirm_wide_heads(anna).json_at("evidence") == "[5,6]"
     expect faults_of(atelier).int_at("confirmed.0.cleared_by") == 4
     expect faults_of(atelier).json_at("confirmed.1.cleared_by") == "null"
+  })
+}
+
+test "a print doesn't clear a fault that was shown on casts, but is in its trail" {
+  with_course(course => {
+    course.draw("prints", 100)
+    course.promote()
+    for width in [120, 110] { course.draw("casts", width) }
+    confirmed = course.tina.confirm_wide_heads(course.anna)
+
+    course.draw("prints", 101)
+    expect course.dossier().int_at("open_faults.size") == 1
+    expect confirmed.json_at("evidence") == "[2,3]" and confirmed.text_at("stage") == "casts"
+    listed = course.anna.client.get("{course.anna.path()}/faults")
+    expect listed.json_at("confirmed.0") == confirmed.body
+
+    course.draw("casts", 102)
+    dossier = course.dossier()
+    expect dossier.int_at("overcome_faults.0.cleared_by") == 5
+    expect dossier.text_at("overcome_faults.0.stage") == "casts"
+    expect dossier.json_at("overcome_faults.0.trail")
+      == `[{"drawing":2,"error":20.00},{"drawing":3,"error":10.00},{"drawing":4,"error":1.00},{"drawing":5,"error":2.00}]`
+  })
+}
+
+test "a fault's stage is that of its evidence, and not of its student" {
+  with_course(course => {
+    for width in [120, 110] { course.draw("prints", width) }
+    course.promote()
+    expect course.tina.confirm_wide_heads(course.anna).text_at("stage") == "prints"
+
+    course.draw(each("prints", "casts"), 101)
+    expect course.dossier().int_at("overcome_faults.0.cleared_by") == 3
+  })
+}
+
+test "a fault takes the latest stage in its evidence, and a drawing from a later one clears it" {
+  with_course(course => {
+    course.draw("prints", 120)
+    course.promote()
+    course.draw("casts", 110)
+    course.draw("prints", 115)
+    confirmed = course.tina.confirm_wide_heads(course.anna)
+
+    course.draw("prints", 101)
+    expect course.dossier().int_at("open_faults.size") == 1
+    expect confirmed.json_at("evidence") == "[1,2,3]" and confirmed.text_at("stage") == "casts"
+
+    course.promote()
+    course.draw("life", 102)
+    expect course.dossier().int_at("overcome_faults.0.cleared_by") == 5
   })
 }

@@ -189,3 +189,5 @@ pub fn Course.names(self, list: Str) -> List<Text> {
 pub fn Course.approve(self, instructor: Person) -> Bool {
   instructor.approve(@anna, @dossier().int_at("revision")).json_at("promoted") == "true"
 }
+
+pub fn Course.promote(self) { expect not @approve(@tina) and @approve(@otto) }
