@@ -26,6 +26,7 @@ data Fault {
   proportion: Text,
   direction: Text,
   evidence: List<Int>,
+  stage: Text,
   confirmed_by: Named,
   cleared_by: Int?,
   trail: List<Reading>,
@@ -112,16 +113,24 @@ fn Record.draw(edit self, sketch: Sketch) -> Text {
     @note(proportion, Reading { drawing: number, error: Percent.units(100 * error) })
   }
 
-  if @dossier.overcome_faults.size > overcome { "cleared" } else { "drawn" }
+  if @dossier.overcome_faults.size > overcome { return "cleared" }
+  was_too_easy = @dossier.open_faults.any(
+    fault => fault.trail.any(it => it.drawing == number and it.is_right())
+  )
+  if was_too_easy { "right, at too early a stage" } else { "drawn" }
 }
+
+fn Reading.is_right(self) -> Bool { -3 <= @error <= 3 }
+
+fn Record.stage_of(self, drawing: Int) -> Int { @sketches[drawing - 1].reference.stage }
 
 fn Record.note(edit self, proportion: Str, reading: Reading) {
   @readings.get_or_insert(proportion, []).push(reading)
-  is_right = -3 <= reading.error <= 3
+  (is_right, stages_tested) = (reading.is_right(), stages[..@stage_of(reading.drawing) + 1])
   for edit fault in @dossier.open_faults {
     if fault.proportion != proportion { continue }
     fault.trail.push(reading)
-    if is_right { fault.cleared_by = reading.drawing }
+    if is_right and stages_tested.has(fault.stage) { fault.cleared_by = reading.drawing }
   }
 
   @dossier.overcome_faults.append(@dossier.open_faults.filter(it => it.cleared_by is not none))
@@ -150,6 +159,7 @@ fn Record.confirm(edit self, by: Str, proportion: Str, direction: Str) -> Text {
     proportion,
     direction,
     evidence,
+    stage: stages[evidence.map(drawing => @stage_of(drawing)).sorted()[evidence.size - 1]],
     confirmed_by: Named { name: by },
     cleared_by: none,
     trail: @readings[proportion].filter(it => it.drawing >= evidence[0]),
@@ -404,6 +414,7 @@ test "a history reaches every refusal, and every turn in a student's record" {
       "repeated",
       "repeated against another reference",
       "cleared",
+      "right, at too early a stage",
       "confirmed again",
       "critiqued",
       "approved beside one who left",

@@ -245,7 +245,7 @@ pub State is saved_state.Stored {
       },
     )
     kept_cleared_fairly = tx.keeps_rule(
-      "a fault is cleared only by a later drawing that gets the same proportion right",
+      "a fault is cleared only by a later, no easier drawing that gets the same proportion right",
       cleared_fairly,
     )
     proved require kept_cleared_fairly
@@ -388,6 +388,15 @@ fn is_fair_clearing(before: State, after: State, student: Str, was: Fault, now: 
     and now == Fault { ..was, cleared_by: number }
     and not before.drawings.has((student, number))
     and measures(drawing, was.proportion, none)
+    and is_no_easier(before, student, drawing, was.evidence)
+}
+
+fn is_no_easier(state: State, student: Str, drawing: Drawing, evidence: [Int]) -> Bool {
+  stage = state.references.read(drawing.reference, it => it.stage) else return false
+  evidence.all(number => {
+    reference = state.drawings.read((student, number), it => it.reference) else return false
+    state.references.read(reference, it => Int(it.stage) <= Int(stage)) == true
+  })
 }
 
 fn measures(drawing: Drawing, proportion: Name, off: Direction?) -> Bool {

@@ -226,14 +226,14 @@ test "only an instructor confirms a fault, and only one that has recurred" {
   expect confirming("tina", wide_heads([1, each(1, 3, 4, 5, 6, 7)])) == rule
 }
 
-test "a fault is cleared only by a later drawing that gets the same proportion right" {
+test "a fault is cleared only by a later, no easier drawing that gets the same proportion right" {
   var before = with_drawings()
   open = wide_heads([1, 2])
   before.faults.put(("anna", 1), open)
   (right, cleared) = (drawing(head(35.5)), Fault { ..open, cleared_by: 7 })
   expect clearing(before, right, cleared) is none
 
-  rule = "a fault is cleared only by a later drawing that gets the same proportion right"
+  rule = "a fault is cleared only by a later, no easier drawing that gets the same proportion right"
   for wrong in [
     drawing(head(nose: 61), "nose study"),
     drawing(head(31)),
@@ -246,6 +246,19 @@ test "a fault is cleared only by a later drawing that gets the same proportion r
   expect clearing(before, right, Fault { ..cleared, evidence: [] }) == rule
   expect broken_rule(before, "tina", state => state.faults.remove(("anna", 1))) == rule
   expect confirming("tina", Fault { ..open, cleared_by: 6 }) == rule
+}
+
+test "one cast anywhere in a fault's evidence is enough to stop a print from clearing it" {
+  var before = with_drawings()
+  edit_anna(edit before, anna => anna.stage = :casts)
+  before.drawings.put(("anna", each(1, 2)), drawing(head(42), "cast"))
+  open = wide_heads([1, 2])
+  before.faults.put(("anna", 1), open)
+
+  cleared = Fault { ..open, cleared_by: 7 }
+  expect clearing(before, drawing(head(35.5), "cast"), cleared) is none
+  expect clearing(before, drawing(head(35.5), "plate"), cleared)
+    == "a fault is cleared only by a later, no easier drawing that gets the same proportion right"
 }
 
 // Anna hands in her seventh drawing, and her fault is rewritten.
