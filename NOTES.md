@@ -6,9 +6,6 @@
 - **Should an approval lapse?** It has no time limit, and outlasts bad drawings until a fault is
   confirmed. One whose instructor was dismissed counts again if they're appointed again. The
   alternative is to end it at a dismissal, or at each new drawing.
-- **May an easier drawing clear a fault?** It may. A fault that's confirmed from casts is cleared by
-  a copy of a print that tests the same proportion, and by a drawing that's mirrored or otherwise far
-  off. The alternative is to ask for the student's present stage, or for an instructor's say.
 - **May the director be a student?** They may, and then still see every record and the references'
   coordinates. The alternative is to refuse to enroll them.
 - **Is a tilted drawing wrong?** Only size and position are to be ignored, so the fit never turns
@@ -20,7 +17,8 @@
 ## Rules that must always hold
 1. Moving or uniformly enlarging my drawing never changes its assessment.
 2. A fault that's confirmed against me is cleared only by a later drawing of mine that tests the
-   same proportion and gets it right.
+   same proportion and gets it right, at a stage no earlier than any of the drawings that it was
+   confirmed from.
 3. I'm promoted only by two instructors, at least one of whom has never been my usual teacher during
    that stage, and only by one stage at a time.
 4. A fault is confirmed against me only by an instructor, and only if it recurs in my drawings.
@@ -66,6 +64,9 @@ Faults and promotion
   consecutive. Once it's been cleared, it takes two more to confirm it again, as a new fault.
 - "Later" means handed in after the fault was confirmed. Such a drawing clears it without an
   instructor's say, even if it's wrong in other ways. Erring in the other direction doesn't.
+- A confirmed fault's `stage` is the latest among the references of its `evidence`, and only a
+  drawing of a reference at that stage or a later one clears it. A right drawing from an earlier
+  stage is still in its `trail`. A fault that an older version cleared stays cleared.
 - Students start at `prints`, and can be approved once they have a drawing from their current stage
   that isn't a repeat. There's no promotion from `life`, and no demotion.
 - A student's stage teachers are everyone who has been their usual teacher at their present stage,

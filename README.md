@@ -119,6 +119,7 @@ with up to 200 landmarks at every scale. So is which drawings are refused as unm
   student's drawings that are off in that proportion and direction, none of them a repeat.
 - A confirmed fault is never removed. It's cleared only by a drawing of the same student's that
   arrives after it was confirmed, isn't a repeat, and is assessed as right in the same proportion.
+  Its reference is of a stage no earlier than that of any drawing in the fault's `evidence`.
 - A student's stage changes only to the next one, with the approvals of two different current
   instructors, one of whom isn't a stage teacher. Each gave their own, while the student was at
   that stage and had the present number of confirmed faults.

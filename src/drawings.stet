@@ -103,7 +103,8 @@ fn submit(caller: SignedIn<Text>, request: Request, id: Str, new: NewDrawing) ->
 
     drawing.repeats = find_original(state, id, drawing)
     state.drawings.insert((id, number), drawing)
-    faults.clear_overcome(edit state.faults, id, number, drawing)
+    stages = faults.stages_drawn(state, id)
+    faults.clear_overcome(edit state.faults, id, number, drawing, stages)
     Created(view(state, number, drawing)).respond()
   })
 }

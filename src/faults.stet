@@ -8,7 +8,7 @@ import server/verbs { Verbs }
 import ./access
 import ./assessment { Direction, Name }
 import ./people { InstructorView, instructor_view }
-import ./state { database, Drawing, Fault, Numbered, State }
+import ./state { database, Drawing, Fault, Numbered, Reference, Stage, State }
 
 const max_faults = 1_000  // for each student
 
@@ -82,15 +82,56 @@ pub fn was_cleared_before(fault: Fault, drawing: Int) -> Bool {
   fault.cleared_by is some(number) and number < drawing
 }
 
-// Call this as a drawing is handed in.
+// The stage of each of a student's drawings, by its number.
+pub type Stages = Map<Int, Stage>
+
+pub fn stages_drawn(state: State, student: Str) -> Stages {
+  claim every number, stage in result { is_drawn_at(state, (student, number), stage) }
+
+  var stages = Stages()
+  for row in state.drawings.all().under(student) {
+    invariant every number, stage in stages { is_drawn_at(state, (student, number), stage) }
+
+    // `value` and `get` would copy all of their landmarks.
+    stages[row.key().1] = row.read(
+      drawing => state.references.read(drawing.reference, it => it.stage)
+    ) else panic("a reference is never removed")
+  }
+
+  stages
+}
+
+spec fn is_drawn_at(state: State, key: Numbered, stage: Stage) -> Bool {
+  state.drawings.row(key) is some(drawing)
+    and state.references.row(drawing.reference)?.stage == stage
+}
+
+// A fault's stage is the latest among the drawings that it was confirmed from.
+fn stage_of(fault: Fault, stages: Stages) -> Stage {
+  claim every number in fault.evidence {
+    stages.get(number) is some(stage) and Int(stage) <= Int(result)
+  }
+
+  claim result == :prints or any number in fault.evidence { stages.get(number) == result }
+
+  var latest = Stage.prints
+  for number in fault.evidence {
+    if Int(stages[number]) > Int(latest) { latest = stages[number] }
+  }
+
+  latest
+}
+
+// Call this as a drawing is handed in, with `stages` that include it.
 pub fn clear_overcome(
   edit faults: store.Table<Numbered, Fault>,
   student: Str,
   number: Int,
   drawing: Drawing,
+  stages: Stages,
 ) {
   claim every key: Numbered {
-    faults.row(key) == after_drawing(key, (old faults).row(key), student, number, drawing)
+    faults.row(key) == after_drawing(key, (old faults).row(key), student, number, drawing, stages)
   }
 
   keys = faults.all().under(student).keys()
@@ -98,14 +139,16 @@ pub fn clear_overcome(
     invariant every other: Numbered {
       faults.row(other)
         == if keys[..done].has(other) {
-          after_drawing(other, (old faults).row(other), student, number, drawing)
+          after_drawing(other, (old faults).row(other), student, number, drawing, stages)
         } else {
           (old faults).row(other)
         }
     }
 
     fault = faults.get(key) else panic("its key was just listed")
-    if fault.cleared_by is none and overcomes(drawing, fault) {
+    if fault.cleared_by is none
+        and corrects(drawing, fault)
+        and Int(stages[number]) >= Int(stage_of(fault, stages)) {
       faults.put(key, Fault { ..fault, cleared_by: number })
     }
   }
@@ -117,14 +160,23 @@ spec fn after_drawing(
   student: Str,
   number: Int,
   drawing: Drawing,
+  stages: Stages,
 ) -> Fault? {
   fault = try row
-  is_cleared = key.0 == student and fault.cleared_by is none and overcomes(drawing, fault)
+  is_cleared = key.0 == student
+    and fault.cleared_by is none
+    and corrects(drawing, fault)
+    and every shown_in in fault.evidence {
+      stages.get(shown_in) is some(shown_at)
+        and stages.get(number) is some(stage)
+        and Int(shown_at) <= Int(stage)
+    }
+
   if is_cleared { Fault { ..fault, cleared_by: number } } else { fault }
 }
 
-// Erring the other way doesn't overcome a fault.
-fn overcomes(drawing: Drawing, fault: Fault) -> Bool {
+// Erring the other way doesn't correct a fault.
+fn corrects(drawing: Drawing, fault: Fault) -> Bool {
   if drawing.repeats is not none { return false }
   drawing.assessment.measurements.any(
     each => each.proportion == fault.proportion and each.off is none
@@ -136,6 +188,7 @@ pub data FaultView {
   proportion: Name,
   direction: Direction,
   evidence: List<Int>,
+  stage: Stage,
   confirmed_by: InstructorView,
   confirmed_at: Moment,
   cleared_by: Int?,
@@ -143,12 +196,13 @@ pub data FaultView {
 
 pub FaultView is Json { writes_null = true }
 
-pub fn view(state: State, number: Int, fault: Fault) -> FaultView {
+pub fn view(state: State, number: Int, fault: Fault, stages: Stages) -> FaultView {
   FaultView {
     number,
     proportion: fault.proportion,
     direction: fault.direction,
     evidence: fault.evidence,
+    stage: stage_of(fault, stages),
     confirmed_by: instructor_view(state, fault.confirmed_by),
     confirmed_at: fault.confirmed_at,
     cleared_by: fault.cleared_by,
@@ -163,8 +217,11 @@ fn list(caller: SignedIn<Text>, request: Request, id: Str) -> Faults {
 
 pub fn list_for(state: State, caller: SignedIn<Text>, id: Str) -> Faults {
   _ = access.readable_student(state, caller, id)
-  confirmed =
-    state.faults.all().under(id).to_list().map((((_, number), fault)) => view(state, number, fault))
+  stages = stages_drawn(state, id)
+  confirmed = state.faults.all()
+    .under(id)
+    .to_list()
+    .map((((_, number), fault)) => view(state, number, fault, stages))
   Faults { confirmed, recurring: recurring(state, id) }
 }
 
@@ -194,6 +251,6 @@ fn confirm(caller: SignedIn<Text>, request: Request, id: Str, kind: Kind) -> Res
     }
 
     state.faults.insert((id, number), fault)
-    Created(view(state, number, fault)).respond()
+    Created(view(state, number, fault, stages_drawn(state, id))).respond()
   })
 }

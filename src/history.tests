@@ -114,9 +114,8 @@ fn Record.draw(edit self, sketch: Sketch) -> Text {
   }
 
   if @dossier.overcome_faults.size > overcome { return "cleared" }
-  was_too_easy = @dossier.open_faults.any(
-    fault => fault.trail.any(it => it.drawing == number and it.is_right())
-  )
+  was_too_easy =
+    @dossier.open_faults.any(fault => fault.trail.any(it => it.drawing == number and it.is_right()))
   if was_too_easy { "right, at too early a stage" } else { "drawn" }
 }
 
@@ -406,27 +405,29 @@ test "after each step of a long history, the dossiers are the model's" (seed: u6
 
 // This shows that such histories do reach the rare cases. After a change to the mix, try other
 // seeds.
-test "a history reaches every refusal, and every turn in a student's record" {
+test "two histories reach every refusal, and every turn in a student's record" {
   set_time_limit(120s)
-  scenes.with_server(() => {
-    outcomes = follow_history(165, 400)
-    turns: List<Text> = [
-      "repeated",
-      "repeated against another reference",
-      "cleared",
-      "right, at too early a stage",
-      "confirmed again",
-      "critiqued",
-      "approved beside one who left",
-      "approved beside another stage teacher",
-      "withdrawn",
-      "promoted",
-      "promoted with faults open and overcome",
-      "assigned",
-      "assigned again",
-      "appointed",
-      "restarted",
-    ]
-    expect (refusals + turns).filter(outcome => not outcomes.has(outcome)) == []
-  })
+  var outcomes = Set<Text>()
+  for seed in [4, 7] {
+    scenes.with_server(() => outcomes.add_all(follow_history(u64(seed), 400)))
+  }
+
+  turns: List<Text> = [
+    "repeated",
+    "repeated against another reference",
+    "cleared",
+    "right, at too early a stage",
+    "confirmed again",
+    "critiqued",
+    "approved beside one who left",
+    "approved beside another stage teacher",
+    "withdrawn",
+    "promoted",
+    "promoted with faults open and overcome",
+    "assigned",
+    "assigned again",
+    "appointed",
+    "restarted",
+  ]
+  expect (refusals + turns).filter(outcome => not outcomes.has(outcome)) == []
 }

@@ -388,7 +388,7 @@ fn is_fair_clearing(before: State, after: State, student: Str, was: Fault, now: 
     and now == Fault { ..was, cleared_by: number }
     and not before.drawings.has((student, number))
     and measures(drawing, was.proportion, none)
-    and is_no_easier(before, student, drawing, was.evidence)
+    and is_no_easier(after, student, drawing, was.evidence)
 }
 
 fn is_no_easier(state: State, student: Str, drawing: Drawing, evidence: [Int]) -> Bool {
