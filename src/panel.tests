@@ -141,6 +141,56 @@ test "an approval ends when a new fault is confirmed, or when it's withdrawn" {
   })
 }
 
+test "a dismissed instructor's approval doesn't come back with him, but he may approve afresh" {
+  with_course(course => {
+    scenes.Course { tina, ugo, anna, .. } = course
+    course.draw("prints", 100)
+    expect not course.approve(ugo)
+    dismiss(ugo)
+    appoint_again("ugo")
+
+    expect course.names("approvals") == []
+    expect ugo.client.delete("{anna.path()}/approval").status() == 404
+    expect not course.approve(tina)
+    expect course.approve(ugo)
+  })
+}
+
+test "each dismissal ends that instructor's approvals of every student, and nobody else's" {
+  with_course(of_anna => {
+    scenes.Course { tina, otto, ugo, .. } = of_anna
+    of_bruno = scenes.Course { ..of_anna, anna: scenes.enroll("bruno", tina) }
+    for course in [of_anna, of_bruno] { course.draw("prints", 100) }
+    for _ in 0..2 {
+      for course in [of_anna, of_bruno] { expect not course.approve(ugo) }
+      dismiss(otto)
+      appoint_again("otto")
+      for course in [of_anna, of_bruno] { expect course.names("approvals") == ["ugo"] }
+
+      dismiss(ugo)
+      kill()
+      start([])
+      appoint_again("ugo")
+      for course in [of_anna, of_bruno] { expect course.names("approvals") == [] }
+    }
+  })
+}
+
+test "an approval that races its instructor's dismissal is gone when he returns" {
+  with_course(course => {
+    scenes.Course { tina, ugo, anna, .. } = course
+    course.draw("prints", 100)
+    director = scenes.director()
+    replies = simulate(only: [], () => tasks.map_index(2, i => {
+      if i == 0 { ugo.approve(anna, 0) } else { director.delete("/instructors/{ugo.id}") }
+    }))
+
+    expect replies[1].status() == 204
+    appoint_again("ugo")
+    expect not course.approve(tina)
+  })
+}
+
 test "four instructors who approve at once promote a student by one stage" {
   with_atelier(atelier => {
     (anna, instructors) =
