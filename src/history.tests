@@ -85,8 +85,9 @@ fn Reference.proportions(self) -> List<Text> {
 data Sketch { reference: Reference, width: Int, nose: Int }
 
 data Record {
-  // Its `approvals` and `unconfirmed_faults` have those that don't count yet, too.
+  // Its `unconfirmed_faults` has those that don't count yet, too.
   dossier: Dossier,
+  dismissed_approvers: List<Named> = [],  // at this revision, only to name what happens
   stage: Int = 0,
   sketches: List<Sketch> = [],
   stages_drawn: Set<Int> = Set(),
@@ -173,6 +174,7 @@ fn Record.confirm(edit self, by: Str, proportion: Str, direction: Str) -> Text {
 fn Record.next_revision(edit self) {
   @dossier.revision += 1
   @dossier.approvals.clear()
+  @dismissed_approvers.clear()
 }
 
 fn Record.has_taught(self, instructor: Named) -> Bool {
@@ -188,16 +190,16 @@ fn Record.assign(edit self, teacher: Named) -> Text {
 
 // Where several waiting approvals would make a panel, any may be on it. `shown` says which the
 // server chose.
-fn Record.approve(edit self, by: Named, revision: Int, gone: Set<Text>, shown: Dossier) -> Text {
+fn Record.approve(edit self, by: Named, revision: Int, shown: Dossier) -> Text {
   if revision != @dossier.revision { return "stale_dossier" }
   if @stage == 2 { return "last_stage" }
   if not @stages_drawn.has(@stage) { return "nothing_to_judge" }
-  waiting = @dossier.approvals.filter(it => it != by and not gone.has(it.name))
+  waiting = @dossier.approvals.filter(it => it != by)
   others = waiting.filter(it => not @has_taught(it) or not @has_taught(by))
   if others.is_empty() {
     @dossier.approvals.push_unique(by)
     if not waiting.is_empty() { return "approved beside another stage teacher" }
-    return if @dossier.approvals.size > 1 { "approved beside one who left" } else { "approved" }
+    return if @dismissed_approvers.is_empty() { "approved" } else { "approved beside one who left" }
   }
 
   chosen = shown.promotions.last()?.panel.first()
@@ -221,6 +223,10 @@ fn Record.withdraw(edit self, by: Named) -> Text {
   "withdrawn"
 }
 
+fn Record.dismiss(edit self, instructor: Named) {
+  if @withdraw(instructor) == "withdrawn" { @dismissed_approvers.push(instructor) }
+}
+
 fn Record.critique(edit self, critique: Critique) -> Text {
   if not 1 <= critique.drawing <= @sketches.size { return "no_such_drawing" }
   @dossier.critiques.push(critique)
@@ -236,7 +242,6 @@ fn Record.expected(self, gone: Set<Text>) -> Dossier {
       ..it,
       has_left: gone.has(it.name),
     }),
-    approvals: @dossier.approvals.filter(it => not gone.has(it.name)),
     unconfirmed_faults: @dossier.unconfirmed_faults.filter(it => it.evidence.size >= 2),
   }
 }
@@ -338,7 +343,7 @@ fn World.act(edit self, action: Action, edit rng: Rng) -> (Reply, Text) {
       revision = record.dossier.revision + pick(edit rng, [0, 0, 0, 0, 0, 0, -1, 1])
       reply = instructor.approve(student, revision)
       if has_left { return (reply, "not_instructor") }
-      (reply, record.approve(by, revision, @gone, dossier_of(student)))
+      (reply, record.approve(by, revision, dossier_of(student)))
     }
     :withdraw => {
       reply = instructor.client.delete("{student.path()}/approval")
@@ -353,12 +358,15 @@ fn World.act(edit self, action: Action, edit rng: Rng) -> (Reply, Text) {
     }
     :dismiss => {
       @gone.add(by.name)
+      for edit each in @records { each.dismiss(by) }
       (@director.delete("/instructors/{instructor.id}"), "dismissed")
     }
     :appoint => {
       _ = @gone.swap_remove(by.name)
       reply = @director.post("/instructors", json.object().put("name", by.name).finish())
-      (reply, if has_left { "appointed" } else { "already_admitted" })
+      if not has_left { return (reply, "already_admitted") }
+      had_approved = record.dismissed_approvers.has(by)
+      (reply, if had_approved { "appointed after an approval" } else { "appointed" })
     }
     :crash => {
       kill()
@@ -427,6 +435,7 @@ test "two histories reach every refusal, and every turn in a student's record" {
     "assigned",
     "assigned again",
     "appointed",
+    "appointed after an approval",
     "restarted",
   ]
   expect (refusals + turns).filter(outcome => not outcomes.has(outcome)) == []

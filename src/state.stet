@@ -6,15 +6,16 @@ import ./assessment { Assessment, Direction, Landmarks, Name, Proportion, Standa
 import ./copies { is_copy }
 
 // One who has left keeps their row, since their name is on faults, critiques and promotions.
-pub data Instructor { name: Text, has_left: Bool = false }
+// `term` goes up each time that they return.
+pub data Instructor { name: Text, has_left: Bool = false, term: Int = 0 }
 
 // The stages, in the order that a student passes through them.
 pub type Stage = prints | casts | life
 pub Stage is Json
 
 // One instructor's vote to promote a student from `stage`, when they had that many confirmed
-// faults.
-pub data Approval { stage: Stage, faults_seen: Int }
+// faults. It counts only during the instructor's `term` in which it was given.
+pub data Approval { stage: Stage, faults_seen: Int, term: Int = 0 }
 
 // The panel, the usual teacher and the numbers of the faults, as they were that day.
 pub data Promotion {
@@ -113,6 +114,17 @@ spec fn State.files_proportions_by_name(self) -> Bool {
 
 pub proof fn new_state_files_proportions_by_name() { claim State {}.files_proportions_by_name() }
 
+// No approval is from a term that's still to come. `rules` proves that every change keeps this too.
+spec fn State.has_no_early_approvals(self) -> Bool {
+  every key: (Text, Text) {
+    if @approvals.row(key) is some(approval) {
+      @instructors.row(key.1) is some(instructor) and approval.term <= instructor.term
+    }
+  }
+}
+
+pub proof fn new_state_has_no_early_approvals() { claim State {}.has_no_early_approvals() }
+
 pub const database = saved_state.Database<State>.new()
 
 // The role of the director's account. Everyone else has role 0.
@@ -145,6 +157,19 @@ pub State is saved_state.Stored {
       director_appoints,
     )
     proved require kept_director_appoints
+
+    new_terms = instructors.all_changes(before.instructors, (_, was, now) => match (was, now) {
+      (some(earlier), some(later)) => if earlier.has_left and not later.has_left {
+        later.term > earlier.term
+      } else {
+        later.term == earlier.term
+      }
+      else => true
+    })
+
+    kept_new_terms =
+      tx.keeps_rule("an instructor begins a new term just when they return", new_terms)
+    proved require kept_new_terms
 
     director_assigns = students.all_changes(before.students, (_, was, now) => {
       was?.teacher == now?.teacher
@@ -277,15 +302,22 @@ pub State is saved_state.Stored {
     proved require kept_own_approvals
 
     // One that was given ahead of time would count toward a panel later on.
-    timely_approvals = approvals.all_changes(before.approvals, ((id, _), _, now) => {
+    timely_approvals = approvals.all_changes(before.approvals, ((id, instructor), _, now) => {
       approval = now else return true
       before.students.get(id)?.stage == approval.stage
         and approval.faults_seen == before.faults.count_under(id)
+        and before.instructors.get(instructor)?.term == approval.term
     })
 
-    kept_timely_approvals =
-      tx.keeps_rule("an approval is of the dossier as it stands", timely_approvals)
+    kept_timely_approvals = tx.keeps_rule(
+      "an approval is of the dossier as it stands, in its instructor's present term",
+      timely_approvals,
+    )
     proved require kept_timely_approvals
+    if not tx.skips_proof {
+      proved require if before.has_no_early_approvals() { after.has_no_early_approvals() }
+      proved require if before.has_no_early_approvals() { revives_no_approval(before, after, tx) }
+    }
 
     promoted_by_panel = students.all_changes(before.students, (id, was, now) => match (was, now) {
       (none, some(student)) => student.stage == :prints
@@ -408,13 +440,31 @@ fn measures(drawing: Drawing, proportion: Name, off: Direction?) -> Bool {
 
 fn is_fair_promotion(state: State, id: Str, was: Student, now: Student) -> Bool {
   Promotion { proposer, seconder, .. } = now.promotions.last() else return false
-  approval = Approval { stage: was.stage, faults_seen: state.faults.count_under(id) }
+  faults_seen = state.faults.count_under(id)
   Int(now.stage) == Int(was.stage) + 1
     and proposer != seconder
     and [proposer, seconder].any(member => not was.stage_teachers().has(member))
-    and [proposer, seconder].all(
-      member => state.is_instructor(member) and state.approvals.get((id, member)) == approval
-    )
+    and [proposer, seconder].all(member => {
+      Instructor { has_left, term, .. } = state.instructors.get(member) else return false
+      not has_left
+        and state.approvals.get((id, member)) == Approval { stage: was.stage, faults_seen, term }
+    })
+}
+
+// An approval that couldn't be on a panel stays so, unless its own instructor gives another.
+spec fn revives_no_approval(before: State, after: State, tx: Tx) -> Bool {
+  every key: (Text, Text) {
+    if is_of_present_term(after, key) and not is_of_present_term(before, key) {
+      key.1 == tx.user_id and after.approvals.row(key) != before.approvals.row(key)
+    }
+  }
+}
+
+spec fn is_of_present_term(state: State, key: (Text, Text)) -> Bool {
+  state.approvals.row(key) is some(approval)
+    and state.instructors.row(key.1) is some(instructor)
+    and not instructor.has_left
+    and approval.term == instructor.term
 }
 
 fn lists_stage_teachers(was: Student?, now: Student) -> Bool {

@@ -21,6 +21,24 @@ test "only the director appoints and dismisses instructors, whose rows are kept"
   expect broken_rule(atelier(), "director", state => state.instructors.remove("otto")) == rule
 }
 
+// Otto is in the term that's numbered 1, and the director rewrites his row.
+fn rewriting_otto(had_left: Bool, has_left: Bool, term: Int) -> Text? {
+  var before = atelier()
+  before.instructors.put("otto", Instructor { name: "otto", has_left: had_left, term: 1 })
+  otto = Instructor { name: "otto", has_left, term }
+  broken_rule(before, "director", state => state.instructors.put("otto", otto))
+}
+
+test "an instructor begins a new term just when they return" {
+  expect rewriting_otto(had_left: true, has_left: false, term: 2) is none
+  expect rewriting_otto(had_left: false, has_left: true, term: 1) is none
+
+  rule = "an instructor begins a new term just when they return"
+  expect rewriting_otto(had_left: true, has_left: false, term: each(0, 1)) == rule
+  expect rewriting_otto(had_left: each(false, true), has_left: true, term: 0) == rule
+  expect rewriting_otto(had_left: false, has_left: false, term: 2) == rule
+}
+
 // Tina teaches Anna, and Otto and Ugo are the other instructors.
 fn atelier() -> State {
   var state = State {}
@@ -305,14 +323,15 @@ test "an instructor gives and withdraws only their own approvals" {
   }
 }
 
-test "an approval is of the dossier as it stands" {
+test "an approval is of the dossier as it stands, in its instructor's present term" {
   for (student, approval) in [
     ("anna", Approval { ..of_prints, stage: :casts }),
     ("anna", Approval { ..of_prints, faults_seen: 1 }),
+    ("anna", Approval { ..of_prints, term: 1 }),
     ("bruno", of_prints),
   ] {
     expect broken_rule(atelier(), "otto", state => state.approvals.put((student, "otto"), approval))
-      == "an approval is of the dossier as it stands"
+      == "an approval is of the dossier as it stands, in its instructor's present term"
   }
 }
 
@@ -356,6 +375,7 @@ test "a student moves up one stage, by two instructors who aren't both stage tea
   expect promoting("otto", none) == rule
   expect promoting("otto", Approval { ..of_prints, stage: :casts }) == rule
   expect promoting("otto", Approval { ..of_prints, faults_seen: 1 }) == rule
+  expect promoting("otto", Approval { ..of_prints, term: -1 }) == rule
   expect promoting("otto", of_prints, to: :life) == rule
   prodigy = Student { name: "bruno", teacher: "tina", stage: :life }
   expect broken_rule(atelier(), "director", state => state.students.put("bruno", prodigy)) == rule
