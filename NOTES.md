@@ -3,9 +3,6 @@
 ## Open questions about the spec
 - **Does an open fault stop a promotion?** The brief leaves the decision to the panel, so it
   doesn't. The promotion records the faults that were open, and they stay open in the next stage.
-- **Should an approval lapse?** It has no time limit, and outlasts bad drawings until a fault is
-  confirmed. One whose instructor was dismissed counts again if they're appointed again. The
-  alternative is to end it at a dismissal, or at each new drawing.
 - **May the director be a student?** They may, and then still see every record and the references'
   coordinates. The alternative is to refuse to enroll them.
 - **Is a tilted drawing wrong?** Only size and position are to be ignored, so the fit never turns
@@ -26,6 +23,7 @@
    promotions are never rewritten or lost.
 6. No other student, and no dismissed instructor, can read my record or hand in a drawing as me.
 7. The assessment that's kept with my drawing is the one that its landmarks earn.
+8. A dismissed instructor's waiting approval never counts again, even if they return.
 
 ## Other rules
 People
@@ -35,9 +33,10 @@ People
 - The director can read everything, but teaches and votes only if also appointed an instructor.
   A director who enrolls as a student can still read everything.
 - Any instructor may read, critique, confirm faults of and approve any student.
-- An instructor who's dismissed loses those rights at once, and their waiting approvals don't count
-  unless they're appointed again. Their students keep them as teacher until the director assigns
-  another.
+- An instructor who's dismissed loses those rights at once, and their waiting approvals end for
+  good, for every student. If they return, they may approve afresh. Their students keep them as
+  teacher until the director assigns another.
+- An approval that came back under an older version, when its instructor returned, still counts.
 - Accounts and students' records are never deleted, and a forgotten password can't be reset.
 
 References and drawings
@@ -76,8 +75,9 @@ Faults and promotion
 - A panel is two current instructors who aren't both stage teachers. One who approves and then takes
   the student counts as a stage teacher. Any number of stage teachers' approvals may be waiting. The
   approval that makes a panel possible promotes, and is recorded with one of those that make it so.
-- An approval waits for a panel until it's withdrawn or a new fault is confirmed. New drawings,
-  critiques, cleared faults and a change of teacher don't end it.
+- An approval waits for a panel until it's withdrawn, its instructor is dismissed or a new fault is
+  confirmed. It doesn't lapse with time, and new drawings, critiques, cleared faults and a change of
+  teacher don't end it.
 
 Sizes
 - A reference has 3 to 200 landmarks and 1 to 50 proportions. Their names have up to 40 lower-case

@@ -122,7 +122,8 @@ with up to 200 landmarks at every scale. So is which drawings are refused as unm
   Its reference is of a stage no earlier than that of any drawing in the fault's `evidence`.
 - A student's stage changes only to the next one, with the approvals of two different current
   instructors, one of whom isn't a stage teacher. Each gave their own, while the student was at
-  that stage and had the present number of confirmed faults.
+  that stage and had the present number of confirmed faults, and hasn't been dismissed since. The one
+  exception is an approval that had already come back, under a version that let it.
 - The stage teachers are just those who have been the student's usual teacher since they enrolled or
   were last promoted, each listed once and in order. A teacher who was replaced under a version that
   didn't keep the list isn't on it.

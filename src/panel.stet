@@ -28,11 +28,15 @@ pub fn revision(state: State, id: Str, student: Student) -> Int {
   state.faults.count_under(id) + Int(student.stage)
 }
 
+// What an instructor would sign today. An approval stands for as long as it's the same as this.
+fn fresh_approval(state: State, id: Str, student: Student, instructor: Str) -> Approval {
+  term = state.instructors.get(instructor)?.term else panic("an instructor's row is never removed")
+  Approval { stage: student.stage, faults_seen: state.faults.count_under(id), term }
+}
+
 fn approves_now(state: State, id: Str, student: Student, instructor: Str) -> Bool {
-  approval = state.approvals.get((id, instructor)) else return false
   state.is_instructor(instructor)
-    and approval.stage == student.stage
-    and approval.faults_seen == state.faults.count_under(id)
+    and state.approvals.get((id, instructor)) == fresh_approval(state, id, student, instructor)
 }
 
 // The ids of the instructors whose approvals still stand.
@@ -68,7 +72,7 @@ fn approve(caller: SignedIn<Text>, request: Request, id: Str, approving: Approvi
       )
     }
 
-    approval = Approval { stage: student.stage, faults_seen: state.faults.count_under(id) }
+    approval = fresh_approval(state, id, student, tx.user_id)
     state.approvals.put((id, tx.user_id), approval)
     (others, teachers) = (approvers(state, id, student), student.stage_teachers())
     if others.first_where(other => is_panel(other, tx.user_id, teachers)) is some(proposer) {

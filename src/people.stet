@@ -57,7 +57,10 @@ data NewInstructor is Json { name: Text }
 fn appoint(director: Staff<Text>, request: Request, new: NewInstructor) -> Response {
   database.write(request, director, (state, tx) => {
     member = newcomer(state, tx, new.name)
-    state.instructors.put(member.id, Instructor { name: member.name })
+
+    // A new term keeps the approvals from before a dismissal from counting again.
+    term = state.instructors.get(member.id).map(earlier => earlier.term + 1) else 0
+    state.instructors.put(member.id, Instructor { name: member.name, term })
     Created(instructor_view(state, member.id)).respond()
   })
 }
