@@ -36,6 +36,28 @@ test "nobody is both a student and an instructor" {
   })
 }
 
+test "the director can't be enrolled as a student, but can be appointed an instructor" {
+  scenes.with_course(course => {
+    boss = director()
+    students = boss.get("/students").body
+    body = json.object().put("name", each("director", "Director")).put("teacher", course.tina.id)
+    reply = boss.post("/students", body.finish())
+    expect reply.status() == 409 and reply.text_at("error") == "director_cannot_enroll"
+    expect boss.get("/students").body == students
+    expect boss.post("/instructors", `{"name":"director"}`).status() == 201
+  })
+}
+
+test "nor can one director enroll another" {
+  with_server(() => {
+    tina = scenes.appoint("tina")
+    scenarios.kill()
+    scenarios.start(["DIRECTOR_NAME=deputy", "DIRECTOR_PASSWORD=deputy password"])
+    body = json.object().put("name", "deputy").put("teacher", tina.id).finish()
+    expect director().post("/students", body).text_at("error") == "director_cannot_enroll"
+  })
+}
+
 test "the faculty see every student, a page at a time, and a student sees only themselves" {
   with_server(() => {
     tina = scenes.appoint("tina")
