@@ -191,6 +191,15 @@ pub State is saved_state.Stored {
     kept_one_role = tx.keeps_rule("nobody is a student and an instructor at once", one_role)
     proved require kept_one_role
 
+    // A director reads every record. One who's already enrolled stays so.
+    no_director_enrolls = students.all_changes(before.students, (id, was, _) => {
+      was is not none or not (tx.members.get(id) is some(member) and member.role >= director_role)
+    })
+
+    kept_no_director_enrolls =
+      tx.keeps_rule("a director isn't enrolled as a student", no_director_enrolls)
+    proved require kept_no_director_enrolls
+
     standards_are_fixed = proportions.all_changes(
       before.proportions,
       (_, was, _) => was is none and is_instructor,
