@@ -3,8 +3,6 @@
 ## Open questions about the spec
 - **Does an open fault stop a promotion?** The brief leaves the decision to the panel, so it
   doesn't. The promotion records the faults that were open, and they stay open in the next stage.
-- **May the director be a student?** They may, and then still see every record and the references'
-  coordinates. The alternative is to refuse to enroll them.
 - **Is a tilted drawing wrong?** Only size and position are to be ignored, so the fit never turns
   or mirrors a drawing, and a tilt counts as an error.
 - **Who checks that the coordinates match the paper?** Nobody here. They're taken on trust, and
@@ -22,6 +20,7 @@
 5. My drawings, the references that they were measured against, the critiques of them and my
    promotions are never rewritten or lost.
 6. No other student, and no dismissed instructor, can read my record or hand in a drawing as me.
+   README.md gives the one exception, a director who's already enrolled.
 7. The assessment that's kept with my drawing is the one that its landmarks earn.
 8. A dismissed instructor's waiting approval never counts again, even if they return.
 
@@ -31,7 +30,8 @@ People
   Nobody is a student and an instructor at once. Account names ignore case, but two may look alike
   in different alphabets.
 - The director can read everything, but teaches and votes only if also appointed an instructor.
-  A director who enrolls as a student can still read everything.
+- No director's account can be enrolled as a student (409 `director_cannot_enroll`). One that's
+  already an instructor or a student gets `already_admitted`, as anyone would.
 - Any instructor may read, critique, confirm faults of and approve any student.
 - An instructor who's dismissed loses those rights at once, and their waiting approvals end for
   good, for every student. If they return, they may approve afresh. Their students keep them as

@@ -13,7 +13,8 @@ SPEC.md is the brief. NOTES.md has the open questions, and the rules that were d
     DIRECTOR_NAME=director DIRECTOR_PASSWORD='a long password' tmp/main
 
 It listens on `HOST` and `PORT` (127.0.0.1:8080), and keeps its data in the folder `DATA` (./data).
-The director's account is made on the first start.
+The director's account is made on the first start. It can't be enrolled as a student, but a director
+who was enrolled under an older version stays so, and can still read every classmate's record.
 
 This takes Anna through a fault and a promotion. It needs curl and python3.
 
@@ -133,7 +134,7 @@ with up to 200 landmarks at every scale. So is which drawings are refused as unm
 - Only the student adds their drawings. A critique is signed by the instructor who wrote it, and is
   of a drawing that exists. A reference's proportions are the atelier's of the same names.
 - Only the director appoints instructors and assigns teachers, and nobody is a student and an
-  instructor at once.
+  instructor at once. No director is enrolled as a student.
 
 These trust the library's store and sign-in, and don't look again at rows that are already saved.
 They say what can't be saved. That a valid request is accepted, and saves what was sent, is only

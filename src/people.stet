@@ -7,7 +7,7 @@ import server/saved_state { Tx }
 import server/verbs { Verbs }
 import ./access
 import ./paging { Listing, Wanted, listing }
-import ./state { database, Instructor, Stage, State, Student }
+import ./state { database, director_role, Instructor, Stage, State, Student }
 
 pub fn add_routes(edit router: http.Router<Text>) {
   router.write("POST /instructors", appoint)
@@ -97,6 +97,13 @@ data NewStudent is Json { name: Text, teacher: Text }
 fn enroll(director: Staff<Text>, request: Request, new: NewStudent) -> Response {
   database.write(request, director, (state, tx) => {
     member = newcomer(state, tx, new.name)
+    if member.role >= director_role {
+      fail error.conflict(
+        "a director can read every student's record, so can't be one",
+        code: "director_cannot_enroll",
+      )
+    }
+
     check_teacher(state, new.teacher)
     student = Student { name: member.name, teacher: new.teacher }
     state.students.insert(member.id, student)
