@@ -13,6 +13,7 @@ SPEC.md is the brief. NOTES.md has the open questions, and the rules that were d
     DIRECTOR_NAME=director DIRECTOR_PASSWORD='a long password' tmp/main
 
 It listens on `HOST` and `PORT` (127.0.0.1:8080), and keeps its data in the folder `DATA` (./data).
+Once it has written there, a version from before stage teachers may refuse to open that folder.
 The director's account is made on the first start. It can't be enrolled as a student, but a director
 who was enrolled under an older version stays so, and can still read every classmate's record.
 
@@ -157,6 +158,8 @@ two classmates and a dismissed instructor, who try every route.
 - What a reply shows. src/history.tests follows drawn histories of 300 steps, with dismissals and
   restarts, and compares two students' dossiers with a plain model after each step.
 - Simultaneous requests, and that acknowledged drawings and approvals survive crashes and power cuts.
+- That older data opens. test/upgrade.py starts on a small store that was saved before stage teachers
+  were kept, and tries its students, faults and approvals under today's rules.
 - Size. test/largest.py fills one student's record to every limit in the built server, which then
   used under 200 MB and sent the dossier in about 0.15 s. Measured by hand, critiques full of control
   characters make that dossier 55 MB, and 20 reads of it at once took about 900 MB. Handing in a

@@ -1,0 +1,1 @@
+¤qћњя2ЫХЫа)ђоїРЬ8.hќШ­ЬХwhФ'D
