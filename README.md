@@ -163,4 +163,5 @@ two classmates and a dismissed instructor, who try every route.
 - Size. test/largest.py fills one student's record to every limit in the built server, which then
   used under 200 MB and sent the dossier in about 0.15 s. Measured by hand, critiques full of control
   characters make that dossier 55 MB, and 20 reads of it at once took about 900 MB. Handing in a
-  drawing took 45 ms when 2,000 earlier ones differed from it in just one of 200 landmarks.
+  drawing took 45 ms when 2,000 earlier ones differed from it in just one of 200 landmarks, and as
+  long when it cleared 100 faults with nearly 1,000 drawings of evidence each.

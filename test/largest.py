@@ -87,15 +87,14 @@ def fill_and_read():
         draw(wide)
         confirm_all("too_large")
         draw(right)
-    while drawn < DRAWINGS:
+    while drawn < DRAWINGS - 1:
         draw(wide if drawn % 2 else narrow)
-    draw(right, 409)
     assert len(call(tina, "GET", record + "/faults")["recurring"]) == 2 * PROPORTIONS
     confirm_all("too_large")
     confirm_all("too_small")
 
     for number in range(1, CRITIQUES + 1):
-        post(otto, record + "/critiques", {"drawing": number, "text": "c" * 4000})
+        post(otto, record + "/critiques", {"drawing": min(number, drawn), "text": "c" * 4000})
     post(otto, record + "/critiques", {"drawing": 1, "text": "One too many."}, 409)
     for instructor in (tina, otto):
         outcome = call(instructor, "PUT", record + "/approval", {"revision": FAULTS})
@@ -104,6 +103,12 @@ def fill_and_read():
     dossier = call(otto, "GET", record + "/dossier")
     assert len(dossier["open_faults"]) == 2 * PROPORTIONS
     assert len(dossier["overcome_faults"]) == FAULTS - 2 * PROPORTIONS
+
+    # The last drawing clears them all at once, so it's compared with the most evidence.
+    draw(right)
+    draw(right, 409)
+    dossier = call(otto, "GET", record + "/dossier")
+    assert len(dossier["overcome_faults"]) == FAULTS
     assert (len(dossier["drawings"]), len(dossier["critiques"])) == (DRAWINGS, CRITIQUES)
 
     server.kill()
