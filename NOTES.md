@@ -1,13 +1,10 @@
 # Notes
 
 ## Open questions about the spec
-- **Does an open fault stop a promotion?** The brief leaves the decision to the panel, so it
-  doesn't. The promotion records the faults that were open, and they stay open in the next stage.
-- **Is a tilted drawing wrong?** Only size and position are to be ignored, so the fit never turns
-  or mirrors a drawing, and a tilt counts as an error.
-- **Who checks that the coordinates match the paper?** Nobody here. They're taken on trust, and
-  a student who makes them up can clear a fault. Nudging one landmark of an old drawing is enough to
-  pass it off as new. The alternative is for an instructor to vouch for a drawing that clears one.
+- **Who taught a student before stage teachers were kept?** Their list starts with the teacher that
+  they had then, as the owner asked. So a teacher who was replaced earlier in that stage counts as an
+  outsider, which is a limit on rule 3. The alternative is to add the teacher named in their last
+  promotion, though that would still miss any in between.
 
 ## Rules that must always hold
 1. Moving or uniformly enlarging my drawing never changes its assessment.
@@ -48,6 +45,9 @@ References and drawings
 - A drawing has to mark all of its reference's landmarks, and no others. It's refused if it can't be
   measured: if a span's ends are in one place, if a proportion is some 650 trillion times too large,
   or if only turning it upside down would fit it.
+- The fit never turns or mirrors a drawing, so a tilt is an error. A drawing that's mirrored or far
+  off is still judged on each proportion by itself.
+- Coordinates are taken on trust, so an old drawing with one landmark nudged passes as new.
 - A coordinate is within ±1,000,000 and has at most six decimal places. One with more is refused,
   since rounding it could change the assessment.
 - An error is rounded to 0.01% before it's judged, with a tie going away from 0. One that equals
@@ -65,9 +65,12 @@ Faults and promotion
   instructor's say, even if it's wrong in other ways. Erring in the other direction doesn't.
 - A confirmed fault's `stage` is the latest among the references of its `evidence`, and only a
   drawing of a reference at that stage or a later one clears it. A right drawing from an earlier
-  stage is still in its `trail`. A fault that an older version cleared stays cleared.
+  stage is still in its `trail`. Drawings that show it after it's confirmed don't raise its stage.
+  A fault that an older version cleared stays cleared.
 - Students start at `prints`, and can be approved once they have a drawing from their current stage
   that isn't a repeat. There's no promotion from `life`, and no demotion.
+- An open fault doesn't stop a promotion, since that's for the panel. The promotion records the
+  faults that were open, and they stay open in the next stage.
 - A student's stage teachers are everyone who has been their usual teacher at their present stage,
   however briefly. The dossier lists each once, in the order that they first took the student.
   Dismissal removes nobody, and a promotion starts the list afresh with the teacher of that moment.

@@ -182,3 +182,12 @@ test "a fault takes the latest stage in its evidence, and a drawing from a later
     expect course.dossier().int_at("overcome_faults.0.cleared_by") == 5
   })
 }
+
+test "a mirrored drawing is judged on each proportion by itself, so it can clear a fault" {
+  with_atelier(atelier => {
+    atelier.draw_wide_heads()
+    _ = atelier.tina.confirm_wide_heads(atelier.anna)
+    expect atelier.draw(Head { half_width: -35 }).json_at("assessment.overall_error") != "0.00"
+    expect faults_of(atelier).int_at("confirmed.0.cleared_by") == 3
+  })
+}

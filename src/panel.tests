@@ -141,6 +141,18 @@ test "an approval ends when a new fault is confirmed, or when it's withdrawn" {
   })
 }
 
+test "an approval doesn't lapse with time, or with new drawings" {
+  with_course(course => {
+    course.draw("prints", 100)
+    expect not course.approve(course.tina)
+    for width in [120, 110] { course.draw("prints", width) }
+
+    scenarios.move_clock(scenarios.day * 400)
+    otto = scenes.Person { ..course.otto, client: scenes.log_in("otto") }
+    expect otto.approve(course.anna, 0).json_at("promoted") == "true"
+  })
+}
+
 test "a dismissed instructor's approval doesn't come back with him, but he may approve afresh" {
   with_course(course => {
     scenes.Course { tina, ugo, anna, .. } = course
