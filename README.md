@@ -135,7 +135,7 @@ with up to 200 landmarks at every scale. So is which drawings are refused as unm
 - Only the student adds their drawings. A critique is signed by the instructor who wrote it, and is
   of a drawing that exists. A reference's proportions are the atelier's of the same names.
 - Only the director appoints instructors and assigns teachers, and nobody is a student and an
-  instructor at once. No director is enrolled as a student.
+  instructor at once. No director is newly enrolled as a student.
 
 These trust the library's store and sign-in, and don't look again at rows that are already saved.
 They say what can't be saved. That a valid request is accepted, and saves what was sent, is only

@@ -1,5 +1,6 @@
 // These tests break each rule in `State.rules` on purpose. The routes never do, so nothing else
 // would notice if a rule were weakened or removed.
+import server/members
 import ./assessment
 import ./shape
 
@@ -78,6 +79,27 @@ test "nobody is a student and an instructor at once" {
   var before = atelier()
   before.instructors.put("otto", Instructor { name: "otto", has_left: true })
   expect broken_rule(before, "director", state => state.students.put("otto", otto)) is none
+}
+
+// Ida's account has this role, and the director saves her as a student.
+fn saving_ida(role: Int, is_enrolled: Bool) -> Text? {
+  var tx = saved_state.fake_tx("director", Moment.epoch(), role: director_role), before = atelier()
+  id = members.add_account(edit tx, "ida", members.no_password(), database).id
+  members.set_role(edit tx, id, role, members.allowed_by_app(), database)
+  if is_enrolled {
+    before.students.put(id, Student { name: "ida", teacher: "tina" })
+  }
+
+  var after = copy before
+  after.students.put(id, Student { name: "Ida", teacher: "tina" })
+  saved_state.run_rules(before, after, edit tx)
+  tx.broken_rule.map(rule => "{rule.text()}")
+}
+
+test "a director isn't enrolled as a student" {
+  expect saving_ida(0, is_enrolled: false) is none
+  expect saving_ida(director_role, is_enrolled: true) is none
+  expect saving_ida(director_role, is_enrolled: false) == "a director isn't enrolled as a student"
 }
 
 fn head_width(tolerance: assessment.Tolerance = 3) -> Proportion {
