@@ -1,10 +1,10 @@
 # Notes
 
 ## Open questions about the spec
-- **Who taught a student before stage teachers were kept?** Their list starts with the teacher that
-  they had then, as the owner asked. So a teacher who was replaced earlier in that stage counts as an
-  outsider, which is a limit on rule 3. The alternative is to add the teacher named in their last
-  promotion, though that would still miss any in between.
+- **Should a director who was enrolled under an older version be kept from classmates' progress?**
+  They're a student, but only a director can grant a waiver, and its reply is the progress. So they
+  stay the one exception to rule 6, and can also waive their own exercises. The alternative is to
+  end their enrollment, which nothing does today.
 
 ## Rules that must always hold
 1. Moving or uniformly enlarging my drawing never changes its assessment.
@@ -12,14 +12,19 @@
    same proportion and gets it right, at a stage no earlier than any of the drawings that it was
    confirmed from.
 3. I'm promoted only by two instructors, at least one of whom has never been my usual teacher during
-   that stage, and only by one stage at a time.
+   that stage, and only by one stage at a time. A teacher who was replaced before stage teachers
+   were kept doesn't count as having been one.
 4. A fault is confirmed against me only by an instructor, and only if it recurs in my drawings.
 5. My drawings, the references that they were measured against, the critiques of them and my
    promotions are never rewritten or lost.
-6. No other student, and no dismissed instructor, can read my record or hand in a drawing as me.
-   README.md gives the one exception, a director who's already enrolled.
+6. No other student, and no dismissed instructor, can read my record, including my progress and my
+   waivers, or hand in a drawing as me. README.md gives the one exception, a director who's already
+   enrolled.
 7. The assessment that's kept with my drawing is the one that its landmarks earn.
 8. A dismissed instructor's waiting approval never counts again, even if they return.
+9. I'm promoted only if, at that moment, every exercise of my stage's syllabus is passed by my own
+   drawings or waived by the director.
+10. What a promotion records of my progress is true, and never changes afterwards.
 
 ## Other rules
 People
@@ -54,9 +59,27 @@ References and drawings
   the tolerance is right.
 - A drawing is a repeat if its landmarks are those of the student's earlier drawing of any reference,
   even moved or resized, or if it gets exactly the assessment of one of the same reference. It's
-  assessed and kept, with that one's number in `repeats`, but neither shows a fault nor clears one.
-  So a drawing that was handed in against the wrong reference doesn't count against the right one.
+  assessed and kept, with that one's number in `repeats`, but doesn't show a fault, clear one or
+  pass a reference. So a drawing that was handed in against the wrong reference doesn't count
+  against the right one.
 - A saved drawing keeps the assessment and the `repeats` that it was given, even by an older version.
+
+Syllabus, progress and waivers
+- Each stage has one syllabus, which starts empty. Only the director replaces it, and that holds at
+  once for everyone at the stage. The faculty and the students may read any stage's.
+- A syllabus with an unknown reference gets 422 `no_such_reference`. Failing that, one with a
+  reference of another stage, or one that's listed twice anywhere in it, gets 422 `bad_syllabus`.
+- A drawing passes its reference if it isn't a repeat, every proportion is right and its
+  `overall_error` is at most the exercise's `max_error`. It may be older than the syllabus, and a
+  later, worse drawing undoes nothing.
+- An exercise is done when `needed` different references are passed, or it's waived. `passed_by` has
+  the earliest passing drawing of each passed reference, ascending, even past `needed`. Progress is
+  complete when every exercise is done, so an empty syllabus is complete.
+- Only the director grants or withdraws a waiver, for an exercise of the student's present syllabus.
+  Granting it again replaces its `reason` and `granted_at`. It follows the exercise's name through
+  changes of the syllabus, and ends for good when that name is dropped or the student is promoted.
+- Changing a syllabus or a waiver never promotes anyone, and doesn't alter `revision`.
+- A `life` syllabus is followed like the others, though it leads to no promotion.
 
 Faults and promotion
 - A fault recurs when two drawings are off in the same proportion and direction. They needn't be
@@ -68,7 +91,13 @@ Faults and promotion
   stage is still in its `trail`. Drawings that show it after it's confirmed don't raise its stage.
   A fault that an older version cleared stays cleared.
 - Students start at `prints`, and can be approved once they have a drawing from their current stage
-  that isn't a repeat. There's no promotion from `life`, and no demotion.
+  that isn't a repeat, and their progress is complete. There's no promotion from `life`, and no
+  demotion. An approval's 409s come in the order `stale_dossier`, `last_stage`, `nothing_to_judge`,
+  `syllabus_incomplete`, and one that's refused isn't kept.
+- A promotion records the progress as it stood. One that was saved before syllabuses shows null.
+- A student is ready just when an instructor's approval, with the present revision, would be
+  accepted. `?ready=true` lists only those, with every page but the last full. `?ready=false` lists
+  everyone, as leaving it out does.
 - An open fault doesn't stop a promotion, since that's for the panel. The promotion records the
   faults that were open, and they stay open in the next stage.
 - A student's stage teachers are everyone who has been their usual teacher at their present stage,
@@ -80,9 +109,12 @@ Faults and promotion
   approval that makes a panel possible promotes, and is recorded with one of those that make it so.
 - An approval waits for a panel until it's withdrawn, its instructor is dismissed or a new fault is
   confirmed. It doesn't lapse with time, and new drawings, critiques, cleared faults and a change of
-  teacher don't end it.
+  teacher, syllabus or waiver don't end it.
 
 Sizes
 - A reference has 3 to 200 landmarks and 1 to 50 proportions. Their names have up to 40 lower-case
   letters, digits and underscores. A title has up to 200 bytes, and a critique up to 4,000.
+- A syllabus has up to 20 exercises, with different names that are spelled like a proportion's. Each
+  has 1 to 50 references, `needed` from 1 to their number, and a `max_error` that's written like a
+  tolerance. A waiver's reason is limited like a critique.
 - A student has at most 2,000 drawings, 2,000 critiques and 1,000 confirmed faults.
