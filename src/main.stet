@@ -19,6 +19,7 @@ import ./people
 import ./privacy
 import ./references
 import ./state { database, director_role }
+import ./syllabus
 
 // privacy.stet covers just these handlers. Add a new one there before you list it here.
 claim never uses saved_state.Database.read except [
@@ -28,6 +29,7 @@ claim never uses saved_state.Database.read except [
   references.list_proportions,
   references.list_references,
   references.show_reference,
+  syllabus.show,
   drawings.list,
   drawings.show,
   faults.list,
@@ -39,6 +41,7 @@ fn add_routes(edit router: http.Router<Text>) {
   accounts.add_routes(edit router)
   people.add_routes(edit router)
   references.add_routes(edit router)
+  syllabus.add_routes(edit router)
   drawings.add_routes(edit router)
   faults.add_routes(edit router)
   critiques.add_routes(edit router)

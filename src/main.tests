@@ -28,6 +28,7 @@ fn set_up_customer(name: Str) -> Customer {
     _ = scenes.add_reference(teacher, stage, ["head_width", "nose_length"])
   }
 
+  scenes.set_syllabus("prints", [scenes.exercise("first_plate", [plate])])
   for width in [40, 39] {
     _ = student.draw(plate, Head { half_width: Coordinate(width) })
   }
@@ -56,6 +57,7 @@ fn set_up_customer(name: Str) -> Customer {
       "/students/:id/teacher",
       "POST /proportions",
       "POST /references",
+      "PUT /syllabus/:stage",
       "/students/:id/approval",
       "POST /students/:id/critiques",
       "POST /students/:id/faults",
@@ -64,6 +66,7 @@ fn set_up_customer(name: Str) -> Customer {
       (teacher.client, "POST DELETE /instructors/*"),
       (teacher.client, "POST /students"),
       (teacher.client, "/students/:id/teacher"),
+      (teacher.client, "PUT /syllabus/:stage"),
     ],
     leavers: [(spare, spare.new_request("POST", "/logout", ""))],
   }
@@ -72,9 +75,10 @@ fn set_up_customer(name: Str) -> Customer {
 test "each route keeps students apart" {
   set_time_limit(5m)
 
-  // The whole atelier works from the same references.
+  // The whole atelier works from the same references and syllabuses.
   access_test.run(with_proportions, set_up_customer, [
     :shared("/references/*"),
+    :shared("/syllabus/*"),
     :shared_input("POST /students/:id/drawings", "reference"),
   ])
 }

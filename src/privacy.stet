@@ -12,7 +12,8 @@ import ./faults { Faults }
 import ./paging { Listing, Wanted }
 import ./people { InstructorView, StudentView }
 import ./references { ReferenceSummary, ReferenceView }
-import ./state { Numbered, State }
+import ./state { Numbered, Stage, State, Syllabus }
+import ./syllabus
 
 // Anyone but the director and the current instructors. This doesn't call `access.is_faculty`, or a
 // slip there would change the rule along with the code.
@@ -60,12 +61,14 @@ data AtelierReplies {
   proportions: Outcome<Listing<Proportion>>,
   references: Outcome<Listing<ReferenceSummary>>,
   reference: Outcome<ReferenceView>,
+  syllabus: Outcome<Syllabus>,
 }
 
 fn atelier_replies(
   state: State,
   caller: SignedIn<Text>,
   id: Str,
+  stage: Stage,
   wanted: Wanted,
 ) -> AtelierReplies {
   AtelierReplies {
@@ -74,6 +77,7 @@ fn atelier_replies(
     proportions: outcome(() => references.proportions_for(state, caller, wanted)),
     references: outcome(() => references.references_for(state, caller, wanted)),
     reference: outcome(() => references.reference_for(state, caller, id)),
+    syllabus: outcome(() => syllabus.show_for(state, caller, stage)),
   }
 }
 
@@ -104,12 +108,13 @@ pub fn other_gets_ignore_records(
   other: State,
   caller: SignedIn<Text>,
   id: Str,
+  stage: Stage,
   wanted: Wanted,
 ) -> ProofOnly<Bool> fails nothing {
   claim result
 
-  in_one = atelier_replies(one, caller, id, wanted)
-  in_other = atelier_replies(other, caller, id, wanted)
+  in_one = atelier_replies(one, caller, id, stage, wanted)
+  in_other = atelier_replies(other, caller, id, stage, wanted)
   proof_only(if look_alike(one, other, caller) { identical(in_one, in_other) })
 }
 
@@ -140,6 +145,7 @@ spec fn look_alike(one: State, other: State, caller: SignedIn<Text>) -> Bool {
     and identical(one.instructors, other.instructors)
     and identical(one.proportions, other.proportions)
     and identical(one.references, other.references)
+    and identical(one.syllabuses, other.syllabuses)
     and identical(one.students.row(caller.id), other.students.row(caller.id))
     and every number: Int {
       identical(one.drawings.row((caller.id, number)), other.drawings.row((caller.id, number)))

@@ -145,13 +145,24 @@ pub data Course {
   references: Map<Text, Text>,
 }
 
-fn head_of_width(width: Int) -> Text {
+// `level` is how far down its left and right are.
+pub fn head_of_width(width: Int, level: Int = 50) -> Text {
   json.object()
     .raw("crown", `{"x":0,"y":0}`)
     .raw("chin", `{"x":0,"y":100}`)
-    .raw("left", `{"x":0,"y":50}`)
-    .object("right", json.object().put("x", width).put("y", 50))
+    .object("left", json.object().put("x", 0).put("y", level))
+    .object("right", json.object().put("x", width).put("y", level))
     .finish()
+}
+
+// Returns the id of a new reference, which tests head_width.
+pub fn add_head(instructor: Person, stage: Str, width: Int) -> Text {
+  body = json.object()
+    .put("title", "Head")
+    .put("stage", stage)
+    .raw("proportions", `["head_width"]`)
+    .raw("landmarks", head_of_width(width))
+  instructor.client.post("/references", body.finish()).text_at("id")
 }
 
 pub fn with_course(scene: fn(Course)) {
@@ -159,14 +170,7 @@ pub fn with_course(scene: fn(Course)) {
     (tina, otto, ugo) = (appoint("tina"), appoint("otto"), appoint("ugo"))
     define_proportions(tina)
     var references = Map<Text, Text>()
-    for stage in ["prints", "casts", "life"] {
-      body = json.object()
-        .put("title", "Head")
-        .put("stage", stage)
-        .raw("proportions", `["head_width"]`)
-        .raw("landmarks", head_of_width(100))
-      references[stage] = tina.client.post("/references", body.finish()).text_at("id")
-    }
+    for stage in ["prints", "casts", "life"] { references[stage] = add_head(tina, stage, 100) }
 
     scene(Course { tina, otto, ugo, anna: enroll("anna", tina), references })
   })
@@ -191,3 +195,56 @@ pub fn Course.approve(self, instructor: Person) -> Bool {
 }
 
 pub fn Course.promote(self) { expect not @approve(@tina) and @approve(@otto) }
+
+// Tina teaches Anna and Bruno, and Otto is another instructor. `a`, `b` and `c` are prints of heads
+// that are 100, 80 and 60 wide, and `k` is a cast of one that's 100 wide.
+pub data Studio {
+  tina: Person,
+  otto: Person,
+  anna: Person,
+  bruno: Person,
+  a: Text,
+  b: Text,
+  c: Text,
+  k: Text,
+}
+
+pub fn with_studio(scene: fn(Studio)) {
+  with_server(() => {
+    (tina, otto) = (appoint("tina"), appoint("otto"))
+    define_proportions(tina)
+    scene(Studio {
+      tina,
+      otto,
+      anna: enroll("anna", tina),
+      bruno: enroll("bruno", tina),
+      a: add_head(tina, "prints", 100),
+      b: add_head(tina, "prints", 80),
+      c: add_head(tina, "prints", 60),
+      k: add_head(tina, "casts", 100),
+    })
+  })
+}
+
+pub fn exercise(name: Str, references: [Text], needed: Int = 1, max_error: Str = "1.00") -> Text {
+  json.object()
+    .put("name", name)
+    .put("references", references)
+    .put("needed", needed)
+    .raw("max_error", max_error)
+    .finish()
+}
+
+pub fn syllabus_of(exercises: [Text]) -> Text {
+  json.object().raw("exercises", "[{exercises.join(",")}]").finish()
+}
+
+pub fn set_syllabus(stage: Str, exercises: [Text]) {
+  expect director().put("/syllabus/{stage}", syllabus_of(exercises)).status() == 200
+}
+
+pub fn Studio.usual_exercises(self) -> List<Text> {
+  [exercise("first_plate", [@a], max_error: "0.54"), exercise("heads", [@b, @c])]
+}
+
+pub fn Studio.set_usual_syllabus(self) { set_syllabus("prints", @usual_exercises()) }

@@ -2,7 +2,9 @@
 import json { Json }
 import server/saved_state { Tx }
 import server/store
-import ./assessment { Assessment, Direction, Landmarks, Name, Proportion, Standard, assess }
+import ./assessment {
+  Assessment, Direction, Landmarks, Name, Proportion, Standard, Tolerance, assess,
+}
 import ./copies { is_copy }
 
 // One who has left keeps their row, since their name is on faults, critiques and promotions.
@@ -54,6 +56,19 @@ pub type Title = Text
 // A print, a cast or a pose that students copy.
 pub data Reference { title: Title, stage: Stage, standard: Standard }
 
+pub type Choices = List<Text> where 1 <= it.size <= 50, "must have 1 to 50 references"
+
+// A student has to pass `needed` of these references, each within `max_error` overall.
+pub data Exercise { name: Name, references: Choices, needed: Int, max_error: Tolerance }
+  where 1 <= needed <= references.size, "`needed` must be from 1 to the number of references"
+
+pub type Exercises = List<Exercise>
+  where it.size <= 20 and Set.of(it.map(exercise => exercise.name)).size == it.size,
+    "must be up to 20 exercises, with different names"
+
+pub data Syllabus { exercises: Exercises }
+pub Syllabus is Json
+
 // `repeats` is the number of an earlier drawing, if this is that one handed in again. It then
 // counts neither toward a fault nor against one, nor toward a stage.
 pub data Drawing {
@@ -94,6 +109,7 @@ pub type State {
   pub faults: store.Table<Numbered, Fault> = store.Table(),
   pub critiques: store.Table<Numbered, Critique> = store.Table(),
   pub approvals: store.Table<(Text, Text), Approval> = store.Table(),  // by student and instructor
+  pub syllabuses: store.Table<Text, Syllabus> = store.Table(),         // by the name of the stage
 }
 
 pub State is store.Tables
@@ -103,6 +119,11 @@ pub fn State.is_instructor(self, id: Str) -> Bool {
   claim result == (@instructors.row(id) is some(instructor) and not instructor.has_left)
 
   @instructors.get(id)?.has_left == false
+}
+
+// A stage's syllabus is empty until the director sets one.
+pub fn State.syllabus(self, stage: Stage) -> Syllabus {
+  @syllabuses.get(stage.name) else Syllabus { exercises: [] }
 }
 
 // A new atelier starts out like this, and `rules` proves that every change keeps it so.
@@ -145,6 +166,7 @@ pub State is saved_state.Stored {
       faults,
       critiques,
       approvals,
+      syllabuses,
     } = after
 
     is_director = tx.role >= director_role
@@ -223,6 +245,16 @@ pub State is saved_state.Stored {
       proved require if before.files_proportions_by_name() { after.files_proportions_by_name() }
       proved require if before.files_proportions_by_name() { one_meaning }
     }
+
+    sound_syllabuses = syllabuses.all_changes(before.syllabuses, (stage, _, now) => {
+      is_director and now is some(syllabus) and suits_stage(before, stage, syllabus)
+    })
+
+    kept_sound_syllabuses = tx.keeps_rule(
+      "only the director sets a syllabus, which lists references of its stage, each once",
+      sound_syllabuses,
+    )
+    proved require kept_sound_syllabuses
 
     own_drawings = drawings.all_changes(before.drawings, ((student, number), was, _) => {
       was is none and student == tx.user_id and number == before.drawings.count_under(student) + 1
@@ -372,6 +404,12 @@ pub State is saved_state.Stored {
 
 fn has_one_role(state: State, id: Str) -> Bool {
   not (state.students.has(id) and state.is_instructor(id))
+}
+
+fn suits_stage(state: State, stage: Str, syllabus: Syllabus) -> Bool {
+  listed = syllabus.exercises.flat_map(exercise => exercise.references)
+  Set.of(listed).size == listed.size
+    and listed.all(id => state.references.read(id, it => it.stage.name == stage) == true)
 }
 
 fn is_truly_assessed(state: State, id: Str, drawing: Drawing) -> Bool {

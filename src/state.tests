@@ -160,6 +160,24 @@ fn with_references() -> State {
   state
 }
 
+fn exercise(name: Name, take references: Choices, needed: Int = 1) -> Exercise {
+  Exercise { name, references, needed, max_error: 1 }
+}
+
+// The user sets the syllabus for prints, with one reference in each of two exercises.
+fn setting_syllabus(user_id: Str, first: Str, second: Str) -> Text? {
+  syllabus = Syllabus { exercises: [exercise("heads", [first]), exercise("noses", [second])] }
+  broken_rule(with_references(), user_id, state => state.syllabuses.put("prints", syllabus))
+}
+
+test "only the director sets a syllabus, which lists references of its stage, each once" {
+  expect setting_syllabus("director", "plate", "nose study") is none
+
+  rule = "only the director sets a syllabus, which lists references of its stage, each once"
+  expect setting_syllabus("tina", "plate", "nose study") == rule
+  expect setting_syllabus("director", "plate", each("plate", "cast", "nothing")) == rule
+}
+
 fn drawing(landmarks: Landmarks, reference: Str = "plate") -> Drawing {
   standard = (with_references().references.get(reference) else panic("no such reference")).standard
   assessed = assess(standard, landmarks) catch _ { panic("it can't be measured") }

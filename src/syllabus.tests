@@ -1,0 +1,84 @@
+import server/scenarios { kill, start }
+import ./scenes { add_head, director, exercise, syllabus_of, with_studio }
+
+with scenarios
+
+test "each stage's syllabus starts empty, and is replaced whole, in the order given" {
+  with_studio(studio => {
+    scenes.Studio { anna, a, b, c, k, .. } = studio
+    for stage in ["prints", "casts", "life"] {
+      expect anna.client.get("/syllabus/{stage}").body == `{"exercises":[]}`
+    }
+
+    studio.set_usual_syllabus()
+    scenes.set_syllabus("casts", [exercise("heads", [k])])
+    reordered = syllabus_of([exercise("heads", [c, b], 2, "99.99"), exercise("a", [a], 1, "0.00")])
+    expect director().put("/syllabus/prints", reordered).body == reordered
+
+    kill()
+    start([])
+    expect anna.client.get("/syllabus/prints").body == reordered
+    expect anna.client.get("/syllabus/casts").body == syllabus_of([exercise("heads", [k])])
+  })
+}
+
+test "the faculty and the students may read a syllabus, and only the director sets one" {
+  with_studio(studio => {
+    studio.set_usual_syllabus()
+    for person in [studio.tina, studio.anna] {
+      expect person.client.put("/syllabus/prints", syllabus_of([])).status() == 403
+    }
+
+    for client in [director(), studio.otto.client, studio.anna.client] {
+      expect client.get("/syllabus/prints").body == syllabus_of(studio.usual_exercises())
+    }
+
+    expect scenes.join("stranger").client.get("/syllabus/prints").status() == 403
+  })
+}
+
+test "a syllabus that's refused leaves the old one as it was" {
+  with_studio(studio => {
+    scenes.Studio { tina, a, b, k, .. } = studio
+    studio.set_usual_syllabus()
+    director = director()
+    refusals: List<(List<Text>, Text)> = [
+      ([exercise("heads", [a, k])], "bad_syllabus"),
+      ([exercise("heads", [a]), exercise("hands", [b, a])], "bad_syllabus"),
+      ([exercise("heads", [a, a], 2)], "bad_syllabus"),
+      ([exercise("heads", [a, "unknown"])], "no_such_reference"),
+      (
+        [exercise("heads", [k, k]), exercise("hands", ["", "x".repeat(9_000)])],
+        "no_such_reference",
+      ),
+    ]
+    for (exercises, code) in refusals {
+      reply = director.put("/syllabus/prints", syllabus_of(exercises))
+      expect reply.status() == 422 and reply.text_at("error") == code
+    }
+
+    plates = List.filled_by(51, _ => add_head(tina, "prints", 100))
+    malformed: List<List<Text>> = [
+      [exercise("heads", [a], 0)],
+      [exercise("heads", [a, b], 3)],
+      [exercise("heads", [a]), exercise("heads", [b])],
+      List.filled_by(21, i => exercise("plate_{i}", [plates[i]])),
+      [exercise("heads", [])],
+      [exercise("heads", plates)],
+      [exercise("Heads", [a])],
+      [exercise("heads", [a], max_error: "-0.01")],
+      [exercise("heads", [a], max_error: "0.545")],
+      [exercise("heads", [a], max_error: "100")],
+    ]
+    for body in malformed.map(exercises => syllabus_of(exercises)) + ["\{}"] {
+      expect director.put("/syllabus/prints", body).status() == 400
+    }
+
+    for body in [syllabus_of([]), "\{}"] {
+      expect director.put("/syllabus/oils", body).status() == 404
+    }
+
+    expect director.get("/syllabus/oils").status() == 404
+    expect director.get("/syllabus/prints").body == syllabus_of(studio.usual_exercises())
+  })
+}
