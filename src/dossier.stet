@@ -10,7 +10,8 @@ import ./drawings { DrawingSummary }
 import ./faults { FaultView, Recurring }
 import ./panel { PromotionView }
 import ./people { InstructorView, StudentView }
-import ./state { database, Fault, State }
+import ./progress { progress_of }
+import ./state { database, Fault, Progress, State }
 
 pub fn add_routes(edit router: http.Router<Text>) {
   // The largest dossier is about 15 MB, and writing its JSON could pass the usual limit.
@@ -28,6 +29,7 @@ pub data Dossier {
   stage_teachers: List<InstructorView>,
   revision: Int,
   approvals: List<InstructorView>,
+  progress: Progress,
   promotions: List<PromotionView>,
   overcome_faults: List<FollowedFault>,
   open_faults: List<FollowedFault>,
@@ -70,6 +72,7 @@ pub fn show_for(state: State, caller: SignedIn<Text>, id: Str) -> Dossier {
     stage_teachers: student.stage_teachers().map(teacher => people.instructor_view(state, teacher)),
     revision: panel.revision(state, id, student),
     approvals: panel.approver_views(state, id, student),
+    progress: progress_of(state, id, student.stage),
     promotions: student.promotions.map(promotion => panel.promotion_view(state, promotion)),
     overcome_faults,
     open_faults,

@@ -17,6 +17,7 @@ import ./faults
 import ./panel
 import ./people
 import ./privacy
+import ./progress
 import ./references
 import ./state { database, director_role }
 import ./syllabus
@@ -34,6 +35,7 @@ claim never uses saved_state.Database.read except [
   drawings.show,
   faults.list,
   critiques.list,
+  progress.show,
   dossier.show,
 ]
 
@@ -45,6 +47,7 @@ fn add_routes(edit router: http.Router<Text>) {
   drawings.add_routes(edit router)
   faults.add_routes(edit router)
   critiques.add_routes(edit router)
+  progress.add_routes(edit router)
   dossier.add_routes(edit router)
   panel.add_routes(edit router)
   router.health("/healthz", () => true)

@@ -10,11 +10,22 @@ import ./shape { Coordinate }
 
 with scenarios
 
-fn with_proportions(scene: fn()) {
+// Every student's progress shows the syllabus's plate, so it's made before any of them.
+fn with_syllabus(scene: fn()) {
   with_server(() => {
-    scenes.define_proportions(appoint("founder"))
+    founder = appoint("founder")
+    scenes.define_proportions(founder)
+    set_plate(scenes.add_reference(founder, "prints", ["head_width"]))
     scene()
   })
+}
+
+fn set_plate(plate: Str) {
+  scenes.set_syllabus("prints", [scenes.exercise("heads", [plate])])
+}
+
+fn syllabus_plate() -> Text {
+  director().get("/syllabus/prints").text_at("exercises.0.references.0")
 }
 
 // A customer, to these tests, is one student. The set-up passes through every route that writes.
@@ -28,13 +39,13 @@ fn set_up_customer(name: Str) -> Customer {
     _ = scenes.add_reference(teacher, stage, ["head_width", "nose_length"])
   }
 
-  scenes.set_syllabus("prints", [scenes.exercise("first_plate", [plate])])
+  set_plate(syllabus_plate())
   for width in [40, 39] {
     _ = student.draw(plate, Head { half_width: Coordinate(width) })
   }
 
   expect teacher.confirm_wide_heads(student).status() == 201
-  expect student.draw(plate, Head {}).status() == 201
+  expect student.draw(syllabus_plate(), Head {}).status() == 201
   expect teacher.critique(student, 1, "Measure twice, {name}.").status() == 201
   expect teacher.approve(student, 1).status() == 200
 
@@ -76,7 +87,7 @@ test "each route keeps students apart" {
   set_time_limit(5m)
 
   // The whole atelier works from the same references and syllabuses.
-  access_test.run(with_proportions, set_up_customer, [
+  access_test.run(with_syllabus, set_up_customer, [
     :shared("/references/*"),
     :shared("/syllabus/*"),
     :shared_input("POST /students/:id/drawings", "reference"),
@@ -87,7 +98,7 @@ test "each route keeps students apart" {
 // gets a 500.
 test "no sequence of requests breaks a rule" (seed: request_search.Seed) {
   set_time_limit(120s)
-  request_search.run(with_proportions, seed, set_up_customer)
+  request_search.run(with_syllabus, seed, set_up_customer)
 }
 
 // two_worlds can't make up this request by itself.
@@ -100,10 +111,10 @@ fn guess_passwords(outsiders: [scenarios.TestClient]) {
 // This runs in two worlds, and Anna draws in only one. Then the others try every route, and the
 // test fails if they're sent anything different.
 test "another student can't tell what Anna has drawn" {
-  two_worlds.run(with_proportions, worlds => {
+  two_worlds.run(with_syllabus, worlds => {
     tina = appoint("tina")
     (anna, bruno) = (enroll("anna", tina), enroll("bruno", tina))
-    plate = scenes.add_reference(tina, "prints", ["head_width"])
+    plate = syllabus_plate()
     outsiders = [bruno.client, scenes.join("stranger").client, scenarios.anonymous()]
     _ = worlds.secretly(owner: anna.client, outsiders, () => anna.draw(plate, Head {
       half_width: 40,
@@ -133,11 +144,11 @@ fn live_through_a_year(atelier: scenes.Atelier, cast: Str) -> scenarios.Reply {
 
 test "neither a student nor a dismissed instructor can tell how Anna's year went" {
   set_time_limit(5m)
-  two_worlds.run(with_proportions, worlds => {
+  two_worlds.run(with_syllabus, worlds => {
     (tina, otto, ugo) = (appoint("tina"), appoint("otto"), appoint("ugo"))
     (bruno, anna, carla) = (enroll("bruno", tina), enroll("anna", ugo), enroll("carla", tina))
     expect bruno.id < anna.id < carla.id  // So a walk that strays either way meets her rows.
-    plate = scenes.add_reference(tina, "prints", ["head_width"])
+    plate = syllabus_plate()
     cast = scenes.add_reference(tina, "casts", ["head_width"])
     expect director().delete("/instructors/{ugo.id}").status() == 204
 

@@ -11,8 +11,9 @@ import ./drawings { DrawingSummary, DrawingView }
 import ./faults { Faults }
 import ./paging { Listing, Wanted }
 import ./people { InstructorView, StudentView }
+import ./progress
 import ./references { ReferenceSummary, ReferenceView }
-import ./state { Numbered, Stage, State, Syllabus }
+import ./state { Numbered, Progress, Stage, State, Syllabus }
 import ./syllabus
 
 // Anyone but the director and the current instructors. This doesn't call `access.is_faculty`, or a
@@ -35,6 +36,7 @@ data RecordReplies {
   drawing: Outcome<DrawingView>,
   faults: Outcome<Faults>,
   critiques: Outcome<Listing<CritiqueView>>,
+  progress: Outcome<Progress>,
 }
 
 fn record_replies(
@@ -51,6 +53,7 @@ fn record_replies(
     drawing: outcome(() => drawings.show_for(state, caller, id, number)),
     faults: outcome(() => faults.list_for(state, caller, id)),
     critiques: outcome(() => critiques.list_for(state, caller, id, wanted)),
+    progress: outcome(() => progress.show_for(state, caller, id)),
   }
 }
 
@@ -118,8 +121,8 @@ pub fn other_gets_ignore_records(
   proof_only(if look_alike(one, other, caller) { identical(in_one, in_other) })
 }
 
-// Nor does a student's own entry, or one of their drawings. Their dossier and their lists walk a
-// table's rows, which a proof can't compare in two ateliers, so main.tests tries those.
+// Nor does a student's own entry, or one of their drawings. Their dossier, progress and lists walk
+// a table's rows, which a proof can't compare in two ateliers, so main.tests tries those.
 pub fn own_record_ignores_others(
   one: State,
   other: State,

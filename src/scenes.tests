@@ -146,7 +146,7 @@ pub data Course {
 }
 
 // `level` is how far down its left and right are.
-pub fn head_of_width(width: Int, level: Int = 50) -> Text {
+fn head_of_width(width: Int, level: Int = 50) -> Text {
   json.object()
     .raw("crown", `{"x":0,"y":0}`)
     .raw("chin", `{"x":0,"y":100}`)
@@ -176,10 +176,12 @@ pub fn with_course(scene: fn(Course)) {
   })
 }
 
-pub fn Course.draw(self, stage: Str, width: Int) {
-  body = drawing_of(@references[stage], head_of_width(width))
-  expect @anna.client.post("{@anna.path()}/drawings", body).status() == 201
+pub fn Person.hand_in(self, reference: Str, width: Int, level: Int = 50) {
+  body = drawing_of(reference, head_of_width(width, level))
+  expect @client.post("{@path()}/drawings", body).status() == 201
 }
+
+pub fn Course.draw(self, stage: Str, width: Int) { @anna.hand_in(@references[stage], width) }
 
 pub fn Course.dossier(self) -> Reply { @anna.read_dossier(@anna) }
 
@@ -248,3 +250,5 @@ pub fn Studio.usual_exercises(self) -> List<Text> {
 }
 
 pub fn Studio.set_usual_syllabus(self) { set_syllabus("prints", @usual_exercises()) }
+
+pub fn Person.progress(self) -> Reply { @client.get("{@path()}/progress") }

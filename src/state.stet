@@ -69,6 +69,19 @@ pub type Exercises = List<Exercise>
 pub data Syllabus { exercises: Exercises }
 pub Syllabus is Json
 
+// `passed_by` has the number of the earliest passing drawing of each passed reference, ascending.
+pub data ExerciseProgress {
+  name: Name,
+  references: List<Text>,
+  needed: Int,
+  max_error: Tolerance,
+  done: Bool,
+  passed_by: List<Int>,
+}
+
+pub data Progress { complete: Bool, exercises: List<ExerciseProgress> }
+pub Progress is Json
+
 // `repeats` is the number of an earlier drawing, if this is that one handed in again. It then
 // counts neither toward a fault nor against one, nor toward a stage.
 pub data Drawing {

@@ -1,0 +1,70 @@
+import server/scenarios
+import ./scenes { exercise, set_syllabus, with_studio }
+
+with scenarios
+
+test "progress shows each exercise, and the earliest drawing that passed each reference" {
+  with_studio(studio => {
+    scenes.Studio { anna, bruno, a, b, c, .. } = studio
+    expect anna.progress().body == `{"complete":true,"exercises":[]}`
+    studio.set_usual_syllabus()
+    anna.hand_in(a, 103)  // Its proportion is right, but its overall error is 0.81.
+    expect anna.progress().json_at("exercises.0.passed_by") == "[]"
+
+    for width in [102, 101, 104] { anna.hand_in(a, width) }
+    expect anna.progress().json_at("exercises.0.done") == "true"
+    expect anna.progress().json_at("complete") == "false"
+
+    anna.hand_in(c, 61)
+    anna.hand_in(b, 81)
+    expected = `{"complete":true,"exercises":[`
+      + `{"name":"first_plate","references":["A"],"needed":1,"max_error":0.54,`
+      + `"done":true,"passed_by":[2]},`
+      + `{"name":"heads","references":["B","C"],"needed":1,"max_error":1.00,`
+      + `"done":true,"passed_by":[5,6]}]}`
+    expect anna.progress().body.replace(a, "A").replace(b, "B").replace(c, "C") == expected
+    expect anna.read_dossier(anna).json_at("progress") == anna.progress().body
+    expect bruno.progress().json_at("exercises.1.passed_by") == "[]"
+  })
+}
+
+test "a drawing from before the syllabus passes if it's right in proportion, and overall" {
+  with_studio(studio => {
+    scenes.Studio { anna, a, .. } = studio
+    anna.hand_in(a, 104)             // It's too wide, with an overall error of 1.07.
+    anna.hand_in(a, 100, level: 60)  // Its width is right, with an overall error of 4.98.
+    for (max_error, passed_by) in [("2", "[]"), ("5", "[2]"), ("4.98", "[2]"), ("4.97", "[]")] {
+      set_syllabus("prints", [exercise("first_plate", [a], 1, max_error)])
+      expect anna.progress().json_at("exercises.0.passed_by") == passed_by
+    }
+  })
+}
+
+test "a drawing has to be right in every proportion" {
+  scenes.with_atelier(atelier => {
+    anna = atelier.anna
+    plate = scenes.add_reference(atelier.tina, "prints", ["head_width", "nose_length"])
+    set_syllabus("prints", [exercise("heads", [plate], 1, "99")])
+    for head in [scenes.Head { nose: 50 }, scenes.Head { half_width: 40 }, scenes.Head {}] {
+      expect anna.draw(plate, head).status() == 201
+    }
+
+    expect anna.progress().json_at("exercises.0.passed_by") == "[3]"
+  })
+}
+
+test "an exercise needs different references, and a repeat passes none" {
+  with_studio(studio => {
+    scenes.Studio { anna, a, b, c, .. } = studio
+    set_syllabus("prints", [exercise("heads", [a, b, c], 2)])
+    for (reference, width) in [(b, 80), (b, 81), (a, 60), (c, 60)] {
+      anna.hand_in(reference, width)
+      expect anna.progress().json_at("exercises.0.passed_by") == "[1]"
+      expect anna.progress().json_at("exercises.0.done") == "false"
+    }
+
+    anna.hand_in(c, 61)
+    expect anna.progress().json_at("exercises.0.passed_by") == "[1,5]"
+    expect anna.progress().json_at("exercises.0.done") == "true"
+  })
+}
