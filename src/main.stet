@@ -21,6 +21,7 @@ import ./progress
 import ./references
 import ./state { database, director_role }
 import ./syllabus
+import ./waivers
 
 // privacy.stet covers just these handlers. Add a new one there before you list it here.
 claim never uses saved_state.Database.read except [
@@ -48,6 +49,7 @@ fn add_routes(edit router: http.Router<Text>) {
   faults.add_routes(edit router)
   critiques.add_routes(edit router)
   progress.add_routes(edit router)
+  waivers.add_routes(edit router)
   dossier.add_routes(edit router)
   panel.add_routes(edit router)
   router.health("/healthz", () => true)

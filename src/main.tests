@@ -47,6 +47,7 @@ fn set_up_customer(name: Str) -> Customer {
   expect teacher.confirm_wide_heads(student).status() == 201
   expect student.draw(syllabus_plate(), Head {}).status() == 201
   expect teacher.critique(student, 1, "Measure twice, {name}.").status() == 201
+  expect scenes.waive(student, "heads", "Done by {name} in Siena.").status() == 200
   expect teacher.approve(student, 1).status() == 200
 
   // This leaves faults for the tests to confirm.
@@ -70,6 +71,7 @@ fn set_up_customer(name: Str) -> Customer {
       "POST /references",
       "PUT /syllabus/:stage",
       "/students/:id/approval",
+      "/students/:id/waivers/*",
       "POST /students/:id/critiques",
       "POST /students/:id/faults",
     ],
@@ -78,6 +80,7 @@ fn set_up_customer(name: Str) -> Customer {
       (teacher.client, "POST /students"),
       (teacher.client, "/students/:id/teacher"),
       (teacher.client, "PUT /syllabus/:stage"),
+      (teacher.client, "/students/:id/waivers/*"),
     ],
     leavers: [(spare, spare.new_request("POST", "/logout", ""))],
   }
@@ -135,6 +138,7 @@ fn live_through_a_year(atelier: scenes.Atelier, cast: Str) -> scenarios.Reply {
 
   expect otto.confirm_wide_heads(anna).status() == 201
   expect otto.critique(anna, 1, "The temples wander.").status() == 201
+  expect scenes.waive(anna, "heads").status() == 200
   expect tina.approve(anna, 2).status() == 200
   expect otto.approve(anna, 2).text_at("stage") == "casts"
   expect assign(anna, otto).status() == 200

@@ -14,8 +14,9 @@ pub fn progress_of(state: State, student: Str, stage: Stage) -> Progress {
   exercises = state.syllabus(stage).exercises.map(exercise => {
     Exercise { name, references, needed, max_error } = exercise
     passed_by = earliest_passes(exercise, attempts)
-    done = passed_by.size >= needed
-    ExerciseProgress { name, references, needed, max_error, done, passed_by }
+    waiver = state.waivers.get((stage.name, name, student))
+    done = passed_by.size >= needed or waiver is not none
+    ExerciseProgress { name, references, needed, max_error, done, waiver, passed_by }
   })
 
   Progress { complete: exercises.all(exercise => exercise.done), exercises }

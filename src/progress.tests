@@ -19,9 +19,9 @@ test "progress shows each exercise, and the earliest drawing that passed each re
     anna.hand_in(b, 81)
     expected = `{"complete":true,"exercises":[`
       + `{"name":"first_plate","references":["A"],"needed":1,"max_error":0.54,`
-      + `"done":true,"passed_by":[2]},`
+      + `"done":true,"waiver":null,"passed_by":[2]},`
       + `{"name":"heads","references":["B","C"],"needed":1,"max_error":1.00,`
-      + `"done":true,"passed_by":[5,6]}]}`
+      + `"done":true,"waiver":null,"passed_by":[5,6]}]}`
     expect anna.progress().body.replace(a, "A").replace(b, "B").replace(c, "C") == expected
     expect anna.read_dossier(anna).json_at("progress") == anna.progress().body
     expect bruno.progress().json_at("exercises.1.passed_by") == "[]"

@@ -252,3 +252,7 @@ pub fn Studio.usual_exercises(self) -> List<Text> {
 pub fn Studio.set_usual_syllabus(self) { set_syllabus("prints", @usual_exercises()) }
 
 pub fn Person.progress(self) -> Reply { @client.get("{@path()}/progress") }
+
+pub fn waive(student: Person, name: Str, reason: Str = "Done elsewhere") -> Reply {
+  director().put("{student.path()}/waivers/{name}", json.object().put("reason", reason).finish())
+}

@@ -69,6 +69,13 @@ pub type Exercises = List<Exercise>
 pub data Syllabus { exercises: Exercises }
 pub Syllabus is Json
 
+pub fn Syllabus.has_exercise(self, name: Str) -> Bool {
+  @exercises.any(exercise => exercise.name == name)
+}
+
+pub data Waiver { reason: CritiqueText, granted_at: Moment }
+pub Waiver is Json
+
 // `passed_by` has the number of the earliest passing drawing of each passed reference, ascending.
 pub data ExerciseProgress {
   name: Name,
@@ -76,8 +83,11 @@ pub data ExerciseProgress {
   needed: Int,
   max_error: Tolerance,
   done: Bool,
+  waiver: Waiver?,
   passed_by: List<Int>,
 }
+
+pub ExerciseProgress is Json { writes_null = true }
 
 pub data Progress { complete: Bool, exercises: List<ExerciseProgress> }
 pub Progress is Json
@@ -123,6 +133,10 @@ pub type State {
   pub critiques: store.Table<Numbered, Critique> = store.Table(),
   pub approvals: store.Table<(Text, Text), Approval> = store.Table(),  // by student and instructor
   pub syllabuses: store.Table<Text, Syllabus> = store.Table(),         // by the name of the stage
+
+  // By the names of the stage and the exercise, and the student. A promotion leaves a waiver
+  // behind, at a stage that its student never returns to.
+  pub waivers: store.Table<(Text, Text, Text), Waiver> = store.Table(),
 }
 
 pub State is store.Tables
@@ -180,6 +194,7 @@ pub State is saved_state.Stored {
       critiques,
       approvals,
       syllabuses,
+      waivers,
     } = after
 
     is_director = tx.role >= director_role
@@ -268,6 +283,28 @@ pub State is saved_state.Stored {
       sound_syllabuses,
     )
     proved require kept_sound_syllabuses
+
+    director_waives = waivers.all_changes(before.waivers, ((stage, name, id), _, now) => {
+      waiver = now else return is_director
+      is_director and waiver.granted_at == tx.now and is_present_exercise(after, id, stage, name)
+    })
+
+    kept_director_waives = tx.keeps_rule(
+      "only the director grants and withdraws waivers, of a student's present exercises",
+      director_waives,
+    )
+    proved require kept_director_waives
+
+    // Otherwise a waiver would come back when its name was used again.
+    waivers_end = syllabuses.all_changes(before.syllabuses, (stage, was, now) => {
+      earlier = was else return true
+      earlier.exercises.all(exercise => {
+        now?.has_exercise(exercise.name) == true or waivers.count_under((stage, exercise.name)) == 0
+      })
+    })
+
+    kept_waivers_end = tx.keeps_rule("a name that's dropped takes its waivers with it", waivers_end)
+    proved require kept_waivers_end
 
     own_drawings = drawings.all_changes(before.drawings, ((student, number), was, _) => {
       was is none and student == tx.user_id and number == before.drawings.count_under(student) + 1
@@ -423,6 +460,11 @@ fn suits_stage(state: State, stage: Str, syllabus: Syllabus) -> Bool {
   listed = syllabus.exercises.flat_map(exercise => exercise.references)
   Set.of(listed).size == listed.size
     and listed.all(id => state.references.read(id, it => it.stage.name == stage) == true)
+}
+
+fn is_present_exercise(state: State, id: Str, stage: Str, name: Str) -> Bool {
+  student = state.students.get(id) else return false
+  student.stage.name == stage and state.syllabus(student.stage).has_exercise(name)
 }
 
 fn is_truly_assessed(state: State, id: Str, drawing: Drawing) -> Bool {

@@ -29,6 +29,11 @@ fn check_references(state: State, stage: Stage, syllabus: Syllabus) {
 fn set(director: Staff<Text>, request: Request, stage: Stage, syllabus: Syllabus) -> Response {
   database.write(request, director, (state, _) => {
     check_references(state, stage, syllabus)
+    for exercise in state.syllabus(stage).exercises {
+      if syllabus.has_exercise(exercise.name) { continue }
+      _ = state.waivers.remove_range(:under((stage.name, exercise.name)))
+    }
+
     state.syllabuses.put(stage.name, syllabus)
     http.json_of(200, syllabus)
   })
