@@ -165,6 +165,7 @@ test "neither a student nor a dismissed instructor can tell how Anna's year went
       scenes.Atelier { ..atelier, anna: student }.draw_wide_heads()
       expect tina.confirm_wide_heads(student).status() == 201
       expect tina.critique(student, 1, "Too broad.").status() == 201
+      expect scenes.waive(student, "heads", "Done in Pisa").status() == 200
       expect otto.approve(student, 1).json_at("promoted") == "false"
     }
 

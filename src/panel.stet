@@ -8,7 +8,8 @@ import server/verbs { Verbs }
 import ./access
 import ./drawings
 import ./people { InstructorView, instructor_view }
-import ./state { Approval, database, Promotion, Stage, State, Student }
+import ./progress { progress_of }
+import ./state { Approval, database, Progress, Promotion, Stage, State, Student }
 
 pub fn add_routes(edit router: http.Router<Text>) {
   router.write("PUT /students/:id/approval", approve)
@@ -72,11 +73,16 @@ fn approve(caller: SignedIn<Text>, request: Request, id: Str, approving: Approvi
       )
     }
 
+    progress = progress_of(state, id, student.stage)
+    if not progress.complete {
+      fail error.conflict("this student has exercises still to do", code: "syllabus_incomplete")
+    }
+
     approval = fresh_approval(state, id, student, tx.user_id)
     state.approvals.put((id, tx.user_id), approval)
     (others, teachers) = (approvers(state, id, student), student.stage_teachers())
     if others.first_where(other => is_panel(other, tx.user_id, teachers)) is some(proposer) {
-      promotions = student.promotions + [promotion(state, tx, id, student, proposer)]
+      promotions = student.promotions + [promotion(state, tx, id, student, proposer, progress)]
       state.students.put(id, Student { ..student, stage: next, promotions, earlier_teachers: [] })
       return http.json_of(200, Outcome { promoted: true, stage: next, approvals: [] })
     }
@@ -97,7 +103,14 @@ fn has_drawn_at(state: State, id: Str, stage: Stage) -> Bool {
   false
 }
 
-fn promotion(state: State, tx: Tx, id: Str, student: Student, proposer: Str) -> Promotion {
+fn promotion(
+  state: State,
+  tx: Tx,
+  id: Str,
+  student: Student,
+  proposer: Str,
+  take progress: Progress,
+) -> Promotion {
   claim every number: Int {
     result.open_faults.has(number)
       == (state.faults.row((id, number)) is some(fault) and fault.cleared_by is none)
@@ -132,6 +145,7 @@ fn promotion(state: State, tx: Tx, id: Str, student: Student, proposer: Str) -> 
     promoted_at: tx.now,
     overcome_faults,
     open_faults,
+    progress,
   }
 }
 
@@ -154,9 +168,10 @@ pub data PromotionView {
   promoted_at: Moment,
   overcome_faults: List<Int>,
   open_faults: List<Int>,
+  progress: Progress?,
 }
 
-pub PromotionView is Json
+pub PromotionView is Json { writes_null = true }
 
 pub fn promotion_view(state: State, promotion: Promotion) -> PromotionView {
   PromotionView {
@@ -166,5 +181,6 @@ pub fn promotion_view(state: State, promotion: Promotion) -> PromotionView {
     promoted_at: promotion.promoted_at,
     overcome_faults: promotion.overcome_faults,
     open_faults: promotion.open_faults,
+    progress: promotion.progress,
   }
 }

@@ -1,7 +1,8 @@
 import tasks
 import server/scenarios { kill, start }
 import ./scenes {
-  Head, add_reference, appoint, appoint_again, assign, dismiss, with_atelier, with_course,
+  Head, add_reference, appoint, appoint_again, assign, dismiss, exercise, set_syllabus, waive,
+  with_atelier, with_course, with_studio,
 }
 import ./shape { Coordinate }
 
@@ -251,5 +252,119 @@ test "when the outsider is given the student as he approves, he promotes her onl
     was_first = replies[1].text_at("stage") == "casts"
     expect replies[0].json_at("promoted") == "{was_first}"
     expect course.names("stage_teachers") == ["tina", "otto"]
+  })
+}
+
+test "an approval waits for the syllabus, and the promotion keeps the progress as it stood" {
+  with_studio(studio => {
+    scenes.Studio { tina, otto, anna, a, b, c, .. } = studio
+    studio.set_usual_syllabus()
+    anna.hand_in(a, 103)
+    expect tina.approve(anna, 1).text_at("error") == "stale_dossier"
+    refusal = tina.approve(anna, 0)
+    expect refusal.status() == 409 and refusal.text_at("error") == "syllabus_incomplete"
+    expect anna.read_dossier(anna).json_at("approvals") == "[]"
+
+    for width in [102, 101, 104] { anna.hand_in(a, width) }
+    anna.hand_in(c, 61)
+    anna.hand_in(b, 81)
+    progress = anna.progress()
+    expect progress.json_at("exercises.0.passed_by") == "[2]"
+    expect progress.json_at("exercises.1.passed_by") == "[5,6]"
+
+    kill()
+    start([])
+    expect tina.approve(anna, 0).json_at("promoted") == "false"
+    expect otto.approve(anna, 0).text_at("stage") == "casts"
+    dossier = anna.read_dossier(anna)
+    expect dossier.json_at("progress") == `{"complete":true,"exercises":[]}`
+    expect dossier.json_at("promotions.0.progress") == progress.body
+
+    set_syllabus("prints", [])
+    kill()
+    start([])
+    expect anna.read_dossier(anna).body == dossier.body
+  })
+}
+
+test "an approval outlasts a new syllabus, and a waiver promotes nobody and ends with its stage" {
+  with_studio(studio => {
+    scenes.Studio { tina, otto, anna, .. } = studio
+    anna.hand_in(studio.a, 101)
+    expect tina.approve(anna, 0).status() == 200
+    studio.set_usual_syllabus()
+    for instructor in [tina, otto] {
+      expect instructor.approve(anna, 0).text_at("error") == "syllabus_incomplete"
+    }
+
+    progress = waive(anna, "heads", "Done in Siena")
+    expect progress.json_at("complete") == "true"
+    waiting = anna.read_dossier(anna)
+    expect waiting.text_at("student.stage") == "prints" and waiting.int_at("revision") == 0
+    expect waiting.int_at("approvals.size") == 1 and waiting.text_at("approvals.0.id") == tina.id
+
+    expect otto.approve(anna, 0).text_at("stage") == "casts"
+    set_syllabus("casts", [exercise("heads", [studio.k])])
+    expect anna.progress().json_at("exercises.0.waiver") == "null"
+    expect scenes.director().delete("{anna.path()}/waivers/heads").status() == 404
+
+    set_syllabus("prints", [])
+    dossier = anna.read_dossier(anna)
+    expect dossier.json_at("promotions.0.progress") == progress.body
+    expect dossier.text_at("promotions.0.progress.exercises.1.waiver.reason") == "Done in Siena"
+  })
+}
+
+test "an approval can be withdrawn while progress isn't complete" {
+  with_studio(studio => {
+    scenes.Studio { tina, anna, .. } = studio
+    anna.hand_in(studio.a, 101)
+    expect tina.approve(anna, 0).status() == 200
+    studio.set_usual_syllabus()
+    expect tina.client.delete("{anna.path()}/approval").status() == 204
+    expect anna.read_dossier(anna).json_at("approvals") == "[]"
+  })
+}
+
+test "a syllabus for life is followed, and leads to no promotion" {
+  with_course(course => {
+    scenes.Course { tina, anna, .. } = course
+    set_syllabus("life", [exercise("poses", [course.references["life"]])])
+    for i, stage in ["prints", "casts"] {
+      course.draw(stage, 100 + i)
+      course.promote()
+    }
+
+    for (width, complete) in [(110, "false"), (102, "true")] {
+      course.draw("life", width)
+      expect anna.progress().json_at("complete") == complete
+      expect tina.approve(anna, 2).text_at("error") == "last_stage"
+    }
+  })
+}
+
+test "when an exercise comes due as the second approval arrives, nobody is promoted past it" {
+  with_studio(studio => {
+    scenes.Studio { tina, otto, anna, .. } = studio
+    studio.set_usual_syllabus()
+    anna.hand_in(studio.a, 101)
+    progress = waive(anna, "heads")
+    expect tina.approve(anna, 0).status() == 200
+    (director, withdraws) = (scenes.director(), each(true, false))
+    harder = scenes.syllabus_of([exercise("hands", [studio.b])])
+    replies = simulate(only: [], () => tasks.map_index(2, i => {
+      if i == 0 { return otto.approve(anna, 0) }
+      if withdraws { return director.delete("{anna.path()}/waivers/heads") }
+      director.put("/syllabus/prints", harder)
+    }))
+
+    dossier = anna.read_dossier(anna)
+    if replies[0].status() == 200 {
+      expect replies[1].status() == if withdraws { 404 } else { 200 }
+      expect dossier.json_at("promotions.0.progress") == progress.body
+    } else {
+      expect replies[0].text_at("error") == "syllabus_incomplete"
+      expect dossier.text_at("student.stage") == "prints" and dossier.int_at("approvals.size") == 1
+    }
   })
 }

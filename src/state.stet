@@ -6,6 +6,7 @@ import ./assessment {
   Assessment, Direction, Landmarks, Name, Proportion, Standard, Tolerance, assess,
 }
 import ./copies { is_copy }
+import ./progress { progress_of }
 
 // One who has left keeps their row, since their name is on faults, critiques and promotions.
 // `term` goes up each time that they return.
@@ -19,7 +20,8 @@ pub Stage is Json
 // faults. It counts only during the instructor's `term` in which it was given.
 pub data Approval { stage: Stage, faults_seen: Int, term: Int = 0 }
 
-// The panel, the usual teacher and the numbers of the faults, as they were that day.
+// The panel, the usual teacher, the numbers of the faults and the progress, as they were that day.
+// `progress` is none only in a promotion from before there were syllabuses.
 pub data Promotion {
   from: Stage,
   proposer: Text,
@@ -28,6 +30,7 @@ pub data Promotion {
   promoted_at: Moment,
   overcome_faults: List<Int>,
   open_faults: List<Int>,
+  progress: Progress? = none,
 }
 
 // `teacher` is the id of the student's usual teacher. `earlier_teachers` has those who held that
@@ -410,6 +413,17 @@ pub State is saved_state.Stored {
       proved require if before.has_no_early_approvals() { revives_no_approval(before, after, tx) }
     }
 
+    approved_when_complete = approvals.all_changes(before.approvals, ((id, _), _, now) => {
+      approval = now else return true
+      progress_of(before, id, approval.stage).complete
+    })
+
+    kept_approved_when_complete = tx.keeps_rule(
+      "an approval is given only while the student's progress is complete",
+      approved_when_complete,
+    )
+    proved require kept_approved_when_complete
+
     promoted_by_panel = students.all_changes(before.students, (id, was, now) => match (was, now) {
       (none, some(student)) => student.stage == :prints
       (some(old_student), some(student)) =>
@@ -436,6 +450,28 @@ pub State is saved_state.Stored {
     kept_truly_recorded =
       tx.keeps_rule("a promotion is recorded as it happened, and never rewritten", truly_recorded)
     proved require kept_truly_recorded
+
+    // The rule above has kept the earlier promotions as they were, so the last is the new one.
+    progress_recorded = students.all_changes(before.students, (id, was, now) => {
+      promotion = new_promotion(was, now) else return true
+      promotion.progress == progress_of(before, id, promotion.from)
+    })
+
+    kept_progress_recorded =
+      tx.keeps_rule("a promotion records the student's progress as it stood", progress_recorded)
+    proved require kept_progress_recorded
+
+    // This doesn't trust `progress_of`. It only takes from the record which drawings to look at.
+    syllabus_met = students.all_changes(before.students, (id, was, now) => {
+      promotion = new_promotion(was, now) else return true
+      promotion.progress is some(shown) and meets_syllabus(before, id, promotion.from, shown)
+    })
+
+    kept_syllabus_met = tx.keeps_rule(
+      "a student is promoted only if each exercise is passed by their own drawings, or waived",
+      syllabus_met,
+    )
+    proved require kept_syllabus_met
 
     // The rule on panels goes by this list, so it has to be complete.
     teachers_listed = students.all_changes(
@@ -587,6 +623,38 @@ fn records_promotion(state: State, tx: Tx, id: Str, was: Student, now: Student) 
     and promotion.seconder == tx.user_id
     and promotion.promoted_at == tx.now
     and lists_every_fault(state.faults, id, promotion)
+}
+
+fn new_promotion(was: Student?, now: Student?) -> read Promotion? {
+  (earlier, later) = (try was, try now)
+  if later.stage == earlier.stage { none } else { later.promotions.last() }
+}
+
+fn meets_syllabus(state: State, student: Str, stage: Stage, shown: Progress) -> Bool {
+  exercises = state.syllabus(stage).exercises
+  shown.exercises.size == exercises.size and every i, exercise in exercises {
+    state.waivers.has((stage.name, exercise.name, student))
+      or is_passed(state, student, exercise, shown.exercises[i].passed_by)
+  }
+}
+
+// These drawings are enough for the exercise, and each passes a different one of its references.
+fn is_passed(state: State, student: Str, exercise: Exercise, numbers: [Int]) -> Bool {
+  var passed = Set<Text>()
+  for number in numbers {
+    drawing = state.drawings.get((student, number)) else return false
+    if not passes(drawing, exercise) or passed.has(drawing.reference) { return false }
+    passed.add(drawing.reference)
+  }
+
+  numbers.size >= exercise.needed
+}
+
+pub fn passes(drawing: Drawing, exercise: Exercise) -> Bool {
+  exercise.references.has(drawing.reference)
+    and drawing.repeats is none
+    and drawing.assessment.measurements.all(each => each.off is none)
+    and drawing.assessment.overall_error <= exercise.max_error
 }
 
 fn lists_every_fault(

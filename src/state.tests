@@ -438,6 +438,7 @@ fn from_prints(proposer: Str) -> Promotion {
     promoted_at: Moment.epoch(),
     overcome_faults: [],
     open_faults: [],
+    progress: Progress { complete: true, exercises: [] },
   }
 }
 
@@ -528,6 +529,85 @@ test "a promotion is recorded as it happened, and never rewritten" {
   expect recording(:casts, [first, second]) == rule
   veteran = Student { name: "bruno", teacher: "tina", promotions: [first] }
   expect broken_rule(atelier(), "director", state => state.students.put("bruno", veteran)) == rule
+}
+
+// Anna needs both the plate and the nose study. Her first drawing passes the plate, and her others
+// pass nothing new: a second plate, a wide head, a long nose and a repeat.
+fn halfway() -> State {
+  var state = with_references()
+  heads = exercise("heads", ["plate", "nose study"], needed: 2)
+  state.syllabuses.put("prints", Syllabus { exercises: [Exercise { ..heads, max_error: 2 }] })
+  for i, each in [
+    drawing(head()),
+    drawing(head(35.5)),
+    drawing(head(45), "nose study"),
+    drawing(head(nose: 63), "nose study"),
+    Drawing { ..drawing(head(), "nose study"), repeats: 1 },
+  ] {
+    state.drawings.put(("anna", i + 1), each)
+  }
+
+  state
+}
+
+fn finished() -> State {
+  var state = halfway()
+  state.drawings.put(("anna", 6), drawing(head(nose: 61), "nose study"))
+  state
+}
+
+fn excused() -> State {
+  var state = halfway()
+  state.waivers.put(("prints", "heads", "anna"), waiver())
+  state
+}
+
+fn approving(before: State) -> Text? {
+  broken_rule(before, "otto", state => state.approvals.put(("anna", "otto"), of_prints))
+}
+
+test "an approval is given only while the student's progress is complete" {
+  expect approving(finished()) is none and approving(excused()) is none
+  expect approving(halfway())
+    == "an approval is given only while the student's progress is complete"
+}
+
+// The approvals of Otto and Tina are waiting, and Anna is promoted with this record.
+fn promoting_with(take before: State, recorded: Progress?) -> Text? {
+  for instructor in ["otto", "tina"] { before.approvals.put(("anna", instructor), of_prints) }
+  broken_rule(before, "tina", state => edit_anna(edit state, anna => {
+    anna.stage = :casts
+    anna.promotions.push(Promotion { ..from_prints("otto"), progress: recorded })
+  }))
+}
+
+fn annas_progress(state: State) -> Progress { progress_of(state, "anna", :prints) }
+
+test "a promotion records the student's progress as it stood" {
+  expect promoting_with(finished(), annas_progress(finished())) is none
+
+  rule = "a promotion records the student's progress as it stood"
+  var later_plate = annas_progress(finished())
+  later_plate.exercises[0].passed_by = [2, 6]
+  for wrong in [later_plate, annas_progress(excused()), annas_progress(atelier())] {
+    expect promoting_with(finished(), wrong) == rule
+  }
+
+  expect promoting_with(finished(), none) == rule
+}
+
+test "a student is promoted only if each exercise is passed by their own drawings, or waived" {
+  expect promoting_with(excused(), annas_progress(excused())) is none
+  expect promoting_with(halfway(), annas_progress(halfway()))
+    == "a student is promoted only if each exercise is passed by their own drawings, or waived"
+
+  // The rule before this one would refuse a false record first, so these go straight to its test.
+  var shown = annas_progress(finished())
+  expect meets_syllabus(finished(), "anna", :prints, shown)
+  expect not meets_syllabus(finished(), "bruno", :prints, shown)
+  expect not meets_syllabus(finished(), "anna", :prints, Progress { ..shown, exercises: [] })
+  shown.exercises[0].passed_by = [1, each(1, 2, 3, 4, 5, 7)]
+  expect not meets_syllabus(finished(), "anna", :prints, shown)
 }
 
 // Anna was Otto's student before she was Tina's, and the director now gives her to `teacher`.

@@ -1,5 +1,5 @@
 #!/usr/bin/env python3
-"""Opens old_data/, which was saved before stage teachers, faults' stages and terms were added.
+"""Opens old_data/, which was saved before stage teachers, terms and syllabuses were added.
 
 `upgrade.py record` wrote that folder, with PROGRAM built from the commit 7c488ca.
 """
@@ -119,6 +119,7 @@ def record():
 def check():
     sign_in("/login", NAMES)
     assert [each["name"] for each in dossier("anna")["promotions"][0]["panel"]] == ["tina", "otto"]
+    assert dossier("anna")["promotions"][0]["progress"] is None
     assert faults("anna", "overcome_faults") == [("casts", 4)]
     draw("anna", "prints", 102)
     assert faults("anna", "open_faults") == [("casts", None)]
@@ -133,7 +134,11 @@ def check():
     assert not approve("tina", "bruno")
 
     assert names("carla", "approvals") == ["vera"]
+    plate = dossier("carla")["drawings"][0]["reference"]["id"]
+    exercise = {"name": "heads", "references": [plate], "needed": 1, "max_error": 0}
+    call("director", "PUT", "/syllabus/prints", {"exercises": [exercise]})
     assert approve("tina", "carla")
+    assert dossier("carla")["promotions"][0]["progress"]["exercises"][0]["passed_by"] == [1]
 
     draw("director", "prints", 101)
     assert len(dossier("director")["drawings"]) == 2
