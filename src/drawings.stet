@@ -19,7 +19,7 @@ pub fn add_routes(edit router: http.Router<Text>) {
   router.read("GET /students/:id/drawings/:number", show)
 }
 
-pub fn reference_of(state: State, drawing: Drawing) -> Reference {
+fn reference_of(state: State, drawing: Drawing) -> Reference {
   state.references.get(drawing.reference) else panic("a reference is never removed")
 }
 

@@ -18,6 +18,7 @@ import ./panel
 import ./people
 import ./privacy
 import ./progress
+import ./readiness
 import ./references
 import ./state { database, director_role }
 import ./syllabus
@@ -38,6 +39,7 @@ claim never uses saved_state.Database.read except [
   critiques.list,
   progress.show,
   dossier.show,
+  readiness.list,
 ]
 
 fn add_routes(edit router: http.Router<Text>) {
@@ -52,6 +54,7 @@ fn add_routes(edit router: http.Router<Text>) {
   waivers.add_routes(edit router)
   dossier.add_routes(edit router)
   panel.add_routes(edit router)
+  readiness.add_routes(edit router)
   router.health("/healthz", () => true)
 }
 

@@ -66,6 +66,7 @@ fn set_up_customer(name: Str) -> Customer {
     staff_only: [
       "/instructors/*",
       "/students",
+      "/readiness",
       "/students/:id/teacher",
       "POST /proportions",
       "POST /references",

@@ -6,7 +6,6 @@ import server/http { Request, Response, SignedIn }
 import server/saved_state { Tx }
 import server/verbs { Verbs }
 import ./access
-import ./drawings
 import ./people { InstructorView, instructor_view }
 import ./progress { progress_of }
 import ./state { Approval, database, Progress, Promotion, Stage, State, Student }
@@ -64,20 +63,8 @@ fn approve(caller: SignedIn<Text>, request: Request, id: Str, approving: Approvi
       fail error.conflict("the dossier has changed, so read it again", code: "stale_dossier")
     }
 
-    next = next_stage(student.stage)
-      else fail error.conflict("there's no later stage", code: "last_stage")
-    if not has_drawn_at(state, id, student.stage) {
-      fail error.conflict(
-        "this student has no new drawing at their stage",
-        code: "nothing_to_judge",
-      )
-    }
-
     progress = progress_of(state, id, student.stage)
-    if not progress.complete {
-      fail error.conflict("this student has exercises still to do", code: "syllabus_incomplete")
-    }
-
+    next = stage_ahead(state, id, student, progress)
     approval = fresh_approval(state, id, student, tx.user_id)
     state.approvals.put((id, tx.user_id), approval)
     (others, teachers) = (approvers(state, id, student), student.stage_teachers())
@@ -92,12 +79,36 @@ fn approve(caller: SignedIn<Text>, request: Request, id: Str, approving: Approvi
   })
 }
 
+// The stage that a panel could promote this student to. If there's none, an approval is refused.
+fn stage_ahead(state: State, id: Str, student: Student, progress: Progress) -> Stage {
+  next =
+    next_stage(student.stage) else fail error.conflict("there's no later stage", code: "last_stage")
+  if not has_drawn_at(state, id, student.stage) {
+    fail error.conflict("this student has no new drawing at their stage", code: "nothing_to_judge")
+  }
+
+  if not progress.complete {
+    fail error.conflict("this student has exercises still to do", code: "syllabus_incomplete")
+  }
+
+  next
+}
+
+pub fn is_ready(state: State, id: Str, student: Student, progress: Progress) -> Bool {
+  _ = stage_ahead(state, id, student, progress) catch _ { return false }
+  true
+}
+
 fn has_drawn_at(state: State, id: Str, stage: Stage) -> Bool {
   for row in state.drawings.all().under(id).reversed() {
-    drawing = row.value()
-    if drawing.repeats is none and drawings.reference_of(state, drawing).stage == stage {
-      return true
-    }
+    // `value` and `get` would copy all of their landmarks, for each student on a page of readiness.
+    counts = row.read(drawing => {
+      drawn_at = state.references.read(drawing.reference, it => it.stage)
+        else panic("a reference is never removed")
+      drawing.repeats is none and drawn_at == stage
+    })
+
+    if counts { return true }
   }
 
   false

@@ -339,6 +339,7 @@ test "a syllabus for life is followed, and leads to no promotion" {
       course.draw("life", width)
       expect anna.progress().json_at("complete") == complete
       expect tina.approve(anna, 2).text_at("error") == "last_stage"
+      expect tina.client.get("/readiness").json_at("items.0.ready") == "false"
     }
   })
 }

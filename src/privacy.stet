@@ -12,6 +12,7 @@ import ./faults { Faults }
 import ./paging { Listing, Wanted }
 import ./people { InstructorView, StudentView }
 import ./progress
+import ./readiness { Filter, Readiness }
 import ./references { ReferenceSummary, ReferenceView }
 import ./state { Numbered, Progress, Stage, State, Syllabus }
 import ./syllabus
@@ -65,6 +66,7 @@ data AtelierReplies {
   references: Outcome<Listing<ReferenceSummary>>,
   reference: Outcome<ReferenceView>,
   syllabus: Outcome<Syllabus>,
+  readiness: Outcome<Listing<Readiness>>,
 }
 
 fn atelier_replies(
@@ -73,6 +75,7 @@ fn atelier_replies(
   id: Str,
   stage: Stage,
   wanted: Wanted,
+  filter: Filter,
 ) -> AtelierReplies {
   AtelierReplies {
     instructors: outcome(() => people.instructors_for(state, caller, wanted)),
@@ -81,6 +84,7 @@ fn atelier_replies(
     references: outcome(() => references.references_for(state, caller, wanted)),
     reference: outcome(() => references.reference_for(state, caller, id)),
     syllabus: outcome(() => syllabus.show_for(state, caller, stage)),
+    readiness: outcome(() => readiness.list_for(state, caller, wanted, filter)),
   }
 }
 
@@ -113,11 +117,12 @@ pub fn other_gets_ignore_records(
   id: Str,
   stage: Stage,
   wanted: Wanted,
+  filter: Filter,
 ) -> ProofOnly<Bool> fails nothing {
   claim result
 
-  in_one = atelier_replies(one, caller, id, stage, wanted)
-  in_other = atelier_replies(other, caller, id, stage, wanted)
+  in_one = atelier_replies(one, caller, id, stage, wanted, filter)
+  in_other = atelier_replies(other, caller, id, stage, wanted, filter)
   proof_only(if look_alike(one, other, caller) { identical(in_one, in_other) })
 }
 

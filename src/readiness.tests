@@ -1,0 +1,85 @@
+import server/scenarios { Reply }
+import ./scenes { director, with_studio }
+
+with scenarios
+
+// An item's `done`, `total` and `open_faults`, and whether it's ready.
+fn standing(page: Reply, at: Int) -> (Int, Int, Int, Bool) {
+  item = "items.{at}"
+  (
+    page.int_at("{item}.done"),
+    page.int_at("{item}.total"),
+    page.int_at("{item}.open_faults"),
+    page.json_at("{item}.ready") == "true",
+  )
+}
+
+test "readiness shows each student's exercises, open faults and approvals" {
+  with_studio(studio => {
+    scenes.Studio { tina, otto, anna, bruno, a, b, .. } = studio
+    studio.set_usual_syllabus()
+    for width in [120, 110] { anna.hand_in(a, width) }
+    expect tina.confirm_wide_heads(anna).status() == 201
+    anna.hand_in(b, 80)
+    for (plate, width) in [(a, 101), (b, 81), (a, 120), (a, 110)] { bruno.hand_in(plate, width) }
+    expect tina.confirm_wide_heads(bruno).status() == 201
+    expect tina.approve(bruno, 1).status() == 200
+
+    all = otto.client.get("/readiness")
+    expect standing(all, 0) == (1, 2, 0, false) and standing(all, 1) == (2, 2, 1, true)
+    for i, student in [anna, bruno] {
+      expect all.json_at("items.{i}.student") == otto.client.get("/students").json_at("items.{i}")
+      expect all.json_at("items.{i}.approvals") == otto.read_dossier(student).json_at("approvals")
+    }
+
+    expect all.text_at("items.1.approvals.0.id") == tina.id
+    expect otto.client.get("/readiness?ready=false").body == all.body
+    expect otto.client.get("/readiness?ready=true&limit=1").body
+      == "\{\"items\":[{all.json_at("items.1")}],\"next\":null}"
+
+    expect otto.approve(bruno, 1).text_at("stage") == "casts"
+    expect standing(otto.client.get("/readiness"), 1) == (0, 0, 1, false)  // He has drawn no cast.
+  })
+}
+
+// The names on each page of a list.
+fn pages(query: Str) -> List<List<Text>> {
+  var names = List<List<Text>>(), from = ""
+  loop {
+    page = director().get("/readiness?{query}&from={from}")
+    names.push(
+      List.filled_by(page.int_at("items.size"), i => page.text_at("items.{i}.student.name"))
+    )
+    if page.json_at("next") == "null" { return names }
+    from = page.text_at("next")
+  }
+}
+
+test "every page of those who are ready is full, but for the last" {
+  with_studio(studio => {
+    expect pages("ready=true") == [[]]
+    for name in ["carla", "dario", "elena", "fabio", "gina", "ivo"] {
+      student = scenes.enroll(name, studio.tina)
+      if name is "carla" | "fabio" | "gina" { student.hand_in(studio.a, 100) }
+    }
+
+    expect pages("ready=true&limit=2") == [["carla", "fabio"], ["gina"]]
+    expect pages("ready=true&limit=3") == [["carla", "fabio", "gina"]]
+    expect pages("limit=5")
+      == [["anna", "bruno", "carla", "dario", "elena"], ["fabio", "gina", "ivo"]]
+  })
+}
+
+test "only the faculty may see who's ready" {
+  with_studio(studio => {
+    scenes.dismiss(studio.otto)
+    for person in [studio.anna, studio.otto, scenes.join("stranger")] {
+      expect person.client.get("/readiness").status() == 403
+    }
+
+    expect director().get("/readiness").status() == 200
+    for query in ["ready=perhaps", "limit=0", "limit=201"] {
+      expect director().get("/readiness?{query}").status() == 400
+    }
+  })
+}
