@@ -1,6 +1,6 @@
-// Follows long, drawn histories on the real server, and compares the dossiers after each step with
-// a plain model of NOTES.md. The server works a dossier out from its rows. The model shares none of
-// that code, and edits the dossier as things happen.
+// Follows long, drawn histories on the real server, and compares the dossiers and the readiness
+// after each step with a plain model of NOTES.md. The server works a dossier out from its rows. The
+// model shares none of that code, and edits the dossier as things happen.
 import json { Json }
 import random { Rng }
 import server/scenarios { Reply, TestClient, kill, start }
@@ -32,12 +32,30 @@ data Fault {
   trail: List<Reading>,
 }
 
+data Exercise { name: Text, references: List<Text>, needed: Int, max_error: Percent }
+Exercise is Json
+
+data Waiver { reason: Text }
+
+data ExerciseProgress {
+  name: Text,
+  references: List<Text>,
+  needed: Int,
+  max_error: Percent,
+  done: Bool,
+  waiver: Waiver?,
+  passed_by: List<Int>,
+}
+
+data Progress { complete: Bool = true, exercises: List<ExerciseProgress> = [] }
+
 data Promotion {
   from: Text,
   panel: List<Named>,
   teacher: Named,
   overcome_faults: List<Int>,
   open_faults: List<Int>,
+  progress: Progress,
 }
 
 data Dossier {
@@ -45,6 +63,7 @@ data Dossier {
   stage_teachers: List<Teacher>,
   revision: Int = 0,
   approvals: List<Named> = [],
+  progress: Progress = Progress {},
   promotions: List<Promotion> = [],
   overcome_faults: List<Fault> = [],
   open_faults: List<Fault> = [],
@@ -54,6 +73,9 @@ data Dossier {
 }
 
 Dossier is Json
+
+data Readiness { student: Student, done: Int, total: Int, open_faults: Int, ready: Bool }
+data ReadinessPage is Json { items: List<Readiness> }
 
 // Nothing promises an order for these two lists.
 fn Dossier.sorted(self) -> Dossier {
@@ -84,6 +106,10 @@ fn Reference.proportions(self) -> List<Text> {
 // A head whose width and nose are out by these percentages. The tolerance is 3.
 data Sketch { reference: Reference, width: Int, nose: Int }
 
+// A drawing that's new, and right in every proportion. The model takes its overall error from the
+// server, since assessment.tests covers that.
+data RightDrawing { number: Int, overall_error: Percent }
+
 data Record {
   // Its `unconfirmed_faults` has those that don't count yet, too.
   dossier: Dossier,
@@ -92,9 +118,12 @@ data Record {
   sketches: List<Sketch> = [],
   stages_drawn: Set<Int> = Set(),
   readings: Map<Text, List<Reading>> = Map(),
+  syllabuses: List<List<Exercise>> = [[], [], []],
+  right_drawings: Map<Text, List<RightDrawing>> = Map(),  // by the id of their reference
+  waivers: Map<Text, Waiver> = Map(),
 }
 
-fn Record.draw(edit self, sketch: Sketch) -> Text {
+fn Record.draw(edit self, sketch: Sketch, reference_id: Str, reply: Reply) -> Text {
   if sketch.reference.stage > @stage { return "stage_not_reached" }
   repeats = @sketches
     .find_where(it => it.width == sketch.width and it.nose == sketch.nose)
@@ -109,9 +138,17 @@ fn Record.draw(edit self, sketch: Sketch) -> Text {
 
   @stages_drawn.add(sketch.reference.stage)
   overcome = @dossier.overcome_faults.size
+  var is_right = true
   for proportion in sketch.reference.proportions() {
     error = if proportion == "head_width" { sketch.width } else { sketch.nose }
-    @note(proportion, Reading { drawing: number, error: Percent.units(100 * error) })
+    reading = Reading { drawing: number, error: Percent.units(100 * error) }
+    @note(proportion, reading)
+    is_right = is_right and reading.is_right()
+  }
+
+  if is_right {
+    overall_error = json.decode<Percent>(reply.json_at("assessment.overall_error"))
+    @right_drawings.get_or_insert(reference_id, []).push(RightDrawing { number, overall_error })
   }
 
   if @dossier.overcome_faults.size > overcome { return "cleared" }
@@ -188,12 +225,58 @@ fn Record.assign(edit self, teacher: Named) -> Text {
   "assigned"
 }
 
+fn Record.progress(self) -> Progress {
+  exercises = @syllabuses[@stage].map(exercise => {
+    Exercise { name, references, needed, max_error } = exercise
+    passed_by = references
+      .filter_map(id => {
+        (try @right_drawings.get(id)).first_where(it => it.overall_error <= max_error)?.number
+      })
+      .sorted()
+    done = @waivers.has(name) or passed_by.size >= needed
+    ExerciseProgress {
+      name,
+      references,
+      needed,
+      max_error,
+      done,
+      waiver: @waivers.get(name),
+      passed_by,
+    }
+  })
+
+  Progress { complete: not exercises.any(it => not it.done), exercises }
+}
+
+// Returns whether that ended a waiver.
+fn Record.set_syllabus(edit self, stage: Int, exercises: [Exercise]) -> Bool {
+  @syllabuses[stage] = copy exercises
+  waived = @waivers.size
+  if stage == @stage {
+    @waivers.retain((name, _) => exercises.any(it => it.name == name))
+  }
+
+  @waivers.size < waived
+}
+
+fn Record.waive(edit self, name: Str, reason: Str) -> Text {
+  if not @syllabuses[@stage].any(it => it.name == name) { return "not_found" }
+  @waivers[name] = Waiver { reason }
+  "waived"
+}
+
+fn Record.withdraw_waiver(edit self, name: Str) -> Text {
+  if @waivers.swap_remove(name) is none { "not_found" } else { "waiver withdrawn" }
+}
+
 // Where several waiting approvals would make a panel, any may be on it. `shown` says which the
 // server chose.
 fn Record.approve(edit self, by: Named, revision: Int, shown: Dossier) -> Text {
   if revision != @dossier.revision { return "stale_dossier" }
   if @stage == 2 { return "last_stage" }
   if not @stages_drawn.has(@stage) { return "nothing_to_judge" }
+  progress = @progress()
+  if not progress.complete { return "syllabus_incomplete" }
   waiting = @dossier.approvals.filter(it => it != by)
   others = waiting.filter(it => not @has_taught(it) or not @has_taught(by))
   if others.is_empty() {
@@ -209,9 +292,11 @@ fn Record.approve(edit self, by: Named, revision: Int, shown: Dossier) -> Text {
     teacher: Named { name: @dossier.student.teacher.name },
     overcome_faults: @dossier.overcome_faults.map(it => it.number),
     open_faults: @dossier.open_faults.map(it => it.number),
+    progress,
   })
 
   @stage += 1
+  @waivers.clear()
   @dossier.stage_teachers = [@dossier.student.teacher]
   @next_revision()
   has_both = not @dossier.overcome_faults.is_empty() and not @dossier.open_faults.is_empty()
@@ -243,6 +328,20 @@ fn Record.expected(self, gone: Set<Text>) -> Dossier {
       has_left: gone.has(it.name),
     }),
     unconfirmed_faults: @dossier.unconfirmed_faults.filter(it => it.evidence.size >= 2),
+    progress: @progress(),
+  }
+}
+
+// A student is ready if an approval would be accepted, so this tries one on a copy.
+fn Record.readiness(self, gone: Set<Text>) -> Readiness {
+  dossier = @expected(gone)
+  var trial = copy self
+  Readiness {
+    student: dossier.student,
+    done: dossier.progress.exercises.count(it => it.done),
+    total: dossier.progress.exercises.size,
+    open_faults: dossier.open_faults.size,
+    ready: not refusals.has(trial.approve(Named { name: "otto" }, dossier.revision, dossier)),
   }
 }
 
@@ -295,12 +394,49 @@ table Action | weight: F64 {
   dismiss    | 1.5
   appoint    | 4.0
   crash      | 0.3
+  syllabus   | 1.5
+  waive      | 2.5
+  unwaive    | 0.7
 }
 
 fn pick<T: Copy>(edit rng: Rng, items: [T]) -> T { items[rng.below(items.size)] }
 
 fn out_by(length: Int, percent: Int) -> Coordinate {
   Coordinate(Millionths.units(length * (100 + percent) * 10_000))
+}
+
+const exercise_names: List<Text> = ["heads", "hands"]
+
+// Puts each of the stage's references in one exercise or none, and now and then adds any other.
+fn World.set_syllabus(edit self, edit rng: Rng) -> (Reply, Text) {
+  stage = pick(edit rng, [0, 0, 0, 1, 1, 2])
+  var listed = Reference.all.filter(it => it.stage == stage and rng.chance(0.8))
+  is_bad = rng.chance(0.1)
+  if is_bad {
+    listed.push(pick(edit rng, Reference.all.filter(it => it.stage != stage or listed.has(it))))
+  }
+
+  var choices = Map<Text, List<Text>>()
+  for reference in listed {
+    choices.get_or_insert(pick(edit rng, exercise_names), []).push(@references[Int(reference)])
+  }
+
+  exercises = choices.map((name, references) => Exercise {
+    name,
+    references,
+    needed: rng.between(1, references.size),
+    max_error: Percent.units(pick(edit rng, [50, 100, 300, 9_900])),
+  })
+
+  body = json.object().put("exercises", exercises).finish()
+  reply = @director.put("/syllabus/{stages[stage]}", body)
+  if is_bad { return (reply, "bad_syllabus") }
+  var outcome = "syllabus set"
+  for edit record in @records {
+    if record.set_syllabus(stage, exercises) { outcome = "waiver dropped" }
+  }
+
+  (reply, outcome)
 }
 
 // Does one thing on the server and in the model, and returns the reply and the model's word for it.
@@ -321,8 +457,10 @@ fn World.act(edit self, action: Action, edit rng: Rng) -> (Reply, Text) {
       if rng.chance(0.1) { sketch = rng.choice(record.sketches) else sketch }
       head = Head { half_width: out_by(35, sketch.width), nose: out_by(60, sketch.nose) }
       landmarks = head.landmarks(rng.between(1, 9), Coordinate(rng.between(-500, 500)))
-      body = scenes.drawing_of(@references[Int(sketch.reference)], landmarks)
-      (student.client.post("{student.path()}/drawings", body), record.draw(sketch))
+      reference = @references[Int(sketch.reference)]
+      body = scenes.drawing_of(reference, landmarks)
+      reply = student.client.post("{student.path()}/drawings", body)
+      (reply, record.draw(sketch, reference, reply))
     }
     :confirm => {
       Sightings { proportion, direction, .. } = pick(edit rng, record.dossier.unconfirmed_faults)
@@ -373,12 +511,23 @@ fn World.act(edit self, action: Action, edit rng: Rng) -> (Reply, Text) {
       start([])
       (@director.get("/healthz"), "restarted")
     }
+    :syllabus => @set_syllabus(edit rng)
+    :waive => {
+      (name, reason) = (pick(edit rng, exercise_names), "Done in room {rng.below(99)}.")
+      body = json.object().put("reason", reason).finish()
+      (@director.put("{student.path()}/waivers/{name}", body), record.waive(name, reason))
+    }
+    :unwaive => {
+      name = pick(edit rng, exercise_names)
+      (@director.delete("{student.path()}/waivers/{name}"), record.withdraw_waiver(name))
+    }
   }
 }
 
 const refusals: List<Text> = [
-  "already_admitted", "last_stage", "no_such_drawing", "no_such_instructor", "not_found",
-  "not_instructor", "not_recurring", "nothing_to_judge", "stage_not_reached", "stale_dossier",
+  "already_admitted", "bad_syllabus", "last_stage", "no_such_drawing", "no_such_instructor",
+  "not_found", "not_instructor", "not_recurring", "nothing_to_judge", "stage_not_reached",
+  "stale_dossier", "syllabus_incomplete",
 ]
 
 // Returns the model's words for all that happened.
@@ -400,7 +549,17 @@ fn follow_history(seed: u64, steps: Int) -> Set<Text> {
       expect dossier_of(student) == world.records[i].expected(world.gone).sorted()
     }
 
+    expect json.decode<ReadinessPage>(world.director.get("/readiness").body).items
+      == world.records.map(record => record.readiness(world.gone))
     outcomes.add(outcome)
+  }
+
+  for promotion in world.records.flat_map(record => record.dossier.promotions) {
+    for exercise in promotion.progress.exercises {
+      outcomes.add(
+        if exercise.waiver is none { "promoted on passes" } else { "promoted on a waiver" }
+      )
+    }
   }
 
   outcomes
@@ -416,7 +575,7 @@ test "after each step of a long history, the dossiers are the model's" (seed: u6
 test "two histories reach every refusal, and every turn in a student's record" {
   set_time_limit(120s)
   var outcomes = Set<Text>()
-  for seed in [4, 7] {
+  for seed in [7, 9] {
     scenes.with_server(() => outcomes.add_all(follow_history(u64(seed), 400)))
   }
 
@@ -437,6 +596,10 @@ test "two histories reach every refusal, and every turn in a student's record" {
     "appointed",
     "appointed after an approval",
     "restarted",
+    "waiver withdrawn",
+    "waiver dropped",
+    "promoted on passes",
+    "promoted on a waiver",
   ]
   expect (refusals + turns).filter(outcome => not outcomes.has(outcome)) == []
 }
