@@ -122,6 +122,9 @@ fn promotion(
   proposer: Str,
   take progress: Progress,
 ) -> Promotion {
+  claim result.from == student.stage and result.teacher == student.teacher
+  claim result.proposer == proposer and result.seconder == tx.user_id
+  claim result.promoted_at == tx.now and result.progress == progress
   claim every number: Int {
     result.open_faults.has(number)
       == (state.faults.row((id, number)) is some(fault) and fault.cleared_by is none)

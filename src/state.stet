@@ -6,7 +6,7 @@ import ./assessment {
   Assessment, Direction, Landmarks, Name, Proportion, Standard, Tolerance, assess,
 }
 import ./copies { is_copy }
-import ./progress { progress_of }
+import ./progress { lists_earliest_passes, progress_of }
 
 // One who has left keeps their row, since their name is on faults, critiques and promotions.
 // `term` goes up each time that they return.
@@ -49,6 +49,8 @@ pub fn Student.stage_teachers(self) -> List<Text> {
   claim every id: Text {
     result.has(id) == (id == @teacher or @earlier_teachers.has(id))
   }
+
+  claim if @earlier_teachers.is_empty() { result == [@teacher] }
 
   if @earlier_teachers.has(@teacher) { @earlier_teachers } else { @earlier_teachers + [@teacher] }
 }
@@ -125,6 +127,10 @@ pub data Critique { drawing: Int, author: Text, written_at: Moment, text: Critiq
 // the clock may be set back.
 pub type Numbered = (Text, Int)
 
+// The names of a stage and an exercise, and a student's id. A promotion ends a waiver by leaving it
+// at a stage that its student never returns to.
+pub type WaiverKey = (Text, Text, Text)
+
 // People are keyed by the id of their account.
 pub type State {
   pub instructors: store.Table<Text, Instructor> = store.Table(),
@@ -136,10 +142,7 @@ pub type State {
   pub critiques: store.Table<Numbered, Critique> = store.Table(),
   pub approvals: store.Table<(Text, Text), Approval> = store.Table(),  // by student and instructor
   pub syllabuses: store.Table<Text, Syllabus> = store.Table(),         // by the name of the stage
-
-  // By the names of the stage and the exercise, and the student. A promotion leaves a waiver
-  // behind, at a stage that its student never returns to.
-  pub waivers: store.Table<(Text, Text, Text), Waiver> = store.Table(),
+  pub waivers: store.Table<WaiverKey, Waiver> = store.Table(),
 }
 
 pub State is store.Tables
@@ -153,6 +156,13 @@ pub fn State.is_instructor(self, id: Str) -> Bool {
 
 // A stage's syllabus is empty until the director sets one.
 pub fn State.syllabus(self, stage: Stage) -> Syllabus {
+  // The rules and the routes both call this, so it has a claim of its own.
+  claim if @syllabuses.row(stage.name) is some(saved) {
+    result == saved
+  } else {
+    result.exercises.is_empty()
+  }
+
   @syllabuses.get(stage.name) else Syllabus { exercises: [] }
 }
 
@@ -631,6 +641,8 @@ fn new_promotion(was: Student?, now: Student?) -> read Promotion? {
 }
 
 fn meets_syllabus(state: State, student: Str, stage: Stage, shown: Progress) -> Bool {
+  claim if shown.complete and shown == progress_of(state, student, stage) { result }
+
   exercises = state.syllabus(stage).exercises
   shown.exercises.size == exercises.size and every i, exercise in exercises {
     state.waivers.has((stage.name, exercise.name, student))
@@ -640,8 +652,18 @@ fn meets_syllabus(state: State, student: Str, stage: Stage, shown: Progress) -> 
 
 // These drawings are enough for the exercise, and each passes a different one of its references.
 fn is_passed(state: State, student: Str, exercise: Exercise, numbers: [Int]) -> Bool {
+  claim if lists_earliest_passes(state, student, exercise, numbers) {
+    result == (numbers.size >= exercise.needed)
+  }
+
   var passed = Set<Text>()
-  for number in numbers {
+  for done, number in numbers {
+    invariant every reference in passed {
+      any i in 0..done {
+        state.drawings.row((student, numbers[i]))?.reference == reference
+      }
+    }
+
     drawing = state.drawings.get((student, number)) else return false
     if not passes(drawing, exercise) or passed.has(drawing.reference) { return false }
     passed.add(drawing.reference)
