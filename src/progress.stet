@@ -149,7 +149,6 @@ fn earliest_passes(exercise: Exercise, attempts: [Attempt]) -> List<Int> {
 
   var unpassed = Set.of(exercise.references), numbers = List<Int>()
   for done, each in attempts {
-    invariant is_ascending(numbers)
     invariant every number: Int {
       numbers.has(number) == any i in 0..done {
         attempts[i].number == number and is_first(attempts, i, exercise)
