@@ -3,7 +3,8 @@
 An HTTP service where a painting atelier's instructors pass students from `prints` to `casts` to
 `life`. Students hand in the coordinates of landmarks on their drawings, and the service measures
 them against an instructor's reference. Instructors confirm the faults that recur, later drawings
-clear them, and a panel of two promotes the student from their dossier.
+clear them, and once the student has finished their stage's syllabus, a panel of two promotes them
+from their dossier.
 
 SPEC.md is the brief. NOTES.md has the open questions, and the rules that were decided here.
 
@@ -13,11 +14,12 @@ SPEC.md is the brief. NOTES.md has the open questions, and the rules that were d
     DIRECTOR_NAME=director DIRECTOR_PASSWORD='a long password' tmp/main
 
 It listens on `HOST` and `PORT` (127.0.0.1:8080), and keeps its data in the folder `DATA` (./data).
-Once it has written there, a version from before stage teachers may refuse to open that folder.
+Once it has written there, a version from before syllabuses may refuse to open that folder.
 The director's account is made on the first start. It can't be enrolled as a student, but a director
-who was enrolled under an older version stays so, and can still read every classmate's record.
+who was enrolled under an older version stays so, and can still read every classmate's record,
+including their progress and waivers. They can also waive their own exercises.
 
-This takes Anna through a fault and a promotion. It needs curl and python3.
+This takes Anna through a syllabus, a fault and a promotion. It needs curl and python3.
 
 ```sh
 api() { curl -s "127.0.0.1:8080$3" -X "$2" -H "Authorization: Bearer $1" ${4:+--json "$4"}; echo; }
@@ -35,15 +37,26 @@ head_of() {
 }
 api $tina POST /proportions '{"name": "head_width", "tolerance": 3,
   "span": {"from": "left", "to": "right"}, "against": {"from": "crown", "to": "chin"}}'
-plate=$(api $tina POST /references '{"title": "Bargue, plate 34", "stage": "prints",
-  "proportions": ["head_width"], "landmarks": '"$(head_of 35)"'}' | field id)
+add_plate() {
+  api $tina POST /references '{"title": "Bargue, plate '$1'", "stage": "prints",
+    "proportions": ["head_width"], "landmarks": '"$(head_of $2)"'}' | field id
+}
+plate=$(add_plate 34 35) child=$(add_plate 35 40) elder=$(add_plate 36 32)
+api $director PUT /syllabus/prints '{"exercises": [
+  {"name": "first_plate", "references": ["'$plate'"], "needed": 1, "max_error": 1},
+  {"name": "heads", "references": ["'$child'", "'$elder'"], "needed": 1, "max_error": 0.5}]}'
 draw() { api $anna POST $record/drawings '{"reference": "'$plate'", "landmarks": '"$(head_of $1)"'}'; }
 
 draw 42    # 20% too wide
 draw 38.5  # 10% too wide
 api $tina POST $record/faults '{"proportion": "head_width", "direction": "too_large"}'
 api $tina POST $record/critiques '{"drawing": 2, "text": "Check the temples against the plumb line."}'
-draw 35.7  # 2% too wide, which clears the fault
+draw 35.7  # 2% too wide, which clears the fault and passes the plate
+
+api $anna GET $record/progress  # first_plate has "passed_by":[3], and heads isn't done.
+api $tina PUT $record/approval '{"revision": 1}'  # 409 syllabus_incomplete
+api $director PUT $record/waivers/heads '{"reason": "Done in Siena"}'
+api $otto GET '/readiness?ready=true'  # Anna is listed, with 2 exercises done of 2.
 
 api $otto GET $record/dossier  # Its "revision" is 1.
 api $tina PUT $record/approval '{"revision": 1}'
@@ -53,6 +66,21 @@ api $otto PUT $record/approval '{"revision": 1}'  # {"promoted":true,"stage":"ca
 A panel needs an instructor who isn't among the dossier's `stage_teachers`, who are everyone that has
 been the student's usual teacher at their present stage. So an atelier whose instructors have all
 taught a student at this stage has to appoint another.
+
+## A syllabus
+
+Each exercise has a `name`, the `references` to choose from, how many of them are `needed`, and a
+`max_error`. A drawing passes its reference if it isn't a repeat, every proportion is right and its
+`overall_error` is at most `max_error`.
+
+Progress is `{"complete", "exercises"}`, for the student's present stage. Each exercise shows its
+four fields, `done`, its `waiver` (`reason` and `granted_at`, or null) and `passed_by`, which has the
+number of the earliest passing drawing of each passed reference. The dossier has it as `progress`,
+and so does each promotion, as it stood then. A promotion from before syllabuses has null.
+
+`GET /readiness` lists each `student` with counts of exercises (`done` and `total`) and of
+`open_faults`, their `approvals`, and whether they're `ready`, which is whether an approval would be
+accepted. `?ready=true` lists only those who are.
 
 ## An assessment
 
@@ -83,16 +111,20 @@ The faculty are the director and the instructors. `…` stands for `/students/:i
 | `DELETE /instructors/:id` | director | |
 | `POST /students` | director | `name`, `teacher` (an instructor's id) |
 | `PUT …/teacher` | director | `teacher` |
-| `GET /instructors`, `/students` | faculty | |
+| `GET /instructors`, `/students`, `/readiness` | faculty | |
 | `POST /proportions` | instructors | `name`, `span`, `against`, `tolerance` |
 | `POST /references` | instructors | `title`, `stage`, `landmarks`, `proportions` |
 | `GET /proportions`, `/references`, `/references/:id` | faculty, students | |
+| `PUT /syllabus/:stage` | director | `exercises` |
+| `GET /syllabus/:stage` | faculty, students | |
+| `PUT …/waivers/:name` | director | `reason` |
+| `DELETE …/waivers/:name` | director | |
 | `POST …/drawings` | that student | `reference`, `landmarks` |
 | `POST …/faults` | instructors | `proportion`, `direction` |
 | `POST …/critiques` | instructors | `drawing` (its number), `text` |
 | `PUT …/approval` | instructors | `revision`, from the dossier |
 | `DELETE …/approval` | instructors | |
-| `GET …`, `…/dossier`, `…/drawings`, `…/drawings/:number`, `…/faults`, `…/critiques` | faculty, that student | |
+| `GET …`, `…/dossier`, `…/progress`, `…/drawings`, `…/drawings/:number`, `…/faults`, `…/critiques` | faculty, that student | |
 | `GET /healthz` | anyone | |
 
 A list is `{"items", "next"}`, and takes `?limit=` and `?from=` with the last `next`. The dossier and
@@ -111,6 +143,13 @@ the faults come whole. A refusal is `{"error", "message"}`. A write that repeats
 
 The fit, which gives `offsets` and `overall_error`, is only tested, against the textbook formulas,
 with up to 200 landmarks at every scale. So is which drawings are refused as unmeasurable.
+
+**Proved of progress, as it's worked out** (src/progress.stet):
+- It has each exercise of the stage's syllabus, in order, with that student's waiver of it, if any.
+- `passed_by` has just the earliest passing drawing of each of the exercise's references, among the
+  student's own, in ascending order.
+- An exercise is `done` just when it's waived or has `needed` of those, and progress is `complete`
+  just when all are done.
 
 **Proved of every route, and checked again on every write** (src/state.stet):
 - A drawing is saved only with the assessment that `assess` gives for its saved landmarks and its
@@ -131,6 +170,12 @@ with up to 200 landmarks at every scale. So is which drawings are refused as unm
   didn't keep the list isn't on it.
 - Each promotion, and nothing else, adds a record of the stage, the usual teacher, the panel and the
   time, which lists every confirmed fault as open or overcome, as it then was.
+- A student is promoted only if each exercise of their stage's syllabus is then waived for them, or
+  has `needed` different references passed by their own drawings. The promotion records their
+  progress as it then was. No approval is saved while progress isn't complete.
+- Only the director sets a syllabus. Its references exist, are of its stage and are each listed once.
+- Only the director grants or withdraws a waiver. It's granted for an exercise of the student's
+  present syllabus, counts only at that stage, and is removed when that name is dropped.
 - A drawing, a critique, a reference, a proportion or a past promotion is never changed or removed.
 - Only the student adds their drawings. A critique is signed by the instructor who wrote it, and is
   of a drawing that exists. A reference's proportions are the atelier's of the same names.
@@ -140,28 +185,35 @@ with up to 200 landmarks at every scale. So is which drawings are refused as unm
 These trust the library's store and sign-in, and don't look again at rows that are already saved.
 They say what can't be saved. That a valid request is accepted, and saves what was sent, is only
 tested: for instance, that a right drawing does clear a fault, and a fair panel does promote. So are
-the other rules in NOTES.md, such as that a cleared fault has to recur before it's confirmed again.
+the other rules in NOTES.md, such as that a cleared fault has to recur before it's confirmed again,
+and that a waiver outlasts a change of syllabus that keeps its name.
 Nothing ties landmarks to the paper, so an old drawing with one of them nudged passes as new.
 
 **Proved of who may read a record** (src/privacy.stet), for anyone but the director and the current
 instructors:
-- A GET of someone else's record gets the same reply whatever is in it, and whether or not it exists.
+- A GET of someone else's record, including their progress and so their waivers, gets the same reply
+  whatever is in it, and whether or not it exists.
 - Nor does anything in another student's record affect the reply to a GET of the instructors, the
-  students, the proportions, the references, the caller's own entry or one of their own drawings.
+  students, readiness, the proportions, the references, a syllabus, the caller's own entry or one of
+  their own drawings.
 
 This trusts sign-in, and each one-line handler to pass its caller on. It says nothing of timing. That
-a student's own dossier and lists, and the replies to writes, give nothing away is only tested. One
-test hides a student's drawings, faults, critique, approvals, promotion and change of teacher from
-two classmates and a dismissed instructor, who try every route.
+a student's own dossier, progress and lists, and the replies to writes, give nothing away is only
+tested. One test hides a student's drawings, faults, critique, waiver, approvals, promotion and
+change of teacher from two classmates and a dismissed instructor, who try every route.
 
 **Only tested:**
-- What a reply shows. src/history.tests follows drawn histories of 300 steps, with dismissals and
-  restarts, and compares two students' dossiers with a plain model after each step.
+- What a reply shows, including who's ready. src/history.tests follows drawn histories of 300 steps,
+  with dismissals, changes of syllabus, waivers and restarts, and compares two students' dossiers and
+  readiness with a plain model after each step.
 - Simultaneous requests, and that acknowledged drawings and approvals survive crashes and power cuts.
 - That older data opens. test/upgrade.py starts on a small store that was saved before stage teachers
-  were kept, and tries its students, faults and approvals under today's rules.
+  and syllabuses, and tries its students, faults, approvals and promotion under today's rules.
 - Size. test/largest.py fills one student's record to every limit in the built server, which then
   used under 200 MB and sent the dossier in about 0.15 s. Measured by hand, critiques full of control
   characters make that dossier 55 MB, and 20 reads of it at once took about 900 MB. Handing in a
   drawing took 45 ms when 2,000 earlier ones differed from it in just one of 200 landmarks, and as
   long when it cleared 100 faults with nearly 1,000 drawings of evidence each.
+- The speed of readiness. test/readiness.py follows the largest syllabus for 100 students with 300
+  drawings each, and fails if a page takes a second. A page of them all took about 50 ms, and 65 ms
+  when each drawing had 200 landmarks and 50 proportions.
