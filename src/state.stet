@@ -75,6 +75,9 @@ pub data Syllabus { exercises: Exercises }
 pub Syllabus is Json
 
 pub fn Syllabus.has_exercise(self, name: Str) -> Bool {
+  // The rules and the routes both call this, so it has a claim of its own.
+  claim result == any exercise in @exercises { exercise.name == name }
+
   @exercises.any(exercise => exercise.name == name)
 }
 
