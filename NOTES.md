@@ -1,10 +1,10 @@
 # Notes
 
 ## Open questions about the spec
-- **Should a director who was enrolled under an older version be kept from classmates' progress?**
-  They're a student, but only a director can grant a waiver, and its reply is the progress. So they
-  stay the one exception to rule 6, and can also waive their own exercises. The alternative is to
-  end their enrollment, which nothing does today.
+- **May a withdrawn sheet, handed in again, clear a fault that was confirmed in between?** It's no
+  repeat, but it was drawn before the fault was confirmed, and rule 2 asks for a later drawing. So it
+  counts in every other way, and the fault stays open. The alternative is to let it clear the fault,
+  which the dossier would then show as overcome though the student had drawn nothing since.
 
 ## Rules that must always hold
 1. Moving or uniformly enlarging my drawing never changes its assessment.
@@ -25,6 +25,9 @@
 9. I'm promoted only if, at that moment, every exercise of my stage's syllabus is passed by my own
    drawings or waived by the director.
 10. What a promotion records of my progress is true, and never changes afterwards.
+11. Only an instructor withdraws my drawing, in their own name, and it stays in my record as I
+    handed it in.
+12. Once my drawing is withdrawn, it never helps to promote me or to confirm a fault against me.
 
 ## Other rules
 People
@@ -34,7 +37,8 @@ People
 - The director can read everything, but teaches and votes only if also appointed an instructor.
 - No director's account can be enrolled as a student (409 `director_cannot_enroll`). One that's
   already an instructor or a student gets `already_admitted`, as anyone would.
-- Any instructor may read, critique, confirm faults of and approve any student.
+- Any instructor may read, critique, confirm faults of and approve any student, and withdraw their
+  drawings.
 - An instructor who's dismissed loses those rights at once, and their waiting approvals end for
   good, for every student. If they return, they may approve afresh. Their students keep them as
   teacher until the director assigns another.
@@ -61,17 +65,28 @@ References and drawings
   even moved or resized, or if it gets exactly the assessment of one of the same reference. It's
   assessed and kept, with that one's number in `repeats`, but doesn't show a fault, clear one or
   pass a reference. So a drawing that was handed in against the wrong reference doesn't count
-  against the right one.
+  against the right one, unless it's withdrawn first.
 - A saved drawing keeps the assessment and the `repeats` that it was given, even by an older version.
+
+Withdrawing a drawing
+- A withdrawal can't be undone or reworded (409 `already_withdrawn`). It's refused for a drawing in
+  a confirmed fault's `evidence` or `cleared_by`, or a promotion's `passed_by` (409
+  `drawing_in_use`). A promotion that was saved before syllabuses names no drawing.
+- A withdrawn drawing keeps its number, landmarks, assessment and critiques, can still be critiqued,
+  and counts toward the limit on drawings. It passes no reference, shows no fault, is in no `trail`
+  and gives a panel nothing to judge.
+- It makes no new drawing a repeat, so its sheet can be handed in again. A drawing that's already
+  marked as a repeat stays so, and makes new ones repeats until it's withdrawn too.
+- A withdrawal doesn't alter `revision`.
 
 Syllabus, progress and waivers
 - Each stage has one syllabus, which starts empty. Only the director replaces it, and that holds at
   once for everyone at the stage. The faculty and the students may read any stage's.
 - A syllabus with an unknown reference gets 422 `no_such_reference`. Failing that, one with a
   reference of another stage, or one that's listed twice anywhere in it, gets 422 `bad_syllabus`.
-- A drawing passes its reference if it isn't a repeat, every proportion is right and its
-  `overall_error` is at most the exercise's `max_error`. It may be older than the syllabus, and a
-  later, worse drawing undoes nothing.
+- A drawing passes its reference if it isn't a repeat or withdrawn, every proportion is right and
+  its `overall_error` is at most the exercise's `max_error`. It may be older than the syllabus, and
+  a later, worse drawing undoes nothing.
 - An exercise is done when `needed` different references are passed, or it's waived. `passed_by` has
   the earliest passing drawing of each passed reference, ascending, even past `needed`. Progress is
   complete when every exercise is done, so an empty syllabus is complete.
@@ -84,16 +99,19 @@ Syllabus, progress and waivers
 Faults and promotion
 - A fault recurs when two drawings are off in the same proportion and direction. They needn't be
   consecutive. Once it's been cleared, it takes two more to confirm it again, as a new fault.
-- "Later" means handed in after the fault was confirmed. Such a drawing clears it without an
+- "Later" means first handed in after the fault was confirmed. Such a drawing clears it without an
   instructor's say, even if it's wrong in other ways. Erring in the other direction doesn't.
+- A sheet that's handed in again is as old as the withdrawn drawings that it would have repeated.
+  Which came first goes by drawings' numbers, or by the clock for a fault that was confirmed before
+  there were withdrawals.
 - A confirmed fault's `stage` is the latest among the references of its `evidence`, and only a
   drawing of a reference at that stage or a later one clears it. A right drawing from an earlier
   stage is still in its `trail`. Drawings that show it after it's confirmed don't raise its stage.
   A fault that an older version cleared stays cleared.
 - Students start at `prints`, and can be approved once they have a drawing from their current stage
-  that isn't a repeat, and their progress is complete. There's no promotion from `life`, and no
-  demotion. An approval's 409s come in the order `stale_dossier`, `last_stage`, `nothing_to_judge`,
-  `syllabus_incomplete`, and one that's refused isn't kept.
+  that isn't a repeat or withdrawn, and their progress is complete. There's no promotion from
+  `life`, and no demotion. An approval's 409s come in the order `stale_dossier`, `last_stage`,
+  `nothing_to_judge`, `syllabus_incomplete`, and one that's refused isn't kept.
 - A promotion records the progress as it stood. One that was saved before syllabuses shows null.
 - A student is ready just when an instructor's approval, with the present revision, would be
   accepted. `?ready=true` lists only those, with every page but the last full. `?ready=false` lists
@@ -108,13 +126,13 @@ Faults and promotion
   the student counts as a stage teacher. Any number of stage teachers' approvals may be waiting. The
   approval that makes a panel possible promotes, and is recorded with one of those that make it so.
 - An approval waits for a panel until it's withdrawn, its instructor is dismissed or a new fault is
-  confirmed. It doesn't lapse with time, and new drawings, critiques, cleared faults and a change of
-  teacher, syllabus or waiver don't end it.
+  confirmed. It doesn't lapse with time, and new or withdrawn drawings, critiques, cleared faults
+  and a change of teacher, syllabus or waiver don't end it.
 
 Sizes
 - A reference has 3 to 200 landmarks and 1 to 50 proportions. Their names have up to 40 lower-case
   letters, digits and underscores. A title has up to 200 bytes, and a critique up to 4,000.
 - A syllabus has up to 20 exercises, with different names that are spelled like a proportion's. Each
   has 1 to 50 references, `needed` from 1 to their number, and a `max_error` that's written like a
-  tolerance. A waiver's reason is limited like a critique.
+  tolerance. The reason for a waiver or a withdrawal is limited like a critique.
 - A student has at most 2,000 drawings, 2,000 critiques and 1,000 confirmed faults.
