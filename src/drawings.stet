@@ -8,8 +8,9 @@ import ./assessment { Assessment, Landmarks, Measurement, Name, Offset, Percent,
 import ./copies { is_copy }
 import ./faults
 import ./paging { Listing, Wanted, listing }
+import ./people { InstructorView, instructor_view }
 import ./references { ReferenceSummary }
-import ./state { database, Drawing, marks_a_repeat, Reference, State }
+import ./state { database, Drawing, marks_a_repeat, Reference, State, Withdrawal }
 
 const max_drawings = 2_000  // for each student
 
@@ -29,18 +30,26 @@ data AssessmentView {
   offsets: Map<Name, Offset>,
 }
 
+pub data WithdrawalView { by: InstructorView, reason: Text, withdrawn_at: Moment }
+
+fn withdrawal_view(state: State, drawing: Drawing) -> WithdrawalView? {
+  Withdrawal { by, reason, withdrawn_at } = try drawing.withdrawal
+  WithdrawalView { by: instructor_view(state, by), reason, withdrawn_at }
+}
+
 pub data DrawingView {
   number: Int,
   reference: ReferenceSummary,
   submitted_at: Moment,
   repeats: Int?,
+  withdrawal: WithdrawalView?,
   landmarks: Landmarks,
   assessment: AssessmentView,
 }
 
-DrawingView is Json { writes_null = true }
+pub DrawingView is Json { writes_null = true }
 
-fn view(state: State, number: Int, drawing: Drawing) -> DrawingView {
+pub fn view(state: State, number: Int, drawing: Drawing) -> DrawingView {
   reference = reference_of(state, drawing)
   Assessment { overall_error, measurements, offsets } = drawing.assessment
   var named_offsets = Map<Name, Offset>()
@@ -51,6 +60,7 @@ fn view(state: State, number: Int, drawing: Drawing) -> DrawingView {
     reference: references.summary(drawing.reference, reference),
     submitted_at: drawing.submitted_at,
     repeats: drawing.repeats,
+    withdrawal: withdrawal_view(state, drawing),
     landmarks: drawing.landmarks,
     assessment: AssessmentView { overall_error, measurements, offsets: named_offsets },
   }
@@ -114,6 +124,7 @@ pub data DrawingSummary {
   reference: ReferenceSummary,
   submitted_at: Moment,
   repeats: Int?,
+  withdrawal: WithdrawalView?,
   overall_error: Percent,
 }
 
@@ -125,6 +136,7 @@ pub fn summary(state: State, number: Int, drawing: Drawing) -> DrawingSummary {
     reference: references.summary(drawing.reference, reference_of(state, drawing)),
     submitted_at: drawing.submitted_at,
     repeats: drawing.repeats,
+    withdrawal: withdrawal_view(state, drawing),
     overall_error: drawing.assessment.overall_error,
   }
 }

@@ -23,6 +23,7 @@ import ./references
 import ./state { database, director_role }
 import ./syllabus
 import ./waivers
+import ./withdrawals
 
 // privacy.stet covers just these handlers. Add a new one there before you list it here.
 claim never uses saved_state.Database.read except [
@@ -48,6 +49,7 @@ fn add_routes(edit router: http.Router<Text>) {
   references.add_routes(edit router)
   syllabus.add_routes(edit router)
   drawings.add_routes(edit router)
+  withdrawals.add_routes(edit router)
   faults.add_routes(edit router)
   critiques.add_routes(edit router)
   progress.add_routes(edit router)

@@ -55,6 +55,9 @@ fn set_up_customer(name: Str) -> Customer {
     _ = student.draw(plate, Head { half_width: Coordinate(width) })
   }
 
+  expect student.draw(plate, Head { half_width: 50 }).int_at("number") == 8
+  expect teacher.withdraw(student, 8, "Wrong plate, {name}.").status() == 200
+
   passwords =
     json.object().put("password", "{name} password").put("new_password", "{name} password")
   expect student.client.post("/password", passwords.finish()).status() == 200
@@ -73,6 +76,7 @@ fn set_up_customer(name: Str) -> Customer {
       "PUT /syllabus/:stage",
       "/students/:id/approval",
       "/students/:id/waivers/*",
+      "/students/:id/drawings/:number/withdrawal",
       "POST /students/:id/critiques",
       "POST /students/:id/faults",
     ],
@@ -139,6 +143,8 @@ fn live_through_a_year(atelier: scenes.Atelier, cast: Str) -> scenarios.Reply {
 
   expect otto.confirm_wide_heads(anna).status() == 201
   expect otto.critique(anna, 1, "The temples wander.").status() == 201
+  expect atelier.draw(Head { half_width: 50 }).int_at("number") == 6
+  expect otto.withdraw(anna, 6).status() == 200
   expect scenes.waive(anna, "heads").status() == 200
   expect tina.approve(anna, 2).status() == 200
   expect otto.approve(anna, 2).text_at("stage") == "casts"
@@ -166,6 +172,8 @@ test "neither a student nor a dismissed instructor can tell how Anna's year went
       scenes.Atelier { ..atelier, anna: student }.draw_wide_heads()
       expect tina.confirm_wide_heads(student).status() == 201
       expect tina.critique(student, 1, "Too broad.").status() == 201
+      expect student.draw(plate, Head { half_width: 50 }).status() == 201
+      expect tina.withdraw(student, 3).status() == 200
       expect scenes.waive(student, "heads", "Done in Pisa").status() == 200
       expect otto.approve(student, 1).json_at("promoted") == "false"
     }

@@ -127,6 +127,13 @@ pub fn Person.critique(self, student: Person, drawing: Int, text: Str) -> Reply 
   )
 }
 
+pub fn Person.withdraw(self, student: Person, drawing: Int, reason: Str = "Wrong plate") -> Reply {
+  @client.put(
+    "{student.path()}/drawings/{drawing}/withdrawal",
+    json.object().put("reason", reason).finish(),
+  )
+}
+
 pub fn Person.read_dossier(self, student: Person) -> Reply {
   @client.get("{student.path()}/dossier")
 }

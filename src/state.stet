@@ -100,6 +100,9 @@ pub ExerciseProgress is Json { writes_null = true }
 pub data Progress { complete: Bool, exercises: List<ExerciseProgress> }
 pub Progress is Json
 
+// `by` is the id of the instructor who withdrew the drawing.
+pub data Withdrawal { by: Text, reason: CritiqueText, withdrawn_at: Moment }
+
 // `repeats` is the number of an earlier drawing, if this is that one handed in again. It then
 // counts neither toward a fault nor against one, nor toward a stage.
 pub data Drawing {
@@ -108,6 +111,7 @@ pub data Drawing {
   landmarks: Landmarks,
   assessment: Assessment,
   repeats: Int? = none,
+  withdrawal: Withdrawal? = none,
 }
 
 // `evidence` has the numbers of the drawings that showed it when it was confirmed, and
@@ -322,30 +326,58 @@ pub State is saved_state.Stored {
     kept_waivers_end = tx.keeps_rule("a name that's dropped takes its waivers with it", waivers_end)
     proved require kept_waivers_end
 
-    own_drawings = drawings.all_changes(before.drawings, ((student, number), was, _) => {
-      was is none and student == tx.user_id and number == before.drawings.count_under(student) + 1
+    own_drawings = drawings.all_changes(before.drawings, ((student, number), was, now) => {
+      if was is some(saved) {
+        return now == Drawing { ..saved, withdrawal: now?.withdrawal }
+      }
+
+      student == tx.user_id and number == before.drawings.count_under(student) + 1
     })
 
     kept_own_drawings = tx.keeps_rule(
-      "a student adds their own drawings in order, and nobody changes them",
+      "a student adds their own drawings in order, and they stay as they were handed in",
       own_drawings,
     )
     proved require kept_own_drawings
 
-    // The rules on faults go by a drawing's `assessment` and `repeats`, so those have to be true.
-    truly_assessed = drawings.all_changes(
-      before.drawings,
-      ((student, _), _, now) => now is some(drawing)
-        and is_truly_assessed(before, student, drawing),
+    signed_withdrawals = drawings.all_changes(before.drawings, (_, was, now) => {
+      withdrawal = now?.withdrawal else return was?.withdrawal is none
+      was?.withdrawal is none
+        and is_instructor
+        and withdrawal.by == tx.user_id
+        and withdrawal.withdrawn_at == tx.now
+    })
+
+    kept_signed_withdrawals = tx.keeps_rule(
+      "an instructor withdraws a drawing in their own name, and for good",
+      signed_withdrawals,
     )
+    proved require kept_signed_withdrawals
+
+    unused_when_withdrawn = drawings.all_changes(before.drawings, ((student, number), _, now) => {
+      now?.withdrawal is none or not is_in_use(after, student, number)
+    })
+
+    kept_unused_when_withdrawn = tx.keeps_rule(
+      "a drawing that a fault or a promotion names isn't withdrawn",
+      unused_when_withdrawn,
+    )
+    proved require kept_unused_when_withdrawn
+
+    // The rules on faults go by a drawing's `assessment` and `repeats`, so those have to be true.
+    // One that's withdrawn keeps those that it was given, even by an older version.
+    truly_assessed = drawings.all_changes(before.drawings, ((student, _), was, now) => {
+      was is not none or (now is some(drawing) and is_truly_assessed(before, student, drawing))
+    })
+
     kept_truly_assessed = tx.keeps_rule(
       "a drawing is truly assessed, against a reference that's open to its student",
       truly_assessed,
     )
     proved require kept_truly_assessed
 
-    repeats_marked = drawings.all_changes(before.drawings, ((student, _), _, now) => {
-      now is some(drawing) and is_rightly_marked(before, student, drawing)
+    repeats_marked = drawings.all_changes(before.drawings, ((student, _), was, now) => {
+      was is not none or (now is some(drawing) and is_rightly_marked(before, student, drawing))
     })
 
     kept_repeats_marked =
@@ -514,6 +546,17 @@ fn suits_stage(state: State, stage: Str, syllabus: Syllabus) -> Bool {
 fn is_present_exercise(state: State, id: Str, stage: Str, name: Str) -> Bool {
   student = state.students.get(id) else return false
   student.stage.name == stage and state.syllabus(student.stage).has_exercise(name)
+}
+
+fn is_in_use(state: State, id: Str, number: Int) -> Bool {
+  for row in state.faults.all().under(id) {
+    if row.read(fault => fault.cleared_by == number or fault.evidence.has(number)) { return true }
+  }
+
+  student = state.students.get(id) else return false
+  student.promotions.any(promotion => {
+    promotion.progress is some(shown) and shown.exercises.any(it => it.passed_by.has(number))
+  })
 }
 
 fn is_truly_assessed(state: State, id: Str, drawing: Drawing) -> Bool {

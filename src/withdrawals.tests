@@ -1,0 +1,119 @@
+import tasks
+import server/scenarios { kill, start }
+import ./scenes { Person, Studio, director, exercise, set_syllabus, with_studio }
+
+with scenarios
+
+// The syllabus for prints asks only for A, within an overall error of 1.
+fn with_one_exercise(scene: fn(Studio)) {
+  with_studio(studio => {
+    set_syllabus("prints", [exercise("first_plate", [studio.a])])
+    scene(studio)
+  })
+}
+
+fn drawing_of(student: Person, number: Int) -> scenarios.Reply {
+  student.client.get("{student.path()}/drawings/{number}")
+}
+
+test "a withdrawal is shown wherever its drawing is, and changes nothing else in it" {
+  with_one_exercise(studio => {
+    Studio { tina, anna, b, .. } = studio
+    for width in [101, 80] { anna.hand_in(b, width) }
+    critique = tina.critique(anna, 1, "Far too wide.")
+    handed_in = drawing_of(anna, 1)
+
+    scenarios.wait(1h)
+    reply = tina.withdraw(anna, 1, "Wrong plate")
+    expect reply.status() == 200 and reply.text_at("withdrawal.reason") == "Wrong plate"
+    expect reply.json_at("withdrawal.by") == critique.json_at("author")
+    expect reply.text_at("withdrawal.withdrawn_at").starts_with("2027-03-01T10:00:")
+    withdrawal = reply.json_at("withdrawal")
+    expect reply.body.replace(withdrawal, "null") == handed_in.body
+
+    kill()
+    start([])
+    expect drawing_of(anna, 1).body == reply.body
+    (listed, dossier) = (anna.client.get("{anna.path()}/drawings"), anna.read_dossier(anna))
+    expect listed.json_at("items.0.withdrawal") == withdrawal
+    expect listed.json_at("items.1.withdrawal") == "null"
+    expect dossier.json_at("drawings") == listed.json_at("items")
+    expect tina.critique(anna, 1, "This was plate A.").status() == 201
+  })
+}
+
+test "only a current instructor withdraws a drawing, once, and with a reason" {
+  with_one_exercise(studio => {
+    Studio { tina, otto, anna, bruno, b, .. } = studio
+    anna.hand_in(b, 101)
+    ugo = scenes.appoint("ugo")
+    scenes.dismiss(ugo)
+    for person in [anna, bruno, Person { id: "", client: director() }, ugo] {
+      refusal = person.withdraw(anna, 1)
+      expect refusal.status() == 403 and refusal.body == person.critique(anna, 1, "No.").body
+    }
+
+    for (student, number) in [(anna, 9), (anna, 0), (anna, -1), (bruno, 1), (otto, 1)] {
+      expect tina.withdraw(student, number).status() == 404
+    }
+
+    for reason in ["", " ", "x".repeat(4_001)] {
+      expect tina.withdraw(anna, 1, reason).status() == 400
+    }
+
+    longest = "x".repeat(4_000)
+    expect tina.withdraw(anna, 1, longest).status() == 200
+    again = otto.withdraw(anna, 1)
+    expect again.status() == 409 and again.text_at("error") == "already_withdrawn"
+    expect drawing_of(anna, 1).text_at("withdrawal.by.name") == "tina"
+    expect drawing_of(anna, 1).text_at("withdrawal.reason") == longest
+    expect bruno.client.get("{anna.path()}/drawings/1").status() == 404
+  })
+}
+
+test "a drawing that showed a confirmed fault, or cleared one, can't be withdrawn" {
+  with_one_exercise(studio => {
+    Studio { tina, anna, bruno, a, .. } = studio
+    for width in [120, 110] { anna.hand_in(a, width) }
+    expect tina.confirm_wide_heads(anna).status() == 201
+    anna.hand_in(a, 101)
+
+    dossier = anna.read_dossier(anna)
+    expect dossier.int_at("overcome_faults.0.cleared_by") == 3
+    for number in 1..=3 {
+      refusal = tina.withdraw(anna, number)
+      expect refusal.status() == 409 and refusal.text_at("error") == "drawing_in_use"
+    }
+
+    expect anna.read_dossier(anna).body == dossier.body
+    bruno.hand_in(a, 120)
+    expect tina.withdraw(bruno, 1).status() == 200
+  })
+}
+
+test "a drawing that a promotion names can't be withdrawn, and another leaves it as it was" {
+  with_one_exercise(studio => {
+    Studio { tina, otto, anna, a, .. } = studio
+    for width in [101, 102] { anna.hand_in(a, width) }
+    for instructor in [tina, otto] { expect instructor.approve(anna, 0).status() == 200 }
+    promotions = anna.read_dossier(anna).json_at("promotions")
+
+    expect tina.withdraw(anna, 1).text_at("error") == "drawing_in_use"
+    expect tina.withdraw(anna, 2).status() == 200
+    dossier = anna.read_dossier(anna)
+    expect dossier.text_at("student.stage") == "casts"
+    expect dossier.json_at("promotions") == promotions
+  })
+}
+
+test "when two instructors withdraw a drawing at once, the one who's accepted is named" {
+  with_one_exercise(studio => {
+    (anna, instructors) = (studio.anna, [studio.tina, studio.otto])
+    anna.hand_in(studio.b, 101)
+    statuses =
+      simulate(only: [], () => tasks.map_index(2, i => instructors[i].withdraw(anna, 1).status()))
+    expect statuses.sorted() == [200, 409]
+    accepted = instructors[if statuses[0] == 200 { 0 } else { 1 }]
+    expect drawing_of(anna, 1).text_at("withdrawal.by.id") == accepted.id
+  })
+}
