@@ -20,8 +20,8 @@ pub fn add_routes(edit router: http.Router<Text>) {
 
 data Reading { drawing: Int, error: Percent }
 
-// `trail` has every drawing that tested the fault's proportion, from the first that showed the
-// fault to the one that cleared it.
+// `trail` has every drawing that counts and tested the fault's proportion, from the first that
+// showed the fault to the one that cleared it.
 data FollowedFault { fault: format.Flat<FaultView>, trail: List<Reading> }
 
 pub data Dossier {
@@ -89,7 +89,7 @@ fn readings_by_proportion(state: State, student: Str) -> Map<Name, List<Reading>
   var readings = Map<Name, List<Reading>>()
   for row in state.drawings.all().under(student) {
     ((_, number), drawing) = (row.key(), row.value())
-    if drawing.repeats is not none { continue }
+    if not drawing.counts() { continue }
     for measurement in drawing.assessment.measurements {
       readings.get_or_insert(measurement.proportion, [])
         .push(Reading { drawing: number, error: measurement.error })

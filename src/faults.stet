@@ -44,7 +44,7 @@ pub fn recurring(state: State, student: Str) -> List<Recurring> {
     }
 
     ((_, number), drawing) = (row.key(), row.value())
-    if drawing.repeats is not none { continue }
+    if not drawing.counts() { continue }
     for measurement in drawing.assessment.measurements {
       invariant every seen, evidence in sightings {
         all_show(state, student, evidence, seen.proportion, seen.direction)
@@ -71,7 +71,7 @@ spec fn all_show(
 ) -> Bool {
   every number in evidence {
     state.drawings.row((student, number)) is some(drawing)
-      and drawing.repeats is none
+      and drawing.counts()
       and any each in drawing.assessment.measurements {
         each.proportion == proportion and each.off == direction
       }
@@ -177,7 +177,7 @@ spec fn after_drawing(
 
 // Erring the other way doesn't correct a fault.
 fn corrects(drawing: Drawing, fault: Fault) -> Bool {
-  if drawing.repeats is not none { return false }
+  if not drawing.counts() { return false }
   drawing.assessment.measurements.any(
     each => each.proportion == fault.proportion and each.off is none
   )

@@ -105,7 +105,7 @@ fn has_drawn_at(state: State, id: Str, stage: Stage) -> Bool {
     counts = row.read(drawing => {
       drawn_at = state.references.read(drawing.reference, it => it.stage)
         else panic("a reference is never removed")
-      drawing.repeats is none and drawn_at == stage
+      drawing.counts() and drawn_at == stage
     })
 
     if counts { return true }

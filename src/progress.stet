@@ -76,7 +76,7 @@ spec fn is_earliest_pass(state: State, student: Str, exercise: Exercise, number:
 data Attempt { number: Int, reference: Text, overall_error: Percent }
 
 fn attempt(number: Int, drawing: Drawing) -> Attempt? {
-  if drawing.repeats is not none { return none }
+  if not drawing.counts() { return none }
   if drawing.assessment.measurements.any(each => each.off is not none) { return none }
   Attempt { number, reference: drawing.reference, overall_error: drawing.assessment.overall_error }
 }

@@ -103,8 +103,7 @@ pub Progress is Json
 // `by` is the id of the instructor who withdrew the drawing.
 pub data Withdrawal { by: Text, reason: CritiqueText, withdrawn_at: Moment }
 
-// `repeats` is the number of an earlier drawing, if this is that one handed in again. It then
-// counts neither toward a fault nor against one, nor toward a stage.
+// `repeats` is the number of an earlier drawing, if this is that one handed in again.
 pub data Drawing {
   reference: Text,
   submitted_at: Moment,
@@ -112,6 +111,15 @@ pub data Drawing {
   assessment: Assessment,
   repeats: Int? = none,
   withdrawal: Withdrawal? = none,
+}
+
+// A repeat, or a drawing that's withdrawn, counts neither toward a fault nor against one, nor
+// toward a stage.
+pub fn Drawing.counts(self) -> Bool {
+  // The rules and the routes both call this, so it has a claim of its own.
+  claim result == (@repeats is none and @withdrawal is none)
+
+  @repeats is none and @withdrawal is none
 }
 
 // `evidence` has the numbers of the drawings that showed it when it was confirmed, and
@@ -518,6 +526,18 @@ pub State is saved_state.Stored {
     )
     proved require kept_syllabus_met
 
+    // A syllabus may be empty or waived, and then the rule above asks for no drawing.
+    something_judged = students.all_changes(before.students, (id, was, now) => {
+      promotion = new_promotion(was, now) else return true
+      has_work_at(after, id, promotion.from)
+    })
+
+    kept_something_judged = tx.keeps_rule(
+      "a student is promoted only with a drawing from their stage that counts",
+      something_judged,
+    )
+    proved require kept_something_judged
+
     // The rule on panels goes by this list, so it has to be complete.
     teachers_listed = students.all_changes(
       before.students,
@@ -626,7 +646,7 @@ fn is_no_easier(state: State, student: Str, drawing: Drawing, evidence: [Int]) -
 }
 
 fn measures(drawing: Drawing, proportion: Name, off: Direction?) -> Bool {
-  drawing.repeats is none
+  drawing.counts()
     and drawing.assessment.measurements.any(
       each => each.proportion == proportion and each.off == off
     )
@@ -686,6 +706,18 @@ fn new_promotion(was: Student?, now: Student?) -> read Promotion? {
   if later.stage == earlier.stage { none } else { later.promotions.last() }
 }
 
+fn has_work_at(state: State, student: Str, stage: Stage) -> Bool {
+  for row in state.drawings.all().under(student) {
+    is_work = row.read(drawing => {
+      drawing.counts() and state.references.read(drawing.reference, it => it.stage) == stage
+    })
+
+    if is_work { return true }
+  }
+
+  false
+}
+
 fn meets_syllabus(state: State, student: Str, stage: Stage, shown: Progress) -> Bool {
   claim if shown.complete and shown == progress_of(state, student, stage) { result }
 
@@ -720,7 +752,7 @@ fn is_passed(state: State, student: Str, exercise: Exercise, numbers: [Int]) -> 
 
 pub fn passes(drawing: Drawing, exercise: Exercise) -> Bool {
   exercise.references.has(drawing.reference)
-    and drawing.repeats is none
+    and drawing.counts()
     and drawing.assessment.measurements.all(each => each.off is none)
     and drawing.assessment.overall_error <= exercise.max_error
 }

@@ -380,6 +380,11 @@ test "only an instructor confirms a fault, and only one that has recurred" {
   expect confirming("anna", wide_heads([1, 2], by: "anna")) == rule
   expect confirming("otto", wide_heads([1, 2], by: "tina")) == rule
   expect confirming("tina", wide_heads([1, each(1, 3, 4, 5, 6, 7)])) == rule
+
+  var before = with_drawings()
+  set_withdrawal(edit before, 2)
+  expect broken_rule(before, "tina", state => state.faults.put(("anna", 1), wide_heads([1, 2])))
+    == rule
 }
 
 test "a fault is cleared only by a later, no easier drawing that gets the same proportion right" {
@@ -493,7 +498,7 @@ fn promoting(
   to: Stage = :casts,
   earlier_teachers: [Text] = [],
 ) -> Text? {
-  var before = atelier()
+  var before = with_drawings()
   edit_anna(edit before, anna => anna.earlier_teachers = copy earlier_teachers)
   before.approvals.put(("anna", "tina"), of_prints)
   if approval is some(given) { before.approvals.put(("anna", proposer), given) }
@@ -529,6 +534,7 @@ fn ready_for_life() -> State {
     anna.promotions = [from_prints("otto")]
   })
 
+  state.drawings.put(("anna", 7), drawing(head(42), "cast"))
   state.faults.put(("anna", 1), Fault { ..wide_heads([1, 2]), cleared_by: 6 })
   state.faults.put(("anna", 2), wide_heads([1, 2]))
   for instructor in ["otto", "tina"] {
@@ -650,8 +656,29 @@ test "a student is promoted only if each exercise is passed by their own drawing
   expect meets_syllabus(finished(), "anna", :prints, shown)
   expect not meets_syllabus(finished(), "bruno", :prints, shown)
   expect not meets_syllabus(finished(), "anna", :prints, Progress { ..shown, exercises: [] })
+  var mistaken = finished()
+  set_withdrawal(edit mistaken, 6)
+  expect not meets_syllabus(mistaken, "anna", :prints, shown)
   shown.exercises[0].passed_by = [1, each(1, 2, 3, 4, 5, 7)]
   expect not meets_syllabus(finished(), "anna", :prints, shown)
+}
+
+// The syllabus is empty, and there's only this drawing.
+fn promoting_on(student: Str, only: Drawing) -> Text? {
+  var before = with_references()
+  before.drawings.put((student, 1), only)
+  promoting_with(before, annas_progress(before))
+}
+
+test "a student is promoted only with a drawing from their stage that counts" {
+  wide = drawing(head(40))
+  expect promoting_on("anna", wide) is none
+
+  rule = "a student is promoted only with a drawing from their stage that counts"
+  expect promoting_on("bruno", wide) == rule
+  for wrong in [withdrawn(wide), Drawing { ..wide, repeats: 1 }, drawing(head(40), "cast")] {
+    expect promoting_on("anna", wrong) == rule
+  }
 }
 
 // Anna was Otto's student before she was Tina's, and the director now gives her to `teacher`.
@@ -677,7 +704,7 @@ test "the stage teachers are just those who have been the usual teacher at this 
   expect broken_rule(atelier(), "director", state => state.students.put("bruno", bruno)) == rule
 
   // A promotion has to start the list afresh.
-  var before = atelier()
+  var before = with_drawings()
   edit_anna(edit before, anna => anna.earlier_teachers = ["ugo"])
   for instructor in ["otto", "tina"] { before.approvals.put(("anna", instructor), of_prints) }
   expect broken_rule(before, "tina", state => edit_anna(edit state, anna => {

@@ -117,3 +117,74 @@ test "when two instructors withdraw a drawing at once, the one who's accepted is
     expect drawing_of(anna, 1).text_at("withdrawal.by.id") == accepted.id
   })
 }
+
+fn passed_by(student: Person) -> Text { student.progress().json_at("exercises.0.passed_by") }
+
+test "a withdrawn drawing shows no fault, and is in no trail" {
+  with_one_exercise(studio => {
+    Studio { tina, anna, a, .. } = studio
+    for width in [120, 110] { anna.hand_in(a, width) }
+    faults = "{anna.path()}/faults"
+    expect anna.client.get(faults).json_at("recurring.0.evidence") == "[1,2]"
+
+    expect tina.withdraw(anna, 2).status() == 200
+    expect anna.client.get(faults).json_at("recurring") == "[]"
+    expect anna.read_dossier(anna).json_at("unconfirmed_faults") == "[]"
+    expect tina.confirm_wide_heads(anna).text_at("error") == "not_recurring"
+
+    anna.hand_in(a, 115)
+    expect tina.confirm_wide_heads(anna).json_at("evidence") == "[1,3]"
+    trail = `[{"drawing":1,"error":20.00},{"drawing":3,"error":15.00}]`
+    expect anna.read_dossier(anna).json_at("open_faults.0.trail") == trail
+
+    // This shows the fault too, but isn't among its evidence.
+    anna.hand_in(a, 112)
+    expect tina.withdraw(anna, 4).status() == 200
+    expect anna.read_dossier(anna).json_at("open_faults.0.trail") == trail
+  })
+}
+
+test "a withdrawn drawing passes nothing and gives a panel nothing to judge, but approvals wait" {
+  with_one_exercise(studio => {
+    Studio { tina, otto, anna, a, .. } = studio
+    for width in [101, 102] { anna.hand_in(a, width) }
+    expect tina.approve(anna, 0).status() == 200
+    expect otto.withdraw(anna, 1).status() == 200 and passed_by(anna) == "[2]"
+    expect otto.withdraw(anna, 2).status() == 200 and passed_by(anna) == "[]"
+
+    expect otto.client.get("/readiness").json_at("items.0.ready") == "false"
+    expect otto.approve(anna, 0).text_at("error") == "nothing_to_judge"
+    dossier = anna.read_dossier(anna)
+    expect dossier.int_at("revision") == 0 and dossier.text_at("approvals.0.name") == "tina"
+
+    anna.hand_in(a, 100)
+    expect otto.approve(anna, 0).text_at("stage") == "casts"
+  })
+}
+
+test "of a withdrawal and a confirmation that race for one drawing, just one is accepted" {
+  with_one_exercise(studio => {
+    Studio { tina, otto, anna, a, .. } = studio
+    for width in [120, 110] { anna.hand_in(a, width) }
+    statuses = simulate(only: [], () => tasks.map_index(2, i => {
+      (if i == 0 { tina.withdraw(anna, 2) } else { otto.confirm_wide_heads(anna) }).status()
+    }))
+
+    expect statuses == [200, 409] or statuses == [409, 201]
+  })
+}
+
+test "of a withdrawal and a promotion that race for one drawing, just one is accepted" {
+  with_one_exercise(studio => {
+    Studio { tina, otto, anna, a, .. } = studio
+    anna.hand_in(a, 101)
+    expect tina.approve(anna, 0).status() == 200
+    statuses = simulate(only: [], () => tasks.map_index(2, i => {
+      (if i == 0 { tina.withdraw(anna, 1) } else { otto.approve(anna, 0) }).status()
+    }))
+
+    expect statuses.sorted() == [200, 409]
+    expect anna.read_dossier(anna).text_at("student.stage")
+      == if statuses[0] == 200 { "prints" } else { "casts" }
+  })
+}
