@@ -74,6 +74,7 @@ fn find_original(state: State, student: Str, drawing: Drawing) -> Int? {
   for row in state.drawings.all().under(student) {
     // `value` would copy each drawing, which is most of the time that handing one in takes.
     is_same = row.read(earlier => {
+      if earlier.withdrawal is not none { return false }
       is_copy(earlier.landmarks, drawing.landmarks)
         or (earlier.reference == drawing.reference and earlier.assessment == drawing.assessment)
     })
@@ -112,9 +113,10 @@ fn submit(caller: SignedIn<Text>, request: Request, id: Str, new: NewDrawing) ->
     }
 
     drawing.repeats = find_original(state, id, drawing)
+    hand_ins = state.withdrawn_hand_ins(id, drawing)
     state.drawings.insert((id, number), drawing)
     stages = faults.stages_drawn(state, id)
-    faults.clear_overcome(edit state.faults, id, number, drawing, stages)
+    faults.clear_overcome(edit state.faults, id, number, drawing, stages, hand_ins)
     Created(view(state, number, drawing)).respond()
   })
 }

@@ -8,7 +8,7 @@ import server/verbs { Verbs }
 import ./access
 import ./assessment { Direction, Name }
 import ./people { InstructorView, instructor_view }
-import ./state { database, Drawing, Fault, Numbered, Reference, Stage, State }
+import ./state { database, Drawing, Fault, HandIn, Numbered, Reference, Stage, State }
 
 const max_faults = 1_000  // for each student
 
@@ -122,16 +122,19 @@ fn stage_of(fault: Fault, stages: Stages) -> Stage {
   latest
 }
 
-// Call this as a drawing is handed in, with `stages` that include it.
+// Call this as a drawing is handed in, with `stages` that include it, and the earlier `hand_ins` of
+// its sheet. A sheet from before a fault was confirmed is no later drawing, whatever its number.
 pub fn clear_overcome(
   edit faults: store.Table<Numbered, Fault>,
   student: Str,
   number: Int,
   drawing: Drawing,
   stages: Stages,
+  hand_ins: [HandIn],
 ) {
   claim every key: Numbered {
-    faults.row(key) == after_drawing(key, (old faults).row(key), student, number, drawing, stages)
+    faults.row(key)
+      == after_drawing(key, (old faults).row(key), student, number, drawing, stages, hand_ins)
   }
 
   keys = faults.all().under(student).keys()
@@ -139,7 +142,7 @@ pub fn clear_overcome(
     invariant every other: Numbered {
       faults.row(other)
         == if keys[..done].has(other) {
-          after_drawing(other, (old faults).row(other), student, number, drawing, stages)
+          after_drawing(other, (old faults).row(other), student, number, drawing, stages, hand_ins)
         } else {
           (old faults).row(other)
         }
@@ -148,6 +151,7 @@ pub fn clear_overcome(
     fault = faults.get(key) else panic("its key was just listed")
     if fault.cleared_by is none
         and corrects(drawing, fault)
+        and hand_ins.all(hand_in => fault.was_confirmed_before(hand_in))
         and Int(stages[number]) >= Int(stage_of(fault, stages)) {
       faults.put(key, Fault { ..fault, cleared_by: number })
     }
@@ -161,11 +165,13 @@ spec fn after_drawing(
   number: Int,
   drawing: Drawing,
   stages: Stages,
+  hand_ins: [HandIn],
 ) -> Fault? {
   fault = try row
   is_cleared = key.0 == student
     and fault.cleared_by is none
     and corrects(drawing, fault)
+    and (every hand_in in hand_ins { fault.was_confirmed_before(hand_in) })
     and every shown_in in fault.evidence {
       stages.get(shown_in) is some(shown_at)
         and stages.get(number) is some(stage)
@@ -248,6 +254,7 @@ fn confirm(caller: SignedIn<Text>, request: Request, id: Str, kind: Kind) -> Res
       evidence: found.evidence,
       confirmed_by: tx.user_id,
       confirmed_at: tx.now,
+      drawings_seen: state.drawings.count_under(id),
     }
 
     state.faults.insert((id, number), fault)

@@ -123,7 +123,9 @@ pub fn Drawing.counts(self) -> Bool {
 }
 
 // `evidence` has the numbers of the drawings that showed it when it was confirmed, and
-// `cleared_by` is the number of the drawing that overcame it.
+// `cleared_by` is the number of the drawing that overcame it. `drawings_seen` is how many its
+// student had when it was confirmed, and is none only in a fault from before there were
+// withdrawals.
 pub data Fault {
   proportion: Name,
   direction: Direction,
@@ -131,6 +133,18 @@ pub data Fault {
   confirmed_by: Text,
   confirmed_at: Moment,
   cleared_by: Int? = none,
+  drawings_seen: Int? = none,
+}
+
+// When a sheet was handed in, and the number that it got.
+pub data HandIn { number: Int, at: Moment }
+
+pub fn Fault.was_confirmed_before(self, hand_in: HandIn) -> Bool {
+  // The rules and the routes both call this, so it has claims of its own.
+  claim if @drawings_seen is some(seen) and hand_in.number <= seen { not result }
+  claim if @drawings_seen is none and hand_in.at <= @confirmed_at { not result }
+
+  if @drawings_seen is some(seen) { seen < hand_in.number } else { @confirmed_at < hand_in.at }
 }
 
 pub type CritiqueText = Text
@@ -179,6 +193,18 @@ pub fn State.syllabus(self, stage: Stage) -> Syllabus {
   }
 
   @syllabuses.get(stage.name) else Syllabus { exercises: [] }
+}
+
+// Each time that the student handed in this sheet before, as a drawing that's now withdrawn.
+pub fn State.withdrawn_hand_ins(self, student: Str, sheet: Drawing) -> List<HandIn> {
+  var hand_ins = List<HandIn>()
+  for row in @drawings.all().under(student) {
+    if row.read(earlier => earlier.withdrawal is not none and looks_like(earlier, sheet)) {
+      hand_ins.push(HandIn { number: row.key().1, at: row.read(earlier => earlier.submitted_at) })
+    }
+  }
+
+  hand_ins
 }
 
 // A new atelier starts out like this, and `rules` proves that every change keeps it so.
@@ -410,7 +436,8 @@ pub State is saved_state.Stored {
     cleared_fairly = faults.all_changes(
       before.faults,
       ((student, _), was, now) => match (was, now) {
-        (none, some(fault)) => fault.cleared_by is none
+        (none, some(fault)) =>
+          fault.cleared_by is none and fault.drawings_seen == before.drawings.count_under(student)
         (some(open), some(fault)) =>
           fault == open or is_fair_clearing(before, after, student, open, fault)
         (_, none) => false
@@ -421,6 +448,22 @@ pub State is saved_state.Stored {
       cleared_fairly,
     )
     proved require kept_cleared_fairly
+
+    // The rule above takes a new drawing for a later one, which a sheet that's back may not be.
+    no_old_sheet_clears = drawings.all_changes(before.drawings, ((student, _), was, now) => {
+      (none, some(drawing)) = (was, now) else return true
+      hand_ins = before.withdrawn_hand_ins(student, drawing)
+      faults.all_old_rows(
+        before.faults,
+        fault => hand_ins.all(hand_in => fault.was_confirmed_before(hand_in)),
+      )
+    })
+
+    kept_no_old_sheet_clears = tx.keeps_rule(
+      "a withdrawn sheet that's handed in again clears no fault that was confirmed in between",
+      no_old_sheet_clears,
+    )
+    proved require kept_no_old_sheet_clears
 
     signed_critiques = critiques.all_changes(before.critiques, (_, was, now) => {
       was is none and is_instructor and now?.author == tx.user_id
@@ -590,14 +633,19 @@ fn is_rightly_marked(state: State, student: Str, drawing: Drawing) -> Bool {
   claim result == marks_a_repeat(state, student, drawing, drawing.repeats)
 
   if drawing.repeats is some(number) {
-    return state.drawings.get((student, number)) is some(earlier) and looks_like(earlier, drawing)
+    return state.drawings.get((student, number)) is some(earlier)
+      and makes_a_repeat(earlier, drawing)
   }
 
   for row in state.drawings.all().under(student) {
-    if row.read(earlier => looks_like(earlier, drawing)) { return false }
+    if row.read(earlier => makes_a_repeat(earlier, drawing)) { return false }
   }
 
   true
+}
+
+fn makes_a_repeat(earlier: Drawing, drawing: Drawing) -> Bool {
+  earlier.withdrawal is none and looks_like(earlier, drawing)
 }
 
 fn looks_like(earlier: Drawing, drawing: Drawing) -> Bool {
@@ -605,15 +653,15 @@ fn looks_like(earlier: Drawing, drawing: Drawing) -> Bool {
     or (earlier.reference == drawing.reference and earlier.assessment == drawing.assessment)
 }
 
-// `repeats` names one of the student's drawings that looks like this one, and is none only if they
-// have no such drawing.
+// `repeats` names one of the student's drawings that looks like this one and isn't withdrawn. It's
+// none only if they have no such drawing.
 pub spec fn marks_a_repeat(state: State, student: Str, drawing: Drawing, repeats: Int?) -> Bool {
   match repeats {
     some(number) =>
-      state.drawings.row((student, number)) is some(earlier) and looks_like(earlier, drawing)
+      state.drawings.row((student, number)) is some(earlier) and makes_a_repeat(earlier, drawing)
     none => every key: Numbered {
       if key.0 == student and state.drawings.row(key) is some(earlier) {
-        not looks_like(earlier, drawing)
+        not makes_a_repeat(earlier, drawing)
       }
     }
   }

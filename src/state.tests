@@ -340,6 +340,10 @@ test "a drawing is marked as a repeat just when it is one" {
   expect handing_in(before, "anna", Drawing { ..again, repeats: each(1, 7) }) == rule
   expect handing_in(before, "anna", Drawing { ..fresh, repeats: 2 }) == rule
   expect handing_in(before, "bruno", Drawing { ..again, repeats: 2 }) == rule
+
+  set_withdrawal(edit before, 2)
+  expect handing_in(before, "anna", again) is none
+  expect handing_in(before, "anna", Drawing { ..again, repeats: 2 }) == rule
 }
 
 fn wide_heads(take evidence: List<Int>, by: Str = "tina") -> Fault {
@@ -349,6 +353,7 @@ fn wide_heads(take evidence: List<Int>, by: Str = "tina") -> Fault {
     evidence,
     confirmed_by: by,
     confirmed_at: Moment.epoch(),
+    drawings_seen: 6,
   }
 }
 
@@ -407,6 +412,26 @@ test "a fault is cleared only by a later, no easier drawing that gets the same p
   expect clearing(before, right, Fault { ..cleared, evidence: [] }) == rule
   expect broken_rule(before, "tina", state => state.faults.remove(("anna", 1))) == rule
   expect confirming("tina", Fault { ..open, cleared_by: 6 }) == rule
+  expect confirming("tina", Fault { ..open, drawings_seen: each(none, some(5), some(7)) }) == rule
+}
+
+// Anna's sixth drawing is withdrawn, and she hands its sheet in again to clear this fault.
+fn clearing_with_sixth(open: Fault) -> Text? {
+  var before = with_drawings()
+  set_withdrawal(edit before, 6)
+  before.faults.put(("anna", 1), open)
+  clearing(before, drawing(head()), Fault { ..open, cleared_by: 7 })
+}
+
+test "a withdrawn sheet that's handed in again clears no fault that was confirmed in between" {
+  rule = "a withdrawn sheet that's handed in again clears no fault that was confirmed in between"
+  open = wide_heads([1, 2])
+  expect clearing_with_sixth(Fault { ..open, drawings_seen: 5 }) is none
+  expect clearing_with_sixth(open) == rule
+
+  older = Fault { ..open, drawings_seen: none }
+  expect clearing_with_sixth(Fault { ..older, confirmed_at: Moment.epoch() - 1s }) is none
+  expect clearing_with_sixth(older) == rule
 }
 
 test "one cast anywhere in a fault's evidence is enough to stop a print from clearing it" {

@@ -188,3 +188,82 @@ test "of a withdrawal and a promotion that race for one drawing, just one is acc
       == if statuses[0] == 200 { "prints" } else { "casts" }
   })
 }
+
+// Hands in a drawing, and returns its `repeats`.
+fn repeats_of_new(student: Person, reference: Str, width: Int) -> Text {
+  student.hand_in(reference, width)
+  drawing_of(student, student.read_dossier(student).int_at("drawings.size")).json_at("repeats")
+}
+
+test "a sheet that's withdrawn from the wrong plate can pass the right one" {
+  with_one_exercise(studio => {
+    Studio { tina, anna, a, b, .. } = studio
+    anna.hand_in(b, 101)
+    expect drawing_of(anna, 1).json_at("assessment.measurements.0")
+      == `{"proportion":"head_width","error":26.25,"off":"too_large"}`
+    expect tina.critique(anna, 1, "Far too wide.").status() == 201
+    expect tina.withdraw(anna, 1).status() == 200
+    expect repeats_of_new(anna, a, 101) == "null" and passed_by(anna) == "[2]"
+    expect repeats_of_new(anna, a, 101) == "2"
+
+    kill()
+    start([])
+    dossier = anna.read_dossier(anna)
+    expect dossier.text_at("critiques.0.text") == "Far too wide."
+    expect dossier.int_at("drawings.size") == 3
+    for i in 0..3 {
+      expect (dossier.json_at("drawings.{i}.withdrawal") != "null") == (i == 0)
+    }
+  })
+}
+
+test "a repeat stays one, and makes others, until it's withdrawn too" {
+  with_one_exercise(studio => {
+    Studio { otto, anna, a, b, .. } = studio
+    anna.hand_in(b, 101)
+    expect repeats_of_new(anna, a, 101) == "1"
+    expect otto.withdraw(anna, 1).status() == 200
+    expect drawing_of(anna, 2).int_at("repeats") == 1 and passed_by(anna) == "[]"
+    expect repeats_of_new(anna, a, 101) == "2"
+
+    for number in [2, 3] {
+      expect otto.withdraw(anna, number).int_at("repeats") == number - 1
+    }
+
+    expect repeats_of_new(anna, a, 101) == "null" and passed_by(anna) == "[4]"
+  })
+}
+
+fn cleared_by(student: Person) -> Text {
+  student.client.get("{student.path()}/faults").json_at("confirmed.0.cleared_by")
+}
+
+test "a sheet from before a fault was confirmed doesn't clear it by being handed in again" {
+  with_one_exercise(studio => {
+    Studio { tina, anna, a, .. } = studio
+    for width in [120, 110, 101] { anna.hand_in(a, width) }
+    scenarios.move_clock(each(0s, -10m))
+    expect tina.confirm_wide_heads(anna).status() == 201
+    for number in [3, 4] {
+      expect tina.withdraw(anna, number).status() == 200
+      expect repeats_of_new(anna, a, 101) == "null" and passed_by(anna) == "[{number + 1}]"
+      expect cleared_by(anna) == "null"
+    }
+
+    anna.hand_in(a, 102)
+    expect cleared_by(anna) == "6"
+  })
+}
+
+test "a sheet from after a fault was confirmed clears it, once it's against the right plate" {
+  with_one_exercise(studio => {
+    Studio { tina, anna, a, b, .. } = studio
+    for width in [120, 110] { anna.hand_in(a, width) }
+    expect tina.confirm_wide_heads(anna).status() == 201
+    scenarios.move_clock(each(0s, -10m))
+    anna.hand_in(b, 101)
+    expect tina.withdraw(anna, 3).status() == 200
+    anna.hand_in(a, 101)
+    expect cleared_by(anna) == "4"
+  })
+}
