@@ -17,7 +17,8 @@ data Named { name: Text }
 data Teacher { name: Text, has_left: Bool }
 data Student { stage: Text, teacher: Teacher }
 data Reading { drawing: Int, error: Percent }
-data Drawing { number: Int, repeats: Int? }
+data Withdrawal { by: Named, reason: Text }
+data Drawing { number: Int, repeats: Int?, withdrawal: Withdrawal? = none }
 data Critique { drawing: Int, author: Named, text: Text }
 data Sightings { proportion: Text, direction: Text, evidence: List<Int> }
 
@@ -106,6 +107,10 @@ fn Reference.proportions(self) -> List<Text> {
 // A head whose width and nose are out by these percentages. The tolerance is 3.
 data Sketch { reference: Reference, width: Int, nose: Int }
 
+fn Sketch.is_same_sheet(self, other: Sketch) -> Bool {
+  @width == other.width and @nose == other.nose
+}
+
 // A drawing that's new, and right in every proportion. The model takes its overall error from the
 // server, since assessment.tests covers that.
 data RightDrawing { number: Int, overall_error: Percent }
@@ -116,7 +121,7 @@ data Record {
   dismissed_approvers: List<Named> = [],  // at this revision, only to name what happens
   stage: Int = 0,
   sketches: List<Sketch> = [],
-  stages_drawn: Set<Int> = Set(),
+  sheets_before_fault: Map<Int, List<Sketch>> = Map(),  // by the number of the fault
   readings: Map<Text, List<Reading>> = Map(),
   syllabuses: List<List<Exercise>> = [[], [], []],
   right_drawings: Map<Text, List<RightDrawing>> = Map(),  // by the id of their reference
@@ -125,9 +130,8 @@ data Record {
 
 fn Record.draw(edit self, sketch: Sketch, reference_id: Str, reply: Reply) -> Text {
   if sketch.reference.stage > @stage { return "stage_not_reached" }
-  repeats = @sketches
-    .find_where(it => it.width == sketch.width and it.nose == sketch.nose)
-    .map(index => index + 1)
+  same_sheet = @dossier.drawings.filter(it => @sketches[it.number - 1].is_same_sheet(sketch))
+  repeats = same_sheet.first_where(it => it.withdrawal is none)?.number
   @sketches.push(sketch)
   number = @sketches.size
   @dossier.drawings.push(Drawing { number, repeats })
@@ -136,7 +140,6 @@ fn Record.draw(edit self, sketch: Sketch, reference_id: Str, reply: Reply) -> Te
     return if is_elsewhere { "repeated against another reference" } else { "repeated" }
   }
 
-  @stages_drawn.add(sketch.reference.stage)
   overcome = @dossier.overcome_faults.size
   var is_right = true
   for proportion in sketch.reference.proportions() {
@@ -151,10 +154,43 @@ fn Record.draw(edit self, sketch: Sketch, reference_id: Str, reply: Reply) -> Te
     @right_drawings.get_or_insert(reference_id, []).push(RightDrawing { number, overall_error })
   }
 
-  if @dossier.overcome_faults.size > overcome { return "cleared" }
-  was_too_easy =
-    @dossier.open_faults.any(fault => fault.trail.any(it => it.drawing == number and it.is_right()))
-  if was_too_easy { "right, at too early a stage" } else { "drawn" }
+  is_back = not same_sheet.is_empty()
+  if @dossier.overcome_faults.size > overcome {
+    return if is_back { "cleared by a sheet that's back" } else { "cleared" }
+  }
+
+  still_open = @dossier.open_faults.first_where(
+    fault => fault.trail.any(it => it.drawing == number and it.is_right())
+  ) else return if is_back { "handed in again" } else { "drawn" }
+  if is_hard_enough(sketch, still_open) {
+    "right, on too old a sheet"
+  } else {
+    "right, at too early a stage"
+  }
+}
+
+fn is_hard_enough(sketch: Sketch, fault: Fault) -> Bool {
+  stages[..sketch.reference.stage + 1].has(fault.stage)
+}
+
+fn Record.withdraw_drawing(edit self, number: Int, withdrawal: Withdrawal) -> Text {
+  if not 1 <= number <= @sketches.size { return "not_found" }
+  if @dossier.drawings[number - 1].withdrawal is not none { return "already_withdrawn" }
+  faults = @dossier.open_faults + @dossier.overcome_faults
+  exercises = @dossier.promotions.flat_map(it => it.progress.exercises)
+  if faults.any(it => it.evidence.has(number) or it.cleared_by == number)
+      or exercises.any(it => it.passed_by.has(number)) {
+    return "drawing_in_use"
+  }
+
+  progress = @progress()
+  @dossier.drawings[number - 1].withdrawal = withdrawal
+  for _, edit readings in @readings { readings.retain(it => it.drawing != number) }
+  for _, edit right in @right_drawings { right.retain(it => it.number != number) }
+  for edit fault in @dossier.open_faults { fault.trail.retain(it => it.drawing != number) }
+  for edit fault in @dossier.overcome_faults { fault.trail.retain(it => it.drawing != number) }
+  for edit seen in @dossier.unconfirmed_faults { seen.evidence.retain(it => it != number) }
+  if @progress() == progress { "drawing withdrawn" } else { "pass withdrawn" }
 }
 
 fn Reading.is_right(self) -> Bool { -3 <= @error <= 3 }
@@ -163,11 +199,14 @@ fn Record.stage_of(self, drawing: Int) -> Int { @sketches[drawing - 1].reference
 
 fn Record.note(edit self, proportion: Str, reading: Reading) {
   @readings.get_or_insert(proportion, []).push(reading)
-  (is_right, stages_tested) = (reading.is_right(), stages[..@stage_of(reading.drawing) + 1])
+  (is_right, sketch) = (reading.is_right(), @sketches[reading.drawing - 1])
   for edit fault in @dossier.open_faults {
     if fault.proportion != proportion { continue }
     fault.trail.push(reading)
-    if is_right and stages_tested.has(fault.stage) { fault.cleared_by = reading.drawing }
+    is_later = not @sheets_before_fault[fault.number].any(it => it.is_same_sheet(sketch))
+    if is_right and is_later and is_hard_enough(sketch, fault) {
+      fault.cleared_by = reading.drawing
+    }
   }
 
   @dossier.overcome_faults.append(@dossier.open_faults.filter(it => it.cleared_by is not none))
@@ -191,8 +230,10 @@ fn Record.confirm(edit self, by: Str, proportion: Str, direction: Str) -> Text {
   evidence = copy @evidence(proportion, direction)
   if evidence.size < 2 { return "not_recurring" }
   @evidence(proportion, direction).clear()
+  number = @dossier.open_faults.size + @dossier.overcome_faults.size + 1
+  @sheets_before_fault[number] = @sketches
   @dossier.open_faults.push(Fault {
-    number: @dossier.open_faults.size + @dossier.overcome_faults.size + 1,
+    number,
     proportion,
     direction,
     evidence,
@@ -274,7 +315,8 @@ fn Record.withdraw_waiver(edit self, name: Str) -> Text {
 fn Record.approve(edit self, by: Named, revision: Int, shown: Dossier) -> Text {
   if revision != @dossier.revision { return "stale_dossier" }
   if @stage == 2 { return "last_stage" }
-  if not @stages_drawn.has(@stage) { return "nothing_to_judge" }
+  to_judge = @dossier.drawings.filter(it => it.repeats is none and it.withdrawal is none)
+  if not to_judge.any(it => @stage_of(it.number) == @stage) { return "nothing_to_judge" }
   progress = @progress()
   if not progress.complete { return "syllabus_incomplete" }
   waiting = @dossier.approvals.filter(it => it != by)
@@ -397,6 +439,7 @@ table Action | weight: F64 {
   syllabus   | 1.5
   waive      | 2.5
   unwaive    | 0.7
+  undraw     | 5.0
 }
 
 fn pick<T: Copy>(edit rng: Rng, items: [T]) -> T { items[rng.below(items.size)] }
@@ -455,12 +498,23 @@ fn World.act(edit self, action: Action, edit rng: Rng) -> (Reply, Text) {
       }
 
       if rng.chance(0.1) { sketch = rng.choice(record.sketches) else sketch }
+      withdrawn = record.dossier.drawings.filter(it => it.withdrawal is not none)
+      if rng.chance(0.25) and rng.choice(withdrawn) is some(mistake) {
+        sketch = Sketch { ..record.sketches[mistake.number - 1], reference: sketch.reference }
+      }
+
       head = Head { half_width: out_by(35, sketch.width), nose: out_by(60, sketch.nose) }
       landmarks = head.landmarks(rng.between(1, 9), Coordinate(rng.between(-500, 500)))
       reference = @references[Int(sketch.reference)]
       body = scenes.drawing_of(reference, landmarks)
       reply = student.client.post("{student.path()}/drawings", body)
       (reply, record.draw(sketch, reference, reply))
+    }
+    :undraw => {
+      number = rng.below(record.sketches.size + 2)
+      withdrawal = Withdrawal { by, reason: "Meant for plate {rng.below(99)}." }
+      reply = instructor.withdraw(student, number, withdrawal.reason)
+      (reply, if has_left { "not_instructor" } else { record.withdraw_drawing(number, withdrawal) })
     }
     :confirm => {
       Sightings { proportion, direction, .. } = pick(edit rng, record.dossier.unconfirmed_faults)
@@ -525,9 +579,9 @@ fn World.act(edit self, action: Action, edit rng: Rng) -> (Reply, Text) {
 }
 
 const refusals: List<Text> = [
-  "already_admitted", "bad_syllabus", "last_stage", "no_such_drawing", "no_such_instructor",
-  "not_found", "not_instructor", "not_recurring", "nothing_to_judge", "stage_not_reached",
-  "stale_dossier", "syllabus_incomplete",
+  "already_admitted", "already_withdrawn", "bad_syllabus", "drawing_in_use", "last_stage",
+  "no_such_drawing", "no_such_instructor", "not_found", "not_instructor", "not_recurring",
+  "nothing_to_judge", "stage_not_reached", "stale_dossier", "syllabus_incomplete",
 ]
 
 // Returns the model's words for all that happened.
@@ -572,10 +626,10 @@ test "after each step of a long history, the dossiers are the model's" (seed: u6
 
 // This shows that such histories do reach the rare cases. After a change to the mix, try other
 // seeds.
-test "two histories reach every refusal, and every turn in a student's record" {
+test "three histories reach every refusal, and every turn in a student's record" {
   set_time_limit(120s)
   var outcomes = Set<Text>()
-  for seed in [7, 9] {
+  for seed in [2, 19, 31] {
     scenes.with_server(() => outcomes.add_all(follow_history(u64(seed), 400)))
   }
 
@@ -584,6 +638,11 @@ test "two histories reach every refusal, and every turn in a student's record" {
     "repeated against another reference",
     "cleared",
     "right, at too early a stage",
+    "drawing withdrawn",
+    "pass withdrawn",
+    "handed in again",
+    "cleared by a sheet that's back",
+    "right, on too old a sheet",
     "confirmed again",
     "critiqued",
     "approved beside one who left",
