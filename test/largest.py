@@ -8,6 +8,7 @@ import time
 
 LANDMARKS, PROPORTIONS, DRAWINGS, FAULTS, CRITIQUES = 200, 50, 2000, 1000, 2000
 PASSWORD = "a long password"
+right, wide, narrow = 500_000, 600_000, 400_000
 slowest = {}
 
 
@@ -50,7 +51,12 @@ def landmarks(width, serial=0):
     return {name(i): {"x": x, "y": y} for i, (x, y) in enumerate(points)}
 
 
-def fill_and_read():
+def withdraw(instructor, record, number, status=200):
+    path = f"{record}/drawings/{number}/withdrawal"
+    return call(instructor, "PUT", path, {"reason": "r" * 4000}, status)
+
+
+def set_up():
     director = post(None, "/login", {"name": "director", "password": PASSWORD}, 200)
     tina, otto, anna = (
         post(None, "/join", {"name": who, "password": PASSWORD}, 200)
@@ -59,16 +65,19 @@ def fill_and_read():
     for instructor in ("tina", "otto"):
         post(director, "/instructors", {"name": instructor})
     post(director, "/students", {"name": "anna", "teacher": tina["id"]})
-    record = "/students/" + anna["id"]
 
     names = [name(i) for i in range(PROPORTIONS)]
     height = {"from": name(2 * PROPORTIONS), "to": name(2 * PROPORTIONS + 1)}
     for i, each in enumerate(names):
         span = {"from": name(2 * i), "to": name(2 * i + 1)}
         post(tina, "/proportions", {"name": each, "span": span, "against": height, "tolerance": 3})
-    right, wide, narrow = 500_000, 600_000, 400_000
     plate = {"title": "t" * 200, "stage": "prints", "landmarks": landmarks(right), "proportions": names}
-    reference = post(tina, "/references", plate)["id"]
+    return tina, otto, anna, names, post(tina, "/references", plate)["id"]
+
+
+def fill_and_read():
+    tina, otto, anna, names, reference = set_up()
+    record = "/students/" + anna["id"]
     drawn = 0
 
     def draw(width, status=201):
@@ -107,6 +116,7 @@ def fill_and_read():
     # The last drawing clears them all at once, so it's compared with the most evidence.
     draw(right)
     draw(right, 409)
+    assert withdraw(otto, record, DRAWINGS, 409)["error"] == "drawing_in_use"
     dossier = call(otto, "GET", record + "/dossier")
     assert len(dossier["overcome_faults"]) == FAULTS
     assert (len(dossier["drawings"]), len(dossier["critiques"])) == (DRAWINGS, CRITIQUES)
@@ -118,14 +128,18 @@ def fill_and_read():
     for part in ("faults", "drawings?limit=200", f"drawings/{DRAWINGS}", "critiques?limit=200"):
         call(anna, "GET", f"{record}/{part}")
 
-    server.terminate()
-    assert server.wait(timeout=30) == 0
+
+def run(scene):
+    start()
+    try:
+        scene()
+        server.terminate()
+        assert server.wait(timeout=30) == 0
+    finally:
+        server.kill()
+    for route, seconds in slowest.items():
+        print(f"{route}: at most {seconds * 1000:.0f} ms")
 
 
-start()
-try:
-    fill_and_read()
-finally:
-    server.kill()
-for route, seconds in slowest.items():
-    print(f"{route}: at most {seconds * 1000:.0f} ms")
+if __name__ == "__main__":
+    run(fill_and_read)

@@ -1,5 +1,5 @@
 #!/usr/bin/env python3
-"""Opens old_data/, which was saved before stage teachers, terms and syllabuses were added.
+"""Opens old_data/, which was saved before stage teachers, terms, syllabuses and withdrawals.
 
 `upgrade.py record` wrote that folder, with PROGRAM built from the commit 7c488ca.
 """
@@ -123,8 +123,17 @@ def check():
     assert faults("anna", "overcome_faults") == [("casts", 4)]
     draw("anna", "prints", 102)
     assert faults("anna", "open_faults") == [("casts", None)]
+
+    # Her promotion names no drawing. Her first sheet is older than the open fault, by the clock.
+    assert [each["withdrawal"] for each in dossier("anna")["drawings"]] == [None] * 7
+    for number, status in ((2, 409), (4, 409), (1, 200)):
+        path = f"{record_of('anna')}/drawings/{number}/withdrawal"
+        call("tina", "PUT", path, {"reason": "Wrong plate"}, status)
+    draw("anna", "casts", 100)
+    assert dossier("anna")["drawings"][-1]["repeats"] is None
+    assert faults("anna", "open_faults") == [("casts", None)]
     draw("anna", "casts", 99)
-    assert faults("anna", "overcome_faults") == [("casts", 4), ("casts", 8)]
+    assert faults("anna", "overcome_faults") == [("casts", 4), ("casts", 9)]
 
     assert names("bruno", "stage_teachers") == ["otto"]
     assign("bruno", "vera")
