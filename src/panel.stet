@@ -8,7 +8,9 @@ import server/verbs { Verbs }
 import ./access
 import ./people { InstructorView, instructor_view }
 import ./progress { progress_of }
-import ./state { Approval, database, Progress, Promotion, Stage, State, Student }
+import ./state {
+  Approval, database, has_counted_drawing, Progress, Promotion, Stage, State, Student,
+}
 
 pub fn add_routes(edit router: http.Router<Text>) {
   router.write("PUT /students/:id/approval", approve)
@@ -100,6 +102,8 @@ pub fn is_ready(state: State, id: Str, student: Student, progress: Progress) -> 
 }
 
 fn has_drawn_at(state: State, id: Str, stage: Stage) -> Bool {
+  claim result == has_counted_drawing(state, id, stage)
+
   for row in state.drawings.all().under(id).reversed() {
     // `value` and `get` would copy all of their landmarks, for each student on a page of readiness.
     counts = row.read(drawing => {

@@ -197,14 +197,31 @@ pub fn State.syllabus(self, stage: Stage) -> Syllabus {
 
 // Each time that the student handed in this sheet before, as a drawing that's now withdrawn.
 pub fn State.withdrawn_hand_ins(self, student: Str, sheet: Drawing) -> List<HandIn> {
+  // The rules and the routes both call this, so it has a claim of its own.
+  claim every hand_in: HandIn {
+    result.has(hand_in) == is_withdrawn_hand_in(self, student, sheet, hand_in)
+  }
+
   var hand_ins = List<HandIn>()
   for row in @drawings.all().under(student) {
+    invariant every hand_in: HandIn {
+      is_done = _rest.rows_left().get((student, hand_in.number)) is none
+      hand_ins.has(hand_in) == (is_done and is_withdrawn_hand_in(self, student, sheet, hand_in))
+    }
+
     if row.read(earlier => earlier.withdrawal is not none and looks_like(earlier, sheet)) {
       hand_ins.push(HandIn { number: row.key().1, at: row.read(earlier => earlier.submitted_at) })
     }
   }
 
   hand_ins
+}
+
+spec fn is_withdrawn_hand_in(state: State, student: Str, sheet: Drawing, hand_in: HandIn) -> Bool {
+  state.drawings.row((student, hand_in.number)) is some(earlier)
+    and earlier.submitted_at == hand_in.at
+    and earlier.withdrawal is not none
+    and looks_like(earlier, sheet)
 }
 
 // A new atelier starts out like this, and `rules` proves that every change keeps it so.
@@ -755,6 +772,8 @@ fn new_promotion(was: Student?, now: Student?) -> read Promotion? {
 }
 
 fn has_work_at(state: State, student: Str, stage: Stage) -> Bool {
+  claim result == has_counted_drawing(state, student, stage)
+
   for row in state.drawings.all().under(student) {
     is_work = row.read(drawing => {
       drawing.counts() and state.references.read(drawing.reference, it => it.stage) == stage
@@ -764,6 +783,15 @@ fn has_work_at(state: State, student: Str, stage: Stage) -> Bool {
   }
 
   false
+}
+
+pub spec fn has_counted_drawing(state: State, student: Str, stage: Stage) -> Bool {
+  any key: Numbered {
+    key.0 == student
+      and state.drawings.row(key) is some(drawing)
+      and drawing.counts()
+      and state.references.row(drawing.reference)?.stage == stage
+  }
 }
 
 fn meets_syllabus(state: State, student: Str, stage: Stage, shown: Progress) -> Bool {
