@@ -14,12 +14,12 @@ SPEC.md is the brief. NOTES.md has the open questions, and the rules that were d
     DIRECTOR_NAME=director DIRECTOR_PASSWORD='a long password' tmp/main
 
 It listens on `HOST` and `PORT` (127.0.0.1:8080), and keeps its data in the folder `DATA` (./data).
-Once it has written there, a version from before syllabuses may refuse to open that folder.
+Once it has written there, a version from before withdrawals may refuse to open that folder.
 The director's account is made on the first start. It can't be enrolled as a student, but a director
 who was enrolled under an older version stays so, and can still read every classmate's record,
 including their progress and waivers. They can also waive their own exercises.
 
-This takes Anna through a syllabus, a fault and a promotion. It needs curl and python3.
+This takes Anna through a syllabus, a fault, a withdrawal and a promotion. It needs curl and python3.
 
 ```sh
 api() { curl -s "127.0.0.1:8080$3" -X "$2" -H "Authorization: Bearer $1" ${4:+--json "$4"}; echo; }
@@ -53,6 +53,9 @@ api $tina POST $record/faults '{"proportion": "head_width", "direction": "too_la
 api $tina POST $record/critiques '{"drawing": 2, "text": "Check the temples against the plumb line."}'
 draw 35.7  # 2% too wide, which clears the fault and passes the plate
 
+draw 32    # She meant this for another plate.
+api $tina PUT $record/drawings/4/withdrawal '{"reason": "Wrong plate"}'
+
 api $anna GET $record/progress  # first_plate has "passed_by":[3], and heads isn't done.
 api $tina PUT $record/approval '{"revision": 1}'  # 409 syllabus_incomplete
 api $director PUT $record/waivers/heads '{"reason": "Done in Siena"}'
@@ -67,11 +70,20 @@ A panel needs an instructor who isn't among the dossier's `stage_teachers`, who 
 been the student's usual teacher at their present stage. So an atelier whose instructors have all
 taught a student at this stage has to appoint another.
 
+## A drawing that was handed in by mistake
+
+Any instructor can withdraw it, for good, unless a confirmed fault or a promotion names it. It stays
+in the record, and counts toward no fault, exercise or promotion. Every drawing shows its
+`withdrawal`, which is null, or has `by`, `reason` and `withdrawn_at`.
+
+The student can then hand in that sheet again, and it's no repeat. If they already have, withdraw
+that repeat too. The sheet can't clear a fault that was confirmed after it was first handed in.
+
 ## A syllabus
 
 Each exercise has a `name`, the `references` to choose from, how many of them are `needed`, and a
-`max_error`. A drawing passes its reference if it isn't a repeat, every proportion is right and its
-`overall_error` is at most `max_error`.
+`max_error`. A drawing passes its reference if it isn't a repeat or withdrawn, every proportion is
+right and its `overall_error` is at most `max_error`.
 
 Progress is `{"complete", "exercises"}`, for the student's present stage. Each exercise shows its
 four fields, `done`, its `waiver` (`reason` and `granted_at`, or null) and `passed_by`, which has the
@@ -120,6 +132,7 @@ The faculty are the director and the instructors. `…` stands for `/students/:i
 | `PUT …/waivers/:name` | director | `reason` |
 | `DELETE …/waivers/:name` | director | |
 | `POST …/drawings` | that student | `reference`, `landmarks` |
+| `PUT …/drawings/:number/withdrawal` | instructors | `reason` |
 | `POST …/faults` | instructors | `proportion`, `direction` |
 | `POST …/critiques` | instructors | `drawing` (its number), `text` |
 | `PUT …/approval` | instructors | `revision`, from the dossier |
@@ -147,7 +160,7 @@ with up to 200 landmarks at every scale. So is which drawings are refused as unm
 **Proved of progress, as it's worked out** (src/progress.stet):
 - It has each exercise of the stage's syllabus, in order, with that student's waiver of it, if any.
 - `passed_by` has just the earliest passing drawing of each of the exercise's references, among the
-  student's own, in ascending order.
+  student's own, in ascending order. None is a repeat or withdrawn.
 - An exercise is `done` just when it's waived or has `needed` of those, and progress is `complete`
   just when all are done.
 
@@ -155,12 +168,17 @@ with up to 200 landmarks at every scale. So is which drawings are refused as unm
 - A drawing is saved only with the assessment that `assess` gives for its saved landmarks and its
   reference, which exists and is of a stage that the student has reached. It's marked as a repeat
   just when it's an earlier drawing of the student's, as it was or moved and resized, against any
-  reference, or has the same reference and assessment as one.
+  reference, or has the same reference and assessment as one. Those that are withdrawn by then are
+  left out.
+- Only a current instructor withdraws a drawing, in their own name, and never one that's in a fault's
+  `evidence` or `cleared_by`, or a promotion's `passed_by`. A withdrawal is never changed or removed.
 - A fault is confirmed only by an instructor, in their own name, and with two or more of the
-  student's drawings that are off in that proportion and direction, none of them a repeat.
+  student's drawings that are off in that proportion and direction, none of them a repeat or withdrawn.
 - A confirmed fault is never removed. It's cleared only by a drawing of the same student's that
   arrives after it was confirmed, isn't a repeat, and is assessed as right in the same proportion.
-  Its reference is of a stage no earlier than that of any drawing in the fault's `evidence`.
+  Its reference is of a stage no earlier than that of any drawing in the fault's `evidence`. Nor
+  would it have repeated a withdrawn drawing from before the fault was confirmed. For a fault that
+  an older version confirmed, that "before" trusts the clock.
 - A student's stage changes only to the next one, with the approvals of two different current
   instructors, one of whom isn't a stage teacher. Each gave their own, while the student was at
   that stage and had the present number of confirmed faults, and hasn't been dismissed since. The one
@@ -173,10 +191,13 @@ with up to 200 landmarks at every scale. So is which drawings are refused as unm
 - A student is promoted only if each exercise of their stage's syllabus is then waived for them, or
   has `needed` different references passed by their own drawings. The promotion records their
   progress as it then was. No approval is saved while progress isn't complete.
+- A student is promoted only if they then have a drawing from their stage that's neither a repeat nor
+  withdrawn. An approval that was given before a withdrawal still counts.
 - Only the director sets a syllabus. Its references exist, are of its stage and are each listed once.
 - Only the director grants or withdraws a waiver. It's granted for an exercise of the student's
   present syllabus, counts only at that stage, and is removed when that name is dropped.
-- A drawing, a critique, a reference, a proportion or a past promotion is never changed or removed.
+- A drawing, a critique, a reference, a proportion or a past promotion is never changed or removed,
+  except that a drawing may gain its withdrawal.
 - Only the student adds their drawings. A critique is signed by the instructor who wrote it, and is
   of a drawing that exists. A reference's proportions are the atelier's of the same names.
 - Only the director appoints instructors and assigns teachers, and nobody is a student and an
@@ -199,13 +220,13 @@ instructors:
 
 This trusts sign-in, and each one-line handler to pass its caller on. It says nothing of timing. That
 a student's own dossier, progress and lists, and the replies to writes, give nothing away is only
-tested. One test hides a student's drawings, faults, critique, waiver, approvals, promotion and
-change of teacher from two classmates and a dismissed instructor, who try every route.
+tested. One test hides a student's drawings, withdrawal, faults, critique, waiver, approvals,
+promotion and change of teacher from two classmates and a dismissed instructor, who try every route.
 
 **Only tested:**
-- What a reply shows, including who's ready. src/history.tests follows drawn histories of 300 steps,
-  with dismissals, changes of syllabus, waivers and restarts, and compares two students' dossiers and
-  readiness with a plain model after each step.
+- What a reply shows, including who's ready and each `trail`. src/history.tests follows drawn
+  histories of 300 steps, with withdrawals, dismissals, changes of syllabus, waivers and restarts,
+  and compares two students' dossiers and readiness with a plain model after each step.
 - Simultaneous requests, and that acknowledged drawings and approvals survive crashes and power cuts.
 - That older data opens. test/upgrade.py starts on a small store that was saved before stage teachers
   and syllabuses, and tries its students, faults, approvals and promotion under today's rules.
@@ -214,6 +235,10 @@ change of teacher from two classmates and a dismissed instructor, who try every 
   characters make that dossier 55 MB, and 20 reads of it at once took about 900 MB. Handing in a
   drawing took 45 ms when 2,000 earlier ones differed from it in just one of 200 landmarks, and as
   long when it cleared 100 faults with nearly 1,000 drawings of evidence each.
+- The most withdrawals. test/withdrawals.py hands in and withdraws one sheet up to the limit, with 100
+  faults open. Handing it in took up to 55 ms, withdrawing it 11 ms and the dossier 0.2 s. With
+  control characters in every reason and critique, that dossier is 97 MB, and 20 reads of it at once
+  took about 1.4 GB.
 - The speed of readiness. test/readiness.py follows the largest syllabus for 100 students with 300
   drawings each, and fails if a page takes a second. A page of them all took about 50 ms, and 65 ms
   when each drawing had 200 landmarks and 50 proportions.

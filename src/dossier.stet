@@ -14,7 +14,7 @@ import ./progress { progress_of }
 import ./state { database, Fault, Progress, State }
 
 pub fn add_routes(edit router: http.Router<Text>) {
-  // The largest dossier is about 15 MB, and writing its JSON could pass the usual limit.
+  // The largest dossier is about 20 MB, and writing its JSON could pass the usual limit.
   router.with(http.Options { cpu: 2s }, group => group.read("GET /students/:id/dossier", show))
 }
 
