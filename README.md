@@ -155,7 +155,8 @@ the faults come whole. A refusal is `{"error", "message"}`. A write that repeats
   landmarks lie.
 
 The fit, which gives `offsets` and `overall_error`, is only tested, against the textbook formulas,
-with up to 200 landmarks at every scale. So is which drawings are refused as unmeasurable.
+with up to 200 landmarks at every scale. So is which drawings are refused as unmeasurable. Wherever
+a drawing "passes" below, its `overall_error` is taken on trust from that fit.
 
 **Proved of progress, as it's worked out** (src/progress.stet):
 - It has each exercise of the stage's syllabus, in order, with that student's waiver of it, if any.
@@ -165,24 +166,24 @@ with up to 200 landmarks at every scale. So is which drawings are refused as unm
   just when all are done.
 
 **Proved of every route, and checked again on every write** (src/state.stet):
-- A drawing is saved only with the assessment that `assess` gives for its saved landmarks and its
-  reference, which exists and is of a stage that the student has reached. It's marked as a repeat
-  just when it's an earlier drawing of the student's, as it was or moved and resized, against any
-  reference, or has the same reference and assessment as one. Those that are withdrawn by then are
-  left out.
+- A drawing is saved only with the assessment that its landmarks earn, against a reference of a stage
+  that the student has reached.
+- A new drawing is marked as a repeat just when it matches an earlier one of the student's that isn't
+  withdrawn. Two drawings match if one is exactly the other, even moved or resized, whatever their
+  references. They also match if they have the same reference and assessment.
 - Only a current instructor withdraws a drawing, in their own name, and never one that's in a fault's
   `evidence` or `cleared_by`, or a promotion's `passed_by`. A withdrawal is never changed or removed.
 - A fault is confirmed only by an instructor, in their own name, and with two or more of the
   student's drawings that are off in that proportion and direction, none of them a repeat or withdrawn.
 - A confirmed fault is never removed. It's cleared only by a drawing of the same student's that
   arrives after it was confirmed, isn't a repeat, and is assessed as right in the same proportion.
-  Its reference is of a stage no earlier than that of any drawing in the fault's `evidence`. Nor
-  would it have repeated a withdrawn drawing from before the fault was confirmed. For a fault that
-  an older version confirmed, that "before" trusts the clock.
+  That drawing is of a stage no earlier than any drawing in the fault's `evidence`.
+- A drawing doesn't clear a fault if it matches a withdrawn one that was handed in before the fault
+  was confirmed. If an older version confirmed the fault, the clock is trusted to say which came first.
 - A student's stage changes only to the next one, with the approvals of two different current
-  instructors, one of whom isn't a stage teacher. Each gave their own, while the student was at
-  that stage and had the present number of confirmed faults, and hasn't been dismissed since. The one
-  exception is an approval that had already come back, under a version that let it.
+  instructors, one of whom isn't a stage teacher. Each approved in their own name, at that stage and
+  after the last fault was confirmed, and hasn't been dismissed since. But an older version restored
+  a dismissed instructor's approvals when they returned, and those that it restored still count.
 - The stage teachers are just those who have been the student's usual teacher since they enrolled or
   were last promoted, each listed once and in order. A teacher who was replaced under a version that
   didn't keep the list isn't on it.
@@ -192,7 +193,7 @@ with up to 200 landmarks at every scale. So is which drawings are refused as unm
   has `needed` different references passed by their own drawings. The promotion records their
   progress as it then was. No approval is saved while progress isn't complete.
 - A student is promoted only if they then have a drawing from their stage that's neither a repeat nor
-  withdrawn. An approval that was given before a withdrawal still counts.
+  withdrawn.
 - Only the director sets a syllabus. Its references exist, are of its stage and are each listed once.
 - Only the director grants or withdraws a waiver. It's granted for an exercise of the student's
   present syllabus, counts only at that stage, and is removed when that name is dropped.
@@ -208,7 +209,14 @@ They say what can't be saved. That a valid request is accepted, and saves what w
 tested: for instance, that a right drawing does clear a fault, and a fair panel does promote. So are
 the other rules in NOTES.md, such as that a cleared fault has to recur before it's confirmed again,
 and that a waiver outlasts a change of syllabus that keeps its name.
-Nothing ties landmarks to the paper, so an old drawing with one of them nudged passes as new.
+
+These rules still allow the following:
+- Nothing ties landmarks to the paper, so an old drawing with one of them nudged passes as new.
+  Against another reference, so does one whose coordinates were rounded as it was resized.
+- An approval still counts after the drawings that it was given for are withdrawn.
+- A promotion names only the drawings in its `passed_by`. So if the syllabus was empty or waived, the
+  drawings that the panel judged may be withdrawn afterwards, and handed in again at the next stage.
+- A withdrawn sheet that's handed in again can show a fault that was cleared in between.
 
 **Proved of who may read a record** (src/privacy.stet), for anyone but the director and the current
 instructors:
