@@ -1,5 +1,67 @@
 # Reviews
 
+## 2027-01-07, of 7f51a01 (where the review below didn't look)
+
+One very small bug, in retrying a write to an account. The code is the same as in the review below,
+so its bug and its questions are still open. Figures, A and "A 120" mean what they do there.
+
+### Bug: a retried join or change of password is refused, though it worked
+- **Input:** `POST /join` with the name `carla`, a password and `idempotency-key: k1`, sent twice, as
+  when the first reply is lost. Likewise Bruno's `POST /password`, twice with one token and one key.
+- **Right answer:** 200 both times. README.md says, with no exception, "A write that repeats an
+  `idempotency-key` header gets the first reply."
+- **What it did:** the second join got 409 `taken`, as if someone else had the name. The second change
+  got 401 `bad_key`, which doesn't tell Bruno that his password has changed. Nothing is lost, since
+  each can log in with the password that they sent. It may be README.md that should change.
+
+### For the owner to decide
+Each of these follows NOTES.md, but could hurt someone. The worst comes first.
+1. **A print still clears a fault that's been shown on casts,** if it was first confirmed on prints.
+   Anna hands in A 120 and A 110, the fault is confirmed, and she's promoted with it open. She draws
+   three casts that are 30%, 24% and 20% too wide. Tina can't confirm those (409 `not_recurring`).
+   Anna hands in the print A 101, and the fault is overcome, with nothing open or recurring. The casts
+   can never be evidence now, and her promotion to `life` records no open fault.
+2. **A student can pass a plate without drawing it.** Anna hands in a made-up guess at a reference of
+   12 landmarks, with an overall error of 30.1. She subtracts the reply's `offsets` from it, and hands
+   that in. Its overall error is 0.01, and it passes an exercise whose `max_error` is 0.1.
+3. **A sheet that's resized and rounded is new against the same reference too.** README.md and the
+   review below give this gap only for another reference. A 120, and then A 120 at a third of its size
+   to two places (chin's y 33.33, right's x 40, left's and right's y 16.67), are confirmed as a
+   recurring fault. An A 101 from before a fault was confirmed clears it when it comes back that way.
+   Of 60 drawings of 12 landmarks that I converted from points to millimetres, to two places, 55
+   passed as new. So this can happen by accident.
+4. **A forgotten password strands a record.** Anna, at `casts`, can't get back in, and the director
+   can't help. A new account starts at `prints` with no drawings or faults, and the old one can't be
+   removed from the list of students.
+5. **A mistyped reference leaves a false fault for good.** Tina enters a figure of 80 for a plate that
+   is one of 100. Anna's good drawings of 100 and 101 are confirmed as too wide. Withdrawing one then
+   gets 409 `drawing_in_use`, no route takes back a fault, and the reference can't be retired.
+6. **Whoever joins first under a name gets what's given to it.** A stranger joins as `ugo`, the director
+   appoints `Ugo`, and the stranger reads Anna's dossier. The only warning is the real Ugo's 409
+   `taken`. `otto` with a Cyrillic first letter is a separate account that looks the same on a panel.
+7. **A sheet that's on its side is refused one way, and clears a fault the other.** This belongs with
+   the bug below. Crown (100, 0), chin (0, 0), left (50, 0) and right (49, 100), against A, gets 422
+   `no_resemblance`. Turned the other way, it gets 201 and an overall error of 55.9, and clears an
+   open `head_width` fault.
+8. **A student with 2,000 drawings is stuck for good,** even if 1,999 are repeats, as from a client
+   that retries with no key. Withdrawing makes no room, so they can't draw at their next stage.
+9. **`/healthz` says `ok` while no write can be saved,** as after the data folder is removed.
+
+### What I tried
+All of it was in the built server, and gave the right answer except as above.
+- Accounts: names with accents, spaces and other alphabets, logging out, changing a password, old
+  tokens after a kill, one key from two people, and `DIRECTOR_NAME` set to a name that's taken.
+- Coordinates with exponents, extra zeros or a repeated name, errors at the largest measurable size,
+  odd paths and queries, paging through 1,003 references, and retrying writes with large replies.
+  The largest syllabus fits the 64 KiB body when it's indented by 4, and gets 413 at 8.
+- Data from the first version (77d5f97), opened directly and by way of 08d50ad and 524f9ae, after a
+  stop and after a kill. Two older versions refuse to start rather than drop a withdrawal.
+- A file that can't grow, full memory, a flipped byte, a data folder behind a link, and one that's
+  replaced or removed while in use. No write was acknowledged that it couldn't keep.
+- 240 races: appointing against enrolling, a waiver against a new syllabus, an approval against a
+  dismissal or a change of teacher, and one key four times. 2,061 dossiers, read while a record grew
+  from 1,200 to nearly 2,000 drawings of 200 landmarks, were each consistent, and took at most 0.22 s.
+
 ## 2027-01-07, of b416d67 (withdrawing a drawing)
 
 One small bug, which is older than withdrawals. I found none in withdrawals themselves.
