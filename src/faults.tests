@@ -1,6 +1,6 @@
 import tasks
-import server/scenarios
-import ./scenes { Atelier, Head, with_atelier, with_course }
+import server/scenarios { kill, start }
+import ./scenes { Atelier, Head, Person, Studio, with_atelier, with_course, with_studio }
 
 with scenarios
 
@@ -189,5 +189,67 @@ test "a mirrored drawing is judged on each proportion by itself, so it can clear
     _ = atelier.tina.confirm_wide_heads(atelier.anna)
     expect atelier.draw(Head { half_width: -35 }).json_at("assessment.overall_error") != "0.00"
     expect faults_of(atelier).int_at("confirmed.0.cleared_by") == 3
+  })
+}
+
+// Anna hands in A 120 and A 110, and Tina confirms that her heads are too wide.
+fn with_fault(scene: fn(Studio)) {
+  with_studio(studio => {
+    for width in [120, 110] { studio.anna.hand_in(studio.a, width) }
+    expect studio.tina.confirm_wide_heads(studio.anna).status() == 201
+    scene(studio)
+  })
+}
+
+fn promote_anna(studio: Studio) {
+  revision = studio.anna.read_dossier(studio.anna).int_at("revision")
+  expect studio.tina.approve(studio.anna, revision).status() == 200
+  expect studio.otto.approve(studio.anna, revision).text_at("stage") == "casts"
+}
+
+// The `stage` and `cleared_by` of the student's latest fault.
+fn standing(student: Person) -> (Text, Text) {
+  listed = student.client.get("{student.path()}/faults")
+  fault = "confirmed.{listed.int_at("confirmed.size") - 1}"
+  (listed.text_at("{fault}.stage"), listed.json_at("{fault}.cleared_by"))
+}
+
+test "a print doesn't clear a fault that casts have shown since it was confirmed" {
+  with_fault(studio => {
+    Studio { tina, anna, a, k, .. } = studio
+    promote_anna(studio)
+    for width in [130, 124, 121] { anna.hand_in(k, width) }
+    anna.hand_in(a, 101)
+    expect standing(anna) == ("casts", "null")
+    dossier = anna.read_dossier(anna)
+    expect dossier.text_at("open_faults.0.stage") == "casts"
+    expect dossier.json_at("open_faults.0.evidence") == "[1,2]" and dossier.int_at("revision") == 2
+    expect dossier.int_at("open_faults.0.trail.5.drawing") == 6
+
+    anna.hand_in(k, 102)
+    expect standing(anna) == ("casts", "7")
+    for number in 3..=5 { expect tina.withdraw(anna, number).status() == 200 }
+    kill()
+    start([])
+    expect standing(anna) == ("casts", "7")
+  })
+}
+
+test "only a drawing that shows an open fault raises its stage, and only until it's withdrawn" {
+  with_fault(studio => {
+    Studio { tina, anna, a, k, .. } = studio
+    promote_anna(studio)
+    for width in [90, 120] { anna.hand_in(k, width) }  // too small, and a repeat
+    expect standing(anna) == ("prints", "null")
+
+    anna.hand_in(k, 130)
+    anna.hand_in(a, 101)
+    expect standing(anna) == ("casts", "null")
+    expect tina.withdraw(anna, 5).status() == 200
+    expect standing(anna) == ("prints", "null")
+
+    anna.hand_in(a, 102)
+    anna.hand_in(k, 124)
+    expect standing(anna) == ("prints", "7")
   })
 }
