@@ -122,6 +122,7 @@ data Record {
   stage: Int = 0,
   sketches: List<Sketch> = [],
   sheets_before_fault: Map<Int, List<Sketch>> = Map(),  // by the number of the fault
+  shown_since: Map<Int, List<Int>> = Map(),             // likewise
   readings: Map<Text, List<Reading>> = Map(),
   syllabuses: List<List<Exercise>> = [[], [], []],
   right_drawings: Map<Text, List<RightDrawing>> = Map(),  // by the id of their reference
@@ -164,6 +165,8 @@ fn Record.draw(edit self, sketch: Sketch, reference_id: Str, reply: Reply) -> Te
   ) else return if is_back { "handed in again" } else { "drawn" }
   if is_hard_enough(sketch, still_open) {
     "right, on too old a sheet"
+  } else if still_open.stage != latest_stage(@sketches, still_open.evidence) {
+    "right, at an earlier stage than it's since been shown"
   } else {
     "right, at too early a stage"
   }
@@ -171,6 +174,16 @@ fn Record.draw(edit self, sketch: Sketch, reference_id: Str, reply: Reply) -> Te
 
 fn is_hard_enough(sketch: Sketch, fault: Fault) -> Bool {
   stages[..sketch.reference.stage + 1].has(fault.stage)
+}
+
+fn latest_stage(sketches: [Sketch], drawings: [Int]) -> Text {
+  stages[drawings.map(it => sketches[it - 1].reference.stage).sorted()[drawings.size - 1]]
+}
+
+fn Record.restage_open_faults(edit self) {
+  for edit fault in @dossier.open_faults {
+    fault.stage = latest_stage(@sketches, fault.evidence + @shown_since[fault.number])
+  }
 }
 
 fn Record.withdraw_drawing(edit self, number: Int, withdrawal: Withdrawal) -> Text {
@@ -190,6 +203,10 @@ fn Record.withdraw_drawing(edit self, number: Int, withdrawal: Withdrawal) -> Te
   for edit fault in @dossier.open_faults { fault.trail.retain(it => it.drawing != number) }
   for edit fault in @dossier.overcome_faults { fault.trail.retain(it => it.drawing != number) }
   for edit seen in @dossier.unconfirmed_faults { seen.evidence.retain(it => it != number) }
+  for _, edit shown in @shown_since { shown.retain(it => it != number) }
+  open_faults = copy @dossier.open_faults
+  @restage_open_faults()
+  if @dossier.open_faults != open_faults { return "stage lowered" }
   if @progress() == progress { "drawing withdrawn" } else { "pass withdrawn" }
 }
 
@@ -200,9 +217,14 @@ fn Record.stage_of(self, drawing: Int) -> Int { @sketches[drawing - 1].reference
 fn Record.note(edit self, proportion: Str, reading: Reading) {
   @readings.get_or_insert(proportion, []).push(reading)
   (is_right, sketch) = (reading.is_right(), @sketches[reading.drawing - 1])
+  direction = if reading.error > 0 { "too_large" } else { "too_small" }
   for edit fault in @dossier.open_faults {
     if fault.proportion != proportion { continue }
     fault.trail.push(reading)
+    if not is_right and fault.direction == direction {
+      @shown_since[fault.number].push(reading.drawing)
+    }
+
     is_later = not @sheets_before_fault[fault.number].any(it => it.is_same_sheet(sketch))
     if is_right and is_later and is_hard_enough(sketch, fault) {
       fault.cleared_by = reading.drawing
@@ -212,8 +234,8 @@ fn Record.note(edit self, proportion: Str, reading: Reading) {
   @dossier.overcome_faults.append(@dossier.open_faults.filter(it => it.cleared_by is not none))
   @dossier.overcome_faults.sort_by(it => it.number)
   @dossier.open_faults.retain(it => it.cleared_by is none)
+  @restage_open_faults()
 
-  direction = if reading.error > 0 { "too_large" } else { "too_small" }
   is_open =
     @dossier.open_faults.any(it => it.proportion == proportion and it.direction == direction)
   if not is_right and not is_open { @evidence(proportion, direction).push(reading.drawing) }
@@ -232,12 +254,13 @@ fn Record.confirm(edit self, by: Str, proportion: Str, direction: Str) -> Text {
   @evidence(proportion, direction).clear()
   number = @dossier.open_faults.size + @dossier.overcome_faults.size + 1
   @sheets_before_fault[number] = @sketches
+  @shown_since[number] = []
   @dossier.open_faults.push(Fault {
     number,
     proportion,
     direction,
     evidence,
-    stage: stages[evidence.map(drawing => @stage_of(drawing)).sorted()[evidence.size - 1]],
+    stage: latest_stage(@sketches, evidence),
     confirmed_by: Named { name: by },
     cleared_by: none,
     trail: @readings[proportion].filter(it => it.drawing >= evidence[0]),
@@ -638,6 +661,8 @@ test "three histories reach every refusal, and every turn in a student's record"
     "repeated against another reference",
     "cleared",
     "right, at too early a stage",
+    "right, at an earlier stage than it's since been shown",
+    "stage lowered",
     "drawing withdrawn",
     "pass withdrawn",
     "handed in again",

@@ -466,7 +466,21 @@ pub State is saved_state.Stored {
     )
     proved require kept_cleared_fairly
 
-    // The rule above takes a new drawing for a later one, which a sheet that's back may not be.
+    // A fault's evidence is fixed, but the drawings since may show it at a later stage.
+    not_shown_later = faults.all_changes(before.faults, ((student, _), was, now) => {
+      (some(open), some(fault)) = (was, now) else return true
+      number = fault.cleared_by else return true
+      stage = drawn_at(after, student, number) else return false
+      not is_shown_beyond(before, student, open, stage)
+    })
+
+    kept_not_shown_later = tx.keeps_rule(
+      "a fault isn't cleared at an earlier stage than a drawing that shows it",
+      not_shown_later,
+    )
+    proved require kept_not_shown_later
+
+    // The rules above take a new drawing for a later one, which a sheet that's back may not be.
     no_old_sheet_clears = drawings.all_changes(before.drawings, ((student, _), was, now) => {
       (none, some(drawing)) = (was, now) else return true
       hand_ins = before.withdrawn_hand_ins(student, drawing)
@@ -708,6 +722,94 @@ fn is_no_easier(state: State, student: Str, drawing: Drawing, evidence: [Int]) -
     reference = state.drawings.read((student, number), it => it.reference) else return false
     state.references.read(reference, it => Int(it.stage) <= Int(stage)) == true
   })
+}
+
+fn drawn_at(state: State, student: Str, number: Int) -> Stage? {
+  reference = try state.drawings.read((student, number), it => it.reference)
+  state.references.read(reference, it => it.stage)
+}
+
+// A drawing shows a fault if it's off in that way, and came after each time that one was cleared.
+pub spec fn shows(
+  state: State,
+  student: Str,
+  number: Int,
+  proportion: Name,
+  direction: Direction,
+) -> Bool {
+  state.drawings.row((student, number)) is some(drawing)
+    and measures(drawing, proportion, direction)
+    and is_since_cleared(state, student, number, proportion, direction)
+}
+
+pub spec fn is_since_cleared(
+  state: State,
+  student: Str,
+  number: Int,
+  proportion: Name,
+  direction: Direction,
+) -> Bool {
+  every earlier: Int {
+    if state.faults.row((student, earlier)) is some(fault)
+        and fault.proportion == proportion
+        and fault.direction == direction
+        and fault.cleared_by is some(cleared_by) {
+      cleared_by < number
+    }
+  }
+}
+
+// The number of the last drawing that cleared a fault of the same kind as this one.
+fn last_clearing(state: State, student: Str, like: Fault) -> Int? {
+  claim every number: Int {
+    is_since_cleared(state, student, number, like.proportion, like.direction)
+      == not (result is some(last) and number <= last)
+  }
+
+  var latest: Int? = none
+  keys = state.faults.keys_in(:under(student))
+  for done, key in keys {
+    invariant every i in 0..done {
+      if clearing_at(state, keys[i], like) is some(number) { latest is some(it) and number <= it }
+    }
+
+    invariant latest is none or any i in 0..done { clearing_at(state, keys[i], like) == latest }
+
+    number = clearing_at(state, key, like) else continue
+    latest = max(number, latest else number)
+  }
+
+  latest
+}
+
+fn clearing_at(state: State, key: Numbered, like: Fault) -> Int? {
+  try state.faults.read(key, fault => {
+    is_alike = fault.proportion == like.proportion and fault.direction == like.direction
+    if is_alike { fault.cleared_by } else { none }
+  })
+}
+
+fn is_shown_beyond(state: State, student: Str, fault: Fault, stage: Stage) -> Bool {
+  claim result == any key: Numbered {
+    key.0 == student
+      and state.drawings.row(key) is some(drawing)
+      and state.references.row(drawing.reference) is some(reference)
+      and Int(reference.stage) > Int(stage)
+      and shows(state, student, key.1, fault.proportion, fault.direction)
+  }
+
+  cleared_by = last_clearing(state, student, fault)
+  for row in state.drawings.all().under(student) {
+    if cleared_by is some(last) and row.key().1 <= last { continue }
+    is_beyond = row.read(drawing => {
+      state.references.read(drawing.reference, it => Int(it.stage) > Int(stage)) == true
+        and measures(drawing, fault.proportion, fault.direction)
+    })
+
+    if is_beyond { return true }
+  }
+
+  false
 }
 
 fn measures(drawing: Drawing, proportion: Name, off: Direction?) -> Bool {

@@ -447,6 +447,38 @@ test "one cast anywhere in a fault's evidence is enough to stop a print from cle
     == "a fault is cleared only by a later, no easier drawing that gets the same proportion right"
 }
 
+// Anna's sixth drawing is this cast, and she hands in a right one of `reference`.
+fn clearing_after(cast: Drawing, reference: Str, earlier: Fault? = none) -> Text? {
+  var before = with_drawings()
+  edit_anna(edit before, anna => anna.stage = :casts)
+  before.drawings.put(("anna", 6), cast)
+  open = Fault { ..wide_heads([1, 2]), drawings_seen: 2 }
+  before.faults.put(("anna", 1), open)
+  if earlier is some(fault) { before.faults.put(("anna", 0), fault) }
+  clearing(before, drawing(head(35.5), reference), Fault { ..open, cleared_by: 7 })
+}
+
+test "a fault isn't cleared at an earlier stage than a drawing that shows it" {
+  wide = drawing(head(42), "cast")
+  expect clearing_after(wide, "cast") is none
+  for other in [drawing(head(28), "cast"), withdrawn(wide), Drawing { ..wide, repeats: 1 }] {
+    expect clearing_after(other, "plate") is none
+  }
+
+  overcome = Fault { ..wide_heads([1, 2]), cleared_by: 7 }
+  expect clearing_after(wide, "plate", overcome) is none
+
+  rule = "a fault isn't cleared at an earlier stage than a drawing that shows it"
+  expect clearing_after(wide, "plate") == rule
+  for other in [
+    Fault { ..overcome, cleared_by: 5 },
+    Fault { ..overcome, direction: :too_small },
+    Fault { ..overcome, proportion: "nose_length" },
+  ] {
+    expect clearing_after(wide, "plate", other) == rule
+  }
+}
+
 // Anna hands in her seventh drawing, and her fault is rewritten.
 fn clearing(before: State, seventh: Drawing, fault: Fault) -> Text? {
   broken_rule(before, "anna", state => {
