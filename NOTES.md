@@ -9,8 +9,7 @@
 ## Rules that must always hold
 1. Moving or uniformly enlarging my drawing never changes its assessment.
 2. A fault that's confirmed against me is cleared only by a later drawing of mine that tests the
-   same proportion and gets it right, at a stage no earlier than any of the drawings that it was
-   confirmed from.
+   same proportion and gets it right, at a stage no earlier than any drawing that then shows it.
 3. I'm promoted only by two instructors, at least one of whom has never been my usual teacher during
    that stage, and only by one stage at a time. A teacher who was replaced before stage teachers
    were kept doesn't count as having been one.
@@ -104,10 +103,14 @@ Faults and promotion
 - A sheet that's handed in again is as old as the withdrawn drawings that it would have repeated.
   Which came first goes by drawings' numbers, or by the clock for a fault that was confirmed before
   there were withdrawals.
-- A confirmed fault's `stage` is the latest among the references of its `evidence`, and only a
-  drawing of a reference at that stage or a later one clears it. A right drawing from an earlier
-  stage is still in its `trail`. Drawings that show it after it's confirmed don't raise its stage.
-  A fault that an older version cleared stays cleared.
+- An open fault's `stage` is the latest among the references of its `evidence` and of the drawings
+  that have shown it since. A repeat, a withdrawn drawing and an error in the other direction don't
+  show it. So a withdrawal may lower the stage again, but clears nothing. A change of stage doesn't
+  alter `evidence` or `revision`, or end an approval.
+- Only a drawing of a reference at a fault's stage or a later one clears it. A right drawing from an
+  earlier stage is still in its `trail`.
+- A cleared fault keeps the stage that it had then. One that an older version cleared stays cleared,
+  with the stage of its `evidence`.
 - Students start at `prints`, and can be approved once they have a drawing from their current stage
   that isn't a repeat or withdrawn, and their progress is complete. There's no promotion from
   `life`, and no demotion. An approval's 409s come in the order `stale_dossier`, `last_stage`,

@@ -177,7 +177,8 @@ a drawing "passes" below, its `overall_error` is taken on trust from that fit.
   student's drawings that are off in that proportion and direction, none of them a repeat or withdrawn.
 - A confirmed fault is never removed. It's cleared only by a drawing of the same student's that
   arrives after it was confirmed, isn't a repeat, and is assessed as right in the same proportion.
-  That drawing is of a stage no earlier than any drawing in the fault's `evidence`.
+  That drawing is of a stage no earlier than any drawing that's in the fault's `evidence`, or that
+  then shows it.
 - A drawing doesn't clear a fault if it matches a withdrawn one that was handed in before the fault
   was confirmed. If an older version confirmed the fault, the clock is trusted to say which came first.
 - A student's stage changes only to the next one, with the approvals of two different current

@@ -46,7 +46,7 @@ fn show(caller: SignedIn<Text>, request: Request, id: Str) -> Dossier {
 
 pub fn show_for(state: State, caller: SignedIn<Text>, id: Str) -> Dossier {
   student = access.readable_student(state, caller, id)
-  (readings, stages) = (readings_by_proportion(state, id), faults.stages_drawn(state, id))
+  (readings, stages) = (readings_by_proportion(state, id), faults.stages_of(state, id))
   var overcome_faults = List<FollowedFault>(), open_faults = List<FollowedFault>()
   for row in state.faults.all().under(id) {
     fault = row.value()

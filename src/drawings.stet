@@ -113,10 +113,22 @@ fn submit(caller: SignedIn<Text>, request: Request, id: Str, new: NewDrawing) ->
     }
 
     drawing.repeats = find_original(state, id, drawing)
-    hand_ins = state.withdrawn_hand_ins(id, drawing)
+
+    // Most drawings correct nothing, and needn't wait for the stages to be worked out.
+    if faults.corrects_any(state, id, drawing) {
+      (stages, hand_ins) = (faults.stages_of(state, id), state.withdrawn_hand_ins(id, drawing))
+      faults.clear_overcome(
+        edit state.faults,
+        id,
+        number,
+        drawing,
+        reference.stage,
+        stages,
+        hand_ins,
+      )
+    }
+
     state.drawings.insert((id, number), drawing)
-    stages = faults.stages_drawn(state, id)
-    faults.clear_overcome(edit state.faults, id, number, drawing, stages, hand_ins)
     Created(view(state, number, drawing)).respond()
   })
 }

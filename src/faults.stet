@@ -8,7 +8,9 @@ import server/verbs { Verbs }
 import ./access
 import ./assessment { Direction, Name }
 import ./people { InstructorView, instructor_view }
-import ./state { database, Drawing, Fault, HandIn, Numbered, Reference, Stage, State }
+import ./state {
+  database, Drawing, Fault, HandIn, has_showing_beyond, Kind, Numbered, shows, Stage, State,
+}
 
 const max_faults = 1_000  // for each student
 
@@ -17,78 +19,124 @@ pub fn add_routes(edit router: http.Router<Text>) {
   router.write("POST /students/:id/faults", confirm)
 }
 
-// What's wrong, such as a head_width that's too_large.
-data Kind is Json { proportion: Name, direction: Direction }
+// The numbers of the drawings that show each kind of fault, in order.
+type Sightings = Map<Kind, List<Int>>
+
+spec fn has_sighting(sightings: Sightings, kind: Kind, number: Int) -> Bool {
+  sightings.get(kind) is some(numbers) and numbers.has(number)
+}
+
+// A fault that has been cleared can come back, but only the drawings since then show it.
+fn sightings_of(state: State, student: Str) -> Sightings {
+  claim every kind: Kind {
+    every number: Int {
+      has_sighting(result, kind, number) == shows(state, student, number, kind)
+    }
+  }
+
+  cleared_by = state.last_clearings(student)
+  var sightings = Sightings()
+  for row in state.drawings.all().under(student) {
+    invariant every kind: Kind {
+      every number: Int {
+        is_done = _rest.rows_left().get((student, number)) is none
+        has_sighting(sightings, kind, number) == (is_done and shows(state, student, number, kind))
+      }
+    }
+
+    // `value` would copy all of its landmarks.
+    kinds = row.read(drawing => kinds_in(drawing))
+    number = row.key().1
+    kinds_shown = kinds.filter(kind => not (cleared_by.get(kind) is some(last) and number <= last))
+    add_sighting(edit sightings, kinds_shown, number)
+  }
+
+  sightings
+}
+
+fn add_sighting(edit sightings: Sightings, kinds: [Kind], number: Int) {
+  claim every kind: Kind {
+    every other: Int {
+      has_sighting(sightings, kind, other)
+        == (has_sighting(old sightings, kind, other) or (other == number and kinds.has(kind)))
+    }
+  }
+
+  for done, shown in kinds {
+    invariant every kind: Kind {
+      every other: Int {
+        has_sighting(sightings, kind, other)
+          == (has_sighting(old sightings, kind, other)
+            or (other == number and kinds[..done].has(kind)))
+      }
+    }
+
+    sightings.get_or_insert(shown, []).push(number)
+  }
+}
+
+fn kinds_in(drawing: Drawing) -> List<Kind> {
+  claim every kind: Kind {
+    result.has(kind)
+      == (drawing.counts() and any each in drawing.assessment.measurements {
+        each.proportion == kind.proportion and each.off == kind.direction
+      })
+  }
+
+  if not drawing.counts() { return [] }
+  drawing.assessment.measurements.filter_map(each => Kind {
+    proportion: each.proportion,
+    direction: try each.off,
+  })
+}
 
 // A fault that an instructor could confirm, with the numbers of the drawings that show it.
 pub data Recurring { proportion: Name, direction: Direction, evidence: List<Int> }
 pub Recurring is Json
 
-// Leaves out a fault that's open. One that has been cleared can come back, but only the drawings
-// since then count.
+// Leaves out a fault that's open.
 pub fn recurring(state: State, student: Str) -> List<Recurring> {
   claim every found in result {
+    kind = Kind { proportion: found.proportion, direction: found.direction }
     Set.of(found.evidence).size >= 2
-      and all_show(state, student, found.evidence, found.proportion, found.direction)
+      and every number in found.evidence { shows(state, student, number, kind) }
   }
 
-  var latest = Map<Kind, Fault>()
-  for fault in state.faults.all().under(student).values() {
-    latest[Kind { proportion: fault.proportion, direction: fault.direction }] = fault
+  var open = Set<Kind>()
+  for row in state.faults.all().under(student) {
+    if row.read(fault => fault.cleared_by is none) { open.add(row.read(fault => fault.kind())) }
   }
 
-  var sightings = Map<Kind, List<Int>>()
-  for row in state.drawings.all().under(student) {
-    invariant every seen, evidence in sightings {
-      all_show(state, student, evidence, seen.proportion, seen.direction)
-    }
-
-    ((_, number), drawing) = (row.key(), row.value())
-    if not drawing.counts() { continue }
-    for measurement in drawing.assessment.measurements {
-      invariant every seen, evidence in sightings {
-        all_show(state, student, evidence, seen.proportion, seen.direction)
-      }
-
-      kind = Kind { proportion: measurement.proportion, direction: measurement.off else continue }
-      if latest.get(kind) is some(fault) and not was_cleared_before(fault, number) { continue }
-      sightings.get_or_insert(kind, []).push(number)
-    }
-  }
-
-  sightings.filter_map((kind, evidence) => {
-    if Set.of(evidence).size < 2 { return none }
+  sightings_of(state, student).filter_map((kind, evidence) => {
+    if open.has(kind) or Set.of(evidence).size < 2 { return none }
     Recurring { proportion: kind.proportion, direction: kind.direction, evidence }
   })
-}
-
-spec fn all_show(
-  state: State,
-  student: Str,
-  evidence: [Int],
-  proportion: Name,
-  direction: Direction,
-) -> Bool {
-  every number in evidence {
-    state.drawings.row((student, number)) is some(drawing)
-      and drawing.counts()
-      and any each in drawing.assessment.measurements {
-        each.proportion == proportion and each.off == direction
-      }
-  }
 }
 
 pub fn was_cleared_before(fault: Fault, drawing: Int) -> Bool {
   fault.cleared_by is some(number) and number < drawing
 }
 
-// The stage of each of a student's drawings, by its number.
-pub type Stages = Map<Int, Stage>
+// What the stages of a student's faults are worked out from. `drawn` has the stage of each drawing,
+// by its number.
+pub type Stages { drawn: Map<Int, Stage>, sightings: Sightings }
 
-pub fn stages_drawn(state: State, student: Str) -> Stages {
+pub fn stages_of(state: State, student: Str) -> Stages {
+  claim every fault: Fault {
+    every stage: Stage {
+      if is_shown_within(fault, result, stage) {
+        not has_showing_beyond(state, student, fault.kind(), stage)
+      }
+    }
+  }
+
+  Stages { drawn: stages_drawn(state, student), sightings: sightings_of(state, student) }
+}
+
+fn stages_drawn(state: State, student: Str) -> Map<Int, Stage> {
   claim every number, stage in result { is_drawn_at(state, (student, number), stage) }
 
-  var stages = Stages()
+  var stages = Map<Int, Stage>()
   for row in state.drawings.all().under(student) {
     invariant every number, stage in stages { is_drawn_at(state, (student, number), stage) }
 
@@ -106,54 +154,97 @@ spec fn is_drawn_at(state: State, key: Numbered, stage: Stage) -> Bool {
     and state.references.row(drawing.reference)?.stage == stage
 }
 
-// A fault's stage is the latest among the drawings that it was confirmed from.
+// An open fault's stage is the latest among its evidence and the drawings that have shown it since.
+// A cleared one keeps the stage that it had, which under an older version was its evidence's.
 fn stage_of(fault: Fault, stages: Stages) -> Stage {
-  claim every number in fault.evidence {
-    stages.get(number) is some(stage) and Int(stage) <= Int(result)
+  if fault.cleared_by is none { return open_stage(fault, stages) }
+  fault.stage_when_cleared else latest_stage(fault.evidence, stages.drawn)
+}
+
+fn open_stage(fault: Fault, stages: Stages) -> Stage {
+  claim every stage: Stage {
+    (Int(result) <= Int(stage)) == is_shown_within(fault, stages, stage)
   }
 
-  claim result == :prints or any number in fault.evidence { stages.get(number) == result }
+  latest_stage(fault.evidence + (stages.sightings.get(fault.kind()) else []), stages.drawn)
+}
+
+// No drawing that's in the fault's evidence, or that shows it, is from after this stage.
+spec fn is_shown_within(fault: Fault, stages: Stages, stage: Stage) -> Bool {
+  every number: Int {
+    if fault.evidence.has(number) or has_sighting(stages.sightings, fault.kind(), number) {
+      stages.drawn.get(number) is some(shown_at) and Int(shown_at) <= Int(stage)
+    }
+  }
+}
+
+fn latest_stage(numbers: [Int], drawn: Map<Int, Stage>) -> Stage {
+  claim every number in numbers {
+    drawn.get(number) is some(stage) and Int(stage) <= Int(result)
+  }
+
+  claim result == :prints or any number in numbers { drawn.get(number) == result }
 
   var latest = Stage.prints
-  for number in fault.evidence {
-    if Int(stages[number]) > Int(latest) { latest = stages[number] }
+  for number in numbers {
+    if Int(drawn[number]) > Int(latest) { latest = drawn[number] }
   }
 
   latest
 }
 
-// Call this as a drawing is handed in, with `stages` that include it, and the earlier `hand_ins` of
-// its sheet. A sheet from before a fault was confirmed is no later drawing, whatever its number.
+pub fn corrects_any(state: State, student: Str, drawing: Drawing) -> Bool {
+  for row in state.faults.all().under(student) {
+    if row.read(fault => fault.cleared_by is none and corrects(drawing, fault)) { return true }
+  }
+
+  false
+}
+
+// Call this as a drawing of that `stage` is handed in, with the earlier `hand_ins` of its sheet. A
+// sheet from before a fault was confirmed is no later drawing, whatever its number.
 pub fn clear_overcome(
   edit faults: store.Table<Numbered, Fault>,
   student: Str,
   number: Int,
   drawing: Drawing,
+  stage: Stage,
   stages: Stages,
   hand_ins: [HandIn],
 ) {
   claim every key: Numbered {
-    faults.row(key)
-      == after_drawing(key, (old faults).row(key), student, number, drawing, stages, hand_ins)
+    faults.row(key) == after_drawing(
+      key,
+      (old faults).row(key),
+      student,
+      number,
+      drawing,
+      stage,
+      stages,
+      hand_ins,
+    )
   }
 
   keys = faults.all().under(student).keys()
   for done, key in keys {
     invariant every other: Numbered {
+      row = (old faults).row(other)
       faults.row(other)
         == if keys[..done].has(other) {
-          after_drawing(other, (old faults).row(other), student, number, drawing, stages, hand_ins)
+          after_drawing(other, row, student, number, drawing, stage, stages, hand_ins)
         } else {
-          (old faults).row(other)
+          row
         }
     }
 
     fault = faults.get(key) else panic("its key was just listed")
     if fault.cleared_by is none
         and corrects(drawing, fault)
-        and hand_ins.all(hand_in => fault.was_confirmed_before(hand_in))
-        and Int(stages[number]) >= Int(stage_of(fault, stages)) {
-      faults.put(key, Fault { ..fault, cleared_by: number })
+        and hand_ins.all(hand_in => fault.was_confirmed_before(hand_in)) {
+      needed = open_stage(fault, stages)
+      if Int(stage) >= Int(needed) {
+        faults.put(key, Fault { ..fault, cleared_by: number, stage_when_cleared: needed })
+      }
     }
   }
 }
@@ -164,6 +255,7 @@ spec fn after_drawing(
   student: Str,
   number: Int,
   drawing: Drawing,
+  stage: Stage,
   stages: Stages,
   hand_ins: [HandIn],
 ) -> Fault? {
@@ -172,13 +264,10 @@ spec fn after_drawing(
     and fault.cleared_by is none
     and corrects(drawing, fault)
     and (every hand_in in hand_ins { fault.was_confirmed_before(hand_in) })
-    and every shown_in in fault.evidence {
-      stages.get(shown_in) is some(shown_at)
-        and stages.get(number) is some(stage)
-        and Int(shown_at) <= Int(stage)
-    }
+    and is_shown_within(fault, stages, stage)
 
-  if is_cleared { Fault { ..fault, cleared_by: number } } else { fault }
+  if not is_cleared { return fault }
+  Fault { ..fault, cleared_by: number, stage_when_cleared: open_stage(fault, stages) }
 }
 
 // Erring the other way doesn't correct a fault.
@@ -223,7 +312,7 @@ fn list(caller: SignedIn<Text>, request: Request, id: Str) -> Faults {
 
 pub fn list_for(state: State, caller: SignedIn<Text>, id: Str) -> Faults {
   _ = access.readable_student(state, caller, id)
-  stages = stages_drawn(state, id)
+  stages = stages_of(state, id)
   confirmed = state.faults.all()
     .under(id)
     .to_list()
@@ -258,6 +347,6 @@ fn confirm(caller: SignedIn<Text>, request: Request, id: Str, kind: Kind) -> Res
     }
 
     state.faults.insert((id, number), fault)
-    Created(view(state, number, fault, stages_drawn(state, id))).respond()
+    Created(view(state, number, fault, stages_of(state, id))).respond()
   })
 }

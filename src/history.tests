@@ -427,10 +427,11 @@ data World {
   students: List<Person>,
   references: List<Text>,
   records: List<Record>,
+  mix: Mix,
   gone: Set<Text> = Set(),
 }
 
-fn new_world() -> World {
+fn new_world(mix: Mix) -> World {
   faculty = instructors.map(name => scenes.appoint(name))
   tina = faculty[0]
   scenes.define_proportions(tina)
@@ -442,6 +443,7 @@ fn new_world() -> World {
       it => scenes.add_reference(tina, stages[it.stage], it.proportions())
     ),
     records: [new_record(), new_record()],
+    mix,
   }
 }
 
@@ -449,20 +451,23 @@ fn dossier_of(student: Person) -> Dossier {
   json.decode<Dossier>(student.read_dossier(student).body).sorted()
 }
 
-table Action | weight: F64 {
-  draw       | 14.0
-  confirm    | 8.0
-  critique   | 1.0
-  approve    | 2.5
-  withdraw   | 2.0
-  assign     | 1.0
-  dismiss    | 1.5
-  appoint    | 4.0
-  crash      | 0.3
-  syllabus   | 1.5
-  waive      | 2.5
-  unwaive    | 0.7
-  undraw     | 5.0
+// A history that's all about faults reaches turns in them that a mixed one seldom does.
+type Mix = mixed | about_faults
+
+table Action | weight: F64 | weight_about_faults: F64 {
+  draw       | 14.0        | 14.0
+  confirm    | 8.0         | 6.0
+  critique   | 1.0         | 0.0
+  approve    | 2.5         | 1.0
+  withdraw   | 2.0         | 0.0
+  assign     | 1.0         | 0.0
+  dismiss    | 1.5         | 0.0
+  appoint    | 4.0         | 0.0
+  crash      | 0.3         | 0.2
+  syllabus   | 1.5         | 0.0
+  waive      | 2.5         | 0.0
+  unwaive    | 0.7         | 0.0
+  undraw     | 5.0         | 9.0
 }
 
 fn pick<T: Copy>(edit rng: Rng, items: [T]) -> T { items[rng.below(items.size)] }
@@ -513,7 +518,10 @@ fn World.act(edit self, action: Action, edit rng: Rng) -> (Reply, Text) {
   edit record = @records[s]
   match action {
     :draw => {
-      errors = [-20, -10, -4, -3, -1, 0, 1, 2, 3, 4, 10, 20]
+      var errors: List<Int> = [-20, -10, -4, -3, -1, 0, 1, 2, 3, 4, 10, 20]
+
+      // So faults stay open longer.
+      if @mix is :about_faults { errors.extend([5, 6, 7, 8, 12, 15]) }
       var sketch = Sketch {
         reference: pick(edit rng, Reference.all),
         width: pick(edit rng, errors),
@@ -534,7 +542,8 @@ fn World.act(edit self, action: Action, edit rng: Rng) -> (Reply, Text) {
       (reply, record.draw(sketch, reference, reply))
     }
     :undraw => {
-      number = rng.below(record.sketches.size + 2)
+      drawn = record.sketches.size
+      number = if @mix is :mixed { rng.below(drawn + 2) } else { drawn - rng.below(4) }
       withdrawal = Withdrawal { by, reason: "Meant for plate {rng.below(99)}." }
       reply = instructor.withdraw(student, number, withdrawal.reason)
       (reply, if has_left { "not_instructor" } else { record.withdraw_drawing(number, withdrawal) })
@@ -608,11 +617,14 @@ const refusals: List<Text> = [
 ]
 
 // Returns the model's words for all that happened.
-fn follow_history(seed: u64, steps: Int) -> Set<Text> {
-  var rng = random.new(seed), world = new_world(), outcomes = Set<Text>()
+fn follow_history(seed: u64, steps: Int, mix: Mix) -> Set<Text> {
+  var rng = random.new(seed), world = new_world(mix), outcomes = Set<Text>()
 
   // Each history has its own mix, so that some promote at once, and others only after many faults.
-  weights = Action.all.map(it => it.weight * (0.2 + rng.float()))
+  weights = Action.all.map(it => {
+    (if mix is :mixed { it.weight } else { it.weight_about_faults }) * (0.2 + rng.float())
+  })
+
   for _ in 0..steps {
     action = Action.all[rng.weighted(weights) else panic("no weights")]
     (reply, outcome) = world.act(action, edit rng)
@@ -644,17 +656,24 @@ fn follow_history(seed: u64, steps: Int) -> Set<Text> {
 
 test "after each step of a long history, the dossiers are the model's" (seed: u64) {
   set_time_limit(5m)
-  scenes.with_server(() => _ = follow_history(seed, 300))
+  scenes.with_server(() => _ = follow_history(seed, 300, :mixed))
+}
+
+test "after each step of a history that's all about faults, they're the model's too" (seed: u64) {
+  set_time_limit(5m)
+  scenes.with_server(() => _ = follow_history(seed, 300, :about_faults))
 }
 
 // This shows that such histories do reach the rare cases. After a change to the mix, try other
 // seeds.
-test "three histories reach every refusal, and every turn in a student's record" {
+test "four histories reach every refusal, and every turn in a student's record" {
   set_time_limit(120s)
   var outcomes = Set<Text>()
   for seed in [2, 19, 31] {
-    scenes.with_server(() => outcomes.add_all(follow_history(u64(seed), 400)))
+    scenes.with_server(() => outcomes.add_all(follow_history(u64(seed), 400, :mixed)))
   }
+
+  scenes.with_server(() => outcomes.add_all(follow_history(18, 400, :about_faults)))
 
   turns: List<Text> = [
     "repeated",

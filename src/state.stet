@@ -125,7 +125,7 @@ pub fn Drawing.counts(self) -> Bool {
 // `evidence` has the numbers of the drawings that showed it when it was confirmed, and
 // `cleared_by` is the number of the drawing that overcame it. `drawings_seen` is how many its
 // student had when it was confirmed, and is none only in a fault from before there were
-// withdrawals.
+// withdrawals. A fault that an older version cleared has no `stage_when_cleared`.
 pub data Fault {
   proportion: Name,
   direction: Direction,
@@ -134,7 +134,14 @@ pub data Fault {
   confirmed_at: Moment,
   cleared_by: Int? = none,
   drawings_seen: Int? = none,
+  stage_when_cleared: Stage? = none,
 }
+
+// What's wrong, such as a head_width that's too_large.
+pub data Kind { proportion: Name, direction: Direction }
+pub Kind is Json
+
+pub fn Fault.kind(self) -> Kind { Kind { proportion: @proportion, direction: @direction } }
 
 // When a sheet was handed in, and the number that it got.
 pub data HandIn { number: Int, at: Moment }
@@ -222,6 +229,55 @@ spec fn is_withdrawn_hand_in(state: State, student: Str, sheet: Drawing, hand_in
     and earlier.submitted_at == hand_in.at
     and earlier.withdrawal is not none
     and looks_like(earlier, sheet)
+}
+
+// The number of the last drawing that cleared each kind of the student's faults.
+pub fn State.last_clearings(self, student: Str) -> Map<Kind, Int> {
+  // The rules and the routes both call this, so it has a claim of its own.
+  claim every kind: Kind {
+    every number: Int {
+      is_since_cleared(self, student, number, kind)
+        == not (result.get(kind) is some(last) and number <= last)
+    }
+  }
+
+  var latest = Map<Kind, Int>()
+  keys = @faults.keys_in(:under(student))
+  for done, key in keys {
+    invariant every i in 0..done {
+      if @faults.row(keys[i]) is some(fault) and fault.cleared_by is some(number) {
+        latest.get(fault.kind()) is some(last) and number <= last
+      }
+    }
+
+    invariant every kind, last in latest {
+      any i in 0..done {
+        @faults.row(keys[i]) is some(fault) and fault.kind() == kind and fault.cleared_by == last
+      }
+    }
+
+    (kind, cleared_by) = @faults.read(key, fault => (fault.kind(), fault.cleared_by))
+      else panic("its key was just listed")
+    number = cleared_by else continue
+    latest[kind] = max(number, latest.get(kind) else number)
+  }
+
+  latest
+}
+
+spec fn is_since_cleared(state: State, student: Str, number: Int, kind: Kind) -> Bool {
+  every other: Int {
+    if state.faults.row((student, other)) is some(fault) and fault.kind() == kind {
+      if fault.cleared_by is some(cleared_by) { cleared_by < number }
+    }
+  }
+}
+
+// A drawing shows a fault if it's off in that way, and came after each time that one was cleared.
+pub spec fn shows(state: State, student: Str, number: Int, kind: Kind) -> Bool {
+  state.drawings.row((student, number)) is some(drawing)
+    and measures(drawing, kind.proportion, kind.direction)
+    and is_since_cleared(state, student, number, kind)
 }
 
 // A new atelier starts out like this, and `rules` proves that every change keeps it so.
@@ -453,8 +509,9 @@ pub State is saved_state.Stored {
     cleared_fairly = faults.all_changes(
       before.faults,
       ((student, _), was, now) => match (was, now) {
-        (none, some(fault)) =>
-          fault.cleared_by is none and fault.drawings_seen == before.drawings.count_under(student)
+        (none, some(fault)) => fault.cleared_by is none
+          and fault.stage_when_cleared is none
+          and fault.drawings_seen == before.drawings.count_under(student)
         (some(open), some(fault)) =>
           fault == open or is_fair_clearing(before, after, student, open, fault)
         (_, none) => false
@@ -471,7 +528,7 @@ pub State is saved_state.Stored {
       (some(open), some(fault)) = (was, now) else return true
       number = fault.cleared_by else return true
       stage = drawn_at(after, student, number) else return false
-      not is_shown_beyond(before, student, open, stage)
+      not is_shown_beyond(before, student, open.kind(), stage)
     })
 
     kept_not_shown_later = tx.keeps_rule(
@@ -710,7 +767,7 @@ fn is_fair_clearing(before: State, after: State, student: Str, was: Fault, now: 
   number = now.cleared_by else return false
   drawing = after.drawings.get((student, number)) else return false
   was.cleared_by is none
-    and now == Fault { ..was, cleared_by: number }
+    and now == Fault { ..was, cleared_by: number, stage_when_cleared: now.stage_when_cleared }
     and not before.drawings.has((student, number))
     and measures(drawing, was.proportion, none)
     and is_no_easier(after, student, drawing, was.evidence)
@@ -729,87 +786,32 @@ fn drawn_at(state: State, student: Str, number: Int) -> Stage? {
   state.references.read(reference, it => it.stage)
 }
 
-// A drawing shows a fault if it's off in that way, and came after each time that one was cleared.
-pub spec fn shows(
-  state: State,
-  student: Str,
-  number: Int,
-  proportion: Name,
-  direction: Direction,
-) -> Bool {
-  state.drawings.row((student, number)) is some(drawing)
-    and measures(drawing, proportion, direction)
-    and is_since_cleared(state, student, number, proportion, direction)
-}
+fn is_shown_beyond(state: State, student: Str, kind: Kind, stage: Stage) -> Bool {
+  claim result == has_showing_beyond(state, student, kind, stage)
 
-pub spec fn is_since_cleared(
-  state: State,
-  student: Str,
-  number: Int,
-  proportion: Name,
-  direction: Direction,
-) -> Bool {
-  every earlier: Int {
-    if state.faults.row((student, earlier)) is some(fault)
-        and fault.proportion == proportion
-        and fault.direction == direction
-        and fault.cleared_by is some(cleared_by) {
-      cleared_by < number
-    }
-  }
-}
-
-// The number of the last drawing that cleared a fault of the same kind as this one.
-fn last_clearing(state: State, student: Str, like: Fault) -> Int? {
-  claim every number: Int {
-    is_since_cleared(state, student, number, like.proportion, like.direction)
-      == not (result is some(last) and number <= last)
-  }
-
-  var latest: Int? = none
-  keys = state.faults.keys_in(:under(student))
-  for done, key in keys {
-    invariant every i in 0..done {
-      if clearing_at(state, keys[i], like) is some(number) { latest is some(it) and number <= it }
-    }
-
-    invariant latest is none or any i in 0..done { clearing_at(state, keys[i], like) == latest }
-
-    number = clearing_at(state, key, like) else continue
-    latest = max(number, latest else number)
-  }
-
-  latest
-}
-
-fn clearing_at(state: State, key: Numbered, like: Fault) -> Int? {
-  try state.faults.read(key, fault => {
-    is_alike = fault.proportion == like.proportion and fault.direction == like.direction
-    if is_alike { fault.cleared_by } else { none }
-  })
-}
-
-fn is_shown_beyond(state: State, student: Str, fault: Fault, stage: Stage) -> Bool {
-  claim result == any key: Numbered {
-    key.0 == student
-      and state.drawings.row(key) is some(drawing)
-      and state.references.row(drawing.reference) is some(reference)
-      and Int(reference.stage) > Int(stage)
-      and shows(state, student, key.1, fault.proportion, fault.direction)
-  }
-
-  cleared_by = last_clearing(state, student, fault)
+  clearings = state.last_clearings(student)
+  cleared_by = clearings.get(kind)
   for row in state.drawings.all().under(student) {
     if cleared_by is some(last) and row.key().1 <= last { continue }
     is_beyond = row.read(drawing => {
       state.references.read(drawing.reference, it => Int(it.stage) > Int(stage)) == true
-        and measures(drawing, fault.proportion, fault.direction)
+        and measures(drawing, kind.proportion, kind.direction)
     })
 
     if is_beyond { return true }
   }
 
   false
+}
+
+pub spec fn has_showing_beyond(state: State, student: Str, kind: Kind, stage: Stage) -> Bool {
+  any key: Numbered {
+    key.0 == student
+      and shows(state, student, key.1, kind)
+      and state.drawings.row(key) is some(drawing)
+      and state.references.row(drawing.reference) is some(reference)
+      and Int(reference.stage) > Int(stage)
+  }
 }
 
 fn measures(drawing: Drawing, proportion: Name, off: Direction?) -> Bool {
