@@ -1,6 +1,6 @@
 import json
 import server/scenarios { TestClient, start }
-import ./scenes { director, log_in, with_studio }
+import ./scenes { Studio, director, log_in, with_studio }
 
 with scenarios
 
@@ -70,5 +70,75 @@ test "a replaced director can't read a record again by repeating an old request"
 
     restart_under("nuova", "nuova password")
     expect keyed.put(path, body).status() == 403
+  })
+}
+
+// ## Any succession
+
+table Named          | spelling: Str | account: Str {
+  nobody             | ""            | ""
+  first              | "director"    | "director"
+  second             | "nuova"       | "nuova"
+  second_in_capitals | "NUOVA"       | "nuova"
+  third              | "terza"       | "terza"
+  instructor         | "tina"        | "tina"
+  student            | "anna"        | "anna"
+}
+
+data Start { named: Named, has_password: Bool, is_after_kill: Bool }
+
+// What each of the director's routes replies. No request changes anything.
+fn directing(client: TestClient, studio: Studio) -> List<Int> {
+  (record, teacher) = (studio.bruno.path(), json.object().put("teacher", studio.tina.id).finish())
+  [
+    client.post("/instructors", `{"name":"nobody"}`),
+    client.delete("/instructors/nobody"),
+    client.post("/students", `{"name":"nobody","teacher":"nobody"}`),
+    client.put("{record}/teacher", teacher),
+    client.put("/syllabus/prints", scenes.syllabus_of([])),
+    client.put("{record}/waivers/heads", `{"reason":"Done in Siena"}`),
+    client.delete("{record}/waivers/heads"),
+    client.get("{record}/dossier"),
+    client.get("/readiness"),
+  ].map(reply => reply.status())
+}
+
+test "after any starts, only the last director to be named has a director's rights" (
+  starts: [Start; 5],
+) {
+  set_time_limit(120s)
+  with_studio(studio => {
+    var in_office = "director", clients = Map<Text, TestClient>()
+    clients["director"] = director()
+    clients["anna"] = studio.anna.client
+    for each in starts {
+      account = each.named.account
+      if each.is_after_kill { scenarios.kill() }
+      restart_under(each.named.spelling, if each.has_password { "{account} password" } else { "" })
+      if each.has_password and not ["", "tina"].has(account) and not clients.has(account) {
+        in_office = account
+        clients[account] = log_in(account)
+      }
+
+      for name, client in clients {
+        expect directing(client, studio)
+          == if name == in_office {
+            [422, 404, 422, 200, 200, 404, 404, 200, 200]
+          } else {
+            [403, 403, 403, 403, 403, 403, 403, 404, 403]
+          }
+      }
+
+      expect directing(studio.tina.client, studio) == [403, 403, 403, 403, 403, 403, 403, 200, 200]
+    }
+  })
+}
+
+test "whatever fails as a director is replaced, the server never serves two" {
+  with_studio(_ => {
+    former = director()
+    simulate(() => restart_under("nuova", "nuova password"))
+    login = scenarios.anonymous().post("/login", `{"name":"nuova","password":"nuova password"}`)
+    expect former.get("/students").status() == if login.status() == 200 { 403 } else { 200 }
   })
 }
