@@ -27,12 +27,17 @@
 11. Only an instructor withdraws my drawing, in their own name, and it stays in my record as I
     handed it in.
 12. Once my drawing is withdrawn, it never helps to promote me or to confirm a fault against me.
+13. A director who has been replaced never has a director's rights again.
 
 ## Other rules
 People
 - Anyone may make an account, but it sees nothing of the atelier until the director admits it.
   Nobody is a student and an instructor at once. Account names ignore case, but two may look alike
   in different alphabets.
+- When the service starts with `DIRECTOR_NAME` naming a director's account, new or old, every other
+  director stops being one, whatever tokens they hold. They keep their account, and any place as an
+  instructor or a student, and what they decided stands. If the name is unset, or is an account that
+  isn't a director's, or its account can't be made, nothing changes.
 - The director can read everything, but teaches and votes only if also appointed an instructor.
 - No director's account can be enrolled as a student (409 `director_cannot_enroll`). One that's
   already an instructor or a student gets `already_admitted`, as anyone would.

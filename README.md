@@ -16,8 +16,13 @@ SPEC.md is the brief. NOTES.md has the open questions, and the rules that were d
 It listens on `HOST` and `PORT` (127.0.0.1:8080), and keeps its data in the folder `DATA` (./data).
 Once it has written there, a version from before withdrawals may refuse to open that folder.
 The director's account is made on the first start. It can't be enrolled as a student, but a director
-who was enrolled under an older version stays so, and can still read every classmate's record,
-including their progress and waivers. They can also waive their own exercises.
+who was enrolled under an older version stays so, and until they're replaced can still read every
+classmate's record, including their progress and waivers. They can also waive their own exercises.
+
+To replace the director, start with a `DIRECTOR_NAME` that nobody has taken, and its password. Every
+other director then stops being one for good, so naming them again doesn't bring them back. Check
+that the new one can log in, since nothing changes if their account can't be made. An older version
+may have left several directors, and the first start that names one of them keeps only that one.
 
 This takes Anna through a syllabus, a fault, a withdrawal and a promotion. It needs curl and python3.
 

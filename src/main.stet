@@ -11,6 +11,7 @@ import server/members
 import server/saved_state
 import ./accounts
 import ./critiques
+import ./directors
 import ./dossier
 import ./drawings
 import ./faults
@@ -43,6 +44,9 @@ claim never uses saved_state.Database.read except [
   readiness.list,
 ]
 
+// No account that exists is ever given a role, so a director who's replaced can't become one again.
+claim before members.set_role(_, _, role, _, _) { role == 0 }
+
 fn add_routes(edit router: http.Router<Text>) {
   accounts.add_routes(edit router)
   people.add_routes(edit router)
@@ -73,7 +77,7 @@ pub fn main() {
   // Check the settings first, since opening the data may upgrade it, and that can't be undone.
   http_config.validate(host)
   with saved_state.Store = database.open() {
-    members.add_admin_from_env("DIRECTOR_NAME", "DIRECTOR_PASSWORD", database, role: director_role)
+    directors.install_from_env()
     cores.each(config.core_count(port), _ => {
       http.serve(
         host,

@@ -48,13 +48,16 @@ test "the director can't be enrolled as a student, but can be appointed an instr
   })
 }
 
-test "nor can one director enroll another" {
+test "a director who's replaced may be enrolled, and can't enroll the new one" {
   with_server(() => {
     tina = scenes.appoint("tina")
     scenarios.kill()
     scenarios.start(["DIRECTOR_NAME=deputy", "DIRECTOR_PASSWORD=deputy password"])
     body = json.object().put("name", "deputy").put("teacher", tina.id).finish()
-    expect director().post("/students", body).text_at("error") == "director_cannot_enroll"
+    expect director().post("/students", body).status() == 403
+    deputy = scenes.log_in("deputy")
+    expect deputy.post("/students", body).text_at("error") == "director_cannot_enroll"
+    expect deputy.post("/students", body.replace("deputy", "director")).status() == 201
   })
 }
 
