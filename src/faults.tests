@@ -253,3 +253,58 @@ test "only a drawing that shows an open fault raises its stage, and only until i
     expect standing(anna) == ("prints", "7")
   })
 }
+
+fn recurring_of(student: Person) -> Text {
+  listed = student.client.get("{student.path()}/faults").json_at("recurring")
+  expect student.read_dossier(student).json_at("unconfirmed_faults") == listed
+  listed
+}
+
+test "sheets from before a fault was cleared don't bring it back by being handed in again" {
+  with_fault(studio => {
+    Studio { tina, anna, a, .. } = studio
+    for width in [115, 112, 101] { anna.hand_in(a, width) }
+    for number in [3, 4] { expect tina.withdraw(anna, number).status() == 200 }
+    for width in [115, 112] { anna.hand_in(a, width) }
+    dossier = anna.read_dossier(anna)
+    for i in [5, 6] { expect dossier.json_at("drawings.{i}.repeats") == "null" }
+    expect recurring_of(anna) == "[]"
+    refusal = tina.confirm_wide_heads(anna)
+    expect refusal.status() == 409 and refusal.text_at("error") == "not_recurring"
+
+    kill()
+    start([])
+    anna.hand_in(a, 116)
+    expect recurring_of(anna) == "[]"
+    expect tina.confirm_wide_heads(anna).text_at("error") == "not_recurring"
+
+    anna.hand_in(a, 117)
+    expect tina.withdraw(anna, 9).status() == 200
+    anna.hand_in(a, 117)
+    expect tina.confirm_wide_heads(anna).json_at("evidence") == "[8,10]"
+  })
+}
+
+test "nor does such a sheet raise the stage of a fault that's back, but it counts in other ways" {
+  with_fault(studio => {
+    Studio { tina, anna, a, k, .. } = studio
+    for width in [115, 101, 116, 117] { anna.hand_in(a, width) }
+    expect tina.confirm_wide_heads(anna).json_at("evidence") == "[5,6]"
+    promote_anna(studio)
+    expect tina.withdraw(anna, 3).status() == 200
+    anna.hand_in(k, 115)
+    expect standing(anna) == ("prints", "null")
+    expect anna.read_dossier(anna).int_at("open_faults.0.trail.2.drawing") == 7
+    expect tina.approve(anna, 3).status() == 200  // It gives a panel something to judge.
+
+    // Against a wider plate it's too narrow, which is a fault that she has never overcome.
+    wider = scenes.add_head(tina, "prints", 130)
+    expect tina.withdraw(anna, 7).status() == 200
+    for width in [115, 118] { anna.hand_in(wider, width) }
+    expect recurring_of(anna)
+      == `[{"proportion":"head_width","direction":"too_small","evidence":[8,9]}]`
+
+    anna.hand_in(a, 102)
+    expect standing(anna) == ("prints", "10")
+  })
+}
