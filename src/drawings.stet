@@ -10,6 +10,7 @@ import ./faults
 import ./paging { Listing, Wanted, listing }
 import ./people { InstructorView, instructor_view }
 import ./references { ReferenceSummary }
+import ./returns
 import ./state { database, Drawing, marks_a_repeat, Reference, State, Withdrawal }
 
 const max_drawings = 2_000  // for each student
@@ -129,6 +130,7 @@ fn submit(caller: SignedIn<Text>, request: Request, id: Str, new: NewDrawing) ->
     }
 
     state.drawings.insert((id, number), drawing)
+    returns.note(edit state, (id, number))
     Created(view(state, number, drawing)).respond()
   })
 }

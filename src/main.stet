@@ -21,6 +21,7 @@ import ./privacy
 import ./progress
 import ./readiness
 import ./references
+import ./returns
 import ./state { database, director_role }
 import ./syllabus
 import ./waivers
@@ -78,6 +79,7 @@ pub fn main() {
   http_config.validate(host)
   with saved_state.Store = database.open() {
     directors.install_from_env()
+    returns.note_older_ones()
     cores.each(config.core_count(port), _ => {
       http.serve(
         host,

@@ -179,6 +179,10 @@ pub type State {
   pub approvals: store.Table<(Text, Text), Approval> = store.Table(),  // by student and instructor
   pub syllabuses: store.Table<Text, Syllabus> = store.Table(),         // by the name of the stage
   pub waivers: store.Table<WaiverKey, Waiver> = store.Table(),
+
+  // For a drawing whose sheet is back after a withdrawal, the number that it first had.
+  pub returns: store.Table<Numbered, Int> = store.Table(),
+  pub has_noted_returns: Bool = false,  // those that an older version saved
 }
 
 pub State is store.Tables
@@ -227,6 +231,38 @@ pub fn State.withdrawn_hand_ins(self, student: Str, sheet: Drawing) -> List<Hand
 spec fn is_withdrawn_hand_in(state: State, student: Str, sheet: Drawing, hand_in: HandIn) -> Bool {
   state.drawings.row((student, hand_in.number)) is some(earlier)
     and earlier.submitted_at == hand_in.at
+    and earlier.withdrawal is not none
+    and looks_like(earlier, sheet)
+}
+
+// The earliest drawing before this one that's withdrawn, and is of the same sheet.
+pub fn first_hand_in(drawings: store.Table<Numbered, Drawing>, key: Numbered) -> Int? {
+  // The rules and the routes both call this, so it has claims of its own.
+  claim if result is some(first) { is_earlier_hand_in(drawings, (key.0, first), key) }
+  claim every other: Numbered {
+    if is_earlier_hand_in(drawings, other, key) { result is some(first) and first <= other.1 }
+  }
+
+  sheet = try drawings.get(key)
+  for other in drawings.keys_in(:under(key.0)) {
+    if other.1 >= key.1 { break }
+    if drawings.read(other, it => it.withdrawal is not none and looks_like(it, sheet)) == true {
+      return other.1
+    }
+  }
+
+  none
+}
+
+spec fn is_earlier_hand_in(
+  drawings: store.Table<Numbered, Drawing>,
+  other: Numbered,
+  key: Numbered,
+) -> Bool {
+  other.0 == key.0
+    and other.1 < key.1
+    and drawings.row(other) is some(earlier)
+    and drawings.row(key) is some(sheet)
     and earlier.withdrawal is not none
     and looks_like(earlier, sheet)
 }
@@ -322,6 +358,8 @@ pub State is saved_state.Stored {
       approvals,
       syllabuses,
       waivers,
+      returns,
+      has_noted_returns: _,
     } = after
 
     is_director = tx.role >= director_role
@@ -490,6 +528,20 @@ pub State is saved_state.Stored {
     kept_repeats_marked =
       tx.keeps_rule("a drawing is marked as a repeat just when it is one", repeats_marked)
     proved require kept_repeats_marked
+
+    // They go by `returns` too.
+    returns_noted = drawings.all_changes(before.drawings, (key, was, _) => {
+      was is not none or returns.has(key) or first_hand_in(drawings, key) is none
+    })
+      and returns.all_changes(before.returns, (key, was, now) => {
+        was is none and now == first_hand_in(drawings, key)
+      })
+
+    kept_returns_noted = tx.keeps_rule(
+      "a sheet that's back is noted with the number that it first had, for good",
+      returns_noted,
+    )
+    proved require kept_returns_noted
 
     only_recurring = faults.all_changes(
       before.faults,

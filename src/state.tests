@@ -2,6 +2,7 @@
 // would notice if a rule were weakened or removed.
 import server/members
 import ./assessment
+import ./returns
 import ./shape
 
 // Returns the name of the rule that refuses this edit, or none if it's allowed.
@@ -297,7 +298,10 @@ test "a drawing that a fault or a promotion names isn't withdrawn" {
 
 fn handing_in(before: State, student: Str, new: Drawing) -> Text? {
   number = before.drawings.count_under(student) + 1
-  broken_rule(before, student, state => state.drawings.put((student, number), new))
+  broken_rule(before, student, state => {
+    state.drawings.put((student, number), new)
+    returns.note(edit state, (student, number))
+  })
 }
 
 test "a drawing is truly assessed, against a reference that's open to its student" {
@@ -344,6 +348,27 @@ test "a drawing is marked as a repeat just when it is one" {
   set_withdrawal(edit before, 2)
   expect handing_in(before, "anna", again) is none
   expect handing_in(before, "anna", Drawing { ..again, repeats: 2 }) == rule
+}
+
+// Anna's first and third drawings are withdrawn, and she hands in their sheet as her seventh.
+fn returning(first: Int?) -> Text? {
+  var before = with_drawings()
+  for number in [1, 3] { set_withdrawal(edit before, number) }
+  broken_rule(before, "anna", state => {
+    state.drawings.put(("anna", 7), drawing(head(40)))
+    if first is some(number) { state.returns.put(("anna", 7), number) }
+  })
+}
+
+test "a sheet that's back is noted with the number that it first had, for good" {
+  expect returning(1) is none
+
+  rule = "a sheet that's back is noted with the number that it first had, for good"
+  expect returning(each(none, some(2), some(3), some(7))) == rule
+  var before = with_drawings()
+  expect broken_rule(before, "anna", state => state.returns.put(("anna", 6), 1)) == rule
+  before.returns.put(("anna", 6), 1)
+  expect broken_rule(before, "anna", state => state.returns.remove(("anna", 6))) == rule
 }
 
 fn wide_heads(take evidence: List<Int>, by: Str = "tina") -> Fault {
@@ -483,6 +508,7 @@ test "a fault isn't cleared at an earlier stage than a drawing that shows it" {
 fn clearing(before: State, seventh: Drawing, fault: Fault) -> Text? {
   broken_rule(before, "anna", state => {
     state.drawings.put(("anna", 7), seventh)
+    returns.note(edit state, ("anna", 7))
     state.faults.put(("anna", 1), fault)
   })
 }
