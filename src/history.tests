@@ -142,12 +142,13 @@ fn Record.draw(edit self, sketch: Sketch, reference_id: Str, reply: Reply) -> Te
   }
 
   overcome = @dossier.overcome_faults.size
-  var is_right = true
+  var is_right = true, is_too_old = false
   for proportion in sketch.reference.proportions() {
     error = if proportion == "head_width" { sketch.width } else { sketch.nose }
     reading = Reading { drawing: number, error: Percent.units(100 * error) }
     @note(proportion, reading)
     is_right = is_right and reading.is_right()
+    is_too_old = is_too_old or @is_of_overcome_fault(proportion, reading)
   }
 
   if is_right {
@@ -160,6 +161,7 @@ fn Record.draw(edit self, sketch: Sketch, reference_id: Str, reply: Reply) -> Te
     return if is_back { "cleared by a sheet that's back" } else { "cleared" }
   }
 
+  if is_too_old { return "wrong, on a sheet from before that was overcome" }
   still_open = @dossier.open_faults.first_where(
     fault => fault.trail.any(it => it.drawing == number and it.is_right())
   ) else return if is_back { "handed in again" } else { "drawn" }
@@ -214,14 +216,28 @@ fn Reading.is_right(self) -> Bool { -3 <= @error <= 3 }
 
 fn Record.stage_of(self, drawing: Int) -> Int { @sketches[drawing - 1].reference.stage }
 
+fn Reading.direction(self) -> Text { if @error > 0 { "too_large" } else { "too_small" } }
+
+// Whether this error's sheet had been handed in before a drawing that cleared such a fault.
+fn Record.is_of_overcome_fault(self, proportion: Str, reading: Reading) -> Bool {
+  sketch = @sketches[reading.drawing - 1]
+  not reading.is_right() and @dossier.overcome_faults.any(fault => {
+    cleared_by = fault.cleared_by else panic("it was overcome")
+    fault.proportion == proportion
+      and fault.direction == reading.direction()
+      and @sketches[..cleared_by].any(it => it.is_same_sheet(sketch))
+  })
+}
+
 fn Record.note(edit self, proportion: Str, reading: Reading) {
   @readings.get_or_insert(proportion, []).push(reading)
   (is_right, sketch) = (reading.is_right(), @sketches[reading.drawing - 1])
-  direction = if reading.error > 0 { "too_large" } else { "too_small" }
+  direction = reading.direction()
+  shows_fault = not is_right and not @is_of_overcome_fault(proportion, reading)
   for edit fault in @dossier.open_faults {
     if fault.proportion != proportion { continue }
     fault.trail.push(reading)
-    if not is_right and fault.direction == direction {
+    if shows_fault and fault.direction == direction {
       @shown_since[fault.number].push(reading.drawing)
     }
 
@@ -238,7 +254,7 @@ fn Record.note(edit self, proportion: Str, reading: Reading) {
 
   is_open =
     @dossier.open_faults.any(it => it.proportion == proportion and it.direction == direction)
-  if not is_right and not is_open { @evidence(proportion, direction).push(reading.drawing) }
+  if shows_fault and not is_open { @evidence(proportion, direction).push(reading.drawing) }
 }
 
 fn Record.evidence(self, proportion: Str, direction: Str) -> edit List<Int> {
@@ -687,6 +703,7 @@ test "four histories reach every refusal, and every turn in a student's record" 
     "handed in again",
     "cleared by a sheet that's back",
     "right, on too old a sheet",
+    "wrong, on a sheet from before that was overcome",
     "confirmed again",
     "critiqued",
     "approved beside one who left",

@@ -309,11 +309,12 @@ spec fn is_since_cleared(state: State, student: Str, number: Int, kind: Kind) ->
   }
 }
 
-// A drawing shows a fault if it's off in that way, and came after each time that one was cleared.
+// A drawing shows a fault if it's off in that way, and its sheet was first handed in after each
+// time that one was cleared.
 pub spec fn shows(state: State, student: Str, number: Int, kind: Kind) -> Bool {
   state.drawings.row((student, number)) is some(drawing)
     and measures(drawing, kind.proportion, kind.direction)
-    and is_since_cleared(state, student, number, kind)
+    and is_since_cleared(state, student, state.returns.row((student, number)) else number, kind)
 }
 
 // A new atelier starts out like this, and `rules` proves that every change keeps it so.
@@ -557,6 +558,19 @@ pub State is saved_state.Stored {
       only_recurring,
     )
     proved require kept_only_recurring
+
+    back_with_new_sheets = faults.all_changes(before.faults, ((student, _), was, now) => {
+      (none, some(fault)) = (was, now) else return true
+      clearings = before.last_clearings(student)
+      last = clearings.get(fault.kind()) else return true
+      fault.evidence.all(number => (before.returns.get((student, number)) else number) > last)
+    })
+
+    kept_back_with_new_sheets = tx.keeps_rule(
+      "a cleared fault is confirmed again only from sheets that were first handed in since",
+      back_with_new_sheets,
+    )
+    proved require kept_back_with_new_sheets
 
     cleared_fairly = faults.all_changes(
       before.faults,
@@ -844,13 +858,14 @@ fn is_shown_beyond(state: State, student: Str, kind: Kind, stage: Stage) -> Bool
   clearings = state.last_clearings(student)
   cleared_by = clearings.get(kind)
   for row in state.drawings.all().under(student) {
-    if cleared_by is some(last) and row.key().1 <= last { continue }
     is_beyond = row.read(drawing => {
       state.references.read(drawing.reference, it => Int(it.stage) > Int(stage)) == true
         and measures(drawing, kind.proportion, kind.direction)
     })
 
-    if is_beyond { return true }
+    if not is_beyond { continue }
+    last = cleared_by else return true
+    if (state.returns.get(row.key()) else row.key().1) > last { return true }
   }
 
   false

@@ -417,6 +417,27 @@ test "only an instructor confirms a fault, and only one that has recurred" {
     == rule
 }
 
+// Anna overcame `earlier`. Her seventh and eighth drawings are wide, and are confirmed as a fault.
+fn confirming_after(earlier: Fault, seventh_was: Int? = none) -> Text? {
+  var before = with_drawings()
+  before.faults.put(("anna", 1), earlier)
+  before.drawings.put(("anna", 7), drawing(head(42)))
+  before.drawings.put(("anna", 8), drawing(head(43)))
+  if seventh_was is some(first) { before.returns.put(("anna", 7), first) }
+  again = Fault { ..wide_heads([7, 8]), drawings_seen: 8 }
+  broken_rule(before, "tina", state => state.faults.put(("anna", 2), again))
+}
+
+test "a cleared fault is confirmed again only from sheets that were first handed in since" {
+  overcome = Fault { ..wide_heads([1, 2]), cleared_by: 5 }
+  expect confirming_after(overcome, each(none, some(6))) is none
+  expect confirming_after(Fault { ..overcome, direction: :too_small }, 4) is none
+
+  rule = "a cleared fault is confirmed again only from sheets that were first handed in since"
+  expect confirming_after(overcome, 4) == rule
+  expect confirming_after(Fault { ..overcome, cleared_by: 7 }) == rule
+}
+
 test "a fault is cleared only by a later, no easier drawing that gets the same proportion right" {
   var before = with_drawings()
   open = wide_heads([1, 2])
