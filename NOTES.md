@@ -28,6 +28,7 @@
     handed it in.
 12. Once my drawing is withdrawn, it never helps to promote me or to confirm a fault against me.
 13. A director who has been replaced never has a director's rights again.
+14. A fault that I've overcome is confirmed again only from sheets that were first handed in since.
 
 ## Other rules
 People
@@ -103,6 +104,9 @@ Syllabus, progress and waivers
 Faults and promotion
 - A fault recurs when two drawings are off in the same proportion and direction. They needn't be
   consecutive. Once it's been cleared, it takes two more to confirm it again, as a new fault.
+- A sheet that was first handed in before the drawing which cleared a fault never shows that fault
+  again. It's in no new `evidence` for it, and doesn't raise its stage, but counts in every other
+  way. A fault that an older version confirmed from such sheets stays.
 - "Later" means first handed in after the fault was confirmed. Such a drawing clears it without an
   instructor's say, even if it's wrong in other ways. Erring in the other direction doesn't.
 - A sheet that's handed in again is as old as the withdrawn drawings that it would have repeated.

@@ -82,7 +82,8 @@ in the record, and counts toward no fault, exercise or promotion. Every drawing 
 `withdrawal`, which is null, or has `by`, `reason` and `withdrawn_at`.
 
 The student can then hand in that sheet again, and it's no repeat. If they already have, withdraw
-that repeat too. The sheet can't clear a fault that was confirmed after it was first handed in.
+that repeat too. The sheet can't clear a fault that was confirmed after it was first handed in, or
+show one that was cleared after that.
 
 ## A syllabus
 
@@ -186,6 +187,9 @@ a drawing "passes" below, its `overall_error` is taken on trust from that fit.
   then shows it.
 - A drawing doesn't clear a fault if it matches a withdrawn one that was handed in before the fault
   was confirmed. If an older version confirmed the fault, the clock is trusted to say which came first.
+- A fault that has been cleared is confirmed again only from drawings that came after the one that
+  cleared it, and that match no withdrawn drawing from before that. For those that an older version
+  saved, the first start looks for such matches, and that it misses none is only tested.
 - A student's stage changes only to the next one, with the approvals of two different current
   instructors, one of whom isn't a stage teacher. Each approved in their own name, at that stage and
   after the last fault was confirmed, and hasn't been dismissed since. But an older version restored
@@ -213,8 +217,7 @@ a drawing "passes" below, its `overall_error` is taken on trust from that fit.
 These trust the library's store and sign-in, and don't look again at rows that are already saved.
 They say what can't be saved. That a valid request is accepted, and saves what was sent, is only
 tested: for instance, that a right drawing does clear a fault, and a fair panel does promote. So are
-the other rules in NOTES.md, such as that a cleared fault has to recur before it's confirmed again,
-and that a waiver outlasts a change of syllabus that keeps its name.
+the other rules in NOTES.md, such as that a waiver outlasts a change of syllabus that keeps its name.
 
 These rules still allow the following:
 - Nothing ties landmarks to the paper, so an old drawing with one of them nudged passes as new.
@@ -222,7 +225,6 @@ These rules still allow the following:
 - An approval still counts after the drawings that it was given for are withdrawn.
 - A promotion names only the drawings in its `passed_by`. So if the syllabus was empty or waived, the
   drawings that the panel judged may be withdrawn afterwards, and handed in again at the next stage.
-- A withdrawn sheet that's handed in again can show a fault that was cleared in between.
 
 **Proved of who may read a record** (src/privacy.stet), for anyone but the director and the current
 instructors:

@@ -26,7 +26,7 @@ spec fn has_sighting(sightings: Sightings, kind: Kind, number: Int) -> Bool {
   sightings.get(kind) is some(numbers) and numbers.has(number)
 }
 
-// A fault that has been cleared can come back, but only the drawings since then show it.
+// A fault that has been cleared can come back, but only the sheets that are new since then show it.
 fn sightings_of(state: State, student: Str) -> Sightings {
   claim every kind: Kind {
     every number: Int {
@@ -47,7 +47,8 @@ fn sightings_of(state: State, student: Str) -> Sightings {
     // `value` would copy all of its landmarks.
     kinds = row.read(drawing => kinds_in(drawing))
     number = row.key().1
-    kinds_shown = kinds.filter(kind => not (cleared_by.get(kind) is some(last) and number <= last))
+    first = state.returns.get(row.key()) else number
+    kinds_shown = kinds.filter(kind => not (cleared_by.get(kind) is some(last) and first <= last))
     add_sighting(edit sightings, kinds_shown, number)
   }
 

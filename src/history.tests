@@ -216,7 +216,9 @@ fn Reading.is_right(self) -> Bool { -3 <= @error <= 3 }
 
 fn Record.stage_of(self, drawing: Int) -> Int { @sketches[drawing - 1].reference.stage }
 
-fn Reading.direction(self) -> Text { if @error > 0 { "too_large" } else { "too_small" } }
+fn Reading.direction(self) -> Text {
+  if @error > 0 { "too_large" } else { "too_small" }
+}
 
 // Whether this error's sheet had been handed in before a drawing that cleared such a fault.
 fn Record.is_of_overcome_fault(self, proportion: Str, reading: Reading) -> Bool {

@@ -23,7 +23,9 @@ fn may_be_back(state: State) -> List<Numbered> {
   for row in state.drawings.all() {
     student = row.key().0
     if row.read(drawing => drawing.withdrawal is not none) { with_withdrawals.add(student) }
-    if with_withdrawals.has(student) and row.read(drawing => drawing.counts()) { keys.push(row.key()) }
+    if with_withdrawals.has(student) and row.read(drawing => drawing.counts()) {
+      keys.push(row.key())
+    }
   }
 
   keys
