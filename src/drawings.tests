@@ -88,3 +88,24 @@ test "a drawing repeats only the same student's drawing, against whichever refer
     expect atelier.draw(Head { half_width: 40.000001 }).int_at("repeats") == 1
   })
 }
+
+test "a drawing that can't be fitted is refused only if its heights run against the reference's" {
+  scenes.with_studio(studio => {
+    scenes.Studio { anna, a, b, .. } = studio
+    on_its_side = anna.draw_figure(a, [(100, 0), (0, 0), (50, 0), (49, 100)])
+    expect on_its_side.status() == 201
+    expect on_its_side.json_at("assessment.measurements.0.error") == "0.00"
+    expect on_its_side.json_at("assessment.overall_error") == "55.90"
+
+    for refusal in [
+      anna.draw_figure(a, [(100, 100), (100, 0), (100, 50), (0, 50)]),
+      anna.draw_figure(b, [(0, 100), (0, 0), (0, 50), (80, 50)]),
+    ] {
+      expect refusal.status() == 422 and refusal.text_at("error") == "no_resemblance"
+    }
+
+    // This one is upside down too, but is wide enough to be fitted.
+    inverted = anna.draw_figure(a, [(0, 100), (0, 0), (0, 50), (100, 50)])
+    expect inverted.status() == 201 and inverted.json_at("assessment.overall_error") == "54.77"
+  })
+}

@@ -308,3 +308,18 @@ test "nor does such a sheet raise the stage of a fault that's back, but it count
     expect standing(anna) == ("prints", "10")
   })
 }
+
+test "a wide figure that's mirrored is judged on each proportion too, and fitted as a point" {
+  with_fault(studio => {
+    Studio { anna, a, b, .. } = studio
+    mirrored = anna.draw_figure(a, [(100, 0), (100, 100), (100, 50), (0, 50)])
+    expect mirrored.status() == 201 and standing(anna) == ("prints", "3")
+    expect mirrored.json_at("assessment.measurements.0.error") == "0.00"
+    expect mirrored.json_at("assessment.overall_error") == "55.90"
+    expect mirrored.json_at("assessment.offsets")
+      == `{"crown":{"x":25.00,"y":50.00},"chin":{"x":25.00,"y":-50.00},"left":{"x":25.00,"y":0.00},"right":{"x":-75.00,"y":0.00}}`
+
+    narrower = anna.draw_figure(b, [(100, 0), (100, 100), (100, 50), (20, 50)])
+    expect narrower.json_at("assessment.overall_error") == "49.49"
+  })
+}

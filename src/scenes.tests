@@ -188,6 +188,16 @@ pub fn Person.hand_in(self, reference: Str, width: Int, level: Int = 50) {
   expect @client.post("{@path()}/drawings", body).status() == 201
 }
 
+// The points are the crown, the chin, the left and the right.
+pub fn Person.draw_figure(self, reference: Str, points: [(Int, Int); 4]) -> Reply {
+  var landmarks = json.object()
+  for i, name in ["crown", "chin", "left", "right"] {
+    landmarks = landmarks.object(name, json.object().put("x", points[i].0).put("y", points[i].1))
+  }
+
+  @client.post("{@path()}/drawings", drawing_of(reference, landmarks.finish()))
+}
+
 pub fn Course.draw(self, stage: Str, width: Int) { @anna.hand_in(@references[stage], width) }
 
 pub fn Course.dossier(self) -> Reply { @anna.read_dossier(@anna) }
