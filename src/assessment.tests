@@ -1,3 +1,4 @@
+import arrays
 import ./shape { Coordinate }
 
 fn landmarks(points: [(Name, Coordinate, Coordinate)]) -> Landmarks {
@@ -159,10 +160,7 @@ fn ratio(v: [F64]) -> F64 {
 // An assessment is rounded to 0.01, which is up to 0.005 off, and the grid adds a little.
 fn is_near(got: Percent, share: F64) -> Bool { (F64(got) - 100.0 * share).abs() <= 0.006 }
 
-test "an assessment agrees with the textbook formulas" (
-  wanted: [(u8, u8); 5],
-  drawn: [(u8, u8); 5],
-) {
+fn expect_textbook_assessment(wanted: [(u8, u8); 5], drawn: [(u8, u8); 5]) {
   (standard, marks) = (standard_of(on_paper(wanted)), on_paper(drawn))
   if [wanted, drawn].any(points => points[0] == points[1] or points[2] == points[3]) {
     expect assess(standard, marks) fails _
@@ -170,15 +168,16 @@ test "an assessment agrees with the textbook formulas" (
   }
 
   (r, d) = (flattened(wanted), flattened(drawn))
-  if dot(r, d).abs() < 0.1 { return }  // It's exactly 0, where the grid's rounding picks the sign.
-  if dot(r, d) < 0.0 {
-    expect assess(standard, marks) fails :no_resemblance
+  is_inverted = dot(r[5..], d[5..]) < -0.1  // These sums go in steps of 0.2.
+  if is_inverted and dot(r, d) < 0.1 {
+    // If it's exactly 0, the grid's rounding picks the sign.
+    if dot(r, d) < -0.1 { expect assess(standard, marks) fails :no_resemblance }
     return
   }
 
   assessment = assess(standard, marks)
   size = max(range_of(r[..5]), range_of(r[5..]))
-  misses = List.filled_by(10, i => (d[i] * dot(r, d) / dot(d, d) - r[i]) / size)
+  misses = List.filled_by(10, i => (d[i] * max(dot(r, d), 0.0) / dot(d, d) - r[i]) / size)
   for i, offset in assessment.offsets {
     expect is_near(offset.x, misses[i]) and is_near(offset.y, misses[5 + i])
   }
@@ -187,4 +186,33 @@ test "an assessment agrees with the textbook formulas" (
 
   times = ratio(d) / ratio(r)
   expect (F64(assessment.measurements[0].error) - 100.0 * (times - 1.0)).abs() <= 0.005 + 1e-9
+}
+
+test "an assessment agrees with the textbook formulas" (
+  wanted: [(u8, u8); 5],
+  drawn: [(u8, u8); 5],
+) {
+  expect_textbook_assessment(wanted, drawn)
+}
+
+// On so few lines, the heights often run neither with the reference's nor against them.
+test "so does one on squared paper" (wanted: [(u8, u8); 5], drawn: [(u8, u8); 5]) {
+  expect_textbook_assessment(
+    arrays.map(wanted, ((x, y)) => (x % 8, y % 3)),
+    arrays.map(drawn, ((x, y)) => (x % 8, y % 3)),
+  )
+}
+
+test "a drawing is never refused as upside down for being mirrored" (points: [(u8, u8); 5]) {
+  if points[0] == points[1] or points[2] == points[3] { return }  // These aren't references.
+  mirrored = on_paper(arrays.map(points, ((x, y)) => (255 - x, y)))
+  expect assess(standard_of(on_paper(points)), mirrored).measurements[0].error == 0
+}
+
+test "the least difference in height decides whether a drawing on its side is upside down" {
+  lying = landmarks([("crown", 100, 0), ("chin", 0, 0), ("left", 51, 0), ("right", 49, 70)])
+  var tipped = copy lying
+  tipped["crown"].y = 0.000001
+  expect assess(standard_of(head(35)), lying).overall_error == 43.16
+  expect assess(standard_of(head(35)), tipped) fails :no_resemblance
 }

@@ -29,6 +29,12 @@ fn normalized(landmarks: Landmarks) -> Map<Name, Mark> {
   marks
 }
 
+// This is exact. It's the sign of the heights' covariance, worked out from each pair of landmarks.
+fn is_inverted(wanted: Landmarks, drawn: Landmarks) -> Bool {
+  heights = wanted.map((name, point) => (i128(point.y.units), i128(drawn[name].y.units)))
+  heights.sum(one => heights.sum(other => (one.0 - other.0) * (one.1 - other.1))) < 0
+}
+
 fn length(marks: Landmarks, span: Span) -> F64 {
   (from, to) = (marks[span.from], marks[span.to])
   F64(to.x.units - from.x.units).hypot(F64(to.y.units - from.y.units))
@@ -46,14 +52,14 @@ fn is_near(got: Percent, share: F64) -> Bool { (F64(got) - 100.0 * share).abs() 
 fn expect_textbook_assessment(standard: Standard, marks: Landmarks) {
   (wanted, drawn) = (normalized(standard.landmarks), normalized(marks))
   overlap = wanted.map((name, target) => target.dot(drawn[name])).sum()
-  if overlap.abs() < 0.0001 { return }  // So near to 0, the grid's rounding may pick the sign.
-  if overlap < 0.0 {
-    expect assess(standard, marks) fails :no_resemblance
+  if overlap < 0.0001 and is_inverted(standard.landmarks, marks) {
+    // Any nearer to 0, the grid's rounding may pick the sign.
+    if overlap <= -0.0001 { expect assess(standard, marks) fails :no_resemblance }
     return
   }
 
   got = assess(standard, marks)
-  scale = overlap / drawn.values().sum(mark => mark.dot(mark))
+  scale = max(overlap, 0.0) / drawn.values().sum(mark => mark.dot(mark))
   misses = wanted.map((name, target) => Mark {
     x: drawn[name].x * scale - target.x,
     y: drawn[name].y * scale - target.y,
