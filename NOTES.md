@@ -1,6 +1,11 @@
 # Notes
 
 ## Open questions about the spec
+- **Are two different drawings that are both fitted as a point repeats, if their errors are the
+  same?** All such drawings of one reference have the same `offsets`, so only their proportions'
+  errors tell their assessments apart. The rule on repeats is kept as it was, so the second is a
+  repeat, and can't clear a fault. The alternative is to compare only their landmarks, and then a
+  mirrored sheet that's resized and rounded would always pass as new.
 - **May a withdrawn sheet, handed in again, clear a fault that was confirmed in between?** It's no
   repeat, but it was drawn before the fault was confirmed, and rule 2 asks for a later drawing. So it
   counts in every other way, and the fault stays open. The alternative is to let it clear the fault,
@@ -58,9 +63,12 @@ References and drawings
 - A student may draw from the references of their own stage or an earlier one.
 - A drawing has to mark all of its reference's landmarks, and no others. It's refused if it can't be
   measured: if a span's ends are in one place, if a proportion is some 650 trillion times too large,
-  or if only turning it upside down would fit it.
+  or if it's upside down. That's when no scale above 0 would fit it and its heights run against the
+  reference's: measured exactly from each figure's mean, the products of matching landmarks' y's
+  add up to less than 0.
 - The fit never turns or mirrors a drawing, so a tilt is an error. A drawing that's mirrored or far
-  off is still judged on each proportion by itself.
+  off is still judged on each proportion by itself. If no scale above 0 would fit it, its `offsets`
+  and `overall_error` are those of a point at the mean of the reference's landmarks.
 - Coordinates are taken on trust, so an old drawing with one landmark nudged passes as new.
 - A coordinate is within ±1,000,000 and has at most six decimal places. One with more is refused,
   since rounding it could change the assessment.

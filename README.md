@@ -116,6 +116,11 @@ An `error` is worked out exactly, from that proportion's own landmarks, and roun
 both figures are first laid on a grid of 10,000,000 steps along their longer side, which can add about
 0.001 to the rounding of an offset.
 
+The fit never turns or mirrors a drawing. If no scale above 0 would fit it, as when a wide figure is
+mirrored, it's taken as shrunk to a point at the mean of the reference's landmarks. It's refused with
+422 `no_resemblance` only if its heights also run against the reference's. So a wide figure may be
+accepted upside down, and one on its side may be refused.
+
 ## Routes
 
 The faculty are the director and the instructors. `…` stands for `/students/:id`.

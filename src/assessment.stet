@@ -65,7 +65,8 @@ pub fn assess(standard: Standard, marks: Landmarks) -> Assessment {
 
   points = in_order(standard.landmarks.keys(), marks) else fail Unmeasurable.different_landmarks
   drawn = shape_of(points) else fail Unmeasurable.no_shape
-  assess_shape(standard, drawn, errors_of(standard, marks))
+  is_inverted = shape.is_inverted(standard.landmarks.values(), points)
+  assess_shape(standard, drawn, is_inverted, errors_of(standard, marks))
 }
 
 // There's an offset for each landmark, and a measurement for each proportion, which is judged by
@@ -124,6 +125,12 @@ pub fn assessment_ignores_size_and_position(
   if in_order(names, marks) is some(points) {
     if in_order(names, moved) is some(moved_points) {
       proof shape.shape_ignores_size_and_position(points, moved_points, move)
+      proof shape.inversion_ignores_size_and_position(
+        standard.landmarks.values(),
+        points,
+        moved_points,
+        move,
+      )
     }
   }
 
@@ -150,7 +157,12 @@ fn in_order(names: [Name], marks: Landmarks) -> List<Point>? {
 }
 
 // `errors` has one for each of the standard's proportions.
-fn assess_shape(standard: Standard, drawn: [Spot], errors: [Percent]) -> Assessment {
+fn assess_shape(
+  standard: Standard,
+  drawn: [Spot],
+  is_inverted: Bool,
+  errors: [Percent],
+) -> Assessment {
   require errors.size == standard.proportions.size
   claim if succeeds and drawn.size == standard.landmarks.size { covers(result, standard) }
   claim if succeeds {
@@ -158,7 +170,7 @@ fn assess_shape(standard: Standard, drawn: [Spot], errors: [Percent]) -> Assessm
   }
 
   wanted = shape_of(standard.landmarks.values()) else fail Unmeasurable.no_shape
-  misses = fit(wanted, drawn)
+  misses = fit(wanted, drawn, is_inverted)
   Assessment {
     overall_error: of_grid((misses.sum(miss => miss.dot(miss)) / misses.size).isqrt()),
     offsets: misses.map(miss => Offset { x: of_grid(miss.x), y: of_grid(miss.y) }),
@@ -283,15 +295,20 @@ fn Vector.dot(self, other: Vector) -> Int { @x * other.x + @y * other.y }
 
 // Moves and scales the drawing to lie as close as it can to the reference, by least squares, and
 // returns how far each landmark still misses.
-fn fit(wanted: [Spot], drawn: [Spot]) -> List<Vector> {
+fn fit(wanted: [Spot], drawn: [Spot], is_inverted: Bool) -> List<Vector> {
   claim if succeeds { result.size == drawn.size }
 
   (targets, marks) = (centered(wanted), centered(drawn))
   var overlap = 0
   for i, mark in marks { overlap += mark.dot(targets[i]) }
 
-  // The best scale is `overlap / spread`. A negative one would turn the drawing upside down.
-  if overlap <= 0 { fail Unmeasurable.no_resemblance }
+  // The best scale is `overlap / spread`. A negative one would give the drawing a half turn, so one
+  // that isn't upside down is shrunk to a point instead.
+  if overlap <= 0 {
+    if is_inverted { fail Unmeasurable.no_resemblance }
+    overlap = 0
+  }
+
   spread = marks.sum(mark => mark.dot(mark))
   List.filled_by(marks.size, i => Vector {
     x: scaled(marks[i].x, overlap, spread) - targets[i].x,

@@ -109,3 +109,13 @@ test "a drawing that can't be fitted is refused only if its heights run against 
     expect inverted.status() == 201 and inverted.json_at("assessment.overall_error") == "54.77"
   })
 }
+
+// NOTES.md has an open question about this.
+test "drawings that are fitted as a point repeat each other just when their errors are the same" {
+  scenes.with_studio(studio => {
+    for (right, repeats) in [((0, 50), "null"), ((-1, 50), "null"), ((0, 51), "1")] {
+      reply = studio.anna.draw_figure(studio.a, [(100, 0), (100, 100), (100, right.1), right])
+      expect reply.json_at("repeats") == repeats
+    }
+  })
+}

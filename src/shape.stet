@@ -61,6 +61,35 @@ pub fn shape_of(points: [Point]) -> List<Spot>? {
   points.map(point => frame.spot(point))
 }
 
+// Whether the drawn heights run against the wanted ones: measured from each figure's mean, their
+// products add up to less than 0. This isn't read off the grid, whose rounding would break a tie.
+pub fn is_inverted(wanted: [Point], drawn: [Point]) -> Bool {
+  require drawn.size == wanted.size
+  claim result == (agreement(wanted, drawn) < 0)
+
+  // Each wanted height is taken `size` times, so that it's whole. Those add up to 0, so the drawn
+  // ones may as well be measured from the first.
+  total = wanted.sum(point => point.y.units)
+  var products: i128 = 0
+  for i, point in wanted {
+    invariant products == range_list(0, i).sum(at => product(wanted, drawn, at))
+
+    products += i128(wanted.size * point.y.units - total) * (drawn[i].y.units - drawn[0].y.units)
+  }
+
+  products < 0
+}
+
+spec fn agreement(wanted: [Point], drawn: [Point]) -> Int {
+  range_list(0, wanted.size).sum(at => product(wanted, drawn, at))
+}
+
+spec fn product(wanted: [Point], drawn: [Point], at: Int) -> Int {
+  if not 0 <= at < min(wanted.size, drawn.size) { return 0 }
+  (wanted.size * wanted[at].y.units - wanted.sum(point => point.y.units))
+    * (drawn[at].y.units - drawn[0].y.units)
+}
+
 // Enlarging by `times / per`, which may also shrink, and then moving by `(dx / per, dy / per)`
 // millionths.
 pub data Move { times: Int, per: Int, dx: Shift, dy: Shift } where times > 0 and per > 0
@@ -144,6 +173,34 @@ pub proof fn shape_ignores_size_and_position(points: [Point], moved: [Point], mo
       }
     }
   }
+}
+
+pub proof fn inversion_ignores_size_and_position(
+  wanted: [Point],
+  points: [Point],
+  moved: [Point],
+  move: Move,
+) {
+  require move.takes_all(points, moved)
+  claim (agreement(wanted, moved) < 0) == (agreement(wanted, points) < 0)
+
+  all = range_list(0, wanted.size)
+  prove every at in all {
+    move.per * product(wanted, moved, at) == move.times * product(wanted, points, at)
+  }
+
+  sum_scaled(
+    all,
+    move.per,
+    at => product(wanted, moved, at),
+    at => move.per * product(wanted, moved, at),
+  )
+  sum_scaled(
+    all,
+    move.times,
+    at => product(wanted, points, at),
+    at => move.per * product(wanted, moved, at),
+  )
 }
 
 // The frame moves and grows with the points.
