@@ -45,6 +45,16 @@ claim never uses saved_state.Database.read except [
   readiness.list,
 ]
 
+// README.md says which routes ignore an idempotency key. Any other has to call `database.write`.
+claim never uses saved_state.Database.change except [
+  accounts.join,
+  accounts.log_in,
+  accounts.log_out,
+  accounts.change_password,
+  directors.install_from_env,
+  returns.note_older_ones,
+]
+
 // No account that exists is ever given a role, so a director who's replaced can't become one again.
 claim before members.set_role(_, _, role, _, _) { role == 0 }
 

@@ -1,0 +1,102 @@
+// What a client gets when it sends a write again under the same idempotency key.
+import json
+import server/scenarios { Reply, TestClient, anonymous, kill, start }
+import ./scenes { Head, Person, Studio, director, with_studio }
+
+with scenarios
+
+fn keyed(client: TestClient, key: Str) -> TestClient { client.with_header("idempotency-key", key) }
+
+test "a drawing that's sent twice under one key is kept once" {
+  with_studio(studio => {
+    anna = Person { ..studio.anna, client: keyed(studio.anna.client, "k1") }
+    replies = [1, 2].map(_ => anna.draw_figure(studio.a, [(0, 0), (0, 100), (0, 50), (101, 50)]))
+    expect replies.all(reply => reply.status() == 201) and replies[0].body == replies[1].body
+    expect anna.read_dossier(anna).int_at("drawings.size") == 1
+
+    other = anna.draw_figure(studio.a, [(0, 0), (0, 100), (0, 50), (102, 50)])
+    expect other.status() == 409 and other.text_at("error") == "key_reused"
+  })
+}
+
+// Sends a write, and sends it again after a kill.
+fn twice(client: TestClient, method: Str, path: Str, body: Str = "") -> Reply {
+  sender = keyed(client, "{method}{path}")
+  first = sender.call(method, path, body)
+  kill()
+  start([])
+  second = sender.call(method, path, body)
+  expect first.status() < 300 and second.status() == first.status() and second.body == first.body
+  first
+}
+
+test "every write but those to an account gets its first reply again" {
+  scenes.with_server(() => {
+    (boss, otto, tina, anna) =
+      (director(), scenes.appoint("otto"), scenes.join("tina"), scenes.join("anna"))
+    record = anna.path()
+    _ = twice(boss, "POST", "/instructors", `{"name":"tina"}`)
+    _ = twice(
+      boss,
+      "POST",
+      "/students",
+      json.object().put("name", "anna").put("teacher", otto.id).finish(),
+    )
+    _ = twice(boss, "PUT", "{record}/teacher", json.object().put("teacher", tina.id).finish())
+    _ = twice(tina.client, "POST", "/proportions", scenes.head_width)
+    plate = twice(tina.client, "POST", "/references", scenes.new_reference("prints", [
+      "head_width",
+    ])).text_at("id")
+    _ = twice(boss, "PUT", "/syllabus/prints", scenes.syllabus_of([
+      scenes.exercise("heads", [plate]),
+    ]))
+
+    _ = twice(
+      anna.client,
+      "POST",
+      "{record}/drawings",
+      scenes.drawing_of(plate, Head { half_width: 50 }.landmarks()),
+    )
+    scenes.Atelier { tina, otto, anna, plate }.draw_wide_heads()
+    _ = twice(tina.client, "PUT", "{record}/drawings/1/withdrawal", `{"reason":"Wrong plate"}`)
+    _ = twice(
+      tina.client,
+      "POST",
+      "{record}/faults",
+      `{"proportion":"head_width","direction":"too_large"}`,
+    )
+    _ = twice(tina.client, "POST", "{record}/critiques", `{"drawing":2,"text":"Squint."}`)
+
+    _ = twice(boss, "PUT", "{record}/waivers/heads", `{"reason":"Done in Siena"}`)
+    _ = twice(tina.client, "PUT", "{record}/approval", `{"revision":1}`)
+    _ = twice(tina.client, "DELETE", "{record}/approval")
+    _ = twice(boss, "DELETE", "{record}/waivers/heads")
+    _ = twice(boss, "DELETE", "/instructors/{otto.id}")
+  })
+}
+
+test "a join that's sent twice is refused, and its password logs in" {
+  scenes.with_server(() => {
+    (carla, login) = (keyed(anonymous(), "k1"), `{"name":"carla","password":"carla password"}`)
+    id = carla.post("/join", login).text_at("id")
+    again = carla.post("/join", login)
+    expect again.status() == 409 and again.text_at("error") == "taken"
+
+    // A login that's sent twice begins two sessions.
+    logins = [1, 2].map(_ => carla.post("/login", login))
+    expect logins.all(reply => reply.text_at("id") == id)
+    expect logins[0].text_at("token") != logins[1].text_at("token")
+  })
+}
+
+test "a change of password or a logout that's sent twice gets 401, since the first ended its token" {
+  scenes.with_server(() => {
+    passwords = `{"password":"carla password","new_password":"burnt umber"}`
+    carla = keyed(scenes.join("carla").client, "k1")
+    expect [1, 2].map(_ => carla.post("/password", passwords).status()) == [200, 401]
+
+    login = anonymous().post("/login", `{"name":"carla","password":"burnt umber"}`)
+    back = keyed(scenarios.as_user("carla").with_login(login), "k2")
+    expect [1, 2].map(_ => back.post("/logout", "").status()) == [204, 401]
+  })
+}
