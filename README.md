@@ -152,8 +152,26 @@ The faculty are the director and the instructors. `…` stands for `/students/:i
 | `GET /healthz` | anyone | |
 
 A list is `{"items", "next"}`, and takes `?limit=` and `?from=` with the last `next`. The dossier and
-the faults come whole. A refusal is `{"error", "message"}`. A write that repeats an
-`idempotency-key` header gets the first reply.
+the faults come whole. A refusal is `{"error", "message"}`.
+
+## When a reply is lost
+
+Every `POST`, `PUT` and `DELETE` above but `/join`, `/login`, `/logout` and `/password` takes an
+`idempotency-key` header. If the same person sends the same request under the same key within a day,
+it isn't done again, and gets the first reply.
+- A request that was refused saved nothing, so it's tried afresh.
+- A different request under a used key gets 409 `key_reused`.
+- A repeat gets 409 `already_done` if its sender has since been dismissed, or if memory was too short
+  to keep a long reply. A director who has since been replaced gets 403 from a director's route.
+
+The other four never repeat their first reply, with or without a key:
+
+| Route | If the first try worked, a second gets | What to do |
+|-|-|-|
+| `/join` | 409 `taken` | Log in with the password that you sent. If that's refused, someone else has the name |
+| `/login` | 200, with another token | Use that token |
+| `/password` | 401, since the first ended your sessions | Log in with the new password. If that's refused, the old one still holds, so log in with it and try again |
+| `/logout` | 401 | Nothing, since the token has ended |
 
 ## What's proved, and what's tested
 
