@@ -6,10 +6,6 @@
   errors tell their assessments apart. The rule on repeats is kept as it was, so the second is a
   repeat, and can't clear a fault. The alternative is to compare only their landmarks, and then a
   mirrored sheet that's resized and rounded would always pass as new.
-- **May a withdrawn sheet, handed in again, clear a fault that was confirmed in between?** It's no
-  repeat, but it was drawn before the fault was confirmed, and rule 2 asks for a later drawing. So it
-  counts in every other way, and the fault stays open. The alternative is to let it clear the fault,
-  which the dossier would then show as overcome though the student had drawn nothing since.
 
 ## Rules that must always hold
 1. Moving or uniformly enlarging my drawing never changes its assessment.
@@ -117,9 +113,9 @@ Faults and promotion
   way. A fault that an older version confirmed from such sheets stays.
 - "Later" means first handed in after the fault was confirmed. Such a drawing clears it without an
   instructor's say, even if it's wrong in other ways. Erring in the other direction doesn't.
-- A sheet that's handed in again is as old as the withdrawn drawings that it would have repeated.
-  Which came first goes by drawings' numbers, or by the clock for a fault that was confirmed before
-  there were withdrawals.
+- A sheet that's handed in again is as old as the withdrawn drawings that it would have repeated, so
+  it clears no fault that was confirmed in between. Which came first goes by drawings' numbers, or
+  by the clock for a fault that was confirmed before there were withdrawals.
 - An open fault's `stage` is the latest among the references of its `evidence` and of the drawings
   that have shown it since. A repeat, a withdrawn drawing and an error in the other direction don't
   show it. So a withdrawal may lower the stage again, but clears nothing. A change of stage doesn't

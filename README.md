@@ -14,7 +14,7 @@ SPEC.md is the brief. NOTES.md has the open questions, and the rules that were d
     DIRECTOR_NAME=director DIRECTOR_PASSWORD='a long password' tmp/main
 
 It listens on `HOST` and `PORT` (127.0.0.1:8080), and keeps its data in the folder `DATA` (./data).
-Once it has written there, a version from before withdrawals may refuse to open that folder.
+Once it has started there, an older version refuses to open that folder.
 The director's account is made on the first start. It can't be enrolled as a student, but a director
 who was enrolled under an older version stays so, and until they're replaced can still read every
 classmate's record, including their progress and waivers. They can also waive their own exercises.
@@ -173,6 +173,35 @@ The other four never repeat their first reply, with or without a key:
 | `/password` | 401, since the first ended your sessions | Log in with the new password. If that's refused, the old one still holds, so log in with it and try again |
 | `/logout` | 401 | Nothing, since the token has ended |
 
+## Limits
+
+Drawings
+- Nothing ties landmarks to the paper. An old drawing with one of them nudged passes as new, and a
+  student can pass a plate without drawing it, by subtracting the `offsets` of a made-up guess.
+- A sheet whose coordinates were rounded as it was resized may pass as new, even by accident and
+  against the same reference. It can then show a fault, or clear one, that the original couldn't.
+- A wide figure may be accepted upside down, and a sheet on its side may be accepted when it's turned
+  one way and refused the other. One that's accepted is judged on each proportion, and can clear a
+  fault.
+- A student with 2,000 drawings can never hand in another, even if most are repeats or withdrawn.
+
+Faults and promotion
+- A mistyped reference can't be corrected or retired, and a fault that was confirmed from it can't
+  be taken back.
+- A drawing that's handed in against the wrong plate can clear a fault, or be confirmed as showing
+  one. It then can't be withdrawn, and its sheet is a repeat for ever.
+- An approval still counts after the drawings that it was given for are withdrawn.
+- A promotion names only the drawings in its `passed_by`. So if the syllabus was empty or waived, the
+  drawings that the panel judged may be withdrawn afterwards, and earn the next promotion too.
+
+Accounts and the server
+- Nobody can reset a forgotten password. The student's record stays in the lists, and a new account
+  starts again at `prints`.
+- Whoever joins first under a name gets the place that the director gives to that name, and two names
+  can look alike in different alphabets. So have someone confirm that they've joined before you
+  admit them.
+- `/healthz` says only that the server is up. It says `ok` even while no write can be saved.
+
 ## What's proved, and what's tested
 
 **Proved of an assessment** (src/assessment.stet):
@@ -242,12 +271,7 @@ They say what can't be saved. That a valid request is accepted, and saves what w
 tested: for instance, that a right drawing does clear a fault, and a fair panel does promote. So are
 the other rules in NOTES.md, such as that a waiver outlasts a change of syllabus that keeps its name.
 
-These rules still allow the following:
-- Nothing ties landmarks to the paper, so an old drawing with one of them nudged passes as new.
-  Against another reference, so does one whose coordinates were rounded as it was resized.
-- An approval still counts after the drawings that it was given for are withdrawn.
-- A promotion names only the drawings in its `passed_by`. So if the syllabus was empty or waived, the
-  drawings that the panel judged may be withdrawn afterwards, and handed in again at the next stage.
+"Limits", above, has what these rules still allow.
 
 **Proved of who may read a record** (src/privacy.stet), for anyone but the director and the current
 instructors:
