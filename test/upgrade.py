@@ -3,6 +3,7 @@
 
 `upgrade.py record` wrote that folder, with PROGRAM built from the commit 7c488ca.
 """
+import contextlib
 import http.client
 import json
 import os
@@ -31,6 +32,26 @@ def call(name, method, path, body=None, status=200):
 def sign_in(path, names):
     for name in names:
         accounts[name] = call(None, "POST", path, {"name": name, "password": PASSWORD})
+
+
+@contextlib.contextmanager
+def serving(director="director"):
+    """Runs the built server, with DIRECTOR_NAME unset if `director` is None."""
+    global connection
+    env = dict(os.environ, DATA="data", DIRECTOR_PASSWORD=PASSWORD)
+    if director:
+        env["DIRECTOR_NAME"] = director
+    with open("server.log", "a") as log:
+        server = subprocess.Popen([env["PROGRAM"]], env=env, stdout=subprocess.PIPE, stderr=log)
+    try:
+        assert server.stdout.readline(), "the server didn't start"
+        connection = http.client.HTTPConnection("127.0.0.1", int(env["PORT"]), timeout=60)
+        sign_in("/login", [director or "director"])
+        yield
+        server.terminate()
+        assert server.wait(timeout=30) == 0
+    finally:
+        server.kill()
 
 
 def record_of(student):
@@ -84,7 +105,7 @@ def confirm_wide_heads(student):
     call("tina", "POST", record_of(student) + "/faults", body, 201)
 
 
-def record():
+def set_up(*students):
     sign_in("/join", NAMES)
     for name in ("tina", "otto", "ugo", "vera"):
         appoint(name)
@@ -94,9 +115,14 @@ def record():
     for stage in ("prints", "casts"):
         body = {"title": "Head", "stage": stage, "landmarks": head(100), "proportions": ["head_width"]}
         call("tina", "POST", "/references", body, 201)
-    for name in ("anna", "bruno", "carla", "director"):
+    for name in students:
         call("director", "POST", "/students", {"name": name, "teacher": accounts["tina"]["id"]}, 201)
         draw(name, "prints", 100)
+
+
+@serving()
+def record():
+    set_up("anna", "bruno", "carla", "director")
 
     # Anna's own two teachers promote her. A print clears one fault from casts, and another is open.
     approve("tina", "anna")
@@ -117,6 +143,16 @@ def record():
 
 
 def check():
+    with serving():
+        check_records()
+
+    # A director who was enrolled stays a student when they're replaced, and is only that.
+    with serving("nuova"):
+        draw("director", "prints", 102)
+        call("director", "GET", record_of("anna"), status=404)
+
+
+def check_records():
     sign_in("/login", NAMES)
     assert [each["name"] for each in dossier("anna")["promotions"][0]["panel"]] == ["tina", "otto"]
     assert dossier("anna")["promotions"][0]["progress"] is None
@@ -153,23 +189,14 @@ def check():
     assert len(dossier("director")["drawings"]) == 2
 
 
-is_recording = sys.argv[1:] == ["record"]
-if not is_recording:
-    shutil.copytree(OLD_DATA, "data")
-env = dict(os.environ, DATA="data", DIRECTOR_NAME="director", DIRECTOR_PASSWORD=PASSWORD)
-with open("server.log", "a") as log:
-    server = subprocess.Popen([env["PROGRAM"]], env=env, stdout=subprocess.PIPE, stderr=log)
-try:
-    assert server.stdout.readline(), "the server didn't start"
-    connection = http.client.HTTPConnection("127.0.0.1", int(env["PORT"]), timeout=60)
-    sign_in("/login", ["director"])
-    if is_recording:
+def run(old_data, record, check):
+    if sys.argv[1:] == ["record"]:
         record()
+        shutil.copytree("data", old_data, ignore=shutil.ignore_patterns("state.room"))  # only padding
     else:
+        shutil.copytree(old_data, "data")
         check()
-    server.terminate()
-    assert server.wait(timeout=30) == 0
-finally:
-    server.kill()
-if is_recording:
-    shutil.copytree("data", OLD_DATA, ignore=shutil.ignore_patterns("state.room"))  # only padding
+
+
+if __name__ == "__main__":
+    run(OLD_DATA, record, check)

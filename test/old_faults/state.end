@@ -1,0 +1,3 @@
+
+530102482 17849 6 4 17180
+

@@ -1,0 +1,1 @@
+´ãè“7®†Å‚üõg¾)“ƒnœŒ· Æ€ÖâLNÓŸ“þf
