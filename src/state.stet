@@ -278,22 +278,24 @@ pub fn State.last_clearings(self, student: Str) -> Map<Kind, Int> {
   }
 
   var latest = Map<Kind, Int>()
-  keys = @faults.keys_in(:under(student))
-  for done, key in keys {
-    invariant every i in 0..done {
-      if @faults.row(keys[i]) is some(fault) and fault.cleared_by is some(number) {
+  for row in @faults.all().under(student) {
+    invariant every key: Numbered {
+      is_done = key.0 == student and _rest.rows_left().get(key) is none
+      if is_done and @faults.row(key) is some(fault) and fault.cleared_by is some(number) {
         latest.get(fault.kind()) is some(last) and number <= last
       }
     }
 
     invariant every kind, last in latest {
-      any i in 0..done {
-        @faults.row(keys[i]) is some(fault) and fault.kind() == kind and fault.cleared_by == last
+      any key: Numbered {
+        key.0 == student
+          and @faults.row(key) is some(fault)
+          and fault.kind() == kind
+          and fault.cleared_by == last
       }
     }
 
-    (kind, cleared_by) = @faults.read(key, fault => (fault.kind(), fault.cleared_by))
-      else panic("its key was just listed")
+    (kind, cleared_by) = row.read(fault => (fault.kind(), fault.cleared_by))
     number = cleared_by else continue
     latest[kind] = max(number, latest.get(kind) else number)
   }
