@@ -213,8 +213,8 @@ Accounts and the server
   landmarks lie.
 
 The fit, which gives `offsets` and `overall_error`, is only tested, against the textbook formulas,
-with up to 200 landmarks at every scale. So is which drawings are refused as unmeasurable. Wherever
-a drawing "passes" below, its `overall_error` is taken on trust from that fit.
+with up to 200 landmarks at every scale. So is which drawings are refused as unmeasurable or
+upside down. Wherever a drawing "passes" below, its `overall_error` is taken on trust from that fit.
 
 **Proved of progress, as it's worked out** (src/progress.stet):
 - It has each exercise of the stage's syllabus, in order, with that student's waiver of it, if any.
@@ -269,9 +269,15 @@ a drawing "passes" below, its `overall_error` is taken on trust from that fit.
 These trust the library's store and sign-in, and don't look again at rows that are already saved.
 They say what can't be saved. That a valid request is accepted, and saves what was sent, is only
 tested: for instance, that a right drawing does clear a fault, and a fair panel does promote. So are
-the other rules in NOTES.md, such as that a waiver outlasts a change of syllabus that keeps its name.
+the other rules in NOTES.md, such as which `stage` a fault shows, and that a waiver outlasts a change
+of syllabus that keeps its name.
 
 "Limits", above, has what these rules still allow.
+
+**Proved of directors** (src/main.stet): the service never gives the director's role to an account
+that already exists, so one who has been replaced can't get it back. This trusts the library, which
+makes the account that `DIRECTOR_NAME` names only if the name is free. That a start does replace the
+others is only tested, with drawn runs of starts, and with crashes and disk faults during one.
 
 **Proved of who may read a record** (src/privacy.stet), for anyone but the director and the current
 instructors:
@@ -289,15 +295,21 @@ promotion and change of teacher from two classmates and a dismissed instructor, 
 **Only tested:**
 - What a reply shows, including who's ready and each `trail`. src/history.tests follows drawn
   histories of 300 steps, with withdrawals, dismissals, changes of syllabus, waivers and restarts,
-  and compares two students' dossiers and readiness with a plain model after each step.
+  and compares two students' dossiers and readiness with a plain model after each step. Some of the
+  histories are all about faults.
+- That each write which is sent twice gets the reply that "When a reply is lost" gives.
 - Simultaneous requests, and that acknowledged drawings and approvals survive crashes and power cuts.
 - That older data opens. test/upgrade.py starts on a small store that was saved before stage teachers
   and syllabuses, and tries its students, faults, approvals and promotion under today's rules.
+  test/upgrade_faults.py does so for one with three directors, faults that casts have shown, and
+  sheets that came back. The first start on such data looks for those sheets, which by hand took 8 s
+  for a record of 2,000 nearly identical ones, half of them withdrawn.
 - Size. test/largest.py fills one student's record to every limit in the built server, which then
   used under 200 MB and sent the dossier in about 0.15 s. Measured by hand, critiques full of control
   characters make that dossier 55 MB, and 20 reads of it at once took about 900 MB. Handing in a
-  drawing took 45 ms when 2,000 earlier ones differed from it in just one of 200 landmarks, and as
-  long when it cleared 100 faults with nearly 1,000 drawings of evidence each.
+  drawing took 45 ms when 2,000 earlier ones differed from it in just one of 200 landmarks, and
+  about 0.1 s when it cleared 100 faults with nearly 1,000 drawings of evidence each.
+  test/stages.py fills a record with casts that show 100 faults, and then with the same sheets again.
 - The most withdrawals. test/withdrawals.py hands in and withdraws one sheet up to the limit, with 100
   faults open. Handing it in took up to 55 ms, withdrawing it 11 ms and the dossier 0.2 s. With
   control characters in every reason and critique, that dossier is 97 MB, and 20 reads of it at once
