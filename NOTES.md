@@ -38,8 +38,8 @@ People
   in different alphabets.
 - When the service starts with `DIRECTOR_NAME` naming a director's account, new or old, every other
   director stops being one, whatever tokens they hold. They keep their account, and any place as an
-  instructor or a student, and what they decided stands. If the name is unset, or is an account that
-  isn't a director's, or its account can't be made, nothing changes.
+  instructor or a student, and what they decided stands. If the name is unset, or its account
+  isn't a director's or can't be made, nothing changes.
 - The director can read everything, but teaches and votes only if also appointed an instructor.
 - No director's account can be enrolled as a student (409 `director_cannot_enroll`). One that's
   already an instructor or a student gets `already_admitted`, as anyone would.

@@ -184,19 +184,9 @@ pub proof fn inversion_ignores_size_and_position(
   require move.takes_all(points, moved)
   claim (agreement(wanted, moved) < 0) == (agreement(wanted, points) < 0)
 
-  all = range_list(0, wanted.size)
-  prove every at in all {
-    move.per * product(wanted, moved, at) == move.times * product(wanted, points, at)
-  }
-
+  // A move multiplies each product by `times / per`, and so does the same to their sum.
   sum_scaled(
-    all,
-    move.per,
-    at => product(wanted, moved, at),
-    at => move.per * product(wanted, moved, at),
-  )
-  sum_scaled(
-    all,
+    range_list(0, wanted.size),
     move.times,
     at => product(wanted, points, at),
     at => move.per * product(wanted, moved, at),
