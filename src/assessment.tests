@@ -1,4 +1,3 @@
-import arrays
 import ./shape { Coordinate }
 
 fn landmarks(points: [(Name, Coordinate, Coordinate)]) -> Landmarks {
@@ -195,17 +194,20 @@ test "an assessment agrees with the textbook formulas" (
   expect_textbook_assessment(wanted, drawn)
 }
 
+fn on_few_lines(take points: [(u8, u8); 5]) -> [(u8, u8); 5] {
+  for edit point in points { point = (point.0 % 8, point.1 % 3) }
+  points
+}
+
 // On so few lines, the heights often run neither with the reference's nor against them.
 test "so does one on squared paper" (wanted: [(u8, u8); 5], drawn: [(u8, u8); 5]) {
-  expect_textbook_assessment(
-    arrays.map(wanted, ((x, y)) => (x % 8, y % 3)),
-    arrays.map(drawn, ((x, y)) => (x % 8, y % 3)),
-  )
+  expect_textbook_assessment(on_few_lines(wanted), on_few_lines(drawn))
 }
 
 test "a drawing is never refused as upside down for being mirrored" (points: [(u8, u8); 5]) {
   if points[0] == points[1] or points[2] == points[3] { return }  // These aren't references.
-  mirrored = on_paper(arrays.map(points, ((x, y)) => (255 - x, y)))
+  var mirrored = on_paper(points)
+  for _, edit point in mirrored { point.x = -point.x }
   expect assess(standard_of(on_paper(points)), mirrored).measurements[0].error == 0
 }
 
