@@ -6,7 +6,7 @@ them against an instructor's reference. Instructors confirm the faults that recu
 clear them, and once the student has finished their stage's syllabus, a panel of two promotes them
 from their dossier.
 
-SPEC.md is the brief. NOTES.md has the open questions, and the rules that were decided here.
+SPEC.md is the brief. NOTES.md has the rules that were decided here.
 
 ## Running it
 
@@ -183,6 +183,9 @@ Drawings
 - A wide figure may be accepted upside down, and a sheet on its side may be accepted when it's turned
   one way and refused the other. One that's accepted is judged on each proportion, and can clear a
   fault.
+- Two different drawings of one reference that are both fitted as a point, with the same errors,
+  have the same assessment. So the second is a repeat, and can't clear a fault.
+- A proportion of a span against that same span is accepted, and can never be off.
 - A student with 2,000 drawings can never hand in another, even if most are repeats or withdrawn.
 
 Faults and promotion

@@ -110,7 +110,7 @@ test "a drawing that can't be fitted is refused only if its heights run against 
   })
 }
 
-// NOTES.md has an open question about this.
+// README.md gives this as a limit.
 test "drawings that are fitted as a point repeat each other just when their errors are the same" {
   scenes.with_studio(studio => {
     for (right, repeats) in [((0, 50), "null"), ((-1, 50), "null"), ((0, 51), "1")] {
