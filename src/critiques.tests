@@ -1,14 +1,14 @@
 import server/scenarios
-import ./scenes { Head, with_atelier }
+import ./scenes { Atelier, Head, with_atelier }
 
 with scenarios
 
 test "any instructor can critique a drawing, and the student reads it" {
   with_atelier(atelier => {
-    (anna, otto) = (atelier.anna, atelier.otto)
+    Atelier { otto, anna, plate, .. } = atelier
     expect otto.critique(anna, 1, "Too soon.").text_at("error") == "no_such_drawing"
 
-    _ = atelier.draw(Head {})
+    _ = anna.draw(plate, Head {})
     expect anna.critique(anna, 1, "A masterpiece.").status() == 403
     expect otto.critique(anna, 1, " ").status() == 400
     expect otto.critique(anna, 1, "L'ombra è troppo dura.").status() == 201

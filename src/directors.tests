@@ -1,6 +1,6 @@
 import json
 import server/scenarios { TestClient, start }
-import ./scenes { Studio, director, log_in, with_studio }
+import ./scenes { Atelier, director, log_in, with_atelier }
 
 with scenarios
 
@@ -15,8 +15,8 @@ fn appointing(client: TestClient, name: Str) -> Int {
 }
 
 test "a director who's replaced has no rights, even once they're named again" {
-  with_studio(studio => {
-    (token_from_before, dossier) = (director(), "{studio.anna.path()}/dossier")
+  with_atelier(atelier => {
+    (token_from_before, dossier) = (director(), "{atelier.anna.path()}/dossier")
     restart_under("nuova", "nuova password")
     for i, former in [token_from_before, director()] {
       expect former.get(dossier).status() == 404 and former.get("/students").status() == 403
@@ -37,21 +37,21 @@ test "a director who's replaced has no rights, even once they're named again" {
 }
 
 test "a start that names no director's account replaces nobody" {
-  with_studio(studio => {
+  with_atelier(atelier => {
     settings: List<(Text, Text)> = [("", ""), ("tina", "a good password"), ("nuova", "")]
     for i, (name, password) in settings {
       restart_under(name, password)
-      expect appointing(studio.tina.client, "friend{i}") == 403
+      expect appointing(atelier.tina.client, "friend{i}") == 403
       expect appointing(director(), "visitor{i}") == 201
     }
   })
 }
 
 test "a replaced director stays an instructor, and what they decided stands" {
-  with_studio(studio => {
-    (former, anna) = (director(), studio.anna)
+  with_atelier(atelier => {
+    (former, anna) = (director(), atelier.anna)
     expect former.post("/instructors", `{"name":"director"}`).status() == 201
-    studio.set_usual_syllabus()
+    atelier.set_usual_syllabus()
     expect scenes.waive(anna, "heads").status() == 200
     dossier = anna.read_dossier(anna).body
 
@@ -62,10 +62,10 @@ test "a replaced director stays an instructor, and what they decided stands" {
 }
 
 test "a replaced director can't read a record again by repeating an old request" {
-  with_studio(studio => {
-    studio.set_usual_syllabus()
+  with_atelier(atelier => {
+    atelier.set_usual_syllabus()
     keyed = director().with_header("idempotency-key", "waiver")
-    (path, body) = ("{studio.anna.path()}/waivers/heads", `{"reason":"Done in Siena"}`)
+    (path, body) = ("{atelier.anna.path()}/waivers/heads", `{"reason":"Done in Siena"}`)
     expect keyed.put(path, body).status() == 200
 
     restart_under("nuova", "nuova password")
@@ -88,8 +88,8 @@ table Named          | spelling: Str | account: Str {
 data Start { named: Named, has_password: Bool, is_after_kill: Bool }
 
 // What each of the director's routes replies. No request changes anything.
-fn directing(client: TestClient, studio: Studio) -> List<Int> {
-  (record, teacher) = (studio.bruno.path(), json.object().put("teacher", studio.tina.id).finish())
+fn directing(client: TestClient, atelier: Atelier) -> List<Int> {
+  (record, teacher) = (atelier.bruno.path(), json.object().put("teacher", atelier.tina.id).finish())
   [
     client.post("/instructors", `{"name":"nobody"}`),
     client.delete("/instructors/nobody"),
@@ -107,10 +107,10 @@ test "after any starts, only the last director to be named has a director's righ
   starts: [Start; 5],
 ) {
   set_time_limit(120s)
-  with_studio(studio => {
+  with_atelier(atelier => {
     var in_office = "director", clients = Map<Text, TestClient>()
     clients["director"] = director()
-    clients["anna"] = studio.anna.client
+    clients["anna"] = atelier.anna.client
     for each in starts {
       account = each.named.account
       if each.is_after_kill { scenarios.kill() }
@@ -121,7 +121,7 @@ test "after any starts, only the last director to be named has a director's righ
       }
 
       for name, client in clients {
-        expect directing(client, studio)
+        expect directing(client, atelier)
           == if name == in_office {
             [422, 404, 422, 200, 200, 404, 404, 200, 200]
           } else {
@@ -129,13 +129,14 @@ test "after any starts, only the last director to be named has a director's righ
           }
       }
 
-      expect directing(studio.tina.client, studio) == [403, 403, 403, 403, 403, 403, 403, 200, 200]
+      expect directing(atelier.tina.client, atelier)
+        == [403, 403, 403, 403, 403, 403, 403, 200, 200]
     }
   })
 }
 
 test "whatever fails as a director is replaced, the server never serves two" {
-  with_studio(_ => {
+  with_atelier(_ => {
     former = director()
     simulate(() => restart_under("nuova", "nuova password"))
     login = scenarios.anonymous().post("/login", `{"name":"nuova","password":"nuova password"}`)

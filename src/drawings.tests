@@ -1,12 +1,13 @@
 import tasks
 import server/scenarios { kill, start }
-import ./scenes { Head, add_reference, drawing_of, enroll, with_atelier }
+import ./scenes { Atelier, Head, add_reference, drawing_of, with_atelier }
 
 with scenarios
 
 test "a drawing is assessed, numbered and kept" {
   with_atelier(atelier => {
-    handed_in = atelier.draw(Head { half_width: 38.5 })
+    Atelier { otto, anna, plate, .. } = atelier
+    handed_in = anna.draw(plate, Head { half_width: 38.5 })
     expect handed_in.status() == 201 and handed_in.int_at("number") == 1
     expect handed_in.json_at("landmarks.left") == `{"x":-38.500000,"y":50.000000}`
     expect handed_in.json_at("assessment.measurements.0")
@@ -17,21 +18,22 @@ test "a drawing is assessed, numbered and kept" {
 
     kill()
     start([])
-    expect atelier.otto.client.get("{atelier.anna.path()}/drawings/1").body == handed_in.body
-    expect atelier.anna.client.get("{atelier.anna.path()}/drawings").int_at("items.size") == 1
+    expect otto.client.get("{anna.path()}/drawings/1").body == handed_in.body
+    expect anna.client.get("{anna.path()}/drawings").int_at("items.size") == 1
   })
 }
 
 test "moving or enlarging a drawing doesn't change its assessment, even on a tolerance's edge" {
   with_atelier(atelier => {
-    (anna, head) = (atelier.anna, Head { half_width: 36.05 })
-    first = atelier.draw(head).json_at("assessment")
+    Atelier { anna, plate, .. } = atelier
+    head = Head { half_width: 36.05 }
+    first = anna.draw(plate, head).json_at("assessment")
     for landmarks in [
       head.landmarks(shift: -0.000007),
       head.landmarks(7),
       head.landmarks(9_001, 1_234.5),
     ] {
-      moved = anna.client.post("{anna.path()}/drawings", drawing_of(atelier.plate, landmarks))
+      moved = anna.client.post("{anna.path()}/drawings", drawing_of(plate, landmarks))
       expect moved.json_at("assessment") == first
       expect moved.int_at("repeats") == 1
     }
@@ -40,17 +42,18 @@ test "moving or enlarging a drawing doesn't change its assessment, even on a tol
 
 test "a drawing that can't be assessed isn't kept" {
   with_atelier(atelier => {
-    (anna, good) = (atelier.anna, Head {}.landmarks())
-    cast = add_reference(atelier.tina, "casts", ["head_width"])
+    Atelier { tina, anna, plate, .. } = atelier
+    good = Head {}.landmarks()
+    cast = add_reference(tina, "casts", ["head_width"])
     for (body, status) in [
       (drawing_of("nothing", good), 422),
       (drawing_of(cast, good), 409),
-      (drawing_of(atelier.plate, good.replace("nose", "ear")), 422),
-      (drawing_of(atelier.plate, Head {}.landmarks(-1)), 422),
-      (drawing_of(atelier.plate, good.replace("nose", "chin")), 400),
-      (drawing_of(atelier.plate, good.replace("60.000000", "60.0000001")), 400),
-      (drawing_of(atelier.plate, good.replace("60.000000", "1000001")), 400),
-      (drawing_of(atelier.plate, "\{}"), 400),
+      (drawing_of(plate, good.replace("nose", "ear")), 422),
+      (drawing_of(plate, Head {}.landmarks(-1)), 422),
+      (drawing_of(plate, good.replace("nose", "chin")), 400),
+      (drawing_of(plate, good.replace("60.000000", "60.0000001")), 400),
+      (drawing_of(plate, good.replace("60.000000", "1000001")), 400),
+      (drawing_of(plate, "\{}"), 400),
     ] {
       expect anna.client.post("{anna.path()}/drawings", body).status() == status
     }
@@ -61,37 +64,39 @@ test "a drawing that can't be assessed isn't kept" {
 
 test "nobody hands in a drawing for someone else" {
   with_atelier(atelier => {
-    body = drawing_of(atelier.plate, Head {}.landmarks())
-    for other in [atelier.tina, enroll("bruno", atelier.tina)] {
-      expect other.client.post("{atelier.anna.path()}/drawings", body).status() == 403
+    Atelier { tina, anna, bruno, plate, .. } = atelier
+    body = drawing_of(plate, Head {}.landmarks())
+    for other in [tina, bruno] {
+      expect other.client.post("{anna.path()}/drawings", body).status() == 403
     }
   })
 }
 
 test "drawings that arrive together each get a number of their own" {
   with_atelier(atelier => {
+    Atelier { anna, plate, .. } = atelier
     numbers =
-      simulate(only: [], () => tasks.map_index(3, _ => atelier.draw(Head {}).int_at("number")))
+      simulate(only: [], () => tasks.map_index(3, _ => anna.draw(plate, Head {}).int_at("number")))
     expect numbers.sorted() == [1, 2, 3]
   })
 }
 
 test "a drawing repeats only the same student's drawing, against whichever reference" {
   with_atelier(atelier => {
-    (head, other_plate) =
-      (Head { half_width: 40 }, add_reference(atelier.tina, "prints", ["head_width"]))
-    expect atelier.draw(head).json_at("repeats") == "null"
-    expect atelier.draw(Head { ..head, nose: 61 }).json_at("repeats") == "null"
-    expect atelier.anna.draw(other_plate, head).int_at("repeats") == 1
-    expect enroll("bruno", atelier.tina).draw(atelier.plate, head).json_at("repeats") == "null"
-    expect atelier.draw(head).int_at("repeats") == 1
-    expect atelier.draw(Head { half_width: 40.000001 }).int_at("repeats") == 1
+    Atelier { tina, anna, bruno, plate, .. } = atelier
+    (head, other_plate) = (Head { half_width: 40 }, add_reference(tina, "prints", ["head_width"]))
+    expect anna.draw(plate, head).json_at("repeats") == "null"
+    expect anna.draw(plate, Head { ..head, nose: 61 }).json_at("repeats") == "null"
+    expect anna.draw(other_plate, head).int_at("repeats") == 1
+    expect bruno.draw(plate, head).json_at("repeats") == "null"
+    expect anna.draw(plate, head).int_at("repeats") == 1
+    expect anna.draw(plate, Head { half_width: 40.000001 }).int_at("repeats") == 1
   })
 }
 
 test "a drawing that can't be fitted is refused only if its heights run against the reference's" {
-  scenes.with_studio(studio => {
-    scenes.Studio { anna, a, b, .. } = studio
+  with_atelier(atelier => {
+    Atelier { anna, a, b, .. } = atelier
     on_its_side = anna.draw_figure(a, [(100, 0), (0, 0), (50, 0), (49, 100)])
     expect on_its_side.status() == 201
     expect on_its_side.json_at("assessment.measurements.0.error") == "0.00"
@@ -112,9 +117,9 @@ test "a drawing that can't be fitted is refused only if its heights run against 
 
 // README.md gives this as a limit.
 test "drawings that are fitted as a point repeat each other just when their errors are the same" {
-  scenes.with_studio(studio => {
+  with_atelier(atelier => {
     for (right, repeats) in [((0, 50), "null"), ((-1, 50), "null"), ((0, 51), "1")] {
-      reply = studio.anna.draw_figure(studio.a, [(100, 0), (100, 100), (100, right.1), right])
+      reply = atelier.anna.draw_figure(atelier.a, [(100, 0), (100, 100), (100, right.1), right])
       expect reply.json_at("repeats") == repeats
     }
   })

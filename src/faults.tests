@@ -1,16 +1,14 @@
 import tasks
 import server/scenarios { kill, start }
-import ./scenes { Atelier, Head, Person, Studio, with_atelier, with_course, with_studio }
+import ./scenes { Atelier, Head, Person, with_atelier, with_course }
 
 with scenarios
 
-fn faults_of(atelier: Atelier) -> scenarios.Reply {
-  atelier.anna.client.get("{atelier.anna.path()}/faults")
-}
+fn faults_of(student: Person) -> scenarios.Reply { student.client.get("{student.path()}/faults") }
 
 test "a fault can be confirmed once two different drawings show it" {
   with_atelier(atelier => {
-    (tina, anna) = (atelier.tina, atelier.anna)
+    Atelier { tina, anna, plate, .. } = atelier
 
     // Too wide, the same drawing again, too narrow, and right.
     for head in [
@@ -19,79 +17,81 @@ test "a fault can be confirmed once two different drawings show it" {
       Head { half_width: 30 },
       Head {},
     ] {
-      _ = atelier.draw(head)
-      expect faults_of(atelier).int_at("recurring.size") == 0
+      _ = anna.draw(plate, head)
+      expect faults_of(anna).int_at("recurring.size") == 0
       expect tina.confirm_wide_heads(anna).text_at("error") == "not_recurring"
     }
 
-    _ = atelier.draw(Head { half_width: 39 })
-    expect faults_of(atelier).json_at("recurring")
+    _ = anna.draw(plate, Head { half_width: 39 })
+    expect faults_of(anna).json_at("recurring")
       == `[{"proportion":"head_width","direction":"too_large","evidence":[1,5]}]`
     expect anna.confirm_wide_heads(anna).status() == 403
     expect tina.confirm_wide_heads(anna).json_at("evidence") == "[1,5]"
-    expect faults_of(atelier).text_at("confirmed.0.confirmed_by.name") == "tina"
-    expect faults_of(atelier).int_at("recurring.size") == 0
+    expect faults_of(anna).text_at("confirmed.0.confirmed_by.name") == "tina"
+    expect faults_of(anna).int_at("recurring.size") == 0
   })
 }
 
 test "when two instructors confirm the same fault at once, it's recorded once" {
   with_atelier(atelier => {
-    atelier.draw_wide_heads()
-    instructors = [atelier.tina, atelier.otto]
+    Atelier { tina, otto, anna, plate, .. } = atelier
+    anna.draw_wide_heads(plate)
+    instructors = [tina, otto]
     statuses = simulate(
       only: [],
-      () => tasks.map_index(2, i => instructors[i].confirm_wide_heads(atelier.anna).status()),
+      () => tasks.map_index(2, i => instructors[i].confirm_wide_heads(anna).status()),
     )
     expect statuses.sorted() == [201, 409]
-    expect faults_of(atelier).int_at("confirmed.size") == 1
+    expect faults_of(anna).int_at("confirmed.size") == 1
   })
 }
 
 test "only a later drawing that gets the same proportion right clears a fault" {
   with_atelier(atelier => {
-    (tina, anna) = (atelier.tina, atelier.anna)
+    Atelier { tina, anna, bruno, plate, .. } = atelier
     nose_study = scenes.add_reference(tina, "prints", ["nose_length"])
-    atelier.draw_wide_heads()
-    _ = atelier.draw(Head {})  // It's right, but comes before the fault is confirmed.
+    anna.draw_wide_heads(plate)
+    _ = anna.draw(plate, Head {})  // It's right, but comes before the fault is confirmed.
     expect tina.confirm_wide_heads(anna).json_at("cleared_by") == "null"
 
     for (student, reference, head) in [
-      (anna, nose_study, Head { nose: 61 }),              // This doesn't test the head's width.
-      (anna, atelier.plate, Head { half_width: 36.06 }),  // still a little too wide
-      (anna, atelier.plate, Head { half_width: 30 }),     // too narrow now
-      (anna, atelier.plate, Head {}),                     // the old drawing again
-      (scenes.enroll("bruno", tina), atelier.plate, Head { nose: 61 }),
+      (anna, nose_study, Head { nose: 61 }),      // This doesn't test the head's width.
+      (anna, plate, Head { half_width: 36.06 }),  // still a little too wide
+      (anna, plate, Head { half_width: 30 }),     // too narrow now
+      (anna, plate, Head {}),                     // the old drawing again
+      (bruno, plate, Head { nose: 61 }),
     ] {
       expect student.draw(reference, head).status() == 201
-      expect faults_of(atelier).json_at("confirmed.0.cleared_by") == "null"
+      expect faults_of(anna).json_at("confirmed.0.cleared_by") == "null"
     }
 
     // Another reference will do, and so will a drawing that has something else wrong with it.
     portrait = scenes.add_reference(tina, "prints", ["nose_length", "head_width"])
     number = anna.draw(portrait, Head { half_width: 36, nose: 70 }).int_at("number")
-    _ = atelier.draw(Head { half_width: 35.5 })
-    expect faults_of(atelier).int_at("confirmed.0.cleared_by") == number
+    _ = anna.draw(plate, Head { half_width: 35.5 })
+    expect faults_of(anna).int_at("confirmed.0.cleared_by") == number
   })
 }
 
 test "an old drawing doesn't clear a fault by being handed in against another reference" {
   with_atelier(atelier => {
-    (tina, anna, right) = (atelier.tina, atelier.anna, Head { half_width: 35.5 })
-    _ = atelier.draw(right)
-    atelier.draw_wide_heads()
+    Atelier { tina, anna, plate, .. } = atelier
+    right = Head { half_width: 35.5 }
+    _ = anna.draw(plate, right)
+    anna.draw_wide_heads(plate)
     _ = tina.confirm_wide_heads(anna)
 
     portrait = scenes.add_reference(tina, "prints", ["nose_length", "head_width"])
     enlarged = scenes.drawing_of(portrait, right.landmarks(3, 12.5))
     expect anna.client.post("{anna.path()}/drawings", enlarged).status() == 201
-    expect faults_of(atelier).json_at("confirmed.0.cleared_by") == "null"
+    expect faults_of(anna).json_at("confirmed.0.cleared_by") == "null"
   })
 }
 
 test "one drawing doesn't make a fault recur by being handed in against two references" {
   with_atelier(atelier => {
-    (tina, anna) = (atelier.tina, atelier.anna)
-    for reference in [atelier.plate, scenes.add_reference(tina, "prints", ["head_width"])] {
+    Atelier { tina, anna, plate, .. } = atelier
+    for reference in [plate, scenes.add_reference(tina, "prints", ["head_width"])] {
       expect anna.draw(reference, Head { half_width: 42 }).status() == 201
     }
 
@@ -101,34 +101,34 @@ test "one drawing doesn't make a fault recur by being handed in against two refe
 
 test "a stray landmark elsewhere doesn't let a wide head clear the fault" {
   with_atelier(atelier => {
-    (tina, anna) = (atelier.tina, atelier.anna)
-    atelier.draw_wide_heads()
+    Atelier { tina, anna, plate, .. } = atelier
+    anna.draw_wide_heads(plate)
     _ = tina.confirm_wide_heads(anna)
 
     // This head is in meters, and 7.9 cm wide where 7 would be right. Its nose is far off the
     // paper.
     landmarks = `{"crown":{"x":0,"y":0},"chin":{"x":0,"y":0.1},"left":{"x":-0.0395,"y":0.05},"right":{"x":0.0395,"y":0.05},"nose":{"x":0,"y":100000}}`
-    reply = anna.client.post("{anna.path()}/drawings", scenes.drawing_of(atelier.plate, landmarks))
-    expect faults_of(atelier).json_at("confirmed.0.cleared_by") == "null"
+    reply = anna.client.post("{anna.path()}/drawings", scenes.drawing_of(plate, landmarks))
+    expect faults_of(anna).json_at("confirmed.0.cleared_by") == "null"
     expect reply.json_at("assessment.measurements.0.error") == "12.86"
   })
 }
 
 test "a cleared fault comes back only if it recurs afterward" {
   with_atelier(atelier => {
-    (tina, anna) = (atelier.tina, atelier.anna)
-    atelier.draw_wide_heads()
+    Atelier { tina, anna, plate, .. } = atelier
+    anna.draw_wide_heads(plate)
     _ = tina.confirm_wide_heads(anna)
     for head in [Head { half_width: 38 }, Head {}, Head { half_width: 41 }] {
-      _ = atelier.draw(head)
+      _ = anna.draw(plate, head)
     }
 
     expect tina.confirm_wide_heads(anna).status() == 409
 
-    _ = atelier.draw(Head { half_width: 43 })
+    _ = anna.draw(plate, Head { half_width: 43 })
     expect tina.confirm_wide_heads(anna).json_at("evidence") == "[5,6]"
-    expect faults_of(atelier).int_at("confirmed.0.cleared_by") == 4
-    expect faults_of(atelier).json_at("confirmed.1.cleared_by") == "null"
+    expect faults_of(anna).int_at("confirmed.0.cleared_by") == 4
+    expect faults_of(anna).json_at("confirmed.1.cleared_by") == "null"
   })
 }
 
@@ -185,26 +185,27 @@ test "a fault takes the latest stage in its evidence, and a drawing from a later
 
 test "a mirrored drawing is judged on each proportion by itself, so it can clear a fault" {
   with_atelier(atelier => {
-    atelier.draw_wide_heads()
-    _ = atelier.tina.confirm_wide_heads(atelier.anna)
-    expect atelier.draw(Head { half_width: -35 }).json_at("assessment.overall_error") != "0.00"
-    expect faults_of(atelier).int_at("confirmed.0.cleared_by") == 3
+    Atelier { tina, anna, plate, .. } = atelier
+    anna.draw_wide_heads(plate)
+    _ = tina.confirm_wide_heads(anna)
+    expect anna.draw(plate, Head { half_width: -35 }).json_at("assessment.overall_error") != "0.00"
+    expect faults_of(anna).int_at("confirmed.0.cleared_by") == 3
   })
 }
 
 // Anna hands in A 120 and A 110, and Tina confirms that her heads are too wide.
-fn with_fault(scene: fn(Studio)) {
-  with_studio(studio => {
-    for width in [120, 110] { studio.anna.hand_in(studio.a, width) }
-    expect studio.tina.confirm_wide_heads(studio.anna).status() == 201
-    scene(studio)
+fn with_fault(scene: fn(Atelier)) {
+  with_atelier(atelier => {
+    for width in [120, 110] { atelier.anna.hand_in(atelier.a, width) }
+    expect atelier.tina.confirm_wide_heads(atelier.anna).status() == 201
+    scene(atelier)
   })
 }
 
-fn promote_anna(studio: Studio) {
-  revision = studio.anna.read_dossier(studio.anna).int_at("revision")
-  expect studio.tina.approve(studio.anna, revision).status() == 200
-  expect studio.otto.approve(studio.anna, revision).text_at("stage") == "casts"
+fn promote_anna(atelier: Atelier) {
+  revision = atelier.anna.read_dossier(atelier.anna).int_at("revision")
+  expect atelier.tina.approve(atelier.anna, revision).status() == 200
+  expect atelier.otto.approve(atelier.anna, revision).text_at("stage") == "casts"
 }
 
 // The `stage` and `cleared_by` of the student's latest fault.
@@ -215,9 +216,9 @@ fn standing(student: Person) -> (Text, Text) {
 }
 
 test "a print doesn't clear a fault that casts have shown since it was confirmed" {
-  with_fault(studio => {
-    Studio { tina, anna, a, k, .. } = studio
-    promote_anna(studio)
+  with_fault(atelier => {
+    Atelier { tina, anna, a, k, .. } = atelier
+    promote_anna(atelier)
     for width in [130, 124, 121] { anna.hand_in(k, width) }
     anna.hand_in(a, 101)
     expect standing(anna) == ("casts", "null")
@@ -236,9 +237,9 @@ test "a print doesn't clear a fault that casts have shown since it was confirmed
 }
 
 test "only a drawing that shows an open fault raises its stage, and only until it's withdrawn" {
-  with_fault(studio => {
-    Studio { tina, anna, a, k, .. } = studio
-    promote_anna(studio)
+  with_fault(atelier => {
+    Atelier { tina, anna, a, k, .. } = atelier
+    promote_anna(atelier)
     for width in [90, 120] { anna.hand_in(k, width) }  // too small, and a repeat
     expect standing(anna) == ("prints", "null")
 
@@ -261,8 +262,8 @@ fn recurring_of(student: Person) -> Text {
 }
 
 test "sheets from before a fault was cleared don't bring it back by being handed in again" {
-  with_fault(studio => {
-    Studio { tina, anna, a, .. } = studio
+  with_fault(atelier => {
+    Atelier { tina, anna, a, .. } = atelier
     for width in [115, 112, 101] { anna.hand_in(a, width) }
     for number in [3, 4] { expect tina.withdraw(anna, number).status() == 200 }
     for width in [115, 112] { anna.hand_in(a, width) }
@@ -286,11 +287,11 @@ test "sheets from before a fault was cleared don't bring it back by being handed
 }
 
 test "nor does such a sheet raise the stage of a fault that's back, but it counts in other ways" {
-  with_fault(studio => {
-    Studio { tina, anna, a, k, .. } = studio
+  with_fault(atelier => {
+    Atelier { tina, anna, a, k, .. } = atelier
     for width in [115, 101, 116, 117] { anna.hand_in(a, width) }
     expect tina.confirm_wide_heads(anna).json_at("evidence") == "[5,6]"
-    promote_anna(studio)
+    promote_anna(atelier)
     expect tina.withdraw(anna, 3).status() == 200
     anna.hand_in(k, 115)
     expect standing(anna) == ("prints", "null")
@@ -310,8 +311,8 @@ test "nor does such a sheet raise the stage of a fault that's back, but it count
 }
 
 test "a wide figure that's mirrored is judged on each proportion too, and fitted as a point" {
-  with_fault(studio => {
-    Studio { anna, a, b, .. } = studio
+  with_fault(atelier => {
+    Atelier { anna, a, b, .. } = atelier
     mirrored = anna.draw_figure(a, [(100, 0), (100, 100), (100, 50), (0, 50)])
     expect mirrored.status() == 201 and standing(anna) == ("prints", "3")
     expect mirrored.json_at("assessment.measurements.0.error") == "0.00"

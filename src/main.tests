@@ -5,7 +5,9 @@ import server/access_test { Customer }
 import server/request_search
 import server/scenarios
 import server/two_worlds
-import ./scenes { Head, appoint, assign, director, enroll, log_in, with_server }
+import ./scenes {
+  Atelier, Head, Person, appoint, assign, director, enroll, log_in, with_atelier, with_server,
+}
 import ./shape { Coordinate }
 
 with scenarios
@@ -133,17 +135,22 @@ test "another student can't tell what Anna has drawn" {
 }
 
 // Anna is promoted with one fault overcome and one open, and then has an approval waiting.
-fn live_through_a_year(atelier: scenes.Atelier, cast: Str) -> scenarios.Reply {
-  scenes.Atelier { tina, otto, anna, .. } = atelier
-  atelier.draw_wide_heads()
+fn live_through_a_year(
+  anna: Person,
+  tina: Person,
+  otto: Person,
+  plate: Str,
+  cast: Str,
+) -> scenarios.Reply {
+  anna.draw_wide_heads(plate)
   expect tina.confirm_wide_heads(anna).status() == 201
   for head in [Head {}, Head { half_width: 41 }, Head { half_width: 43 }] {
-    expect atelier.draw(head).status() == 201
+    expect anna.draw(plate, head).status() == 201
   }
 
   expect otto.confirm_wide_heads(anna).status() == 201
   expect otto.critique(anna, 1, "The temples wander.").status() == 201
-  expect atelier.draw(Head { half_width: 50 }).int_at("number") == 6
+  expect anna.draw(plate, Head { half_width: 50 }).int_at("number") == 6
   expect otto.withdraw(anna, 6).status() == 200
   expect scenes.waive(anna, "heads").status() == 200
   expect tina.approve(anna, 2).status() == 200
@@ -163,13 +170,16 @@ test "neither a student nor a dismissed instructor can tell how Anna's year went
     cast = scenes.add_reference(tina, "casts", ["head_width"])
     expect director().delete("/instructors/{ugo.id}").status() == 204
 
-    atelier = scenes.Atelier { tina, otto, anna, plate }
     outsiders = [bruno.client, carla.client, ugo.client]
-    _ = worlds.secretly(owner: anna.client, outsiders, () => live_through_a_year(atelier, cast))
+    _ = worlds.secretly(
+      owner: anna.client,
+      outsiders,
+      () => live_through_a_year(anna, tina, otto, plate, cast),
+    )
 
     // The others do as she did, so that her rows could show in their numbers, repeats and faults.
     for student in [bruno, carla] {
-      scenes.Atelier { ..atelier, anna: student }.draw_wide_heads()
+      student.draw_wide_heads(plate)
       expect tina.confirm_wide_heads(student).status() == 201
       expect tina.critique(student, 1, "Too broad.").status() == 201
       expect student.draw(plate, Head { half_width: 50 }).status() == 201
@@ -183,45 +193,48 @@ test "neither a student nor a dismissed instructor can tell how Anna's year went
   })
 }
 
-fn with_key(person: scenes.Person, key: Str) -> scenes.Person {
-  scenes.Person { ..person, client: person.client.with_header("idempotency-key", key) }
+fn with_key(person: Person, key: Str) -> Person {
+  Person { ..person, client: person.client.with_header("idempotency-key", key) }
 }
 
 test "a dismissed instructor can't read a record again by repeating an old request" {
-  scenes.with_atelier(atelier => {
-    atelier.draw_wide_heads()
-    otto = with_key(atelier.otto, "wide heads")
+  with_atelier(atelier => {
+    Atelier { otto, anna, plate, .. } = atelier
+    anna.draw_wide_heads(plate)
+    sender = with_key(otto, "wide heads")
     for _ in 0..2 {
-      expect otto.confirm_wide_heads(atelier.anna).json_at("evidence") == "[1,2]"
+      expect sender.confirm_wide_heads(anna).json_at("evidence") == "[1,2]"
     }
 
     expect director().delete("/instructors/{otto.id}").status() == 204
-    expect otto.confirm_wide_heads(atelier.anna).text_at("error") == "already_done"
+    expect sender.confirm_wide_heads(anna).text_at("error") == "already_done"
   })
 }
 
 // This runs many times, each with a crash, a power loss, a full disk or a failed sync somewhere.
 test "whatever fails, an acknowledged drawing is kept with the fault that it cleared" {
-  scenes.with_atelier(atelier => {
-    atelier.draw_wide_heads()
-    _ = atelier.tina.confirm_wide_heads(atelier.anna)
-    anna = with_key(atelier.anna, "third")
-    reply = simulate(() => anna.draw(atelier.plate, Head {}))
+  with_atelier(atelier => {
+    Atelier { tina, anna, plate, .. } = atelier
+    anna.draw_wide_heads(plate)
+    _ = tina.confirm_wide_heads(anna)
+    sender = with_key(anna, "third")
+    reply = simulate(() => sender.draw(plate, Head {}))
 
-    dossier = atelier.tina.read_dossier(anna)
+    dossier = tina.read_dossier(anna)
     is_kept = dossier.int_at("drawings.size") == 3
     if reply.end is :status(201) { expect is_kept }
     expect dossier.int_at("overcome_faults.size") == if is_kept { 1 } else { 0 }
 
     // A client that got no reply tries again, and the drawing isn't saved twice.
-    expect anna.draw(atelier.plate, Head {}).int_at("number") == 3
+    expect sender.draw(plate, Head {}).int_at("number") == 3
   })
 }
 
 test "whatever fails, a student is promoted just when both approvals were saved" {
-  scenes.with_atelier(atelier => {
-    (anna, instructors) = (atelier.anna, [atelier.tina, atelier.otto])
-    _ = atelier.draw(Head {})
+  with_atelier(atelier => {
+    Atelier { tina, otto, anna, plate, .. } = atelier
+    instructors = [tina, otto]
+    _ = anna.draw(plate, Head {})
     replies = simulate(() => tasks.map_index(2, i => instructors[i].approve(anna, 0)))
 
     dossier = anna.read_dossier(anna)

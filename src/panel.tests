@@ -1,8 +1,8 @@
 import tasks
 import server/scenarios { kill, start }
 import ./scenes {
-  Head, add_reference, appoint, appoint_again, assign, dismiss, exercise, set_syllabus, waive,
-  with_atelier, with_course, with_studio,
+  Atelier, Head, add_reference, appoint, appoint_again, assign, dismiss, exercise, set_syllabus,
+  waive, with_atelier, with_course,
 }
 import ./shape { Coordinate }
 
@@ -10,8 +10,8 @@ with scenarios
 
 test "it takes two different instructors to promote a student" {
   with_atelier(atelier => {
-    (tina, otto, anna) = (atelier.tina, atelier.otto, atelier.anna)
-    atelier.draw_wide_heads()
+    Atelier { tina, otto, anna, plate, .. } = atelier
+    anna.draw_wide_heads(plate)
     _ = tina.confirm_wide_heads(anna)
     (first, second) = each((0, 1), (1, 0), (1, 2))
     instructors = [tina, otto, appoint("ugo")]
@@ -97,7 +97,7 @@ test "when all of the instructors have taught a student, their approvals wait fo
 
 test "each stage needs a drawing and a panel of its own, and life is the last" {
   with_atelier(atelier => {
-    (tina, otto, anna) = (atelier.tina, atelier.otto, atelier.anna)
+    Atelier { tina, otto, anna, plate, .. } = atelier
     for revision, stage in ["prints", "casts"] {
       expect tina.approve(anna, revision).text_at("error") == "nothing_to_judge"
       head = Head { nose: Coordinate(58 + revision) }
@@ -107,14 +107,14 @@ test "each stage needs a drawing and a panel of its own, and life is the last" {
     }
 
     expect tina.approve(anna, 2).text_at("error") == "last_stage"
-    expect atelier.draw(Head { nose: 61 }).status() == 201  // She may still copy a print.
+    expect anna.draw(plate, Head { nose: 61 }).status() == 201  // She may still copy a print.
   })
 }
 
 test "a drawing of a print, handed in again, isn't a drawing of a cast" {
   with_atelier(atelier => {
-    (tina, otto, anna) = (atelier.tina, atelier.otto, atelier.anna)
-    _ = atelier.draw(Head {})
+    Atelier { tina, otto, anna, plate, .. } = atelier
+    _ = anna.draw(plate, Head {})
     for instructor in [tina, otto] { expect instructor.approve(anna, 0).status() == 200 }
 
     expect anna.draw(add_reference(tina, "casts", ["head_width"]), Head {}).status() == 201
@@ -124,8 +124,8 @@ test "a drawing of a print, handed in again, isn't a drawing of a cast" {
 
 test "an approval ends when a new fault is confirmed, or when it's withdrawn" {
   with_atelier(atelier => {
-    (tina, otto, anna) = (atelier.tina, atelier.otto, atelier.anna)
-    atelier.draw_wide_heads()
+    Atelier { tina, otto, anna, plate, .. } = atelier
+    anna.draw_wide_heads(plate)
     _ = tina.approve(anna, 0)
     _ = otto.confirm_wide_heads(anna)
     expect otto.approve(anna, 0).text_at("error") == "stale_dossier"
@@ -136,7 +136,7 @@ test "an approval ends when a new fault is confirmed, or when it's withdrawn" {
     expect otto.client.delete("{anna.path()}/approval").status() == 204
     expect tina.approve(anna, 1).json_at("promoted") == "false"
 
-    _ = atelier.draw(Head {})  // Good news doesn't end one.
+    _ = anna.draw(plate, Head {})  // Good news doesn't end one.
     expect otto.approve(anna, 1).json_at("promoted") == "true"
     expect otto.read_dossier(anna).json_at("promotions.0.overcome_faults") == "[1]"
   })
@@ -206,9 +206,9 @@ test "an approval that races its instructor's dismissal is gone when he returns"
 
 test "four instructors who approve at once promote a student by one stage" {
   with_atelier(atelier => {
-    (anna, instructors) =
-      (atelier.anna, [atelier.tina, atelier.otto, appoint("ugo"), appoint("vera")])
-    _ = atelier.draw(Head {})
+    Atelier { tina, otto, anna, plate, .. } = atelier
+    instructors = [tina, otto, appoint("ugo"), appoint("vera")]
+    _ = anna.draw(plate, Head {})
     statuses =
       simulate(only: [], () => tasks.map_index(4, i => instructors[i].approve(anna, 0).status()))
     expect statuses.sorted() == [200, 200, 409, 409]
@@ -220,8 +220,8 @@ test "four instructors who approve at once promote a student by one stage" {
 
 test "when a fault is confirmed as the second approval arrives, nobody is promoted past it" {
   with_atelier(atelier => {
-    (tina, otto, anna) = (atelier.tina, atelier.otto, atelier.anna)
-    atelier.draw_wide_heads()
+    Atelier { tina, otto, anna, plate, .. } = atelier
+    anna.draw_wide_heads(plate)
     _ = tina.approve(anna, 0)
     replies = simulate(only: [], () => tasks.map_index(2, i => {
       if i == 0 { otto.approve(anna, 0) } else { tina.confirm_wide_heads(anna) }
@@ -256,9 +256,9 @@ test "when the outsider is given the student as he approves, he promotes her onl
 }
 
 test "an approval waits for the syllabus, and the promotion keeps the progress as it stood" {
-  with_studio(studio => {
-    scenes.Studio { tina, otto, anna, a, b, c, .. } = studio
-    studio.set_usual_syllabus()
+  with_atelier(atelier => {
+    Atelier { tina, otto, anna, a, b, c, .. } = atelier
+    atelier.set_usual_syllabus()
     anna.hand_in(a, 103)
     expect tina.approve(anna, 1).text_at("error") == "stale_dossier"
     refusal = tina.approve(anna, 0)
@@ -288,11 +288,11 @@ test "an approval waits for the syllabus, and the promotion keeps the progress a
 }
 
 test "an approval outlasts a new syllabus, and a waiver promotes nobody and ends with its stage" {
-  with_studio(studio => {
-    scenes.Studio { tina, otto, anna, .. } = studio
-    anna.hand_in(studio.a, 101)
+  with_atelier(atelier => {
+    Atelier { tina, otto, anna, .. } = atelier
+    anna.hand_in(atelier.a, 101)
     expect tina.approve(anna, 0).status() == 200
-    studio.set_usual_syllabus()
+    atelier.set_usual_syllabus()
     for instructor in [tina, otto] {
       expect instructor.approve(anna, 0).text_at("error") == "syllabus_incomplete"
     }
@@ -304,7 +304,7 @@ test "an approval outlasts a new syllabus, and a waiver promotes nobody and ends
     expect waiting.int_at("approvals.size") == 1 and waiting.text_at("approvals.0.id") == tina.id
 
     expect otto.approve(anna, 0).text_at("stage") == "casts"
-    set_syllabus("casts", [exercise("heads", [studio.k])])
+    set_syllabus("casts", [exercise("heads", [atelier.k])])
     expect anna.progress().json_at("exercises.0.waiver") == "null"
     expect scenes.director().delete("{anna.path()}/waivers/heads").status() == 404
 
@@ -316,11 +316,11 @@ test "an approval outlasts a new syllabus, and a waiver promotes nobody and ends
 }
 
 test "an approval can be withdrawn while progress isn't complete" {
-  with_studio(studio => {
-    scenes.Studio { tina, anna, .. } = studio
-    anna.hand_in(studio.a, 101)
+  with_atelier(atelier => {
+    Atelier { tina, anna, .. } = atelier
+    anna.hand_in(atelier.a, 101)
     expect tina.approve(anna, 0).status() == 200
-    studio.set_usual_syllabus()
+    atelier.set_usual_syllabus()
     expect tina.client.delete("{anna.path()}/approval").status() == 204
     expect anna.read_dossier(anna).json_at("approvals") == "[]"
   })
@@ -345,14 +345,14 @@ test "a syllabus for life is followed, and leads to no promotion" {
 }
 
 test "when an exercise comes due as the second approval arrives, nobody is promoted past it" {
-  with_studio(studio => {
-    scenes.Studio { tina, otto, anna, .. } = studio
-    studio.set_usual_syllabus()
-    anna.hand_in(studio.a, 101)
+  with_atelier(atelier => {
+    Atelier { tina, otto, anna, .. } = atelier
+    atelier.set_usual_syllabus()
+    anna.hand_in(atelier.a, 101)
     progress = waive(anna, "heads")
     expect tina.approve(anna, 0).status() == 200
     (director, withdraws) = (scenes.director(), each(true, false))
-    harder = scenes.syllabus_of([exercise("hands", [studio.b])])
+    harder = scenes.syllabus_of([exercise("hands", [atelier.b])])
     replies = simulate(only: [], () => tasks.map_index(2, i => {
       if i == 0 { return otto.approve(anna, 0) }
       if withdraws { return director.delete("{anna.path()}/waivers/heads") }

@@ -1,5 +1,5 @@
 import server/scenarios
-import ./scenes { assign, director, join, with_server }
+import ./scenes { Atelier, assign, director, join, with_atelier, with_server }
 
 with scenarios
 
@@ -77,9 +77,9 @@ test "the faculty see every student, a page at a time, and a student sees only t
 }
 
 test "an instructor who has left has no rights and no vote, but their critiques stay" {
-  scenes.with_atelier(atelier => {
-    (tina, otto, anna) = (atelier.tina, atelier.otto, atelier.anna)
-    _ = atelier.draw(scenes.Head {})
+  with_atelier(atelier => {
+    Atelier { tina, otto, anna, plate, .. } = atelier
+    _ = anna.draw(plate, scenes.Head {})
     _ = otto.critique(anna, 1, "Promising.")
     _ = otto.approve(anna, 0)
     expect tina.client.delete("/instructors/{otto.id}").status() == 403

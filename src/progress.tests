@@ -1,13 +1,13 @@
 import server/scenarios
-import ./scenes { exercise, set_syllabus, with_studio }
+import ./scenes { Atelier, exercise, set_syllabus, with_atelier }
 
 with scenarios
 
 test "progress shows each exercise, and the earliest drawing that passed each reference" {
-  with_studio(studio => {
-    scenes.Studio { anna, bruno, a, b, c, .. } = studio
+  with_atelier(atelier => {
+    Atelier { anna, bruno, a, b, c, .. } = atelier
     expect anna.progress().body == `{"complete":true,"exercises":[]}`
-    studio.set_usual_syllabus()
+    atelier.set_usual_syllabus()
     anna.hand_in(a, 103)  // Its proportion is right, but its overall error is 0.81.
     expect anna.progress().json_at("exercises.0.passed_by") == "[]"
 
@@ -29,8 +29,8 @@ test "progress shows each exercise, and the earliest drawing that passed each re
 }
 
 test "a drawing from before the syllabus passes if it's right in proportion, and overall" {
-  with_studio(studio => {
-    scenes.Studio { anna, a, .. } = studio
+  with_atelier(atelier => {
+    Atelier { anna, a, .. } = atelier
     anna.hand_in(a, 104)             // It's too wide, with an overall error of 1.07.
     anna.hand_in(a, 100, level: 60)  // Its width is right, with an overall error of 4.98.
     for (max_error, passed_by) in [("2", "[]"), ("5", "[2]"), ("4.98", "[2]"), ("4.97", "[]")] {
@@ -41,12 +41,12 @@ test "a drawing from before the syllabus passes if it's right in proportion, and
 }
 
 test "a drawing has to be right in every proportion" {
-  scenes.with_atelier(atelier => {
-    anna = atelier.anna
-    plate = scenes.add_reference(atelier.tina, "prints", ["head_width", "nose_length"])
-    set_syllabus("prints", [exercise("heads", [plate], 1, "99")])
+  with_atelier(atelier => {
+    Atelier { tina, anna, .. } = atelier
+    portrait = scenes.add_reference(tina, "prints", ["head_width", "nose_length"])
+    set_syllabus("prints", [exercise("heads", [portrait], 1, "99")])
     for head in [scenes.Head { nose: 50 }, scenes.Head { half_width: 40 }, scenes.Head {}] {
-      expect anna.draw(plate, head).status() == 201
+      expect anna.draw(portrait, head).status() == 201
     }
 
     expect anna.progress().json_at("exercises.0.passed_by") == "[3]"
@@ -54,8 +54,8 @@ test "a drawing has to be right in every proportion" {
 }
 
 test "an exercise needs different references, and a repeat passes none" {
-  with_studio(studio => {
-    scenes.Studio { anna, a, b, c, .. } = studio
+  with_atelier(atelier => {
+    Atelier { anna, a, b, c, .. } = atelier
     set_syllabus("prints", [exercise("heads", [a, b, c], 2)])
     for (reference, width) in [(b, 80), (b, 81), (a, 60), (c, 60)] {
       anna.hand_in(reference, width)

@@ -1,5 +1,5 @@
 import server/scenarios { Reply }
-import ./scenes { director, with_studio }
+import ./scenes { Atelier, director, with_atelier }
 
 with scenarios
 
@@ -15,9 +15,9 @@ fn standing(page: Reply, at: Int) -> (Int, Int, Int, Bool) {
 }
 
 test "readiness shows each student's exercises, open faults and approvals" {
-  with_studio(studio => {
-    scenes.Studio { tina, otto, anna, bruno, a, b, .. } = studio
-    studio.set_usual_syllabus()
+  with_atelier(atelier => {
+    Atelier { tina, otto, anna, bruno, a, b, .. } = atelier
+    atelier.set_usual_syllabus()
     for width in [120, 110] { anna.hand_in(a, width) }
     expect tina.confirm_wide_heads(anna).status() == 201
     anna.hand_in(b, 80)
@@ -56,11 +56,11 @@ fn pages(query: Str) -> List<List<Text>> {
 }
 
 test "every page of those who are ready is full, but for the last" {
-  with_studio(studio => {
+  with_atelier(atelier => {
     expect pages("ready=true") == [[]]
     for name in ["carla", "dario", "elena", "fabio", "gina", "ivo"] {
-      student = scenes.enroll(name, studio.tina)
-      if name is "carla" | "fabio" | "gina" { student.hand_in(studio.a, 100) }
+      student = scenes.enroll(name, atelier.tina)
+      if name is "carla" | "fabio" | "gina" { student.hand_in(atelier.a, 100) }
     }
 
     expect pages("ready=true&limit=2") == [["carla", "fabio"], ["gina"]]
@@ -71,9 +71,9 @@ test "every page of those who are ready is full, but for the last" {
 }
 
 test "only the faculty may see who's ready" {
-  with_studio(studio => {
-    scenes.dismiss(studio.otto)
-    for person in [studio.anna, studio.otto, scenes.join("stranger")] {
+  with_atelier(atelier => {
+    scenes.dismiss(atelier.otto)
+    for person in [atelier.anna, atelier.otto, scenes.join("stranger")] {
       expect person.client.get("/readiness").status() == 403
     }
 

@@ -1,20 +1,20 @@
 // What a client gets when it sends a write again under the same idempotency key.
 import json
 import server/scenarios { Reply, TestClient, anonymous, kill, start }
-import ./scenes { Head, Person, Studio, director, with_studio }
+import ./scenes { Head, Person, director, with_atelier }
 
 with scenarios
 
 fn keyed(client: TestClient, key: Str) -> TestClient { client.with_header("idempotency-key", key) }
 
 test "a drawing that's sent twice under one key is kept once" {
-  with_studio(studio => {
-    anna = Person { ..studio.anna, client: keyed(studio.anna.client, "k1") }
-    replies = [1, 2].map(_ => anna.draw_figure(studio.a, [(0, 0), (0, 100), (0, 50), (101, 50)]))
+  with_atelier(atelier => {
+    anna = Person { ..atelier.anna, client: keyed(atelier.anna.client, "k1") }
+    replies = [1, 2].map(_ => anna.draw_figure(atelier.a, [(0, 0), (0, 100), (0, 50), (101, 50)]))
     expect replies.all(reply => reply.status() == 201) and replies[0].body == replies[1].body
     expect anna.read_dossier(anna).int_at("drawings.size") == 1
 
-    other = anna.draw_figure(studio.a, [(0, 0), (0, 100), (0, 50), (102, 50)])
+    other = anna.draw_figure(atelier.a, [(0, 0), (0, 100), (0, 50), (102, 50)])
     expect other.status() == 409 and other.text_at("error") == "key_reused"
   })
 }
@@ -57,7 +57,7 @@ test "every write but those to an account gets its first reply again" {
       "{record}/drawings",
       scenes.drawing_of(plate, Head { half_width: 50 }.landmarks()),
     )
-    scenes.Atelier { tina, otto, anna, plate }.draw_wide_heads()
+    anna.draw_wide_heads(plate)
     _ = twice(tina.client, "PUT", "{record}/drawings/1/withdrawal", `{"reason":"Wrong plate"}`)
     _ = twice(
       tina.client,

@@ -96,23 +96,40 @@ pub fn Person.draw(self, reference: Str, head: Head) -> Reply {
   @client.post("{@path()}/drawings", drawing_of(reference, head.landmarks()))
 }
 
-// Tina teaches Anna, and Otto is another instructor. `plate` is a print that tests head_width.
-pub data Atelier { tina: Person, otto: Person, anna: Person, plate: Text }
+// Tina teaches Anna and Bruno, and Otto is another instructor. Every reference tests head_width.
+pub data Atelier {
+  tina: Person,
+  otto: Person,
+  anna: Person,
+  bruno: Person,
+  a: Text,      // a print, which is a figure of 100
+  b: Text,      // a print, which is a figure of 80
+  c: Text,      // a print, which is a figure of 60
+  k: Text,      // a cast, which is a figure of 100
+  plate: Text,  // a print, which is a head with a nose
+}
 
 pub fn with_atelier(scene: fn(Atelier)) {
   with_server(() => {
     (tina, otto) = (appoint("tina"), appoint("otto"))
     define_proportions(tina)
-    plate = add_reference(tina, "prints", ["head_width"])
-    scene(Atelier { tina, otto, anna: enroll("anna", tina), plate })
+    scene(Atelier {
+      tina,
+      otto,
+      anna: enroll("anna", tina),
+      bruno: enroll("bruno", tina),
+      a: add_head(tina, "prints", 100),
+      b: add_head(tina, "prints", 80),
+      c: add_head(tina, "prints", 60),
+      k: add_head(tina, "casts", 100),
+      plate: add_reference(tina, "prints", ["head_width"]),
+    })
   })
 }
 
-pub fn Atelier.draw(self, head: Head) -> Reply { @anna.draw(@plate, head) }
-
-pub fn Atelier.draw_wide_heads(self) {
+pub fn Person.draw_wide_heads(self, plate: Str) {
   for head in [Head { half_width: 42 }, Head { half_width: 38.5 }] {
-    expect @draw(head).status() == 201
+    expect @draw(plate, head).status() == 201
   }
 }
 
@@ -215,36 +232,6 @@ pub fn Course.approve(self, instructor: Person) -> Bool {
 
 pub fn Course.promote(self) { expect not @approve(@tina) and @approve(@otto) }
 
-// Tina teaches Anna and Bruno, and Otto is another instructor. `a`, `b` and `c` are prints of heads
-// that are 100, 80 and 60 wide, and `k` is a cast of one that's 100 wide.
-pub data Studio {
-  tina: Person,
-  otto: Person,
-  anna: Person,
-  bruno: Person,
-  a: Text,
-  b: Text,
-  c: Text,
-  k: Text,
-}
-
-pub fn with_studio(scene: fn(Studio)) {
-  with_server(() => {
-    (tina, otto) = (appoint("tina"), appoint("otto"))
-    define_proportions(tina)
-    scene(Studio {
-      tina,
-      otto,
-      anna: enroll("anna", tina),
-      bruno: enroll("bruno", tina),
-      a: add_head(tina, "prints", 100),
-      b: add_head(tina, "prints", 80),
-      c: add_head(tina, "prints", 60),
-      k: add_head(tina, "casts", 100),
-    })
-  })
-}
-
 pub fn exercise(name: Str, references: [Text], needed: Int = 1, max_error: Str = "1.00") -> Text {
   json.object()
     .put("name", name)
@@ -262,11 +249,11 @@ pub fn set_syllabus(stage: Str, exercises: [Text]) {
   expect director().put("/syllabus/{stage}", syllabus_of(exercises)).status() == 200
 }
 
-pub fn Studio.usual_exercises(self) -> List<Text> {
+pub fn Atelier.usual_exercises(self) -> List<Text> {
   [exercise("first_plate", [@a], max_error: "0.54"), exercise("heads", [@b, @c])]
 }
 
-pub fn Studio.set_usual_syllabus(self) { set_syllabus("prints", @usual_exercises()) }
+pub fn Atelier.set_usual_syllabus(self) { set_syllabus("prints", @usual_exercises()) }
 
 pub fn Person.progress(self) -> Reply { @client.get("{@path()}/progress") }
 

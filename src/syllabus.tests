@@ -1,16 +1,16 @@
 import server/scenarios { kill, start }
-import ./scenes { add_head, director, exercise, syllabus_of, with_studio }
+import ./scenes { Atelier, add_head, director, exercise, syllabus_of, with_atelier }
 
 with scenarios
 
 test "each stage's syllabus starts empty, and is replaced whole, in the order given" {
-  with_studio(studio => {
-    scenes.Studio { anna, a, b, c, k, .. } = studio
+  with_atelier(atelier => {
+    Atelier { anna, a, b, c, k, .. } = atelier
     for stage in ["prints", "casts", "life"] {
       expect anna.client.get("/syllabus/{stage}").body == `{"exercises":[]}`
     }
 
-    studio.set_usual_syllabus()
+    atelier.set_usual_syllabus()
     scenes.set_syllabus("casts", [exercise("heads", [k])])
     reordered = syllabus_of([exercise("heads", [c, b], 2, "99.99"), exercise("a", [a], 1, "0.00")])
     expect director().put("/syllabus/prints", reordered).body == reordered
@@ -23,14 +23,14 @@ test "each stage's syllabus starts empty, and is replaced whole, in the order gi
 }
 
 test "the faculty and the students may read a syllabus, and only the director sets one" {
-  with_studio(studio => {
-    studio.set_usual_syllabus()
-    for person in [studio.tina, studio.anna] {
+  with_atelier(atelier => {
+    atelier.set_usual_syllabus()
+    for person in [atelier.tina, atelier.anna] {
       expect person.client.put("/syllabus/prints", syllabus_of([])).status() == 403
     }
 
-    for client in [director(), studio.otto.client, studio.anna.client] {
-      expect client.get("/syllabus/prints").body == syllabus_of(studio.usual_exercises())
+    for client in [director(), atelier.otto.client, atelier.anna.client] {
+      expect client.get("/syllabus/prints").body == syllabus_of(atelier.usual_exercises())
     }
 
     expect scenes.join("stranger").client.get("/syllabus/prints").status() == 403
@@ -38,9 +38,9 @@ test "the faculty and the students may read a syllabus, and only the director se
 }
 
 test "a syllabus that's refused leaves the old one as it was" {
-  with_studio(studio => {
-    scenes.Studio { tina, a, b, k, .. } = studio
-    studio.set_usual_syllabus()
+  with_atelier(atelier => {
+    Atelier { tina, a, b, k, .. } = atelier
+    atelier.set_usual_syllabus()
     director = director()
     refusals: List<(List<Text>, Text)> = [
       ([exercise("heads", [a, k])], "bad_syllabus"),
@@ -79,6 +79,6 @@ test "a syllabus that's refused leaves the old one as it was" {
     }
 
     expect director.get("/syllabus/oils").status() == 404
-    expect director.get("/syllabus/prints").body == syllabus_of(studio.usual_exercises())
+    expect director.get("/syllabus/prints").body == syllabus_of(atelier.usual_exercises())
   })
 }

@@ -1,6 +1,6 @@
 import tasks
 import server/scenarios { kill, start }
-import ./scenes { director, exercise, set_syllabus, syllabus_of, waive, with_studio }
+import ./scenes { Atelier, director, exercise, set_syllabus, syllabus_of, waive, with_atelier }
 
 with scenarios
 
@@ -14,9 +14,9 @@ fn waived(student: scenes.Person) -> List<Text> {
 }
 
 test "a waiver gets one student's exercise done, and another replaces it" {
-  with_studio(studio => {
-    anna = studio.anna
-    studio.set_usual_syllabus()
+  with_atelier(atelier => {
+    anna = atelier.anna
+    atelier.set_usual_syllabus()
     first = waive(anna, "heads", "Done in Siena")
     expect first.status() == 200 and first.body == anna.progress().body
     expect first.text_at("exercises.1.waiver.reason") == "Done in Siena"
@@ -25,7 +25,7 @@ test "a waiver gets one student's exercise done, and another replaces it" {
     expect first.json_at("complete") == "false"
 
     scenarios.wait(1h)
-    anna.hand_in(studio.b, 80)
+    anna.hand_in(atelier.b, 80)
     second = waive(anna, "heads", "Done in Pisa")
     expect second.text_at("exercises.1.waiver.reason") == "Done in Pisa"
     expect second.text_at("exercises.1.waiver.granted_at").starts_with("2027-03-01T10:00:")
@@ -34,26 +34,26 @@ test "a waiver gets one student's exercise done, and another replaces it" {
     kill()
     start([])
     expect anna.progress().body == second.body
-    expect waived(anna) == ["heads"] and waived(studio.bruno) == []
+    expect waived(anna) == ["heads"] and waived(atelier.bruno) == []
   })
 }
 
 test "a waiver follows its exercise's name, and ends for good when that's dropped" {
-  with_studio(studio => {
-    scenes.Studio { tina, bruno, b, c, .. } = studio
-    studio.set_usual_syllabus()
+  with_atelier(atelier => {
+    Atelier { tina, bruno, b, c, .. } = atelier
+    atelier.set_usual_syllabus()
     for name in ["first_plate", "heads"] { expect waive(bruno, name).status() == 200 }
     expect bruno.progress().json_at("complete") == "true"
     expect tina.approve(bruno, 0).text_at("error") == "nothing_to_judge"
 
-    first_plate = studio.usual_exercises()[0]
+    first_plate = atelier.usual_exercises()[0]
     set_syllabus("prints", [exercise("heads", [b, c], 1, "2"), first_plate])
-    set_syllabus("casts", [exercise("heads", [studio.k])])
+    set_syllabus("casts", [exercise("heads", [atelier.k])])
     set_syllabus("casts", [])
     expect waived(bruno) == ["heads", "first_plate"]
 
     set_syllabus("prints", [first_plate])
-    studio.set_usual_syllabus()
+    atelier.set_usual_syllabus()
     expect waived(bruno) == ["first_plate"]
 
     for status in [204, 404] {
@@ -65,8 +65,8 @@ test "a waiver follows its exercise's name, and ends for good when that's droppe
 }
 
 test "dropping a name ends everyone's waivers of it, and none of a longer name" {
-  with_studio(studio => {
-    scenes.Studio { anna, bruno, a, b, .. } = studio
+  with_atelier(atelier => {
+    Atelier { anna, bruno, a, b, .. } = atelier
     exercises = [exercise("heads", [a]), exercise("heads_2", [b])]
     set_syllabus("prints", exercises)
     for student in [anna, bruno] {
@@ -80,15 +80,15 @@ test "dropping a name ends everyone's waivers of it, and none of a longer name" 
 }
 
 test "a waiver needs a student, an exercise of their present syllabus and a reason" {
-  with_studio(studio => {
-    anna = studio.anna
-    studio.set_usual_syllabus()
-    set_syllabus("casts", [exercise("hands", [studio.k])])
+  with_atelier(atelier => {
+    anna = atelier.anna
+    atelier.set_usual_syllabus()
+    set_syllabus("casts", [exercise("hands", [atelier.k])])
     for (student, name) in [
       (anna, "hands"),
       (anna, "Heads"),
       (anna, "x".repeat(4_000)),
-      (studio.tina, "heads"),
+      (atelier.tina, "heads"),
     ] {
       expect waive(student, name).status() == 404
       expect director().delete("{student.path()}/waivers/{name}").status() == 404
@@ -104,9 +104,9 @@ test "a waiver needs a student, an exercise of their present syllabus and a reas
 }
 
 test "only the director grants and withdraws waivers, and no other student sees them" {
-  with_studio(studio => {
-    scenes.Studio { tina, otto, anna, bruno, .. } = studio
-    studio.set_usual_syllabus()
+  with_atelier(atelier => {
+    Atelier { tina, otto, anna, bruno, .. } = atelier
+    atelier.set_usual_syllabus()
     expect waive(anna, "heads", "Done in Siena").status() == 200
     for person in [tina, anna, bruno] {
       path = "{anna.path()}/waivers"
@@ -124,9 +124,9 @@ test "only the director grants and withdraws waivers, and no other student sees 
 }
 
 test "a waiver that races the dropping of its name is gone when the name returns" {
-  with_studio(studio => {
-    anna = studio.anna
-    studio.set_usual_syllabus()
+  with_atelier(atelier => {
+    anna = atelier.anna
+    atelier.set_usual_syllabus()
     director = director()
     replies = simulate(only: [], () => tasks.map_index(2, i => {
       if i == 0 {
@@ -137,7 +137,7 @@ test "a waiver that races the dropping of its name is gone when the name returns
     }))
 
     expect replies[0].status() is 200 | 404 and replies[1].status() == 200
-    studio.set_usual_syllabus()
+    atelier.set_usual_syllabus()
     expect waived(anna) == []
   })
 }

@@ -1,14 +1,14 @@
 import tasks
 import server/scenarios { kill, start }
-import ./scenes { Person, Studio, director, exercise, set_syllabus, with_studio }
+import ./scenes { Atelier, Person, director, exercise, set_syllabus, with_atelier }
 
 with scenarios
 
 // The syllabus for prints asks only for A, within an overall error of 1.
-fn with_one_exercise(scene: fn(Studio)) {
-  with_studio(studio => {
-    set_syllabus("prints", [exercise("first_plate", [studio.a])])
-    scene(studio)
+fn with_one_exercise(scene: fn(Atelier)) {
+  with_atelier(atelier => {
+    set_syllabus("prints", [exercise("first_plate", [atelier.a])])
+    scene(atelier)
   })
 }
 
@@ -17,8 +17,8 @@ fn drawing_of(student: Person, number: Int) -> scenarios.Reply {
 }
 
 test "a withdrawal is shown wherever its drawing is, and changes nothing else in it" {
-  with_one_exercise(studio => {
-    Studio { tina, anna, b, .. } = studio
+  with_one_exercise(atelier => {
+    Atelier { tina, anna, b, .. } = atelier
     for width in [101, 80] { anna.hand_in(b, width) }
     critique = tina.critique(anna, 1, "Far too wide.")
     handed_in = drawing_of(anna, 1)
@@ -43,8 +43,8 @@ test "a withdrawal is shown wherever its drawing is, and changes nothing else in
 }
 
 test "only a current instructor withdraws a drawing, once, and with a reason" {
-  with_one_exercise(studio => {
-    Studio { tina, otto, anna, bruno, b, .. } = studio
+  with_one_exercise(atelier => {
+    Atelier { tina, otto, anna, bruno, b, .. } = atelier
     anna.hand_in(b, 101)
     ugo = scenes.appoint("ugo")
     scenes.dismiss(ugo)
@@ -72,8 +72,8 @@ test "only a current instructor withdraws a drawing, once, and with a reason" {
 }
 
 test "a drawing that showed a confirmed fault, or cleared one, can't be withdrawn" {
-  with_one_exercise(studio => {
-    Studio { tina, anna, bruno, a, .. } = studio
+  with_one_exercise(atelier => {
+    Atelier { tina, anna, bruno, a, .. } = atelier
     for width in [120, 110] { anna.hand_in(a, width) }
     expect tina.confirm_wide_heads(anna).status() == 201
     anna.hand_in(a, 101)
@@ -92,8 +92,8 @@ test "a drawing that showed a confirmed fault, or cleared one, can't be withdraw
 }
 
 test "a drawing that a promotion names can't be withdrawn, and another leaves it as it was" {
-  with_one_exercise(studio => {
-    Studio { tina, otto, anna, a, .. } = studio
+  with_one_exercise(atelier => {
+    Atelier { tina, otto, anna, a, .. } = atelier
     for width in [101, 102] { anna.hand_in(a, width) }
     for instructor in [tina, otto] { expect instructor.approve(anna, 0).status() == 200 }
     promotions = anna.read_dossier(anna).json_at("promotions")
@@ -107,9 +107,9 @@ test "a drawing that a promotion names can't be withdrawn, and another leaves it
 }
 
 test "when two instructors withdraw a drawing at once, the one who's accepted is named" {
-  with_one_exercise(studio => {
-    (anna, instructors) = (studio.anna, [studio.tina, studio.otto])
-    anna.hand_in(studio.b, 101)
+  with_one_exercise(atelier => {
+    (anna, instructors) = (atelier.anna, [atelier.tina, atelier.otto])
+    anna.hand_in(atelier.b, 101)
     statuses =
       simulate(only: [], () => tasks.map_index(2, i => instructors[i].withdraw(anna, 1).status()))
     expect statuses.sorted() == [200, 409]
@@ -121,8 +121,8 @@ test "when two instructors withdraw a drawing at once, the one who's accepted is
 fn passed_by(student: Person) -> Text { student.progress().json_at("exercises.0.passed_by") }
 
 test "a withdrawn drawing shows no fault, and is in no trail" {
-  with_one_exercise(studio => {
-    Studio { tina, anna, a, .. } = studio
+  with_one_exercise(atelier => {
+    Atelier { tina, anna, a, .. } = atelier
     for width in [120, 110] { anna.hand_in(a, width) }
     faults = "{anna.path()}/faults"
     expect anna.client.get(faults).json_at("recurring.0.evidence") == "[1,2]"
@@ -145,8 +145,8 @@ test "a withdrawn drawing shows no fault, and is in no trail" {
 }
 
 test "a withdrawn drawing passes nothing and gives a panel nothing to judge, but approvals wait" {
-  with_one_exercise(studio => {
-    Studio { tina, otto, anna, a, .. } = studio
+  with_one_exercise(atelier => {
+    Atelier { tina, otto, anna, a, .. } = atelier
     for width in [101, 102] { anna.hand_in(a, width) }
     expect tina.approve(anna, 0).status() == 200
     expect otto.withdraw(anna, 1).status() == 200 and passed_by(anna) == "[2]"
@@ -163,8 +163,8 @@ test "a withdrawn drawing passes nothing and gives a panel nothing to judge, but
 }
 
 test "of a withdrawal and a confirmation that race for one drawing, just one is accepted" {
-  with_one_exercise(studio => {
-    Studio { tina, otto, anna, a, .. } = studio
+  with_one_exercise(atelier => {
+    Atelier { tina, otto, anna, a, .. } = atelier
     for width in [120, 110] { anna.hand_in(a, width) }
     statuses = simulate(only: [], () => tasks.map_index(2, i => {
       (if i == 0 { tina.withdraw(anna, 2) } else { otto.confirm_wide_heads(anna) }).status()
@@ -175,8 +175,8 @@ test "of a withdrawal and a confirmation that race for one drawing, just one is 
 }
 
 test "of a withdrawal and a promotion that race for one drawing, just one is accepted" {
-  with_one_exercise(studio => {
-    Studio { tina, otto, anna, a, .. } = studio
+  with_one_exercise(atelier => {
+    Atelier { tina, otto, anna, a, .. } = atelier
     anna.hand_in(a, 101)
     expect tina.approve(anna, 0).status() == 200
     statuses = simulate(only: [], () => tasks.map_index(2, i => {
@@ -196,8 +196,8 @@ fn repeats_of_new(student: Person, reference: Str, width: Int) -> Text {
 }
 
 test "a sheet that's withdrawn from the wrong plate can pass the right one" {
-  with_one_exercise(studio => {
-    Studio { tina, anna, a, b, .. } = studio
+  with_one_exercise(atelier => {
+    Atelier { tina, anna, a, b, .. } = atelier
     anna.hand_in(b, 101)
     expect drawing_of(anna, 1).json_at("assessment.measurements.0")
       == `{"proportion":"head_width","error":26.25,"off":"too_large"}`
@@ -218,8 +218,8 @@ test "a sheet that's withdrawn from the wrong plate can pass the right one" {
 }
 
 test "a repeat stays one, and makes others, until it's withdrawn too" {
-  with_one_exercise(studio => {
-    Studio { otto, anna, a, b, .. } = studio
+  with_one_exercise(atelier => {
+    Atelier { otto, anna, a, b, .. } = atelier
     anna.hand_in(b, 101)
     expect repeats_of_new(anna, a, 101) == "1"
     expect otto.withdraw(anna, 1).status() == 200
@@ -239,8 +239,8 @@ fn cleared_by(student: Person) -> Text {
 }
 
 test "a sheet from before a fault was confirmed doesn't clear it by being handed in again" {
-  with_one_exercise(studio => {
-    Studio { tina, anna, a, .. } = studio
+  with_one_exercise(atelier => {
+    Atelier { tina, anna, a, .. } = atelier
     for width in [120, 110, 101] { anna.hand_in(a, width) }
     scenarios.move_clock(each(0s, -10m))
     expect tina.confirm_wide_heads(anna).status() == 201
@@ -256,8 +256,8 @@ test "a sheet from before a fault was confirmed doesn't clear it by being handed
 }
 
 test "a sheet from after a fault was confirmed clears it, once it's against the right plate" {
-  with_one_exercise(studio => {
-    Studio { tina, anna, a, b, .. } = studio
+  with_one_exercise(atelier => {
+    Atelier { tina, anna, a, b, .. } = atelier
     for width in [120, 110] { anna.hand_in(a, width) }
     expect tina.confirm_wide_heads(anna).status() == 201
     scenarios.move_clock(each(0s, -10m))
