@@ -1,6 +1,6 @@
 import tasks
 import server/scenarios { kill, start }
-import ./scenes { Atelier, Head, Person, with_atelier, with_course }
+import ./scenes { Atelier, Head, Person, with_atelier }
 
 with scenarios
 
@@ -133,20 +133,21 @@ test "a cleared fault comes back only if it recurs afterward" {
 }
 
 test "a print doesn't clear a fault that was shown on casts, but is in its trail" {
-  with_course(course => {
-    course.draw("prints", 100)
-    course.promote()
-    for width in [120, 110] { course.draw("casts", width) }
-    confirmed = course.tina.confirm_wide_heads(course.anna)
+  with_atelier(atelier => {
+    Atelier { tina, anna, a, k, .. } = atelier
+    anna.hand_in(a, 100)
+    atelier.promote_anna()
+    for width in [120, 110] { anna.hand_in(k, width) }
+    confirmed = tina.confirm_wide_heads(anna)
 
-    course.draw("prints", 101)
-    expect course.dossier().int_at("open_faults.size") == 1
+    anna.hand_in(a, 101)
+    expect anna.read_dossier(anna).int_at("open_faults.size") == 1
     expect confirmed.json_at("evidence") == "[2,3]" and confirmed.text_at("stage") == "casts"
-    listed = course.anna.client.get("{course.anna.path()}/faults")
+    listed = anna.client.get("{anna.path()}/faults")
     expect listed.json_at("confirmed.0") == confirmed.body
 
-    course.draw("casts", 102)
-    dossier = course.dossier()
+    anna.hand_in(k, 102)
+    dossier = anna.read_dossier(anna)
     expect dossier.int_at("overcome_faults.0.cleared_by") == 5
     expect dossier.text_at("overcome_faults.0.stage") == "casts"
     expect dossier.json_at("overcome_faults.0.trail")
@@ -155,31 +156,33 @@ test "a print doesn't clear a fault that was shown on casts, but is in its trail
 }
 
 test "a fault's stage is that of its evidence, and not of its student" {
-  with_course(course => {
-    for width in [120, 110] { course.draw("prints", width) }
-    course.promote()
-    expect course.tina.confirm_wide_heads(course.anna).text_at("stage") == "prints"
+  with_atelier(atelier => {
+    Atelier { tina, anna, a, k, .. } = atelier
+    for width in [120, 110] { anna.hand_in(a, width) }
+    atelier.promote_anna()
+    expect tina.confirm_wide_heads(anna).text_at("stage") == "prints"
 
-    course.draw(each("prints", "casts"), 101)
-    expect course.dossier().int_at("overcome_faults.0.cleared_by") == 3
+    anna.hand_in(each(a, k), 101)
+    expect anna.read_dossier(anna).int_at("overcome_faults.0.cleared_by") == 3
   })
 }
 
 test "a fault takes the latest stage in its evidence, and a drawing from a later one clears it" {
-  with_course(course => {
-    course.draw("prints", 120)
-    course.promote()
-    course.draw("casts", 110)
-    course.draw("prints", 115)
-    confirmed = course.tina.confirm_wide_heads(course.anna)
+  with_atelier(atelier => {
+    Atelier { tina, anna, a, k, p, .. } = atelier
+    anna.hand_in(a, 120)
+    atelier.promote_anna()
+    anna.hand_in(k, 110)
+    anna.hand_in(a, 115)
+    confirmed = tina.confirm_wide_heads(anna)
 
-    course.draw("prints", 101)
-    expect course.dossier().int_at("open_faults.size") == 1
+    anna.hand_in(a, 101)
+    expect anna.read_dossier(anna).int_at("open_faults.size") == 1
     expect confirmed.json_at("evidence") == "[1,2,3]" and confirmed.text_at("stage") == "casts"
 
-    course.promote()
-    course.draw("life", 102)
-    expect course.dossier().int_at("overcome_faults.0.cleared_by") == 5
+    atelier.promote_anna()
+    anna.hand_in(p, 102)
+    expect anna.read_dossier(anna).int_at("overcome_faults.0.cleared_by") == 5
   })
 }
 
@@ -202,12 +205,6 @@ fn with_fault(scene: fn(Atelier)) {
   })
 }
 
-fn promote_anna(atelier: Atelier) {
-  revision = atelier.anna.read_dossier(atelier.anna).int_at("revision")
-  expect atelier.tina.approve(atelier.anna, revision).status() == 200
-  expect atelier.otto.approve(atelier.anna, revision).text_at("stage") == "casts"
-}
-
 // The `stage` and `cleared_by` of the student's latest fault.
 fn standing(student: Person) -> (Text, Text) {
   listed = student.client.get("{student.path()}/faults")
@@ -218,7 +215,7 @@ fn standing(student: Person) -> (Text, Text) {
 test "a print doesn't clear a fault that casts have shown since it was confirmed" {
   with_fault(atelier => {
     Atelier { tina, anna, a, k, .. } = atelier
-    promote_anna(atelier)
+    atelier.promote_anna()
     for width in [130, 124, 121] { anna.hand_in(k, width) }
     anna.hand_in(a, 101)
     expect standing(anna) == ("casts", "null")
@@ -239,7 +236,7 @@ test "a print doesn't clear a fault that casts have shown since it was confirmed
 test "only a drawing that shows an open fault raises its stage, and only until it's withdrawn" {
   with_fault(atelier => {
     Atelier { tina, anna, a, k, .. } = atelier
-    promote_anna(atelier)
+    atelier.promote_anna()
     for width in [90, 120] { anna.hand_in(k, width) }  // too small, and a repeat
     expect standing(anna) == ("prints", "null")
 
@@ -291,7 +288,7 @@ test "nor does such a sheet raise the stage of a fault that's back, but it count
     Atelier { tina, anna, a, k, .. } = atelier
     for width in [115, 101, 116, 117] { anna.hand_in(a, width) }
     expect tina.confirm_wide_heads(anna).json_at("evidence") == "[5,6]"
-    promote_anna(atelier)
+    atelier.promote_anna()
     expect tina.withdraw(anna, 3).status() == 200
     anna.hand_in(k, 115)
     expect standing(anna) == ("prints", "null")

@@ -1,12 +1,18 @@
 import tasks
 import server/scenarios { kill, start }
 import ./scenes {
-  Atelier, Head, add_reference, appoint, appoint_again, assign, dismiss, exercise, set_syllabus,
-  waive, with_atelier, with_course,
+  Atelier, Head, Person, add_reference, appoint, appoint_again, assign, dismiss, exercise,
+  set_syllabus, waive, with_atelier,
 }
 import ./shape { Coordinate }
 
 with scenarios
+
+// The names in one of the dossier's lists of instructors.
+fn names_in(student: Person, list: Str) -> List<Text> {
+  dossier = student.read_dossier(student)
+  List.filled_by(dossier.int_at("{list}.size"), i => dossier.text_at("{list}.{i}.name"))
+}
 
 test "it takes two different instructors to promote a student" {
   with_atelier(atelier => {
@@ -34,64 +40,68 @@ test "it takes two different instructors to promote a student" {
 }
 
 test "a student's own two teachers can't promote her, until the next stage" {
-  with_course(course => {
-    scenes.Course { tina, otto, ugo, anna, .. } = course
-    course.draw("prints", 100)
-    expect not course.approve(tina)
+  with_atelier(atelier => {
+    Atelier { tina, otto, anna, a, k, .. } = atelier
+    ugo = appoint("ugo")
+    anna.hand_in(a, 100)
+    expect not tina.approval_promotes(anna)
     expect assign(anna, otto).status() == 200
-    expect not course.approve(otto)
-    expect course.names("approvals").sorted() == ["otto", "tina"]
-    expect course.names("stage_teachers") == ["tina", "otto"]
+    expect not otto.approval_promotes(anna)
+    expect names_in(anna, "approvals").sorted() == ["otto", "tina"]
+    expect names_in(anna, "stage_teachers") == ["tina", "otto"]
 
     kill()
     start([])
-    expect course.approve(ugo)
-    expect course.dossier().text_at("student.stage") == "casts"
-    expect course.names("promotions.0.panel").sorted() is ["otto" | "tina", "ugo"]
-    expect course.dossier().text_at("promotions.0.teacher.name") == "otto"
-    expect course.names("stage_teachers") == ["otto"]
+    expect ugo.approval_promotes(anna)
+    expect anna.read_dossier(anna).text_at("student.stage") == "casts"
+    expect names_in(anna, "promotions.0.panel").sorted() is ["otto" | "tina", "ugo"]
+    expect anna.read_dossier(anna).text_at("promotions.0.teacher.name") == "otto"
+    expect names_in(anna, "stage_teachers") == ["otto"]
 
-    course.draw("casts", 101)
-    expect not course.approve(tina) and course.approve(otto)
-    expect course.dossier().text_at("student.stage") == "life"
+    anna.hand_in(k, 101)
+    expect not tina.approval_promotes(anna) and otto.approval_promotes(anna)
+    expect anna.read_dossier(anna).text_at("student.stage") == "life"
   })
 }
 
 test "a stage teacher is listed once, and stays one through a dismissal" {
-  with_course(course => {
-    scenes.Course { tina, otto, anna, .. } = course
+  with_atelier(atelier => {
+    Atelier { tina, otto, anna, a, .. } = atelier
     for teacher in [otto, tina, tina] { expect assign(anna, teacher).status() == 200 }
-    expect course.names("stage_teachers") == ["tina", "otto"]
+    expect names_in(anna, "stage_teachers") == ["tina", "otto"]
 
     dismiss(otto)
-    expect course.names("stage_teachers") == ["tina", "otto"]
-    expect course.dossier().json_at("stage_teachers.1")
+    expect names_in(anna, "stage_teachers") == ["tina", "otto"]
+    expect anna.read_dossier(anna).json_at("stage_teachers.1")
       == json.object().put("id", otto.id).put("name", "otto").put("has_left", true).finish()
 
     appoint_again("otto")
-    course.draw("prints", 100)
-    expect not course.approve(otto) and not course.approve(tina)
+    anna.hand_in(a, 100)
+    expect not otto.approval_promotes(anna) and not tina.approval_promotes(anna)
   })
 }
 
 test "an instructor who approves and then takes the student is no longer an outsider" {
-  with_course(course => {
-    course.draw("prints", 100)
-    expect not course.approve(course.ugo)
-    expect assign(course.anna, course.ugo).status() == 200
-    expect not course.approve(course.tina)
-    expect course.approve(course.otto)
+  with_atelier(atelier => {
+    Atelier { tina, otto, anna, a, .. } = atelier
+    ugo = appoint("ugo")
+    anna.hand_in(a, 100)
+    expect not ugo.approval_promotes(anna)
+    expect assign(anna, ugo).status() == 200
+    expect not tina.approval_promotes(anna)
+    expect otto.approval_promotes(anna)
   })
 }
 
 test "when all of the instructors have taught a student, their approvals wait for a new one" {
-  with_course(course => {
-    scenes.Course { tina, otto, ugo, anna, .. } = course
-    course.draw("prints", 100)
+  with_atelier(atelier => {
+    Atelier { tina, otto, anna, a, .. } = atelier
+    ugo = appoint("ugo")
+    anna.hand_in(a, 100)
     for teacher in [otto, ugo] { expect assign(anna, teacher).status() == 200 }
-    for teacher in [tina, otto, ugo, tina] { expect not course.approve(teacher) }
-    expect course.names("approvals").sorted() == ["otto", "tina", "ugo"]
-    expect course.approve(appoint("vera"))
+    for teacher in [tina, otto, ugo, tina] { expect not teacher.approval_promotes(anna) }
+    expect names_in(anna, "approvals").sorted() == ["otto", "tina", "ugo"]
+    expect appoint("vera").approval_promotes(anna)
   })
 }
 
@@ -143,56 +153,59 @@ test "an approval ends when a new fault is confirmed, or when it's withdrawn" {
 }
 
 test "an approval doesn't lapse with time, or with new drawings" {
-  with_course(course => {
-    course.draw("prints", 100)
-    expect not course.approve(course.tina)
-    for width in [120, 110] { course.draw("prints", width) }
+  with_atelier(atelier => {
+    Atelier { tina, anna, a, .. } = atelier
+    anna.hand_in(a, 100)
+    expect not tina.approval_promotes(anna)
+    for width in [120, 110] { anna.hand_in(a, width) }
 
     scenarios.move_clock(scenarios.day * 400)
-    otto = scenes.Person { ..course.otto, client: scenes.log_in("otto") }
-    expect otto.approve(course.anna, 0).json_at("promoted") == "true"
+    otto = Person { ..atelier.otto, client: scenes.log_in("otto") }
+    expect otto.approve(anna, 0).json_at("promoted") == "true"
   })
 }
 
 test "a dismissed instructor's approval doesn't come back with him, but he may approve afresh" {
-  with_course(course => {
-    scenes.Course { tina, ugo, anna, .. } = course
-    course.draw("prints", 100)
-    expect not course.approve(ugo)
+  with_atelier(atelier => {
+    Atelier { tina, anna, a, .. } = atelier
+    ugo = appoint("ugo")
+    anna.hand_in(a, 100)
+    expect not ugo.approval_promotes(anna)
     dismiss(ugo)
     appoint_again("ugo")
 
-    expect course.names("approvals") == []
+    expect names_in(anna, "approvals") == []
     expect ugo.client.delete("{anna.path()}/approval").status() == 404
-    expect not course.approve(tina)
-    expect course.approve(ugo)
+    expect not tina.approval_promotes(anna)
+    expect ugo.approval_promotes(anna)
   })
 }
 
 test "each dismissal ends that instructor's approvals of every student, and nobody else's" {
-  with_course(of_anna => {
-    scenes.Course { tina, otto, ugo, .. } = of_anna
-    of_bruno = scenes.Course { ..of_anna, anna: scenes.enroll("bruno", tina) }
-    for course in [of_anna, of_bruno] { course.draw("prints", 100) }
+  with_atelier(atelier => {
+    Atelier { otto, anna, bruno, a, .. } = atelier
+    ugo = appoint("ugo")
+    for student in [anna, bruno] { student.hand_in(a, 100) }
     for _ in 0..2 {
-      for course in [of_anna, of_bruno] { expect not course.approve(ugo) }
+      for student in [anna, bruno] { expect not ugo.approval_promotes(student) }
       dismiss(otto)
       appoint_again("otto")
-      for course in [of_anna, of_bruno] { expect course.names("approvals") == ["ugo"] }
+      for student in [anna, bruno] { expect names_in(student, "approvals") == ["ugo"] }
 
       dismiss(ugo)
       kill()
       start([])
       appoint_again("ugo")
-      for course in [of_anna, of_bruno] { expect course.names("approvals") == [] }
+      for student in [anna, bruno] { expect names_in(student, "approvals") == [] }
     }
   })
 }
 
 test "an approval that races its instructor's dismissal is gone when he returns" {
-  with_course(course => {
-    scenes.Course { tina, ugo, anna, .. } = course
-    course.draw("prints", 100)
+  with_atelier(atelier => {
+    Atelier { tina, anna, a, .. } = atelier
+    ugo = appoint("ugo")
+    anna.hand_in(a, 100)
     director = scenes.director()
     replies = simulate(only: [], () => tasks.map_index(2, i => {
       if i == 0 { ugo.approve(anna, 0) } else { director.delete("/instructors/{ugo.id}") }
@@ -200,7 +213,7 @@ test "an approval that races its instructor's dismissal is gone when he returns"
 
     expect replies[1].status() == 204
     appoint_again("ugo")
-    expect not course.approve(tina)
+    expect not tina.approval_promotes(anna)
   })
 }
 
@@ -239,10 +252,10 @@ test "when a fault is confirmed as the second approval arrives, nobody is promot
 }
 
 test "when the outsider is given the student as he approves, he promotes her only if he's first" {
-  with_course(course => {
-    scenes.Course { tina, otto, anna, .. } = course
-    course.draw("prints", 100)
-    expect not course.approve(tina)
+  with_atelier(atelier => {
+    Atelier { tina, otto, anna, a, .. } = atelier
+    anna.hand_in(a, 100)
+    expect not tina.approval_promotes(anna)
     director = scenes.director()
     body = json.object().put("teacher", otto.id).finish()
     replies = simulate(only: [], () => tasks.map_index(2, i => {
@@ -251,7 +264,7 @@ test "when the outsider is given the student as he approves, he promotes her onl
 
     was_first = replies[1].text_at("stage") == "casts"
     expect replies[0].json_at("promoted") == "{was_first}"
-    expect course.names("stage_teachers") == ["tina", "otto"]
+    expect names_in(anna, "stage_teachers") == ["tina", "otto"]
   })
 }
 
@@ -327,16 +340,16 @@ test "an approval can be withdrawn while progress isn't complete" {
 }
 
 test "a syllabus for life is followed, and leads to no promotion" {
-  with_course(course => {
-    scenes.Course { tina, anna, .. } = course
-    set_syllabus("life", [exercise("poses", [course.references["life"]])])
-    for i, stage in ["prints", "casts"] {
-      course.draw(stage, 100 + i)
-      course.promote()
+  with_atelier(atelier => {
+    Atelier { tina, anna, a, k, p, .. } = atelier
+    set_syllabus("life", [exercise("poses", [p])])
+    for i, reference in [a, k] {
+      anna.hand_in(reference, 100 + i)
+      atelier.promote_anna()
     }
 
     for (width, complete) in [(110, "false"), (102, "true")] {
-      course.draw("life", width)
+      anna.hand_in(p, width)
       expect anna.progress().json_at("complete") == complete
       expect tina.approve(anna, 2).text_at("error") == "last_stage"
       expect tina.client.get("/readiness").json_at("items.0.ready") == "false"

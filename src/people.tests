@@ -37,10 +37,11 @@ test "nobody is both a student and an instructor" {
 }
 
 test "the director can't be enrolled as a student, but can be appointed an instructor" {
-  scenes.with_course(course => {
+  with_atelier(atelier => {
+    Atelier { tina, .. } = atelier
     boss = director()
     students = boss.get("/students").body
-    body = json.object().put("name", each("director", "Director")).put("teacher", course.tina.id)
+    body = json.object().put("name", each("director", "Director")).put("teacher", tina.id)
     reply = boss.post("/students", body.finish())
     expect reply.status() == 409 and reply.text_at("error") == "director_cannot_enroll"
     expect boss.get("/students").body == students

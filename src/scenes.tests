@@ -106,6 +106,7 @@ pub data Atelier {
   b: Text,      // a print, which is a figure of 80
   c: Text,      // a print, which is a figure of 60
   k: Text,      // a cast, which is a figure of 100
+  p: Text,      // a pose, which is a figure of 100
   plate: Text,  // a print, which is a head with a nose
 }
 
@@ -122,6 +123,7 @@ pub fn with_atelier(scene: fn(Atelier)) {
       b: add_head(tina, "prints", 80),
       c: add_head(tina, "prints", 60),
       k: add_head(tina, "casts", 100),
+      p: add_head(tina, "life", 100),
       plate: add_reference(tina, "prints", ["head_width"]),
     })
   })
@@ -159,14 +161,13 @@ pub fn Person.approve(self, student: Person, revision: Int) -> Reply {
   @client.put("{student.path()}/approval", json.object().put("revision", revision).finish())
 }
 
-// Tina teaches Anna, and Otto and Ugo are the other instructors. `references` has a head for each
-// stage, which is 100 wide and tests head_width.
-pub data Course {
-  tina: Person,
-  otto: Person,
-  ugo: Person,
-  anna: Person,
-  references: Map<Text, Text>,
+// Approves the dossier as it stands, and returns whether that promoted the student.
+pub fn Person.approval_promotes(self, student: Person) -> Bool {
+  @approve(student, student.read_dossier(student).int_at("revision")).json_at("promoted") == "true"
+}
+
+pub fn Atelier.promote_anna(self) {
+  expect not @tina.approval_promotes(@anna) and @otto.approval_promotes(@anna)
 }
 
 // `level` is how far down its left and right are.
@@ -189,17 +190,6 @@ pub fn add_head(instructor: Person, stage: Str, width: Int) -> Text {
   instructor.client.post("/references", body.finish()).text_at("id")
 }
 
-pub fn with_course(scene: fn(Course)) {
-  with_server(() => {
-    (tina, otto, ugo) = (appoint("tina"), appoint("otto"), appoint("ugo"))
-    define_proportions(tina)
-    var references = Map<Text, Text>()
-    for stage in ["prints", "casts", "life"] { references[stage] = add_head(tina, stage, 100) }
-
-    scene(Course { tina, otto, ugo, anna: enroll("anna", tina), references })
-  })
-}
-
 pub fn Person.hand_in(self, reference: Str, width: Int, level: Int = 50) {
   body = drawing_of(reference, head_of_width(width, level))
   expect @client.post("{@path()}/drawings", body).status() == 201
@@ -214,23 +204,6 @@ pub fn Person.draw_figure(self, reference: Str, points: [(Int, Int); 4]) -> Repl
 
   @client.post("{@path()}/drawings", drawing_of(reference, landmarks.finish()))
 }
-
-pub fn Course.draw(self, stage: Str, width: Int) { @anna.hand_in(@references[stage], width) }
-
-pub fn Course.dossier(self) -> Reply { @anna.read_dossier(@anna) }
-
-// The names in one of the dossier's lists of instructors.
-pub fn Course.names(self, list: Str) -> List<Text> {
-  dossier = @dossier()
-  List.filled_by(dossier.int_at("{list}.size"), i => dossier.text_at("{list}.{i}.name"))
-}
-
-// Approves the dossier as it stands, and returns whether that promoted Anna.
-pub fn Course.approve(self, instructor: Person) -> Bool {
-  instructor.approve(@anna, @dossier().int_at("revision")).json_at("promoted") == "true"
-}
-
-pub fn Course.promote(self) { expect not @approve(@tina) and @approve(@otto) }
 
 pub fn exercise(name: Str, references: [Text], needed: Int = 1, max_error: Str = "1.00") -> Text {
   json.object()
