@@ -1,11 +1,8 @@
+import ./figures { landmarks }
 import ./shape { Coordinate }
 
-fn landmarks(points: [(Name, Coordinate, Coordinate)]) -> Landmarks {
-  Map.of(points, ((name, x, y)) => (name, Point { x, y }))
-}
-
-// The reference's head is 70 wide and 100 high.
-fn head(half_width: Coordinate) -> Landmarks {
+// A head with no nose. The reference's is 70 wide and 100 high.
+fn oval(half_width: Coordinate) -> Landmarks {
   landmarks([
     ("crown", 0, 0),
     ("chin", 0, 100),
@@ -24,7 +21,7 @@ fn standard_of(take landmarks: Landmarks) -> Standard {
 }
 
 fn measured(half_width: Coordinate) -> (Percent, Direction?) {
-  measurement = assess(standard_of(head(35)), head(half_width)).measurements[0]
+  measurement = assess(standard_of(oval(35)), oval(half_width)).measurements[0]
   (measurement.error, measurement.off)
 }
 
@@ -61,19 +58,19 @@ test "an error that's halfway between two hundredths is rounded away from 0" {
 
 test "a tilted drawing keeps its proportions, but misses the reference" {
   tilted = landmarks([("crown", 0, 0), ("chin", 60, 80), ("left", 2, 61), ("right", 58, 19)])
-  assessment = assess(standard_of(head(35)), tilted)
+  assessment = assess(standard_of(oval(35)), tilted)
   expect assessment.measurements[0].error == 0
   expect assessment.overall_error == 25.89  // sin(tilt) = 0.6, times a radius of 43.16
 }
 
 test "the order in which landmarks are given doesn't matter" {
   shuffled = landmarks([("right", 40, 50), ("chin", 0, 100), ("left", -40, 50), ("crown", 0, 0)])
-  expect assess(standard_of(head(35)), shuffled) == assess(standard_of(head(35)), head(40))
+  expect assess(standard_of(oval(35)), shuffled) == assess(standard_of(oval(35)), oval(40))
 }
 
 test "a drawing that can't be measured is refused" {
-  standard = standard_of(head(35))
-  var extra = head(35)
+  standard = standard_of(oval(35))
+  var extra = oval(35)
   extra["nose"] = Point { x: 0, y: 60 }
   expect assess(standard, extra) fails :different_landmarks
   renamed = landmarks([("top", 0, 0), ("chin", 0, 100), ("left", -35, 50), ("right", 35, 50)])
@@ -81,7 +78,7 @@ test "a drawing that can't be measured is refused" {
   expect assess(standard_of(renamed), renamed) fails :missing_landmark
   dot = landmarks([("crown", 1, 1), ("chin", 1, 1), ("left", 1, 1), ("right", 1, 1)])
   expect assess(standard, dot) fails :no_shape
-  expect assess(standard, head(0)) fails :empty_span
+  expect assess(standard, oval(0)) fails :empty_span
   inverted = landmarks([("crown", 0, 100), ("chin", 0, 0), ("left", 35, 50), ("right", -35, 50)])
   expect assess(standard, inverted) fails :no_resemblance
 }
@@ -215,6 +212,6 @@ test "the least difference in height decides whether a drawing on its side is up
   lying = landmarks([("crown", 100, 0), ("chin", 0, 0), ("left", 51, 0), ("right", 49, 70)])
   var tipped = copy lying
   tipped["crown"].y = 0.000001
-  expect assess(standard_of(head(35)), lying).overall_error == 43.16
-  expect assess(standard_of(head(35)), tipped) fails :no_resemblance
+  expect assess(standard_of(oval(35)), lying).overall_error == 43.16
+  expect assess(standard_of(oval(35)), tipped) fails :no_resemblance
 }

@@ -1,9 +1,6 @@
 import ./assessment { Name }
+import ./figures { landmarks }
 import ./shape { Coordinate }
-
-fn landmarks(points: [(Name, Coordinate, Coordinate)]) -> Landmarks {
-  Map.of(points, ((name, x, y)) => (name, Point { x, y }))
-}
 
 test "a copy may be moved, resized or listed in another order, but not changed in any other way" {
   original = landmarks([("a", 0, 0), ("b", 0, 0), ("c", 3, 0), ("d", 0, 6)])

@@ -1,5 +1,6 @@
 import server/scenarios
-import ./scenes { Atelier, Head, with_atelier }
+import ./figures { head }
+import ./scenes { Atelier, with_atelier }
 
 with scenarios
 
@@ -8,7 +9,7 @@ test "any instructor can critique a drawing, and the student reads it" {
     Atelier { otto, anna, plate, .. } = atelier
     expect otto.critique(anna, 1, "Too soon.").text_at("error") == "no_such_drawing"
 
-    _ = anna.draw(plate, Head {})
+    _ = anna.draw(plate, head())
     expect anna.critique(anna, 1, "A masterpiece.").status() == 403
     expect otto.critique(anna, 1, " ").status() == 400
     expect otto.critique(anna, 1, "L'ombra è troppo dura.").status() == 201

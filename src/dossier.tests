@@ -1,5 +1,6 @@
 import server/scenarios
-import ./scenes { Atelier, Head, add_reference, with_atelier }
+import ./figures { head }
+import ./scenes { Atelier, with_atelier }
 
 with scenarios
 
@@ -16,11 +17,11 @@ test "a new student's dossier is empty" {
 test "a dossier follows each fault from drawing to drawing" {
   with_atelier(atelier => {
     Atelier { tina, otto, anna, plate, .. } = atelier
-    nose_study = add_reference(tina, "prints", ["nose_length"])
-    _ = anna.draw(plate, Head { half_width: 35.35 })
+    nose_study = tina.add_reference("prints", head(), ["nose_length"])
+    _ = anna.draw(plate, head(35.35))
     anna.draw_wide_heads(plate)
     _ = tina.confirm_wide_heads(anna)
-    for head in [Head { nose: 66 }, Head { nose: 63 }] { _ = anna.draw(nose_study, head) }
+    for sheet in [head(nose: 66), head(nose: 63)] { _ = anna.draw(nose_study, sheet) }
     _ = tina.critique(anna, 5, "Closer.")
 
     earlier = otto.read_dossier(anna)
@@ -33,9 +34,7 @@ test "a dossier follows each fault from drawing to drawing" {
       `{"proportion":"nose_length","direction":"too_large"}`,
     )
     anna.draw_wide_heads(plate)  // These are repeats, so they're left out of the trail.
-    for head in [Head { half_width: 33.25 }, Head { half_width: 35.7 }, Head {}] {
-      _ = anna.draw(plate, head)
-    }
+    for sheet in [head(33.25), head(35.7), head()] { _ = anna.draw(plate, sheet) }
 
     dossier = otto.read_dossier(anna)
     expect dossier.int_at("overcome_faults.0.cleared_by") == 9

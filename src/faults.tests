@@ -1,6 +1,7 @@
 import tasks
 import server/scenarios { kill, start }
-import ./scenes { Atelier, Head, Person, with_atelier }
+import ./figures { figure, figure_at, head, landmarks, moved }
+import ./scenes { Atelier, Person, with_atelier }
 
 with scenarios
 
@@ -11,18 +12,13 @@ test "a fault can be confirmed once two different drawings show it" {
     Atelier { tina, anna, plate, .. } = atelier
 
     // Too wide, the same drawing again, too narrow, and right.
-    for head in [
-      Head { half_width: 40 },
-      Head { half_width: 40 },
-      Head { half_width: 30 },
-      Head {},
-    ] {
-      _ = anna.draw(plate, head)
+    for sheet in [head(40), head(40), head(30), head()] {
+      _ = anna.draw(plate, sheet)
       expect faults_of(anna).int_at("recurring.size") == 0
       expect tina.confirm_wide_heads(anna).text_at("error") == "not_recurring"
     }
 
-    _ = anna.draw(plate, Head { half_width: 39 })
+    _ = anna.draw(plate, head(39))
     expect faults_of(anna).json_at("recurring")
       == `[{"proportion":"head_width","direction":"too_large","evidence":[1,5]}]`
     expect anna.confirm_wide_heads(anna).status() == 403
@@ -49,26 +45,26 @@ test "when two instructors confirm the same fault at once, it's recorded once" {
 test "only a later drawing that gets the same proportion right clears a fault" {
   with_atelier(atelier => {
     Atelier { tina, anna, bruno, plate, .. } = atelier
-    nose_study = scenes.add_reference(tina, "prints", ["nose_length"])
+    nose_study = tina.add_reference("prints", head(), ["nose_length"])
     anna.draw_wide_heads(plate)
-    _ = anna.draw(plate, Head {})  // It's right, but comes before the fault is confirmed.
+    _ = anna.draw(plate, head())  // It's right, but comes before the fault is confirmed.
     expect tina.confirm_wide_heads(anna).json_at("cleared_by") == "null"
 
-    for (student, reference, head) in [
-      (anna, nose_study, Head { nose: 61 }),      // This doesn't test the head's width.
-      (anna, plate, Head { half_width: 36.06 }),  // still a little too wide
-      (anna, plate, Head { half_width: 30 }),     // too narrow now
-      (anna, plate, Head {}),                     // the old drawing again
-      (bruno, plate, Head { nose: 61 }),
+    for (student, reference, sheet) in [
+      (anna, nose_study, head(nose: 61)),  // This doesn't test the head's width.
+      (anna, plate, head(36.06)),          // still a little too wide
+      (anna, plate, head(30)),             // too narrow now
+      (anna, plate, head()),               // the old drawing again
+      (bruno, plate, head(nose: 61)),
     ] {
-      expect student.draw(reference, head).status() == 201
+      expect student.draw(reference, sheet).status() == 201
       expect faults_of(anna).json_at("confirmed.0.cleared_by") == "null"
     }
 
     // Another reference will do, and so will a drawing that has something else wrong with it.
-    portrait = scenes.add_reference(tina, "prints", ["nose_length", "head_width"])
-    number = anna.draw(portrait, Head { half_width: 36, nose: 70 }).int_at("number")
-    _ = anna.draw(plate, Head { half_width: 35.5 })
+    portrait = tina.add_reference("prints", head(), ["nose_length", "head_width"])
+    number = anna.draw(portrait, head(36, nose: 70)).int_at("number")
+    _ = anna.draw(plate, head(35.5))
     expect faults_of(anna).int_at("confirmed.0.cleared_by") == number
   })
 }
@@ -76,14 +72,13 @@ test "only a later drawing that gets the same proportion right clears a fault" {
 test "an old drawing doesn't clear a fault by being handed in against another reference" {
   with_atelier(atelier => {
     Atelier { tina, anna, plate, .. } = atelier
-    right = Head { half_width: 35.5 }
+    right = head(35.5)
     _ = anna.draw(plate, right)
     anna.draw_wide_heads(plate)
     _ = tina.confirm_wide_heads(anna)
 
-    portrait = scenes.add_reference(tina, "prints", ["nose_length", "head_width"])
-    enlarged = scenes.drawing_of(portrait, right.landmarks(3, 12.5))
-    expect anna.client.post("{anna.path()}/drawings", enlarged).status() == 201
+    portrait = tina.add_reference("prints", head(), ["nose_length", "head_width"])
+    expect anna.draw(portrait, moved(right, 3, 12.5)).status() == 201
     expect faults_of(anna).json_at("confirmed.0.cleared_by") == "null"
   })
 }
@@ -91,8 +86,8 @@ test "an old drawing doesn't clear a fault by being handed in against another re
 test "one drawing doesn't make a fault recur by being handed in against two references" {
   with_atelier(atelier => {
     Atelier { tina, anna, plate, .. } = atelier
-    for reference in [plate, scenes.add_reference(tina, "prints", ["head_width"])] {
-      expect anna.draw(reference, Head { half_width: 42 }).status() == 201
+    for reference in [plate, tina.add_reference("prints", head())] {
+      expect anna.draw(reference, head(42)).status() == 201
     }
 
     expect tina.confirm_wide_heads(anna).status() == 409
@@ -107,8 +102,14 @@ test "a stray landmark elsewhere doesn't let a wide head clear the fault" {
 
     // This head is in meters, and 7.9 cm wide where 7 would be right. Its nose is far off the
     // paper.
-    landmarks = `{"crown":{"x":0,"y":0},"chin":{"x":0,"y":0.1},"left":{"x":-0.0395,"y":0.05},"right":{"x":0.0395,"y":0.05},"nose":{"x":0,"y":100000}}`
-    reply = anna.client.post("{anna.path()}/drawings", scenes.drawing_of(plate, landmarks))
+    stray = landmarks([
+      ("crown", 0, 0),
+      ("chin", 0, 0.1),
+      ("left", -0.0395, 0.05),
+      ("right", 0.0395, 0.05),
+      ("nose", 0, 100_000),
+    ])
+    reply = anna.draw(plate, stray)
     expect faults_of(anna).json_at("confirmed.0.cleared_by") == "null"
     expect reply.json_at("assessment.measurements.0.error") == "12.86"
   })
@@ -119,13 +120,11 @@ test "a cleared fault comes back only if it recurs afterward" {
     Atelier { tina, anna, plate, .. } = atelier
     anna.draw_wide_heads(plate)
     _ = tina.confirm_wide_heads(anna)
-    for head in [Head { half_width: 38 }, Head {}, Head { half_width: 41 }] {
-      _ = anna.draw(plate, head)
-    }
+    for sheet in [head(38), head(), head(41)] { _ = anna.draw(plate, sheet) }
 
     expect tina.confirm_wide_heads(anna).status() == 409
 
-    _ = anna.draw(plate, Head { half_width: 43 })
+    _ = anna.draw(plate, head(43))
     expect tina.confirm_wide_heads(anna).json_at("evidence") == "[5,6]"
     expect faults_of(anna).int_at("confirmed.0.cleared_by") == 4
     expect faults_of(anna).json_at("confirmed.1.cleared_by") == "null"
@@ -191,7 +190,7 @@ test "a mirrored drawing is judged on each proportion by itself, so it can clear
     Atelier { tina, anna, plate, .. } = atelier
     anna.draw_wide_heads(plate)
     _ = tina.confirm_wide_heads(anna)
-    expect anna.draw(plate, Head { half_width: -35 }).json_at("assessment.overall_error") != "0.00"
+    expect anna.draw(plate, head(-35)).json_at("assessment.overall_error") != "0.00"
     expect faults_of(anna).int_at("confirmed.0.cleared_by") == 3
   })
 }
@@ -296,7 +295,7 @@ test "nor does such a sheet raise the stage of a fault that's back, but it count
     expect tina.approve(anna, 3).status() == 200  // It gives a panel something to judge.
 
     // Against a wider plate it's too narrow, which is a fault that she has never overcome.
-    wider = scenes.add_head(tina, "prints", 130)
+    wider = tina.add_reference("prints", figure(130))
     expect tina.withdraw(anna, 7).status() == 200
     for width in [115, 118] { anna.hand_in(wider, width) }
     expect recurring_of(anna)
@@ -310,14 +309,14 @@ test "nor does such a sheet raise the stage of a fault that's back, but it count
 test "a wide figure that's mirrored is judged on each proportion too, and fitted as a point" {
   with_fault(atelier => {
     Atelier { anna, a, b, .. } = atelier
-    mirrored = anna.draw_figure(a, [(100, 0), (100, 100), (100, 50), (0, 50)])
+    mirrored = anna.draw(a, figure_at([(100, 0), (100, 100), (100, 50), (0, 50)]))
     expect mirrored.status() == 201 and standing(anna) == ("prints", "3")
     expect mirrored.json_at("assessment.measurements.0.error") == "0.00"
     expect mirrored.json_at("assessment.overall_error") == "55.90"
     expect mirrored.json_at("assessment.offsets")
       == `{"crown":{"x":25.00,"y":50.00},"chin":{"x":25.00,"y":-50.00},"left":{"x":25.00,"y":0.00},"right":{"x":-75.00,"y":0.00}}`
 
-    narrower = anna.draw_figure(b, [(100, 0), (100, 100), (100, 50), (20, 50)])
+    narrower = anna.draw(b, figure_at([(100, 0), (100, 100), (100, 50), (20, 50)]))
     expect narrower.json_at("assessment.overall_error") == "49.49"
   })
 }

@@ -4,7 +4,8 @@
 import json { Json }
 import random { Rng }
 import server/scenarios { Reply, TestClient, kill, start }
-import ./scenes { Head, Person }
+import ./figures { head, moved }
+import ./scenes { Person }
 import ./shape { Coordinate, Millionths }
 
 with scenarios
@@ -458,7 +459,7 @@ fn new_world(mix: Mix) -> World {
     faculty,
     students: ["anna", "bruno"].map(name => scenes.enroll(name, tina)),
     references: Reference.all.map(
-      it => scenes.add_reference(tina, stages[it.stage], it.proportions())
+      it => tina.add_reference(stages[it.stage], head(), it.proportions())
     ),
     records: [new_record(), new_record()],
     mix,
@@ -552,11 +553,10 @@ fn World.act(edit self, action: Action, edit rng: Rng) -> (Reply, Text) {
         sketch = Sketch { ..record.sketches[mistake.number - 1], reference: sketch.reference }
       }
 
-      head = Head { half_width: out_by(35, sketch.width), nose: out_by(60, sketch.nose) }
-      landmarks = head.landmarks(rng.between(1, 9), Coordinate(rng.between(-500, 500)))
+      sheet = head(out_by(35, sketch.width), out_by(60, sketch.nose))
+      landmarks = moved(sheet, rng.between(1, 9), Coordinate(rng.between(-500, 500)))
       reference = @references[Int(sketch.reference)]
-      body = scenes.drawing_of(reference, landmarks)
-      reply = student.client.post("{student.path()}/drawings", body)
+      reply = student.draw(reference, landmarks)
       (reply, record.draw(sketch, reference, reply))
     }
     :undraw => {

@@ -5,8 +5,9 @@ import server/access_test { Customer }
 import server/request_search
 import server/scenarios
 import server/two_worlds
+import ./figures { head }
 import ./scenes {
-  Atelier, Head, Person, appoint, assign, director, enroll, log_in, with_atelier, with_server,
+  Atelier, Person, appoint, assign, director, enroll, log_in, with_atelier, with_server,
 }
 import ./shape { Coordinate }
 
@@ -17,7 +18,7 @@ fn with_syllabus(scene: fn()) {
   with_server(() => {
     founder = appoint("founder")
     scenes.define_proportions(founder)
-    set_plate(scenes.add_reference(founder, "prints", ["head_width"]))
+    set_plate(founder.add_reference("prints", head()))
     scene()
   })
 }
@@ -36,28 +37,24 @@ fn set_up_customer(name: Str) -> Customer {
   student = enroll(name, teacher)
   expect assign(student, teacher).status() == 200
 
-  plate = scenes.add_reference(teacher, "prints", ["head_width"])
+  plate = teacher.add_reference("prints", head())
   for stage in ["casts", "life"] {
-    _ = scenes.add_reference(teacher, stage, ["head_width", "nose_length"])
+    _ = teacher.add_reference(stage, head(), ["head_width", "nose_length"])
   }
 
   set_plate(syllabus_plate())
-  for width in [40, 39] {
-    _ = student.draw(plate, Head { half_width: Coordinate(width) })
-  }
+  for width in [40, 39] { _ = student.draw(plate, head(Coordinate(width))) }
 
   expect teacher.confirm_wide_heads(student).status() == 201
-  expect student.draw(syllabus_plate(), Head {}).status() == 201
+  expect student.draw(syllabus_plate(), head()).status() == 201
   expect teacher.critique(student, 1, "Measure twice, {name}.").status() == 201
   expect scenes.waive(student, "heads", "Done by {name} in Siena.").status() == 200
   expect teacher.approve(student, 1).status() == 200
 
   // This leaves faults for the tests to confirm.
-  for width in [41, 42, 28, 29] {
-    _ = student.draw(plate, Head { half_width: Coordinate(width) })
-  }
+  for width in [41, 42, 28, 29] { _ = student.draw(plate, head(Coordinate(width))) }
 
-  expect student.draw(plate, Head { half_width: 50 }).int_at("number") == 8
+  expect student.draw(plate, head(50)).int_at("number") == 8
   expect teacher.withdraw(student, 8, "Wrong plate, {name}.").status() == 200
 
   passwords =
@@ -126,9 +123,7 @@ test "another student can't tell what Anna has drawn" {
     (anna, bruno) = (enroll("anna", tina), enroll("bruno", tina))
     plate = syllabus_plate()
     outsiders = [bruno.client, scenes.join("stranger").client, scenarios.anonymous()]
-    _ = worlds.secretly(owner: anna.client, outsiders, () => anna.draw(plate, Head {
-      half_width: 40,
-    }))
+    _ = worlds.secretly(owner: anna.client, outsiders, () => anna.draw(plate, head(40)))
 
     guess_passwords(outsiders)
   })
@@ -144,19 +139,17 @@ fn live_through_a_year(
 ) -> scenarios.Reply {
   anna.draw_wide_heads(plate)
   expect tina.confirm_wide_heads(anna).status() == 201
-  for head in [Head {}, Head { half_width: 41 }, Head { half_width: 43 }] {
-    expect anna.draw(plate, head).status() == 201
-  }
+  for sheet in [head(), head(41), head(43)] { expect anna.draw(plate, sheet).status() == 201 }
 
   expect otto.confirm_wide_heads(anna).status() == 201
   expect otto.critique(anna, 1, "The temples wander.").status() == 201
-  expect anna.draw(plate, Head { half_width: 50 }).int_at("number") == 6
+  expect anna.draw(plate, head(50)).int_at("number") == 6
   expect otto.withdraw(anna, 6).status() == 200
   expect scenes.waive(anna, "heads").status() == 200
   expect tina.approve(anna, 2).status() == 200
   expect otto.approve(anna, 2).text_at("stage") == "casts"
   expect assign(anna, otto).status() == 200
-  expect anna.draw(cast, Head { half_width: 30 }).status() == 201
+  expect anna.draw(cast, head(30)).status() == 201
   tina.approve(anna, 3)
 }
 
@@ -167,7 +160,7 @@ test "neither a student nor a dismissed instructor can tell how Anna's year went
     (bruno, anna, carla) = (enroll("bruno", tina), enroll("anna", ugo), enroll("carla", tina))
     expect bruno.id < anna.id < carla.id  // So a walk that strays either way meets her rows.
     plate = syllabus_plate()
-    cast = scenes.add_reference(tina, "casts", ["head_width"])
+    cast = tina.add_reference("casts", head())
     expect director().delete("/instructors/{ugo.id}").status() == 204
 
     outsiders = [bruno.client, carla.client, ugo.client]
@@ -182,13 +175,13 @@ test "neither a student nor a dismissed instructor can tell how Anna's year went
       student.draw_wide_heads(plate)
       expect tina.confirm_wide_heads(student).status() == 201
       expect tina.critique(student, 1, "Too broad.").status() == 201
-      expect student.draw(plate, Head { half_width: 50 }).status() == 201
+      expect student.draw(plate, head(50)).status() == 201
       expect tina.withdraw(student, 3).status() == 200
       expect scenes.waive(student, "heads", "Done in Pisa").status() == 200
       expect otto.approve(student, 1).json_at("promoted") == "false"
     }
 
-    _ = scenes.add_reference(tina, "life", ["head_width"])  // Its id mustn't count her writes.
+    _ = tina.add_reference("life", head())  // Its id mustn't count her writes.
     guess_passwords(outsiders)
   })
 }
@@ -218,7 +211,7 @@ test "whatever fails, an acknowledged drawing is kept with the fault that it cle
     anna.draw_wide_heads(plate)
     _ = tina.confirm_wide_heads(anna)
     sender = with_key(anna, "third")
-    reply = simulate(() => sender.draw(plate, Head {}))
+    reply = simulate(() => sender.draw(plate, head()))
 
     dossier = tina.read_dossier(anna)
     is_kept = dossier.int_at("drawings.size") == 3
@@ -226,7 +219,7 @@ test "whatever fails, an acknowledged drawing is kept with the fault that it cle
     expect dossier.int_at("overcome_faults.size") == if is_kept { 1 } else { 0 }
 
     // A client that got no reply tries again, and the drawing isn't saved twice.
-    expect sender.draw(plate, Head {}).int_at("number") == 3
+    expect sender.draw(plate, head()).int_at("number") == 3
   })
 }
 
@@ -234,7 +227,7 @@ test "whatever fails, a student is promoted just when both approvals were saved"
   with_atelier(atelier => {
     Atelier { tina, otto, anna, plate, .. } = atelier
     instructors = [tina, otto]
-    _ = anna.draw(plate, Head {})
+    _ = anna.draw(plate, head())
     replies = simulate(() => tasks.map_index(2, i => instructors[i].approve(anna, 0)))
 
     dossier = anna.read_dossier(anna)

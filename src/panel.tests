@@ -1,8 +1,9 @@
 import tasks
 import server/scenarios { kill, start }
+import ./figures { head }
 import ./scenes {
-  Atelier, Head, Person, add_reference, appoint, appoint_again, assign, dismiss, exercise,
-  set_syllabus, waive, with_atelier,
+  Atelier, Person, appoint, appoint_again, assign, dismiss, exercise, set_syllabus, waive,
+  with_atelier,
 }
 import ./shape { Coordinate }
 
@@ -110,24 +111,24 @@ test "each stage needs a drawing and a panel of its own, and life is the last" {
     Atelier { tina, otto, anna, plate, .. } = atelier
     for revision, stage in ["prints", "casts"] {
       expect tina.approve(anna, revision).text_at("error") == "nothing_to_judge"
-      head = Head { nose: Coordinate(58 + revision) }
-      expect anna.draw(add_reference(tina, stage, ["head_width"]), head).status() == 201
+      sheet = head(nose: Coordinate(58 + revision))
+      expect anna.draw(tina.add_reference(stage, head()), sheet).status() == 201
       expect tina.approve(anna, revision).json_at("promoted") == "false"
       expect otto.approve(anna, revision).json_at("promoted") == "true"
     }
 
     expect tina.approve(anna, 2).text_at("error") == "last_stage"
-    expect anna.draw(plate, Head { nose: 61 }).status() == 201  // She may still copy a print.
+    expect anna.draw(plate, head(nose: 61)).status() == 201  // She may still copy a print.
   })
 }
 
 test "a drawing of a print, handed in again, isn't a drawing of a cast" {
   with_atelier(atelier => {
     Atelier { tina, otto, anna, plate, .. } = atelier
-    _ = anna.draw(plate, Head {})
+    _ = anna.draw(plate, head())
     for instructor in [tina, otto] { expect instructor.approve(anna, 0).status() == 200 }
 
-    expect anna.draw(add_reference(tina, "casts", ["head_width"]), Head {}).status() == 201
+    expect anna.draw(tina.add_reference("casts", head()), head()).status() == 201
     expect tina.approve(anna, 1).text_at("error") == "nothing_to_judge"
   })
 }
@@ -146,7 +147,7 @@ test "an approval ends when a new fault is confirmed, or when it's withdrawn" {
     expect otto.client.delete("{anna.path()}/approval").status() == 204
     expect tina.approve(anna, 1).json_at("promoted") == "false"
 
-    _ = anna.draw(plate, Head {})  // Good news doesn't end one.
+    _ = anna.draw(plate, head())  // Good news doesn't end one.
     expect otto.approve(anna, 1).json_at("promoted") == "true"
     expect otto.read_dossier(anna).json_at("promotions.0.overcome_faults") == "[1]"
   })
@@ -221,7 +222,7 @@ test "four instructors who approve at once promote a student by one stage" {
   with_atelier(atelier => {
     Atelier { tina, otto, anna, plate, .. } = atelier
     instructors = [tina, otto, appoint("ugo"), appoint("vera")]
-    _ = anna.draw(plate, Head {})
+    _ = anna.draw(plate, head())
     statuses =
       simulate(only: [], () => tasks.map_index(4, i => instructors[i].approve(anna, 0).status()))
     expect statuses.sorted() == [200, 200, 409, 409]

@@ -1,4 +1,5 @@
 import server/scenarios
+import ./figures { head }
 import ./scenes { Atelier, assign, director, join, with_atelier, with_server }
 
 with scenarios
@@ -80,7 +81,7 @@ test "the faculty see every student, a page at a time, and a student sees only t
 test "an instructor who has left has no rights and no vote, but their critiques stay" {
   with_atelier(atelier => {
     Atelier { tina, otto, anna, plate, .. } = atelier
-    _ = anna.draw(plate, scenes.Head {})
+    _ = anna.draw(plate, head())
     _ = otto.critique(anna, 1, "Promising.")
     _ = otto.approve(anna, 0)
     expect tina.client.delete("/instructors/{otto.id}").status() == 403

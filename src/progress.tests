@@ -1,4 +1,5 @@
 import server/scenarios
+import ./figures { head }
 import ./scenes { Atelier, exercise, set_syllabus, with_atelier }
 
 with scenarios
@@ -43,10 +44,10 @@ test "a drawing from before the syllabus passes if it's right in proportion, and
 test "a drawing has to be right in every proportion" {
   with_atelier(atelier => {
     Atelier { tina, anna, .. } = atelier
-    portrait = scenes.add_reference(tina, "prints", ["head_width", "nose_length"])
+    portrait = tina.add_reference("prints", head(), ["head_width", "nose_length"])
     set_syllabus("prints", [exercise("heads", [portrait], 1, "99")])
-    for head in [scenes.Head { nose: 50 }, scenes.Head { half_width: 40 }, scenes.Head {}] {
-      expect anna.draw(portrait, head).status() == 201
+    for sheet in [head(nose: 50), head(40), head()] {
+      expect anna.draw(portrait, sheet).status() == 201
     }
 
     expect anna.progress().json_at("exercises.0.passed_by") == "[3]"

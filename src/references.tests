@@ -1,5 +1,6 @@
 import server/scenarios
-import ./scenes { appoint, director, enroll, head_width, join, new_reference, with_server }
+import ./figures { head }
+import ./scenes { appoint, director, enroll, head_width, join, reference_body, with_server }
 
 with scenarios
 
@@ -25,7 +26,7 @@ test "a student sees a reference's landmarks, but not their coordinates" {
     tina = appoint("tina")
     anna = enroll("anna", tina)
     scenes.define_proportions(tina)
-    path = "/references/{scenes.add_reference(tina, "prints", ["head_width"])}"
+    path = "/references/{tina.add_reference("prints", head())}"
     expect tina.client.get(path).json_at("landmarks.chin") == `{"x":0.000000,"y":100.000000}`
 
     shown = anna.client.get(path)
@@ -39,9 +40,9 @@ test "a reference that couldn't be measured against is refused" {
   with_server(() => {
     tina = appoint("tina")
     scenes.define_proportions(tina)
-    good = new_reference("prints", ["head_width"])
+    good = reference_body("prints", head())
     for (bad, code) in [
-      (new_reference("prints", ["ear_size"]), "no_such_proportion"),
+      (reference_body("prints", head(), ["ear_size"]), "no_such_proportion"),
       (good.replace("chin", "jaw"), "missing_landmark"),
       (good.replace("-35", "35"), "empty_span"),
     ] {
@@ -50,7 +51,8 @@ test "a reference that couldn't be measured against is refused" {
 
     bad_lists: List<List<Text>> = [[], ["head_width", "head_width"]]
     for names in bad_lists {
-      expect tina.client.post("/references", new_reference("prints", names)).status() == 400
+      expect tina.client.post("/references", reference_body("prints", head(), names)).status()
+        == 400
     }
   })
 }

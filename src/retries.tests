@@ -1,7 +1,8 @@
 // What a client gets when it sends a write again under the same idempotency key.
 import json
 import server/scenarios { Reply, TestClient, anonymous, kill, start }
-import ./scenes { Head, Person, director, with_atelier }
+import ./figures { figure_at, head }
+import ./scenes { Person, director, with_atelier }
 
 with scenarios
 
@@ -10,11 +11,12 @@ fn keyed(client: TestClient, key: Str) -> TestClient { client.with_header("idemp
 test "a drawing that's sent twice under one key is kept once" {
   with_atelier(atelier => {
     anna = Person { ..atelier.anna, client: keyed(atelier.anna.client, "k1") }
-    replies = [1, 2].map(_ => anna.draw_figure(atelier.a, [(0, 0), (0, 100), (0, 50), (101, 50)]))
+    replies =
+      [1, 2].map(_ => anna.draw(atelier.a, figure_at([(0, 0), (0, 100), (0, 50), (101, 50)])))
     expect replies.all(reply => reply.status() == 201) and replies[0].body == replies[1].body
     expect anna.read_dossier(anna).int_at("drawings.size") == 1
 
-    other = anna.draw_figure(atelier.a, [(0, 0), (0, 100), (0, 50), (102, 50)])
+    other = anna.draw(atelier.a, figure_at([(0, 0), (0, 100), (0, 50), (102, 50)]))
     expect other.status() == 409 and other.text_at("error") == "key_reused"
   })
 }
@@ -44,19 +46,13 @@ test "every write but those to an account gets its first reply again" {
     )
     _ = twice(boss, "PUT", "{record}/teacher", json.object().put("teacher", tina.id).finish())
     _ = twice(tina.client, "POST", "/proportions", scenes.head_width)
-    plate = twice(tina.client, "POST", "/references", scenes.new_reference("prints", [
-      "head_width",
-    ])).text_at("id")
+    plate = twice(tina.client, "POST", "/references", scenes.reference_body("prints", head()))
+      .text_at("id")
     _ = twice(boss, "PUT", "/syllabus/prints", scenes.syllabus_of([
       scenes.exercise("heads", [plate]),
     ]))
 
-    _ = twice(
-      anna.client,
-      "POST",
-      "{record}/drawings",
-      scenes.drawing_of(plate, Head { half_width: 50 }.landmarks()),
-    )
+    _ = twice(anna.client, "POST", "{record}/drawings", scenes.drawing_body(plate, head(50)))
     anna.draw_wide_heads(plate)
     _ = twice(tina.client, "PUT", "{record}/drawings/1/withdrawal", `{"reason":"Wrong plate"}`)
     _ = twice(

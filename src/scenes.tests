@@ -1,8 +1,9 @@
 // Helpers for the tests that run the real server on a simulated network, disk and clock.
 import json
 import server/scenarios { Reply, TestClient, anonymous, as_user }
+import ./assessment { Landmarks }
+import ./figures { figure, head }
 import ./main
-import ./shape { Coordinate }
 
 pub fn with_server(scene: fn()) {
   settings = ["DIRECTOR_NAME=director", "DIRECTOR_PASSWORD=director password"]
@@ -56,44 +57,40 @@ pub fn define_proportions(instructor: Person) {
   for body in [head_width, nose_length] { _ = instructor.client.post("/proportions", body) }
 }
 
-// Every reference is of a head that's 100 high, with these defaults.
-pub data Head { half_width: Coordinate = 35, nose: Coordinate = 60 }
-
-pub fn Head.landmarks(self, times: Int = 1, shift: Coordinate = 0) -> Text {
-  points: List<(Text, Coordinate, Coordinate)> = [
-    ("crown", 0, 0),
-    ("chin", 0, 100),
-    ("left", -@half_width, 50),
-    ("right", @half_width, 50),
-    ("nose", 0, @nose),
-  ]
-  fields = points.map(((name, x, y)) => {
-    "\"{name}\":\{\"x\":{x * times + shift},\"y\":{y * times - shift}}"
-  })
-
+fn landmarks_json(landmarks: Landmarks) -> Text {
+  fields = landmarks.map((name, point) => "\"{name}\":\{\"x\":{point.x},\"y\":{point.y}}")
   "\{{fields.join(",")}}"
 }
 
-pub fn new_reference(stage: Str, proportions: [Text]) -> Text {
+pub fn reference_body(
+  stage: Str,
+  landmarks: Landmarks,
+  proportions: [Text] = ["head_width"],
+) -> Text {
   json.object()
     .put("title", "Head")
     .put("stage", stage)
     .put("proportions", proportions)
-    .raw("landmarks", Head {}.landmarks())
+    .raw("landmarks", landmarks_json(landmarks))
     .finish()
 }
 
 // Returns the reference's id.
-pub fn add_reference(instructor: Person, stage: Str, proportions: [Text]) -> Text {
-  instructor.client.post("/references", new_reference(stage, proportions)).text_at("id")
+pub fn Person.add_reference(
+  self,
+  stage: Str,
+  landmarks: Landmarks,
+  proportions: [Text] = ["head_width"],
+) -> Text {
+  @client.post("/references", reference_body(stage, landmarks, proportions)).text_at("id")
 }
 
-pub fn drawing_of(reference: Str, landmarks: Str) -> Text {
-  json.object().put("reference", reference).raw("landmarks", landmarks).finish()
+pub fn drawing_body(reference: Str, landmarks: Landmarks) -> Text {
+  json.object().put("reference", reference).raw("landmarks", landmarks_json(landmarks)).finish()
 }
 
-pub fn Person.draw(self, reference: Str, head: Head) -> Reply {
-  @client.post("{@path()}/drawings", drawing_of(reference, head.landmarks()))
+pub fn Person.draw(self, reference: Str, landmarks: Landmarks) -> Reply {
+  @client.post("{@path()}/drawings", drawing_body(reference, landmarks))
 }
 
 // Tina teaches Anna and Bruno, and Otto is another instructor. Every reference tests head_width.
@@ -119,20 +116,18 @@ pub fn with_atelier(scene: fn(Atelier)) {
       otto,
       anna: enroll("anna", tina),
       bruno: enroll("bruno", tina),
-      a: add_head(tina, "prints", 100),
-      b: add_head(tina, "prints", 80),
-      c: add_head(tina, "prints", 60),
-      k: add_head(tina, "casts", 100),
-      p: add_head(tina, "life", 100),
-      plate: add_reference(tina, "prints", ["head_width"]),
+      a: tina.add_reference("prints", figure(100)),
+      b: tina.add_reference("prints", figure(80)),
+      c: tina.add_reference("prints", figure(60)),
+      k: tina.add_reference("casts", figure(100)),
+      p: tina.add_reference("life", figure(100)),
+      plate: tina.add_reference("prints", head()),
     })
   })
 }
 
 pub fn Person.draw_wide_heads(self, plate: Str) {
-  for head in [Head { half_width: 42 }, Head { half_width: 38.5 }] {
-    expect @draw(plate, head).status() == 201
-  }
+  for sheet in [head(42), head(38.5)] { expect @draw(plate, sheet).status() == 201 }
 }
 
 pub fn Person.confirm_wide_heads(self, student: Person) -> Reply {
@@ -170,39 +165,8 @@ pub fn Atelier.promote_anna(self) {
   expect not @tina.approval_promotes(@anna) and @otto.approval_promotes(@anna)
 }
 
-// `level` is how far down its left and right are.
-fn head_of_width(width: Int, level: Int = 50) -> Text {
-  json.object()
-    .raw("crown", `{"x":0,"y":0}`)
-    .raw("chin", `{"x":0,"y":100}`)
-    .object("left", json.object().put("x", 0).put("y", level))
-    .object("right", json.object().put("x", width).put("y", level))
-    .finish()
-}
-
-// Returns the id of a new reference, which tests head_width.
-pub fn add_head(instructor: Person, stage: Str, width: Int) -> Text {
-  body = json.object()
-    .put("title", "Head")
-    .put("stage", stage)
-    .raw("proportions", `["head_width"]`)
-    .raw("landmarks", head_of_width(width))
-  instructor.client.post("/references", body.finish()).text_at("id")
-}
-
 pub fn Person.hand_in(self, reference: Str, width: Int, level: Int = 50) {
-  body = drawing_of(reference, head_of_width(width, level))
-  expect @client.post("{@path()}/drawings", body).status() == 201
-}
-
-// The points are the crown, the chin, the left and the right.
-pub fn Person.draw_figure(self, reference: Str, points: [(Int, Int); 4]) -> Reply {
-  var landmarks = json.object()
-  for i, name in ["crown", "chin", "left", "right"] {
-    landmarks = landmarks.object(name, json.object().put("x", points[i].0).put("y", points[i].1))
-  }
-
-  @client.post("{@path()}/drawings", drawing_of(reference, landmarks.finish()))
+  expect @draw(reference, figure(width, level)).status() == 201
 }
 
 pub fn exercise(name: Str, references: [Text], needed: Int = 1, max_error: Str = "1.00") -> Text {

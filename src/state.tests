@@ -2,8 +2,8 @@
 // would notice if a rule were weakened or removed.
 import server/members
 import ./assessment
+import ./figures { head }
 import ./returns
-import ./shape
 
 // Returns the name of the rule that refuses this edit, or none if it's allowed.
 fn broken_rule(before: State, user_id: Str, make_edit: fn(edit State)) -> Text? {
@@ -111,17 +111,6 @@ fn head_width(tolerance: assessment.Tolerance = 3) -> Proportion {
     against: assessment.Span { from: "crown", to: "chin" },
     tolerance,
   }
-}
-
-fn head(half_width: shape.Coordinate = 35, nose: shape.Coordinate = 60) -> Landmarks {
-  points: List<(Name, shape.Coordinate, shape.Coordinate)> = [
-    ("crown", 0, 0),
-    ("chin", 0, 100),
-    ("left", -half_width, 50),
-    ("right", half_width, 50),
-    ("nose", 0, nose),
-  ]
-  Map.of(points, ((name, x, y)) => (name, shape.Point { x, y }))
 }
 
 fn plate(take proportion: Proportion) -> Reference {

@@ -1,5 +1,6 @@
 import server/scenarios { kill, start }
-import ./scenes { Atelier, add_head, director, exercise, syllabus_of, with_atelier }
+import ./figures { figure }
+import ./scenes { Atelier, director, exercise, syllabus_of, with_atelier }
 
 with scenarios
 
@@ -57,7 +58,7 @@ test "a syllabus that's refused leaves the old one as it was" {
       expect reply.status() == 422 and reply.text_at("error") == code
     }
 
-    plates = List.filled_by(51, _ => add_head(tina, "prints", 100))
+    plates = List.filled_by(51, _ => tina.add_reference("prints", figure(100)))
     malformed: List<List<Text>> = [
       [exercise("heads", [a], 0)],
       [exercise("heads", [a, b], 3)],
