@@ -16,7 +16,8 @@ fn appointing(client: TestClient, name: Str) -> Int {
 
 test "a director who's replaced has no rights, even once they're named again" {
   with_atelier(atelier => {
-    (token_from_before, dossier) = (director(), "{atelier.anna.path()}/dossier")
+    Atelier { anna, .. } = atelier
+    (token_from_before, dossier) = (director(), "{anna.path()}/dossier")
     restart_under("nuova", "nuova password")
     for i, former in [token_from_before, director()] {
       expect former.get(dossier).status() == 404 and former.get("/students").status() == 403
@@ -38,10 +39,11 @@ test "a director who's replaced has no rights, even once they're named again" {
 
 test "a start that names no director's account replaces nobody" {
   with_atelier(atelier => {
+    Atelier { tina, .. } = atelier
     settings: List<(Text, Text)> = [("", ""), ("tina", "a good password"), ("nuova", "")]
     for i, (name, password) in settings {
       restart_under(name, password)
-      expect appointing(atelier.tina.client, "friend{i}") == 403
+      expect appointing(tina.client, "friend{i}") == 403
       expect appointing(director(), "visitor{i}") == 201
     }
   })
@@ -49,7 +51,8 @@ test "a start that names no director's account replaces nobody" {
 
 test "a replaced director stays an instructor, and what they decided stands" {
   with_atelier(atelier => {
-    (former, anna) = (director(), atelier.anna)
+    Atelier { anna, .. } = atelier
+    former = director()
     expect former.post("/instructors", `{"name":"director"}`).status() == 201
     atelier.set_usual_syllabus()
     expect scenes.waive(anna, "heads").status() == 200
@@ -63,9 +66,10 @@ test "a replaced director stays an instructor, and what they decided stands" {
 
 test "a replaced director can't read a record again by repeating an old request" {
   with_atelier(atelier => {
+    Atelier { anna, .. } = atelier
     atelier.set_usual_syllabus()
     keyed = director().with_header("idempotency-key", "waiver")
-    (path, body) = ("{atelier.anna.path()}/waivers/heads", `{"reason":"Done in Siena"}`)
+    (path, body) = ("{anna.path()}/waivers/heads", `{"reason":"Done in Siena"}`)
     expect keyed.put(path, body).status() == 200
 
     restart_under("nuova", "nuova password")
@@ -108,9 +112,10 @@ test "after any starts, only the last director to be named has a director's righ
 ) {
   set_time_limit(120s)
   with_atelier(atelier => {
+    Atelier { tina, anna, .. } = atelier
     var in_office = "director", clients = Map<Text, TestClient>()
     clients["director"] = director()
-    clients["anna"] = atelier.anna.client
+    clients["anna"] = anna.client
     for each in starts {
       account = each.named.account
       if each.is_after_kill { scenarios.kill() }
@@ -129,8 +134,7 @@ test "after any starts, only the last director to be named has a director's righ
           }
       }
 
-      expect directing(atelier.tina.client, atelier)
-        == [403, 403, 403, 403, 403, 403, 403, 200, 200]
+      expect directing(tina.client, atelier) == [403, 403, 403, 403, 403, 403, 403, 200, 200]
     }
   })
 }

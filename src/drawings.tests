@@ -115,8 +115,9 @@ test "a drawing that can't be fitted is refused only if its heights run against 
 // README.md gives this as a limit.
 test "drawings that are fitted as a point repeat each other just when their errors are the same" {
   with_atelier(atelier => {
+    Atelier { anna, a, .. } = atelier
     for (right, repeats) in [((0, 50), "null"), ((-1, 50), "null"), ((0, 51), "1")] {
-      reply = atelier.anna.draw(atelier.a, figure_at([(100, 0), (100, 100), (100, right.1), right]))
+      reply = anna.draw(a, figure_at([(100, 0), (100, 100), (100, right.1), right]))
       expect reply.json_at("repeats") == repeats
     }
   })

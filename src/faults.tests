@@ -134,18 +134,18 @@ test "a cleared fault comes back only if it recurs afterward" {
 test "a print doesn't clear a fault that was shown on casts, but is in its trail" {
   with_atelier(atelier => {
     Atelier { tina, anna, a, k, .. } = atelier
-    anna.hand_in(a, 100)
+    expect anna.draw(a, figure(100)).status() == 201
     atelier.promote_anna()
-    for width in [120, 110] { anna.hand_in(k, width) }
+    for width in [120, 110] { expect anna.draw(k, figure(width)).status() == 201 }
     confirmed = tina.confirm_wide_heads(anna)
 
-    anna.hand_in(a, 101)
+    expect anna.draw(a, figure(101)).status() == 201
     expect anna.read_dossier(anna).int_at("open_faults.size") == 1
     expect confirmed.json_at("evidence") == "[2,3]" and confirmed.text_at("stage") == "casts"
     listed = anna.client.get("{anna.path()}/faults")
     expect listed.json_at("confirmed.0") == confirmed.body
 
-    anna.hand_in(k, 102)
+    expect anna.draw(k, figure(102)).status() == 201
     dossier = anna.read_dossier(anna)
     expect dossier.int_at("overcome_faults.0.cleared_by") == 5
     expect dossier.text_at("overcome_faults.0.stage") == "casts"
@@ -157,11 +157,11 @@ test "a print doesn't clear a fault that was shown on casts, but is in its trail
 test "a fault's stage is that of its evidence, and not of its student" {
   with_atelier(atelier => {
     Atelier { tina, anna, a, k, .. } = atelier
-    for width in [120, 110] { anna.hand_in(a, width) }
+    for width in [120, 110] { expect anna.draw(a, figure(width)).status() == 201 }
     atelier.promote_anna()
     expect tina.confirm_wide_heads(anna).text_at("stage") == "prints"
 
-    anna.hand_in(each(a, k), 101)
+    expect anna.draw(each(a, k), figure(101)).status() == 201
     expect anna.read_dossier(anna).int_at("overcome_faults.0.cleared_by") == 3
   })
 }
@@ -169,18 +169,18 @@ test "a fault's stage is that of its evidence, and not of its student" {
 test "a fault takes the latest stage in its evidence, and a drawing from a later one clears it" {
   with_atelier(atelier => {
     Atelier { tina, anna, a, k, p, .. } = atelier
-    anna.hand_in(a, 120)
+    expect anna.draw(a, figure(120)).status() == 201
     atelier.promote_anna()
-    anna.hand_in(k, 110)
-    anna.hand_in(a, 115)
+    expect anna.draw(k, figure(110)).status() == 201
+    expect anna.draw(a, figure(115)).status() == 201
     confirmed = tina.confirm_wide_heads(anna)
 
-    anna.hand_in(a, 101)
+    expect anna.draw(a, figure(101)).status() == 201
     expect anna.read_dossier(anna).int_at("open_faults.size") == 1
     expect confirmed.json_at("evidence") == "[1,2,3]" and confirmed.text_at("stage") == "casts"
 
     atelier.promote_anna()
-    anna.hand_in(p, 102)
+    expect anna.draw(p, figure(102)).status() == 201
     expect anna.read_dossier(anna).int_at("overcome_faults.0.cleared_by") == 5
   })
 }
@@ -198,8 +198,9 @@ test "a mirrored drawing is judged on each proportion by itself, so it can clear
 // Anna hands in A 120 and A 110, and Tina confirms that her heads are too wide.
 fn with_fault(scene: fn(Atelier)) {
   with_atelier(atelier => {
-    for width in [120, 110] { atelier.anna.hand_in(atelier.a, width) }
-    expect atelier.tina.confirm_wide_heads(atelier.anna).status() == 201
+    Atelier { tina, anna, a, .. } = atelier
+    for width in [120, 110] { expect anna.draw(a, figure(width)).status() == 201 }
+    expect tina.confirm_wide_heads(anna).status() == 201
     scene(atelier)
   })
 }
@@ -215,15 +216,15 @@ test "a print doesn't clear a fault that casts have shown since it was confirmed
   with_fault(atelier => {
     Atelier { tina, anna, a, k, .. } = atelier
     atelier.promote_anna()
-    for width in [130, 124, 121] { anna.hand_in(k, width) }
-    anna.hand_in(a, 101)
+    for width in [130, 124, 121] { expect anna.draw(k, figure(width)).status() == 201 }
+    expect anna.draw(a, figure(101)).status() == 201
     expect standing(anna) == ("casts", "null")
     dossier = anna.read_dossier(anna)
     expect dossier.text_at("open_faults.0.stage") == "casts"
     expect dossier.json_at("open_faults.0.evidence") == "[1,2]" and dossier.int_at("revision") == 2
     expect dossier.int_at("open_faults.0.trail.5.drawing") == 6
 
-    anna.hand_in(k, 102)
+    expect anna.draw(k, figure(102)).status() == 201
     expect standing(anna) == ("casts", "7")
     for number in 3..=5 { expect tina.withdraw(anna, number).status() == 200 }
     kill()
@@ -236,17 +237,19 @@ test "only a drawing that shows an open fault raises its stage, and only until i
   with_fault(atelier => {
     Atelier { tina, anna, a, k, .. } = atelier
     atelier.promote_anna()
-    for width in [90, 120] { anna.hand_in(k, width) }  // too small, and a repeat
+
+    // too small, and a repeat
+    for width in [90, 120] { expect anna.draw(k, figure(width)).status() == 201 }
     expect standing(anna) == ("prints", "null")
 
-    anna.hand_in(k, 130)
-    anna.hand_in(a, 101)
+    expect anna.draw(k, figure(130)).status() == 201
+    expect anna.draw(a, figure(101)).status() == 201
     expect standing(anna) == ("casts", "null")
     expect tina.withdraw(anna, 5).status() == 200
     expect standing(anna) == ("prints", "null")
 
-    anna.hand_in(a, 102)
-    anna.hand_in(k, 124)
+    expect anna.draw(a, figure(102)).status() == 201
+    expect anna.draw(k, figure(124)).status() == 201
     expect standing(anna) == ("prints", "7")
   })
 }
@@ -260,9 +263,9 @@ fn recurring_of(student: Person) -> Text {
 test "sheets from before a fault was cleared don't bring it back by being handed in again" {
   with_fault(atelier => {
     Atelier { tina, anna, a, .. } = atelier
-    for width in [115, 112, 101] { anna.hand_in(a, width) }
+    for width in [115, 112, 101] { expect anna.draw(a, figure(width)).status() == 201 }
     for number in [3, 4] { expect tina.withdraw(anna, number).status() == 200 }
-    for width in [115, 112] { anna.hand_in(a, width) }
+    for width in [115, 112] { expect anna.draw(a, figure(width)).status() == 201 }
     dossier = anna.read_dossier(anna)
     for i in [5, 6] { expect dossier.json_at("drawings.{i}.repeats") == "null" }
     expect recurring_of(anna) == "[]"
@@ -271,13 +274,13 @@ test "sheets from before a fault was cleared don't bring it back by being handed
 
     kill()
     start([])
-    anna.hand_in(a, 116)
+    expect anna.draw(a, figure(116)).status() == 201
     expect recurring_of(anna) == "[]"
     expect tina.confirm_wide_heads(anna).text_at("error") == "not_recurring"
 
-    anna.hand_in(a, 117)
+    expect anna.draw(a, figure(117)).status() == 201
     expect tina.withdraw(anna, 9).status() == 200
-    anna.hand_in(a, 117)
+    expect anna.draw(a, figure(117)).status() == 201
     expect tina.confirm_wide_heads(anna).json_at("evidence") == "[8,10]"
   })
 }
@@ -285,11 +288,11 @@ test "sheets from before a fault was cleared don't bring it back by being handed
 test "nor does such a sheet raise the stage of a fault that's back, but it counts in other ways" {
   with_fault(atelier => {
     Atelier { tina, anna, a, k, .. } = atelier
-    for width in [115, 101, 116, 117] { anna.hand_in(a, width) }
+    for width in [115, 101, 116, 117] { expect anna.draw(a, figure(width)).status() == 201 }
     expect tina.confirm_wide_heads(anna).json_at("evidence") == "[5,6]"
     atelier.promote_anna()
     expect tina.withdraw(anna, 3).status() == 200
-    anna.hand_in(k, 115)
+    expect anna.draw(k, figure(115)).status() == 201
     expect standing(anna) == ("prints", "null")
     expect anna.read_dossier(anna).int_at("open_faults.0.trail.2.drawing") == 7
     expect tina.approve(anna, 3).status() == 200  // It gives a panel something to judge.
@@ -297,11 +300,11 @@ test "nor does such a sheet raise the stage of a fault that's back, but it count
     // Against a wider plate it's too narrow, which is a fault that she has never overcome.
     wider = tina.add_reference("prints", figure(130))
     expect tina.withdraw(anna, 7).status() == 200
-    for width in [115, 118] { anna.hand_in(wider, width) }
+    for width in [115, 118] { expect anna.draw(wider, figure(width)).status() == 201 }
     expect recurring_of(anna)
       == `[{"proportion":"head_width","direction":"too_small","evidence":[8,9]}]`
 
-    anna.hand_in(a, 102)
+    expect anna.draw(a, figure(102)).status() == 201
     expect standing(anna) == ("prints", "10")
   })
 }

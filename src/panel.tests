@@ -1,6 +1,6 @@
 import tasks
 import server/scenarios { kill, start }
-import ./figures { head }
+import ./figures { figure, head }
 import ./scenes {
   Atelier, Person, appoint, appoint_again, assign, dismiss, exercise, set_syllabus, waive,
   with_atelier,
@@ -44,7 +44,7 @@ test "a student's own two teachers can't promote her, until the next stage" {
   with_atelier(atelier => {
     Atelier { tina, otto, anna, a, k, .. } = atelier
     ugo = appoint("ugo")
-    anna.hand_in(a, 100)
+    expect anna.draw(a, figure(100)).status() == 201
     expect not tina.approval_promotes(anna)
     expect assign(anna, otto).status() == 200
     expect not otto.approval_promotes(anna)
@@ -59,7 +59,7 @@ test "a student's own two teachers can't promote her, until the next stage" {
     expect anna.read_dossier(anna).text_at("promotions.0.teacher.name") == "otto"
     expect names_in(anna, "stage_teachers") == ["otto"]
 
-    anna.hand_in(k, 101)
+    expect anna.draw(k, figure(101)).status() == 201
     expect not tina.approval_promotes(anna) and otto.approval_promotes(anna)
     expect anna.read_dossier(anna).text_at("student.stage") == "life"
   })
@@ -77,7 +77,7 @@ test "a stage teacher is listed once, and stays one through a dismissal" {
       == json.object().put("id", otto.id).put("name", "otto").put("has_left", true).finish()
 
     appoint_again("otto")
-    anna.hand_in(a, 100)
+    expect anna.draw(a, figure(100)).status() == 201
     expect not otto.approval_promotes(anna) and not tina.approval_promotes(anna)
   })
 }
@@ -86,7 +86,7 @@ test "an instructor who approves and then takes the student is no longer an outs
   with_atelier(atelier => {
     Atelier { tina, otto, anna, a, .. } = atelier
     ugo = appoint("ugo")
-    anna.hand_in(a, 100)
+    expect anna.draw(a, figure(100)).status() == 201
     expect not ugo.approval_promotes(anna)
     expect assign(anna, ugo).status() == 200
     expect not tina.approval_promotes(anna)
@@ -98,7 +98,7 @@ test "when all of the instructors have taught a student, their approvals wait fo
   with_atelier(atelier => {
     Atelier { tina, otto, anna, a, .. } = atelier
     ugo = appoint("ugo")
-    anna.hand_in(a, 100)
+    expect anna.draw(a, figure(100)).status() == 201
     for teacher in [otto, ugo] { expect assign(anna, teacher).status() == 200 }
     for teacher in [tina, otto, ugo, tina] { expect not teacher.approval_promotes(anna) }
     expect names_in(anna, "approvals").sorted() == ["otto", "tina", "ugo"]
@@ -156,9 +156,9 @@ test "an approval ends when a new fault is confirmed, or when it's withdrawn" {
 test "an approval doesn't lapse with time, or with new drawings" {
   with_atelier(atelier => {
     Atelier { tina, anna, a, .. } = atelier
-    anna.hand_in(a, 100)
+    expect anna.draw(a, figure(100)).status() == 201
     expect not tina.approval_promotes(anna)
-    for width in [120, 110] { anna.hand_in(a, width) }
+    for width in [120, 110] { expect anna.draw(a, figure(width)).status() == 201 }
 
     scenarios.move_clock(scenarios.day * 400)
     otto = Person { ..atelier.otto, client: scenes.log_in("otto") }
@@ -170,7 +170,7 @@ test "a dismissed instructor's approval doesn't come back with him, but he may a
   with_atelier(atelier => {
     Atelier { tina, anna, a, .. } = atelier
     ugo = appoint("ugo")
-    anna.hand_in(a, 100)
+    expect anna.draw(a, figure(100)).status() == 201
     expect not ugo.approval_promotes(anna)
     dismiss(ugo)
     appoint_again("ugo")
@@ -186,7 +186,7 @@ test "each dismissal ends that instructor's approvals of every student, and nobo
   with_atelier(atelier => {
     Atelier { otto, anna, bruno, a, .. } = atelier
     ugo = appoint("ugo")
-    for student in [anna, bruno] { student.hand_in(a, 100) }
+    for student in [anna, bruno] { expect student.draw(a, figure(100)).status() == 201 }
     for _ in 0..2 {
       for student in [anna, bruno] { expect not ugo.approval_promotes(student) }
       dismiss(otto)
@@ -206,7 +206,7 @@ test "an approval that races its instructor's dismissal is gone when he returns"
   with_atelier(atelier => {
     Atelier { tina, anna, a, .. } = atelier
     ugo = appoint("ugo")
-    anna.hand_in(a, 100)
+    expect anna.draw(a, figure(100)).status() == 201
     director = scenes.director()
     replies = simulate(only: [], () => tasks.map_index(2, i => {
       if i == 0 { ugo.approve(anna, 0) } else { director.delete("/instructors/{ugo.id}") }
@@ -255,7 +255,7 @@ test "when a fault is confirmed as the second approval arrives, nobody is promot
 test "when the outsider is given the student as he approves, he promotes her only if he's first" {
   with_atelier(atelier => {
     Atelier { tina, otto, anna, a, .. } = atelier
-    anna.hand_in(a, 100)
+    expect anna.draw(a, figure(100)).status() == 201
     expect not tina.approval_promotes(anna)
     director = scenes.director()
     body = json.object().put("teacher", otto.id).finish()
@@ -273,15 +273,15 @@ test "an approval waits for the syllabus, and the promotion keeps the progress a
   with_atelier(atelier => {
     Atelier { tina, otto, anna, a, b, c, .. } = atelier
     atelier.set_usual_syllabus()
-    anna.hand_in(a, 103)
+    expect anna.draw(a, figure(103)).status() == 201
     expect tina.approve(anna, 1).text_at("error") == "stale_dossier"
     refusal = tina.approve(anna, 0)
     expect refusal.status() == 409 and refusal.text_at("error") == "syllabus_incomplete"
     expect anna.read_dossier(anna).json_at("approvals") == "[]"
 
-    for width in [102, 101, 104] { anna.hand_in(a, width) }
-    anna.hand_in(c, 61)
-    anna.hand_in(b, 81)
+    for width in [102, 101, 104] { expect anna.draw(a, figure(width)).status() == 201 }
+    expect anna.draw(c, figure(61)).status() == 201
+    expect anna.draw(b, figure(81)).status() == 201
     progress = anna.progress()
     expect progress.json_at("exercises.0.passed_by") == "[2]"
     expect progress.json_at("exercises.1.passed_by") == "[5,6]"
@@ -303,8 +303,8 @@ test "an approval waits for the syllabus, and the promotion keeps the progress a
 
 test "an approval outlasts a new syllabus, and a waiver promotes nobody and ends with its stage" {
   with_atelier(atelier => {
-    Atelier { tina, otto, anna, .. } = atelier
-    anna.hand_in(atelier.a, 101)
+    Atelier { tina, otto, anna, a, k, .. } = atelier
+    expect anna.draw(a, figure(101)).status() == 201
     expect tina.approve(anna, 0).status() == 200
     atelier.set_usual_syllabus()
     for instructor in [tina, otto] {
@@ -318,7 +318,7 @@ test "an approval outlasts a new syllabus, and a waiver promotes nobody and ends
     expect waiting.int_at("approvals.size") == 1 and waiting.text_at("approvals.0.id") == tina.id
 
     expect otto.approve(anna, 0).text_at("stage") == "casts"
-    set_syllabus("casts", [exercise("heads", [atelier.k])])
+    set_syllabus("casts", [exercise("heads", [k])])
     expect anna.progress().json_at("exercises.0.waiver") == "null"
     expect scenes.director().delete("{anna.path()}/waivers/heads").status() == 404
 
@@ -331,8 +331,8 @@ test "an approval outlasts a new syllabus, and a waiver promotes nobody and ends
 
 test "an approval can be withdrawn while progress isn't complete" {
   with_atelier(atelier => {
-    Atelier { tina, anna, .. } = atelier
-    anna.hand_in(atelier.a, 101)
+    Atelier { tina, anna, a, .. } = atelier
+    expect anna.draw(a, figure(101)).status() == 201
     expect tina.approve(anna, 0).status() == 200
     atelier.set_usual_syllabus()
     expect tina.client.delete("{anna.path()}/approval").status() == 204
@@ -345,12 +345,12 @@ test "a syllabus for life is followed, and leads to no promotion" {
     Atelier { tina, anna, a, k, p, .. } = atelier
     set_syllabus("life", [exercise("poses", [p])])
     for i, reference in [a, k] {
-      anna.hand_in(reference, 100 + i)
+      expect anna.draw(reference, figure(100 + i)).status() == 201
       atelier.promote_anna()
     }
 
     for (width, complete) in [(110, "false"), (102, "true")] {
-      anna.hand_in(p, width)
+      expect anna.draw(p, figure(width)).status() == 201
       expect anna.progress().json_at("complete") == complete
       expect tina.approve(anna, 2).text_at("error") == "last_stage"
       expect tina.client.get("/readiness").json_at("items.0.ready") == "false"
@@ -360,13 +360,13 @@ test "a syllabus for life is followed, and leads to no promotion" {
 
 test "when an exercise comes due as the second approval arrives, nobody is promoted past it" {
   with_atelier(atelier => {
-    Atelier { tina, otto, anna, .. } = atelier
+    Atelier { tina, otto, anna, a, b, .. } = atelier
     atelier.set_usual_syllabus()
-    anna.hand_in(atelier.a, 101)
+    expect anna.draw(a, figure(101)).status() == 201
     progress = waive(anna, "heads")
     expect tina.approve(anna, 0).status() == 200
     (director, withdraws) = (scenes.director(), each(true, false))
-    harder = scenes.syllabus_of([exercise("hands", [atelier.b])])
+    harder = scenes.syllabus_of([exercise("hands", [b])])
     replies = simulate(only: [], () => tasks.map_index(2, i => {
       if i == 0 { return otto.approve(anna, 0) }
       if withdraws { return director.delete("{anna.path()}/waivers/heads") }

@@ -1,5 +1,5 @@
 import server/scenarios
-import ./figures { head }
+import ./figures { figure, head }
 import ./scenes { Atelier, exercise, set_syllabus, with_atelier }
 
 with scenarios
@@ -9,15 +9,17 @@ test "progress shows each exercise, and the earliest drawing that passed each re
     Atelier { anna, bruno, a, b, c, .. } = atelier
     expect anna.progress().body == `{"complete":true,"exercises":[]}`
     atelier.set_usual_syllabus()
-    anna.hand_in(a, 103)  // Its proportion is right, but its overall error is 0.81.
+
+    // Its proportion is right, but its overall error is 0.81.
+    expect anna.draw(a, figure(103)).status() == 201
     expect anna.progress().json_at("exercises.0.passed_by") == "[]"
 
-    for width in [102, 101, 104] { anna.hand_in(a, width) }
+    for width in [102, 101, 104] { expect anna.draw(a, figure(width)).status() == 201 }
     expect anna.progress().json_at("exercises.0.done") == "true"
     expect anna.progress().json_at("complete") == "false"
 
-    anna.hand_in(c, 61)
-    anna.hand_in(b, 81)
+    expect anna.draw(c, figure(61)).status() == 201
+    expect anna.draw(b, figure(81)).status() == 201
     expected = `{"complete":true,"exercises":[`
       + `{"name":"first_plate","references":["A"],"needed":1,"max_error":0.54,`
       + `"done":true,"waiver":null,"passed_by":[2]},`
@@ -32,8 +34,12 @@ test "progress shows each exercise, and the earliest drawing that passed each re
 test "a drawing from before the syllabus passes if it's right in proportion, and overall" {
   with_atelier(atelier => {
     Atelier { anna, a, .. } = atelier
-    anna.hand_in(a, 104)             // It's too wide, with an overall error of 1.07.
-    anna.hand_in(a, 100, level: 60)  // Its width is right, with an overall error of 4.98.
+
+    // It's too wide, with an overall error of 1.07.
+    expect anna.draw(a, figure(104)).status() == 201
+
+    // Its width is right, with an overall error of 4.98.
+    expect anna.draw(a, figure(100, level: 60)).status() == 201
     for (max_error, passed_by) in [("2", "[]"), ("5", "[2]"), ("4.98", "[2]"), ("4.97", "[]")] {
       set_syllabus("prints", [exercise("first_plate", [a], 1, max_error)])
       expect anna.progress().json_at("exercises.0.passed_by") == passed_by
@@ -59,12 +65,12 @@ test "an exercise needs different references, and a repeat passes none" {
     Atelier { anna, a, b, c, .. } = atelier
     set_syllabus("prints", [exercise("heads", [a, b, c], 2)])
     for (reference, width) in [(b, 80), (b, 81), (a, 60), (c, 60)] {
-      anna.hand_in(reference, width)
+      expect anna.draw(reference, figure(width)).status() == 201
       expect anna.progress().json_at("exercises.0.passed_by") == "[1]"
       expect anna.progress().json_at("exercises.0.done") == "false"
     }
 
-    anna.hand_in(c, 61)
+    expect anna.draw(c, figure(61)).status() == 201
     expect anna.progress().json_at("exercises.0.passed_by") == "[1,5]"
     expect anna.progress().json_at("exercises.0.done") == "true"
   })

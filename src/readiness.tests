@@ -1,4 +1,5 @@
 import server/scenarios { Reply }
+import ./figures { figure }
 import ./scenes { Atelier, director, with_atelier }
 
 with scenarios
@@ -18,10 +19,13 @@ test "readiness shows each student's exercises, open faults and approvals" {
   with_atelier(atelier => {
     Atelier { tina, otto, anna, bruno, a, b, .. } = atelier
     atelier.set_usual_syllabus()
-    for width in [120, 110] { anna.hand_in(a, width) }
+    for width in [120, 110] { expect anna.draw(a, figure(width)).status() == 201 }
     expect tina.confirm_wide_heads(anna).status() == 201
-    anna.hand_in(b, 80)
-    for (plate, width) in [(a, 101), (b, 81), (a, 120), (a, 110)] { bruno.hand_in(plate, width) }
+    expect anna.draw(b, figure(80)).status() == 201
+    for (reference, width) in [(a, 101), (b, 81), (a, 120), (a, 110)] {
+      expect bruno.draw(reference, figure(width)).status() == 201
+    }
+
     expect tina.confirm_wide_heads(bruno).status() == 201
     expect tina.approve(bruno, 1).status() == 200
 
@@ -57,10 +61,11 @@ fn pages(query: Str) -> List<List<Text>> {
 
 test "every page of those who are ready is full, but for the last" {
   with_atelier(atelier => {
+    Atelier { tina, a, .. } = atelier
     expect pages("ready=true") == [[]]
     for name in ["carla", "dario", "elena", "fabio", "gina", "ivo"] {
-      student = scenes.enroll(name, atelier.tina)
-      if name is "carla" | "fabio" | "gina" { student.hand_in(atelier.a, 100) }
+      student = scenes.enroll(name, tina)
+      if name is "carla" | "fabio" | "gina" { expect student.draw(a, figure(100)).status() == 201 }
     }
 
     expect pages("ready=true&limit=2") == [["carla", "fabio"], ["gina"]]
@@ -72,8 +77,9 @@ test "every page of those who are ready is full, but for the last" {
 
 test "only the faculty may see who's ready" {
   with_atelier(atelier => {
-    scenes.dismiss(atelier.otto)
-    for person in [atelier.anna, atelier.otto, scenes.join("stranger")] {
+    Atelier { otto, anna, .. } = atelier
+    scenes.dismiss(otto)
+    for person in [anna, otto, scenes.join("stranger")] {
       expect person.client.get("/readiness").status() == 403
     }
 

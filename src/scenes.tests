@@ -165,10 +165,6 @@ pub fn Atelier.promote_anna(self) {
   expect not @tina.approval_promotes(@anna) and @otto.approval_promotes(@anna)
 }
 
-pub fn Person.hand_in(self, reference: Str, width: Int, level: Int = 50) {
-  expect @draw(reference, figure(width, level)).status() == 201
-}
-
 pub fn exercise(name: Str, references: [Text], needed: Int = 1, max_error: Str = "1.00") -> Text {
   json.object()
     .put("name", name)

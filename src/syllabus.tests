@@ -25,12 +25,13 @@ test "each stage's syllabus starts empty, and is replaced whole, in the order gi
 
 test "the faculty and the students may read a syllabus, and only the director sets one" {
   with_atelier(atelier => {
+    Atelier { tina, otto, anna, .. } = atelier
     atelier.set_usual_syllabus()
-    for person in [atelier.tina, atelier.anna] {
+    for person in [tina, anna] {
       expect person.client.put("/syllabus/prints", syllabus_of([])).status() == 403
     }
 
-    for client in [director(), atelier.otto.client, atelier.anna.client] {
+    for client in [director(), otto.client, anna.client] {
       expect client.get("/syllabus/prints").body == syllabus_of(atelier.usual_exercises())
     }
 

@@ -1,5 +1,6 @@
 import tasks
 import server/scenarios { kill, start }
+import ./figures { figure }
 import ./scenes { Atelier, director, exercise, set_syllabus, syllabus_of, waive, with_atelier }
 
 with scenarios
@@ -15,7 +16,7 @@ fn waived(student: scenes.Person) -> List<Text> {
 
 test "a waiver gets one student's exercise done, and another replaces it" {
   with_atelier(atelier => {
-    anna = atelier.anna
+    Atelier { anna, bruno, b, .. } = atelier
     atelier.set_usual_syllabus()
     first = waive(anna, "heads", "Done in Siena")
     expect first.status() == 200 and first.body == anna.progress().body
@@ -25,7 +26,7 @@ test "a waiver gets one student's exercise done, and another replaces it" {
     expect first.json_at("complete") == "false"
 
     scenarios.wait(1h)
-    anna.hand_in(atelier.b, 80)
+    expect anna.draw(b, figure(80)).status() == 201
     second = waive(anna, "heads", "Done in Pisa")
     expect second.text_at("exercises.1.waiver.reason") == "Done in Pisa"
     expect second.text_at("exercises.1.waiver.granted_at").starts_with("2027-03-01T10:00:")
@@ -34,13 +35,13 @@ test "a waiver gets one student's exercise done, and another replaces it" {
     kill()
     start([])
     expect anna.progress().body == second.body
-    expect waived(anna) == ["heads"] and waived(atelier.bruno) == []
+    expect waived(anna) == ["heads"] and waived(bruno) == []
   })
 }
 
 test "a waiver follows its exercise's name, and ends for good when that's dropped" {
   with_atelier(atelier => {
-    Atelier { tina, bruno, b, c, .. } = atelier
+    Atelier { tina, bruno, b, c, k, .. } = atelier
     atelier.set_usual_syllabus()
     for name in ["first_plate", "heads"] { expect waive(bruno, name).status() == 200 }
     expect bruno.progress().json_at("complete") == "true"
@@ -48,7 +49,7 @@ test "a waiver follows its exercise's name, and ends for good when that's droppe
 
     first_plate = atelier.usual_exercises()[0]
     set_syllabus("prints", [exercise("heads", [b, c], 1, "2"), first_plate])
-    set_syllabus("casts", [exercise("heads", [atelier.k])])
+    set_syllabus("casts", [exercise("heads", [k])])
     set_syllabus("casts", [])
     expect waived(bruno) == ["heads", "first_plate"]
 
@@ -81,14 +82,14 @@ test "dropping a name ends everyone's waivers of it, and none of a longer name" 
 
 test "a waiver needs a student, an exercise of their present syllabus and a reason" {
   with_atelier(atelier => {
-    anna = atelier.anna
+    Atelier { tina, anna, k, .. } = atelier
     atelier.set_usual_syllabus()
-    set_syllabus("casts", [exercise("hands", [atelier.k])])
+    set_syllabus("casts", [exercise("hands", [k])])
     for (student, name) in [
       (anna, "hands"),
       (anna, "Heads"),
       (anna, "x".repeat(4_000)),
-      (atelier.tina, "heads"),
+      (tina, "heads"),
     ] {
       expect waive(student, name).status() == 404
       expect director().delete("{student.path()}/waivers/{name}").status() == 404
@@ -125,7 +126,7 @@ test "only the director grants and withdraws waivers, and no other student sees 
 
 test "a waiver that races the dropping of its name is gone when the name returns" {
   with_atelier(atelier => {
-    anna = atelier.anna
+    Atelier { anna, .. } = atelier
     atelier.set_usual_syllabus()
     director = director()
     replies = simulate(only: [], () => tasks.map_index(2, i => {

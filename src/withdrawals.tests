@@ -1,5 +1,6 @@
 import tasks
 import server/scenarios { kill, start }
+import ./figures { figure }
 import ./scenes { Atelier, Person, director, exercise, set_syllabus, with_atelier }
 
 with scenarios
@@ -7,7 +8,8 @@ with scenarios
 // The syllabus for prints asks only for A, within an overall error of 1.
 fn with_one_exercise(scene: fn(Atelier)) {
   with_atelier(atelier => {
-    set_syllabus("prints", [exercise("first_plate", [atelier.a])])
+    Atelier { a, .. } = atelier
+    set_syllabus("prints", [exercise("first_plate", [a])])
     scene(atelier)
   })
 }
@@ -19,7 +21,7 @@ fn drawing_of(student: Person, number: Int) -> scenarios.Reply {
 test "a withdrawal is shown wherever its drawing is, and changes nothing else in it" {
   with_one_exercise(atelier => {
     Atelier { tina, anna, b, .. } = atelier
-    for width in [101, 80] { anna.hand_in(b, width) }
+    for width in [101, 80] { expect anna.draw(b, figure(width)).status() == 201 }
     critique = tina.critique(anna, 1, "Far too wide.")
     handed_in = drawing_of(anna, 1)
 
@@ -45,7 +47,7 @@ test "a withdrawal is shown wherever its drawing is, and changes nothing else in
 test "only a current instructor withdraws a drawing, once, and with a reason" {
   with_one_exercise(atelier => {
     Atelier { tina, otto, anna, bruno, b, .. } = atelier
-    anna.hand_in(b, 101)
+    expect anna.draw(b, figure(101)).status() == 201
     ugo = scenes.appoint("ugo")
     scenes.dismiss(ugo)
     for person in [anna, bruno, Person { id: "", client: director() }, ugo] {
@@ -74,9 +76,9 @@ test "only a current instructor withdraws a drawing, once, and with a reason" {
 test "a drawing that showed a confirmed fault, or cleared one, can't be withdrawn" {
   with_one_exercise(atelier => {
     Atelier { tina, anna, bruno, a, .. } = atelier
-    for width in [120, 110] { anna.hand_in(a, width) }
+    for width in [120, 110] { expect anna.draw(a, figure(width)).status() == 201 }
     expect tina.confirm_wide_heads(anna).status() == 201
-    anna.hand_in(a, 101)
+    expect anna.draw(a, figure(101)).status() == 201
 
     dossier = anna.read_dossier(anna)
     expect dossier.int_at("overcome_faults.0.cleared_by") == 3
@@ -86,7 +88,7 @@ test "a drawing that showed a confirmed fault, or cleared one, can't be withdraw
     }
 
     expect anna.read_dossier(anna).body == dossier.body
-    bruno.hand_in(a, 120)
+    expect bruno.draw(a, figure(120)).status() == 201
     expect tina.withdraw(bruno, 1).status() == 200
   })
 }
@@ -94,7 +96,7 @@ test "a drawing that showed a confirmed fault, or cleared one, can't be withdraw
 test "a drawing that a promotion names can't be withdrawn, and another leaves it as it was" {
   with_one_exercise(atelier => {
     Atelier { tina, otto, anna, a, .. } = atelier
-    for width in [101, 102] { anna.hand_in(a, width) }
+    for width in [101, 102] { expect anna.draw(a, figure(width)).status() == 201 }
     for instructor in [tina, otto] { expect instructor.approve(anna, 0).status() == 200 }
     promotions = anna.read_dossier(anna).json_at("promotions")
 
@@ -108,8 +110,9 @@ test "a drawing that a promotion names can't be withdrawn, and another leaves it
 
 test "when two instructors withdraw a drawing at once, the one who's accepted is named" {
   with_one_exercise(atelier => {
-    (anna, instructors) = (atelier.anna, [atelier.tina, atelier.otto])
-    anna.hand_in(atelier.b, 101)
+    Atelier { tina, otto, anna, b, .. } = atelier
+    instructors = [tina, otto]
+    expect anna.draw(b, figure(101)).status() == 201
     statuses =
       simulate(only: [], () => tasks.map_index(2, i => instructors[i].withdraw(anna, 1).status()))
     expect statuses.sorted() == [200, 409]
@@ -123,7 +126,7 @@ fn passed_by(student: Person) -> Text { student.progress().json_at("exercises.0.
 test "a withdrawn drawing shows no fault, and is in no trail" {
   with_one_exercise(atelier => {
     Atelier { tina, anna, a, .. } = atelier
-    for width in [120, 110] { anna.hand_in(a, width) }
+    for width in [120, 110] { expect anna.draw(a, figure(width)).status() == 201 }
     faults = "{anna.path()}/faults"
     expect anna.client.get(faults).json_at("recurring.0.evidence") == "[1,2]"
 
@@ -132,13 +135,13 @@ test "a withdrawn drawing shows no fault, and is in no trail" {
     expect anna.read_dossier(anna).json_at("unconfirmed_faults") == "[]"
     expect tina.confirm_wide_heads(anna).text_at("error") == "not_recurring"
 
-    anna.hand_in(a, 115)
+    expect anna.draw(a, figure(115)).status() == 201
     expect tina.confirm_wide_heads(anna).json_at("evidence") == "[1,3]"
     trail = `[{"drawing":1,"error":20.00},{"drawing":3,"error":15.00}]`
     expect anna.read_dossier(anna).json_at("open_faults.0.trail") == trail
 
     // This shows the fault too, but isn't among its evidence.
-    anna.hand_in(a, 112)
+    expect anna.draw(a, figure(112)).status() == 201
     expect tina.withdraw(anna, 4).status() == 200
     expect anna.read_dossier(anna).json_at("open_faults.0.trail") == trail
   })
@@ -147,7 +150,7 @@ test "a withdrawn drawing shows no fault, and is in no trail" {
 test "a withdrawn drawing passes nothing and gives a panel nothing to judge, but approvals wait" {
   with_one_exercise(atelier => {
     Atelier { tina, otto, anna, a, .. } = atelier
-    for width in [101, 102] { anna.hand_in(a, width) }
+    for width in [101, 102] { expect anna.draw(a, figure(width)).status() == 201 }
     expect tina.approve(anna, 0).status() == 200
     expect otto.withdraw(anna, 1).status() == 200 and passed_by(anna) == "[2]"
     expect otto.withdraw(anna, 2).status() == 200 and passed_by(anna) == "[]"
@@ -157,7 +160,7 @@ test "a withdrawn drawing passes nothing and gives a panel nothing to judge, but
     dossier = anna.read_dossier(anna)
     expect dossier.int_at("revision") == 0 and dossier.text_at("approvals.0.name") == "tina"
 
-    anna.hand_in(a, 100)
+    expect anna.draw(a, figure(100)).status() == 201
     expect otto.approve(anna, 0).text_at("stage") == "casts"
   })
 }
@@ -165,7 +168,7 @@ test "a withdrawn drawing passes nothing and gives a panel nothing to judge, but
 test "of a withdrawal and a confirmation that race for one drawing, just one is accepted" {
   with_one_exercise(atelier => {
     Atelier { tina, otto, anna, a, .. } = atelier
-    for width in [120, 110] { anna.hand_in(a, width) }
+    for width in [120, 110] { expect anna.draw(a, figure(width)).status() == 201 }
     statuses = simulate(only: [], () => tasks.map_index(2, i => {
       (if i == 0 { tina.withdraw(anna, 2) } else { otto.confirm_wide_heads(anna) }).status()
     }))
@@ -177,7 +180,7 @@ test "of a withdrawal and a confirmation that race for one drawing, just one is 
 test "of a withdrawal and a promotion that race for one drawing, just one is accepted" {
   with_one_exercise(atelier => {
     Atelier { tina, otto, anna, a, .. } = atelier
-    anna.hand_in(a, 101)
+    expect anna.draw(a, figure(101)).status() == 201
     expect tina.approve(anna, 0).status() == 200
     statuses = simulate(only: [], () => tasks.map_index(2, i => {
       (if i == 0 { tina.withdraw(anna, 1) } else { otto.approve(anna, 0) }).status()
@@ -191,14 +194,14 @@ test "of a withdrawal and a promotion that race for one drawing, just one is acc
 
 // Hands in a drawing, and returns its `repeats`.
 fn repeats_of_new(student: Person, reference: Str, width: Int) -> Text {
-  student.hand_in(reference, width)
+  expect student.draw(reference, figure(width)).status() == 201
   drawing_of(student, student.read_dossier(student).int_at("drawings.size")).json_at("repeats")
 }
 
 test "a sheet that's withdrawn from the wrong plate can pass the right one" {
   with_one_exercise(atelier => {
     Atelier { tina, anna, a, b, .. } = atelier
-    anna.hand_in(b, 101)
+    expect anna.draw(b, figure(101)).status() == 201
     expect drawing_of(anna, 1).json_at("assessment.measurements.0")
       == `{"proportion":"head_width","error":26.25,"off":"too_large"}`
     expect tina.critique(anna, 1, "Far too wide.").status() == 201
@@ -220,7 +223,7 @@ test "a sheet that's withdrawn from the wrong plate can pass the right one" {
 test "a repeat stays one, and makes others, until it's withdrawn too" {
   with_one_exercise(atelier => {
     Atelier { otto, anna, a, b, .. } = atelier
-    anna.hand_in(b, 101)
+    expect anna.draw(b, figure(101)).status() == 201
     expect repeats_of_new(anna, a, 101) == "1"
     expect otto.withdraw(anna, 1).status() == 200
     expect drawing_of(anna, 2).int_at("repeats") == 1 and passed_by(anna) == "[]"
@@ -241,7 +244,7 @@ fn cleared_by(student: Person) -> Text {
 test "a sheet from before a fault was confirmed doesn't clear it by being handed in again" {
   with_one_exercise(atelier => {
     Atelier { tina, anna, a, .. } = atelier
-    for width in [120, 110, 101] { anna.hand_in(a, width) }
+    for width in [120, 110, 101] { expect anna.draw(a, figure(width)).status() == 201 }
     scenarios.move_clock(each(0s, -10m))
     expect tina.confirm_wide_heads(anna).status() == 201
     for number in [3, 4] {
@@ -250,7 +253,7 @@ test "a sheet from before a fault was confirmed doesn't clear it by being handed
       expect cleared_by(anna) == "null"
     }
 
-    anna.hand_in(a, 102)
+    expect anna.draw(a, figure(102)).status() == 201
     expect cleared_by(anna) == "6"
   })
 }
@@ -258,12 +261,12 @@ test "a sheet from before a fault was confirmed doesn't clear it by being handed
 test "a sheet from after a fault was confirmed clears it, once it's against the right plate" {
   with_one_exercise(atelier => {
     Atelier { tina, anna, a, b, .. } = atelier
-    for width in [120, 110] { anna.hand_in(a, width) }
+    for width in [120, 110] { expect anna.draw(a, figure(width)).status() == 201 }
     expect tina.confirm_wide_heads(anna).status() == 201
     scenarios.move_clock(each(0s, -10m))
-    anna.hand_in(b, 101)
+    expect anna.draw(b, figure(101)).status() == 201
     expect tina.withdraw(anna, 3).status() == 200
-    anna.hand_in(a, 101)
+    expect anna.draw(a, figure(101)).status() == 201
     expect cleared_by(anna) == "4"
   })
 }
