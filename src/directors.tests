@@ -24,7 +24,7 @@ test "a director who's replaced has no rights, even once they're named again" {
       expect appointing(former, "friend{i}") == 403
     }
 
-    nuova = log_in("nuova")
+    nuova = log_in("nuova").client
     expect nuova.get(dossier).status() == 200 and nuova.get("/students").status() == 200
     expect appointing(nuova, "ugo") == 201
 
@@ -122,7 +122,7 @@ test "after any starts, only the last director to be named has a director's righ
       restart_under(each.named.spelling, if each.has_password { "{account} password" } else { "" })
       if each.has_password and not ["", "tina"].has(account) and not clients.has(account) {
         in_office = account
-        clients[account] = log_in(account)
+        clients[account] = log_in(account).client
       }
 
       for name, client in clients {

@@ -5,8 +5,6 @@ import ./scenes { Atelier, Person, with_atelier }
 
 with scenarios
 
-fn faults_of(student: Person) -> scenarios.Reply { student.client.get("{student.path()}/faults") }
-
 test "a fault can be confirmed once two different drawings show it" {
   with_atelier(atelier => {
     Atelier { tina, anna, plate, .. } = atelier
@@ -14,17 +12,17 @@ test "a fault can be confirmed once two different drawings show it" {
     // Too wide, the same drawing again, too narrow, and right.
     for sheet in [head(40), head(40), head(30), head()] {
       _ = anna.draw(plate, sheet)
-      expect faults_of(anna).int_at("recurring.size") == 0
+      expect anna.faults().int_at("recurring.size") == 0
       expect tina.confirm_wide_heads(anna).text_at("error") == "not_recurring"
     }
 
     _ = anna.draw(plate, head(39))
-    expect faults_of(anna).json_at("recurring")
+    expect anna.faults().json_at("recurring")
       == `[{"proportion":"head_width","direction":"too_large","evidence":[1,5]}]`
     expect anna.confirm_wide_heads(anna).status() == 403
     expect tina.confirm_wide_heads(anna).json_at("evidence") == "[1,5]"
-    expect faults_of(anna).text_at("confirmed.0.confirmed_by.name") == "tina"
-    expect faults_of(anna).int_at("recurring.size") == 0
+    expect anna.faults().text_at("confirmed.0.confirmed_by.name") == "tina"
+    expect anna.faults().int_at("recurring.size") == 0
   })
 }
 
@@ -38,7 +36,7 @@ test "when two instructors confirm the same fault at once, it's recorded once" {
       () => tasks.map_index(2, i => instructors[i].confirm_wide_heads(anna).status()),
     )
     expect statuses.sorted() == [201, 409]
-    expect faults_of(anna).int_at("confirmed.size") == 1
+    expect anna.faults().int_at("confirmed.size") == 1
   })
 }
 
@@ -58,14 +56,14 @@ test "only a later drawing that gets the same proportion right clears a fault" {
       (bruno, plate, head(nose: 61)),
     ] {
       expect student.draw(reference, sheet).status() == 201
-      expect faults_of(anna).json_at("confirmed.0.cleared_by") == "null"
+      expect anna.faults().json_at("confirmed.0.cleared_by") == "null"
     }
 
     // Another reference will do, and so will a drawing that has something else wrong with it.
     portrait = tina.add_reference("prints", head(), ["nose_length", "head_width"])
     number = anna.draw(portrait, head(36, nose: 70)).int_at("number")
     _ = anna.draw(plate, head(35.5))
-    expect faults_of(anna).int_at("confirmed.0.cleared_by") == number
+    expect anna.faults().int_at("confirmed.0.cleared_by") == number
   })
 }
 
@@ -79,7 +77,7 @@ test "an old drawing doesn't clear a fault by being handed in against another re
 
     portrait = tina.add_reference("prints", head(), ["nose_length", "head_width"])
     expect anna.draw(portrait, moved(right, 3, 12.5)).status() == 201
-    expect faults_of(anna).json_at("confirmed.0.cleared_by") == "null"
+    expect anna.faults().json_at("confirmed.0.cleared_by") == "null"
   })
 }
 
@@ -110,7 +108,7 @@ test "a stray landmark elsewhere doesn't let a wide head clear the fault" {
       ("nose", 0, 100_000),
     ])
     reply = anna.draw(plate, stray)
-    expect faults_of(anna).json_at("confirmed.0.cleared_by") == "null"
+    expect anna.faults().json_at("confirmed.0.cleared_by") == "null"
     expect reply.json_at("assessment.measurements.0.error") == "12.86"
   })
 }
@@ -126,8 +124,8 @@ test "a cleared fault comes back only if it recurs afterward" {
 
     _ = anna.draw(plate, head(43))
     expect tina.confirm_wide_heads(anna).json_at("evidence") == "[5,6]"
-    expect faults_of(anna).int_at("confirmed.0.cleared_by") == 4
-    expect faults_of(anna).json_at("confirmed.1.cleared_by") == "null"
+    expect anna.faults().int_at("confirmed.0.cleared_by") == 4
+    expect anna.faults().json_at("confirmed.1.cleared_by") == "null"
   })
 }
 
@@ -142,7 +140,7 @@ test "a print doesn't clear a fault that was shown on casts, but is in its trail
     expect anna.draw(a, figure(101)).status() == 201
     expect anna.read_dossier(anna).int_at("open_faults.size") == 1
     expect confirmed.json_at("evidence") == "[2,3]" and confirmed.text_at("stage") == "casts"
-    listed = anna.client.get("{anna.path()}/faults")
+    listed = anna.faults()
     expect listed.json_at("confirmed.0") == confirmed.body
 
     expect anna.draw(k, figure(102)).status() == 201
@@ -191,7 +189,7 @@ test "a mirrored drawing is judged on each proportion by itself, so it can clear
     anna.draw_wide_heads(plate)
     _ = tina.confirm_wide_heads(anna)
     expect anna.draw(plate, head(-35)).json_at("assessment.overall_error") != "0.00"
-    expect faults_of(anna).int_at("confirmed.0.cleared_by") == 3
+    expect anna.faults().int_at("confirmed.0.cleared_by") == 3
   })
 }
 
@@ -207,7 +205,7 @@ fn with_fault(scene: fn(Atelier)) {
 
 // The `stage` and `cleared_by` of the student's latest fault.
 fn standing(student: Person) -> (Text, Text) {
-  listed = student.client.get("{student.path()}/faults")
+  listed = student.faults()
   fault = "confirmed.{listed.int_at("confirmed.size") - 1}"
   (listed.text_at("{fault}.stage"), listed.json_at("{fault}.cleared_by"))
 }
@@ -255,7 +253,7 @@ test "only a drawing that shows an open fault raises its stage, and only until i
 }
 
 fn recurring_of(student: Person) -> Text {
-  listed = student.client.get("{student.path()}/faults").json_at("recurring")
+  listed = student.faults().json_at("recurring")
   expect student.read_dossier(student).json_at("unconfirmed_faults") == listed
   listed
 }

@@ -60,7 +60,7 @@ fn set_up_customer(name: Str) -> Customer {
   passwords =
     json.object().put("password", "{name} password").put("new_password", "{name} password")
   expect student.client.post("/password", passwords.finish()).status() == 200
-  (owner, spare) = (log_in(name), log_in(name))
+  (owner, spare) = (log_in(name).client, log_in(name).client)
 
   Customer {
     people: [owner],
@@ -186,15 +186,11 @@ test "neither a student nor a dismissed instructor can tell how Anna's year went
   })
 }
 
-fn with_key(person: Person, key: Str) -> Person {
-  Person { ..person, client: person.client.with_header("idempotency-key", key) }
-}
-
 test "a dismissed instructor can't read a record again by repeating an old request" {
   with_atelier(atelier => {
     Atelier { otto, anna, plate, .. } = atelier
     anna.draw_wide_heads(plate)
-    sender = with_key(otto, "wide heads")
+    sender = otto.with_key("wide heads")
     for _ in 0..2 {
       expect sender.confirm_wide_heads(anna).json_at("evidence") == "[1,2]"
     }
@@ -210,7 +206,7 @@ test "whatever fails, an acknowledged drawing is kept with the fault that it cle
     Atelier { tina, anna, plate, .. } = atelier
     anna.draw_wide_heads(plate)
     _ = tina.confirm_wide_heads(anna)
-    sender = with_key(anna, "third")
+    sender = anna.with_key("third")
     reply = simulate(() => sender.draw(plate, head()))
 
     dossier = tina.read_dossier(anna)

@@ -161,7 +161,7 @@ test "an approval doesn't lapse with time, or with new drawings" {
     for width in [120, 110] { expect anna.draw(a, figure(width)).status() == 201 }
 
     scenarios.move_clock(scenarios.day * 400)
-    otto = Person { ..atelier.otto, client: scenes.log_in("otto") }
+    otto = scenes.log_in("otto")
     expect otto.approve(anna, 0).json_at("promoted") == "true"
   })
 }

@@ -57,7 +57,7 @@ test "a director who's replaced may be enrolled, and can't enroll the new one" {
     scenarios.start(["DIRECTOR_NAME=deputy", "DIRECTOR_PASSWORD=deputy password"])
     body = json.object().put("name", "deputy").put("teacher", tina.id).finish()
     expect director().post("/students", body).status() == 403
-    deputy = scenes.log_in("deputy")
+    deputy = scenes.log_in("deputy").client
     expect deputy.post("/students", body).text_at("error") == "director_cannot_enroll"
     expect deputy.post("/students", body.replace("deputy", "director")).status() == 201
   })

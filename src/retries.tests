@@ -1,29 +1,26 @@
 // What a client gets when it sends a write again under the same idempotency key.
 import json
-import server/scenarios { Reply, TestClient, anonymous, kill, start }
-import ./figures { figure_at, head }
-import ./scenes { Person, director, with_atelier }
+import server/scenarios { Reply, anonymous, kill, start }
+import ./figures { figure, head }
+import ./scenes { Person, with_atelier }
 
 with scenarios
 
-fn keyed(client: TestClient, key: Str) -> TestClient { client.with_header("idempotency-key", key) }
-
 test "a drawing that's sent twice under one key is kept once" {
   with_atelier(atelier => {
-    anna = Person { ..atelier.anna, client: keyed(atelier.anna.client, "k1") }
-    replies =
-      [1, 2].map(_ => anna.draw(atelier.a, figure_at([(0, 0), (0, 100), (0, 50), (101, 50)])))
+    anna = atelier.anna.with_key("k1")
+    replies = [1, 2].map(_ => anna.draw(atelier.a, figure(101)))
     expect replies.all(reply => reply.status() == 201) and replies[0].body == replies[1].body
     expect anna.read_dossier(anna).int_at("drawings.size") == 1
 
-    other = anna.draw(atelier.a, figure_at([(0, 0), (0, 100), (0, 50), (102, 50)]))
+    other = anna.draw(atelier.a, figure(102))
     expect other.status() == 409 and other.text_at("error") == "key_reused"
   })
 }
 
 // Sends a write, and sends it again after a kill.
-fn twice(client: TestClient, method: Str, path: Str, body: Str = "") -> Reply {
-  sender = keyed(client, "{method}{path}")
+fn twice(person: Person, method: Str, path: Str, body: Str = "") -> Reply {
+  sender = person.with_key("{method}{path}").client
   first = sender.call(method, path, body)
   kill()
   start([])
@@ -35,7 +32,7 @@ fn twice(client: TestClient, method: Str, path: Str, body: Str = "") -> Reply {
 test "every write but those to an account gets its first reply again" {
   scenes.with_server(() => {
     (boss, otto, tina, anna) =
-      (director(), scenes.appoint("otto"), scenes.join("tina"), scenes.join("anna"))
+      (scenes.log_in("director"), scenes.appoint("otto"), scenes.join("tina"), scenes.join("anna"))
     record = anna.path()
     _ = twice(boss, "POST", "/instructors", `{"name":"tina"}`)
     _ = twice(
@@ -45,27 +42,27 @@ test "every write but those to an account gets its first reply again" {
       json.object().put("name", "anna").put("teacher", otto.id).finish(),
     )
     _ = twice(boss, "PUT", "{record}/teacher", json.object().put("teacher", tina.id).finish())
-    _ = twice(tina.client, "POST", "/proportions", scenes.head_width)
-    plate = twice(tina.client, "POST", "/references", scenes.reference_body("prints", head()))
-      .text_at("id")
+    _ = twice(tina, "POST", "/proportions", scenes.head_width)
+    plate =
+      twice(tina, "POST", "/references", scenes.reference_body("prints", head())).text_at("id")
     _ = twice(boss, "PUT", "/syllabus/prints", scenes.syllabus_of([
       scenes.exercise("heads", [plate]),
     ]))
 
-    _ = twice(anna.client, "POST", "{record}/drawings", scenes.drawing_body(plate, head(50)))
+    _ = twice(anna, "POST", "{record}/drawings", scenes.drawing_body(plate, head(50)))
     anna.draw_wide_heads(plate)
-    _ = twice(tina.client, "PUT", "{record}/drawings/1/withdrawal", `{"reason":"Wrong plate"}`)
+    _ = twice(tina, "PUT", "{record}/drawings/1/withdrawal", `{"reason":"Wrong plate"}`)
     _ = twice(
-      tina.client,
+      tina,
       "POST",
       "{record}/faults",
       `{"proportion":"head_width","direction":"too_large"}`,
     )
-    _ = twice(tina.client, "POST", "{record}/critiques", `{"drawing":2,"text":"Squint."}`)
+    _ = twice(tina, "POST", "{record}/critiques", `{"drawing":2,"text":"Squint."}`)
 
     _ = twice(boss, "PUT", "{record}/waivers/heads", `{"reason":"Done in Siena"}`)
-    _ = twice(tina.client, "PUT", "{record}/approval", `{"revision":1}`)
-    _ = twice(tina.client, "DELETE", "{record}/approval")
+    _ = twice(tina, "PUT", "{record}/approval", `{"revision":1}`)
+    _ = twice(tina, "DELETE", "{record}/approval")
     _ = twice(boss, "DELETE", "{record}/waivers/heads")
     _ = twice(boss, "DELETE", "/instructors/{otto.id}")
   })
@@ -73,7 +70,8 @@ test "every write but those to an account gets its first reply again" {
 
 test "a join that's sent twice is refused, and its password logs in" {
   scenes.with_server(() => {
-    (carla, login) = (keyed(anonymous(), "k1"), `{"name":"carla","password":"carla password"}`)
+    carla = Person { id: "", client: anonymous() }.with_key("k1").client
+    login = `{"name":"carla","password":"carla password"}`
     id = carla.post("/join", login).text_at("id")
     again = carla.post("/join", login)
     expect again.status() == 409 and again.text_at("error") == "taken"
@@ -88,11 +86,11 @@ test "a join that's sent twice is refused, and its password logs in" {
 test "a change of password or a logout that's sent twice gets 401, since the first ended its token" {
   scenes.with_server(() => {
     passwords = `{"password":"carla password","new_password":"burnt umber"}`
-    carla = keyed(scenes.join("carla").client, "k1")
-    expect [1, 2].map(_ => carla.post("/password", passwords).status()) == [200, 401]
+    carla = scenes.join("carla").with_key("k1")
+    expect [1, 2].map(_ => carla.client.post("/password", passwords).status()) == [200, 401]
 
     login = anonymous().post("/login", `{"name":"carla","password":"burnt umber"}`)
-    back = keyed(scenarios.as_user("carla").with_login(login), "k2")
-    expect [1, 2].map(_ => back.post("/logout", "").status()) == [204, 401]
+    back = Person { ..carla, client: scenarios.as_user("carla").with_login(login) }.with_key("k2")
+    expect [1, 2].map(_ => back.client.post("/logout", "").status()) == [204, 401]
   })
 }

@@ -1,4 +1,7 @@
 // Helpers for the tests that run the real server on a simulated network, disk and clock.
+//
+// A test begins with `with_atelier`, or with `with_server` if it needs an empty one. A student
+// hands in a drawing with `draw`, as in `anna.draw(a, figure(120))`. figures.tests has the figures.
 import json
 import server/scenarios { Reply, TestClient, anonymous, as_user }
 import ./assessment { Landmarks }
@@ -10,6 +13,41 @@ pub fn with_server(scene: fn()) {
   scenarios.run(main.main, settings: settings, scene)
 }
 
+// Tina teaches Anna and Bruno, and Otto is another instructor. Every reference tests head_width.
+pub data Atelier {
+  tina: Person,
+  otto: Person,
+  anna: Person,
+  bruno: Person,
+  a: Text,      // a print, which is a figure of 100
+  b: Text,      // a print, which is a figure of 80
+  c: Text,      // a print, which is a figure of 60
+  k: Text,      // a cast, which is a figure of 100
+  p: Text,      // a pose, which is a figure of 100
+  plate: Text,  // a print, which is a head with a nose
+}
+
+pub fn with_atelier(scene: fn(Atelier)) {
+  with_server(() => {
+    (tina, otto) = (appoint("tina"), appoint("otto"))
+    define_proportions(tina)
+    scene(Atelier {
+      tina,
+      otto,
+      anna: enroll("anna", tina),
+      bruno: enroll("bruno", tina),
+      a: tina.add_reference("prints", figure(100)),
+      b: tina.add_reference("prints", figure(80)),
+      c: tina.add_reference("prints", figure(60)),
+      k: tina.add_reference("casts", figure(100)),
+      p: tina.add_reference("life", figure(100)),
+      plate: tina.add_reference("prints", head()),
+    })
+  })
+}
+
+// ## People
+
 pub data Person { id: Text, client: TestClient }
 
 fn sign_in(path: Str, name: Str) -> Person {
@@ -19,8 +57,8 @@ fn sign_in(path: Str, name: Str) -> Person {
 }
 
 pub fn join(name: Str) -> Person { sign_in("/join", name) }
-pub fn log_in(name: Str) -> TestClient { sign_in("/login", name).client }
-pub fn director() -> TestClient { log_in("director") }
+pub fn log_in(name: Str) -> Person { sign_in("/login", name) }
+pub fn director() -> TestClient { log_in("director").client }
 
 pub fn appoint(name: Str) -> Person {
   person = join(name)
@@ -43,11 +81,18 @@ pub fn enroll(name: Str, teacher: Person) -> Person {
   person
 }
 
+// They then send every request under this idempotency key.
+pub fn Person.with_key(self, key: Str) -> Person {
+  Person { ..self, client: @client.with_header("idempotency-key", key) }
+}
+
 pub fn Person.path(self) -> Text { "/students/{@id}" }
 
 pub fn assign(student: Person, teacher: Person) -> Reply {
   director().put("{student.path()}/teacher", json.object().put("teacher", teacher.id).finish())
 }
+
+// ## References and drawings
 
 pub const head_width: Str = `{"name":"head_width","span":{"from":"left","to":"right"},"against":{"from":"crown","to":"chin"},"tolerance":3}`
 
@@ -93,42 +138,12 @@ pub fn Person.draw(self, reference: Str, landmarks: Landmarks) -> Reply {
   @client.post("{@path()}/drawings", drawing_body(reference, landmarks))
 }
 
-// Tina teaches Anna and Bruno, and Otto is another instructor. Every reference tests head_width.
-pub data Atelier {
-  tina: Person,
-  otto: Person,
-  anna: Person,
-  bruno: Person,
-  a: Text,      // a print, which is a figure of 100
-  b: Text,      // a print, which is a figure of 80
-  c: Text,      // a print, which is a figure of 60
-  k: Text,      // a cast, which is a figure of 100
-  p: Text,      // a pose, which is a figure of 100
-  plate: Text,  // a print, which is a head with a nose
-}
-
-pub fn with_atelier(scene: fn(Atelier)) {
-  with_server(() => {
-    (tina, otto) = (appoint("tina"), appoint("otto"))
-    define_proportions(tina)
-    scene(Atelier {
-      tina,
-      otto,
-      anna: enroll("anna", tina),
-      bruno: enroll("bruno", tina),
-      a: tina.add_reference("prints", figure(100)),
-      b: tina.add_reference("prints", figure(80)),
-      c: tina.add_reference("prints", figure(60)),
-      k: tina.add_reference("casts", figure(100)),
-      p: tina.add_reference("life", figure(100)),
-      plate: tina.add_reference("prints", head()),
-    })
-  })
-}
-
+// These are 20% and 10% too wide for a reference that's a head, which is enough to confirm a fault.
 pub fn Person.draw_wide_heads(self, plate: Str) {
   for sheet in [head(42), head(38.5)] { expect @draw(plate, sheet).status() == 201 }
 }
+
+// ## A student's record
 
 pub fn Person.confirm_wide_heads(self, student: Person) -> Reply {
   @client.post("{student.path()}/faults", `{"proportion":"head_width","direction":"too_large"}`)
@@ -152,6 +167,11 @@ pub fn Person.read_dossier(self, student: Person) -> Reply {
   @client.get("{student.path()}/dossier")
 }
 
+// A student reads these parts of their own record.
+pub fn Person.drawing(self, number: Int) -> Reply { @client.get("{@path()}/drawings/{number}") }
+pub fn Person.faults(self) -> Reply { @client.get("{@path()}/faults") }
+pub fn Person.progress(self) -> Reply { @client.get("{@path()}/progress") }
+
 pub fn Person.approve(self, student: Person, revision: Int) -> Reply {
   @client.put("{student.path()}/approval", json.object().put("revision", revision).finish())
 }
@@ -164,6 +184,8 @@ pub fn Person.approval_promotes(self, student: Person) -> Bool {
 pub fn Atelier.promote_anna(self) {
   expect not @tina.approval_promotes(@anna) and @otto.approval_promotes(@anna)
 }
+
+// ## The syllabus
 
 pub fn exercise(name: Str, references: [Text], needed: Int = 1, max_error: Str = "1.00") -> Text {
   json.object()
@@ -187,8 +209,6 @@ pub fn Atelier.usual_exercises(self) -> List<Text> {
 }
 
 pub fn Atelier.set_usual_syllabus(self) { set_syllabus("prints", @usual_exercises()) }
-
-pub fn Person.progress(self) -> Reply { @client.get("{@path()}/progress") }
 
 pub fn waive(student: Person, name: Str, reason: Str = "Done elsewhere") -> Reply {
   director().put("{student.path()}/waivers/{name}", json.object().put("reason", reason).finish())

@@ -1,7 +1,7 @@
 import tasks
 import server/scenarios { kill, start }
 import ./figures { figure }
-import ./scenes { Atelier, Person, director, exercise, set_syllabus, with_atelier }
+import ./scenes { Atelier, Person, exercise, set_syllabus, with_atelier }
 
 with scenarios
 
@@ -14,16 +14,12 @@ fn with_one_exercise(scene: fn(Atelier)) {
   })
 }
 
-fn drawing_of(student: Person, number: Int) -> scenarios.Reply {
-  student.client.get("{student.path()}/drawings/{number}")
-}
-
 test "a withdrawal is shown wherever its drawing is, and changes nothing else in it" {
   with_one_exercise(atelier => {
     Atelier { tina, anna, b, .. } = atelier
     for width in [101, 80] { expect anna.draw(b, figure(width)).status() == 201 }
     critique = tina.critique(anna, 1, "Far too wide.")
-    handed_in = drawing_of(anna, 1)
+    handed_in = anna.drawing(1)
 
     scenarios.wait(1h)
     reply = tina.withdraw(anna, 1, "Wrong plate")
@@ -35,7 +31,7 @@ test "a withdrawal is shown wherever its drawing is, and changes nothing else in
 
     kill()
     start([])
-    expect drawing_of(anna, 1).body == reply.body
+    expect anna.drawing(1).body == reply.body
     (listed, dossier) = (anna.client.get("{anna.path()}/drawings"), anna.read_dossier(anna))
     expect listed.json_at("items.0.withdrawal") == withdrawal
     expect listed.json_at("items.1.withdrawal") == "null"
@@ -50,7 +46,7 @@ test "only a current instructor withdraws a drawing, once, and with a reason" {
     expect anna.draw(b, figure(101)).status() == 201
     ugo = scenes.appoint("ugo")
     scenes.dismiss(ugo)
-    for person in [anna, bruno, Person { id: "", client: director() }, ugo] {
+    for person in [anna, bruno, scenes.log_in("director"), ugo] {
       refusal = person.withdraw(anna, 1)
       expect refusal.status() == 403 and refusal.body == person.critique(anna, 1, "No.").body
     }
@@ -67,8 +63,8 @@ test "only a current instructor withdraws a drawing, once, and with a reason" {
     expect tina.withdraw(anna, 1, longest).status() == 200
     again = otto.withdraw(anna, 1)
     expect again.status() == 409 and again.text_at("error") == "already_withdrawn"
-    expect drawing_of(anna, 1).text_at("withdrawal.by.name") == "tina"
-    expect drawing_of(anna, 1).text_at("withdrawal.reason") == longest
+    expect anna.drawing(1).text_at("withdrawal.by.name") == "tina"
+    expect anna.drawing(1).text_at("withdrawal.reason") == longest
     expect bruno.client.get("{anna.path()}/drawings/1").status() == 404
   })
 }
@@ -117,7 +113,7 @@ test "when two instructors withdraw a drawing at once, the one who's accepted is
       simulate(only: [], () => tasks.map_index(2, i => instructors[i].withdraw(anna, 1).status()))
     expect statuses.sorted() == [200, 409]
     accepted = instructors[if statuses[0] == 200 { 0 } else { 1 }]
-    expect drawing_of(anna, 1).text_at("withdrawal.by.id") == accepted.id
+    expect anna.drawing(1).text_at("withdrawal.by.id") == accepted.id
   })
 }
 
@@ -127,11 +123,10 @@ test "a withdrawn drawing shows no fault, and is in no trail" {
   with_one_exercise(atelier => {
     Atelier { tina, anna, a, .. } = atelier
     for width in [120, 110] { expect anna.draw(a, figure(width)).status() == 201 }
-    faults = "{anna.path()}/faults"
-    expect anna.client.get(faults).json_at("recurring.0.evidence") == "[1,2]"
+    expect anna.faults().json_at("recurring.0.evidence") == "[1,2]"
 
     expect tina.withdraw(anna, 2).status() == 200
-    expect anna.client.get(faults).json_at("recurring") == "[]"
+    expect anna.faults().json_at("recurring") == "[]"
     expect anna.read_dossier(anna).json_at("unconfirmed_faults") == "[]"
     expect tina.confirm_wide_heads(anna).text_at("error") == "not_recurring"
 
@@ -192,22 +187,22 @@ test "of a withdrawal and a promotion that race for one drawing, just one is acc
   })
 }
 
-// Hands in a drawing, and returns its `repeats`.
-fn repeats_of_new(student: Person, reference: Str, width: Int) -> Text {
-  expect student.draw(reference, figure(width)).status() == 201
-  drawing_of(student, student.read_dossier(student).int_at("drawings.size")).json_at("repeats")
+// The `repeats` that's saved with a drawing which the student has just handed in.
+fn repeats_of(student: Person, handed_in: scenarios.Reply) -> Text {
+  expect handed_in.status() == 201
+  student.drawing(handed_in.int_at("number")).json_at("repeats")
 }
 
 test "a sheet that's withdrawn from the wrong plate can pass the right one" {
   with_one_exercise(atelier => {
     Atelier { tina, anna, a, b, .. } = atelier
     expect anna.draw(b, figure(101)).status() == 201
-    expect drawing_of(anna, 1).json_at("assessment.measurements.0")
+    expect anna.drawing(1).json_at("assessment.measurements.0")
       == `{"proportion":"head_width","error":26.25,"off":"too_large"}`
     expect tina.critique(anna, 1, "Far too wide.").status() == 201
     expect tina.withdraw(anna, 1).status() == 200
-    expect repeats_of_new(anna, a, 101) == "null" and passed_by(anna) == "[2]"
-    expect repeats_of_new(anna, a, 101) == "2"
+    expect repeats_of(anna, anna.draw(a, figure(101))) == "null" and passed_by(anna) == "[2]"
+    expect repeats_of(anna, anna.draw(a, figure(101))) == "2"
 
     kill()
     start([])
@@ -224,22 +219,20 @@ test "a repeat stays one, and makes others, until it's withdrawn too" {
   with_one_exercise(atelier => {
     Atelier { otto, anna, a, b, .. } = atelier
     expect anna.draw(b, figure(101)).status() == 201
-    expect repeats_of_new(anna, a, 101) == "1"
+    expect repeats_of(anna, anna.draw(a, figure(101))) == "1"
     expect otto.withdraw(anna, 1).status() == 200
-    expect drawing_of(anna, 2).int_at("repeats") == 1 and passed_by(anna) == "[]"
-    expect repeats_of_new(anna, a, 101) == "2"
+    expect anna.drawing(2).int_at("repeats") == 1 and passed_by(anna) == "[]"
+    expect repeats_of(anna, anna.draw(a, figure(101))) == "2"
 
     for number in [2, 3] {
       expect otto.withdraw(anna, number).int_at("repeats") == number - 1
     }
 
-    expect repeats_of_new(anna, a, 101) == "null" and passed_by(anna) == "[4]"
+    expect repeats_of(anna, anna.draw(a, figure(101))) == "null" and passed_by(anna) == "[4]"
   })
 }
 
-fn cleared_by(student: Person) -> Text {
-  student.client.get("{student.path()}/faults").json_at("confirmed.0.cleared_by")
-}
+fn cleared_by(student: Person) -> Text { student.faults().json_at("confirmed.0.cleared_by") }
 
 test "a sheet from before a fault was confirmed doesn't clear it by being handed in again" {
   with_one_exercise(atelier => {
@@ -249,7 +242,8 @@ test "a sheet from before a fault was confirmed doesn't clear it by being handed
     expect tina.confirm_wide_heads(anna).status() == 201
     for number in [3, 4] {
       expect tina.withdraw(anna, number).status() == 200
-      expect repeats_of_new(anna, a, 101) == "null" and passed_by(anna) == "[{number + 1}]"
+      expect repeats_of(anna, anna.draw(a, figure(101))) == "null"
+        and passed_by(anna) == "[{number + 1}]"
       expect cleared_by(anna) == "null"
     }
 
