@@ -6,7 +6,7 @@ import server/verbs { Verbs }
 import ./access
 import ./paging { Listing, Wanted, listing }
 import ./people { InstructorView, instructor_view }
-import ./state { Critique, CritiqueText, database, State }
+import ./state { Critique, Remark, database, State }
 
 const max_critiques = 2_000  // for each student
 
@@ -23,7 +23,7 @@ pub fn view(state: State, critique: Critique) -> CritiqueView {
   CritiqueView { drawing, author: instructor_view(state, author), written_at, text }
 }
 
-data NewCritique is Json { drawing: Int, text: CritiqueText }
+data NewCritique is Json { drawing: Int, text: Remark }
 
 fn add(caller: SignedIn<Text>, request: Request, id: Str, new: NewCritique) -> Response {
   database.write(request, caller, (state, tx) => {

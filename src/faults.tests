@@ -203,8 +203,8 @@ fn with_fault(scene: fn(Atelier)) {
   })
 }
 
-// The `stage` and `cleared_by` of the student's latest fault.
-fn standing(student: Person) -> (Text, Text) {
+// These are of the student's latest fault.
+fn stage_and_cleared_by(student: Person) -> (Text, Text) {
   listed = student.faults()
   fault = "confirmed.{listed.int_at("confirmed.size") - 1}"
   (listed.text_at("{fault}.stage"), listed.json_at("{fault}.cleared_by"))
@@ -216,18 +216,18 @@ test "a print doesn't clear a fault that casts have shown since it was confirmed
     atelier.promote_anna()
     for width in [130, 124, 121] { expect anna.draw(k, figure(width)).status() == 201 }
     expect anna.draw(a, figure(101)).status() == 201
-    expect standing(anna) == ("casts", "null")
+    expect stage_and_cleared_by(anna) == ("casts", "null")
     dossier = anna.read_dossier(anna)
     expect dossier.text_at("open_faults.0.stage") == "casts"
     expect dossier.json_at("open_faults.0.evidence") == "[1,2]" and dossier.int_at("revision") == 2
     expect dossier.int_at("open_faults.0.trail.5.drawing") == 6
 
     expect anna.draw(k, figure(102)).status() == 201
-    expect standing(anna) == ("casts", "7")
+    expect stage_and_cleared_by(anna) == ("casts", "7")
     for number in 3..=5 { expect tina.withdraw(anna, number).status() == 200 }
     kill()
     start([])
-    expect standing(anna) == ("casts", "7")
+    expect stage_and_cleared_by(anna) == ("casts", "7")
   })
 }
 
@@ -238,17 +238,17 @@ test "only a drawing that shows an open fault raises its stage, and only until i
 
     // too small, and a repeat
     for width in [90, 120] { expect anna.draw(k, figure(width)).status() == 201 }
-    expect standing(anna) == ("prints", "null")
+    expect stage_and_cleared_by(anna) == ("prints", "null")
 
     expect anna.draw(k, figure(130)).status() == 201
     expect anna.draw(a, figure(101)).status() == 201
-    expect standing(anna) == ("casts", "null")
+    expect stage_and_cleared_by(anna) == ("casts", "null")
     expect tina.withdraw(anna, 5).status() == 200
-    expect standing(anna) == ("prints", "null")
+    expect stage_and_cleared_by(anna) == ("prints", "null")
 
     expect anna.draw(a, figure(102)).status() == 201
     expect anna.draw(k, figure(124)).status() == 201
-    expect standing(anna) == ("prints", "7")
+    expect stage_and_cleared_by(anna) == ("prints", "7")
   })
 }
 
@@ -291,7 +291,7 @@ test "nor does such a sheet raise the stage of a fault that's back, but it count
     atelier.promote_anna()
     expect tina.withdraw(anna, 3).status() == 200
     expect anna.draw(k, figure(115)).status() == 201
-    expect standing(anna) == ("prints", "null")
+    expect stage_and_cleared_by(anna) == ("prints", "null")
     expect anna.read_dossier(anna).int_at("open_faults.0.trail.2.drawing") == 7
     expect tina.approve(anna, 3).status() == 200  // It gives a panel something to judge.
 
@@ -303,7 +303,7 @@ test "nor does such a sheet raise the stage of a fault that's back, but it count
       == `[{"proportion":"head_width","direction":"too_small","evidence":[8,9]}]`
 
     expect anna.draw(a, figure(102)).status() == 201
-    expect standing(anna) == ("prints", "10")
+    expect stage_and_cleared_by(anna) == ("prints", "10")
   })
 }
 
@@ -311,7 +311,7 @@ test "a wide figure that's mirrored is judged on each proportion too, and fitted
   with_fault(atelier => {
     Atelier { anna, a, b, .. } = atelier
     mirrored = anna.draw(a, figure_at([(100, 0), (100, 100), (100, 50), (0, 50)]))
-    expect mirrored.status() == 201 and standing(anna) == ("prints", "3")
+    expect mirrored.status() == 201 and stage_and_cleared_by(anna) == ("prints", "3")
     expect mirrored.json_at("assessment.measurements.0.error") == "0.00"
     expect mirrored.json_at("assessment.overall_error") == "55.90"
     expect mirrored.json_at("assessment.offsets")

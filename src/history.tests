@@ -387,13 +387,15 @@ fn Record.approve(edit self, by: Named, revision: Int, shown: Dossier) -> Text {
   if has_both { "promoted with faults open and overcome" } else { "promoted" }
 }
 
-fn Record.withdraw(edit self, by: Named) -> Text {
+fn Record.withdraw_approval(edit self, by: Named) -> Text {
   @dossier.approvals.remove(@dossier.approvals.find(by) else return "not_found")
-  "withdrawn"
+  "approval withdrawn"
 }
 
 fn Record.dismiss(edit self, instructor: Named) {
-  if @withdraw(instructor) == "withdrawn" { @dismissed_approvers.push(instructor) }
+  if @withdraw_approval(instructor) == "approval withdrawn" {
+    @dismissed_approvers.push(instructor)
+  }
 }
 
 fn Record.critique(edit self, critique: Critique) -> Text {
@@ -473,20 +475,20 @@ fn dossier_of(student: Person) -> Dossier {
 // A history that's all about faults reaches turns in them that a mixed one seldom does.
 type Mix = mixed | about_faults
 
-table Action | weight: F64 | weight_about_faults: F64 {
-  draw       | 14.0        | 14.0
-  confirm    | 8.0         | 6.0
-  critique   | 1.0         | 0.0
-  approve    | 2.5         | 1.0
-  withdraw   | 2.0         | 0.0
-  assign     | 1.0         | 0.0
-  dismiss    | 1.5         | 0.0
-  appoint    | 4.0         | 0.0
-  crash      | 0.3         | 0.2
-  syllabus   | 1.5         | 0.0
-  waive      | 2.5         | 0.0
-  unwaive    | 0.7         | 0.0
-  undraw     | 5.0         | 9.0
+table Action        | weight: F64 | weight_about_faults: F64 {
+  draw              | 14.0        | 14.0
+  confirm           | 8.0         | 6.0
+  critique          | 1.0         | 0.0
+  approve           | 2.5         | 1.0
+  withdraw_approval | 2.0         | 0.0
+  assign            | 1.0         | 0.0
+  dismiss           | 1.5         | 0.0
+  appoint           | 4.0         | 0.0
+  crash             | 0.3         | 0.2
+  syllabus          | 1.5         | 0.0
+  waive             | 2.5         | 0.0
+  withdraw_waiver   | 0.7         | 0.0
+  withdraw_drawing  | 5.0         | 9.0
 }
 
 fn pick<T: Copy>(edit rng: Rng, items: [T]) -> T { items[rng.below(items.size)] }
@@ -559,7 +561,7 @@ fn World.act(edit self, action: Action, edit rng: Rng) -> (Reply, Text) {
       reply = student.draw(reference, landmarks)
       (reply, record.draw(sketch, reference, reply))
     }
-    :undraw => {
+    :withdraw_drawing => {
       drawn = record.sketches.size
       number = if @mix is :mixed { rng.below(drawn + 2) } else { drawn - rng.below(4) }
       withdrawal = Withdrawal { by, reason: "Meant for plate {rng.below(99)}." }
@@ -587,9 +589,9 @@ fn World.act(edit self, action: Action, edit rng: Rng) -> (Reply, Text) {
       if has_left { return (reply, "not_instructor") }
       (reply, record.approve(by, revision, dossier_of(student)))
     }
-    :withdraw => {
+    :withdraw_approval => {
       reply = instructor.client.delete("{student.path()}/approval")
-      (reply, if has_left { "not_instructor" } else { record.withdraw(by) })
+      (reply, if has_left { "not_instructor" } else { record.withdraw_approval(by) })
     }
     :assign => {
       body = json.object().put("teacher", instructor.id).finish()
@@ -621,7 +623,7 @@ fn World.act(edit self, action: Action, edit rng: Rng) -> (Reply, Text) {
       body = json.object().put("reason", reason).finish()
       (@director.put("{student.path()}/waivers/{name}", body), record.waive(name, reason))
     }
-    :unwaive => {
+    :withdraw_waiver => {
       name = pick(edit rng, exercise_names)
       (@director.delete("{student.path()}/waivers/{name}"), record.withdraw_waiver(name))
     }
@@ -710,7 +712,7 @@ test "four histories reach every refusal, and every turn in a student's record" 
     "critiqued",
     "approved beside one who left",
     "approved beside another stage teacher",
-    "withdrawn",
+    "approval withdrawn",
     "promoted",
     "promoted with faults open and overcome",
     "assigned",

@@ -5,7 +5,7 @@ import ./scenes { Atelier, director, with_atelier }
 with scenarios
 
 // An item's `done`, `total` and `open_faults`, and whether it's ready.
-fn standing(page: Reply, at: Int) -> (Int, Int, Int, Bool) {
+fn readiness_at(page: Reply, at: Int) -> (Int, Int, Int, Bool) {
   item = "items.{at}"
   (
     page.int_at("{item}.done"),
@@ -30,7 +30,7 @@ test "readiness shows each student's exercises, open faults and approvals" {
     expect tina.approve(bruno, 1).status() == 200
 
     all = otto.client.get("/readiness")
-    expect standing(all, 0) == (1, 2, 0, false) and standing(all, 1) == (2, 2, 1, true)
+    expect readiness_at(all, 0) == (1, 2, 0, false) and readiness_at(all, 1) == (2, 2, 1, true)
     for i, student in [anna, bruno] {
       expect all.json_at("items.{i}.student") == otto.client.get("/students").json_at("items.{i}")
       expect all.json_at("items.{i}.approvals") == otto.read_dossier(student).json_at("approvals")
@@ -42,7 +42,9 @@ test "readiness shows each student's exercises, open faults and approvals" {
       == "\{\"items\":[{all.json_at("items.1")}],\"next\":null}"
 
     expect otto.approve(bruno, 1).text_at("stage") == "casts"
-    expect standing(otto.client.get("/readiness"), 1) == (0, 0, 1, false)  // He has drawn no cast.
+
+    // He has drawn no cast.
+    expect readiness_at(otto.client.get("/readiness"), 1) == (0, 0, 1, false)
   })
 }
 

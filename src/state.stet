@@ -81,7 +81,7 @@ pub fn Syllabus.has_exercise(self, name: Str) -> Bool {
   @exercises.any(exercise => exercise.name == name)
 }
 
-pub data Waiver { reason: CritiqueText, granted_at: Moment }
+pub data Waiver { reason: Remark, granted_at: Moment }
 pub Waiver is Json
 
 // `passed_by` has the number of the earliest passing drawing of each passed reference, ascending.
@@ -101,7 +101,7 @@ pub data Progress { complete: Bool, exercises: List<ExerciseProgress> }
 pub Progress is Json
 
 // `by` is the id of the instructor who withdrew the drawing.
-pub data Withdrawal { by: Text, reason: CritiqueText, withdrawn_at: Moment }
+pub data Withdrawal { by: Text, reason: Remark, withdrawn_at: Moment }
 
 // `repeats` is the number of an earlier drawing, if this is that one handed in again.
 pub data Drawing {
@@ -154,10 +154,11 @@ pub fn Fault.was_confirmed_before(self, hand_in: HandIn) -> Bool {
   if @drawings_seen is some(seen) { seen < hand_in.number } else { @confirmed_at < hand_in.at }
 }
 
-pub type CritiqueText = Text
+// A critique, or the reason for a waiver or a withdrawal.
+pub type Remark = Text
   where not it.is_blank() and it.size <= 4_000, "must be 1 to 4,000 bytes, and not blank"
 
-pub data Critique { drawing: Int, author: Text, written_at: Moment, text: CritiqueText }
+pub data Critique { drawing: Int, author: Text, written_at: Moment, text: Remark }
 
 // A student's id, and a number that counts from 1. The numbers say which drawing is later, since
 // the clock may be set back.

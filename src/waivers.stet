@@ -4,14 +4,14 @@ import json { Json }
 import server/http { Request, Response, Staff }
 import server/verbs { Verbs }
 import ./progress { progress_of }
-import ./state { CritiqueText, database, Waiver }
+import ./state { Remark, database, Waiver }
 
 pub fn add_routes(edit router: http.Router<Text>) {
   router.write("PUT /students/:id/waivers/:name", grant)
   router.write("DELETE /students/:id/waivers/:name", withdraw)
 }
 
-data NewWaiver is Json { reason: CritiqueText }
+data NewWaiver is Json { reason: Remark }
 
 fn grant(director: Staff<Text>, request: Request, id: Str, name: Str, new: NewWaiver) -> Response {
   database.write(request, director, (state, tx) => {

@@ -5,13 +5,13 @@ import server/http { Request, Response, SignedIn }
 import server/verbs { Verbs }
 import ./access
 import ./drawings
-import ./state { CritiqueText, database, State, Student, Withdrawal }
+import ./state { Remark, database, State, Student, Withdrawal }
 
 pub fn add_routes(edit router: http.Router<Text>) {
   router.write("PUT /students/:id/drawings/:number/withdrawal", withdraw)
 }
 
-data NewWithdrawal is Json { reason: CritiqueText }
+data NewWithdrawal is Json { reason: Remark }
 
 fn withdraw(
   caller: SignedIn<Text>,
