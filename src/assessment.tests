@@ -1,5 +1,6 @@
 import ./figures { landmarks }
 import ./shape { Coordinate }
+import ./textbook { Leeway, expect_textbook_assessment }
 
 // A head with no nose. The reference's is 70 wide and 100 high.
 fn oval(half_width: Coordinate) -> Landmarks {
@@ -137,58 +138,24 @@ test "a true copy has no error, at any size and in any place" (
   expect assessment.offsets.all(offset => offset == Offset { x: 0, y: 0 })
 }
 
-// ## A plain model, in floats and without the grid
+// ## Against the plain model in textbook.tests
 
-fn from_mean(values: [F64]) -> List<F64> { values.map(value => value - values.sum() / 5.0) }
-
-// The xs and then the ys, each from their mean.
-fn flattened(points: [(u8, u8); 5]) -> List<F64> {
-  from_mean(points.map(point => F64(point.0))) + from_mean(points.map(point => F64(point.1)))
-}
-
-fn dot(a: [F64], b: [F64]) -> F64 { List.filled_by(a.size, i => a[i] * b[i]).sum() }
-fn range_of(values: [F64]) -> F64 { values.sorted_by(v => v)[4] - values.sorted_by(v => v)[0] }
-
-fn ratio(v: [F64]) -> F64 {
-  (v[2] - v[3]).hypot(v[7] - v[8]) / (v[0] - v[1]).hypot(v[5] - v[6])
-}
-
-// An assessment is rounded to 0.01, which is up to 0.005 off, and the grid adds a little.
-fn is_near(got: Percent, share: F64) -> Bool { (F64(got) - 100.0 * share).abs() <= 0.006 }
-
-fn expect_textbook_assessment(wanted: [(u8, u8); 5], drawn: [(u8, u8); 5]) {
+fn compare_on_paper(wanted: [(u8, u8); 5], drawn: [(u8, u8); 5]) {
   (standard, marks) = (standard_of(on_paper(wanted)), on_paper(drawn))
   if [wanted, drawn].any(points => points[0] == points[1] or points[2] == points[3]) {
     expect assess(standard, marks) fails _
     return
   }
 
-  (r, d) = (flattened(wanted), flattened(drawn))
-  is_inverted = dot(r[5..], d[5..]) < -0.1  // These sums go in steps of 0.2.
-  if is_inverted and dot(r, d) < 0.1 {
-    // If it's exactly 0, the grid's rounding picks the sign.
-    if dot(r, d) < -0.1 { expect assess(standard, marks) fails :no_resemblance }
-    return
-  }
-
-  assessment = assess(standard, marks)
-  size = max(range_of(r[..5]), range_of(r[5..]))
-  misses = List.filled_by(10, i => (d[i] * max(dot(r, d), 0.0) / dot(d, d) - r[i]) / size)
-  for i, offset in assessment.offsets {
-    expect is_near(offset.x, misses[i]) and is_near(offset.y, misses[5 + i])
-  }
-
-  expect is_near(assessment.overall_error, (dot(misses, misses) / 5.0).sqrt())
-
-  times = ratio(d) / ratio(r)
-  expect (F64(assessment.measurements[0].error) - 100.0 * (times - 1.0)).abs() <= 0.005 + 1e-9
+  // Here an overlap that isn't 0 is at least 0.2 / 255², so only one of exactly 0 is in doubt.
+  expect_textbook_assessment(standard, marks, Leeway { overlap: 1e-6, max_float_error: 1e-9 })
 }
 
 test "an assessment agrees with the textbook formulas" (
   wanted: [(u8, u8); 5],
   drawn: [(u8, u8); 5],
 ) {
-  expect_textbook_assessment(wanted, drawn)
+  compare_on_paper(wanted, drawn)
 }
 
 fn on_few_lines(take points: [(u8, u8); 5]) -> [(u8, u8); 5] {
@@ -198,7 +165,7 @@ fn on_few_lines(take points: [(u8, u8); 5]) -> [(u8, u8); 5] {
 
 // On so few lines, the heights often run neither with the reference's nor against them.
 test "so does one on squared paper" (wanted: [(u8, u8); 5], drawn: [(u8, u8); 5]) {
-  expect_textbook_assessment(on_few_lines(wanted), on_few_lines(drawn))
+  compare_on_paper(on_few_lines(wanted), on_few_lines(drawn))
 }
 
 test "a drawing is never refused as upside down for being mirrored" (points: [(u8, u8); 5]) {

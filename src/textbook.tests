@@ -49,12 +49,19 @@ fn times_of(of: Proportion, wanted: Landmarks, drawn: Landmarks) -> F64 {
 // Rounding to 0.01 is up to 0.005 off, and the grid adds a little.
 fn is_near(got: Percent, share: F64) -> Bool { (F64(got) - 100.0 * share).abs() <= 0.006 }
 
-fn expect_textbook_assessment(standard: Standard, marks: Landmarks) {
+// If two figures' `overlap` is any nearer to 0, the grid's rounding may pick its sign. The defaults
+// suit figures of any scale, and a test of simpler ones can allow less.
+pub data Leeway { overlap: F64 = 0.0001, max_float_error: F64 = F64.infinity() }
+
+pub fn expect_textbook_assessment(
+  standard: Standard,
+  marks: Landmarks,
+  leeway: Leeway = Leeway {},
+) {
   (wanted, drawn) = (normalized(standard.landmarks), normalized(marks))
   overlap = wanted.map((name, target) => target.dot(drawn[name])).sum()
-  if overlap < 0.0001 and is_inverted(standard.landmarks, marks) {
-    // Any nearer to 0, the grid's rounding may pick the sign.
-    if overlap <= -0.0001 { expect assess(standard, marks) fails :no_resemblance }
+  if overlap < leeway.overlap and is_inverted(standard.landmarks, marks) {
+    if overlap <= -leeway.overlap { expect assess(standard, marks) fails :no_resemblance }
     return
   }
 
@@ -74,7 +81,7 @@ fn expect_textbook_assessment(standard: Standard, marks: Landmarks) {
     // The last term is for the rounding of this test's floats.
     times = times_of(proportion, standard.landmarks, marks)
     expect (F64(got.measurements[i].error) - 100.0 * (times - 1.0)).abs()
-      <= 0.005 + 1e-12 * (times + 1.0)
+      <= 0.005 + min(1e-12 * (times + 1.0), leeway.max_float_error)
   }
 }
 
@@ -82,7 +89,7 @@ fn expect_textbook_assessment(standard: Standard, marks: Landmarks) {
 
 const reach = 1_000_000_000_000  // the largest coordinate, in millionths
 
-fn landmarks(points: [(Int, Int)]) -> Landmarks {
+fn in_millionths(points: [(Int, Int)]) -> Landmarks {
   Map.of_pairs(
     List.filled_by(
       points.size,
@@ -132,7 +139,7 @@ test "any assessment is as near to the textbook's as README.md says" (seed: u64,
   count = rng.choice([3, 200, rng.between(4, 12), rng.between(13, 199)]) else never
   radius = 10.pow(rng.between(1, 12))
   points = scatter(edit rng, count, radius)
-  reference = landmarks(points)
+  reference = in_millionths(points)
   wobble = radius / 10.pow(rng.between(1, 6))
   drawing = if is_copy {
     points.map(point => near(edit rng, point, wobble))
@@ -140,7 +147,7 @@ test "any assessment is as near to the textbook's as README.md says" (seed: u64,
     scatter(edit rng, count, 10.pow(rng.between(1, 12)))
   }
 
-  var in_any_order = landmarks(drawing).map((name, point) => (name, point))
+  var in_any_order = in_millionths(drawing).map((name, point) => (name, point))
   rng.shuffle(edit in_any_order)
   marks: Landmarks = Map.of_pairs(in_any_order)
   var proportions = List.filled_by(50, i => Proportion {
@@ -167,8 +174,8 @@ fn error_in_span(wanted_millionths: Int, drawn_millionths: Int) -> Percent {
     tolerance: 3,
   }
 
-  reference = landmarks([(0, 0), (0, 100_000_000), (wanted_millionths, 0)])
-  drawing = landmarks([(0, 0), (0, 100_000_000), (drawn_millionths, 0)])
+  reference = in_millionths([(0, 0), (0, 100_000_000), (wanted_millionths, 0)])
+  drawing = in_millionths([(0, 0), (0, 100_000_000), (drawn_millionths, 0)])
   standard = Standard { landmarks: reference, proportions: [proportion] }
   assess(standard, drawing).measurements[0].error
 }
