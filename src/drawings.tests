@@ -1,6 +1,6 @@
 import tasks
 import server/scenarios { kill, start }
-import ./figures { figure_at, head, moved }
+import ./figures { figure, figure_at, head, landmarks, moved }
 import ./scenes { Atelier, drawing_body, with_atelier }
 
 with scenarios
@@ -120,5 +120,23 @@ test "drawings that are fitted as a point repeat each other just when their erro
       reply = anna.draw(a, figure_at([(100, 0), (100, 100), (100, right.1), right]))
       expect reply.json_at("repeats") == repeats
     }
+  })
+}
+
+test "a drawing's stage is checked before its landmarks, and one that's refused takes no number" {
+  with_atelier(atelier => {
+    Atelier { anna, a, k, .. } = atelier
+    without_right = landmarks([("crown", 0, 0), ("chin", 0, 100), ("left", 0, 50)])
+    for (reference, sheet, status, code) in [
+      (k, without_right, 409, "stage_not_reached"),
+      (a, without_right, 422, "different_landmarks"),
+      (a, figure_at([(5, 5), (5, 5), (5, 5), (5, 5)]), 422, "no_shape"),
+      (a, figure_at([(0, 100), (0, 0), (0, 50), (0, 50)]), 422, "empty_span"),
+    ] {
+      refusal = anna.draw(reference, sheet)
+      expect refusal.status() == status and refusal.text_at("error") == code
+    }
+
+    expect anna.draw(a, figure(101)).int_at("number") == 1
   })
 }

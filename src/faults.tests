@@ -321,3 +321,70 @@ test "a wide figure that's mirrored is judged on each proportion too, and fitted
     expect narrower.json_at("assessment.overall_error") == "49.49"
   })
 }
+
+test "a withdrawal lowers a fault's stage only to that of the latest drawing which still shows it" {
+  with_fault(atelier => {
+    Atelier { tina, anna, k, p, .. } = atelier
+    atelier.promote_anna()
+    expect anna.draw(k, figure(130)).status() == 201
+    atelier.promote_anna()
+    expect anna.draw(p, figure(124)).status() == 201
+    expect anna.draw(k, figure(102)).status() == 201
+    expect stage_and_cleared_by(anna) == ("life", "null")
+
+    expect tina.withdraw(anna, 4).status() == 200
+    expect stage_and_cleared_by(anna) == ("casts", "null")
+
+    expect anna.draw(p, figure(103)).status() == 201
+    kill()
+    start([])
+    expect stage_and_cleared_by(anna) == ("casts", "6")
+  })
+}
+
+fn confirm_narrow_heads(instructor: Person, student: Person) -> scenarios.Reply {
+  body = `{"proportion":"head_width","direction":"too_small"}`
+  instructor.client.post("{student.path()}/faults", body)
+}
+
+test "two faults in one proportion each have a stage and a trail of their own" {
+  with_fault(atelier => {
+    Atelier { tina, anna, a, k, .. } = atelier
+    atelier.promote_anna()
+    for width in [90, 85] { expect anna.draw(k, figure(width)).status() == 201 }
+    expect confirm_narrow_heads(tina, anna).status() == 201
+    expect anna.draw(a, figure(101)).status() == 201
+    expect stage_and_cleared_by(anna) == ("casts", "null")
+    expect anna.draw(k, figure(102)).status() == 201
+
+    dossier = anna.read_dossier(anna)
+    for i, (stage, first_shown, cleared_by) in [("prints", 1, 5), ("casts", 3, 6)] {
+      fault = "overcome_faults.{i}"
+      expect dossier.text_at("{fault}.stage") == stage
+      expect dossier.int_at("{fault}.cleared_by") == cleared_by
+      size = dossier.int_at("{fault}.trail.size")
+      expect List.filled_by(size, at => dossier.int_at("{fault}.trail.{at}.drawing"))
+        == List.filled_by(cleared_by - first_shown + 1, at => first_shown + at)
+    }
+  })
+}
+
+test "a sheet that's back clears a fault from before it was first handed in, but not one since" {
+  with_fault(atelier => {
+    Atelier { tina, anna, a, b, .. } = atelier
+    expect anna.draw(b, figure(101)).status() == 201
+    expect tina.withdraw(anna, 3).status() == 200
+    for width in [90, 85] { expect anna.draw(a, figure(width)).status() == 201 }
+    expect confirm_narrow_heads(tina, anna).status() == 201
+
+    kill()
+    start([])
+    again = anna.draw(a, figure_at([(10, 10), (10, 210), (10, 110), (212, 110)]))
+    expect again.json_at("repeats") == "null"
+    expect anna.faults().json_at("confirmed.0.cleared_by") == "6"
+    expect anna.faults().json_at("confirmed.1.cleared_by") == "null"
+
+    expect anna.draw(a, figure(102)).status() == 201
+    expect anna.faults().json_at("confirmed.1.cleared_by") == "7"
+  })
+}

@@ -1,5 +1,5 @@
 import server/scenarios
-import ./figures { head }
+import ./figures { figure, head }
 import ./scenes { Atelier, assign, director, join, with_atelier, with_server }
 
 with scenarios
@@ -94,5 +94,22 @@ test "an instructor who has left has no rights and no vote, but their critiques 
 
     expect director().post("/instructors", `{"name":"otto"}`).status() == 201
     expect otto.approve(anna, 0).json_at("promoted") == "true"
+  })
+}
+
+test "a dismissed instructor who's enrolled is only a student, and still named on his withdrawal" {
+  with_atelier(atelier => {
+    Atelier { tina, otto, anna, a, .. } = atelier
+    expect anna.draw(a, figure(120)).status() == 201
+    expect otto.withdraw(anna, 1).status() == 200
+    scenes.dismiss(otto)
+    body = json.object().put("name", "otto").put("teacher", tina.id).finish()
+    expect director().post("/students", body).status() == 201
+
+    expect otto.read_dossier(otto).status() == 200 and otto.read_dossier(anna).status() == 404
+    refusal = director().post("/instructors", `{"name":"otto"}`)
+    expect refusal.status() == 409 and refusal.text_at("error") == "already_admitted"
+    expect anna.read_dossier(anna).json_at("drawings.0.withdrawal.by")
+      == json.object().put("id", otto.id).put("name", "otto").put("has_left", true).finish()
   })
 }

@@ -1,6 +1,8 @@
 import server/scenarios
-import ./figures { head }
-import ./scenes { appoint, director, enroll, head_width, join, reference_body, with_server }
+import ./figures { figure, head }
+import ./scenes {
+  Atelier, appoint, director, enroll, head_width, join, reference_body, with_atelier, with_server,
+}
 
 with scenarios
 
@@ -54,5 +56,19 @@ test "a reference that couldn't be measured against is refused" {
       expect tina.client.post("/references", reference_body("prints", head(), names)).status()
         == 400
     }
+  })
+}
+
+// README.md gives this as a limit.
+test "a proportion of a span against itself is accepted, and is never off" {
+  with_atelier(atelier => {
+    Atelier { tina, anna, .. } = atelier
+    same = `{"name":"same","span":{"from":"left","to":"right"},"against":{"from":"right","to":"left"},"tolerance":3}`
+    expect tina.client.post("/proportions", same).status() == 201
+
+    reply = anna.draw(tina.add_reference("prints", figure(100), ["same"]), figure(120))
+    expect reply.json_at("assessment.measurements")
+      == `[{"proportion":"same","error":0.00,"off":null}]`
+    expect reply.json_at("assessment.overall_error") == "4.87"
   })
 }

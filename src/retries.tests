@@ -2,7 +2,7 @@
 import json
 import server/scenarios { Reply, anonymous, kill, start }
 import ./figures { figure, head }
-import ./scenes { Person, with_atelier }
+import ./scenes { Atelier, Person, with_atelier }
 
 with scenarios
 
@@ -15,6 +15,28 @@ test "a drawing that's sent twice under one key is kept once" {
 
     other = anna.draw(atelier.a, figure(102))
     expect other.status() == 409 and other.text_at("error") == "key_reused"
+  })
+}
+
+test "a key keeps the first reply that succeeded, and only for the person who sent it" {
+  with_atelier(atelier => {
+    Atelier { anna, a, .. } = atelier
+    (tina, otto) = (atelier.tina.with_key("k1"), atelier.otto.with_key("k1"))
+    expect anna.draw(a, figure(120)).status() == 201
+    too_soon = tina.confirm_wide_heads(anna)
+    expect too_soon.status() == 409 and too_soon.text_at("error") == "not_recurring"
+
+    expect anna.draw(a, figure(110)).status() == 201
+    confirmed = tina.confirm_wide_heads(anna)
+    expect confirmed.status() == 201 and confirmed.json_at("cleared_by") == "null"
+
+    expect anna.draw(a, figure(101)).status() == 201
+    again = tina.confirm_wide_heads(anna)
+    expect again.status() == 201 and again.body == confirmed.body
+    too_late = otto.confirm_wide_heads(anna)
+    expect too_late.status() == 409 and too_late.text_at("error") == "not_recurring"
+    expect anna.faults().int_at("confirmed.size") == 1
+    expect anna.faults().int_at("confirmed.0.cleared_by") == 3
   })
 }
 
