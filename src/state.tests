@@ -4,28 +4,22 @@ import server/members
 import ./assessment
 import ./figures { head }
 import ./returns
-
-// Returns the name of the rule that refuses this edit, or none if it's allowed.
-fn broken_rule(before: State, user_id: Str, make_edit: fn(edit State)) -> Text? {
-  role = if user_id == "director" { director_role } else { 0 }
-  var after = copy before, tx = saved_state.fake_tx(user_id, Moment.epoch(), role: role)
-  make_edit(edit after)
-  saved_state.run_rules(before, after, edit tx)
-  tx.broken_rule.map(rule => "{rule.text()}")
+import ./rules/samples {
+  annas_progress, appoint, broken_rule, drawing, edit_anna, excused, exercise, finished,
+  from_prints, halfway, handing_in, head_width, of_prints, plate, set_withdrawal, waiver,
+  wide_heads, with_drawings, with_people, with_references, withdrawal, withdrawn,
 }
-
-fn appoint(edit state: State, name: Str) { state.instructors.put(name, Instructor { name }) }
 
 test "only the director appoints and dismisses instructors, whose rows are kept" {
   rule = "only the director appoints and dismisses instructors, whose rows are kept"
   expect broken_rule(State {}, "director", state => appoint(edit state, "tina")) is none
   expect broken_rule(State {}, "tina", state => appoint(edit state, "tina")) == rule
-  expect broken_rule(atelier(), "director", state => state.instructors.remove("otto")) == rule
+  expect broken_rule(with_people(), "director", state => state.instructors.remove("otto")) == rule
 }
 
 // Otto is in the term that's numbered 1, and the director rewrites his row.
 fn rewriting_otto(had_left: Bool, has_left: Bool, term: Int) -> Text? {
-  var before = atelier()
+  var before = with_people()
   before.instructors.put("otto", Instructor { name: "otto", has_left: had_left, term: 1 })
   otto = Instructor { name: "otto", has_left, term }
   broken_rule(before, "director", state => state.instructors.put("otto", otto))
@@ -41,50 +35,39 @@ test "an instructor begins a new term just when they return" {
   expect rewriting_otto(had_left: false, has_left: false, term: 2) == rule
 }
 
-// Tina teaches Anna, and Otto and Ugo are the other instructors.
-fn atelier() -> State {
-  var state = State {}
-  for name in ["tina", "otto", "ugo"] { appoint(edit state, name) }
-  state.students.put("anna", Student { name: "anna", teacher: "tina" })
-  state
-}
-
-fn edit_anna(edit state: State, make_edit: fn(edit Student)) {
-  expect state.students.update("anna", make_edit)
-}
-
 test "only the director gives a student a teacher, who is an instructor" {
   rule = "only the director gives a student a teacher, who is an instructor"
-  expect broken_rule(atelier(), "director", state => edit_anna(edit state, anna => {
+  expect broken_rule(with_people(), "director", state => edit_anna(edit state, anna => {
     anna.teacher = "otto"
     anna.earlier_teachers = ["tina"]
   })) is none
 
-  expect broken_rule(atelier(), "otto", state => edit_anna(edit state, anna => {
+  expect broken_rule(with_people(), "otto", state => edit_anna(edit state, anna => {
     anna.teacher = "otto"
   })) == rule
 
-  expect broken_rule(atelier(), "director", state => edit_anna(edit state, anna => {
+  expect broken_rule(with_people(), "director", state => edit_anna(edit state, anna => {
     anna.teacher = "anna"
   })) == rule
 
-  expect broken_rule(atelier(), "director", state => state.students.remove("anna")) == rule
+  expect broken_rule(with_people(), "director", state => state.students.remove("anna")) == rule
 }
 
 test "nobody is a student and an instructor at once" {
   rule = "nobody is a student and an instructor at once"
   otto = Student { name: "otto", teacher: "tina" }
-  expect broken_rule(atelier(), "director", state => appoint(edit state, "anna")) == rule
-  expect broken_rule(atelier(), "director", state => state.students.put("otto", otto)) == rule
+  expect broken_rule(with_people(), "director", state => appoint(edit state, "anna")) == rule
+  expect broken_rule(with_people(), "director", state => state.students.put("otto", otto)) == rule
 
-  var before = atelier()
+  var before = with_people()
   before.instructors.put("otto", Instructor { name: "otto", has_left: true })
   expect broken_rule(before, "director", state => state.students.put("otto", otto)) is none
 }
 
 // Ida's account has this role, and the director saves her as a student.
 fn saving_ida(role: Int, is_enrolled: Bool) -> Text? {
-  var tx = saved_state.fake_tx("director", Moment.epoch(), role: director_role), before = atelier()
+  var tx = saved_state.fake_tx("director", Moment.epoch(), role: director_role)
+  var before = with_people()
   id = members.add_account(edit tx, "ida", members.no_password(), database).id
   members.set_role(edit tx, id, role, members.allowed_by_app(), database)
   if is_enrolled {
@@ -103,23 +86,8 @@ test "a director isn't enrolled as a student" {
   expect saving_ida(director_role, is_enrolled: false) == "a director isn't enrolled as a student"
 }
 
-fn head_width(tolerance: assessment.Tolerance = 3) -> Proportion {
-  span = assessment.Span { from: "left", to: "right" }
-  Proportion {
-    name: "head_width",
-    span,
-    against: assessment.Span { from: "crown", to: "chin" },
-    tolerance,
-  }
-}
-
-fn plate(take proportion: Proportion) -> Reference {
-  standard = Standard { landmarks: head(), proportions: [proportion] }
-  Reference { title: "Plate", stage: :prints, standard }
-}
-
 test "proportions and references are fixed, and agree" {
-  var before = atelier()
+  var before = with_people()
   before.proportions.put("head_width", head_width())
   before.references.put("plate", plate(head_width()))
   expect broken_rule(before, "tina", state => state.references.put("new", plate(head_width())))
@@ -133,25 +101,6 @@ test "proportions and references are fixed, and agree" {
   expect broken_rule(before, "tina", state => state.references.remove("plate")) == rule
   expect broken_rule(before, "tina", state => state.proportions.put("head_width", head_width(50)))
     == rule
-}
-
-// "plate" and "cast" test the head's width, and "nose study" tests only the nose's length.
-fn with_references() -> State {
-  var state = atelier()
-  span = assessment.Span { from: "crown", to: "nose" }
-  state.references.put("plate", plate(head_width()))
-  state.references.put("cast", Reference { ..plate(head_width()), stage: :casts })
-  state.references.put("nose study", plate(Proportion {
-    ..head_width(),
-    name: "nose_length",
-    span,
-  }))
-
-  state
-}
-
-fn exercise(name: Name, take references: Choices, needed: Int = 1) -> Exercise {
-  Exercise { name, references, needed, max_error: 1 }
 }
 
 // The user sets the syllabus for prints, with one reference in each of two exercises.
@@ -178,10 +127,6 @@ fn with_syllabuses() -> State {
   })
 
   state
-}
-
-fn waiver() -> Waiver {
-  Waiver { reason: "Done in Siena", granted_at: Moment.epoch() }
 }
 
 fn waiving(user_id: Str, key: (Text, Text, Text), granted: Waiver) -> Text? {
@@ -222,12 +167,6 @@ test "a name that's dropped takes its waivers with it" {
     == "a name that's dropped takes its waivers with it"
 }
 
-fn drawing(landmarks: Landmarks, reference: Str = "plate") -> Drawing {
-  standard = (with_references().references.get(reference) else panic("no such reference")).standard
-  assessed = assess(standard, landmarks) catch _ { panic("it can't be measured") }
-  Drawing { reference, submitted_at: Moment.epoch(), landmarks, assessment: assessed }
-}
-
 test "a student adds their own drawings in order, and they stay as they were handed in" {
   var before = with_references()
   before.drawings.put(("anna", 1), drawing(head(40)))
@@ -241,16 +180,6 @@ test "a student adds their own drawings in order, and they stay as they were han
   expect broken_rule(before, "anna", state => state.drawings.remove(("anna", 1))) == rule
   expect broken_rule(before, "tina", state => state.drawings.put(("anna", 1), withdrawn(good)))
     == rule
-}
-
-fn withdrawal(by: Str = "tina") -> Withdrawal {
-  Withdrawal { by, reason: "Wrong plate", withdrawn_at: Moment.epoch() }
-}
-
-fn withdrawn(drawing: Drawing) -> Drawing { Drawing { ..drawing, withdrawal: withdrawal() } }
-
-fn set_withdrawal(edit state: State, number: Int, signed: Withdrawal? = withdrawal()) {
-  expect state.drawings.update(("anna", number), drawing => drawing.withdrawal = signed)
 }
 
 fn withdrawing(before: State, user_id: Str, number: Int, signed: Withdrawal?) -> Text? {
@@ -283,14 +212,6 @@ test "a drawing that a fault or a promotion names isn't withdrawn" {
   expect withdrawing(before, "tina", 5, withdrawal()) is none
   expect withdrawing(before, "tina", each(1, 2, 3, 4, 6), withdrawal())
     == "a drawing that a fault or a promotion names isn't withdrawn"
-}
-
-fn handing_in(before: State, student: Str, new: Drawing) -> Text? {
-  number = before.drawings.count_under(student) + 1
-  broken_rule(before, student, state => {
-    state.drawings.put((student, number), new)
-    returns.note(edit state, (student, number))
-  })
 }
 
 test "a drawing is truly assessed, against a reference that's open to its student" {
@@ -358,34 +279,6 @@ test "a sheet that's back is noted with the number that it first had, for good" 
   expect broken_rule(before, "anna", state => state.returns.put(("anna", 6), 1)) == rule
   before.returns.put(("anna", 6), 1)
   expect broken_rule(before, "anna", state => state.returns.remove(("anna", 6))) == rule
-}
-
-fn wide_heads(take evidence: List<Int>, by: Str = "tina") -> Fault {
-  Fault {
-    proportion: "head_width",
-    direction: :too_large,
-    evidence,
-    confirmed_by: by,
-    confirmed_at: Moment.epoch(),
-    drawings_seen: 6,
-  }
-}
-
-// Only Anna's first two drawings are evidence of wide heads.
-fn with_drawings() -> State {
-  var state = with_references()
-  for i, each in [
-    drawing(head(40)),
-    drawing(head(41)),
-    Drawing { ..drawing(head(40)), repeats: 1 },
-    drawing(head(30)),
-    drawing(head(40, nose: 70), "nose study"),
-    drawing(head()),
-  ] {
-    state.drawings.put(("anna", i + 1), each)
-  }
-
-  state
 }
 
 fn confirming(user_id: Str, fault: Fault) -> Text? {
@@ -544,8 +437,6 @@ test "a critique is of one of its student's drawings" {
     == "a critique is of one of its student's drawings"
 }
 
-const of_prints = Approval { stage: :prints, faults_seen: 0 }
-
 test "an instructor gives and withdraws only their own approvals" {
   rule = "an instructor gives and withdraws only their own approvals"
   for (user_id, signed, broken) in [
@@ -554,7 +445,7 @@ test "an instructor gives and withdraws only their own approvals" {
     ("anna", "anna", true),
   ] {
     refusal =
-      broken_rule(atelier(), user_id, state => state.approvals.put(("anna", signed), of_prints))
+      broken_rule(with_people(), user_id, state => state.approvals.put(("anna", signed), of_prints))
     expect refusal == if broken { rule } else { none }
   }
 }
@@ -566,21 +457,11 @@ test "an approval is of the dossier as it stands, in its instructor's present te
     ("anna", Approval { ..of_prints, term: 1 }),
     ("bruno", of_prints),
   ] {
-    expect broken_rule(atelier(), "otto", state => state.approvals.put((student, "otto"), approval))
-      == "an approval is of the dossier as it stands, in its instructor's present term"
-  }
-}
-
-fn from_prints(proposer: Str) -> Promotion {
-  Promotion {
-    from: :prints,
-    proposer,
-    seconder: "tina",
-    teacher: "tina",
-    promoted_at: Moment.epoch(),
-    overcome_faults: [],
-    open_faults: [],
-    progress: Progress { complete: true, exercises: [] },
+    expect broken_rule(
+      with_people(),
+      "otto",
+      state => state.approvals.put((student, "otto"), approval),
+    ) == "an approval is of the dossier as it stands, in its instructor's present term"
   }
 }
 
@@ -615,7 +496,8 @@ test "a student moves up one stage, by two instructors who aren't both stage tea
   expect promoting("otto", Approval { ..of_prints, term: -1 }) == rule
   expect promoting("otto", of_prints, to: :life) == rule
   prodigy = Student { name: "bruno", teacher: "tina", stage: :life }
-  expect broken_rule(atelier(), "director", state => state.students.put("bruno", prodigy)) == rule
+  expect broken_rule(with_people(), "director", state => state.students.put("bruno", prodigy))
+    == rule
 }
 
 // Anna has reached casts. She has overcome her first fault but not her second, and Otto and Tina
@@ -671,38 +553,8 @@ test "a promotion is recorded as it happened, and never rewritten" {
   expect recording(:casts, [from_prints("ugo")]) == rule
   expect recording(:casts, [first, second]) == rule
   veteran = Student { name: "bruno", teacher: "tina", promotions: [first] }
-  expect broken_rule(atelier(), "director", state => state.students.put("bruno", veteran)) == rule
-}
-
-// Anna needs both the plate and the nose study. Her first drawing passes the plate, and her others
-// pass nothing new: a second plate, a wide head, a long nose and a repeat.
-fn halfway() -> State {
-  var state = with_references()
-  heads = exercise("heads", ["plate", "nose study"], needed: 2)
-  state.syllabuses.put("prints", Syllabus { exercises: [Exercise { ..heads, max_error: 2 }] })
-  for i, each in [
-    drawing(head()),
-    drawing(head(35.5)),
-    drawing(head(45), "nose study"),
-    drawing(head(nose: 63), "nose study"),
-    Drawing { ..drawing(head(), "nose study"), repeats: 1 },
-  ] {
-    state.drawings.put(("anna", i + 1), each)
-  }
-
-  state
-}
-
-fn finished() -> State {
-  var state = halfway()
-  state.drawings.put(("anna", 6), drawing(head(nose: 61), "nose study"))
-  state
-}
-
-fn excused() -> State {
-  var state = halfway()
-  state.waivers.put(("prints", "heads", "anna"), waiver())
-  state
+  expect broken_rule(with_people(), "director", state => state.students.put("bruno", veteran))
+    == rule
 }
 
 fn approving(before: State) -> Text? {
@@ -724,15 +576,13 @@ fn promoting_with(take before: State, recorded: Progress?) -> Text? {
   }))
 }
 
-fn annas_progress(state: State) -> Progress { progress_of(state, "anna", :prints) }
-
 test "a promotion records the student's progress as it stood" {
   expect promoting_with(finished(), annas_progress(finished())) is none
 
   rule = "a promotion records the student's progress as it stood"
   var later_plate = annas_progress(finished())
   later_plate.exercises[0].passed_by = [2, 6]
-  for wrong in [later_plate, annas_progress(excused()), annas_progress(atelier())] {
+  for wrong in [later_plate, annas_progress(excused()), annas_progress(with_people())] {
     expect promoting_with(finished(), wrong) == rule
   }
 
@@ -776,7 +626,7 @@ test "a student is promoted only with a drawing from their stage that counts" {
 
 // Anna was Otto's student before she was Tina's, and the director now gives her to `teacher`.
 fn assigning(teacher: Str, earlier_teachers: [Text]) -> Text? {
-  var before = atelier()
+  var before = with_people()
   edit_anna(edit before, anna => anna.earlier_teachers = ["otto"])
   broken_rule(before, "director", state => edit_anna(edit state, anna => {
     anna.teacher = teacher
@@ -794,7 +644,7 @@ test "the stage teachers are just those who have been the usual teacher at this 
   expect assigning("tina", ["otto", "tina", "ugo"]) == rule
   expect assigning("otto", ["otto", "tina", "otto"]) == rule
   bruno = Student { name: "bruno", teacher: "tina", earlier_teachers: ["otto"] }
-  expect broken_rule(atelier(), "director", state => state.students.put("bruno", bruno)) == rule
+  expect broken_rule(with_people(), "director", state => state.students.put("bruno", bruno)) == rule
 
   // A promotion has to start the list afresh.
   var before = with_drawings()
