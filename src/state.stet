@@ -7,6 +7,9 @@ import ./assessment {
 }
 import ./copies { is_copy }
 import ./progress { lists_earliest_passes, progress_of }
+import ./rules/people as people_rules
+import ./rules/references as references_rules
+import ./rules/syllabus as syllabus_rules
 
 // One who has left keeps their row, since their name is on faults, critiques and promotions.
 // `term` goes up each time that they return.
@@ -320,15 +323,6 @@ pub spec fn shows(state: State, student: Str, number: Int, kind: Kind) -> Bool {
     and is_since_cleared(state, student, state.returns.row((student, number)) else number, kind)
 }
 
-// A new atelier starts out like this, and `rules` proves that every change keeps it so.
-spec fn State.files_proportions_by_name(self) -> Bool {
-  every name: Text {
-    if @proportions.row(name) is some(proportion) { proportion.name == name }
-  }
-}
-
-pub proof fn new_state_files_proportions_by_name() { claim State {}.files_proportions_by_name() }
-
 // No approval is from a term that's still to come. `rules` proves that every change keeps this too.
 spec fn State.has_no_early_approvals(self) -> Bool {
   every key: (Text, Text) {
@@ -352,128 +346,27 @@ pub State is saved_state.Stored {
   fn rules(before: State, after: State, edit tx: Tx) {
     // A new table won't compile until it's listed here.
     State {
-      instructors,
+      instructors: _,
       students,
-      proportions,
-      references,
+      proportions: _,
+      references: _,
       drawings,
       faults,
       critiques,
       approvals,
-      syllabuses,
-      waivers,
+      syllabuses: _,
+      waivers: _,
       returns,
       has_noted_returns: _,
     } = after
 
-    is_director = tx.role >= director_role
     is_instructor = before.is_instructor(tx.user_id)
 
-    director_appoints =
-      instructors.all_changes(before.instructors, (_, _, now) => is_director and now is not none)
-    kept_director_appoints = tx.keeps_rule(
-      "only the director appoints and dismisses instructors, whose rows are kept",
-      director_appoints,
-    )
-    proved require kept_director_appoints
+    people_rules.enforce(before, after, edit tx)
 
-    new_terms = instructors.all_changes(before.instructors, (_, was, now) => match (was, now) {
-      (some(earlier), some(later)) => if earlier.has_left and not later.has_left {
-        later.term > earlier.term
-      } else {
-        later.term == earlier.term
-      }
-      else => true
-    })
+    references_rules.enforce(before, after, edit tx)
 
-    kept_new_terms =
-      tx.keeps_rule("an instructor begins a new term just when they return", new_terms)
-    proved require kept_new_terms
-
-    director_assigns = students.all_changes(before.students, (_, was, now) => {
-      was?.teacher == now?.teacher
-        or (is_director and now is some(student) and after.is_instructor(student.teacher))
-    })
-
-    kept_director_assigns = tx.keeps_rule(
-      "only the director gives a student a teacher, who is an instructor",
-      director_assigns,
-    )
-    proved require kept_director_assigns
-
-    // Otherwise a student could read the others' records, and sit on their own panel.
-    one_role = instructors.all_changes(before.instructors, (id, _, _) => has_one_role(after, id))
-      and students.all_changes(
-        before.students,
-        (id, was, _) => was is not none or has_one_role(after, id),
-      )
-    kept_one_role = tx.keeps_rule("nobody is a student and an instructor at once", one_role)
-    proved require kept_one_role
-
-    // A director reads every record. One who's already enrolled stays so.
-    no_director_enrolls = students.all_changes(before.students, (id, was, _) => {
-      was is not none or not (tx.members.get(id) is some(member) and member.role >= director_role)
-    })
-
-    kept_no_director_enrolls =
-      tx.keeps_rule("a director isn't enrolled as a student", no_director_enrolls)
-    proved require kept_no_director_enrolls
-
-    standards_are_fixed = proportions.all_changes(
-      before.proportions,
-      (_, was, _) => was is none and is_instructor,
-    ) and references.all_changes(before.references, (_, was, _) => was is none and is_instructor)
-    kept_standards_are_fixed = tx.keeps_rule(
-      "only instructors add proportions and references, and nobody changes them",
-      standards_are_fixed,
-    )
-    proved require kept_standards_are_fixed
-
-    // A fault is followed by its proportion's name, from one reference to the next.
-    one_meaning = references.all_new_values(
-      before.references,
-      reference => reference.standard.proportions,
-      used => {
-        used.all(proportion => proportions.get(proportion.name) == proportion)
-      },
-    )
-    tx.guard_rule("a proportion means the same in every reference", one_meaning)
-    if not tx.skips_proof {
-      proved require if before.files_proportions_by_name() { after.files_proportions_by_name() }
-      proved require if before.files_proportions_by_name() { one_meaning }
-    }
-
-    sound_syllabuses = syllabuses.all_changes(before.syllabuses, (stage, _, now) => {
-      is_director and now is some(syllabus) and suits_stage(before, stage, syllabus)
-    })
-
-    kept_sound_syllabuses = tx.keeps_rule(
-      "only the director sets a syllabus, which lists references of its stage, each once",
-      sound_syllabuses,
-    )
-    proved require kept_sound_syllabuses
-
-    director_waives = waivers.all_changes(before.waivers, ((stage, name, id), _, now) => {
-      waiver = now else return is_director
-      is_director and waiver.granted_at == tx.now and is_present_exercise(after, id, stage, name)
-    })
-
-    kept_director_waives = tx.keeps_rule(
-      "only the director grants and withdraws waivers, of a student's present exercises",
-      director_waives,
-    )
-    proved require kept_director_waives
-
-    // Otherwise a waiver would come back when its name was used again.
-    waivers_end = syllabuses.all_changes(before.syllabuses, (stage, was, now) => {
-      earlier = was else return true
-      earlier.exercises.all(exercise => {
-        now?.has_exercise(exercise.name) == true or waivers.count_under((stage, exercise.name)) == 0
-      })
-    })
-
-    kept_waivers_end = tx.keeps_rule("a name that's dropped takes its waivers with it", waivers_end)
-    proved require kept_waivers_end
+    syllabus_rules.enforce(before, after, edit tx)
 
     own_drawings = drawings.all_changes(before.drawings, ((student, number), was, now) => {
       if was is some(saved) {
@@ -737,36 +630,10 @@ pub State is saved_state.Stored {
       something_judged,
     )
     proved require kept_something_judged
-
-    // The rule on panels goes by this list, so it has to be complete.
-    teachers_listed = students.all_changes(
-      before.students,
-      (_, was, now) => now is some(student) and lists_stage_teachers(was, student),
-    )
-    kept_teachers_listed = tx.keeps_rule(
-      "the stage teachers are just those who have been the usual teacher at this stage",
-      teachers_listed,
-    )
-    proved require kept_teachers_listed
   }
 }
 
 // The rules have helpers of their own, so that a slip in a route's isn't in the rule too.
-
-fn has_one_role(state: State, id: Str) -> Bool {
-  not (state.students.has(id) and state.is_instructor(id))
-}
-
-fn suits_stage(state: State, stage: Str, syllabus: Syllabus) -> Bool {
-  listed = syllabus.exercises.flat_map(exercise => exercise.references)
-  Set.of(listed).size == listed.size
-    and listed.all(id => state.references.read(id, it => it.stage.name == stage) == true)
-}
-
-fn is_present_exercise(state: State, id: Str, stage: Str, name: Str) -> Bool {
-  student = state.students.get(id) else return false
-  student.stage.name == stage and state.syllabus(student.stage).has_exercise(name)
-}
 
 fn is_in_use(state: State, id: Str, number: Int) -> Bool {
   for row in state.faults.all().under(id) {
@@ -918,16 +785,6 @@ spec fn is_of_present_term(state: State, key: (Text, Text)) -> Bool {
     and state.instructors.row(key.1) is some(instructor)
     and not instructor.has_left
     and approval.term == instructor.term
-}
-
-fn lists_stage_teachers(was: Student?, now: Student) -> Bool {
-  if was is some(student) and student.stage == now.stage {
-    so_far = student.stage_teachers()
-    return now.stage_teachers()
-      == if so_far.has(now.teacher) { so_far } else { so_far + [now.teacher] }
-  }
-
-  now.stage_teachers() == [now.teacher]
 }
 
 fn records_promotion(state: State, tx: Tx, id: Str, was: Student, now: Student) -> Bool {

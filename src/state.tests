@@ -1,170 +1,11 @@
 // These tests break each rule in `State.rules` on purpose. The routes never do, so nothing else
 // would notice if a rule were weakened or removed.
-import server/members
-import ./assessment
 import ./figures { head }
 import ./returns
 import ./rules/samples {
-  annas_progress, appoint, broken_rule, drawing, edit_anna, excused, exercise, finished,
-  from_prints, halfway, handing_in, head_width, of_prints, plate, set_withdrawal, waiver,
-  wide_heads, with_drawings, with_people, with_references, withdrawal, withdrawn,
-}
-
-test "only the director appoints and dismisses instructors, whose rows are kept" {
-  rule = "only the director appoints and dismisses instructors, whose rows are kept"
-  expect broken_rule(State {}, "director", state => appoint(edit state, "tina")) is none
-  expect broken_rule(State {}, "tina", state => appoint(edit state, "tina")) == rule
-  expect broken_rule(with_people(), "director", state => state.instructors.remove("otto")) == rule
-}
-
-// Otto is in the term that's numbered 1, and the director rewrites his row.
-fn rewriting_otto(had_left: Bool, has_left: Bool, term: Int) -> Text? {
-  var before = with_people()
-  before.instructors.put("otto", Instructor { name: "otto", has_left: had_left, term: 1 })
-  otto = Instructor { name: "otto", has_left, term }
-  broken_rule(before, "director", state => state.instructors.put("otto", otto))
-}
-
-test "an instructor begins a new term just when they return" {
-  expect rewriting_otto(had_left: true, has_left: false, term: 2) is none
-  expect rewriting_otto(had_left: false, has_left: true, term: 1) is none
-
-  rule = "an instructor begins a new term just when they return"
-  expect rewriting_otto(had_left: true, has_left: false, term: each(0, 1)) == rule
-  expect rewriting_otto(had_left: each(false, true), has_left: true, term: 0) == rule
-  expect rewriting_otto(had_left: false, has_left: false, term: 2) == rule
-}
-
-test "only the director gives a student a teacher, who is an instructor" {
-  rule = "only the director gives a student a teacher, who is an instructor"
-  expect broken_rule(with_people(), "director", state => edit_anna(edit state, anna => {
-    anna.teacher = "otto"
-    anna.earlier_teachers = ["tina"]
-  })) is none
-
-  expect broken_rule(with_people(), "otto", state => edit_anna(edit state, anna => {
-    anna.teacher = "otto"
-  })) == rule
-
-  expect broken_rule(with_people(), "director", state => edit_anna(edit state, anna => {
-    anna.teacher = "anna"
-  })) == rule
-
-  expect broken_rule(with_people(), "director", state => state.students.remove("anna")) == rule
-}
-
-test "nobody is a student and an instructor at once" {
-  rule = "nobody is a student and an instructor at once"
-  otto = Student { name: "otto", teacher: "tina" }
-  expect broken_rule(with_people(), "director", state => appoint(edit state, "anna")) == rule
-  expect broken_rule(with_people(), "director", state => state.students.put("otto", otto)) == rule
-
-  var before = with_people()
-  before.instructors.put("otto", Instructor { name: "otto", has_left: true })
-  expect broken_rule(before, "director", state => state.students.put("otto", otto)) is none
-}
-
-// Ida's account has this role, and the director saves her as a student.
-fn saving_ida(role: Int, is_enrolled: Bool) -> Text? {
-  var tx = saved_state.fake_tx("director", Moment.epoch(), role: director_role)
-  var before = with_people()
-  id = members.add_account(edit tx, "ida", members.no_password(), database).id
-  members.set_role(edit tx, id, role, members.allowed_by_app(), database)
-  if is_enrolled {
-    before.students.put(id, Student { name: "ida", teacher: "tina" })
-  }
-
-  var after = copy before
-  after.students.put(id, Student { name: "Ida", teacher: "tina" })
-  saved_state.run_rules(before, after, edit tx)
-  tx.broken_rule.map(rule => "{rule.text()}")
-}
-
-test "a director isn't enrolled as a student" {
-  expect saving_ida(0, is_enrolled: false) is none
-  expect saving_ida(director_role, is_enrolled: true) is none
-  expect saving_ida(director_role, is_enrolled: false) == "a director isn't enrolled as a student"
-}
-
-test "proportions and references are fixed, and agree" {
-  var before = with_people()
-  before.proportions.put("head_width", head_width())
-  before.references.put("plate", plate(head_width()))
-  expect broken_rule(before, "tina", state => state.references.put("new", plate(head_width())))
-    is none
-  expect broken_rule(before, "tina", state => state.references.put("new", plate(head_width(50))))
-    == "a proportion means the same in every reference"
-
-  rule = "only instructors add proportions and references, and nobody changes them"
-  expect broken_rule(before, "anna", state => state.references.put("new", plate(head_width())))
-    == rule
-  expect broken_rule(before, "tina", state => state.references.remove("plate")) == rule
-  expect broken_rule(before, "tina", state => state.proportions.put("head_width", head_width(50)))
-    == rule
-}
-
-// The user sets the syllabus for prints, with one reference in each of two exercises.
-fn setting_syllabus(user_id: Str, first: Str, second: Str) -> Text? {
-  syllabus = Syllabus { exercises: [exercise("heads", [first]), exercise("noses", [second])] }
-  broken_rule(with_references(), user_id, state => state.syllabuses.put("prints", syllabus))
-}
-
-test "only the director sets a syllabus, which lists references of its stage, each once" {
-  expect setting_syllabus("director", "plate", "nose study") is none
-
-  rule = "only the director sets a syllabus, which lists references of its stage, each once"
-  expect setting_syllabus("tina", "plate", "nose study") == rule
-  expect setting_syllabus("director", "plate", each("plate", "cast", "nothing")) == rule
-}
-
-// The syllabus for prints has "heads", of the plate, and the one for casts has "heads" and "hands".
-fn with_syllabuses() -> State {
-  var state = with_references()
-  state.references.put("hand", Reference { ..plate(head_width()), stage: :casts })
-  state.syllabuses.put("prints", Syllabus { exercises: [exercise("heads", ["plate"])] })
-  state.syllabuses.put("casts", Syllabus {
-    exercises: [exercise("heads", ["cast"]), exercise("hands", ["hand"])],
-  })
-
-  state
-}
-
-fn waiving(user_id: Str, key: (Text, Text, Text), granted: Waiver) -> Text? {
-  broken_rule(with_syllabuses(), user_id, state => state.waivers.put(key, granted))
-}
-
-test "only the director grants and withdraws waivers, of a student's present exercises" {
-  heads: (Text, Text, Text) = ("prints", "heads", "anna")
-  expect waiving("director", heads, waiver()) is none
-
-  rule = "only the director grants and withdraws waivers, of a student's present exercises"
-  expect waiving(each("tina", "anna"), heads, waiver()) == rule
-  expect waiving("director", heads, Waiver { ..waiver(), granted_at: Moment.epoch() + 1s }) == rule
-  expect waiving("director", ("prints", "hands", "anna"), waiver()) == rule
-  expect waiving("director", ("casts", "heads", "anna"), waiver()) == rule
-  expect waiving("director", ("prints", "heads", "bruno"), waiver()) == rule
-
-  var before = with_syllabuses()
-  before.waivers.put(heads, waiver())
-  expect broken_rule(before, "director", state => state.waivers.remove(heads)) is none
-  expect broken_rule(before, "tina", state => state.waivers.remove(heads)) == rule
-}
-
-// Anna has a waiver of "heads", and the director gives that exercise this name.
-fn renaming_heads(name: Name, removes_waiver: Bool) -> Text? {
-  var before = with_syllabuses()
-  before.waivers.put(("prints", "heads", "anna"), waiver())
-  broken_rule(before, "director", state => {
-    state.syllabuses.put("prints", Syllabus { exercises: [exercise(name, ["nose study"])] })
-    if removes_waiver { state.waivers.remove(("prints", "heads", "anna")) }
-  })
-}
-
-test "a name that's dropped takes its waivers with it" {
-  expect renaming_heads("heads", removes_waiver: false) is none
-  expect renaming_heads("noses", removes_waiver: true) is none
-  expect renaming_heads("noses", removes_waiver: false)
-    == "a name that's dropped takes its waivers with it"
+  annas_progress, broken_rule, drawing, edit_anna, excused, finished, from_prints, halfway,
+  handing_in, of_prints, set_withdrawal, wide_heads, with_drawings, with_people, with_references,
+  withdrawal, withdrawn,
 }
 
 test "a student adds their own drawings in order, and they stay as they were handed in" {
@@ -622,36 +463,4 @@ test "a student is promoted only with a drawing from their stage that counts" {
   for wrong in [withdrawn(wide), Drawing { ..wide, repeats: 1 }, drawing(head(40), "cast")] {
     expect promoting_on("anna", wrong) == rule
   }
-}
-
-// Anna was Otto's student before she was Tina's, and the director now gives her to `teacher`.
-fn assigning(teacher: Str, earlier_teachers: [Text]) -> Text? {
-  var before = with_people()
-  edit_anna(edit before, anna => anna.earlier_teachers = ["otto"])
-  broken_rule(before, "director", state => edit_anna(edit state, anna => {
-    anna.teacher = teacher
-    anna.earlier_teachers = copy earlier_teachers
-  }))
-}
-
-test "the stage teachers are just those who have been the usual teacher at this stage" {
-  expect assigning(each("tina", "otto", "ugo"), ["otto", "tina"]) is none
-
-  rule = "the stage teachers are just those who have been the usual teacher at this stage"
-  expect assigning("ugo", ["otto"]) == rule
-  expect assigning("ugo", ["tina", "otto"]) == rule
-  expect assigning("tina", []) == rule
-  expect assigning("tina", ["otto", "tina", "ugo"]) == rule
-  expect assigning("otto", ["otto", "tina", "otto"]) == rule
-  bruno = Student { name: "bruno", teacher: "tina", earlier_teachers: ["otto"] }
-  expect broken_rule(with_people(), "director", state => state.students.put("bruno", bruno)) == rule
-
-  // A promotion has to start the list afresh.
-  var before = with_drawings()
-  edit_anna(edit before, anna => anna.earlier_teachers = ["ugo"])
-  for instructor in ["otto", "tina"] { before.approvals.put(("anna", instructor), of_prints) }
-  expect broken_rule(before, "tina", state => edit_anna(edit state, anna => {
-    anna.stage = :casts
-    anna.promotions.push(from_prints("otto"))
-  })) == rule
 }
