@@ -8,9 +8,8 @@ import server/verbs { Verbs }
 import ./access
 import ./people { InstructorView, instructor_view }
 import ./progress { progress_of }
-import ./state {
-  Approval, database, has_counted_drawing, Progress, Promotion, Stage, State, Student,
-}
+import ./rules/promotions { has_counted_drawing }
+import ./state { Approval, database, Progress, Promotion, Stage, State, Student }
 
 pub fn add_routes(edit router: http.Router<Text>) {
   router.write("PUT /students/:id/approval", approve)

@@ -3,7 +3,8 @@ import server/http { Request, SignedIn }
 import server/verbs { Verbs }
 import ./access
 import ./assessment { Percent }
-import ./state { database, Drawing, Exercise, ExerciseProgress, passes, Progress, Stage, State }
+import ./rules/promotions { passes }
+import ./state { database, Drawing, Exercise, ExerciseProgress, Progress, Stage, State }
 
 pub fn add_routes(edit router: http.Router<Text>) {
   router.read("GET /students/:id/progress", show)

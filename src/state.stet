@@ -6,10 +6,11 @@ import ./assessment {
   Assessment, Direction, Landmarks, Name, Proportion, Standard, Tolerance, assess,
 }
 import ./copies { is_copy }
-import ./progress { lists_earliest_passes, progress_of }
 import ./rules/people as people_rules
 import ./rules/references as references_rules
 import ./rules/syllabus as syllabus_rules
+import ./rules/approvals as approvals_rules
+import ./rules/promotions as promotions_rules
 
 // One who has left keeps their row, since their name is on faults, critiques and promotions.
 // `term` goes up each time that they return.
@@ -323,17 +324,6 @@ pub spec fn shows(state: State, student: Str, number: Int, kind: Kind) -> Bool {
     and is_since_cleared(state, student, state.returns.row((student, number)) else number, kind)
 }
 
-// No approval is from a term that's still to come. `rules` proves that every change keeps this too.
-spec fn State.has_no_early_approvals(self) -> Bool {
-  every key: (Text, Text) {
-    if @approvals.row(key) is some(approval) {
-      @instructors.row(key.1) is some(instructor) and approval.term <= instructor.term
-    }
-  }
-}
-
-pub proof fn new_state_has_no_early_approvals() { claim State {}.has_no_early_approvals() }
-
 pub const database = saved_state.Database<State>.new()
 
 // The role of the director's account. Everyone else has role 0.
@@ -347,13 +337,13 @@ pub State is saved_state.Stored {
     // A new table won't compile until it's listed here.
     State {
       instructors: _,
-      students,
+      students: _,
       proportions: _,
       references: _,
       drawings,
       faults,
       critiques,
-      approvals,
+      approvals: _,
       syllabuses: _,
       waivers: _,
       returns,
@@ -533,103 +523,9 @@ pub State is saved_state.Stored {
       tx.keeps_rule("a critique is of one of its student's drawings", of_a_drawing)
     proved require kept_of_a_drawing
 
-    own_approvals = approvals.all_changes(
-      before.approvals,
-      ((_, instructor), _, _) => is_instructor and instructor == tx.user_id,
-    )
-    kept_own_approvals =
-      tx.keeps_rule("an instructor gives and withdraws only their own approvals", own_approvals)
-    proved require kept_own_approvals
+    approvals_rules.enforce(before, after, edit tx)
 
-    // One that was given ahead of time would count toward a panel later on.
-    timely_approvals = approvals.all_changes(before.approvals, ((id, instructor), _, now) => {
-      approval = now else return true
-      before.students.get(id)?.stage == approval.stage
-        and approval.faults_seen == before.faults.count_under(id)
-        and before.instructors.get(instructor)?.term == approval.term
-    })
-
-    kept_timely_approvals = tx.keeps_rule(
-      "an approval is of the dossier as it stands, in its instructor's present term",
-      timely_approvals,
-    )
-    proved require kept_timely_approvals
-    if not tx.skips_proof {
-      proved require if before.has_no_early_approvals() { after.has_no_early_approvals() }
-      proved require if before.has_no_early_approvals() { revives_no_approval(before, after, tx) }
-    }
-
-    approved_when_complete = approvals.all_changes(before.approvals, ((id, _), _, now) => {
-      approval = now else return true
-      progress_of(before, id, approval.stage).complete
-    })
-
-    kept_approved_when_complete = tx.keeps_rule(
-      "an approval is given only while the student's progress is complete",
-      approved_when_complete,
-    )
-    proved require kept_approved_when_complete
-
-    promoted_by_panel = students.all_changes(before.students, (id, was, now) => match (was, now) {
-      (none, some(student)) => student.stage == :prints
-      (some(old_student), some(student)) =>
-        student.stage == old_student.stage or is_fair_promotion(after, id, old_student, student)
-      (_, none) => false
-    })
-
-    kept_promoted_by_panel = tx.keeps_rule(
-      "a student moves up one stage, by two instructors who aren't both stage teachers",
-      promoted_by_panel,
-    )
-    proved require kept_promoted_by_panel
-
-    truly_recorded = students.all_changes(before.students, (id, was, now) => match (was, now) {
-      (none, some(student)) => student.promotions.is_empty()
-      (some(old_student), some(student)) => if student.stage == old_student.stage {
-        student.promotions == old_student.promotions
-      } else {
-        records_promotion(after, tx, id, old_student, student)
-      }
-      (_, none) => false
-    })
-
-    kept_truly_recorded =
-      tx.keeps_rule("a promotion is recorded as it happened, and never rewritten", truly_recorded)
-    proved require kept_truly_recorded
-
-    // The rule above has kept the earlier promotions as they were, so the last is the new one.
-    progress_recorded = students.all_changes(before.students, (id, was, now) => {
-      promotion = new_promotion(was, now) else return true
-      promotion.progress == progress_of(before, id, promotion.from)
-    })
-
-    kept_progress_recorded =
-      tx.keeps_rule("a promotion records the student's progress as it stood", progress_recorded)
-    proved require kept_progress_recorded
-
-    // This doesn't trust `progress_of`. It only takes from the record which drawings to look at.
-    syllabus_met = students.all_changes(before.students, (id, was, now) => {
-      promotion = new_promotion(was, now) else return true
-      promotion.progress is some(shown) and meets_syllabus(before, id, promotion.from, shown)
-    })
-
-    kept_syllabus_met = tx.keeps_rule(
-      "a student is promoted only if each exercise is passed by their own drawings, or waived",
-      syllabus_met,
-    )
-    proved require kept_syllabus_met
-
-    // A syllabus may be empty or waived, and then the rule above asks for no drawing.
-    something_judged = students.all_changes(before.students, (id, was, now) => {
-      promotion = new_promotion(was, now) else return true
-      has_work_at(after, id, promotion.from)
-    })
-
-    kept_something_judged = tx.keeps_rule(
-      "a student is promoted only with a drawing from their stage that counts",
-      something_judged,
-    )
-    proved require kept_something_judged
+    promotions_rules.enforce(before, after, edit tx)
   }
 }
 
@@ -756,124 +652,4 @@ fn measures(drawing: Drawing, proportion: Name, off: Direction?) -> Bool {
     and drawing.assessment.measurements.any(
       each => each.proportion == proportion and each.off == off
     )
-}
-
-fn is_fair_promotion(state: State, id: Str, was: Student, now: Student) -> Bool {
-  Promotion { proposer, seconder, .. } = now.promotions.last() else return false
-  faults_seen = state.faults.count_under(id)
-  Int(now.stage) == Int(was.stage) + 1
-    and proposer != seconder
-    and [proposer, seconder].any(member => not was.stage_teachers().has(member))
-    and [proposer, seconder].all(member => {
-      Instructor { has_left, term, .. } = state.instructors.get(member) else return false
-      not has_left
-        and state.approvals.get((id, member)) == Approval { stage: was.stage, faults_seen, term }
-    })
-}
-
-// An approval that couldn't be on a panel stays so, unless its own instructor gives another.
-spec fn revives_no_approval(before: State, after: State, tx: Tx) -> Bool {
-  every key: (Text, Text) {
-    if is_of_present_term(after, key) and not is_of_present_term(before, key) {
-      key.1 == tx.user_id and after.approvals.row(key) != before.approvals.row(key)
-    }
-  }
-}
-
-spec fn is_of_present_term(state: State, key: (Text, Text)) -> Bool {
-  state.approvals.row(key) is some(approval)
-    and state.instructors.row(key.1) is some(instructor)
-    and not instructor.has_left
-    and approval.term == instructor.term
-}
-
-fn records_promotion(state: State, tx: Tx, id: Str, was: Student, now: Student) -> Bool {
-  promotion = now.promotions.last() else return false
-  now.promotions == was.promotions + [promotion]
-    and promotion.from == was.stage
-    and promotion.teacher == was.teacher
-    and promotion.seconder == tx.user_id
-    and promotion.promoted_at == tx.now
-    and lists_every_fault(state.faults, id, promotion)
-}
-
-fn new_promotion(was: Student?, now: Student?) -> read Promotion? {
-  (earlier, later) = (try was, try now)
-  if later.stage == earlier.stage { none } else { later.promotions.last() }
-}
-
-fn has_work_at(state: State, student: Str, stage: Stage) -> Bool {
-  claim result == has_counted_drawing(state, student, stage)
-
-  for row in state.drawings.all().under(student) {
-    is_work = row.read(drawing => {
-      drawing.counts() and state.references.read(drawing.reference, it => it.stage) == stage
-    })
-
-    if is_work { return true }
-  }
-
-  false
-}
-
-pub spec fn has_counted_drawing(state: State, student: Str, stage: Stage) -> Bool {
-  any key: Numbered {
-    key.0 == student
-      and state.drawings.row(key) is some(drawing)
-      and drawing.counts()
-      and state.references.row(drawing.reference)?.stage == stage
-  }
-}
-
-fn meets_syllabus(state: State, student: Str, stage: Stage, shown: Progress) -> Bool {
-  claim if shown.complete and shown == progress_of(state, student, stage) { result }
-
-  exercises = state.syllabus(stage).exercises
-  shown.exercises.size == exercises.size and every i, exercise in exercises {
-    state.waivers.has((stage.name, exercise.name, student))
-      or is_passed(state, student, exercise, shown.exercises[i].passed_by)
-  }
-}
-
-// These drawings are enough for the exercise, and each passes a different one of its references.
-fn is_passed(state: State, student: Str, exercise: Exercise, numbers: [Int]) -> Bool {
-  claim if lists_earliest_passes(state, student, exercise, numbers) {
-    result == (numbers.size >= exercise.needed)
-  }
-
-  var passed = Set<Text>()
-  for done, number in numbers {
-    invariant every reference in passed {
-      any i in 0..done {
-        state.drawings.row((student, numbers[i]))?.reference == reference
-      }
-    }
-
-    drawing = state.drawings.get((student, number)) else return false
-    if not passes(drawing, exercise) or passed.has(drawing.reference) { return false }
-    passed.add(drawing.reference)
-  }
-
-  numbers.size >= exercise.needed
-}
-
-pub fn passes(drawing: Drawing, exercise: Exercise) -> Bool {
-  exercise.references.has(drawing.reference)
-    and drawing.counts()
-    and drawing.assessment.measurements.all(each => each.off is none)
-    and drawing.assessment.overall_error <= exercise.max_error
-}
-
-fn lists_every_fault(
-  faults: store.Table<Numbered, Fault>,
-  student: Str,
-  promotion: Promotion,
-) -> Bool {
-  Promotion { open_faults, overcome_faults, .. } = promotion
-  keys = faults.all().under(student).keys()
-  keys.all(((_, number)) => open_faults.has(number) or overcome_faults.has(number))
-    and open_faults.all(
-      number => faults.get((student, number)) is some(it) and it.cleared_by is none
-    )
-    and overcome_faults.all(number => faults.get((student, number))?.cleared_by is not none)
 }
