@@ -11,6 +11,8 @@ import ./rules/references as references_rules
 import ./rules/syllabus as syllabus_rules
 import ./rules/approvals as approvals_rules
 import ./rules/promotions as promotions_rules
+import ./rules/drawings as drawings_rules
+import ./rules/critiques as critiques_rules
 
 // One who has left keeps their row, since their name is on faults, critiques and promotions.
 // `term` goes up each time that they return.
@@ -342,7 +344,7 @@ pub State is saved_state.Stored {
       references: _,
       drawings,
       faults,
-      critiques,
+      critiques: _,
       approvals: _,
       syllabuses: _,
       waivers: _,
@@ -358,55 +360,7 @@ pub State is saved_state.Stored {
 
     syllabus_rules.enforce(before, after, edit tx)
 
-    own_drawings = drawings.all_changes(before.drawings, ((student, number), was, now) => {
-      if was is some(saved) {
-        return now == Drawing { ..saved, withdrawal: now?.withdrawal }
-      }
-
-      student == tx.user_id and number == before.drawings.count_under(student) + 1
-    })
-
-    kept_own_drawings = tx.keeps_rule(
-      "a student adds their own drawings in order, and they stay as they were handed in",
-      own_drawings,
-    )
-    proved require kept_own_drawings
-
-    signed_withdrawals = drawings.all_changes(before.drawings, (_, was, now) => {
-      withdrawal = now?.withdrawal else return was?.withdrawal is none
-      was?.withdrawal is none
-        and is_instructor
-        and withdrawal.by == tx.user_id
-        and withdrawal.withdrawn_at == tx.now
-    })
-
-    kept_signed_withdrawals = tx.keeps_rule(
-      "an instructor withdraws a drawing in their own name, and for good",
-      signed_withdrawals,
-    )
-    proved require kept_signed_withdrawals
-
-    unused_when_withdrawn = drawings.all_changes(before.drawings, ((student, number), _, now) => {
-      now?.withdrawal is none or not is_in_use(after, student, number)
-    })
-
-    kept_unused_when_withdrawn = tx.keeps_rule(
-      "a drawing that a fault or a promotion names isn't withdrawn",
-      unused_when_withdrawn,
-    )
-    proved require kept_unused_when_withdrawn
-
-    // The rules on faults go by a drawing's `assessment` and `repeats`, so those have to be true.
-    // One that's withdrawn keeps those that it was given, even by an older version.
-    truly_assessed = drawings.all_changes(before.drawings, ((student, _), was, now) => {
-      was is not none or (now is some(drawing) and is_truly_assessed(before, student, drawing))
-    })
-
-    kept_truly_assessed = tx.keeps_rule(
-      "a drawing is truly assessed, against a reference that's open to its student",
-      truly_assessed,
-    )
-    proved require kept_truly_assessed
+    drawings_rules.enforce(before, after, edit tx)
 
     repeats_marked = drawings.all_changes(before.drawings, ((student, _), was, now) => {
       was is not none or (now is some(drawing) and is_rightly_marked(before, student, drawing))
@@ -505,24 +459,7 @@ pub State is saved_state.Stored {
     )
     proved require kept_no_old_sheet_clears
 
-    signed_critiques = critiques.all_changes(before.critiques, (_, was, now) => {
-      was is none and is_instructor and now?.author == tx.user_id
-    })
-
-    kept_signed_critiques = tx.keeps_rule(
-      "an instructor signs their own critiques, and nobody changes them",
-      signed_critiques,
-    )
-    proved require kept_signed_critiques
-
-    of_a_drawing = critiques.all_changes(before.critiques, ((student, _), _, now) => {
-      now is some(critique) and drawings.has((student, critique.drawing))
-    })
-
-    kept_of_a_drawing =
-      tx.keeps_rule("a critique is of one of its student's drawings", of_a_drawing)
-    proved require kept_of_a_drawing
-
+    critiques_rules.enforce(before, after, edit tx)
     approvals_rules.enforce(before, after, edit tx)
 
     promotions_rules.enforce(before, after, edit tx)
@@ -530,24 +467,6 @@ pub State is saved_state.Stored {
 }
 
 // The rules have helpers of their own, so that a slip in a route's isn't in the rule too.
-
-fn is_in_use(state: State, id: Str, number: Int) -> Bool {
-  for row in state.faults.all().under(id) {
-    if row.read(fault => fault.cleared_by == number or fault.evidence.has(number)) { return true }
-  }
-
-  student = state.students.get(id) else return false
-  student.promotions.any(promotion => {
-    promotion.progress is some(shown) and shown.exercises.any(it => it.passed_by.has(number))
-  })
-}
-
-fn is_truly_assessed(state: State, id: Str, drawing: Drawing) -> Bool {
-  student = state.students.get(id) else return false
-  reference = state.references.get(drawing.reference) else return false
-  assessed = assess(reference.standard, drawing.landmarks) catch _ { return false }
-  Int(reference.stage) <= Int(student.stage) and drawing.assessment == assessed
-}
 
 fn is_rightly_marked(state: State, student: Str, drawing: Drawing) -> Bool {
   claim result == marks_a_repeat(state, student, drawing, drawing.repeats)
