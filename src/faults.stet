@@ -8,9 +8,8 @@ import server/verbs { Verbs }
 import ./access
 import ./assessment { Direction, Name }
 import ./people { InstructorView, instructor_view }
-import ./state {
-  database, Drawing, Fault, HandIn, has_showing_beyond, Kind, Numbered, shows, Stage, State,
-}
+import ./rules/faults { has_showing_beyond, is_since_cleared, shows }
+import ./state { database, Drawing, Fault, HandIn, Kind, Numbered, Stage, State }
 
 const max_faults = 1_000  // for each student
 
@@ -34,7 +33,7 @@ fn sightings_of(state: State, student: Str) -> Sightings {
     }
   }
 
-  cleared_by = state.last_clearings(student)
+  cleared_by = last_clearings(state, student)
   var sightings = Sightings()
   for row in state.drawings.all().under(student) {
     invariant every kind: Kind {
@@ -53,6 +52,42 @@ fn sightings_of(state: State, student: Str) -> Sightings {
   }
 
   sightings
+}
+
+// The number of the last drawing that cleared each kind of the student's faults.
+pub fn last_clearings(state: State, student: Str) -> Map<Kind, Int> {
+  // The rules and the routes both call this, so it has a claim of its own.
+  claim every kind: Kind {
+    every number: Int {
+      is_since_cleared(state, student, number, kind)
+        == not (result.get(kind) is some(last) and number <= last)
+    }
+  }
+
+  var latest = Map<Kind, Int>()
+  for row in state.faults.all().under(student) {
+    invariant every key: Numbered {
+      is_done = key.0 == student and _rest.rows_left().get(key) is none
+      if is_done and state.faults.row(key) is some(fault) and fault.cleared_by is some(number) {
+        latest.get(fault.kind()) is some(last) and number <= last
+      }
+    }
+
+    invariant every kind, last in latest {
+      any key: Numbered {
+        key.0 == student
+          and state.faults.row(key) is some(fault)
+          and fault.kind() == kind
+          and fault.cleared_by == last
+      }
+    }
+
+    (kind, cleared_by) = row.read(fault => (fault.kind(), fault.cleared_by))
+    number = cleared_by else continue
+    latest[kind] = max(number, latest.get(kind) else number)
+  }
+
+  latest
 }
 
 fn add_sighting(edit sightings: Sightings, kinds: [Kind], number: Int) {

@@ -13,6 +13,7 @@ import ./rules/approvals as approvals_rules
 import ./rules/promotions as promotions_rules
 import ./rules/drawings as drawings_rules
 import ./rules/critiques as critiques_rules
+import ./rules/faults as faults_rules
 
 // One who has left keeps their row, since their name is on faults, critiques and promotions.
 // `term` goes up each time that they return.
@@ -274,58 +275,6 @@ spec fn is_earlier_hand_in(
     and looks_like(earlier, sheet)
 }
 
-// The number of the last drawing that cleared each kind of the student's faults.
-pub fn State.last_clearings(self, student: Str) -> Map<Kind, Int> {
-  // The rules and the routes both call this, so it has a claim of its own.
-  claim every kind: Kind {
-    every number: Int {
-      is_since_cleared(self, student, number, kind)
-        == not (result.get(kind) is some(last) and number <= last)
-    }
-  }
-
-  var latest = Map<Kind, Int>()
-  for row in @faults.all().under(student) {
-    invariant every key: Numbered {
-      is_done = key.0 == student and _rest.rows_left().get(key) is none
-      if is_done and @faults.row(key) is some(fault) and fault.cleared_by is some(number) {
-        latest.get(fault.kind()) is some(last) and number <= last
-      }
-    }
-
-    invariant every kind, last in latest {
-      any key: Numbered {
-        key.0 == student
-          and @faults.row(key) is some(fault)
-          and fault.kind() == kind
-          and fault.cleared_by == last
-      }
-    }
-
-    (kind, cleared_by) = row.read(fault => (fault.kind(), fault.cleared_by))
-    number = cleared_by else continue
-    latest[kind] = max(number, latest.get(kind) else number)
-  }
-
-  latest
-}
-
-spec fn is_since_cleared(state: State, student: Str, number: Int, kind: Kind) -> Bool {
-  every other: Int {
-    if state.faults.row((student, other)) is some(fault) and fault.kind() == kind {
-      if fault.cleared_by is some(cleared_by) { cleared_by < number }
-    }
-  }
-}
-
-// A drawing shows a fault if it's off in that way, and its sheet was first handed in after each
-// time that one was cleared.
-pub spec fn shows(state: State, student: Str, number: Int, kind: Kind) -> Bool {
-  state.drawings.row((student, number)) is some(drawing)
-    and measures(drawing, kind.proportion, kind.direction)
-    and is_since_cleared(state, student, state.returns.row((student, number)) else number, kind)
-}
-
 pub const database = saved_state.Database<State>.new()
 
 // The role of the director's account. Everyone else has role 0.
@@ -343,7 +292,7 @@ pub State is saved_state.Stored {
       proportions: _,
       references: _,
       drawings,
-      faults,
+      faults: _,
       critiques: _,
       approvals: _,
       syllabuses: _,
@@ -351,8 +300,6 @@ pub State is saved_state.Stored {
       returns,
       has_noted_returns: _,
     } = after
-
-    is_instructor = before.is_instructor(tx.user_id)
 
     people_rules.enforce(before, after, edit tx)
 
@@ -384,81 +331,7 @@ pub State is saved_state.Stored {
     )
     proved require kept_returns_noted
 
-    only_recurring = faults.all_changes(
-      before.faults,
-      ((student, _), was, now) => match (was, now) {
-        (none, some(fault)) => is_instructor
-          and fault.confirmed_by == tx.user_id
-          and has_recurred(before, student, fault)
-        else => true
-      },
-    )
-    kept_only_recurring = tx.keeps_rule(
-      "only an instructor confirms a fault, and only one that has recurred",
-      only_recurring,
-    )
-    proved require kept_only_recurring
-
-    back_with_new_sheets = faults.all_changes(before.faults, ((student, _), was, now) => {
-      (none, some(fault)) = (was, now) else return true
-      clearings = before.last_clearings(student)
-      last = clearings.get(fault.kind()) else return true
-      fault.evidence.all(number => (before.returns.get((student, number)) else number) > last)
-    })
-
-    kept_back_with_new_sheets = tx.keeps_rule(
-      "a cleared fault is confirmed again only from sheets that were first handed in since",
-      back_with_new_sheets,
-    )
-    proved require kept_back_with_new_sheets
-
-    cleared_fairly = faults.all_changes(
-      before.faults,
-      ((student, _), was, now) => match (was, now) {
-        (none, some(fault)) => fault.cleared_by is none
-          and fault.stage_when_cleared is none
-          and fault.drawings_seen == before.drawings.count_under(student)
-        (some(open), some(fault)) =>
-          fault == open or is_fair_clearing(before, after, student, open, fault)
-        (_, none) => false
-      },
-    )
-    kept_cleared_fairly = tx.keeps_rule(
-      "a fault is cleared only by a later, no easier drawing that gets the same proportion right",
-      cleared_fairly,
-    )
-    proved require kept_cleared_fairly
-
-    // A fault's evidence is fixed, but the drawings since may show it at a later stage.
-    not_shown_later = faults.all_changes(before.faults, ((student, _), was, now) => {
-      (some(open), some(fault)) = (was, now) else return true
-      number = fault.cleared_by else return true
-      stage = drawn_at(after, student, number) else return false
-      not is_shown_beyond(before, student, open.kind(), stage)
-    })
-
-    kept_not_shown_later = tx.keeps_rule(
-      "a fault isn't cleared at an earlier stage than a drawing that shows it",
-      not_shown_later,
-    )
-    proved require kept_not_shown_later
-
-    // The rules above take a new drawing for a later one, which a sheet that's back may not be.
-    no_old_sheet_clears = drawings.all_changes(before.drawings, ((student, _), was, now) => {
-      (none, some(drawing)) = (was, now) else return true
-      hand_ins = before.withdrawn_hand_ins(student, drawing)
-      faults.all_old_rows(
-        before.faults,
-        fault => hand_ins.all(hand_in => fault.was_confirmed_before(hand_in)),
-      )
-    })
-
-    kept_no_old_sheet_clears = tx.keeps_rule(
-      "a withdrawn sheet that's handed in again clears no fault that was confirmed in between",
-      no_old_sheet_clears,
-    )
-    proved require kept_no_old_sheet_clears
-
+    faults_rules.enforce(before, after, edit tx)
     critiques_rules.enforce(before, after, edit tx)
     approvals_rules.enforce(before, after, edit tx)
 
@@ -504,71 +377,4 @@ pub spec fn marks_a_repeat(state: State, student: Str, drawing: Drawing, repeats
       }
     }
   }
-}
-
-fn has_recurred(state: State, student: Str, fault: Fault) -> Bool {
-  Set.of(fault.evidence).size >= 2 and fault.evidence.all(number => {
-    state.drawings.get((student, number)) is some(drawing)
-      and measures(drawing, fault.proportion, fault.direction)
-  })
-}
-
-// The drawing is later because it arrives in this change, when the fault has already been saved.
-fn is_fair_clearing(before: State, after: State, student: Str, was: Fault, now: Fault) -> Bool {
-  number = now.cleared_by else return false
-  drawing = after.drawings.get((student, number)) else return false
-  was.cleared_by is none
-    and now == Fault { ..was, cleared_by: number, stage_when_cleared: now.stage_when_cleared }
-    and not before.drawings.has((student, number))
-    and measures(drawing, was.proportion, none)
-    and is_no_easier(after, student, drawing, was.evidence)
-}
-
-fn is_no_easier(state: State, student: Str, drawing: Drawing, evidence: [Int]) -> Bool {
-  stage = state.references.read(drawing.reference, it => it.stage) else return false
-  evidence.all(number => {
-    reference = state.drawings.read((student, number), it => it.reference) else return false
-    state.references.read(reference, it => Int(it.stage) <= Int(stage)) == true
-  })
-}
-
-fn drawn_at(state: State, student: Str, number: Int) -> Stage? {
-  reference = try state.drawings.read((student, number), it => it.reference)
-  state.references.read(reference, it => it.stage)
-}
-
-fn is_shown_beyond(state: State, student: Str, kind: Kind, stage: Stage) -> Bool {
-  claim result == has_showing_beyond(state, student, kind, stage)
-
-  clearings = state.last_clearings(student)
-  cleared_by = clearings.get(kind)
-  for row in state.drawings.all().under(student) {
-    is_beyond = row.read(drawing => {
-      state.references.read(drawing.reference, it => Int(it.stage) > Int(stage)) == true
-        and measures(drawing, kind.proportion, kind.direction)
-    })
-
-    if not is_beyond { continue }
-    last = cleared_by else return true
-    if (state.returns.get(row.key()) else row.key().1) > last { return true }
-  }
-
-  false
-}
-
-pub spec fn has_showing_beyond(state: State, student: Str, kind: Kind, stage: Stage) -> Bool {
-  any key: Numbered {
-    key.0 == student
-      and shows(state, student, key.1, kind)
-      and state.drawings.row(key) is some(drawing)
-      and state.references.row(drawing.reference) is some(reference)
-      and Int(reference.stage) > Int(stage)
-  }
-}
-
-fn measures(drawing: Drawing, proportion: Name, off: Direction?) -> Bool {
-  drawing.counts()
-    and drawing.assessment.measurements.any(
-      each => each.proportion == proportion and each.off == off
-    )
 }
