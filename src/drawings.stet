@@ -5,13 +5,12 @@ import server/http { Created, Reply, Request, Response, SignedIn }
 import server/verbs { Verbs }
 import ./access
 import ./assessment { Assessment, Landmarks, Measurement, Name, Offset, Percent, assess }
-import ./copies { is_copy }
 import ./faults
 import ./paging { Listing, Wanted, listing }
 import ./people { InstructorView, instructor_view }
 import ./references { ReferenceSummary }
-import ./returns
-import ./state { database, Drawing, marks_a_repeat, Reference, State, Withdrawal }
+import ./sheets
+import ./state { database, Drawing, Reference, State, Withdrawal }
 
 const max_drawings = 2_000  // for each student
 
@@ -67,25 +66,6 @@ pub fn view(state: State, number: Int, drawing: Drawing) -> DrawingView {
   }
 }
 
-// An old drawing is the same one against any reference. Comparing assessments also recognizes most
-// whose coordinates were rounded as they were resized.
-fn find_original(state: State, student: Str, drawing: Drawing) -> Int? {
-  claim marks_a_repeat(state, student, drawing, result)
-
-  for row in state.drawings.all().under(student) {
-    // `value` would copy each drawing, which is most of the time that handing one in takes.
-    is_same = row.read(earlier => {
-      if earlier.withdrawal is not none { return false }
-      is_copy(earlier.landmarks, drawing.landmarks)
-        or (earlier.reference == drawing.reference and earlier.assessment == drawing.assessment)
-    })
-
-    if is_same { return row.key().1 }
-  }
-
-  none
-}
-
 data NewDrawing is Json { reference: Text, landmarks: Landmarks }
 
 fn submit(caller: SignedIn<Text>, request: Request, id: Str, new: NewDrawing) -> Response {
@@ -113,11 +93,12 @@ fn submit(caller: SignedIn<Text>, request: Request, id: Str, new: NewDrawing) ->
       assessment: assessed,
     }
 
-    drawing.repeats = find_original(state, id, drawing)
+    drawing.repeats = sheets.find_original(state, id, drawing)
 
     // Most drawings correct nothing, and needn't wait for the stages to be worked out.
     if faults.corrects_any(state, id, drawing) {
-      (stages, hand_ins) = (faults.stages_of(state, id), state.withdrawn_hand_ins(id, drawing))
+      (stages, hand_ins) =
+        (faults.stages_of(state, id), sheets.withdrawn_hand_ins(state, id, drawing))
       faults.clear_overcome(
         edit state.faults,
         id,
@@ -130,7 +111,7 @@ fn submit(caller: SignedIn<Text>, request: Request, id: Str, new: NewDrawing) ->
     }
 
     state.drawings.insert((id, number), drawing)
-    returns.note(edit state, (id, number))
+    sheets.note(edit state, (id, number))
     Created(view(state, number, drawing)).respond()
   })
 }

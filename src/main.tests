@@ -101,7 +101,7 @@ test "each route keeps students apart" {
   ])
 }
 
-// This sends generated requests, and fails if one breaks a rule in state.stet, causes a panic or
+// This sends generated requests, and fails if one breaks a rule in rules/, causes a panic or
 // gets a 500.
 test "no sequence of requests breaks a rule" (seed: request_search.Seed) {
   set_time_limit(120s)

@@ -1,19 +1,20 @@
-// The stored data, and the rules that every change to it has to follow.
+// The stored data. The rules that every change to it has to follow are in rules/, by subject.
+//
+// The rules have helpers of their own, so that a slip in a route's isn't in the rule too. A route
+// names those only in its claims. A function that both do call has a claim about what it returns.
 import json { Json }
 import server/saved_state { Tx }
 import server/store
-import ./assessment {
-  Assessment, Direction, Landmarks, Name, Proportion, Standard, Tolerance, assess,
-}
-import ./copies { is_copy }
-import ./rules/people as people_rules
-import ./rules/references as references_rules
-import ./rules/syllabus as syllabus_rules
-import ./rules/approvals as approvals_rules
-import ./rules/promotions as promotions_rules
-import ./rules/drawings as drawings_rules
-import ./rules/critiques as critiques_rules
-import ./rules/faults as faults_rules
+import ./assessment { Assessment, Direction, Landmarks, Name, Proportion, Standard, Tolerance }
+import ./rules/approvals
+import ./rules/critiques
+import ./rules/drawings
+import ./rules/faults
+import ./rules/people
+import ./rules/promotions
+import ./rules/references
+import ./rules/sheets
+import ./rules/syllabus
 
 // One who has left keeps their row, since their name is on faults, critiques and promotions.
 // `term` goes up each time that they return.
@@ -214,67 +215,6 @@ pub fn State.syllabus(self, stage: Stage) -> Syllabus {
   @syllabuses.get(stage.name) else Syllabus { exercises: [] }
 }
 
-// Each time that the student handed in this sheet before, as a drawing that's now withdrawn.
-pub fn State.withdrawn_hand_ins(self, student: Str, sheet: Drawing) -> List<HandIn> {
-  // The rules and the routes both call this, so it has a claim of its own.
-  claim every hand_in: HandIn {
-    result.has(hand_in) == is_withdrawn_hand_in(self, student, sheet, hand_in)
-  }
-
-  var hand_ins = List<HandIn>()
-  for row in @drawings.all().under(student) {
-    invariant every hand_in: HandIn {
-      is_done = _rest.rows_left().get((student, hand_in.number)) is none
-      hand_ins.has(hand_in) == (is_done and is_withdrawn_hand_in(self, student, sheet, hand_in))
-    }
-
-    if row.read(earlier => earlier.withdrawal is not none and looks_like(earlier, sheet)) {
-      hand_ins.push(HandIn { number: row.key().1, at: row.read(earlier => earlier.submitted_at) })
-    }
-  }
-
-  hand_ins
-}
-
-spec fn is_withdrawn_hand_in(state: State, student: Str, sheet: Drawing, hand_in: HandIn) -> Bool {
-  state.drawings.row((student, hand_in.number)) is some(earlier)
-    and earlier.submitted_at == hand_in.at
-    and earlier.withdrawal is not none
-    and looks_like(earlier, sheet)
-}
-
-// The earliest drawing before this one that's withdrawn, and is of the same sheet.
-pub fn first_hand_in(drawings: store.Table<Numbered, Drawing>, key: Numbered) -> Int? {
-  // The rules and the routes both call this, so it has claims of its own.
-  claim if result is some(first) { is_earlier_hand_in(drawings, (key.0, first), key) }
-  claim every other: Numbered {
-    if is_earlier_hand_in(drawings, other, key) { result is some(first) and first <= other.1 }
-  }
-
-  sheet = try drawings.get(key)
-  for other in drawings.keys_in(:under(key.0)) {
-    if other.1 >= key.1 { break }
-    if drawings.read(other, it => it.withdrawal is not none and looks_like(it, sheet)) == true {
-      return other.1
-    }
-  }
-
-  none
-}
-
-spec fn is_earlier_hand_in(
-  drawings: store.Table<Numbered, Drawing>,
-  other: Numbered,
-  key: Numbered,
-) -> Bool {
-  other.0 == key.0
-    and other.1 < key.1
-    and drawings.row(other) is some(earlier)
-    and drawings.row(key) is some(sheet)
-    and earlier.withdrawal is not none
-    and looks_like(earlier, sheet)
-}
-
 pub const database = saved_state.Database<State>.new()
 
 // The role of the director's account. Everyone else has role 0.
@@ -285,96 +225,30 @@ pub State is saved_state.Stored {
 
   // This runs after every change, whichever route made it. If a rule is broken, nothing is saved.
   fn rules(before: State, after: State, edit tx: Tx) {
-    // A new table won't compile until it's listed here.
+    // A new table won't compile until it's listed here, as a reminder to give it rules.
     State {
       instructors: _,
       students: _,
       proportions: _,
       references: _,
-      drawings,
+      drawings: _,
       faults: _,
       critiques: _,
       approvals: _,
       syllabuses: _,
       waivers: _,
-      returns,
+      returns: _,
       has_noted_returns: _,
     } = after
 
-    people_rules.enforce(before, after, edit tx)
-
-    references_rules.enforce(before, after, edit tx)
-
-    syllabus_rules.enforce(before, after, edit tx)
-
-    drawings_rules.enforce(before, after, edit tx)
-
-    repeats_marked = drawings.all_changes(before.drawings, ((student, _), was, now) => {
-      was is not none or (now is some(drawing) and is_rightly_marked(before, student, drawing))
-    })
-
-    kept_repeats_marked =
-      tx.keeps_rule("a drawing is marked as a repeat just when it is one", repeats_marked)
-    proved require kept_repeats_marked
-
-    // They go by `returns` too.
-    returns_noted = drawings.all_changes(before.drawings, (key, was, _) => {
-      was is not none or returns.has(key) or first_hand_in(drawings, key) is none
-    })
-      and returns.all_changes(before.returns, (key, was, now) => {
-        was is none and now == first_hand_in(drawings, key)
-      })
-
-    kept_returns_noted = tx.keeps_rule(
-      "a sheet that's back is noted with the number that it first had, for good",
-      returns_noted,
-    )
-    proved require kept_returns_noted
-
-    faults_rules.enforce(before, after, edit tx)
-    critiques_rules.enforce(before, after, edit tx)
-    approvals_rules.enforce(before, after, edit tx)
-
-    promotions_rules.enforce(before, after, edit tx)
-  }
-}
-
-// The rules have helpers of their own, so that a slip in a route's isn't in the rule too.
-
-fn is_rightly_marked(state: State, student: Str, drawing: Drawing) -> Bool {
-  claim result == marks_a_repeat(state, student, drawing, drawing.repeats)
-
-  if drawing.repeats is some(number) {
-    return state.drawings.get((student, number)) is some(earlier)
-      and makes_a_repeat(earlier, drawing)
-  }
-
-  for row in state.drawings.all().under(student) {
-    if row.read(earlier => makes_a_repeat(earlier, drawing)) { return false }
-  }
-
-  true
-}
-
-fn makes_a_repeat(earlier: Drawing, drawing: Drawing) -> Bool {
-  earlier.withdrawal is none and looks_like(earlier, drawing)
-}
-
-fn looks_like(earlier: Drawing, drawing: Drawing) -> Bool {
-  is_copy(earlier.landmarks, drawing.landmarks)
-    or (earlier.reference == drawing.reference and earlier.assessment == drawing.assessment)
-}
-
-// `repeats` names one of the student's drawings that looks like this one and isn't withdrawn. It's
-// none only if they have no such drawing.
-pub spec fn marks_a_repeat(state: State, student: Str, drawing: Drawing, repeats: Int?) -> Bool {
-  match repeats {
-    some(number) =>
-      state.drawings.row((student, number)) is some(earlier) and makes_a_repeat(earlier, drawing)
-    none => every key: Numbered {
-      if key.0 == student and state.drawings.row(key) is some(earlier) {
-        not makes_a_repeat(earlier, drawing)
-      }
-    }
+    people.enforce(before, after, edit tx)
+    references.enforce(before, after, edit tx)
+    syllabus.enforce(before, after, edit tx)
+    drawings.enforce(before, after, edit tx)
+    sheets.enforce(before, after, edit tx)
+    faults.enforce(before, after, edit tx)
+    critiques.enforce(before, after, edit tx)
+    approvals.enforce(before, after, edit tx)
+    promotions.enforce(before, after, edit tx)
   }
 }

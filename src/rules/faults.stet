@@ -2,6 +2,7 @@
 import server/saved_state { Tx }
 import ../assessment { Direction, Name }
 import ../faults { last_clearings }
+import ../sheets { withdrawn_hand_ins }
 import ../state { Drawing, Fault, Kind, Numbered, Stage, State }
 
 pub inline fn enforce(before: State, after: State, edit tx: Tx) {
@@ -65,7 +66,7 @@ pub inline fn enforce(before: State, after: State, edit tx: Tx) {
   // The rules above take a new drawing for a later one, which a sheet that's back may not be.
   no_old_sheet_clears = drawings.all_changes(before.drawings, ((student, _), was, now) => {
     (none, some(drawing)) = (was, now) else return true
-    hand_ins = before.withdrawn_hand_ins(student, drawing)
+    hand_ins = withdrawn_hand_ins(before, student, drawing)
     faults.all_old_rows(
       before.faults,
       fault => hand_ins.all(hand_in => fault.was_confirmed_before(hand_in)),

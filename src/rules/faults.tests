@@ -1,5 +1,4 @@
 import ../figures { head }
-import ../returns
 import ./samples {
   broken_rule, drawing, edit_anna, set_withdrawal, wide_heads, with_drawings, withdrawn,
 }
@@ -47,7 +46,7 @@ test "a cleared fault is confirmed again only from sheets that were first handed
 fn clearing(before: State, seventh: Drawing, fault: Fault) -> Text? {
   broken_rule(before, "anna", state => {
     state.drawings.put(("anna", 7), seventh)
-    returns.note(edit state, ("anna", 7))
+    sheets.note(edit state, ("anna", 7))
     state.faults.put(("anna", 1), fault)
   })
 }

@@ -4,7 +4,7 @@ import server/saved_state
 import ../assessment { Landmarks, Name, Proportion, Standard, assess }
 import ../figures { head }
 import ../progress { progress_of }
-import ../returns
+import ../sheets
 import ../state {
   Approval, Choices, director_role, Drawing, Exercise, Fault, Instructor, Progress, Promotion,
   Reference, State, Student, Syllabus, Waiver, Withdrawal,
@@ -90,7 +90,7 @@ pub fn handing_in(before: State, student: Str, new: Drawing) -> Text? {
   number = before.drawings.count_under(student) + 1
   broken_rule(before, student, state => {
     state.drawings.put((student, number), new)
-    returns.note(edit state, (student, number))
+    sheets.note(edit state, (student, number))
   })
 }
 

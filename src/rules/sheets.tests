@@ -1,7 +1,6 @@
-// These tests break each rule in `State.rules` on purpose. The routes never do, so nothing else
-// would notice if a rule were weakened or removed.
-import ./figures { head }
-import ./rules/samples { broken_rule, drawing, handing_in, set_withdrawal, with_drawings }
+import ../figures { head }
+import ../state { Student }
+import ./samples { broken_rule, drawing, handing_in, set_withdrawal, with_drawings }
 
 test "a drawing is marked as a repeat just when it is one" {
   var before = with_drawings()
