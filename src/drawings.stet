@@ -97,21 +97,12 @@ fn submit(caller: SignedIn<Text>, request: Request, id: Str, new: NewDrawing) ->
 
     // Most drawings correct nothing, and needn't wait for the stages to be worked out.
     if faults.corrects_any(state, id, drawing) {
-      (stages, hand_ins) =
-        (faults.stages_of(state, id), sheets.withdrawn_hand_ins(state, id, drawing))
-      faults.clear_overcome(
-        edit state.faults,
-        id,
-        number,
-        drawing,
-        reference.stage,
-        stages,
-        hand_ins,
-      )
+      (stages, first) =
+        (faults.stages_of(state, id), sheets.first_hand_in(state.drawings, (id, number), drawing))
+      faults.clear_overcome(edit state.faults, id, number, drawing, reference.stage, stages, first)
     }
 
-    state.drawings.insert((id, number), drawing)
-    sheets.note(edit state, (id, number))
+    sheets.save(edit state, (id, number), drawing)
     Created(view(state, number, drawing)).respond()
   })
 }

@@ -9,7 +9,8 @@ import ./access
 import ./assessment { Direction, Name }
 import ./people { InstructorView, instructor_view }
 import ./rules/faults { has_showing_beyond, is_since_cleared, shows }
-import ./state { database, Drawing, Fault, HandIn, Kind, Numbered, Stage, State }
+import ./sheets { FirstHandIn }
+import ./state { database, Drawing, Fault, Kind, Numbered, Stage, State }
 
 const max_faults = 1_000  // for each student
 
@@ -46,7 +47,7 @@ fn sightings_of(state: State, student: Str) -> Sightings {
     // `value` would copy all of its landmarks.
     kinds = row.read(drawing => kinds_in(drawing))
     number = row.key().1
-    first = state.returns.get(row.key()) else number
+    first = sheets.first_number(state, row.key())
     kinds_shown = kinds.filter(kind => not (cleared_by.get(kind) is some(last) and first <= last))
     add_sighting(edit sightings, kinds_shown, number)
   }
@@ -237,7 +238,7 @@ pub fn corrects_any(state: State, student: Str, drawing: Drawing) -> Bool {
   false
 }
 
-// Call this as a drawing of that `stage` is handed in, with the earlier `hand_ins` of its sheet. A
+// Call this as a drawing of that `stage` is handed in, with the `first` hand-in of its sheet. A
 // sheet from before a fault was confirmed is no later drawing, whatever its number.
 pub fn clear_overcome(
   edit faults: store.Table<Numbered, Fault>,
@@ -246,19 +247,11 @@ pub fn clear_overcome(
   drawing: Drawing,
   stage: Stage,
   stages: Stages,
-  hand_ins: [HandIn],
+  first: FirstHandIn?,
 ) {
   claim every key: Numbered {
-    faults.row(key) == after_drawing(
-      key,
-      (old faults).row(key),
-      student,
-      number,
-      drawing,
-      stage,
-      stages,
-      hand_ins,
-    )
+    faults.row(key)
+      == after_drawing(key, (old faults).row(key), student, number, drawing, stage, stages, first)
   }
 
   keys = faults.all().under(student).keys()
@@ -267,16 +260,14 @@ pub fn clear_overcome(
       row = (old faults).row(other)
       faults.row(other)
         == if keys[..done].has(other) {
-          after_drawing(other, row, student, number, drawing, stage, stages, hand_ins)
+          after_drawing(other, row, student, number, drawing, stage, stages, first)
         } else {
           row
         }
     }
 
     fault = faults.get(key) else panic("its key was just listed")
-    if fault.cleared_by is none
-        and corrects(drawing, fault)
-        and hand_ins.all(hand_in => fault.was_confirmed_before(hand_in)) {
+    if fault.cleared_by is none and corrects(drawing, fault) and first?.came_after(fault) != false {
       needed = open_stage(fault, stages)
       if Int(stage) >= Int(needed) {
         faults.put(key, Fault { ..fault, cleared_by: number, stage_when_cleared: needed })
@@ -293,13 +284,13 @@ spec fn after_drawing(
   drawing: Drawing,
   stage: Stage,
   stages: Stages,
-  hand_ins: [HandIn],
+  first: FirstHandIn?,
 ) -> Fault? {
   fault = try row
   is_cleared = key.0 == student
     and fault.cleared_by is none
     and corrects(drawing, fault)
-    and (every hand_in in hand_ins { fault.was_confirmed_before(hand_in) })
+    and first?.came_after(fault) != false
     and is_shown_within(fault, stages, stage)
 
   if not is_cleared { return fault }

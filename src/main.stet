@@ -52,7 +52,7 @@ claim never uses saved_state.Database.change except [
   accounts.log_out,
   accounts.change_password,
   directors.install_from_env,
-  sheets.note_older_ones,
+  sheets.note_older_first_numbers,
 ]
 
 // No account that exists is ever given a role, so a director who's replaced can't become one again.
@@ -89,7 +89,7 @@ pub fn main() {
   http_config.validate(host)
   with saved_state.Store = database.open() {
     directors.install_from_env()
-    sheets.note_older_ones()
+    sheets.note_older_first_numbers()
     cores.each(config.core_count(port), _ => {
       http.serve(
         host,

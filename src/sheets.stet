@@ -3,8 +3,8 @@
 import server/rules
 import server/store
 import ./copies { is_copy }
-import ./rules/sheets { is_earlier_hand_in, is_withdrawn_hand_in, marks_a_repeat }
-import ./state { database, Drawing, HandIn, Numbered, State }
+import ./rules/sheets { is_earlier_hand_in, marks_a_repeat }
+import ./state { database, Drawing, Fault, Numbered, State }
 
 // An old drawing is the same one against any reference. Comparing assessments also recognizes most
 // whose coordinates were rounded as they were resized.
@@ -27,59 +27,116 @@ pub fn find_original(state: State, student: Str, drawing: Drawing) -> Int? {
   none
 }
 
-// Each time that the student handed in this sheet before, as a drawing that's now withdrawn.
-pub fn withdrawn_hand_ins(state: State, student: Str, sheet: Drawing) -> List<HandIn> {
-  // The rules and the routes both call this, so it has a claim of its own.
-  claim every hand_in: HandIn {
-    result.has(hand_in) == is_withdrawn_hand_in(state, student, sheet, hand_in)
-  }
+// ## A sheet's age
 
-  var hand_ins = List<HandIn>()
-  for row in state.drawings.all().under(student) {
-    invariant every hand_in: HandIn {
-      is_done = _rest.rows_left().get((student, hand_in.number)) is none
-      hand_ins.has(hand_in) == (is_done and is_withdrawn_hand_in(state, student, sheet, hand_in))
-    }
+// The lowest number and the earliest time among a sheet's withdrawn drawings. They're of the same
+// drawing, unless the clock was set back.
+pub data FirstHandIn { number: Int, at: Moment }
 
-    if row.read(earlier => earlier.withdrawal is not none and is_same_sheet(earlier, sheet)) {
-      hand_ins.push(HandIn { number: row.key().1, at: row.read(earlier => earlier.submitted_at) })
-    }
-  }
-
-  hand_ins
-}
-
-// The earliest drawing before this one that's withdrawn, and is of the same sheet.
-pub fn first_hand_in(drawings: store.Table<Numbered, Drawing>, key: Numbered) -> Int? {
-  // The rules and the routes both call this, so it has claims of its own.
-  claim if result is some(first) { is_earlier_hand_in(drawings, (key.0, first), key) }
+// Returns none if the sheet is new. It looks only at drawings before `key`, so this one may be
+// saved already, or not yet.
+pub fn first_hand_in(
+  drawings: store.Table<Numbered, Drawing>,
+  key: Numbered,
+  drawing: Drawing,
+) -> FirstHandIn? {
+  // The rules and the routes both call this, so these claims say all of what it returns.
   claim every other: Numbered {
-    if is_earlier_hand_in(drawings, other, key) { result is some(first) and first <= other.1 }
-  }
-
-  sheet = try drawings.get(key)
-  for other in drawings.keys_in(:under(key.0)) {
-    if other.1 >= key.1 { break }
-    if drawings.read(other, it => it.withdrawal is not none and is_same_sheet(it, sheet)) == true {
-      return other.1
+    if is_earlier_hand_in(drawings, other, key, drawing) and drawings.row(other) is some(earlier) {
+      result is some(first) and first.number <= other.1 and first.at <= earlier.submitted_at
     }
   }
 
-  none
+  claim if result is some(first) {
+    is_earlier_hand_in(drawings, (key.0, first.number), key, drawing)
+  }
+
+  claim if result is some(first) {
+    any other: Numbered {
+      is_earlier_hand_in(drawings, other, key, drawing)
+        and drawings.row(other)?.submitted_at == first.at
+    }
+  }
+
+  var found: FirstHandIn? = none
+  for row in drawings.all().under(key.0) {
+    invariant every other: Numbered {
+      is_done = _rest.rows_left().get(other) is none
+      if is_done
+          and is_earlier_hand_in(drawings, other, key, drawing)
+          and drawings.row(other) is some(earlier) {
+        found is some(first) and first.number <= other.1 and first.at <= earlier.submitted_at
+      }
+    }
+
+    invariant if found is some(first) {
+      is_earlier_hand_in(drawings, (key.0, first.number), key, drawing)
+    }
+
+    invariant if found is some(first) {
+      any other: Numbered {
+        is_earlier_hand_in(drawings, other, key, drawing)
+          and drawings.row(other)?.submitted_at == first.at
+      }
+    }
+
+    (number, at) = (row.key().1, row.read(earlier => earlier.submitted_at))
+
+    // Comparing sheets is slow, so it's left out where it couldn't change the answer.
+    if number >= key.1 or (found is some(first) and first.number <= number and first.at <= at) {
+      continue
+    }
+
+    if row.read(earlier => earlier.withdrawal is not none and is_same_sheet(earlier, drawing)) {
+      so_far = found else FirstHandIn { number, at }
+      found = FirstHandIn { number: min(number, so_far.number), at: min(at, so_far.at) }
+    }
+  }
+
+  found
 }
 
-// Call this once the drawing is saved.
-pub fn note(edit state: State, key: Numbered) {
-  if first_hand_in(state.drawings, key) is some(first) { state.returns.insert(key, first) }
+// A sheet clears only a fault that was confirmed before it was first handed in. That goes by
+// numbers, or else by the clock, since a fault from before there were withdrawals has no
+// `drawings_seen`.
+pub fn FirstHandIn.came_after(self, fault: Fault) -> Bool {
+  // The rules and the routes both call this, so it has claims of its own.
+  claim if fault.drawings_seen is some(seen) and @number <= seen { not result }
+  claim if fault.drawings_seen is none and @at <= fault.confirmed_at { not result }
+
+  if fault.drawings_seen is some(seen) { seen < @number } else { fault.confirmed_at < @at }
+}
+
+// The number that a saved drawing's sheet first had. The sheet shows no fault that was cleared
+// since.
+//
+// Whether a drawing clears a fault is asked once, as it's handed in. Whether it shows one is asked
+// of every drawing at each read, where `first_hand_in` would compare every pair. So the number is
+// saved. The time needn't be, since a fault is always cleared by a drawing, which has a number.
+pub fn first_number(state: State, key: Numbered) -> Int { state.first_numbers.get(key) else key.1 }
+
+// Saves a new drawing, along with its sheet's age.
+pub fn save(edit state: State, key: Numbered, drawing: Drawing) {
+  state.drawings.insert(key, drawing)
+  note_first_number(edit state, key, drawing)
+}
+
+fn note_first_number(edit state: State, key: Numbered, drawing: Drawing) {
+  first = first_hand_in(state.drawings, key, drawing) else return
+  state.first_numbers.insert(key, first.number)
 }
 
 // An older version didn't note them. That's done once, since it may compare every pair of a
 // student's drawings.
-pub fn note_older_ones() {
-  if database.state().has_noted_returns { return }
+pub fn note_older_first_numbers() {
+  if database.state().has_noted_first_numbers { return }
   database.change(rules.no_caller(), (state, _) => {
-    for key in may_be_back(state) { note(edit state, key) }
-    state.has_noted_returns = true
+    for key in may_be_back(state) {
+      drawing = state.drawings.get(key) else panic("its key was just listed")
+      note_first_number(edit state, key, drawing)
+    }
+
+    state.has_noted_first_numbers = true
   })
 }
 

@@ -6,13 +6,13 @@ import json { Json }
 import server/saved_state { Tx }
 import server/store
 import ./assessment { Assessment, Direction, Landmarks, Name, Proportion, Standard, Tolerance }
-import ./rules/approvals
+import ./rules/approvals { has_no_early_approvals }
 import ./rules/critiques
 import ./rules/drawings
 import ./rules/faults
 import ./rules/people
 import ./rules/promotions
-import ./rules/references
+import ./rules/references { files_proportions_by_name }
 import ./rules/sheets
 import ./rules/syllabus
 
@@ -151,17 +151,6 @@ pub Kind is Json
 
 pub fn Fault.kind(self) -> Kind { Kind { proportion: @proportion, direction: @direction } }
 
-// When a sheet was handed in, and the number that it got.
-pub data HandIn { number: Int, at: Moment }
-
-pub fn Fault.was_confirmed_before(self, hand_in: HandIn) -> Bool {
-  // The rules and the routes both call this, so it has claims of its own.
-  claim if @drawings_seen is some(seen) and hand_in.number <= seen { not result }
-  claim if @drawings_seen is none and hand_in.at <= @confirmed_at { not result }
-
-  if @drawings_seen is some(seen) { seen < hand_in.number } else { @confirmed_at < hand_in.at }
-}
-
 // A critique, or the reason for a waiver or a withdrawal.
 pub type Remark = Text
   where not it.is_blank() and it.size <= 4_000, "must be 1 to 4,000 bytes, and not blank"
@@ -190,11 +179,14 @@ pub type State {
   pub waivers: store.Table<WaiverKey, Waiver> = store.Table(),
 
   // For a drawing whose sheet is back after a withdrawal, the number that it first had.
-  pub returns: store.Table<Numbered, Int> = store.Table(),
-  pub has_noted_returns: Bool = false,  // those that an older version saved
+  pub first_numbers: store.Table<Numbered, Int> = store.Table(),
+  pub has_noted_first_numbers: Bool = false,  // for an older version's drawings
 }
 
-pub State is store.Tables
+pub State is store.Tables {
+  first_numbers as "returns"
+  has_noted_first_numbers as "has_noted_returns"
+}
 
 pub fn State.is_instructor(self, id: Str) -> Bool {
   // The rules and the routes both call this, so only this claim would notice a mistake in it.
@@ -237,8 +229,8 @@ pub State is saved_state.Stored {
       approvals: _,
       syllabuses: _,
       waivers: _,
-      returns: _,
-      has_noted_returns: _,
+      first_numbers: _,
+      has_noted_first_numbers: _,
     } = after
 
     people.enforce(before, after, edit tx)
@@ -250,5 +242,12 @@ pub State is saved_state.Stored {
     critiques.enforce(before, after, edit tx)
     approvals.enforce(before, after, edit tx)
     promotions.enforce(before, after, edit tx)
+
+    // Every change keeps what the rules' proofs assume of the saved rows. These lines have to stay
+    // here, since only a function with a `proved require` of its own passes on those in `enforce`.
+    if not tx.skips_proof {
+      proved require if files_proportions_by_name(before) { files_proportions_by_name(after) }
+      proved require if has_no_early_approvals(before) { has_no_early_approvals(after) }
+    }
   }
 }

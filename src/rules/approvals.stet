@@ -29,7 +29,6 @@ pub inline fn enforce(before: State, after: State, edit tx: Tx) {
   )
   proved require kept_timely_approvals
   if not tx.skips_proof {
-    proved require if has_no_early_approvals(before) { has_no_early_approvals(after) }
     proved require if has_no_early_approvals(before) { revives_no_approval(before, after, tx) }
   }
 
@@ -45,8 +44,9 @@ pub inline fn enforce(before: State, after: State, edit tx: Tx) {
   proved require kept_approved_when_complete
 }
 
-// No approval is from a term that's still to come. `enforce` proves that every change keeps it so.
-spec fn has_no_early_approvals(state: State) -> Bool {
+// No approval is from a term that's still to come. `State.rules` proves that every change keeps it
+// so.
+pub spec fn has_no_early_approvals(state: State) -> Bool {
   every key: (Text, Text) {
     if state.approvals.row(key) is some(approval) {
       state.instructors.row(key.1) is some(instructor) and approval.term <= instructor.term

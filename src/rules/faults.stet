@@ -2,7 +2,7 @@
 import server/saved_state { Tx }
 import ../assessment { Direction, Name }
 import ../faults { last_clearings }
-import ../sheets { withdrawn_hand_ins }
+import ../sheets { first_hand_in }
 import ../state { Drawing, Fault, Kind, Numbered, Stage, State }
 
 pub inline fn enforce(before: State, after: State, edit tx: Tx) {
@@ -25,7 +25,7 @@ pub inline fn enforce(before: State, after: State, edit tx: Tx) {
     (none, some(fault)) = (was, now) else return true
     clearings = last_clearings(before, student)
     last = clearings.get(fault.kind()) else return true
-    fault.evidence.all(number => (before.returns.get((student, number)) else number) > last)
+    fault.evidence.all(number => (before.first_numbers.get((student, number)) else number) > last)
   })
 
   kept_back_with_new_sheets = tx.keeps_rule(
@@ -64,13 +64,10 @@ pub inline fn enforce(before: State, after: State, edit tx: Tx) {
   proved require kept_not_shown_later
 
   // The rules above take a new drawing for a later one, which a sheet that's back may not be.
-  no_old_sheet_clears = drawings.all_changes(before.drawings, ((student, _), was, now) => {
+  no_old_sheet_clears = drawings.all_changes(before.drawings, (key, was, now) => {
     (none, some(drawing)) = (was, now) else return true
-    hand_ins = withdrawn_hand_ins(before, student, drawing)
-    faults.all_old_rows(
-      before.faults,
-      fault => hand_ins.all(hand_in => fault.was_confirmed_before(hand_in)),
-    )
+    first = first_hand_in(before.drawings, key, drawing) else return true
+    faults.all_old_rows(before.faults, fault => first.came_after(fault))
   })
 
   kept_no_old_sheet_clears = tx.keeps_rule(
@@ -92,7 +89,12 @@ fn measures(drawing: Drawing, proportion: Name, off: Direction?) -> Bool {
 pub spec fn shows(state: State, student: Str, number: Int, kind: Kind) -> Bool {
   state.drawings.row((student, number)) is some(drawing)
     and measures(drawing, kind.proportion, kind.direction)
-    and is_since_cleared(state, student, state.returns.row((student, number)) else number, kind)
+    and is_since_cleared(
+      state,
+      student,
+      state.first_numbers.row((student, number)) else number,
+      kind,
+    )
 }
 
 pub spec fn is_since_cleared(state: State, student: Str, number: Int, kind: Kind) -> Bool {
@@ -147,7 +149,7 @@ fn is_shown_beyond(state: State, student: Str, kind: Kind, stage: Stage) -> Bool
 
     if not is_beyond { continue }
     last = cleared_by else return true
-    if (state.returns.get(row.key()) else row.key().1) > last { return true }
+    if (state.first_numbers.get(row.key()) else row.key().1) > last { return true }
   }
 
   false

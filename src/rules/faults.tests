@@ -27,7 +27,7 @@ fn confirming_after(earlier: Fault, seventh_was: Int? = none) -> Text? {
   before.faults.put(("anna", 1), earlier)
   before.drawings.put(("anna", 7), drawing(head(42)))
   before.drawings.put(("anna", 8), drawing(head(43)))
-  if seventh_was is some(first) { before.returns.put(("anna", 7), first) }
+  if seventh_was is some(first) { before.first_numbers.put(("anna", 7), first) }
   again = Fault { ..wide_heads([7, 8]), drawings_seen: 8 }
   broken_rule(before, "tina", state => state.faults.put(("anna", 2), again))
 }
@@ -45,8 +45,7 @@ test "a cleared fault is confirmed again only from sheets that were first handed
 // Anna hands in her seventh drawing, and her fault is rewritten.
 fn clearing(before: State, seventh: Drawing, fault: Fault) -> Text? {
   broken_rule(before, "anna", state => {
-    state.drawings.put(("anna", 7), seventh)
-    sheets.note(edit state, ("anna", 7))
+    sheets.save(edit state, ("anna", 7), seventh)
     state.faults.put(("anna", 1), fault)
   })
 }

@@ -26,13 +26,12 @@ pub inline fn enforce(before: State, after: State, edit tx: Tx) {
   )
   tx.guard_rule("a proportion means the same in every reference", one_meaning)
   if not tx.skips_proof {
-    proved require if files_proportions_by_name(before) { files_proportions_by_name(after) }
     proved require if files_proportions_by_name(before) { one_meaning }
   }
 }
 
-// A new atelier starts out like this, and `enforce` proves that every change keeps it so.
-spec fn files_proportions_by_name(state: State) -> Bool {
+// A new atelier starts out like this, and `State.rules` proves that every change keeps it so.
+pub spec fn files_proportions_by_name(state: State) -> Bool {
   every name: Text {
     if state.proportions.row(name) is some(proportion) { proportion.name == name }
   }

@@ -88,10 +88,7 @@ pub fn with_drawings() -> State {
 
 pub fn handing_in(before: State, student: Str, new: Drawing) -> Text? {
   number = before.drawings.count_under(student) + 1
-  broken_rule(before, student, state => {
-    state.drawings.put((student, number), new)
-    sheets.note(edit state, (student, number))
-  })
+  broken_rule(before, student, state => sheets.save(edit state, (student, number), new))
 }
 
 pub fn withdrawal(by: Str = "tina") -> Withdrawal {

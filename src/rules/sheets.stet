@@ -4,10 +4,10 @@ import server/saved_state { Tx }
 import server/store
 import ../copies { is_copy }
 import ../sheets { first_hand_in }
-import ../state { Drawing, HandIn, Numbered, State }
+import ../state { Drawing, Numbered, State }
 
 pub inline fn enforce(before: State, after: State, edit tx: Tx) {
-  State { drawings, returns, .. } = after
+  State { drawings, first_numbers, .. } = after
 
   repeats_marked = drawings.all_changes(before.drawings, ((student, _), was, now) => {
     was is not none or (now is some(drawing) and is_rightly_marked(before, student, drawing))
@@ -17,18 +17,22 @@ pub inline fn enforce(before: State, after: State, edit tx: Tx) {
     tx.keeps_rule("a drawing is marked as a repeat just when it is one", repeats_marked)
   proved require kept_repeats_marked
 
-  returns_noted = drawings.all_changes(before.drawings, (key, was, _) => {
-    was is not none or returns.has(key) or first_hand_in(drawings, key) is none
+  none_missed = drawings.all_changes(before.drawings, (key, was, now) => {
+    (none, some(drawing)) = (was, now) else return true
+    first_numbers.has(key) or first_hand_in(drawings, key, drawing) is none
   })
-    and returns.all_changes(before.returns, (key, was, now) => {
-      was is none and now == first_hand_in(drawings, key)
-    })
 
-  kept_returns_noted = tx.keeps_rule(
+  all_true = first_numbers.all_changes(before.first_numbers, (key, was, now) => {
+    was is none
+      and drawings.get(key) is some(drawing)
+      and now == first_hand_in(drawings, key, drawing)?.number
+  })
+
+  kept_first_numbers = tx.keeps_rule(
     "a sheet that's back is noted with the number that it first had, for good",
-    returns_noted,
+    none_missed and all_true,
   )
-  proved require kept_returns_noted
+  proved require kept_first_numbers
 }
 
 fn looks_like(earlier: Drawing, drawing: Drawing) -> Bool {
@@ -69,27 +73,16 @@ pub spec fn marks_a_repeat(state: State, student: Str, drawing: Drawing, repeats
   }
 }
 
+// `other` is a withdrawn drawing of the same student's and of the same sheet, from before `key`.
 pub spec fn is_earlier_hand_in(
   drawings: store.Table<Numbered, Drawing>,
   other: Numbered,
   key: Numbered,
+  drawing: Drawing,
 ) -> Bool {
   other.0 == key.0
     and other.1 < key.1
     and drawings.row(other) is some(earlier)
-    and drawings.row(key) is some(sheet)
     and earlier.withdrawal is not none
-    and looks_like(earlier, sheet)
-}
-
-pub spec fn is_withdrawn_hand_in(
-  state: State,
-  student: Str,
-  sheet: Drawing,
-  hand_in: HandIn,
-) -> Bool {
-  state.drawings.row((student, hand_in.number)) is some(earlier)
-    and earlier.submitted_at == hand_in.at
-    and earlier.withdrawal is not none
-    and looks_like(earlier, sheet)
+    and looks_like(earlier, drawing)
 }

@@ -24,22 +24,22 @@ test "a drawing is marked as a repeat just when it is one" {
 }
 
 // Anna's first and third drawings are withdrawn, and she hands in their sheet as her seventh.
-fn returning(first: Int?) -> Text? {
+fn noting_first_number(first: Int?) -> Text? {
   var before = with_drawings()
   for number in [1, 3] { set_withdrawal(edit before, number) }
   broken_rule(before, "anna", state => {
     state.drawings.put(("anna", 7), drawing(head(40)))
-    if first is some(number) { state.returns.put(("anna", 7), number) }
+    if first is some(number) { state.first_numbers.put(("anna", 7), number) }
   })
 }
 
 test "a sheet that's back is noted with the number that it first had, for good" {
-  expect returning(1) is none
+  expect noting_first_number(1) is none
 
   rule = "a sheet that's back is noted with the number that it first had, for good"
-  expect returning(each(none, some(2), some(3), some(7))) == rule
+  expect noting_first_number(each(none, some(2), some(3), some(7))) == rule
   var before = with_drawings()
-  expect broken_rule(before, "anna", state => state.returns.put(("anna", 6), 1)) == rule
-  before.returns.put(("anna", 6), 1)
-  expect broken_rule(before, "anna", state => state.returns.remove(("anna", 6))) == rule
+  expect broken_rule(before, "anna", state => state.first_numbers.put(("anna", 6), 1)) == rule
+  before.first_numbers.put(("anna", 6), 1)
+  expect broken_rule(before, "anna", state => state.first_numbers.remove(("anna", 6))) == rule
 }
