@@ -34,48 +34,40 @@ pub inline fn enforce(before: State, after: State, edit tx: Tx) {
   )
   proved require kept_back_with_new_sheets
 
-  cleared_fairly = faults.all_changes(before.faults, ((student, _), was, now) => match (was, now) {
-    (none, some(fault)) => fault.cleared_by is none
+  starts_open = faults.all_changes(before.faults, ((student, _), was, now) => {
+    (none, some(fault)) = (was, now) else return true
+    fault.cleared_by is none
       and fault.stage_when_cleared is none
       and fault.drawings_seen == before.drawings.count_under(student)
-    (some(open), some(fault)) =>
-      fault == open or is_fair_clearing(before, after, student, open, fault)
-    (_, none) => false
   })
 
-  kept_cleared_fairly = tx.keeps_rule(
-    "a fault is cleared only by a later, no easier drawing that gets the same proportion right",
-    cleared_fairly,
+  kept_starts_open = tx.keeps_rule(
+    "a fault starts out open, and counts the drawings that came before it",
+    starts_open,
   )
-  proved require kept_cleared_fairly
+  proved require kept_starts_open
 
-  // A fault's evidence is fixed, but the drawings since may show it at a later stage.
-  not_shown_later = faults.all_changes(before.faults, ((student, _), was, now) => {
-    (some(open), some(fault)) = (was, now) else return true
-    number = fault.cleared_by else return true
-    stage = drawn_at(after, student, number) else return false
-    not is_shown_beyond(before, student, open.kind(), stage)
+  // Clearing is the only edit that a fault may have, so it's never removed either.
+  cleared_fairly = faults.all_changes(before.faults, ((student, _), was, now) => {
+    open = was else return true
+    now is some(cleared) and is_fair_clearing(before, after, student, open, cleared)
   })
 
-  kept_not_shown_later = tx.keeps_rule(
-    "a fault isn't cleared at an earlier stage than a drawing that shows it",
-    not_shown_later,
-  )
-  proved require kept_not_shown_later
-
-  // The rules above take a new drawing for a later one, which a sheet that's back may not be.
-  no_old_sheet_clears = drawings.all_changes(before.drawings, (key, was, now) => {
+  // This goes drawing by drawing, so that a sheet's age is worked out once for all that it clears.
+  by_later_sheets = drawings.all_changes(before.drawings, (key, was, now) => {
     (none, some(drawing)) = (was, now) else return true
     first = first_hand_in(before.drawings, key, drawing) else return true
     faults.all_old_rows(before.faults, fault => first.came_after(fault))
   })
 
-  kept_no_old_sheet_clears = tx.keeps_rule(
-    "a withdrawn sheet that's handed in again clears no fault that was confirmed in between",
-    no_old_sheet_clears,
+  kept_cleared_fairly = tx.keeps_rule(
+    "a fault is cleared only by a later, no easier drawing that gets the same proportion right",
+    cleared_fairly and by_later_sheets,
   )
-  proved require kept_no_old_sheet_clears
+  proved require kept_cleared_fairly
 }
+
+// ## Showing a fault
 
 fn measures(drawing: Drawing, proportion: Name, off: Direction?) -> Bool {
   drawing.counts()
@@ -112,23 +104,21 @@ fn has_recurred(state: State, student: Str, fault: Fault) -> Bool {
   })
 }
 
-// The drawing is later because it arrives in this change, when the fault has already been saved.
+// ## Clearing a fault
+
+// The drawing has to arrive in this change, when the fault has already been saved.
 fn is_fair_clearing(before: State, after: State, student: Str, was: Fault, now: Fault) -> Bool {
   number = now.cleared_by else return false
   drawing = after.drawings.get((student, number)) else return false
+  stage = drawn_at(after, student, number) else return false
   was.cleared_by is none
     and now == Fault { ..was, cleared_by: number, stage_when_cleared: now.stage_when_cleared }
     and not before.drawings.has((student, number))
     and measures(drawing, was.proportion, none)
-    and is_no_easier(after, student, drawing, was.evidence)
-}
-
-fn is_no_easier(state: State, student: Str, drawing: Drawing, evidence: [Int]) -> Bool {
-  stage = state.references.read(drawing.reference, it => it.stage) else return false
-  evidence.all(number => {
-    reference = state.drawings.read((student, number), it => it.reference) else return false
-    state.references.read(reference, it => Int(it.stage) <= Int(stage)) == true
-  })
+    and was.evidence.all(
+      shown => drawn_at(after, student, shown) is some(shown_at) and Int(shown_at) <= Int(stage)
+    )
+    and not is_shown_beyond(before, student, was.kind(), stage)
 }
 
 fn drawn_at(state: State, student: Str, number: Int) -> Stage? {

@@ -42,6 +42,17 @@ test "a cleared fault is confirmed again only from sheets that were first handed
   expect confirming_after(Fault { ..overcome, cleared_by: 7 }) == rule
 }
 
+test "a fault starts out open, and counts the drawings that came before it" {
+  rule = "a fault starts out open, and counts the drawings that came before it"
+  open = wide_heads([1, 2])
+  expect confirming("tina", Fault { ..open, cleared_by: 6 }) == rule
+  expect confirming("tina", Fault { ..open, stage_when_cleared: Stage.prints }) == rule
+  expect confirming("tina", Fault { ..open, drawings_seen: each(none, some(5), some(7)) }) == rule
+}
+
+const clearing_rule: Str =
+  "a fault is cleared only by a later, no easier drawing that gets the same proportion right"
+
 // Anna hands in her seventh drawing, and her fault is rewritten.
 fn clearing(before: State, seventh: Drawing, fault: Fault) -> Text? {
   broken_rule(before, "anna", state => {
@@ -57,20 +68,17 @@ test "a fault is cleared only by a later, no easier drawing that gets the same p
   (right, cleared) = (drawing(head(35.5)), Fault { ..open, cleared_by: 7 })
   expect clearing(before, right, cleared) is none
 
-  rule = "a fault is cleared only by a later, no easier drawing that gets the same proportion right"
   for wrong in [
     drawing(head(nose: 61), "nose study"),
     drawing(head(31)),
     Drawing { ..drawing(head()), repeats: 6 },
   ] {
-    expect clearing(before, wrong, cleared) == rule
+    expect clearing(before, wrong, cleared) == clearing_rule
   }
 
-  expect clearing(before, right, Fault { ..open, cleared_by: 6 }) == rule
-  expect clearing(before, right, Fault { ..cleared, evidence: [] }) == rule
-  expect broken_rule(before, "tina", state => state.faults.remove(("anna", 1))) == rule
-  expect confirming("tina", Fault { ..open, cleared_by: 6 }) == rule
-  expect confirming("tina", Fault { ..open, drawings_seen: each(none, some(5), some(7)) }) == rule
+  expect clearing(before, right, Fault { ..open, cleared_by: 6 }) == clearing_rule
+  expect clearing(before, right, Fault { ..cleared, evidence: [] }) == clearing_rule
+  expect broken_rule(before, "tina", state => state.faults.remove(("anna", 1))) == clearing_rule
 }
 
 // Anna's sixth drawing is withdrawn, and she hands its sheet in again to clear this fault.
@@ -82,14 +90,13 @@ fn clearing_with_sixth(open: Fault) -> Text? {
 }
 
 test "a withdrawn sheet that's handed in again clears no fault that was confirmed in between" {
-  rule = "a withdrawn sheet that's handed in again clears no fault that was confirmed in between"
   open = wide_heads([1, 2])
   expect clearing_with_sixth(Fault { ..open, drawings_seen: 5 }) is none
-  expect clearing_with_sixth(open) == rule
+  expect clearing_with_sixth(open) == clearing_rule
 
   older = Fault { ..open, drawings_seen: none }
   expect clearing_with_sixth(Fault { ..older, confirmed_at: Moment.epoch() - 1s }) is none
-  expect clearing_with_sixth(older) == rule
+  expect clearing_with_sixth(older) == clearing_rule
 }
 
 test "one cast anywhere in a fault's evidence is enough to stop a print from clearing it" {
@@ -101,8 +108,7 @@ test "one cast anywhere in a fault's evidence is enough to stop a print from cle
 
   cleared = Fault { ..open, cleared_by: 7 }
   expect clearing(before, drawing(head(35.5), "cast"), cleared) is none
-  expect clearing(before, drawing(head(35.5), "plate"), cleared)
-    == "a fault is cleared only by a later, no easier drawing that gets the same proportion right"
+  expect clearing(before, drawing(head(35.5), "plate"), cleared) == clearing_rule
 }
 
 // Anna's sixth drawing is this cast, and she hands in a right one of `reference`.
@@ -126,13 +132,12 @@ test "a fault isn't cleared at an earlier stage than a drawing that shows it" {
   overcome = Fault { ..wide_heads([1, 2]), cleared_by: 7 }
   expect clearing_after(wide, "plate", overcome) is none
 
-  rule = "a fault isn't cleared at an earlier stage than a drawing that shows it"
-  expect clearing_after(wide, "plate") == rule
+  expect clearing_after(wide, "plate") == clearing_rule
   for other in [
     Fault { ..overcome, cleared_by: 5 },
     Fault { ..overcome, direction: :too_small },
     Fault { ..overcome, proportion: "nose_length" },
   ] {
-    expect clearing_after(wide, "plate", other) == rule
+    expect clearing_after(wide, "plate", other) == clearing_rule
   }
 }
