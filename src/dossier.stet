@@ -7,11 +7,12 @@ import ./access
 import ./assessment { Name, Percent }
 import ./critiques { CritiqueView }
 import ./drawings { DrawingSummary }
-import ./faults { FaultView, Recurring }
+import ./faults { Faults, FaultView, faults_of }
 import ./panel { PromotionView }
 import ./people { InstructorView, StudentView }
 import ./progress { progress_of }
-import ./state { database, Fault, Progress, State }
+import ./state { database, Progress, State }
+import ./survey { Recurring }
 
 pub fn add_routes(edit router: http.Router<Text>) {
   // The largest dossier is about 20 MB, and writing its JSON could pass the usual limit.
@@ -46,15 +47,11 @@ fn show(caller: SignedIn<Text>, request: Request, id: Str) -> Dossier {
 
 pub fn show_for(state: State, caller: SignedIn<Text>, id: Str) -> Dossier {
   student = access.readable_student(state, caller, id)
-  (readings, stages) = (readings_by_proportion(state, id), faults.stages_of(state, id))
+  Faults { confirmed, recurring } = faults_of(state, id)
+  readings = readings_by_proportion(state, id)
   var overcome_faults = List<FollowedFault>(), open_faults = List<FollowedFault>()
-  for row in state.faults.all().under(id) {
-    fault = row.value()
-    followed = FollowedFault {
-      fault: format.Flat(faults.view(state, row.key().1, fault, stages)),
-      trail: trail(fault, readings),
-    }
-
+  for fault in confirmed {
+    followed = FollowedFault { fault: format.Flat(fault), trail: trail(fault, readings) }
     if fault.cleared_by is none {
       open_faults.push(followed)
     } else {
@@ -76,7 +73,7 @@ pub fn show_for(state: State, caller: SignedIn<Text>, id: Str) -> Dossier {
     promotions: student.promotions.map(promotion => panel.promotion_view(state, promotion)),
     overcome_faults,
     open_faults,
-    unconfirmed_faults: faults.recurring(state, id),
+    unconfirmed_faults: recurring,
     drawings: summaries,
     critiques: state.critiques.all()
       .under(id)
@@ -99,10 +96,10 @@ fn readings_by_proportion(state: State, student: Str) -> Map<Name, List<Reading>
   readings
 }
 
-fn trail(fault: Fault, readings: Map<Name, List<Reading>>) -> List<Reading> {
+fn trail(fault: FaultView, readings: Map<Name, List<Reading>>) -> List<Reading> {
   all = readings.get(fault.proportion) else panic("a fault's evidence measures its proportion")
-  all.filter(
-    reading => reading.drawing >= fault.evidence[0]
-      and not faults.was_cleared_before(fault, reading.drawing)
-  )
+  all.filter(reading => {
+    reading.drawing >= fault.evidence[0]
+      and not (fault.cleared_by is some(last) and last < reading.drawing)
+  })
 }

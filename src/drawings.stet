@@ -11,6 +11,7 @@ import ./people { InstructorView, instructor_view }
 import ./references { ReferenceSummary }
 import ./sheets
 import ./state { database, Drawing, Reference, State, Withdrawal }
+import ./survey { survey_of }
 
 const max_drawings = 2_000  // for each student
 
@@ -97,9 +98,9 @@ fn submit(caller: SignedIn<Text>, request: Request, id: Str, new: NewDrawing) ->
 
     // Most drawings correct nothing, and needn't wait for the stages to be worked out.
     if faults.corrects_any(state, id, drawing) {
-      (stages, first) =
-        (faults.stages_of(state, id), sheets.first_hand_in(state.drawings, (id, number), drawing))
-      faults.clear_overcome(edit state.faults, id, number, drawing, reference.stage, stages, first)
+      (survey, first) =
+        (survey_of(state, id), sheets.first_hand_in(state.drawings, (id, number), drawing))
+      faults.clear_overcome(edit state.faults, id, number, drawing, reference.stage, survey, first)
     }
 
     sheets.save(edit state, (id, number), drawing)

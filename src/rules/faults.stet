@@ -1,9 +1,9 @@
 // The rules on confirming a fault, and on clearing one.
 import server/saved_state { Tx }
 import ../assessment { Direction, Name }
-import ../faults { last_clearings }
 import ../sheets { first_hand_in }
 import ../state { Drawing, Fault, Kind, Numbered, Stage, State }
+import ../survey { last_clearings }
 
 pub inline fn enforce(before: State, after: State, edit tx: Tx) {
   State { drawings, faults, .. } = after
