@@ -11,7 +11,6 @@ import ./people { InstructorView, instructor_view }
 import ./references { ReferenceSummary }
 import ./sheets
 import ./state { database, Drawing, Reference, State, Withdrawal }
-import ./survey { survey_of }
 
 const max_drawings = 2_000  // for each student
 
@@ -95,14 +94,7 @@ fn submit(caller: SignedIn<Text>, request: Request, id: Str, new: NewDrawing) ->
     }
 
     drawing.repeats = sheets.find_original(state, id, drawing)
-
-    // Most drawings correct nothing, and needn't wait for the stages to be worked out.
-    if faults.corrects_any(state, id, drawing) {
-      (survey, first) =
-        (survey_of(state, id), sheets.first_hand_in(state.drawings, (id, number), drawing))
-      faults.clear_overcome(edit state.faults, id, number, drawing, reference.stage, survey, first)
-    }
-
+    faults.clear_overcome(edit state, (id, number), drawing)
     sheets.save(edit state, (id, number), drawing)
     Created(view(state, number, drawing)).respond()
   })

@@ -3,14 +3,13 @@
 import error
 import json { Json }
 import server/http { Created, Reply, Request, Response, SignedIn }
-import server/store
 import server/verbs { Verbs }
 import ./access
 import ./assessment { Direction, Name }
 import ./people { InstructorView, instructor_view }
-import ./sheets { FirstHandIn }
+import ./sheets { first_hand_in }
 import ./state { database, Drawing, Fault, Kind, Numbered, Stage, State }
-import ./survey { Recurring, Survey, survey_of }
+import ./survey { is_hard_enough, Recurring, Survey, survey_of }
 
 const max_faults = 1_000  // for each student
 
@@ -19,80 +18,7 @@ pub fn add_routes(edit router: http.Router<Text>) {
   router.write("POST /students/:id/faults", confirm)
 }
 
-pub fn corrects_any(state: State, student: Str, drawing: Drawing) -> Bool {
-  for row in state.faults.all().under(student) {
-    if row.read(fault => fault.cleared_by is none and corrects(drawing, fault)) { return true }
-  }
-
-  false
-}
-
-// Call this as a drawing of that `stage` is handed in, with the `first` hand-in of its sheet. A
-// sheet from before a fault was confirmed is no later drawing, whatever its number.
-pub fn clear_overcome(
-  edit faults: store.Table<Numbered, Fault>,
-  student: Str,
-  number: Int,
-  drawing: Drawing,
-  stage: Stage,
-  survey: Survey,
-  first: FirstHandIn?,
-) {
-  claim every key: Numbered {
-    faults.row(key)
-      == after_drawing(key, (old faults).row(key), student, number, drawing, stage, survey, first)
-  }
-
-  keys = faults.all().under(student).keys()
-  for done, key in keys {
-    invariant every other: Numbered {
-      row = (old faults).row(other)
-      faults.row(other)
-        == if keys[..done].has(other) {
-          after_drawing(other, row, student, number, drawing, stage, survey, first)
-        } else {
-          row
-        }
-    }
-
-    fault = faults.get(key) else panic("its key was just listed")
-    if fault.cleared_by is none and corrects(drawing, fault) and first?.came_after(fault) != false {
-      needed = survey.stage_to_clear(fault)
-      if Int(stage) >= Int(needed) {
-        faults.put(key, Fault { ..fault, cleared_by: number, stage_when_cleared: needed })
-      }
-    }
-  }
-}
-
-spec fn after_drawing(
-  key: Numbered,
-  row: Fault?,
-  student: Str,
-  number: Int,
-  drawing: Drawing,
-  stage: Stage,
-  survey: Survey,
-  first: FirstHandIn?,
-) -> Fault? {
-  fault = try row
-  is_cleared = key.0 == student
-    and fault.cleared_by is none
-    and corrects(drawing, fault)
-    and first?.came_after(fault) != false
-    and survey.is_shown_within(fault, stage)
-
-  if not is_cleared { return fault }
-  Fault { ..fault, cleared_by: number, stage_when_cleared: survey.stage_to_clear(fault) }
-}
-
-// Erring the other way doesn't correct a fault.
-fn corrects(drawing: Drawing, fault: Fault) -> Bool {
-  if not drawing.counts() { return false }
-  drawing.assessment.measurements.any(
-    each => each.proportion == fault.proportion and each.off is none
-  )
-}
+// ## Reading
 
 pub data FaultView {
   number: Int,
@@ -157,6 +83,8 @@ pub fn list_for(state: State, caller: SignedIn<Text>, id: Str) -> Faults {
   faults_of(state, id)
 }
 
+// ## Confirming
+
 fn confirm(caller: SignedIn<Text>, request: Request, id: Str, kind: Kind) -> Response {
   database.write(request, caller, (state, tx) => {
     _ = access.student_for_instructor(state, tx, id)
@@ -187,4 +115,84 @@ fn confirm(caller: SignedIn<Text>, request: Request, id: Str, kind: Kind) -> Res
     state.faults.insert((id, number), fault)
     Created(view(state, survey, number, fault)).respond()
   })
+}
+
+// ## Clearing
+
+// Clears each fault that's overcome by a drawing which is being handed in under `key`.
+pub fn clear_overcome(edit state: State, key: Numbered, drawing: Drawing) {
+  claim every other: Numbered {
+    state.faults.row(other) == fault_after(old state, other, key, drawing)
+  }
+
+  // Whatever the survey says, no fault is cleared by an easier drawing than one that shows it.
+  claim every other: Numbered {
+    if (old state).faults.row(other) is some(fault) and state.faults.row(other) != fault {
+      state.references.row(drawing.reference) is some(reference)
+        and is_hard_enough(old state, key.0, fault, reference.stage)
+    }
+  }
+
+  // Most drawings correct nothing, and needn't wait for a survey.
+  if not corrects_any(state, key.0, drawing) { return }
+
+  (survey, first) = (survey_of(state, key.0), first_hand_in(state.drawings, key, drawing))
+  stage = state.references.read(drawing.reference, it => it.stage)
+    else panic("a reference is never removed")
+  fault_keys = state.faults.all().under(key.0).keys()
+  for done, fault_key in fault_keys {
+    invariant every other: Numbered {
+      state.faults.row(other)
+        == if fault_keys[..done].has(other) {
+          fault_after(old state, other, key, drawing)
+        } else {
+          (old state).faults.row(other)
+        }
+    }
+
+    fault = state.faults.get(fault_key) else panic("its key was just listed")
+    if fault.cleared_by is not none or not corrects(drawing, fault) { continue }
+    if first is some(hand_in) and not hand_in.came_after(fault) { continue }
+    needed = survey.stage_to_clear(fault)
+    if Int(stage) >= Int(needed) {
+      state.faults.put(fault_key, Fault { ..fault, cleared_by: key.1, stage_when_cleared: needed })
+    }
+  }
+}
+
+spec fn fault_after(state: State, fault_key: Numbered, key: Numbered, drawing: Drawing) -> Fault? {
+  fault = try state.faults.row(fault_key)
+  survey = survey_of(state, key.0)
+  is_cleared = fault_key.0 == key.0
+    and fault.cleared_by is none
+    and corrects(drawing, fault)
+    and first_hand_in(state.drawings, key, drawing)?.came_after(fault) != false
+    and state.references.row(drawing.reference) is some(reference)
+    and survey.is_shown_within(fault, reference.stage)
+
+  if not is_cleared { return fault }
+  Fault { ..fault, cleared_by: key.1, stage_when_cleared: survey.stage_to_clear(fault) }
+}
+
+fn corrects_any(state: State, student: Str, drawing: Drawing) -> Bool {
+  claim result == any key: Numbered {
+    key.0 == student
+      and state.faults.row(key) is some(fault)
+      and fault.cleared_by is none
+      and corrects(drawing, fault)
+  }
+
+  for row in state.faults.all().under(student) {
+    if row.read(fault => fault.cleared_by is none and corrects(drawing, fault)) { return true }
+  }
+
+  false
+}
+
+// Erring the other way doesn't correct a fault.
+fn corrects(drawing: Drawing, fault: Fault) -> Bool {
+  if not drawing.counts() { return false }
+  drawing.assessment.measurements.any(
+    each => each.proportion == fault.proportion and each.off is none
+  )
 }

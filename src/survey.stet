@@ -18,15 +18,22 @@ pub fn survey_of(state: State, student: Str) -> Survey {
 
   claim every fault: Fault {
     every stage: Stage {
-      if result.is_shown_within(fault, stage) {
-        not has_showing_beyond(state, student, fault.kind(), stage)
-      }
+      if result.is_shown_within(fault, stage) { is_hard_enough(state, student, fault, stage) }
     }
   }
 
   Survey {
     sightings: sightings_of(state, student),
     drawn_at: stage_of_each_drawing(state, student),
+  }
+}
+
+// This is `is_shown_within` in terms of the saved rows, which is how the rule on clearing needs it.
+pub spec fn is_hard_enough(state: State, student: Str, fault: Fault, stage: Stage) -> Bool {
+  not has_showing_beyond(state, student, fault.kind(), stage) and every number in fault.evidence {
+    state.drawings.row((student, number)) is some(drawing)
+      and state.references.row(drawing.reference) is some(reference)
+      and Int(reference.stage) <= Int(stage)
   }
 }
 
