@@ -3,39 +3,37 @@
 import sys
 
 sys.dont_write_bytecode = True
-from largest import CRITIQUES, DRAWINGS, PROPORTIONS, narrow, right, wide
-from largest import call, landmarks, post, run, set_up, withdraw
+from harness.atelier import add_reference, confirm, critique, dossier, draw, record_of, withdraw
+from harness.server import call, print_slowest, serving
+from harness.sizes import CRITIQUES, DRAWINGS, LONGEST_REMARK, LONGEST_TITLE, PROPORTIONS
+from harness.sizes import NARROW, RIGHT, WIDE, figure, found_atelier
 
 
 def fill_and_read():
-    tina, otto, anna, names, reference = set_up()
-    record = "/students/" + anna["id"]
-
-    def draw(width, serial=0, status=201):
-        body = {"reference": reference, "landmarks": landmarks(width, serial)}
-        assert post(anna, record + "/drawings", body, status).get("repeats") is None
-
-    for serial, width in enumerate((wide, wide, narrow, narrow, right)):
-        draw(width, serial)
-    for each in names:
-        for direction in ("too_large", "too_small"):
-            post(tina, record + "/faults", {"proportion": each, "direction": direction})
+    proportions = found_atelier("anna")
+    plate = add_reference(LONGEST_TITLE, "prints", figure(RIGHT), proportions)
+    for serial, width in enumerate((WIDE, WIDE, NARROW, NARROW, RIGHT)):
+        assert draw("anna", plate, figure(width, serial))["repeats"] is None
+    confirm("anna", proportions, "too_large", "too_small")
 
     # The right sheet is older than the faults, so it clears none however often it comes back.
     for number in range(5, DRAWINGS + 1):
-        withdraw(otto, record, number)
-        draw(right, 4, 201 if number < DRAWINGS else 409)
+        withdraw("otto", "anna", number, LONGEST_REMARK)
+        again = draw("anna", plate, figure(RIGHT, 4), 201 if number < DRAWINGS else 409)
+        assert again.get("repeats") is None
     for number in range(1, CRITIQUES + 1):
-        post(otto, record + "/critiques", {"drawing": number, "text": "c" * 4000})
+        critique("otto", "anna", number, LONGEST_REMARK)
 
-    dossier = call(anna, "GET", record + "/dossier")
-    assert len(dossier["open_faults"]) == 2 * PROPORTIONS
-    assert [each["number"] for each in dossier["drawings"] if not each["withdrawal"]] == [1, 2, 3, 4]
+    full = dossier("anna")
+    assert len(full["open_faults"]) == 2 * PROPORTIONS
+    assert [each["number"] for each in full["drawings"] if not each["withdrawal"]] == [1, 2, 3, 4]
     listed, cursor = [], ""
     while cursor is not None:
-        page = call(anna, "GET", f"{record}/drawings?limit=200&from={cursor}")
+        page = call("anna", "GET", f"{record_of('anna')}/drawings?limit=200&from={cursor}")
         listed, cursor = listed + page["items"], page["next"]
-    assert listed == dossier["drawings"] and len(listed) == DRAWINGS
+    assert listed == full["drawings"] and len(listed) == DRAWINGS
 
 
-run(fill_and_read)
+with serving():
+    fill_and_read()
+print_slowest()
