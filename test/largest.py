@@ -6,11 +6,11 @@ sys.dont_write_bytecode = True
 from harness.atelier import add_reference, approve, confirm, critique, dossier, draw, record_of, withdraw
 from harness.server import call, print_slowest, serving
 from harness.sizes import CRITIQUES, DRAWINGS, FAULTS, LONGEST_REMARK, LONGEST_TITLE, PROPORTIONS
-from harness.sizes import NARROW, RIGHT, WIDE, figure, found_atelier
+from harness.sizes import NARROW, RIGHT, WIDE, figure, set_up_large_atelier
 
 
 def fill():
-    proportions = found_atelier("anna")
+    proportions = set_up_large_atelier("anna")
     plate = add_reference(LONGEST_TITLE, "prints", figure(RIGHT), proportions)
     drawn = 0
 

@@ -6,7 +6,7 @@ sys.dont_write_bytecode = True
 from harness.atelier import add_reference, approve, confirm, dossier, draw, record_of, withdraw
 from harness.server import call, print_slowest, serving
 from harness.sizes import DRAWINGS, LONGEST_REMARK, LONGEST_TITLE, PROPORTIONS
-from harness.sizes import NARROW, RIGHT, WIDE, figure, found_atelier
+from harness.sizes import NARROW, RIGHT, WIDE, figure, set_up_large_atelier
 
 
 def draw_unrepeated(reference, width, serial):
@@ -20,7 +20,7 @@ def stages(part):
 
 
 def fill_and_read():
-    proportions = found_atelier("anna")
+    proportions = set_up_large_atelier("anna")
     plate = add_reference(LONGEST_TITLE, "prints", figure(RIGHT), proportions)
     cast = add_reference("Cast", "casts", figure(RIGHT), proportions)
 

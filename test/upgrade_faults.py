@@ -3,18 +3,13 @@
 
 `upgrade_faults.py record` wrote that folder, with PROGRAM built from the commit f0baff9.
 """
-import pathlib
 import sys
 
 sys.dont_write_bytecode = True
-from upgrade import NAMES, approve, call, confirm_wide_heads, dossier, draw, faults, record_of
-from upgrade import run, serving, set_up, sign_in
-
-
-def withdraw(student, *numbers):
-    for number in numbers:
-        path = f"{record_of(student)}/drawings/{number}/withdrawal"
-        call("tina", "PUT", path, {"reason": "Wrong plate"})
+from harness.atelier import approve, dossier, record_of, withdraw
+from harness.older import NAMES, confirm_wide_heads, draw_heads, faults, set_up_small_atelier
+from harness.older import record_or_check
+from harness.server import call, serving, sign_in
 
 
 def recurring(student):
@@ -23,23 +18,24 @@ def recurring(student):
 
 def record():
     with serving():
-        set_up("anna", "bruno", "carla")
+        set_up_small_atelier("anna", "bruno", "carla")
         for student in ("anna", "bruno", "carla"):
-            draw(student, "prints", 120, 110)
+            draw_heads(student, "prints", 120, 110)
             confirm_wide_heads(student)
             approve("tina", student)
-            assert approve("otto", student)
+            assert approve("otto", student)["promoted"]
 
         # Casts have shown Anna's open fault since.
-        draw("anna", "casts", 130)
+        draw_heads("anna", "casts", 130)
         approve("ugo", "anna")
 
         # A print cleared the others' faults in spite of their casts, which then came back.
         for student in ("bruno", "carla"):
-            draw(student, "casts", 115, 112)
-            draw(student, "prints", 101)
-            withdraw(student, 4, 5)
-            draw(student, "casts", 115, 112)
+            draw_heads(student, "casts", 115, 112)
+            draw_heads(student, "prints", 101)
+            for number in (4, 5):
+                withdraw("tina", student, number)
+            draw_heads(student, "casts", 115, 112)
             assert recurring(student) == [[7, 8]]
         confirm_wide_heads("carla")
 
@@ -51,12 +47,12 @@ def record():
 def check_faults():
     assert faults("anna", "open_faults") == [("casts", None)]
     assert [each["name"] for each in dossier("anna")["approvals"]] == ["ugo"]
-    draw("anna", "prints", 101)
+    draw_heads("anna", "prints", 101)
     assert faults("anna", "open_faults") == [("casts", None)]
 
     assert faults("bruno", "overcome_faults") == [("prints", 6)]
     assert recurring("bruno") == []
-    draw("bruno", "prints", 116, 117)
+    draw_heads("bruno", "prints", 116, 117)
     assert recurring("bruno") == [[9, 10]]
     confirm_wide_heads("bruno")
     assert faults("bruno", "open_faults") == [("prints", None)]
@@ -82,4 +78,4 @@ def check():
             assert faults("bruno", "open_faults") == [("prints", None)]
 
 
-run(pathlib.Path(__file__).resolve().parent / "old_faults", record, check)
+record_or_check("old_faults", record, check)

@@ -6,11 +6,11 @@ sys.dont_write_bytecode = True
 from harness.atelier import add_reference, confirm, critique, dossier, draw, record_of, withdraw
 from harness.server import call, print_slowest, serving
 from harness.sizes import CRITIQUES, DRAWINGS, LONGEST_REMARK, LONGEST_TITLE, PROPORTIONS
-from harness.sizes import NARROW, RIGHT, WIDE, figure, found_atelier
+from harness.sizes import NARROW, RIGHT, WIDE, figure, set_up_large_atelier
 
 
 def fill_and_read():
-    proportions = found_atelier("anna")
+    proportions = set_up_large_atelier("anna")
     plate = add_reference(LONGEST_TITLE, "prints", figure(RIGHT), proportions)
     for serial, width in enumerate((WIDE, WIDE, NARROW, NARROW, RIGHT)):
         assert draw("anna", plate, figure(width, serial))["repeats"] is None

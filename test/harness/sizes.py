@@ -20,7 +20,7 @@ def figure(width, serial=0, landmarks=LANDMARKS, proportions=PROPORTIONS):
     return {long_name(i): {"x": x, "y": y} for i, (x, y) in enumerate(points)}
 
 
-def found_atelier(*students, proportions=PROPORTIONS):
+def set_up_large_atelier(*students, proportions=PROPORTIONS):
     """Admits Tina, Otto and the students. Defines a figure's proportions, and returns their names."""
     sign_in("/join", ("tina", "otto") + students)
     appoint("tina", "otto")
