@@ -115,14 +115,6 @@ Promotion
 - With `?ready=true`, every page of readiness but the last is full. `?ready=false` lists everyone,
   as leaving it out does.
 
-Older data
-- A saved drawing keeps the assessment and the `repeats` that an older version gave it.
-- A fault that an older version confirmed from sheets that were too old stays. One that it cleared
-  stays cleared, with the stage of its `evidence`.
-- A promotion that was saved before syllabuses names no drawing.
-- For a student saved before stage teachers were kept, the list starts with the teacher that they
-  had then.
-
 Sizes
 - A reference has 3 to 200 landmarks and 1 to 50 proportions. Their names have up to 40 lower-case
   letters, digits and underscores. A title has up to 200 bytes. A critique, or the reason for a
