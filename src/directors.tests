@@ -1,6 +1,6 @@
 import json
 import server/scenarios { TestClient, start }
-import ./scenes { Atelier, director, log_in, with_atelier }
+import ./scenes { Atelier, Person, director, log_in, with_atelier }
 
 with scenarios
 
@@ -92,8 +92,8 @@ table Named          | spelling: Str | account: Str {
 data Start { named: Named, has_password: Bool, is_after_kill: Bool }
 
 // What each of the director's routes replies. No request changes anything.
-fn directing(client: TestClient, atelier: Atelier) -> List<Int> {
-  (record, teacher) = (atelier.bruno.path(), json.object().put("teacher", atelier.tina.id).finish())
+fn directing(client: TestClient, student: Person, their_teacher: Person) -> List<Int> {
+  (record, teacher) = (student.path(), json.object().put("teacher", their_teacher.id).finish())
   [
     client.post("/instructors", `{"name":"nobody"}`),
     client.delete("/instructors/nobody"),
@@ -113,6 +113,7 @@ test "after any starts, only the last director to be named has a director's righ
   set_time_limit(120s)
   with_atelier(atelier => {
     Atelier { tina, anna, .. } = atelier
+    bruno = scenes.enroll("bruno", tina)
     var in_office = "director", clients = Map<Text, TestClient>()
     clients["director"] = director()
     clients["anna"] = anna.client
@@ -126,7 +127,7 @@ test "after any starts, only the last director to be named has a director's righ
       }
 
       for name, client in clients {
-        expect directing(client, atelier)
+        expect directing(client, bruno, tina)
           == if name == in_office {
             [422, 404, 422, 200, 200, 404, 404, 200, 200]
           } else {
@@ -134,7 +135,7 @@ test "after any starts, only the last director to be named has a director's righ
           }
       }
 
-      expect directing(tina.client, atelier) == [403, 403, 403, 403, 403, 403, 403, 200, 200]
+      expect directing(tina.client, bruno, tina) == [403, 403, 403, 403, 403, 403, 403, 200, 200]
     }
   })
 }

@@ -61,7 +61,8 @@ test "a drawing that can't be assessed isn't kept" {
 
 test "nobody hands in a drawing for someone else" {
   with_atelier(atelier => {
-    Atelier { tina, anna, bruno, plate, .. } = atelier
+    Atelier { tina, anna, plate, .. } = atelier
+    bruno = scenes.enroll("bruno", tina)
     body = drawing_body(plate, head())
     for other in [tina, bruno] {
       expect other.client.post("{anna.path()}/drawings", body).status() == 403
@@ -80,7 +81,8 @@ test "drawings that arrive together each get a number of their own" {
 
 test "a drawing repeats only the same student's drawing, against whichever reference" {
   with_atelier(atelier => {
-    Atelier { tina, anna, bruno, plate, .. } = atelier
+    Atelier { tina, anna, plate, .. } = atelier
+    bruno = scenes.enroll("bruno", tina)
     (sheet, other_plate) = (head(40), tina.add_reference("prints", head()))
     expect anna.draw(plate, sheet).json_at("repeats") == "null"
     expect anna.draw(plate, head(40, nose: 61)).json_at("repeats") == "null"

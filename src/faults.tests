@@ -42,7 +42,8 @@ test "when two instructors confirm the same fault at once, it's recorded once" {
 
 test "only a later drawing that gets the same proportion right clears a fault" {
   with_atelier(atelier => {
-    Atelier { tina, anna, bruno, plate, .. } = atelier
+    Atelier { tina, anna, plate, .. } = atelier
+    bruno = scenes.enroll("bruno", tina)
     nose_study = tina.add_reference("prints", head(), ["nose_length"])
     anna.draw_wide_heads(plate)
     _ = anna.draw(plate, head())  // It's right, but comes before the fault is confirmed.
@@ -166,7 +167,8 @@ test "a fault's stage is that of its evidence, and not of its student" {
 
 test "a fault takes the latest stage in its evidence, and a drawing from a later one clears it" {
   with_atelier(atelier => {
-    Atelier { tina, anna, a, k, p, .. } = atelier
+    Atelier { tina, anna, a, k, .. } = atelier
+    p = tina.add_reference("life", figure(100))
     expect anna.draw(a, figure(120)).status() == 201
     atelier.promote_anna()
     expect anna.draw(k, figure(110)).status() == 201
@@ -324,7 +326,8 @@ test "a wide figure that's mirrored is judged on each proportion too, and fitted
 
 test "a withdrawal lowers a fault's stage only to that of the latest drawing which still shows it" {
   with_fault(atelier => {
-    Atelier { tina, anna, k, p, .. } = atelier
+    Atelier { tina, anna, k, .. } = atelier
+    p = tina.add_reference("life", figure(100))
     atelier.promote_anna()
     expect anna.draw(k, figure(130)).status() == 201
     atelier.promote_anna()

@@ -184,7 +184,8 @@ test "a dismissed instructor's approval doesn't come back with him, but he may a
 
 test "each dismissal ends that instructor's approvals of every student, and nobody else's" {
   with_atelier(atelier => {
-    Atelier { otto, anna, bruno, a, .. } = atelier
+    Atelier { tina, otto, anna, a, .. } = atelier
+    bruno = scenes.enroll("bruno", tina)
     ugo = appoint("ugo")
     for student in [anna, bruno] { expect student.draw(a, figure(100)).status() == 201 }
     for _ in 0..2 {
@@ -342,7 +343,8 @@ test "an approval can be withdrawn while progress isn't complete" {
 
 test "a syllabus for life is followed, and leads to no promotion" {
   with_atelier(atelier => {
-    Atelier { tina, anna, a, k, p, .. } = atelier
+    Atelier { tina, anna, a, k, .. } = atelier
+    p = tina.add_reference("life", figure(100))
     set_syllabus("life", [exercise("poses", [p])])
     for i, reference in [a, k] {
       expect anna.draw(reference, figure(100 + i)).status() == 201

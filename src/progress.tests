@@ -6,7 +6,8 @@ with scenarios
 
 test "progress shows each exercise, and the earliest drawing that passed each reference" {
   with_atelier(atelier => {
-    Atelier { anna, bruno, a, b, c, .. } = atelier
+    Atelier { tina, anna, a, b, c, .. } = atelier
+    bruno = scenes.enroll("bruno", tina)
     expect anna.progress().body == `{"complete":true,"exercises":[]}`
     atelier.set_usual_syllabus()
 

@@ -17,7 +17,8 @@ fn readiness_at(page: Reply, at: Int) -> (Int, Int, Int, Bool) {
 
 test "readiness shows each student's exercises, open faults and approvals" {
   with_atelier(atelier => {
-    Atelier { tina, otto, anna, bruno, a, b, .. } = atelier
+    Atelier { tina, otto, anna, a, b, .. } = atelier
+    bruno = scenes.enroll("bruno", tina)
     atelier.set_usual_syllabus()
     for width in [120, 110] { expect anna.draw(a, figure(width)).status() == 201 }
     expect tina.confirm_wide_heads(anna).status() == 201
@@ -65,7 +66,7 @@ test "every page of those who are ready is full, but for the last" {
   with_atelier(atelier => {
     Atelier { tina, a, .. } = atelier
     expect pages("ready=true") == [[]]
-    for name in ["carla", "dario", "elena", "fabio", "gina", "ivo"] {
+    for name in ["bruno", "carla", "dario", "elena", "fabio", "gina", "ivo"] {
       student = scenes.enroll(name, tina)
       if name is "carla" | "fabio" | "gina" { expect student.draw(a, figure(100)).status() == 201 }
     }

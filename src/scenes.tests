@@ -13,34 +13,33 @@ pub fn with_server(scene: fn()) {
   scenarios.run(main.main, settings: settings, scene)
 }
 
-// Tina teaches Anna and Bruno, and Otto is another instructor. Every reference tests head_width.
+// Tina teaches Anna, and Otto is another instructor. Every reference tests head_width.
 pub data Atelier {
   tina: Person,
   otto: Person,
   anna: Person,
-  bruno: Person,
   a: Text,      // a print, which is a figure of 100
   b: Text,      // a print, which is a figure of 80
   c: Text,      // a print, which is a figure of 60
   k: Text,      // a cast, which is a figure of 100
-  p: Text,      // a pose, which is a figure of 100
   plate: Text,  // a print, which is a head with a nose
 }
 
+// Keep this short, since a simulation tries fewer faults and orders the longer each run is. A test
+// that needs another person or reference adds its own.
 pub fn with_atelier(scene: fn(Atelier)) {
   with_server(() => {
-    (tina, otto) = (appoint("tina"), appoint("otto"))
+    by = director()
+    (tina, otto) = (appoint("tina", by), appoint("otto", by))
     define_proportions(tina)
     scene(Atelier {
       tina,
       otto,
-      anna: enroll("anna", tina),
-      bruno: enroll("bruno", tina),
+      anna: enroll("anna", tina, by),
       a: tina.add_reference("prints", figure(100)),
       b: tina.add_reference("prints", figure(80)),
       c: tina.add_reference("prints", figure(60)),
       k: tina.add_reference("casts", figure(100)),
-      p: tina.add_reference("life", figure(100)),
       plate: tina.add_reference("prints", head()),
     })
   })
@@ -60,9 +59,11 @@ pub fn join(name: Str) -> Person { sign_in("/join", name) }
 pub fn log_in(name: Str) -> Person { sign_in("/login", name) }
 pub fn director() -> TestClient { log_in("director").client }
 
-pub fn appoint(name: Str) -> Person {
+pub fn appoint(name: Str, by: TestClient? = none) -> Person {
   person = join(name)
-  expect director().post("/instructors", json.object().put("name", name).finish()).status() == 201
+  expect (by else director()).post("/instructors", json.object().put("name", name).finish())
+      .status()
+    == 201
   person
 }
 
@@ -74,10 +75,10 @@ pub fn appoint_again(name: Str) {
   expect director().post("/instructors", json.object().put("name", name).finish()).status() == 201
 }
 
-pub fn enroll(name: Str, teacher: Person) -> Person {
+pub fn enroll(name: Str, teacher: Person, by: TestClient? = none) -> Person {
   person = join(name)
   body = json.object().put("name", name).put("teacher", teacher.id).finish()
-  expect director().post("/students", body).status() == 201
+  expect (by else director()).post("/students", body).status() == 201
   person
 }
 

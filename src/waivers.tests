@@ -16,7 +16,8 @@ fn waived(student: scenes.Person) -> List<Text> {
 
 test "a waiver gets one student's exercise done, and another replaces it" {
   with_atelier(atelier => {
-    Atelier { anna, bruno, b, .. } = atelier
+    Atelier { tina, anna, b, .. } = atelier
+    bruno = scenes.enroll("bruno", tina)
     atelier.set_usual_syllabus()
     first = waive(anna, "heads", "Done in Siena")
     expect first.status() == 200 and first.body == anna.progress().body
@@ -41,7 +42,8 @@ test "a waiver gets one student's exercise done, and another replaces it" {
 
 test "a waiver follows its exercise's name, and ends for good when that's dropped" {
   with_atelier(atelier => {
-    Atelier { tina, bruno, b, c, k, .. } = atelier
+    Atelier { tina, b, c, k, .. } = atelier
+    bruno = scenes.enroll("bruno", tina)
     atelier.set_usual_syllabus()
     for name in ["first_plate", "heads"] { expect waive(bruno, name).status() == 200 }
     expect bruno.progress().json_at("complete") == "true"
@@ -67,7 +69,8 @@ test "a waiver follows its exercise's name, and ends for good when that's droppe
 
 test "dropping a name ends everyone's waivers of it, and none of a longer name" {
   with_atelier(atelier => {
-    Atelier { anna, bruno, a, b, .. } = atelier
+    Atelier { tina, anna, a, b, .. } = atelier
+    bruno = scenes.enroll("bruno", tina)
     exercises = [exercise("heads", [a]), exercise("heads_2", [b])]
     set_syllabus("prints", exercises)
     for student in [anna, bruno] {
@@ -106,7 +109,8 @@ test "a waiver needs a student, an exercise of their present syllabus and a reas
 
 test "only the director grants and withdraws waivers, and no other student sees them" {
   with_atelier(atelier => {
-    Atelier { tina, otto, anna, bruno, .. } = atelier
+    Atelier { tina, otto, anna, .. } = atelier
+    bruno = scenes.enroll("bruno", tina)
     atelier.set_usual_syllabus()
     expect waive(anna, "heads", "Done in Siena").status() == 200
     for person in [tina, anna, bruno] {

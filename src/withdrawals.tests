@@ -42,7 +42,8 @@ test "a withdrawal is shown wherever its drawing is, and changes nothing else in
 
 test "only a current instructor withdraws a drawing, once, and with a reason" {
   with_one_exercise(atelier => {
-    Atelier { tina, otto, anna, bruno, b, .. } = atelier
+    Atelier { tina, otto, anna, b, .. } = atelier
+    bruno = scenes.enroll("bruno", tina)
     expect anna.draw(b, figure(101)).status() == 201
     ugo = scenes.appoint("ugo")
     scenes.dismiss(ugo)
@@ -71,7 +72,8 @@ test "only a current instructor withdraws a drawing, once, and with a reason" {
 
 test "a drawing that showed a confirmed fault, or cleared one, can't be withdrawn" {
   with_one_exercise(atelier => {
-    Atelier { tina, anna, bruno, a, .. } = atelier
+    Atelier { tina, anna, a, .. } = atelier
+    bruno = scenes.enroll("bruno", tina)
     for width in [120, 110] { expect anna.draw(a, figure(width)).status() == 201 }
     expect tina.confirm_wide_heads(anna).status() == 201
     expect anna.draw(a, figure(101)).status() == 201
